@@ -24,3 +24,9 @@ pub fn Route.touches(self, city: CityId) -> Bool { city == @low or city == @high
 pub fn Route.other_end(self, city: CityId) -> CityId {
   if city == @low { @high } else { @low }
 }
+
+pub type Airline = player | rival
+
+pub fn Airline.other(self) -> Airline {
+  if self == :player { :rival } else { :player }
+}
