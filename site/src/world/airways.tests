@@ -1,0 +1,91 @@
+import ../rules/basics { day, hour }
+
+pub fn route(a: CityId, b: CityId) -> Route { Route.between(a, b) else panic("they're one city") }
+
+pub fn run_for(edit airways: Airways, minutes: Int) {
+  for _ in 0..minutes { airways.step() }
+}
+
+// The player flies from city 0 to cities 1 to 5, and the rival from 1 to 2.
+pub fn small_hub() -> Airways {
+  var airways = Airways.new(1, 6, 0)
+  for spoke in 1..=5 { airways.add_plane(:player, route(0, spoke)) }
+  airways.add_plane(:rival, route(1, 2))
+  airways
+}
+
+test "with no planes, everyone stays home" {
+  var airways = Airways.new(1, 6, 0)
+  run_for(edit airways, hour)
+  expect airways.market.tally.stayed_home == 540 and airways.market.tally.travelers == 540
+}
+
+test "a hub's planes carry strangers who are bound for every spoke" {
+  var airways = small_hub()
+  run_for(edit airways, 12 * hour)
+  var destinations = Set<CityId>()
+  for journey in airways.journal.journeys {
+    if journey.airline == :player and journey.wish.from == 3 { destinations.add(journey.wish.to) }
+  }
+
+  expect destinations.size == 5
+}
+
+test "the journal holds exactly one day of travelers" {
+  var airways = small_hub()
+  run_for(edit airways, day + 100)
+  expect airways.journal.journeys.size == 9 * day
+}
+
+// There are few cities to choose from, so that routes overlap and connect.
+type BigCity = Int where 0 <= it < 5
+type Pause = Int where 0 <= it <= 90
+type Order = add(Airline, BigCity, BigCity) | remove(Airline, BigCity, BigCity) | wait(Pause)
+
+fn obey(edit airways: Airways, order: Order) {
+  match order {
+    :add(airline, a, b) => airways.add_plane(airline, Route.between(a, b) else return)
+    :remove(airline, a, b) => airways.remove_plane(airline, Route.between(a, b) else return)
+    :wait(minutes) => run_for(edit airways, minutes)
+  }
+}
+
+// Planes that leave a city together for the same place are counted as one.
+fn key(airline: Airline, from: CityId, to: CityId, departs: Minute) -> Text {
+  "{airline.name} {from} {to} {departs}"
+}
+
+test "whatever the airlines do, each seat that's sold is flown, by the traveler who bought it" (
+  orders: List<Order>,
+) {
+  set_time_limit(120s)
+  var airways = small_hub()
+  for order in orders[..min(orders.size, 12)] {
+    obey(edit airways, order)
+    run_for(edit airways, 5)
+    for airline in Airline.all { expect 0 <= airways.spare_planes(airline) <= 6 }
+  }
+
+  var unclaimed = Map<Text, Int>()
+  for Landing { airline, flight } in airways.journal.landings {
+    unclaimed.get_or_insert(key(airline, flight.from, flight.to, flight.departs), 0) += flight.sold
+  }
+
+  for airline in Airline.all {
+    for flight in airways.market.fleet(airline).flat_map(plane => plane.flights) {
+      unclaimed.get_or_insert(
+        key(airline, flight.from, flight.to, flight.departs),
+        0,
+      ) += flight.sold
+    }
+  }
+
+  for journey in airways.journal.journeys {
+    airline = journey.airline else continue
+    for hop in journey.hops {
+      unclaimed.get_or_insert(key(airline, hop.from, hop.to, hop.departs), 0) -= 1
+    }
+  }
+
+  expect unclaimed.all((_, seats) => seats == 0)
+}
