@@ -9,10 +9,10 @@ fn counts(market: Market) -> (Int, Int, Int) {
 
 test "travelers fill the quicker airline, then the slower, and then stay home" {
   var market = Market { player_fleet: [flying(0, 9, 0, 200)], rival_fleet: [flying(0, 9, 50, 199)] }
-  for _ in 0..50 { _ = market.serve(wish(0, 9), :player) }
-  expect counts(market) == (10, 40, 0)
-  for _ in 0..50 { _ = market.serve(wish(0, 9), :player) }
-  expect counts(market) == (40, 40, 20)
+  for _ in 0..30 { _ = market.serve(wish(0, 9), :player) }
+  expect counts(market) == (6, 24, 0)
+  for _ in 0..30 { _ = market.serve(wish(0, 9), :player) }
+  expect counts(market) == (24, 24, 12)
 }
 
 test "the favorite wins a tie" {
@@ -31,7 +31,7 @@ test "one flight is shared by every journey that needs it" {
 }
 
 test "nobody takes a first leg that would strand them" {
-  var market = Market { player_fleet: [flying(0, 5, 0, 60), flying(5, 9, 90, 150, sold: 40)] }
+  var market = Market { player_fleet: [flying(0, 5, 0, 60), flying(5, 9, 90, 150, sold: 24)] }
   expect market.serve(wish(0, 9), :player) is none
   expect market.player_fleet[0].flights[0].sold == 0
 }

@@ -2,7 +2,7 @@
 // player or the rival does.
 import ./basics { CityId, Minute, Route }
 
-pub const cabin_seats = 40
+pub const cabin_seats = 24
 
 // A plane stays on the ground for at least this many minutes between flights.
 pub const turnaround = 30
@@ -112,5 +112,5 @@ pub proof fn is_never_in_two_places(plane: Plane, now: Minute) {
     }
   }
 
-  claim every flight in plane.flights { flight.sold <= 40 }
+  claim every flight in plane.flights { flight.sold <= 24 }
 }

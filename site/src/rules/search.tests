@@ -30,8 +30,8 @@ test "a change of planes takes twenty minutes" {
 
 test "a full second leg rules out the whole trip" {
   (first, later) = (flying(0, 5, 100, 200), flying(0, 9, 450, 550))
-  expect planes_taken([first, flying(5, 9, 220, 300, sold: 39), later]) == [0, 1]
-  expect planes_taken([first, flying(5, 9, 220, 300, sold: 40), later]) == [2]
+  expect planes_taken([first, flying(5, 9, 220, 300, sold: 23), later]) == [0, 1]
+  expect planes_taken([first, flying(5, 9, 220, 300, sold: 24), later]) == [2]
 }
 
 test "nobody takes a flight that has left, or one that arrives too late" {

@@ -8,7 +8,7 @@ import ./terrain { Terrain, extent }
 // roughly where they're bound.
 pub data City { name: Text, at: Vec2, population: Int, hue: F32 = 0 }
 
-// The cities are in order of size, from the largest.
+// The cities are in order of size. The first two are equal, so that neither airline starts ahead.
 pub type Atlas { pub readonly terrain: Terrain, pub readonly cities: List<City> }
   where cities.size == city_count
 
@@ -28,11 +28,17 @@ pub fn Atlas.new(seed: Int) -> Atlas {
 
   // The first sites to be found are at the map's far ends, and the large cities shouldn't all be.
   rng.shuffle(edit sites)
+
+  // The two largest are the airlines' homes, so one is to the west of the middle and one to the
+  // east.
+  promote_nearest(edit sites, 0, extent * vec2(0.33, 0.5))
+  promote_nearest(edit sites, 1, extent * vec2(0.67, 0.5))
+
   chosen = rng.sample(names, city_count)
   cities = List.filled_by(city_count, rank => City {
     name: chosen[rank],
     at: sites[rank],
-    population: 24_000 / (rank + 3),
+    population: 36_000 / (max(rank, 1) + 4),
     hue: F32(sites.count(other => bearing(other) < bearing(sites[rank]))) / F32(city_count),
   })
 
@@ -48,6 +54,12 @@ fn roomiest_site(land: Terrain, others: [Vec2], edit rng: Rng) -> Vec2 {
   })
 
   best else panic("there's always a place to try")
+}
+
+fn promote_nearest(edit sites: List<Vec2>, rank: Int, target: Vec2) {
+  for k in rank + 1..sites.size {
+    if (sites[k] - target).length() < (sites[rank] - target).length() { sites.swap(k, rank) }
+  }
 }
 
 fn bearing(at: Vec2) -> F32 { (at.y - extent.y / 2).atan2(at.x - extent.x / 2) }

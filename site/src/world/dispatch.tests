@@ -46,5 +46,5 @@ test "a plane that changes routes flies to the new one, empty" {
 
   (ferry, first) = (fleet[0].flights[1], fleet[0].flights[2])
   expect ferry.from == 1 and ferry.seats == 0
-  expect Route.between(first.from, first.to) == elsewhere and first.seats == 40
+  expect Route.between(first.from, first.to) == elsewhere and first.seats == 24
 }

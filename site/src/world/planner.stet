@@ -1,5 +1,5 @@
 // Decides where an airline's next plane should go. It runs the rival, and the player's autopilot.
-// It has no taste for hubs, and builds them only because the forecast rewards them.
+// It takes whichever move the forecast likes best, be that a spoke or a direct flight.
 import ../rules/basics { Airline, CityId, Route, city_count }
 import ./airways { Airways }
 import ./forecast { Forecast, changed }
@@ -24,6 +24,14 @@ pub fn best_move(airways: Airways, airline: Airline) -> Move? {
   promise = outlook.travelers(airways, changed(without, to, 1)) - outlook.travelers(airways, routes)
   if promise < worth_moving { return none }
   Move { from: weakest, to }
+}
+
+// The best place for a plane that has to fly from `hub`.
+pub fn best_spoke(airways: Airways, airline: Airline, hub: CityId) -> Route? {
+  outlook = Forecast.new(airways, airline)
+  routes = airways.routes(airline)
+  spokes = List.filled_by(city_count, city => Route.between(hub, city)).filter_map(spoke => spoke)
+  best_of(spokes, route => outlook.travelers(airways, changed(routes, route, 1)))
 }
 
 fn best_addition(airways: Airways, outlook: Forecast, routes: Map<Route, Int>) -> Route? {

@@ -1,0 +1,54 @@
+pub fn play_until(edit game: Game, time: Minute) {
+  while game.airways.now < time { game.step() }
+}
+
+test "both airlines open with nine planes flying and three to spare" {
+  game = Game.new(1)
+  for airline in Airline.all {
+    expect game.airways.spare_planes(airline) == 3
+    expect game.airways.market.tally.carried_by(airline) > 200
+  }
+}
+
+test "the rival puts its planes to work, and leaves the player's alone" {
+  var game = Game.new(1)
+  before = game.airways.routes(:player)
+  play_until(edit game, 20 * hour)
+  expect game.airways.allowance == 13
+  expect game.airways.spare_planes(:rival) == 0
+  expect game.airways.routes(:player) == before
+}
+
+test "a festival lasts for the second day" {
+  var game = Game.new(1)
+  play_until(edit game, day)
+  city = game.festival else panic("there's no festival")
+  expect game.take_news().has(:festival(city))
+  play_until(edit game, 2 * day)
+  expect game.festival is none
+}
+
+test "a player who does nothing loses the week, and then the score stands" {
+  set_time_limit(120s)
+  var game = Game.new(1)
+  play_until(edit game, 7 * day - 1)
+  expect not game.is_over()
+  game.step()
+  final = game.score()
+  expect game.take_news().has(:season_over) and final.rival > 2 * final.player
+
+  play_until(edit game, 7 * day + 9 * hour)
+  expect game.score() == final
+
+  // One plane came on the first day, in the afternoon, and three on each of the other six.
+  expect game.airways.allowance == 12 + 1 + 18
+}
+
+test "the autopilot is a match for the rival" {
+  set_time_limit(120s)
+  var game = Game.new(1)
+  game.has_autopilot = true
+  play_until(edit game, 4 * day)
+  score = game.score()
+  expect (score.player - score.rival).abs() < score.rival / 5
+}
