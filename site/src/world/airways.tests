@@ -28,8 +28,8 @@ test "a hub's planes carry strangers who are bound for its other spokes" {
     if journey.airline == :player and journey.wish.from == 3 { destinations.add(journey.wish.to) }
   }
 
-  // The hub is so far off the way from 3 to 1 that nobody has the patience for that trip.
-  expect [0, 1, 2, 4, 5].filter(city => destinations.has(city)) == [0, 2, 4, 5]
+  // The hub is so far off the way from 3 to 4 that nobody has the patience for that trip.
+  expect [0, 1, 2, 4, 5].filter(city => destinations.has(city)) == [0, 1, 2, 5]
 }
 
 test "the journal holds exactly one day of travelers" {

@@ -18,7 +18,7 @@ pub fn Terrain.height(self, at: Vec2) -> F32 {
 
   // The land sinks toward the map's edges, so that it's always surrounded by sea.
   outward = ((at / extent - 0.5) * 2).map(x => x * x).length()
-  rough_noise(place + warp * 1.1) - 0.44 - smoothstep(0.55, 1.25, outward) * 0.4
+  rough_noise(place + warp * 0.35) - 0.44 - smoothstep(0.55, 1.25, outward) * 0.4
 }
 
 // Each layer is finer and fainter than the last, and is turned so that no grid shows.

@@ -1,0 +1,42 @@
+// Helpers for the tests that open the page and look at its picture.
+import shading { Vec2, vec2 }
+import test_tabs { BrowserTab, TestColor, css, open_blank_tab, wait }
+import ../draw/camera { Camera }
+import ../rules/basics { CityId }
+import ../world/atlas { Atlas }
+
+pub fn canvas() -> Text { css("canvas") }
+
+// The test's GPU is drawn in software, so it only draws when `develop` asks.
+pub fn open_map(width: Int = 900, height: Int = 560) -> BrowserTab {
+  tab = open_blank_tab()
+  tab.add_gpu()
+  tab.resize(width, height)
+  tab.set_frame_rate(10)
+  tab.visit("/")
+  develop(tab)
+  tab
+}
+
+pub fn develop(tab: BrowserTab) {
+  tab.set_gpu_drawing(true)
+  wait(200ms)
+  tab.set_gpu_drawing(false)
+}
+
+pub fn camera_of(tab: BrowserTab) -> Camera {
+  frame = tab.bounding_box(canvas())
+  Camera.fitting(vec2(F32(frame.width), F32(frame.height)))
+}
+
+pub fn place_of(tab: BrowserTab, city: CityId) -> Vec2 {
+  camera_of(tab).to_screen(Atlas.new(1).cities[city].at)
+}
+
+pub fn color_at(tab: BrowserTab, at: Vec2) -> TestColor {
+  tab.color_at(canvas(), F64(at.x), F64(at.y))
+}
+
+pub fn brightness(color: TestColor) -> Int { color.r + color.g + color.b }
+
+pub fn point_at(tab: BrowserTab, at: Vec2) { tab.point_at(canvas(), F64(at.x), F64(at.y)) }
