@@ -1,7 +1,8 @@
 import shading { vec2 }
 import test_tabs { css, open_tab, wait }
 import ./page/looking {
-  brightness, camera_of, canvas, color_at, develop, open_map, place_of, point_at,
+  arc_of, brightness, colors_along, camera_of, canvas, color_at, develop, open_map, place_of,
+  point_at,
 }
 import ./world/atlas { Atlas }
 
@@ -14,7 +15,7 @@ test "the map shows sea, land, and each city in its color above its name" {
   expect sea.b > sea.g > sea.r and land.g > sea.g + 10
 
   (west, east) = (color_at(tab, place_of(tab, 0)), color_at(tab, place_of(tab, 1)))
-  expect west.r > west.g + 60 and east.g > east.r + 60
+  expect west.r > west.g > west.b + 60 and east.g > east.r + 60
 
   name = tab.bounding_box(css(".city", text: Atlas.new(1).cities[0].name))
   expect (name.x + name.width / 2.0 - F64(place_of(tab, 0).x)).abs() < 1.0
@@ -32,4 +33,26 @@ test "the map comes back after the GPU has been lost" {
   wait(3s)
   develop(tab)
   expect color_at(tab, place_of(tab, 0)) == before
+}
+
+test "each side of an arc shimmers in the colors of where its travelers are bound" {
+  set_time_limit(120s)
+  tab = open_map()
+
+  // City 2 is blue, and city 0 is amber.
+  outward = colors_along(tab, arc_of(tab, :player, 0, 2), 3)
+  homeward = colors_along(tab, arc_of(tab, :player, 2, 0), 3)
+  expect outward.count(color => color.b > 150 and color.b > color.r + 30) >= 6
+  expect homeward.count(color => color.r > 150 and color.r > color.b + 30) >= 3
+
+  develop(tab)
+  expect colors_along(tab, arc_of(tab, :player, 0, 2), 3) != outward
+}
+
+test "the rival's routes are red lines, and a route that nobody flies isn't drawn" {
+  set_time_limit(120s)
+  tab = open_map()
+  flown = colors_along(tab, arc_of(tab, :rival, 1, 3), 0)
+  expect flown.count(color => color.r > color.g + 25) >= 8
+  expect colors_along(tab, arc_of(tab, :rival, 8, 3), 0).count(color => color.r > 90) <= 2
 }

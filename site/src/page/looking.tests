@@ -1,8 +1,9 @@
 // Helpers for the tests that open the page and look at its picture.
 import shading { Vec2, vec2 }
 import test_tabs { BrowserTab, TestColor, css, open_blank_tab, wait }
+import ../draw/arc { Arc }
 import ../draw/camera { Camera }
-import ../rules/basics { CityId }
+import ../rules/basics { Airline, CityId }
 import ../world/atlas { Atlas }
 
 pub fn canvas() -> Text { css("canvas") }
@@ -40,3 +41,12 @@ pub fn color_at(tab: BrowserTab, at: Vec2) -> TestColor {
 pub fn brightness(color: TestColor) -> Int { color.r + color.g + color.b }
 
 pub fn point_at(tab: BrowserTab, at: Vec2) { tab.point_at(canvas(), F64(at.x), F64(at.y)) }
+
+pub fn arc_of(tab: BrowserTab, airline: Airline, from: CityId, to: CityId) -> Arc {
+  Arc.between(Atlas.new(1), airline, from, to).on_screen(camera_of(tab))
+}
+
+// The colors along the middle of an arc, `offset` pixels to its right.
+pub fn colors_along(tab: BrowserTab, arc: Arc, offset: F32) -> List<TestColor> {
+  List.filled_by(12, k => color_at(tab, arc.beside(0.3 + F32(k) * 0.03, offset)))
+}

@@ -29,12 +29,16 @@ task find_gpu {
 task paint {
   run while @has_gpu == true and @screen is some(canvas)
 
-  var picture = Scene.new()
+  var picture = Scene.new(), edition = -1
   loop {
-    _ = await Window.next_frame()
+    now = await Window.next_frame()
     graphics.resize_to_display(canvas)
     viewport.resize(vec2(F32(canvas.client_width), F32(canvas.client_height)))
-    picture.draw(canvas, session.game, viewport.camera)
+    if replace(edit edition, session.edition) != session.edition {
+      picture.update(session.game.airways, session.traffic)
+    }
+
+    picture.draw(canvas, session.game.airways, viewport.camera, F32(now / 1000.0))
   }
 }
 

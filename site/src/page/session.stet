@@ -1,5 +1,6 @@
 // The game that's being played, and the clock that drives it.
 import ../world/game { Game }
+import ../world/traffic { Traffic }
 
 const first_seed = 1
 const minutes_a_second = 20.0
@@ -11,6 +12,18 @@ pub var atlas = @game.airways.atlas
 
 // How far the clock has gone into the minute that the game is about to play.
 pub var fraction = 0.0
+
+// The figures are worked out a few times a second, and `edition` counts those times.
+pub var traffic = Traffic.of(@game.airways)
+pub var edition = 0
+
+task keep_figures {
+  loop {
+    await sleep(400ms)
+    @traffic = Traffic.of(@game.airways)
+    @edition += 1
+  }
+}
 
 task keep_time {
   var last_frame = await Window.next_frame()

@@ -4,9 +4,8 @@ import shading { Vec2, vec2 }
 import ../rules/basics { CityId, Route, city_count }
 import ./terrain { Terrain, extent }
 
-// `population` is in thousands. `hue` goes from 0 to 1 around the map, so a traveler's color says
-// roughly where they're bound.
-pub data City { name: Text, at: Vec2, population: Int, hue: F32 = 0 }
+// `population` is in thousands, and `hue` goes from 0 to 1 around the wheel of colors.
+pub data City { name: Text, at: Vec2, population: Int, hue: F32 }
 
 // The cities are in order of size. The first two are equal, so that neither airline starts ahead.
 pub type Atlas { pub readonly terrain: Terrain, pub readonly cities: List<City> }
@@ -39,7 +38,8 @@ pub fn Atlas.new(seed: Int) -> Atlas {
     name: chosen[rank],
     at: sites[rank],
     population: 36_000 / (max(rank, 1) + 4),
-    hue: F32(sites.count(other => bearing(other) < bearing(sites[rank]))) / F32(city_count),
+    // Striding around the wheel gives the largest cities the most different colors.
+    hue: F32((8 + 11 * rank) % city_count) / F32(city_count),
   })
 
   Atlas { terrain: land, cities }
@@ -61,8 +61,6 @@ fn promote_nearest(edit sites: List<Vec2>, rank: Int, target: Vec2) {
     if (sites[k] - target).length() < (sites[rank] - target).length() { sites.swap(k, rank) }
   }
 }
-
-fn bearing(at: Vec2) -> F32 { (at.y - extent.y / 2).atan2(at.x - extent.x / 2) }
 
 pub fn Atlas.distance(self, from: CityId, to: CityId) -> F32 {
   (@cities[from].at - @cities[to].at).length()

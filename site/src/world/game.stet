@@ -10,8 +10,8 @@ pub const season_days = 7
 const opening_routes = 9
 const opening_allowance = 12
 
-// The player arrives to find the morning's flights in the air.
-const opening_time = 10 * hour
+// The player arrives to find a day's traffic already under way.
+const opening_time = 17 * hour
 
 const delivery_interval = 8 * hour
 const planning_interval = 2 * hour

@@ -13,7 +13,7 @@ test "both airlines open with nine planes flying and three to spare" {
 test "the rival puts its planes to work, and leaves the player's alone" {
   var game = Game.new(1)
   before = game.airways.routes(:player)
-  play_until(edit game, 20 * hour)
+  play_until(edit game, day + 4 * hour)
   expect game.airways.allowance == 13
   expect game.airways.spare_planes(:rival) == 0
   expect game.airways.routes(:player) == before
@@ -40,8 +40,8 @@ test "a player who does nothing loses the week, and then the score stands" {
   play_until(edit game, 7 * day + 9 * hour)
   expect game.score() == final
 
-  // One plane came on the first day, in the afternoon, and three on each of the other six.
-  expect game.airways.allowance == 12 + 1 + 18
+  // Three planes came on each day but the first.
+  expect game.airways.allowance == 12 + 6 * 3
 }
 
 test "the autopilot is a match for the rival" {
