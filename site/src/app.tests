@@ -4,7 +4,9 @@ import ./page/looking {
   arc_of, brightness, colors_along, camera_of, canvas, color_at, develop, open_map, place_of,
   point_at,
 }
+import ./rules/basics { Airline }
 import ./world/atlas { Atlas }
+import ./world/game { Game }
 
 with test_tabs
 
@@ -55,4 +57,28 @@ test "the rival's routes are red lines, and a route that nobody flies isn't draw
   flown = colors_along(tab, arc_of(tab, :rival, 1, 3), 0)
   expect flown.count(color => color.r > color.g + 25) >= 8
   expect colors_along(tab, arc_of(tab, :rival, 8, 3), 0).count(color => color.r > 90) <= 2
+}
+
+test "a plane is as far along its arc as its timetable says, with its passengers behind it" {
+  set_time_limit(120s)
+  tab = open_map()
+  airways = Game.new(1).airways
+
+  // The page has been open for about two of the game's minutes.
+  now = airways.now + 2
+  for airline in Airline.all {
+    flights = airways.market.fleet(airline).filter_map(plane => plane.flights.first())
+    flight = flights.first_where(
+      each => each.sold > 8 and each.departs + 40 < now < each.arrives - 15
+    ) else panic("none is cruising")
+    arc = arc_of(tab, airline, flight.from, flight.to)
+    along = F32(now - flight.departs) / F32(flight.arrives - flight.departs)
+    livery = if airline == :player { (246, 250, 255) } else { (255, 75, 69) }
+    hull = color_at(tab, arc.point(along))
+    expect (hull.r, hull.g, hull.b) == livery
+
+    // Beads have dark rims, which sparks don't.
+    tail = List.filled_by(12, k => color_at(tab, arc.beside(along - F32(11 + k) / arc.span(), 1.5)))
+    expect tail.any(color => brightness(color) > 260) and tail.any(color => brightness(color) < 200)
+  }
 }

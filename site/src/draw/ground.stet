@@ -95,7 +95,7 @@ fn Sprawl.light(self, land: Terrain, at: Vec2) -> F32 {
 pub fn lit(texel: Rgba, at: Vec2, days: F32) -> Rgb {
   sun = -cos((days + (at.x + at.y * 0.3 - extent.x * 0.6) / extent.x * 0.12) * tau)
   daylight = smoothstep(-0.35, 0.35, sun)
-  twilight = exp(-sun * sun * 22)
-  light = rgb(0.36, 0.42, 0.62).mix(rgb(1, 1, 0.95), daylight) + rgb(0.9, 0.12, 0.02) * twilight
+  twilight = exp(-sun * sun * 60)
+  light = rgb(0.42, 0.52, 0.75).mix(rgb(0.8, 1.05, 1.15), daylight) + rgb(1.3, 0, 0.1) * twilight
   texel.rgb() * light + rgb(0.6, 0.3, 0.09) * (texel.a * (1 - daylight * 0.88))
 }

@@ -3,7 +3,7 @@ import browser
 import gpu
 import graphics { Frame }
 import shading { transparent }
-import ../rules/basics { day }
+import ../rules/basics { Minute, day }
 import ../world/airways { Airways }
 import ../world/traffic { Traffic }
 import ./arc { Arc }
@@ -12,18 +12,33 @@ import ./colors
 import ./glow
 import ./ground { Ground }
 import ./lines { Line }
+import ./passengers { Bead }
+import ./planes
 import ./ribbons { Spark }
 import ./towns
 
-// What's kept from one frame to the next.
-pub type Scene { ground: Ground? = none, sparks: gpu.Buffer<Spark>, routes: List<Line> = [] }
+// `seconds` drives the shimmer, and `fraction` is how far the game has gone into its minute.
+pub data Time { seconds: F32, fraction: F32 }
 
-pub fn Scene.new() -> Scene { Scene { sparks: gpu.Buffer.of([]) } }
+// What's kept from one frame to the next. `updated` is the game's time at the last update.
+pub type Scene {
+  ground: Ground? = none,
+  sparks: gpu.Buffer<Spark>,
+  beads: gpu.Buffer<Bead>,
+  routes: List<Line> = [],
+  updated: Minute = 0,
+}
+
+pub fn Scene.new() -> Scene {
+  Scene { sparks: gpu.Buffer.of([]), beads: gpu.Buffer.of([]) }
+}
 
 // There are thousands of travelers, so the page calls this only a few times a second. The shaders
 // keep them moving in between.
 pub fn Scene.update(edit self, airways: Airways, traffic: Traffic) {
   @sparks = gpu.Buffer.of(ribbons.sparks(airways, traffic))
+  @beads = gpu.Buffer.of(passengers.beads(airways))
+  @updated = airways.now
   @routes = traffic.services.map((service, _) => Line {
     arc: Arc.between(airways.atlas, service.airline, service.route.low, service.route.high),
     color: colors.livery(service.airline) * if service.airline == :player { 0.3 } else { 0.6 },
@@ -35,7 +50,7 @@ pub fn Scene.draw(
   canvas: HTMLCanvasElement,
   airways: Airways,
   camera: Camera,
-  seconds: F32,
+  time: Time,
 ) {
   var frame = Frame.new(canvas)
   var land = @ground.take() else Ground.new(frame, airways.atlas, camera)
@@ -43,8 +58,8 @@ pub fn Scene.draw(
 
   lights = frame.render_to_texture(frame.width, frame.height, transparent, (edit pass) => {
     pass.camera = camera.pixels()
-    lines.draw(edit pass, @routes, camera, seconds)
-    ribbons.draw(edit pass, @sparks, camera, seconds)
+    lines.draw(edit pass, @routes, camera, time.seconds)
+    ribbons.draw(edit pass, @sparks, camera, time.seconds)
   })
 
   halo = glow.of(edit frame, lights, camera.size)
@@ -57,7 +72,9 @@ pub fn Scene.draw(
         + glow.soften(light)
     })
 
+    passengers.draw(edit pass, @beads, camera, F32(airways.now - @updated) + time.fraction)
     towns.draw(edit pass, airways.atlas, camera)
+    planes.draw(edit pass, airways, camera, time.fraction)
   })
 
   @ground = land

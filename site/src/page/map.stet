@@ -4,7 +4,7 @@ import gpu
 import graphics
 import shading { vec2 }
 import extra/gestures
-import ../draw/scene { Scene }
+import ../draw/scene { Scene, Time }
 import ../draw/towns
 import ./session
 import ./viewport
@@ -38,7 +38,8 @@ task paint {
       picture.update(session.game.airways, session.traffic)
     }
 
-    picture.draw(canvas, session.game.airways, viewport.camera, F32(now / 1000.0))
+    time = Time { seconds: F32(now / 1000.0), fraction: F32(session.fraction) }
+    picture.draw(canvas, session.game.airways, viewport.camera, time)
   }
 }
 

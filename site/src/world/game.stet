@@ -11,7 +11,7 @@ const opening_routes = 9
 const opening_allowance = 12
 
 // The player arrives to find a day's traffic already under way.
-const opening_time = 17 * hour
+const opening_time = 19 * hour
 
 const delivery_interval = 8 * hour
 const planning_interval = 2 * hour

@@ -1,0 +1,65 @@
+// The planes that are in the air.
+import gpu
+import graphics { RenderPass }
+import shading { Quad, Rgb, Rgba, Vec2, smoothstep, vec2 }
+import ../rules/basics { Airline }
+import ../world/airways { Airways }
+import ./arc { Arc }
+import ./camera { Camera, coverage }
+import ./colors
+
+// `size` is in pixels, from the middle to the nose.
+data Marker { at: Vec2, heading: Vec2, size: F32, color: Rgb }
+
+// `fraction` is how far the clock has gone into the minute, so that planes glide between steps.
+pub fn draw(edit pass: RenderPass, airways: Airways, camera: Camera, fraction: F32) {
+  var markers = List<Marker>()
+  for airline in [Airline.rival, Airline.player] {
+    for plane in airways.market.fleet(airline) {
+      flight = plane.flights.first() else continue
+      if not flight.is_in_the_air(airways.now) { continue }
+      arc = Arc.between(airways.atlas, airline, flight.from, flight.to).on_screen(camera)
+      along = (F32(airways.now - flight.departs) + fraction) / F32(flight.arrives - flight.departs)
+      climb = smoothstep(0, 40, min(along, 1 - along) * arc.span())
+      markers.push(Marker {
+        at: arc.point(along),
+        heading: arc.heading(along),
+        size: (5 + 5 * climb) * camera.mark_scale(),
+        color: colors.livery(airline) * if flight.seats == 0 { 0.3 } else { 1.0 },
+      })
+    }
+  }
+
+  pass.draw_quads(
+    gpu.Buffer.of(markers),
+    :alpha,
+    marker => marker.quad(),
+    (pixel, marker) => marker.color_at((pixel.uv * 2 - 1) * margin),
+  )
+}
+
+// The quad is larger than the plane, to leave room for a dark outline.
+const margin: F32 = 1.4
+
+fn Marker.quad(self) -> Quad {
+  forward = @heading * (@size * margin)
+  Quad { center: @at, across: forward, down: forward.perpendicular() }
+}
+
+fn Marker.color_at(self, place: Vec2) -> Rgba {
+  depth = -distance_to_plane(vec2(place.x, place.y.abs())) * @size
+  colors.ink.mix(@color, coverage(depth)).with_alpha(smoothstep(-2.5, -0.3, depth))
+}
+
+// The plane points along x, and is the same on both sides.
+fn distance_to_plane(place: Vec2) -> F32 {
+  body = distance_to_limb(place, vec2(0.8, 0), vec2(-0.8, 0), 0.17, 0.1)
+  wing = distance_to_limb(place, vec2(0.15, 0), vec2(-0.33, 0.9), 0.22, 0.06)
+  tail = distance_to_limb(place, vec2(-0.7, 0), vec2(-0.92, 0.34), 0.11, 0.05)
+  min(body, min(wing, tail))
+}
+
+fn distance_to_limb(place: Vec2, root: Vec2, tip: Vec2, root_radius: F32, tip_radius: F32) -> F32 {
+  along = shading.saturate((place - root).dot(tip - root) / (tip - root).length_squared())
+  (place - root.mix(tip, along)).length() - shading.mix(root_radius, tip_radius, along)
+}
