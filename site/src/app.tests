@@ -1,8 +1,8 @@
-import shading { vec2 }
-import test_tabs { css, open_tab, wait }
+import shading { direction, vec2 }
+import test_tabs { TestColor, css, wait }
 import ./page/looking {
-  arc_of, brightness, colors_along, camera_of, canvas, color_at, develop, open_map, place_of,
-  point_at,
+  arc_of, brightness, colors_along, camera_of, canvas, color_at, develop, is_close, open_map,
+  place_of, point_at,
 }
 import ./rules/basics { Airline }
 import ./world/atlas { Atlas }
@@ -59,13 +59,13 @@ test "the rival's routes are red lines, and a route that nobody flies isn't draw
   expect colors_along(tab, arc_of(tab, :rival, 8, 3), 0).count(color => color.r > 90) <= 2
 }
 
-test "a plane is as far along its arc as its timetable says, with its passengers behind it" {
+test "a plane is as far along its arc as its timetable says" {
   set_time_limit(120s)
   tab = open_map()
   airways = Game.new(1).airways
 
-  // The page has been open for about two of the game's minutes.
-  now = airways.now + 2
+  // The page has been open for about one of the game's minutes.
+  now = airways.now + 1
   for airline in Airline.all {
     flights = airways.market.fleet(airline).filter_map(plane => plane.flights.first())
     flight = flights.first_where(
@@ -76,9 +76,32 @@ test "a plane is as far along its arc as its timetable says, with its passengers
     livery = if airline == :player { (246, 250, 255) } else { (255, 75, 69) }
     hull = color_at(tab, arc.point(along))
     expect (hull.r, hull.g, hull.b) == livery
-
-    // Beads have dark rims, which sparks don't.
-    tail = List.filled_by(12, k => color_at(tab, arc.beside(along - F32(11 + k) / arc.span(), 1.5)))
-    expect tail.any(color => brightness(color) > 260) and tail.any(color => brightness(color) < 200)
   }
+}
+
+// A bead is exactly the color of its destination's disc, which a spark never is.
+test "passengers follow their plane, and those who are changing planes circle the hub" {
+  set_time_limit(120s)
+  tab = open_map()
+  airways = Game.new(1).airways
+  now = airways.now + 1
+  flights = airways.market.player_fleet.filter_map(plane => plane.flights.first())
+  flight = flights.first_where(
+    each => each.from == 0 and each.departs + 30 < now < each.arrives - 15
+  ) else panic("none is outbound")
+  arc = arc_of(tab, :player, flight.from, flight.to)
+  along = F32(now - flight.departs) / F32(flight.arrives - flight.departs)
+  destination = color_at(tab, place_of(tab, flight.to))
+  behind = List.filled_by(20, k => color_at(tab, arc.beside(along - F32(10 + k) / arc.span(), 1.7)))
+  ahead = List.filled_by(20, k => color_at(tab, arc.beside(along + F32(10 + k) / arc.span(), 1.7)))
+  expect behind.count(color => is_close(color, destination)) >= 3
+  expect not ahead.any(color => is_close(color, destination))
+
+  // This looks to the southeast of the hub, where no route runs.
+  discs = List.filled_by(13, city => color_at(tab, place_of(tab, city)))
+  ring = List.filled_by(
+    120,
+    k => color_at(tab, place_of(tab, 0) + direction(0.7 + F32(k / 12) * 0.08) * F32(16 + k % 12)),
+  )
+  expect ring.any(color => discs.any(disc => is_close(color, disc)))
 }

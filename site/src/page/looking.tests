@@ -9,7 +9,7 @@ import ../world/atlas { Atlas }
 pub fn canvas() -> Text { css("canvas") }
 
 // The test's GPU is drawn in software, so it only draws when `develop` asks.
-pub fn open_map(width: Int = 900, height: Int = 560) -> BrowserTab {
+pub fn open_map(width: Int = 1100, height: Int = 560) -> BrowserTab {
   tab = open_blank_tab()
   tab.add_gpu()
   tab.resize(width, height)
@@ -36,6 +36,10 @@ pub fn place_of(tab: BrowserTab, city: CityId) -> Vec2 {
 
 pub fn color_at(tab: BrowserTab, at: Vec2) -> TestColor {
   tab.color_at(canvas(), F64(at.x), F64(at.y))
+}
+
+pub fn is_close(a: TestColor, b: TestColor) -> Bool {
+  (a.r - b.r).abs() + (a.g - b.g).abs() + (a.b - b.b).abs() < 12
 }
 
 pub fn brightness(color: TestColor) -> Int { color.r + color.g + color.b }

@@ -3,36 +3,63 @@ import ../world/game { Game }
 import ../world/traffic { Traffic }
 
 const first_seed = 1
-const minutes_a_second = 20.0
+const minutes_a_second = 15.0
+
+pub table Pace | label: Str     | factor: Int {
+  paused       | "Pause"        | 0
+  normal       | "Normal speed" | 1
+  fast         | "Fast"         | 3
+  fastest      | "Fastest"      | 10
+}
 
 pub var game = Game.new(first_seed)
-
-// This is apart from the game, so that the views of it aren't drawn again at every step.
-pub var atlas = @game.airways.atlas
+pub var pace = Pace.normal
 
 // How far the clock has gone into the minute that the game is about to play.
 pub var fraction = 0.0
 
-// The figures are worked out a few times a second, and `edition` counts those times.
+// The game changes at every frame. These copies change seldom, so their views are seldom redrawn.
+// `edition` counts the times that the figures have been worked out.
+pub var atlas = @game.airways.atlas
 pub var traffic = Traffic.of(@game.airways)
+pub var score = @game.score()
 pub var edition = 0
 
+pub live spare_planes = @game.airways.spare_planes(:player)
+
+pub fn set_pace(chosen: Pace) {
+  @pace = chosen
+  refresh_figures()
+}
+
+pub fn set_autopilot(is_on: Bool) { @game.has_autopilot = is_on }
+
+fn refresh_figures() {
+  @traffic = Traffic.of(@game.airways)
+  @score = @game.score()
+  @edition += 1
+}
+
 task keep_figures {
+  run while @pace != :paused
+
   loop {
-    await sleep(400ms)
-    @traffic = Traffic.of(@game.airways)
-    @edition += 1
+    await sleep(300ms)
+    refresh_figures()
   }
 }
 
 task keep_time {
+  run while @pace != :paused
+
   var last_frame = await Window.next_frame()
   loop {
     now = await Window.next_frame()
 
     // A hidden tab gets no frames, so the gap is limited.
-    @fraction += min(now - last_frame, 250.0) / 1000.0 * minutes_a_second
+    seconds = min(now - last_frame, 250.0) / 1000.0
     last_frame = now
+    @fraction += seconds * minutes_a_second * F64(@pace.factor)
     while @fraction >= 1.0 {
       @game.step()
       @fraction -= 1.0

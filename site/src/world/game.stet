@@ -79,6 +79,12 @@ pub fn Game.score(self) -> Score {
   Score { player: @airways.market.tally.with_player, rival: @airways.market.tally.with_rival }
 }
 
+// It's none once the last plane of the season has come.
+pub fn Game.next_delivery(self) -> Minute? {
+  next = (@airways.now / delivery_interval + 1) * delivery_interval
+  if next < season_days * day { next } else { none }
+}
+
 pub fn Game.take_news(edit self) -> List<News> { replace(edit @news, []) }
 
 fn Game.pass_midnight(edit self) {

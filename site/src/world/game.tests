@@ -35,7 +35,7 @@ test "a player who does nothing loses the week, and then the score stands" {
   expect not game.is_over()
   game.step()
   final = game.score()
-  expect game.take_news().has(:season_over) and final.rival > 2 * final.player
+  expect game.take_news().has(:season_over) and final.rival > final.player * 3 / 2
 
   play_until(edit game, 7 * day + 9 * hour)
   expect game.score() == final

@@ -1,0 +1,96 @@
+// The top of the panel: the clock, the score and the fleet.
+import icons { Icon }
+import ../rules/basics { day }
+import ../rules/market { Tally }
+import ../world/game { season_days }
+import ./session { Pace }
+import ./words
+
+pub view ClockBar() {
+  // The minutes go by too quickly to read, so they're rounded.
+  live time = session.game.airways.now / 10 * 10
+  live is_over = session.game.is_over()
+
+  <div class="clock">
+    <p>
+      <strong class="time">{words.time_of_day(@time)}</strong>
+      <span class="day muted">
+        if @is_over { "Day {@time / day + 1}" } else { "Day {@time / day + 1} of {season_days}" }
+      </span>
+    </p>
+    <div class="segmented" role="group" aria-label="Speed">
+      for pace in Pace.all {
+        <button
+          class="small"
+          aria-label={pace.label}
+          aria-pressed={session.pace == pace}
+          on.click={session.set_pace(pace)}
+        >
+          if pace == :paused { <Icon name={icons.pause}/> } else { "{pace.factor}×" }
+        </button>
+      }
+    </div>
+  </div>
+}
+
+pub view Score() {
+  <section class="score" aria-label="Travelers carried this season">
+    <dl>
+      <div class="player"><dt>"You carried"</dt><dd>{session.score.player.with_commas()}</dd></div>
+      <div class="rival"><dt>"Rival carried"</dt><dd>{session.score.rival.with_commas()}</dd></div>
+    </dl>
+    <Shares tally={session.traffic.everyone} who="travelers in the last 24 hours"/>
+  </section>
+}
+
+// What some travelers did, as a bar and in figures.
+pub view Shares(tally: Tally, who: Str) {
+  <div class="shares">
+    <ShareBar tally={tally}/>
+    <p>
+      "Of {tally.travelers.with_commas()} {who}, "
+      <b class="player">"{tally.with_player.with_commas()} chose you"</b> ", "
+      <b class="rival">"{tally.with_rival.with_commas()} the rival"</b>
+      " and {tally.stayed_home.with_commas()} stayed home."
+    </p>
+  </div>
+}
+
+pub view ShareBar(tally: Tally) {
+  <span class="bar" aria-hidden="true">
+    <i class="player" style.flex-grow="{tally.with_player}"></i>
+    <i class="rival" style.flex-grow="{tally.with_rival}"></i>
+    <i class="home" style.flex-grow="{tally.stayed_home}"></i>
+  </span>
+}
+
+pub view Fleet() {
+  live allowance = session.game.airways.allowance
+  live next = session.game.next_delivery()
+  live has_autopilot = session.game.has_autopilot
+
+  <section class="fleet" aria-label="Your fleet">
+    <div class="planes" aria-hidden="true">
+      for k in 0..@allowance {
+        <span class.spare={k >= @allowance - session.spare_planes}><Icon name={icons.plane}/></span>
+      }
+    </div>
+    <p>
+      <b class.spare={session.spare_planes > 0}>
+        {session.spare_planes.with_noun("spare plane", "spare planes")}
+      </b>
+      if @next is some(time) {
+        <span class="muted">" · another at {words.time_of_day(time)}"</span>
+      }
+    </p>
+    <label data-tip="Let the rival's planner run your airline too">
+      <input
+        type="checkbox"
+        role="switch"
+        checked={@has_autopilot}
+        on.change={session.set_autopilot(checked)}
+      />
+      "Autopilot"
+    </label>
+  </section>
+}

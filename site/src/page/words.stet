@@ -1,0 +1,18 @@
+// How times and airlines are written on the page.
+import ../rules/basics { Airline, Minute, day, hour }
+
+pub fn time_of_day(time: Minute) -> Text {
+  "{(time % day / hour).zero_pad(2)}:{(time % hour).zero_pad(2)}"
+}
+
+pub fn duration(minutes: Int) -> Text {
+  if minutes < hour { "{minutes} min" } else { "{minutes / hour} h {(minutes % hour).zero_pad(2)}" }
+}
+
+pub table airline_name(airline: Airline) -> Str {
+  :player => "You"
+  :rival  => "Rival"
+}
+
+expect time_of_day(day + 9 * hour + 5) == "09:05"
+expect duration(59) == "59 min" and duration(125) == "2 h 05"
