@@ -23,16 +23,13 @@ main { position: fixed; inset: 0; display: grid; grid-template-columns: 1fr 340p
 .map canvas { position: absolute; inset: 0; width: 100%; height: 100%; touch-action: none; }
 .no-gpu { position: absolute; inset: 45% 1rem auto; text-align: center; }
 
-.city {
-  position: absolute;
-  translate: -50% 2px;
-  font-size: 11px;
-  white-space: nowrap;
-  color: #a9bbd0;
-  text-shadow: 0 0 3px #000, 0 1px 2px #000, 0 0 6px #000;
-  pointer-events: none;
-}
+.labels { pointer-events: none; }
+.labels > * { position: absolute; white-space: nowrap; }
+.city { translate: -50% 2px; font-size: 11px; color: #a9bbd0; text-shadow: 0 0 3px #000, 0 1px 2px #000, 0 0 6px #000; }
 .city.large { font-size: 13px; font-weight: 600; color: #e9f1fb; }
+.crowded .city:not(.large) { display: none; }
+.crowded .city.large { font-size: 10px; }
+.feed { translate: -50% -50%; padding: 0 6px; border-radius: 9px; font-size: 11px; font-weight: 700; color: #1c1300; background: var(--gold); }
 
 /* The panel */
 

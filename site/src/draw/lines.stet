@@ -3,15 +3,17 @@ import gpu
 import graphics { RenderPass }
 import shading { Rgb, Vec2, fract, smoothstep, vec2 }
 import ./arc { Arc }
-import ./camera { Camera, coverage }
+import ./camera { coverage }
+import ./stage { Shine, Stage }
 
 // The arc is in the map's units, and the rest is in pixels. A `dash` of 0 gives a solid line.
-pub data Line { arc: Arc, color: Rgb, width: F32 = 1, dash: F32 = 0 }
+pub data Line { arc: Arc, color: Rgb, shine: Shine = Shine {}, width: F32 = 1, dash: F32 = 0 }
 
 const segments = 32
 
-// Dashes march from the start of a line to its end as `seconds` go by.
-pub fn draw(edit pass: RenderPass, all: [Line], camera: Camera, seconds: F32) {
+// Dashes march from the start of a line to its end.
+pub fn draw(edit pass: RenderPass, all: [Line], stage: Stage) {
+  camera = stage.camera
   lines = gpu.Buffer.of(all)
   pass.draw(
     :triangle_strip,
@@ -27,7 +29,7 @@ pub fn draw(edit pass: RenderPass, all: [Line], camera: Camera, seconds: F32) {
     },
     (_, place, k) => {
       line = try lines.items().get(k)
-      line.color.with_alpha(line.coverage_at(place, seconds))
+      line.color.with_alpha(line.coverage_at(place, stage.seconds) * line.shine.on(stage))
     },
   )
 }

@@ -8,12 +8,14 @@ import ../world/airways { Airways }
 import ./arc { Arc }
 import ./camera { Camera, coverage }
 import ./colors
+import ./stage { Emphasis, Shine, Stage }
 
 // One leg of a journey. Its times are in minutes from when the beads were made. `landed` is when
 // the leg before it ends, and is the same as `departs` on a first leg.
 pub data Bead {
   arc: Arc,
   color: Rgb,
+  shine: Shine,
   landed: F32,
   departs: F32,
   arrives: F32,
@@ -24,7 +26,7 @@ pub data Bead {
 // The last row is still coming in to land for about this many minutes after its plane.
 const stragglers = 30
 
-pub fn beads(airways: Airways) -> List<Bead> {
+pub fn beads(airways: Airways, emphasis: Emphasis) -> List<Bead> {
   tints = airways.atlas.cities.map(city => colors.of_hue(city.hue))
   var found = List<Bead>()
   for journey in airways.journal.journeys {
@@ -34,7 +36,8 @@ pub fn beads(airways: Airways) -> List<Bead> {
       landed = if k == 0 { hop.departs } else { journey.hops[k - 1].arrives }
       found.push(Bead {
         arc: Arc.between(airways.atlas, airline, hop.from, hop.to),
-        color: tints[journey.wish.to] * if airline == :player { 1.0 } else { 0.5 },
+        color: tints[journey.wish.to],
+        shine: emphasis.shine(journey),
         landed: F32(landed - airways.now),
         departs: F32(hop.departs - airways.now),
         arrives: F32(hop.arrives - airways.now),
@@ -47,8 +50,9 @@ pub fn beads(airways: Airways) -> List<Bead> {
   found
 }
 
-// `minutes` is how long ago the beads were made.
-pub fn draw(edit pass: RenderPass, all: gpu.Buffer<Bead>, camera: Camera, minutes: F32) {
+// `age` is how many of the game's minutes ago the beads were made.
+pub fn draw(edit pass: RenderPass, all: gpu.Buffer<Bead>, stage: Stage, age: Int) {
+  (camera, minutes) = (stage.camera, F32(age) + stage.fraction)
   radius = 1.7 * camera.mark_scale()
   pass.draw_quads(
     all,
@@ -57,7 +61,7 @@ pub fn draw(edit pass: RenderPass, all: gpu.Buffer<Bead>, camera: Camera, minute
       some(at) => Quad.square(at, radius + 2)
       none => Quad.square(Vec2.zero(), 0)
     },
-    (pixel, bead) => bead.color_at(radius - (pixel.uv * 2 - 1).length() * (radius + 2)),
+    (pixel, bead) => bead.color_at(radius - (pixel.uv * 2 - 1).length() * (radius + 2), stage),
   )
 }
 
@@ -81,6 +85,8 @@ fn Bead.orbit(self, minutes: F32) -> Vec2 {
   direction(@luck * tau + waited * 0.7 / distance) * (distance * out)
 }
 
-fn Bead.color_at(self, depth: F32) -> Rgba {
-  colors.ink.mix(@color, coverage(depth)).with_alpha(smoothstep(-1.8, -0.2, depth))
+fn Bead.color_at(self, depth: F32, stage: Stage) -> Rgba {
+  color = @color * min(@shine.on(stage), 1).sqrt()
+  opacity = min(@shine.on(stage) * 6, 1)
+  colors.ink.mix(color, coverage(depth)).with_alpha(smoothstep(-1.8, -0.2, depth) * opacity)
 }

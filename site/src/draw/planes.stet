@@ -2,31 +2,28 @@
 import gpu
 import graphics { RenderPass }
 import shading { Quad, Rgb, Rgba, Vec2, smoothstep, vec2 }
-import ../rules/basics { Airline }
+import ../rules/basics { Airline, Route }
+import ../rules/plane { Flight }
 import ../world/airways { Airways }
+import ../world/traffic { Service }
 import ./arc { Arc }
-import ./camera { Camera, coverage }
+import ./camera { coverage }
 import ./colors
+import ./stage { Shine, Stage }
 
 // `size` is in pixels, from the middle to the nose.
-data Marker { at: Vec2, heading: Vec2, size: F32, color: Rgb }
+data Marker { at: Vec2, heading: Vec2, size: F32, color: Rgb, opacity: F32 }
 
-// `fraction` is how far the clock has gone into the minute, so that planes glide between steps.
-pub fn draw(edit pass: RenderPass, airways: Airways, camera: Camera, fraction: F32) {
+// Under the spotlight, only the planes on the `lit` services stay bright.
+pub fn draw(edit pass: RenderPass, airways: Airways, lit: Set<Service>, stage: Stage) {
   var markers = List<Marker>()
   for airline in [Airline.rival, Airline.player] {
     for plane in airways.market.fleet(airline) {
       flight = plane.flights.first() else continue
       if not flight.is_in_the_air(airways.now) { continue }
-      arc = Arc.between(airways.atlas, airline, flight.from, flight.to).on_screen(camera)
-      along = (F32(airways.now - flight.departs) + fraction) / F32(flight.arrives - flight.departs)
-      climb = smoothstep(0, 40, min(along, 1 - along) * arc.span())
-      markers.push(Marker {
-        at: arc.point(along),
-        heading: arc.heading(along),
-        size: (5 + 5 * climb) * camera.mark_scale(),
-        color: colors.livery(airline) * if flight.seats == 0 { 0.3 } else { 1.0 },
-      })
+      is_lit =
+        Route.between(flight.from, flight.to) is some(route) and lit.has(Service { airline, route })
+      markers.push(marker_for(airways, airline, flight, is_lit, stage))
     }
   }
 
@@ -36,6 +33,32 @@ pub fn draw(edit pass: RenderPass, airways: Airways, camera: Camera, fraction: F
     marker => marker.quad(),
     (pixel, marker) => marker.color_at((pixel.uv * 2 - 1) * margin),
   )
+}
+
+// A plane grows as it climbs. One that's only moving to a new route is faint.
+fn marker_for(
+  airways: Airways,
+  airline: Airline,
+  flight: Flight,
+  is_lit: Bool,
+  stage: Stage,
+) -> Marker {
+  arc = Arc.between(airways.atlas, airline, flight.from, flight.to).on_screen(stage.camera)
+  along =
+    (F32(airways.now - flight.departs) + stage.fraction) / F32(flight.arrives - flight.departs)
+  climb = smoothstep(0, 40, min(along, 1 - along) * arc.span())
+  shine = Shine {
+    usual: if flight.seats == 0 { 0.4 } else { 1.0 },
+    spotlit: if is_lit { 1.0 } else { 0.15 },
+  }
+
+  Marker {
+    at: arc.point(along),
+    heading: arc.heading(along),
+    size: (5 + 5 * climb) * stage.camera.mark_scale(),
+    color: colors.livery(airline),
+    opacity: shine.on(stage),
+  }
 }
 
 // The quad is larger than the plane, to leave room for a dark outline.
@@ -48,7 +71,7 @@ fn Marker.quad(self) -> Quad {
 
 fn Marker.color_at(self, place: Vec2) -> Rgba {
   depth = -distance_to_plane(vec2(place.x, place.y.abs())) * @size
-  colors.ink.mix(@color, coverage(depth)).with_alpha(smoothstep(-2.5, -0.3, depth))
+  colors.ink.mix(@color, coverage(depth)).with_alpha(smoothstep(-2.5, -0.3, depth) * @opacity)
 }
 
 // The plane points along x, and is the same on both sides.

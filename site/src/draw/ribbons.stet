@@ -5,20 +5,19 @@ import graphics { Fragment, RenderPass }
 import shading { Quad, Rgb, Rgba, exp, fract, random, sin, smoothstep }
 import ../rules/basics { Airline, city_count }
 import ../world/airways { Airways }
-import ../world/journal { Hop, Journey }
 import ../world/traffic { Service, Traffic }
 import ./arc { Arc }
-import ./camera { Camera }
 import ./colors
+import ./stage { Emphasis, Shine, Stage }
 
 // `lane` is how many pixels it keeps from the middle of the arc, and `phase` is where it starts.
-pub data Spark { arc: Arc, color: Rgb, lane: F32, phase: F32 }
+pub data Spark { arc: Arc, color: Rgb, shine: Shine, lane: F32, phase: F32 }
 
 // The travelers who fly one way along one arc, counted by their destination's place in the wheel
 // of colors. `before` adds up the counts of the earlier places.
 data Stream { counts: List<Int>, before: List<Int> = [], total: Int = 0 }
 
-pub fn sparks(airways: Airways, traffic: Traffic) -> List<Spark> {
+pub fn sparks(airways: Airways, traffic: Traffic, emphasis: Emphasis) -> List<Spark> {
   atlas = airways.atlas
   tints = atlas.cities.map(city => colors.of_hue(city.hue))
   places =
@@ -32,7 +31,8 @@ pub fn sparks(airways: Airways, traffic: Traffic) -> List<Spark> {
       stream = streams[stream_id(airline, hop.from, hop.to)] else continue
       found.push(Spark {
         arc: Arc.between(atlas, airline, hop.from, hop.to),
-        color: tints[journey.wish.to] * if airline == :player { 1.0 } else { 0.2 },
+        color: tints[journey.wish.to],
+        shine: emphasis.shine(journey),
         lane: stream.lane(places[journey.wish.to], random(2 * journey.id)),
         phase: random(2 * journey.id + 1),
       })
@@ -88,12 +88,12 @@ fn Stream.lane(self, place: Int, jitter: F32) -> F32 {
   1.5 + share * F32(@total).pow(0.75) * 0.17
 }
 
-pub fn draw(edit pass: RenderPass, all: gpu.Buffer<Spark>, camera: Camera, seconds: F32) {
+pub fn draw(edit pass: RenderPass, all: gpu.Buffer<Spark>, stage: Stage) {
   pass.draw_quads(
     all,
     :add,
-    spark => spark.quad(camera, seconds),
-    (pixel, spark) => spark.color_at(pixel, seconds),
+    spark => spark.quad(stage),
+    (pixel, spark) => spark.color_at(pixel, stage),
   )
 }
 
@@ -103,23 +103,24 @@ fn Spark.along(self, seconds: F32) -> F32 {
 }
 
 // The lanes draw together toward each end, so that a ribbon runs into its city.
-fn Spark.quad(self, camera: Camera, seconds: F32) -> Quad {
-  (arc, along, size) = (@arc.on_screen(camera), @along(seconds), camera.mark_scale())
+fn Spark.quad(self, stage: Stage) -> Quad {
+  (arc, along) = (@arc.on_screen(stage.camera), @along(stage.seconds))
+  size = stage.camera.mark_scale()
   spread = 1 - (2 * along - 1).powi(4) * 0.8
   heading = arc.heading(along)
   Quad {
     center: arc.beside(along, @lane * spread * size),
-    across: heading * (7 * size),
+    across: heading * (7 * size * max(@shine.on(stage), 1)),
     down: heading.perpendicular() * (1.5 * size),
   }
 }
 
-fn Spark.color_at(self, pixel: Fragment, seconds: F32) -> Rgba {
-  (place, along) = (pixel.uv * 2 - 1, @along(seconds))
+fn Spark.color_at(self, pixel: Fragment, stage: Stage) -> Rgba {
+  (place, along) = (pixel.uv * 2 - 1, @along(stage.seconds))
   streak = exp(-place.y * place.y * 4) * smoothstep(-1, 0.7, place.x) * smoothstep(1, 0.7, place.x)
-  twinkle = 0.55 + (sin(seconds * 2.3 + @phase * 4000) * 0.5 + 0.5).powi(8) * 1.3
+  twinkle = 0.55 + (sin(stage.seconds * 2.3 + @phase * 4000) * 0.5 + 0.5).powi(8) * 1.3
 
   // Hundreds of sparks meet at a hub, and would add up to a white blot.
   ends = smoothstep(0, 9, min(along, 1 - along) * @arc.span())
-  @color.with_alpha(streak * twinkle * ends)
+  @color.with_alpha(streak * twinkle * ends * @shine.on(stage))
 }

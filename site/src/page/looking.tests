@@ -9,12 +9,13 @@ import ../world/atlas { Atlas }
 pub fn canvas() -> Text { css("canvas") }
 
 // The test's GPU is drawn in software, so it only draws when `develop` asks.
-pub fn open_map(width: Int = 1100, height: Int = 560) -> BrowserTab {
+pub fn open_map(width: Int = 1100, height: Int = 560, is_paused: Bool = false) -> BrowserTab {
   tab = open_blank_tab()
   tab.add_gpu()
   tab.resize(width, height)
   tab.set_frame_rate(10)
   tab.visit("/")
+  if is_paused { tab.click("Pause") }
   develop(tab)
   tab
 }
@@ -53,4 +54,10 @@ pub fn arc_of(tab: BrowserTab, airline: Airline, from: CityId, to: CityId) -> Ar
 // The colors along the middle of an arc, `offset` pixels to its right.
 pub fn colors_along(tab: BrowserTab, arc: Arc, offset: F32) -> List<TestColor> {
   List.filled_by(12, k => color_at(tab, arc.beside(0.3 + F32(k) * 0.03, offset)))
+}
+
+pub fn click_at(tab: BrowserTab, at: Vec2) {
+  point_at(tab, at)
+  tab.pointer_down()
+  tab.pointer_up()
 }

@@ -1,17 +1,21 @@
-// The canvas, and the names that float over it.
+// The canvas, and the loop that paints it.
 import browser
 import gpu
 import graphics
 import shading { vec2 }
 import extra/gestures
-import ../draw/scene { Scene, Time }
-import ../draw/towns
+import ../draw/scene { Scene }
+import ../draw/stage { Stage }
+import ./attention
+import ./labels { Labels }
+import ./pointer
 import ./session
 import ./viewport
 
+const spotlight_seconds = 0.2
+
 var screen: HTMLCanvasElement? = none
 var has_gpu: Bool? = none
-var pointers = gestures.Pointers.new()
 
 // A browser may take its GPU away, as after a long sleep, and then have none for a while.
 task find_gpu {
@@ -29,17 +33,29 @@ task find_gpu {
 task paint {
   run while @has_gpu == true and @screen is some(canvas)
 
-  var picture = Scene.new(), edition = -1
+  var picture = Scene.new(), edition = -1, emphasis = attention.emphasis
+  var spotlight = 0.0, last_frame = await Window.next_frame()
   loop {
     now = await Window.next_frame()
     graphics.resize_to_display(canvas)
     viewport.resize(vec2(F32(canvas.client_width), F32(canvas.client_height)))
-    if replace(edit edition, session.edition) != session.edition {
-      picture.update(session.game.airways, session.traffic)
+
+    fade = (now - replace(edit last_frame, now)) / 1000.0 / spotlight_seconds
+    spotlight = (spotlight + if attention.current is none { -fade } else { fade }).clamp(0.0, 1.0)
+
+    // The old focus stays in the picture until its spotlight has faded.
+    is_fading = attention.current is none and spotlight > 0.0
+    if not is_fading and (edition, emphasis) != (session.edition, attention.emphasis) {
+      (edition, emphasis) = (session.edition, attention.emphasis)
+      picture.update(session.game.airways, session.traffic, emphasis)
     }
 
-    time = Time { seconds: F32(now / 1000.0), fraction: F32(session.fraction) }
-    picture.draw(canvas, session.game.airways, viewport.camera, time)
+    picture.draw(canvas, session.game.airways, Stage {
+      camera: viewport.camera,
+      seconds: F32(now / 1000.0),
+      fraction: F32(session.fraction),
+      spotlight: F32(spotlight),
+    })
   }
 }
 
@@ -49,30 +65,17 @@ pub view Chart() {
       role="img"
       aria-label="A map of forty cities, and the flights between them"
       on.mount={@screen = element}
-      on.pointerdown={@pointers.press(event)}
-      on.pointermove={if @pointers.move(event) is some(motion) { viewport.follow(motion) }}
-      on.pointerup={@pointers.lift(event)}
-      on.pointercancel={@pointers.cancel(event)}
+      on.pointerdown={pointer.press(event)}
+      on.pointermove={pointer.move(event)}
+      on.pointerup={pointer.lift(event)}
+      on.pointercancel={pointer.cancel(event)}
+      on.pointerleave={attention.hover(none)}
       on.wheel.prevent={viewport.follow(gestures.wheel(event, always_zooms: true))}
     ></canvas>
     if @has_gpu == false {
       <p class="no-gpu">"The map needs a browser that has WebGPU."</p>
     } else {
-      <CityNames/>
+      <Labels/>
     }
   </div>
-}
-
-view CityNames() {
-  for id, city in session.atlas.cities key id {
-    at = viewport.camera.to_screen(city.at)
-    <span
-      class="city"
-      class.large={id < 8}
-      style.left="{at.x}px"
-      style.top="{at.y + towns.radius(city, viewport.camera)}px"
-    >
-      {city.name}
-    </span>
-  }
 }

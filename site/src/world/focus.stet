@@ -1,0 +1,63 @@
+// A route or a city that the player is looking into, and what the journal says about it.
+import ../rules/basics { CityId, Route, city_count }
+import ../rules/market { Tally }
+import ./journal { Journal, Journey }
+import ./traffic { Service }
+
+pub type Focus = service(Service) | city(CityId)
+
+// A city's journeys are those that start there, or change planes there.
+pub fn Focus.includes(self, journey: Journey) -> Bool {
+  match self {
+    :service(service) => journey.airline == service.airline and journey.flies(service.route)
+    :city(city) => journey.hops.any(hop => hop.from == city)
+  }
+}
+
+// Every service that one of its journeys uses.
+pub fn Focus.services(self, journal: Journal) -> Set<Service> {
+  var found = Set<Service>()
+  if self is :service(service) { found.add(service) }
+  for journey in journal.journeys {
+    if journey.airline is some(airline) and @includes(journey) {
+      for hop in journey.hops { found.add(Service { airline, route: hop.route() }) }
+    }
+  }
+
+  found
+}
+
+// Another route that some of a route's travelers take, before it or after it.
+pub data Feed { service: Service, travelers: Int }
+
+// The busiest come first.
+pub fn feeds(journal: Journal, service: Service) -> List<Feed> {
+  var counts = Map<Route, Int>()
+  for journey in journal.journeys {
+    if not Focus.service(service).includes(journey) { continue }
+    for hop in journey.hops {
+      if hop.route() != service.route { counts.get_or_insert(hop.route(), 0) += 1 }
+    }
+  }
+
+  found = counts.map((route, travelers) => Feed {
+    service: Service { airline: service.airline, route },
+    travelers,
+  })
+
+  found.sorted_by(feed => -feed.travelers)
+}
+
+// The people of one city who wanted to go to another, and what they did about it.
+pub data Want { to: CityId, tally: Tally }
+
+// Those with the most travelers that the player didn't carry come first.
+pub fn wants(journal: Journal, from: CityId) -> List<Want> {
+  var found = List.filled_by(city_count, to => Want { to, tally: Tally() })
+  for journey in journal.journeys {
+    if journey.wish.from == from { found[journey.wish.to].tally.count(journey.airline) }
+  }
+
+  found.retain(want => want.tally.travelers > 0)
+  found.sorted_by(want => want.tally.with_player - want.tally.travelers)
+}
