@@ -30,6 +30,10 @@ main { position: fixed; inset: 0; display: grid; grid-template-columns: 1fr 340p
 .crowded .city:not(.large) { display: none; }
 .crowded .city.large { font-size: 10px; }
 .feed { translate: -50% -50%; padding: 0 6px; border-radius: 9px; font-size: 11px; font-weight: 700; color: #1c1300; background: var(--gold); }
+.sketch { display: grid; margin-top: -72px; padding: 5px 10px; border: 1px solid var(--gold); border-radius: 8px; font-size: 13px; background: #0a1222e8; }
+.sketch.below { margin-top: 30px; }
+.sketch span { color: var(--gold); }
+.toasts { --toasts-inset: auto auto 12px 12px; font-size: 13px; }
 
 /* The panel */
 

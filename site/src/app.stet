@@ -1,4 +1,5 @@
 // Hubs and Handshakes: the page as a whole.
+import widgets/toasts
 import widgets/tooltips
 import ./page/map { Chart }
 import ./page/panel { Panel }
@@ -7,6 +8,7 @@ view Page() {
   <main class="dark">
     <Chart/>
     <Panel/>
+    <toasts.ToastList/>
     <tooltips.Tooltips/>
   </main>
 }

@@ -1,6 +1,6 @@
 // The lines under the ribbons, and those that the spotlight adds.
 import shading { Vec2 }
-import ../rules/basics { CityId }
+import ../rules/basics { CityId, Route }
 import ../world/airways { Airways }
 import ../world/atlas { Atlas }
 import ../world/focus
@@ -64,4 +64,12 @@ fn want_lines(airways: Airways, city: CityId) -> List<Line> {
     width: 0.6 + F32(want.tally.travelers - want.tally.with_player).sqrt() * 0.25,
     dash: 9,
   })
+}
+
+// A route that the player is dragging out. It has no `route` until it reaches a second city.
+pub data Sketch { from: Vec2, to: Vec2, route: Route? }
+
+pub fn Sketch.line(self) -> Line {
+  arc = Arc.bowed(@from, @to, :player)
+  Line { arc, color: colors.gold * 2, width: 2.5, dash: if @route is none { 10.0 } else { 0.0 } }
 }

@@ -13,7 +13,7 @@ import ./lines { Line }
 import ./passengers { Bead }
 import ./planes
 import ./ribbons { Spark }
-import ./routes
+import ./routes { Sketch }
 import ./stage { Emphasis, Stage }
 import ./towns
 
@@ -41,7 +41,7 @@ pub fn Scene.update(edit self, airways: Airways, traffic: Traffic, emphasis: Emp
   @updated = airways.now
 }
 
-pub fn Scene.draw(edit self, canvas: HTMLCanvasElement, airways: Airways, stage: Stage) {
+pub fn Scene.draw(edit self, canvas: HTMLCanvasElement, airways: Airways, stage: Stage, sketch: Sketch?) {
   var frame = Frame.new(canvas)
   camera = stage.camera
   var land = @ground.take() else Ground.new(frame, airways.atlas, camera)
@@ -51,6 +51,7 @@ pub fn Scene.draw(edit self, canvas: HTMLCanvasElement, airways: Airways, stage:
     pass.camera = camera.pixels()
     lines.draw(edit pass, @lines, stage)
     ribbons.draw(edit pass, @sparks, stage)
+    if sketch is some(drawn) { lines.draw(edit pass, [drawn.line()], stage) }
   })
 
   halo = glow.of(edit frame, lights, camera.size)

@@ -2,13 +2,16 @@
 import ../draw/routes
 import ../draw/towns
 import ./attention
+import ./pointer
 import ./session
 import ./viewport
+import ./words
 
 pub view Labels() {
   <div class="labels" class.crowded={viewport.camera.scale < 4}>
     <CityNames/>
     <FeedCounts/>
+    <SketchNote/>
   </div>
 }
 
@@ -31,4 +34,31 @@ view FeedCounts() {
     at = viewport.camera.to_screen(routes.arc_of(session.atlas, feed.service).point(0.5))
     <span class="feed" style.left="{at.x}px" style.top="{at.y}px">"{feed.travelers}"</span>
   }
+}
+
+view SketchNote() {
+  sketch = pointer.sketch else return
+  route = sketch.route else return
+  at = viewport.camera.to_screen(sketch.to)
+  minutes = session.atlas.flight_minutes(route.low, route.high)
+
+  // The note slides sideways as it nears an edge, so that it's never cut off.
+  <div
+    class="sketch"
+    class.below={at.y < 90}
+    style.left="{at.x}px"
+    style.top="{at.y}px"
+    style.translate="{-100 * at.x / viewport.camera.size.x}%"
+  >
+    <b>"{session.atlas.route_name(route)} · {words.duration(minutes)}"</b>
+    <span>
+      if session.spare_planes == 0 {
+        "You have no spare plane"
+      } else if pointer.promise > 0 {
+        "About {pointer.promise.with_noun("more traveler", "more travelers")} a day"
+      } else {
+        "Unlikely to add any travelers"
+      }
+    </span>
+  </div>
 }

@@ -50,12 +50,14 @@ task paint {
       picture.update(session.game.airways, session.traffic, emphasis)
     }
 
-    picture.draw(canvas, session.game.airways, Stage {
+    stage = Stage {
       camera: viewport.camera,
       seconds: F32(now / 1000.0),
       fraction: F32(session.fraction),
       spotlight: F32(spotlight),
-    })
+    }
+
+    picture.draw(canvas, session.game.airways, stage, pointer.sketch)
   }
 }
 

@@ -1,4 +1,6 @@
 // The game that's being played, and the clock that drives it.
+import widgets/toasts
+import ../rules/basics { Route }
 import ../world/game { Game }
 import ../world/traffic { Traffic }
 
@@ -33,6 +35,14 @@ pub fn set_pace(chosen: Pace) {
 }
 
 pub fn set_autopilot(is_on: Bool) { @game.has_autopilot = is_on }
+
+pub fn add_plane(route: Route) {
+  if not @game.airways.add_plane(:player, route) {
+    toasts.show("You have no spare plane. Take one off another route.", kind: :warning)
+  }
+
+  refresh_figures()
+}
 
 fn refresh_figures() {
   @traffic = Traffic.of(@game.airways)

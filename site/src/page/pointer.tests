@@ -1,0 +1,58 @@
+import test_tabs { BrowserTab, css }
+import ../world/game
+import ./looking { arc_of, colors_along, develop, open_map, place_of, point_at }
+
+with test_tabs
+
+fn start_drag(tab: BrowserTab, from: Vec2, to: Vec2) {
+  point_at(tab, from)
+  tab.pointer_down()
+  point_at(tab, to)
+}
+
+fn spare_planes(tab: BrowserTab) -> List<Text> { tab.texts(css(".fleet b")) }
+
+test "a drag between two cities previews a route, and then opens it" {
+  set_time_limit(120s)
+  tab = open_map(is_paused: true)
+  arc = arc_of(tab, :player, 0, 15)
+  expect colors_along(tab, arc, 0).count(color => color.r > 90) <= 3
+
+  start_drag(tab, place_of(tab, 0), place_of(tab, 15) + vec2(5, 5))
+  develop(tab)
+  expect colors_along(tab, arc, 0).count(color => color.r > 200 and color.r > color.b + 40) >= 8
+  promised = forecast.gain(game.Game.new(1).airways, :player, Route { low: 0, high: 15 })
+  expect promised > 50
+  expect tab.texts(css(".sketch > *"))
+    == ["Vesper – Farrow · 1 h 38", "About {promised} more travelers a day"]
+
+  tab.pointer_up()
+  develop(tab)
+  expect spare_planes(tab) == ["2 spare planes"] and tab.count(css(".sketch")) == 0
+  expect colors_along(tab, arc, 0).count(color => color.r > 90 and color.b > color.r) >= 8
+}
+
+test "a drag that ends in the sea, or back where it began, opens nothing" {
+  set_time_limit(120s)
+  tab = open_map(is_paused: true)
+  for end in [vec2(4, 4), place_of(tab, 0)] {
+    start_drag(tab, place_of(tab, 0), place_of(tab, 15))
+    point_at(tab, end)
+    tab.pointer_up()
+  }
+
+  expect spare_planes(tab) == ["3 spare planes"]
+}
+
+test "a fourth route is refused, when there were three spare planes" {
+  set_time_limit(120s)
+  tab = open_map(is_paused: true)
+  refusal = "You have no spare plane. Take one off another route."
+  for city in [14, 15, 20, 28] {
+    expect not tab.is_visible(refusal)
+    start_drag(tab, place_of(tab, 0), place_of(tab, city))
+    tab.pointer_up()
+  }
+
+  expect spare_planes(tab) == ["0 spare planes"] and tab.is_visible(refusal)
+}
