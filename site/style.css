@@ -7,7 +7,13 @@
   --player: #f4f9ff;
   --rival: #ff5a52;
   --gold: #ffce6f;
-  --line: #1c2940;
+  --background: #0a1222;
+  --card: #0a1222;
+  --popover: #111c31;
+  --muted: #152138;
+  --secondary: #1a2842;
+  --accent: #1a2842;
+  --border: #1c2940;
   --night: #070d1b;
 }
 
@@ -43,8 +49,8 @@ aside {
   gap: 14px;
   padding: 16px 18px;
   overflow-y: auto;
-  background: #0a1222;
-  border-left: 1px solid var(--line);
+  background: var(--background);
+  border-left: 1px solid var(--border);
   font-variant-numeric: tabular-nums;
 }
 aside > * { flex: none; }
@@ -72,7 +78,48 @@ h1 i { font-weight: 400; color: var(--gold); }
 .fleet .planes svg { fill: currentColor; stroke-width: 0; }
 .fleet label { font-size: 12px; }
 
+/* The routes, and the cards that take their place */
+
+aside > .overview:not([hidden]) { flex: 1 0 220px; display: flex; flex-direction: column; gap: 8px; min-height: 0; }
+.routes { flex: 1; display: flex; flex-direction: column; min-height: 0; font-size: 12px; }
+.routes [role=tabpanel] { flex: 1; display: flex; flex-direction: column; min-height: 0; margin: 0; padding: 4px 0 0; }
+.routes [role=tabpanel] > * { max-height: 100%; }
+.routes :is(th, td) { padding: 3px 4px; height: 28px; white-space: nowrap; font-size: 12px; }
+.routes .link { min-height: 0; font-size: 12px; text-decoration: none; }
+
+.details { display: grid; gap: 10px; padding-top: 12px; border-top: 1px solid var(--border); font-size: 13px; }
+.details h2 { flex: 1; font-size: 17px; line-height: 28px; }
+.details h3 { font-size: 12px; font-weight: 500; color: var(--muted-foreground); }
+.details input, .overview input { width: 100%; }
+.frequency { display: flex; align-items: center; gap: 6px; }
+.frequency p { flex: 1; }
+.figures { display: flex; justify-content: space-between; }
+.figures div { display: flex; flex-direction: column-reverse; }
+.figures dd { font-size: 20px; font-weight: 600; line-height: 1.2; }
+.figures dt { font-size: 12px; color: var(--muted-foreground); }
+.handshakes, .city-name { display: inline-flex; align-items: center; gap: 7px; }
+.dot { display: block; width: 10px; height: 10px; border-radius: 50%; background: #1b2740; }
+
+.rows { margin: -4px 0 0; padding: 0; list-style: none; }
+.rows li { display: flex; align-items: center; justify-content: space-between; min-height: 22px; }
+.wants li { display: grid; grid-template-columns: 88px 1fr 72px auto; gap: 6px; }
+.wants b { font-weight: 400; text-align: right; }
+
+.cabin { margin: 0; }
+.cabin figcaption { margin-top: 6px; font-size: 12px; color: var(--muted-foreground); }
+.seats {
+  display: grid;
+  grid-auto-flow: column;
+  grid-template-rows: 1fr 1fr;
+  gap: 8px 4px;
+  padding: 7px 22px 7px 44px;
+  border: 1px solid #3a4c6c;
+  border-radius: 52px 14px 14px 52px / 28px 28px 28px 28px;
+  background: #0e182c;
+}
+.seats .dot { width: auto; height: 14px; border-radius: 3px 6px 6px 3px; }
+
 @media (max-width: 760px) and (orientation: portrait) {
   main { grid-template: minmax(0, 1fr) minmax(0, 1fr) / minmax(0, 1fr); }
-  aside { border-left: 0; border-top: 1px solid var(--line); }
+  aside { border-left: 0; border-top: 1px solid var(--border); }
 }

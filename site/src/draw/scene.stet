@@ -41,7 +41,13 @@ pub fn Scene.update(edit self, airways: Airways, traffic: Traffic, emphasis: Emp
   @updated = airways.now
 }
 
-pub fn Scene.draw(edit self, canvas: HTMLCanvasElement, airways: Airways, stage: Stage, sketch: Sketch?) {
+pub fn Scene.draw(
+  edit self,
+  canvas: HTMLCanvasElement,
+  airways: Airways,
+  stage: Stage,
+  sketch: Sketch?,
+) {
   var frame = Frame.new(canvas)
   camera = stage.camera
   var land = @ground.take() else Ground.new(frame, airways.atlas, camera)

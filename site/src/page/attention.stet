@@ -1,7 +1,8 @@
 // What the player is looking at.
 import ../draw/stage { Emphasis }
-import ../rules/basics { Airline }
-import ../world/focus { Feed, Focus }
+import ../rules/basics { Airline, CityId }
+import ../world/cabin { Cabin }
+import ../world/focus { Feed, Focus, Want }
 import ./session
 
 var hovered: Focus? = none
@@ -12,15 +13,29 @@ pub var featured = Airline.player
 pub live current = still_there(@hovered) else still_there(@pinned)
 pub live emphasis = Emphasis { featured: @featured, focus: @current }
 
-// The routes that the one in focus feeds. The journal changes at every frame, so this is worked
-// out along with the other figures, and isn't a live value.
+// What the journal says about the focus. The journal changes at every frame, so these aren't live
+// values, and are worked out only as often as the other figures are.
 pub var feeds: List<Feed> = []
+pub var cabin: Cabin? = none
+pub var wants: List<Want> = []
+var wants_of: CityId? = none
 
 task follow_focus {
   restart on @current, session.edition
 
-  journal = session.game.airways.journal
-  @feeds = if @current is some(:service(service)) { focus.feeds(journal, service) } else { [] }
+  airways = session.game.airways
+  service = if @current is some(:service(found)) { found } else { none }
+  @feeds = service.map(each => focus.feeds(airways.journal, each)) else []
+  @cabin = if service is some(each) { Cabin.of(airways, each) } else { none }
+  if @current is some(:city(city)) { update_wants(city) } else { @wants_of = none }
+}
+
+// While one city is in view its rows keep their order, so that no button moves as it's being
+// pressed.
+fn update_wants(city: CityId) {
+  order = if @wants_of == city { @wants.map(want => want.to) } else { [] }
+  latest = focus.wants(session.game.airways.journal, city)
+  (@wants, @wants_of) = (latest.sorted_by(want => order.find(want.to) else order.size), city)
 }
 
 pub fn hover(target: Focus?) { @hovered = target }

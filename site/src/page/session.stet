@@ -36,11 +36,19 @@ pub fn set_pace(chosen: Pace) {
 
 pub fn set_autopilot(is_on: Bool) { @game.has_autopilot = is_on }
 
-pub fn add_plane(route: Route) {
-  if not @game.airways.add_plane(:player, route) {
+// Returns false if there's no spare plane.
+pub fn add_plane(route: Route) -> ignorable Bool {
+  is_added = @game.airways.add_plane(:player, route)
+  if not is_added {
     toasts.show("You have no spare plane. Take one off another route.", kind: :warning)
   }
 
+  refresh_figures()
+  is_added
+}
+
+pub fn remove_plane(route: Route) {
+  @game.airways.remove_plane(:player, route)
   refresh_figures()
 }
 

@@ -1,5 +1,5 @@
-// How times and airlines are written on the page.
-import ../rules/basics { Airline, Minute, day, hour }
+// How times and shares are written on the page.
+import ../rules/basics { Minute, day, hour }
 
 pub fn time_of_day(time: Minute) -> Text {
   "{(time % day / hour).zero_pad(2)}:{(time % hour).zero_pad(2)}"
@@ -9,9 +9,8 @@ pub fn duration(minutes: Int) -> Text {
   if minutes < hour { "{minutes} min" } else { "{minutes / hour} h {(minutes % hour).zero_pad(2)}" }
 }
 
-pub table airline_name(airline: Airline) -> Str {
-  :player => "You"
-  :rival  => "Rival"
+pub fn percent(share: Int?) -> Text {
+  if share is some(known) { "{known}%" } else { "–" }
 }
 
 expect time_of_day(day + 9 * hour + 5) == "09:05"

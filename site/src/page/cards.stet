@@ -1,0 +1,152 @@
+// What the panel says about the route or the city that's in focus.
+import icons { Icon }
+import ../draw/routes { wants_shown }
+import ../rules/basics { CityId, Route }
+import ../world/cabin { Cabin }
+import ../world/dispatch
+import ../world/focus { Focus }
+import ../world/traffic { Service }
+import ./attention
+import ./city_names { CityName, CityPicker, Dot }
+import ./scoreboard { ShareBar, Shares }
+import ./session
+import ./words
+
+pub view Card(focus: Focus) {
+  <section class="details">
+    match focus {
+      :service(service) => <RouteCard service={service}/>
+      :city(city) => <CityCard city={city}/>
+    }
+  </section>
+}
+
+view Heading(children: view()) {
+  <header>
+    <h2>children()</h2>
+    if attention.pinned is not none {
+      <button class="ghost icon small" aria-label="Close" on.click={attention.pin(none)}>
+        <Icon name={icons.x}/>
+      </button>
+    }
+  </header>
+}
+
+view RouteCard(service: Service) {
+  usage = session.traffic.services.get(service) else return
+
+  <Heading>
+    <span class="{service.airline.name}">{session.atlas.route_name(service.route)}</span>
+  </Heading>
+  <Frequency service={service} planes={usage.planes}/>
+  <dl class="figures">
+    <div><dt>"travelers in 24 h"</dt><dd>"{usage.travelers}"</dd></div>
+    <div><dt>"of them connect"</dt><dd>"{usage.connecting}"</dd></div>
+    <div><dt>"of seats filled"</dt><dd>{words.percent(usage.percent_full())}</dd></div>
+  </dl>
+  if attention.cabin is some(cabin) { <SeatMap cabin={cabin}/> }
+  <h3>
+    if attention.feeds.is_empty() {
+      "It feeds no other route"
+    } else {
+      "It feeds {attention.feeds.size.with_noun("other route", "other routes")}"
+    }
+  </h3>
+  <ul class="rows">
+    for k, feed in attention.feeds key k {
+      <li>
+        <span>{session.atlas.route_name(feed.service.route)}</span>
+        <b class="spare">"{feed.travelers}"</b>
+      </li>
+    }
+  </ul>
+}
+
+view Frequency(service: Service, planes: Int) {
+  <div class="frequency">
+    <p>
+      if planes == 0 {
+        "Closing, once its sold flights have landed"
+      } else {
+        interval = dispatch.round_trip(session.atlas, service.route) / planes
+        "{planes.with_noun("plane", "planes")}, leaving every {words.duration(interval)}"
+      }
+    </p>
+    if service.airline == :player {
+      <button
+        class="icon small"
+        aria-label="Take a plane off"
+        data-tip="Take a plane off"
+        disabled={planes == 0}
+        on.click={session.remove_plane(service.route)}
+      >
+        <Icon name={icons.minus}/>
+      </button>
+      <button
+        class="icon small"
+        aria-label="Add a plane"
+        data-tip="Add a plane"
+        disabled={session.spare_planes == 0}
+        on.click={session.add_plane(service.route)}
+      >
+        <Icon name={icons.plus}/>
+      </button>
+    }
+  </div>
+}
+
+view SeatMap(cabin: Cabin) {
+  flight = cabin.flight
+
+  <figure class="cabin">
+    <div class="seats">
+      for k, seat in cabin.seats key k {
+        if seat is some(city) { <Dot city={city}/> } else { <i class="dot"></i> }
+      }
+    </div>
+    <figcaption>
+      "The {words.time_of_day(flight.departs)} to {session.atlas.cities[flight.to].name} has "
+      "{flight.sold.with_noun("traveler", "travelers")}, bound for {cabin.destinations().with_noun("city", "cities")}."
+    </figcaption>
+  </figure>
+}
+
+view CityCard(city: CityId) {
+  name = session.atlas.cities[city].name
+  handshakes = session.traffic.handshakes[city]
+
+  <Heading><CityName city={city}/></Heading>
+  <Shares tally={session.traffic.origins[city]} who="people here who wanted to fly"/>
+  if handshakes > 0 {
+    <p class="handshakes">
+      <Icon name={icons.handshake}/>"{handshakes.with_commas()} changed planes here."
+    </p>
+  }
+  <h3>"Where you're missing the most of them"</h3>
+  <ul class="rows wants">
+    for want in attention.wants[..min(attention.wants.size, wants_shown)] key want.to {
+      label = "Fly from {name} to {session.atlas.cities[want.to].name}"
+      <li>
+        <CityName city={want.to}/>
+        <ShareBar tally={want.tally}/>
+        <b>"{want.tally.with_player} of {want.tally.travelers}"</b>
+        <button
+          class="ghost icon small"
+          aria-label={label}
+          data-tip={label}
+          on.click={open_route(city, want.to)}
+        >
+          <Icon name={icons.plane_takeoff}/>
+        </button>
+      </li>
+    }
+  </ul>
+  <CityPicker label="Fly from {name} to…" on.pick={open_route(city, value)}/>
+}
+
+fn open_route(from: CityId, to: CityId) {
+  route = Route.between(from, to) else return
+  if session.add_plane(route) {
+    attention.pin(Focus.service(Service { airline: :player, route }))
+  }
+}

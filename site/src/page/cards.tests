@@ -1,0 +1,76 @@
+import test_tabs { css, wait }
+import ../world/airways { route }
+import ../world/game { Game }
+import ../world/journal { Journey }
+import ./scoreboard { open_paused }
+
+with test_tabs
+
+fn opening_journeys() -> List<Journey> { Game.new(1).airways.journal.journeys.into_list() }
+
+test "a route's card counts its travelers, its connections and the routes that it feeds" {
+  tab = open_paused()
+  tab.click("Vesper – Zenna")
+  aboard = opening_journeys().filter(each => each.airline == :player and each.flies(route(0, 9)))
+  connecting = aboard.count(each => each.hops.size > 1)
+  expect tab.texts(css(".figures dd")) == ["{aboard.size}", "{connecting}", "67%"]
+  expect tab.is_visible("1 plane, leaving every 4 h 08")
+  expect tab.is_visible("It feeds 7 other routes")
+  expect tab.texts(css(".rows li > *"))[..2]
+    == ["Vesper – Alder", "{aboard.count(each => each.flies(route(0, 1)))}"]
+  expect tab.texts(css("figcaption"))
+    == ["The 18:36 to Vesper has 21 travelers, bound for 5 cities."]
+  expect tab.count(css(".seats .dot")) == 24 and tab.count(css(".seats .dot[style]")) == 21
+}
+
+test "a route gains and loses planes, and closes once its sold flights have landed" {
+  tab = open_paused()
+  tab.click("Vesper – Zenna")
+  tab.click("Add a plane")
+  expect tab.is_visible("2 planes, leaving every 2 h 04") and tab.is_visible("2 spare planes")
+  tab.click("Take a plane off")
+  tab.click("Take a plane off")
+  expect tab.is_visible("Closing, once its sold flights have landed")
+    and tab.is_visible("4 spare planes")
+
+  tab.click("Fastest")
+  wait(6s)
+  expect tab.is_visible("Vesper – Orrin") and not tab.is_visible("Vesper – Zenna")
+}
+
+test "the rival's routes can be read, but not changed" {
+  tab = open_paused()
+  tab.click("Rival's routes")
+  tab.click("Alder – Dovan")
+  expect tab.has_text(css(".frequency"), "2 planes") and tab.count(css(".frequency button")) == 0
+}
+
+test "the table lists each route's planes, travelers and load" {
+  tab = open_paused()
+  travelers = opening_journeys().count(each => each.airline == :player and each.flies(route(0, 9)))
+  expect tab.count(css("tbody .link")) == 8
+  cells = tab.texts(css("tbody :is(th, td)")).filter(cell => not cell.is_empty())
+  expect cells[cells.size - 4..] == ["Vesper – Zenna", "1", "{travelers}", "67%"]
+}
+
+test "a city's card says what its people did, and opens routes without a pointer" {
+  tab = open_paused()
+  tab.type("Find a city", "far")
+  tab.press("enter")
+  locals = opening_journeys().filter(each => each.wish.from == 15)
+  expect tab.has_text(
+    css(".details .shares"),
+    "Of {locals.size} people here who wanted to fly, 0 chose you",
+  )
+  row = tab.texts(css(".wants .city-name")).find("Vesper") else panic("nobody wants Vesper")
+  expect tab.texts(css(".wants b"))[row] == "0 of {locals.count(each => each.wish.to == 0)}"
+
+  tab.click("Fly from Farrow to Vesper")
+  expect tab.texts(css("h2")) == ["Vesper – Farrow"] and tab.is_visible("It feeds no other route")
+  tab.click("Close")
+  tab.type("Find a city", "Miro")
+  tab.press("enter")
+  tab.type("Fly from Miro to…", "gul")
+  tab.press("enter")
+  expect tab.texts(css("h2")) == ["Gull – Miro"] and tab.is_visible("1 spare plane")
+}

@@ -1,0 +1,44 @@
+// Cities, as the panel shows them and asks for them.
+import widgets/combobox { Combobox }
+import ../rules/basics { CityId, city_count }
+import ./session
+
+// It's the same color as the city's disc on the map.
+pub view Dot(city: CityId) {
+  <i
+    class="dot"
+    style.background-color="oklch(0.76 0.17 {session.atlas.cities[city].hue * 360})"
+  ></i>
+}
+
+pub view CityName(city: CityId) {
+  <span class="city-name"><Dot city={city}/>{session.atlas.cities[city].name}</span>
+}
+
+// With this, the whole game can be played from the keyboard.
+pub view CityPicker(label: Str, on.pick: CityId) {
+  var typed = ""
+  live matches = cities_beginning(@typed)
+
+  <Combobox
+    aria-label={label}
+    placeholder={label}
+    mode={:auto_highlight}
+    no_options="There's no such city."
+    text={@typed}
+    options={@matches}
+    on.input={@typed = value}
+    on.pick={
+      @typed = ""
+      on.pick(value)
+    }
+  >
+    view row(city) { <CityName city={city}/> }
+  </Combobox>
+}
+
+fn cities_beginning(typed: Str) -> List<CityId> {
+  names = session.atlas.cities.map(city => city.name.lower_ascii())
+  ids: List<CityId> = List.filled_by(city_count, id => id)
+  ids.filter(id => names[id].starts_with(typed.trim().lower_ascii())).sorted_by(id => names[id][..])
+}

@@ -1,0 +1,78 @@
+// Each airline's routes, in a table. The airline whose tab is open is the brighter one on the map.
+import fields
+import extra/data_table
+import widgets/tabs
+import ../rules/basics { Airline }
+import ../world/focus { Focus }
+import ../world/traffic { Service }
+import ./attention
+import ./session
+import ./words
+
+pub data Row { name: Text, planes: Int, travelers: Int, full: Int? }
+pub Row is fields.Fields
+
+pub view RouteTabs() {
+  <section class="routes">
+    <tabs.Tabs
+      id="airlines"
+      aria-label="Airline"
+      items={Airline.all}
+      selected={attention.featured}
+      on.select={attention.feature(value)}
+    >
+      view label(airline) {
+        if airline == :player { "Your routes" } else { "Rival's routes" }
+      }
+    </tabs.Tabs>
+    <tabs.Panel id="airlines"><RouteTable airline={attention.featured}/></tabs.Panel>
+  </section>
+}
+
+view RouteTable(airline: Airline) {
+  live columns = [
+    data_table.column("name", "Route", width: 124),
+    data_table.column("planes", "Planes", width: 68, numeric: true),
+    data_table.column("travelers", "24 h", width: 56, numeric: true),
+    data_table.column("full", "Full", width: 54, numeric: true),
+  ]
+  live rows = rows_of(airline)
+  live table =
+    data_table.table(@rows, row => row.name, @columns, default_sort: "name", is_paged: false)
+
+  <data_table.Table
+    table={@table}
+    label="Routes"
+    cards={false}
+    empty="Drag from one city to another to open a route."
+  >
+    view cell(row, field) {
+      match field {
+        "name" => <button class="link" on.click={pin_route(airline, row.name)}>{row.name}</button>
+        "full" => <span class.spare={(row.full else 0) >= 90}>{words.percent(row.full)}</span>
+        else => "{@table.cell_text(row, field)}"
+      }
+    }
+  </data_table.Table>
+}
+
+fn services_of(airline: Airline) -> List<Service> {
+  session.traffic.services.keys().filter(service => service.airline == airline)
+}
+
+fn rows_of(airline: Airline) -> List<Row> {
+  services_of(airline).filter_map(service => {
+    usage = try session.traffic.services.get(service)
+    Row {
+      name: session.atlas.route_name(service.route),
+      planes: usage.planes,
+      travelers: usage.travelers,
+      full: usage.percent_full(),
+    }
+  })
+}
+
+fn pin_route(airline: Airline, name: Str) {
+  service = services_of(airline).first_where(each => session.atlas.route_name(each.route) == name)
+  attention.pin(service.map(found => Focus.service(found)))
+}
