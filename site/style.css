@@ -39,7 +39,12 @@ main { position: fixed; inset: 0; display: grid; grid-template-columns: 1fr 340p
 .sketch { display: grid; margin-top: -72px; padding: 5px 10px; border: 1px solid var(--gold); border-radius: 8px; font-size: 13px; background: #0a1222e8; }
 .sketch.below { margin-top: 30px; }
 .sketch span { color: var(--gold); }
-.toasts { --toasts-inset: auto auto 12px 12px; font-size: 13px; }
+.toasts { --toasts-inset: 12px auto auto 12px; font-size: 13px; }
+
+.news { position: absolute; inset: auto 14px 10px; font-size: 12px; color: #b9c8db; text-shadow: 0 0 4px #000; pointer-events: none; }
+.news p { margin: 0; animation: bulletin 14s forwards; }
+.news time { margin-right: 4px; opacity: 0.6; }
+@keyframes bulletin { 0%, 100% { opacity: 0; } 2%, 85% { opacity: 1; } }
 
 /* The panel */
 
@@ -118,6 +123,14 @@ aside > .overview:not([hidden]) { flex: 1 0 220px; display: flex; flex-direction
   background: #0e182c;
 }
 .seats .dot { width: auto; height: 14px; border-radius: 3px 6px 6px 3px; }
+
+/* Dialogs */
+
+dialog h2 { font: 600 24px/1.2 Georgia, "Times New Roman", serif; }
+.days { display: flex; justify-content: space-between; margin: 18px 0; padding: 0; list-style: none; }
+.days li { display: grid; grid-template: 100px auto / 16px 16px; gap: 4px 2px; align-items: end; margin: 0; }
+.days i { border-radius: 3px 3px 0 0; background: currentColor; }
+.days small { grid-column: 1 / 3; white-space: nowrap; color: var(--muted-foreground); }
 
 @media (max-width: 760px) and (orientation: portrait) {
   main { grid-template: minmax(0, 1fr) minmax(0, 1fr) / minmax(0, 1fr); }

@@ -8,6 +8,7 @@ import ../draw/scene { Scene }
 import ../draw/stage { Stage }
 import ./attention
 import ./labels { Labels }
+import ./news { Ticker }
 import ./pointer
 import ./session
 import ./viewport
@@ -79,5 +80,6 @@ pub view Chart() {
     } else {
       <Labels/>
     }
+    <Ticker/>
   </div>
 }

@@ -1,11 +1,12 @@
 // The game that's being played, and the clock that drives it.
 import widgets/toasts
-import ../rules/basics { Route }
-import ../world/game { Game }
+import ../rules/basics { Minute, Route }
+import ../world/game { Game, News }
 import ../world/traffic { Traffic }
 
 const first_seed = 1
 const minutes_a_second = 15.0
+const bulletins_kept = 3
 
 pub table Pace | label: Str     | factor: Int {
   paused       | "Pause"        | 0
@@ -27,7 +28,26 @@ pub var traffic = Traffic.of(@game.airways)
 pub var score = @game.score()
 pub var edition = 0
 
+// Something that happened, and when.
+pub data Bulletin { key id: Int, time: Minute, news: News }
+
+// The latest few, from the oldest.
+pub var bulletins: List<Bulletin> = []
+pub var is_showing_result = false
+
 pub live spare_planes = @game.airways.spare_planes(:player)
+
+pub fn start(seed: Int) {
+  @game = Game.new(seed)
+  (@atlas, @fraction) = (@game.airways.atlas, 0.0)
+  (@bulletins, @is_showing_result) = ([], false)
+  set_pace(:normal)
+}
+
+pub fn dismiss_result() {
+  @is_showing_result = false
+  set_pace(:normal)
+}
 
 pub fn set_pace(chosen: Pace) {
   @pace = chosen
@@ -79,8 +99,19 @@ task keep_time {
     last_frame = now
     @fraction += seconds * minutes_a_second * F64(@pace.factor)
     while @fraction >= 1.0 {
-      @game.step()
       @fraction -= 1.0
+      @game.step()
+      for news in @game.take_news() { announce(news) }
     }
+  }
+}
+
+fn announce(news: News) {
+  id = @bulletins.last().map(last => last.id + 1) else 0
+  @bulletins.push(Bulletin { id, time: @game.airways.now, news })
+  if @bulletins.size > bulletins_kept { _ = @bulletins.remove(0) }
+  if news == :season_over {
+    (@is_showing_result, @fraction) = (true, 0.0)
+    set_pace(:paused)
   }
 }

@@ -1,0 +1,35 @@
+import test_tabs { css, wait }
+import ./scoreboard { open_paused }
+
+fn score(player: Int, rival: Int) -> Score { Score { player, rival } }
+
+expect verdict(score(5, 4)) == "You won the week"
+expect verdict(score(4, 4)) == "The week is a dead heat"
+expect daily([score(3, 1), score(10, 5)]) == [score(3, 1), score(7, 4)]
+
+test "the news tells of the rival's moves and of a festival" with test_tabs {
+  tab = open_paused()
+  tab.click("Fast")
+  wait(4s)
+  expect tab.has_text(css(".news"), "21:00 The rival puts a plane on ")
+  wait(4s)
+  expect tab.has_text(css(".news"), "00:00 Crowds are heading to ")
+}
+
+test "the week ends with its result, and the next map starts afresh" with test_tabs {
+  set_time_limit(120s)
+  tab = open_paused()
+  tab.click("Fastest")
+  wait(58s)
+  expect tab.count(css("dialog")) == 0
+  wait(3s)
+  expect tab.is_visible("The rival won the week") and tab.count(css(".days li")) == 7
+  expect tab.texts(css("dialog b")) == tab.texts(css(".score dd"))
+  expect tab.texts(css(".clock p > *")) == ["00:00", "Day 8"]
+
+  tab.click("Next map")
+  expect tab.count(css("dialog")) == 0
+    and tab.is_visible("Day 1 of 7")
+    and tab.is_visible("3 spare planes")
+  expect tab.count(css("tbody .link")) > 5 and not tab.is_visible("Vesper – Alder")
+}
