@@ -7,13 +7,13 @@
   --player: #f4f9ff;
   --rival: #ff5a52;
   --gold: #ffce6f;
-  --background: #0a1222;
-  --card: #0a1222;
-  --popover: #111c31;
-  --muted: #152138;
-  --secondary: #1a2842;
-  --accent: #1a2842;
-  --border: #1c2940;
+  --background: light-dark(white, #0a1222);
+  --card: light-dark(white, #0a1222);
+  --popover: light-dark(white, #111c31);
+  --muted: light-dark(white, #152138);
+  --secondary: light-dark(white, #1a2842);
+  --accent: light-dark(white, #1a2842);
+  --border: light-dark(white, #1c2940);
   --night: #070d1b;
 }
 
@@ -33,6 +33,7 @@ main { position: fixed; inset: 0; display: grid; grid-template-columns: 1fr 340p
 .labels > * { position: absolute; white-space: nowrap; }
 .city { translate: -50% 2px; font-size: 11px; color: #a9bbd0; text-shadow: 0 0 3px #000, 0 1px 2px #000, 0 0 6px #000; }
 .city.large { font-size: 13px; font-weight: 600; color: #e9f1fb; }
+.city.festive { color: var(--gold); }
 .crowded .city:not(.large) { display: none; }
 .crowded .city.large { font-size: 10px; }
 .feed { translate: -50% -50%; padding: 0 6px; border-radius: 9px; font-size: 11px; font-weight: 700; color: #1c1300; background: var(--gold); }

@@ -1,12 +1,13 @@
-import shading { direction, vec2 }
-import test_tabs { TestColor, css, wait }
+import shading { Vec2, direction, vec2 }
+import test_tabs { BrowserTab, TestColor, css, wait }
 import ./page/looking {
   arc_of, brightness, colors_along, camera_of, canvas, color_at, develop, is_close, open_map,
   place_of, point_at,
 }
-import ./rules/basics { Airline }
+import ./draw/towns
+import ./rules/basics { Airline, day }
 import ./world/atlas { Atlas }
-import ./world/game { Game }
+import ./world/game { Game, play_until }
 
 with test_tabs
 
@@ -104,4 +105,49 @@ test "passengers follow their plane, and those who are changing planes circle th
     k => color_at(tab, place_of(tab, 0) + direction(0.7 + F32(k / 12) * 0.08) * F32(16 + k % 12)),
   )
   expect ring.any(color => discs.any(disc => is_close(color, disc)))
+}
+
+test "a city's ring shows the share of its people that each airline carries" {
+  set_time_limit(120s)
+  tab = open_map()
+
+  // The rival carries over a third of its home city's people, and the player about a twelfth.
+  reach = towns.radius(Atlas.new(1).cities[1], camera_of(tab)) - 1
+  angles: List<F32> = [-1.35, -2.8, 0.6]
+  [just_past_top, left, lower_right] = angles.map(
+    angle => color_at(tab, place_of(tab, 1) + direction(angle) * reach)
+  ) else panic("there are three")
+  expect brightness(just_past_top) > 600
+  expect left.r > 200 and left.g < 100
+  expect brightness(lower_right) < 260
+}
+
+// How many points on a line out from a city are lit in gold or white.
+fn rings_around(tab: BrowserTab, at: Vec2) -> Int {
+  List
+    .filled_by(30, k => color_at(tab, at + direction(0.4) * F32(14 + k)))
+    .count(color => color.r > 110)
+}
+
+test "rings spread from a festival, and from both ends of a new route" {
+  set_time_limit(120s)
+  var game = Game.new(1)
+  play_until(edit game, day)
+  city = game.festival else panic("there's no festival")
+  tab = open_map(is_paused: true)
+  expect rings_around(tab, place_of(tab, city)) <= 1 and rings_around(tab, place_of(tab, 23)) <= 1
+
+  tab.click("Fastest")
+  wait(2300ms)
+  tab.click("Pause")
+  wait(2s)
+  point_at(tab, place_of(tab, 24))
+  tab.pointer_down()
+  point_at(tab, place_of(tab, 23))
+  tab.pointer_up()
+  wait(200ms)
+  develop(tab)
+  expect tab.texts(css(".festive")) == ["{game.airways.atlas.cities[city].name} festival"]
+  expect rings_around(tab, place_of(tab, city)) >= 3
+  expect rings_around(tab, place_of(tab, 23)) >= 2 and rings_around(tab, place_of(tab, 24)) >= 2
 }

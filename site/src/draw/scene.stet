@@ -4,7 +4,9 @@ import gpu
 import graphics { Frame }
 import shading { transparent }
 import ../rules/basics { Minute, day }
+import ../rules/market { Tally }
 import ../world/airways { Airways }
+import ../world/game { Game }
 import ../world/traffic { Service, Traffic }
 import ./colors
 import ./glow
@@ -13,6 +15,7 @@ import ./lines { Line }
 import ./passengers { Bead }
 import ./planes
 import ./ribbons { Spark }
+import ./ripples { Ripples }
 import ./routes { Sketch }
 import ./stage { Emphasis, Stage }
 import ./towns
@@ -24,6 +27,8 @@ pub type Scene {
   beads: gpu.Buffer<Bead>,
   lines: List<Line> = [],
   lit: Set<Service> = Set(),
+  origins: List<Tally> = [],
+  ripples: Ripples = Ripples(),
   updated: Minute = 0,
 }
 
@@ -33,22 +38,25 @@ pub fn Scene.new() -> Scene {
 
 // There are thousands of travelers, so the page calls this only a few times a second. The shaders
 // keep them moving in between.
-pub fn Scene.update(edit self, airways: Airways, traffic: Traffic, emphasis: Emphasis) {
+pub fn Scene.update(edit self, airways: Airways, traffic: Traffic, emphasis: Emphasis, seconds: F32) {
   @sparks = gpu.Buffer.of(ribbons.sparks(airways, traffic, emphasis))
   @beads = gpu.Buffer.of(passengers.beads(airways, emphasis))
   @lines = routes.lines_for(airways, traffic, emphasis)
   @lit = emphasis.focus.map(focus => focus.services(airways.journal)) else Set()
+  @origins = traffic.origins
+  @ripples.notice(traffic, seconds)
   @updated = airways.now
 }
 
 pub fn Scene.draw(
   edit self,
   canvas: HTMLCanvasElement,
-  airways: Airways,
+  game: Game,
   stage: Stage,
   sketch: Sketch?,
 ) {
   var frame = Frame.new(canvas)
+  airways = game.airways
   camera = stage.camera
   var land = @ground.take() else Ground.new(frame, airways.atlas, camera)
   land.refresh(frame, airways.atlas, camera)
@@ -57,6 +65,7 @@ pub fn Scene.draw(
     pass.camera = camera.pixels()
     lines.draw(edit pass, @lines, stage)
     ribbons.draw(edit pass, @sparks, stage)
+    @ripples.draw(edit pass, airways, game.festival, stage)
     if sketch is some(drawn) { lines.draw(edit pass, [drawn.line()], stage) }
   })
 
@@ -72,7 +81,7 @@ pub fn Scene.draw(
 
     passengers.draw(edit pass, @beads, stage, airways.now - @updated)
     planes.draw(edit pass, airways, @lit, stage)
-    towns.draw(edit pass, airways.atlas, camera)
+    towns.draw(edit pass, airways.atlas, @origins, camera)
   })
 
   @ground = land

@@ -16,15 +16,18 @@ pub view Labels() {
 }
 
 view CityNames() {
+  live festival = session.game.festival
+
   for id, city in session.atlas.cities key id {
     at = viewport.camera.to_screen(city.at)
     <span
       class="city"
-      class.large={id < 10}
+      class.large={id < 10 or id == @festival}
+      class.festive={id == @festival}
       style.left="{at.x}px"
       style.top="{at.y + towns.radius(city, viewport.camera)}px"
     >
-      {city.name}
+      if id == @festival { "{city.name} festival" } else { {city.name} }
     </span>
   }
 }

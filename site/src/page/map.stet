@@ -38,6 +38,7 @@ task paint {
   var spotlight = 0.0, last_frame = await Window.next_frame()
   loop {
     now = await Window.next_frame()
+    seconds = F32(now / 1000.0)
     graphics.resize_to_display(canvas)
     viewport.resize(vec2(F32(canvas.client_width), F32(canvas.client_height)))
 
@@ -48,17 +49,17 @@ task paint {
     is_fading = attention.current is none and spotlight > 0.0
     if not is_fading and (edition, emphasis) != (session.edition, attention.emphasis) {
       (edition, emphasis) = (session.edition, attention.emphasis)
-      picture.update(session.game.airways, session.traffic, emphasis)
+      picture.update(session.game.airways, session.traffic, emphasis, seconds)
     }
 
     stage = Stage {
       camera: viewport.camera,
-      seconds: F32(now / 1000.0),
+      seconds,
       fraction: F32(session.fraction),
       spotlight: F32(spotlight),
     }
 
-    picture.draw(canvas, session.game.airways, stage, pointer.sketch)
+    picture.draw(canvas, session.game, stage, pointer.sketch)
   }
 }
 
