@@ -42,10 +42,12 @@ main { position: fixed; inset: 0; display: grid; grid-template-columns: 1fr 340p
 .sketch span { color: var(--gold); }
 .toasts { --toasts-inset: 12px auto auto 12px; font-size: 13px; }
 
+.hint { position: absolute; top: 14px; right: 16px; width: 210px; margin: 0; font-size: 13px; text-align: right; color: #b9c8db; text-shadow: 0 0 4px #000; pointer-events: none; }
+.hint b { color: var(--gold); }
 .news { position: absolute; inset: auto 14px 10px; font-size: 12px; color: #b9c8db; text-shadow: 0 0 4px #000; pointer-events: none; }
-.news p { margin: 0; animation: bulletin 14s forwards; }
+.news p { margin: 0; opacity: 0.55; }
+.news p:last-child { opacity: 1; }
 .news time { margin-right: 4px; opacity: 0.6; }
-@keyframes bulletin { 0%, 100% { opacity: 0; } 2%, 85% { opacity: 1; } }
 
 /* The panel */
 
@@ -80,7 +82,7 @@ h1 i { font-weight: 400; color: var(--gold); }
 .bar .home { background: none; }
 
 .fleet { display: flex; flex-wrap: wrap; align-items: center; justify-content: space-between; gap: 4px; font-size: 12px; }
-.fleet .planes { display: flex; flex-wrap: wrap; gap: 0 4px; width: 100%; font-size: 15px; color: #5f7394; }
+.fleet .planes { display: flex; flex-wrap: wrap; gap: 0 2px; width: 100%; font-size: 15px; color: #5f7394; }
 .fleet .planes svg { fill: currentColor; stroke-width: 0; }
 .fleet label { font-size: 12px; }
 
@@ -128,6 +130,10 @@ aside > .overview:not([hidden]) { flex: 1 0 220px; display: flex; flex-direction
 /* Dialogs */
 
 dialog h2 { font: 600 24px/1.2 Georgia, "Times New Roman", serif; }
+.help { width: min(620px, 100vw - 24px); max-width: none; }
+.help li + li { margin-top: 6px; }
+.help b { color: var(--gold); font-weight: 600; }
+.help .shortcuts { font-size: 12px; }
 .days { display: flex; justify-content: space-between; margin: 18px 0; padding: 0; list-style: none; }
 .days li { display: grid; grid-template: 100px auto / 16px 16px; gap: 4px 2px; align-items: end; margin: 0; }
 .days i { border-radius: 3px 3px 0 0; background: currentColor; }
@@ -135,5 +141,8 @@ dialog h2 { font: 600 24px/1.2 Georgia, "Times New Roman", serif; }
 
 @media (max-width: 760px) and (orientation: portrait) {
   main { grid-template: minmax(0, 1fr) minmax(0, 1fr) / minmax(0, 1fr); }
+  .hint { top: 6px; right: 10px; width: auto; left: 10px; font-size: 12px; text-align: center; }
+  .news p:not(:last-child) { display: none; }
+  .details { order: -1; padding: 0 0 12px; border-top: 0; border-bottom: 1px solid var(--border); }
   aside { border-left: 0; border-top: 1px solid var(--border); }
 }

@@ -1,16 +1,20 @@
 // Hubs and Handshakes: the page as a whole.
+import widgets/dialog
 import widgets/toasts
 import widgets/tooltips
+import ./page/help { Help }
 import ./page/map { Chart }
 import ./page/panel { Panel }
 import ./page/result { Result }
 import ./page/session
 
 view Page() {
-  <main class="dark">
+  <main class="dark" on.keydown={help.hear_key(event)}>
     <Chart/>
     <Panel/>
     if session.is_showing_result { <Result/> }
+    if help.is_open { <Help/> }
+    <dialog.ConfirmDialog/>
     <toasts.ToastList/>
     <tooltips.Tooltips/>
   </main>

@@ -35,9 +35,18 @@ pub fn Ripples.notice(edit self, traffic: Traffic, seconds: F32) {
   @planes = latest
 }
 
-pub fn Ripples.draw(self, edit pass: RenderPass, airways: Airways, festival: CityId?, stage: Stage) {
+pub fn Ripples.draw(
+  self,
+  edit pass: RenderPass,
+  airways: Airways,
+  festival: CityId?,
+  stage: Stage,
+) {
   var all = @of_launches(airways, stage) + of_landings(airways, stage)
-  if festival is some(city) { all.append(of_festival(airways.atlas.cities[city].at, stage)) }
+  if festival is some(city) {
+    all.append(of_festival(airways.atlas.cities[city].at, stage))
+  }
+
   all.retain(ripple => ripple.age < 1)
 
   camera = stage.camera
@@ -52,7 +61,10 @@ pub fn Ripples.draw(self, edit pass: RenderPass, airways: Airways, festival: Cit
 fn Ripples.of_launches(self, airways: Airways, stage: Stage) -> List<Ripple> {
   var found = List<Ripple>()
   for launch in @launches {
-    (color, age) = (colors.livery(launch.service.airline) * 1.5, (stage.seconds - launch.seconds) / launch_seconds)
+    (color, age) = (
+      colors.livery(launch.service.airline) * 1.5,
+      (stage.seconds - launch.seconds) / launch_seconds,
+    )
     for end in [launch.service.route.low, launch.service.route.high] {
       found.push(Ripple { at: airways.atlas.cities[end].at, color, reach: 70, age })
     }
@@ -71,7 +83,12 @@ fn of_landings(airways: Airways, stage: Stage) -> List<Ripple> {
 }
 
 fn of_festival(at: Vec2, stage: Stage) -> List<Ripple> {
-  List.filled_by(4, k => Ripple { at, color: colors.gold * 1.5, reach: 60, age: fract(stage.seconds * 0.3 + F32(k) / 4) })
+  List.filled_by(4, k => Ripple {
+    at,
+    color: colors.gold * 1.5,
+    reach: 60,
+    age: fract(stage.seconds * 0.3 + F32(k) / 4),
+  })
 }
 
 // `distance` is from the middle, where the ring's reach is 1. The ring slows as it spreads.

@@ -38,7 +38,13 @@ pub fn Scene.new() -> Scene {
 
 // There are thousands of travelers, so the page calls this only a few times a second. The shaders
 // keep them moving in between.
-pub fn Scene.update(edit self, airways: Airways, traffic: Traffic, emphasis: Emphasis, seconds: F32) {
+pub fn Scene.update(
+  edit self,
+  airways: Airways,
+  traffic: Traffic,
+  emphasis: Emphasis,
+  seconds: F32,
+) {
   @sparks = gpu.Buffer.of(ribbons.sparks(airways, traffic, emphasis))
   @beads = gpu.Buffer.of(passengers.beads(airways, emphasis))
   @lines = routes.lines_for(airways, traffic, emphasis)
@@ -48,13 +54,7 @@ pub fn Scene.update(edit self, airways: Airways, traffic: Traffic, emphasis: Emp
   @updated = airways.now
 }
 
-pub fn Scene.draw(
-  edit self,
-  canvas: HTMLCanvasElement,
-  game: Game,
-  stage: Stage,
-  sketch: Sketch?,
-) {
+pub fn Scene.draw(edit self, canvas: HTMLCanvasElement, game: Game, stage: Stage, sketch: Sketch?) {
   var frame = Frame.new(canvas)
   airways = game.airways
   camera = stage.camera

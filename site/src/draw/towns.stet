@@ -45,7 +45,10 @@ fn Town.color_at(self, offset: Vec2) -> Rgba {
   depth = @radius - offset.length()
   on_ring = coverage(depth) * coverage(ring_width - depth)
   on_disc = coverage(depth - ring_width - 1.8)
-  colors.ink.mix(@ring_color(offset), on_ring).mix(@color, on_disc).with_alpha(coverage(depth + 1.2))
+  colors.ink
+    .mix(@ring_color(offset), on_ring)
+    .mix(@color, on_disc)
+    .with_alpha(coverage(depth + 1.2))
 }
 
 fn Town.ring_color(self, offset: Vec2) -> Rgb {

@@ -7,6 +7,7 @@ import extra/gestures
 import ../draw/scene { Scene }
 import ../draw/stage { Stage }
 import ./attention
+import ./help { Hint }
 import ./labels { Labels }
 import ./news { Ticker }
 import ./pointer
@@ -33,6 +34,7 @@ task find_gpu {
 
 task paint {
   run while @has_gpu == true and @screen is some(canvas)
+  restart on session.games_started
 
   var picture = Scene.new(), edition = -1, emphasis = attention.emphasis
   var spotlight = 0.0, last_frame = await Window.next_frame()
@@ -68,6 +70,8 @@ pub view Chart() {
     <canvas
       role="img"
       aria-label="A map of forty cities, and the flights between them"
+      tabindex="0"
+      on.keydown={viewport.hear_key(event)}
       on.mount={@screen = element}
       on.pointerdown={pointer.press(event)}
       on.pointermove={pointer.move(event)}
@@ -81,6 +85,7 @@ pub view Chart() {
     } else {
       <Labels/>
     }
+    <Hint/>
     <Ticker/>
   </div>
 }

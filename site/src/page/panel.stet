@@ -1,15 +1,42 @@
 // The panel beside the map.
+import icons { Icon }
+import widgets/dialog
 import ../world/focus { Focus }
 import ./attention
 import ./cards { Card }
 import ./city_names { CityPicker }
+import ./help
+import ./result
 import ./route_table { RouteTabs }
 import ./scoreboard { ClockBar, Fleet, Score }
+import ./session
+
+fn offer_new_map() {
+  if await dialog.confirm("Give up this week for a new map?", accept: "Start over") {
+    result.start_over(session.game.seed + 1)
+  }
+}
 
 pub view Panel() {
   <aside>
     <header>
       <h1>"Hubs " <i>"and"</i> " Handshakes"</h1>
+      <button
+        class="ghost icon small"
+        aria-label="New map"
+        data-tip="New map"
+        on.click={await offer_new_map()}
+      >
+        <Icon name={icons.map}/>
+      </button>
+      <button
+        class="ghost icon small"
+        aria-label="How to play"
+        data-tip="How to play"
+        on.click={help.open()}
+      >
+        <Icon name={icons.circle_question_mark}/>
+      </button>
     </header>
     <ClockBar/>
     <Score/>

@@ -16,7 +16,11 @@ pub table Pace | label: Str     | factor: Int {
 }
 
 pub var game = Game.new(first_seed)
+pub var games_started = 1
 pub var pace = Pace.normal
+
+// Whether the player has yet put a plane to work, by hand or by autopilot.
+pub var has_begun = false
 
 // How far the clock has gone into the minute that the game is about to play.
 pub var fraction = 0.0
@@ -39,6 +43,7 @@ pub live spare_planes = @game.airways.spare_planes(:player)
 
 pub fn start(seed: Int) {
   @game = Game.new(seed)
+  @games_started += 1
   (@atlas, @fraction) = (@game.airways.atlas, 0.0)
   (@bulletins, @is_showing_result) = ([], false)
   set_pace(:normal)
@@ -54,10 +59,11 @@ pub fn set_pace(chosen: Pace) {
   refresh_figures()
 }
 
-pub fn set_autopilot(is_on: Bool) { @game.has_autopilot = is_on }
+pub fn set_autopilot(is_on: Bool) { (@game.has_autopilot, @has_begun) = (is_on, true) }
 
 // Returns false if there's no spare plane.
 pub fn add_plane(route: Route) -> ignorable Bool {
+  @has_begun = true
   is_added = @game.airways.add_plane(:player, route)
   if not is_added {
     toasts.show("You have no spare plane. Take one off another route.", kind: :warning)

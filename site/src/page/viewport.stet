@@ -19,3 +19,8 @@ pub fn follow(motion: Motion) {
   @placement.x = @placement.x.clamp(F64(@size.x) * (1.0 - @placement.scale), 0.0)
   @placement.y = @placement.y.clamp(F64(@size.y) * (1.0 - @placement.scale), 0.0)
 }
+
+// The arrows move the map, and + and - zoom it.
+pub fn hear_key(event: KeyEvent) {
+  if gestures.key(event, F64(@size.x), F64(@size.y)) is some(motion) { follow(motion) }
+}

@@ -1,0 +1,93 @@
+// The keys, and the page that explains the game.
+import widgets/dialog { Dialog }
+import widgets/shortcuts { Command }
+import ../rules/plane { cabin_seats }
+import ./attention
+import ./pointer
+import ./session { Pace }
+
+type Action = pause | pace(Pace) | autopilot | let_go | help
+
+const commands: List<Command<Action>> = [
+  Command { id: :pause, label: "Pause or go on", keys: "p" },
+  Command { id: :pace(:normal), label: "Normal speed", keys: "1" },
+  Command { id: :pace(:fast), label: "Fast", keys: "2" },
+  Command { id: :pace(:fastest), label: "Fastest", keys: "3" },
+  Command { id: :autopilot, label: "Autopilot", keys: "a" },
+  Command { id: :let_go, label: "Let go of a route or a city", keys: "escape" },
+  Command { id: :help, label: "How to play", keys: "?" },
+]
+
+var listener = shortcuts.Listener()
+pub var is_open = false
+
+// The clock stops while the player reads, and then goes on at this pace.
+var interrupted = Pace.normal
+
+pub fn open() {
+  (@is_open, @interrupted) = (true, session.pace)
+  session.set_pace(:paused)
+}
+
+fn close() {
+  @is_open = false
+  session.set_pace(@interrupted)
+}
+
+pub fn hear_key(event: KeyEvent) {
+  chosen = @listener.press(event, commands) else return
+  match chosen {
+    :pause => session.set_pace(if session.pace == :paused { :normal } else { :paused })
+    :pace(pace) => session.set_pace(pace)
+    :autopilot => session.set_autopilot(not session.game.has_autopilot)
+    :let_go => {
+      pointer.drop_sketch()
+      attention.pin(none)
+    }
+    :help => open()
+  }
+}
+
+pub view Help() {
+  <Dialog class="help" aria-label="How to play" on.close={close()}>
+    <h2>"How to play"</h2>
+    <p>
+      "Carry more travelers in a week than the red airline does. You each get three new planes a day."
+    </p>
+    <ul>
+      <li>
+        <b>"Drag from city to city"</b>
+        " to put a spare plane on that route. "
+        "Click a route to get its + and − buttons. A plane that you move still flies the seats that it has sold."
+      </li>
+      <li>
+        <b>"Touch a route"</b>
+        " to see the other flights that it feeds, or a city to see where its people want to go."
+      </li>
+      <li>
+        <b>"Travelers take the quickest trip"</b>
+        " that has a seat on every leg, counting the waits. They'll change planes twice, but not airlines. If it's all too slow, they stay home."
+      </li>
+      <li>
+        <b>"A hub fills planes."</b>
+        " Each new spoke joins a city to all the others. But there are just {cabin_seats} seats, a connection uses two, and a direct flight can steal it."
+      </li>
+      <li>
+        <b>"Color is destination."</b>
+        " The sparks on an arc are its last day's travelers. The beads behind a plane are aboard it, and those around a city are changing planes."
+      </li>
+    </ul>
+    <shortcuts.Sheet commands={commands}/>
+    <footer><button class="primary" on.click={close()}>"Back to the map"</button></footer>
+  </Dialog>
+}
+
+// It stays until the player has put a plane to work.
+pub view Hint() {
+  if not session.has_begun {
+    <p class="hint">
+      <b>"Drag from one city to another"</b>
+      " to open a route. Touch a route to see what it feeds."
+    </p>
+  }
+}

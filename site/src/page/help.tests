@@ -1,0 +1,62 @@
+import test_tabs { css, open_blank_tab, wait }
+import ./scoreboard { open_paused }
+
+with test_tabs
+
+test "the keys run the clock and the autopilot, and let go of a route" {
+  tab = open_paused()
+  tab.press("2")
+  expect tab.attribute("Fast", "aria-pressed") == "true"
+  tab.press("p")
+  expect tab.attribute("Pause", "aria-pressed") == "true"
+  tab.press("a")
+  expect tab.is_checked("Autopilot")
+
+  tab.click("Vesper – Zenna")
+  expect tab.is_visible("Add a plane")
+  tab.press("escape")
+  expect not tab.is_visible("Add a plane")
+}
+
+test "the clock stops while the help is open" {
+  tab = open_paused()
+  tab.click("Fast")
+  tab.click("How to play")
+  wait(5s)
+  expect tab.texts(css(".time")) == ["19:00"]
+  expect tab.has_text(css("dialog"), "Carry more travelers in a week")
+  tab.click("Back to the map")
+  expect tab.count(css("dialog")) == 0 and tab.attribute("Fast", "aria-pressed") == "true"
+}
+
+test "the hint goes once a plane has been put to work" {
+  tab = open_paused()
+  expect tab.count(css(".hint")) == 1
+  tab.click("Vesper – Zenna")
+  tab.click("Add a plane")
+  expect tab.count(css(".hint")) == 0
+}
+
+test "a new map is only started once the player agrees" {
+  tab = open_paused()
+  tab.click("New map")
+  tab.click("Cancel")
+  expect tab.is_visible("Vesper – Zenna")
+  tab.click("New map")
+  tab.click("Start over")
+  expect not tab.is_visible("Vesper – Zenna") and tab.is_visible("3 spare planes")
+}
+
+test "on a phone, the panel goes under the map" {
+  tab = open_blank_tab()
+  tab.resize(390, 800)
+  tab.visit("/")
+  (map, panel) = (tab.bounding_box(css(".map")), tab.bounding_box(css("aside")))
+  expect map.width == 390.0 and panel.width == 390.0 and not map.overlaps(panel)
+  expect not tab.overflows_horizontally(css("aside"))
+}
+
+test "clicking and typing at random breaks nothing" {
+  set_time_limit(120s)
+  open_paused().run_random_steps(40)
+}
