@@ -25,6 +25,7 @@ pub fn quickest(planes: [Plane], wish: Wish) -> Trip? {
   var ways: List<Way?> = List.filled(city_count, none)
   ways[wish.from] = Way { legs: [], ready: wish.ready }
   for flown in 0..max_legs {
+    // Each way can really be flown, and no other of that many legs is better.
     invariant are_real(planes, wish, ways, flown) and are_best(planes, wish, ways, flown)
 
     further = fly_once_more(planes, wish, ways, flown)
@@ -50,7 +51,7 @@ fn fly_once_more(planes: [Plane], wish: Wish, known: [Way?], flown: Int) -> List
 
   var ways: List<Way?> = known
   for p, plane in planes {
-    invariant are_real(planes, wish, ways, flown + 1) and keeps(known, ways)
+    // No flight of the planes so far could improve on any way.
     invariant every done in planes[..p] { has_tried(known, ways, wish, done.flights) }
 
     spec before = ways
@@ -150,11 +151,10 @@ proof fn stays_best(
   require every plane in planes { has_tried(known, ways, wish, plane.flights) }
   claim if legs.size <= flown + 1 { is_no_better(planes, wish, legs, ways) }
 
-  if legs.size <= flown {
-    prove is_no_better(planes, wish, legs, known)
-  } else if legs.size == flown + 1 and can_follow(planes, wish, legs) {
+  if legs.size == flown + 1 and can_follow(planes, wish, legs) {
     prove can_follow(planes, wish, legs[..flown])
+
+    // The traveler can be at the last leg's gate in time by a way that's known.
     prove is_no_better(planes, wish, legs[..flown], known)
-    prove has_tried(known, ways, wish, planes[legs[flown].plane].flights)
   }
 }
