@@ -5,7 +5,7 @@ import ./page/looking {
   place_of, point_at,
 }
 import ./draw/towns
-import ./rules/basics { Airline, day }
+import ./rules/basics { Airline, CityId, day }
 import ./world/atlas { Atlas }
 import ./world/game { Game, play_until }
 
@@ -150,4 +150,36 @@ test "rings spread from a festival, and from both ends of a new route" {
   expect tab.texts(css(".festive")) == ["{game.airways.atlas.cities[city].name} festival"]
   expect rings_around(tab, place_of(tab, city)) >= 3
   expect rings_around(tab, place_of(tab, 23)) >= 2 and rings_around(tab, place_of(tab, 24)) >= 2
+}
+
+test "the land is brighter by day, and its towns light up at night" {
+  set_time_limit(120s)
+  tab = open_map(is_paused: true)
+
+  // Nobody flies near city 23 on the first night, or near this patch of land beside it.
+  outskirts = List.filled_by(64, k => place_of(tab, 23) + vec2(F32(k % 8) - 4, -8 - F32(k / 8)))
+  land = place_of(tab, 23) + vec2(-12, -35)
+  at_night = brightness(color_at(tab, land))
+  lamps = outskirts.sum(at => color_at(tab, at).r)
+
+  tab.click("Fastest")
+  wait(6s)
+  tab.click("Pause")
+  develop(tab)
+  expect brightness(color_at(tab, land)) > at_night + 20
+  expect outskirts.sum(at => color_at(tab, at).r) < lamps * 3 / 4
+}
+
+// How much light there is in a ribbon, beside its line.
+fn shimmer(tab: BrowserTab, airline: Airline, from: CityId, to: CityId) -> Int {
+  colors_along(tab, arc_of(tab, airline, from, to), 3).sum(brightness)
+}
+
+test "the airline whose tab is open is the brighter one" {
+  set_time_limit(120s)
+  tab = open_map(is_paused: true)
+  (yours, rivals) = (shimmer(tab, :player, 0, 2), shimmer(tab, :rival, 1, 3))
+  tab.click("Rival's routes")
+  develop(tab)
+  expect shimmer(tab, :player, 0, 2) < yours * 3 / 4 and shimmer(tab, :rival, 1, 3) > rivals * 5 / 4
 }

@@ -41,11 +41,8 @@ task paint {
   loop {
     now = await Window.next_frame()
     seconds = F32(now / 1000.0)
-    graphics.resize_to_display(canvas)
-    viewport.resize(vec2(F32(canvas.client_width), F32(canvas.client_height)))
-
-    fade = (now - replace(edit last_frame, now)) / 1000.0 / spotlight_seconds
-    spotlight = (spotlight + if attention.current is none { -fade } else { fade }).clamp(0.0, 1.0)
+    fit_to_frame(canvas)
+    spotlight = faded(spotlight, (now - replace(edit last_frame, now)) / 1000.0)
 
     // The old focus stays in the picture until its spotlight has faded.
     is_fading = attention.current is none and spotlight > 0.0
@@ -63,6 +60,17 @@ task paint {
 
     picture.draw(canvas, session.game, stage, pointer.sketch)
   }
+}
+
+fn fit_to_frame(canvas: HTMLCanvasElement) {
+  graphics.resize_to_display(canvas)
+  viewport.resize(vec2(F32(canvas.client_width), F32(canvas.client_height)))
+}
+
+// The spotlight fades in while something is in focus, and out while nothing is.
+fn faded(spotlight: F64, seconds: F64) -> F64 {
+  change = seconds / spotlight_seconds
+  (spotlight + if attention.current is none { -change } else { change }).clamp(0.0, 1.0)
 }
 
 pub view Chart() {
