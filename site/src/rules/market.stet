@@ -53,7 +53,7 @@ pub fn Market.serve(edit self, wish: Wish, favorite: Airline) -> Booking? {
 
   // Nobody stays home, or arrives later, while either airline offers something better.
   claim every airline: Airline {
-    every legs: List<Leg> {
+    every legs: [Leg] {
       if is_offered((old self).fleet(airline), wish, legs) {
         result is some(booking) and booking.trip.arrives <= arrival((old self).fleet(airline), legs)
       }

@@ -16,7 +16,7 @@ pub fn quickest(planes: [Plane], wish: Wish) -> Trip? {
     is_offered(planes, wish, trip.legs) and trip.arrives == arrival(planes, trip.legs)
   }
 
-  claim every legs: List<Leg> {
+  claim every legs: [Leg] {
     if is_offered(planes, wish, legs) {
       result is some(trip) and trip.arrives <= arrival(planes, legs)
     }
@@ -29,7 +29,7 @@ pub fn quickest(planes: [Plane], wish: Wish) -> Trip? {
     invariant are_real(planes, wish, ways, flown) and are_best(planes, wish, ways, flown)
 
     further = fly_once_more(planes, wish, ways, flown)
-    prove every legs: List<Leg> {
+    prove every legs: [Leg] {
       if legs.size <= flown + 1 { is_no_better(planes, wish, legs, further) }
     } by {
       stays_best(planes, wish, ways, further, flown, legs)
@@ -100,7 +100,7 @@ spec fn are_real(planes: [Plane], wish: Wish, ways: [Way?], flown: Int) -> Bool 
 
 // No other `flown` legs, or fewer, lead to a city any sooner.
 spec fn are_best(planes: [Plane], wish: Wish, ways: [Way?], flown: Int) -> Bool {
-  every legs: List<Leg> {
+  every legs: [Leg] {
     if legs.size <= flown { is_no_better(planes, wish, legs, ways) }
   }
 }
@@ -145,7 +145,7 @@ proof fn stays_best(
   known: [Way?],
   ways: [Way?],
   flown: Int,
-  legs: List<Leg>,
+  legs: [Leg],
 ) {
   require are_best(planes, wish, known, flown) and keeps(known, ways) and flown >= 0
   require every plane in planes { has_tried(known, ways, wish, plane.flights) }
