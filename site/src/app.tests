@@ -111,15 +111,16 @@ test "a city's ring shows the share of its people that each airline carries" {
   set_time_limit(120s)
   tab = open_map()
 
-  // The rival carries over a third of its home city's people, and the player about a twelfth.
+  // The rival carries 30% of its home city's people and the player 20%, so a quarter of the way
+  // around is red on the left, and dark on the right.
   reach = towns.radius(Atlas.new(1).cities[1], camera_of(tab)) - 1
-  angles: List<F32> = [-1.35, -2.8, 0.6]
-  [just_past_top, left, lower_right] = angles.map(
+  angles: List<F32> = [-1.35, -3.14, 0]
+  [just_past_top, left, right] = angles.map(
     angle => color_at(tab, place_of(tab, 1) + direction(angle) * reach)
   ) else panic("there are three")
   expect brightness(just_past_top) > 600
   expect left.r > 200 and left.g < 100
-  expect brightness(lower_right) < 260
+  expect brightness(right) < 260
 }
 
 // How many points on a line out from a city are lit in gold or white.
