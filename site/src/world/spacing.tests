@@ -1,0 +1,188 @@
+// Watches planes leave, as someone at the airport would, to see that they're evenly spaced.
+import ../rules/basics { Airline, CityId, Minute, Route, day, hour }
+import ../rules/plane { Flight }
+import ./airways { Airways, route }
+import ./game { Game, play_until }
+import ./traffic { Service }
+
+const settling_time = 36 * hour
+
+// A time in which a route keeps the same planes.
+data Spell { service: Service, planes: Int, from: Minute, until: Minute }
+
+// `departures` has the flights that have left with seats for sale. `changes` says when each route
+// gained or lost a plane, and how many it then had.
+type Logbook {
+  departures: List<(Airline, Flight)> = [],
+  changes: Map<Service, List<(Minute, Int)>> = Map(),
+}
+
+fn Logbook.new(airways: Airways) -> Logbook {
+  var log = Logbook {}
+  for airline in Airline.all {
+    for flown, _ in airways.routes(airline) { log.note_change(airways, airline, flown) }
+  }
+
+  log
+}
+
+fn Logbook.note_change(edit self, airways: Airways, airline: Airline, changed: Route) {
+  planes = airways.routes(airline).get(changed) else 0
+  @changes.get_or_insert(Service { airline, route: changed }, []).push((airways.now, planes))
+}
+
+fn Logbook.note_departures(edit self, airways: Airways) {
+  for airline in Airline.all {
+    for plane in airways.market.fleet(airline) {
+      flight = plane.flights.first() else continue
+      if flight.departs == airways.now and flight.seats > 0 { @departures.push((airline, flight)) }
+    }
+  }
+}
+
+fn Logbook.play_until(edit self, edit game: Game, time: Minute) {
+  while game.airways.now < time {
+    @note_departures(game.airways)
+    game.step()
+    for news in game.take_news() {
+      :moved(airline, move) = news else continue
+      if move.from is some(left) { @note_change(game.airways, airline, left) }
+      @note_change(game.airways, airline, move.to)
+    }
+  }
+}
+
+fn Logbook.times(self, spell: Spell, end: CityId) -> List<Minute> {
+  flights = @departures.filter(((airline, flight)) => {
+    airline == spell.service.airline
+      and (flight.from, flight.to) == (end, spell.service.route.other_end(end))
+      and spell.from <= flight.departs < spell.until
+  })
+
+  flights.map(each => each.1.departs)
+}
+
+fn Logbook.expect_even(self, spell: Spell, round_trip: Int) {
+  (shortest, longest) = (round_trip / spell.planes, round_trip.ceil_div(spell.planes))
+  for end in [spell.service.route.low, spell.service.route.high] {
+    times = @times(spell, end)
+    gaps = List.filled_by(max(times.size - 1, 0), k => times[k + 1] - times[k])
+    expect gaps.filter(gap => gap != shortest and gap != longest) == []
+
+    // No flight is missing at the start or the finish, and no plane lingers on the ground.
+    expect (times.first() else spell.until) - spell.from < longest
+    expect spell.until - (times.last() else spell.from) <= longest
+    for k in spell.planes..times.size { expect times[k] - times[k - spell.planes] == round_trip }
+  }
+}
+
+// Checks each route from 36 hours after each change until the next, and returns those spells.
+fn Logbook.expect_settled(self, airways: Airways) -> List<Spell> {
+  var spells = List<Spell>()
+  for service, changes in @changes {
+    round_trip = 2 * airways.atlas.flight_minutes(service.route.low, service.route.high) + 2 * 30
+    for k, change in changes {
+      until = changes.get(k + 1).map(next => next.0) else airways.now
+      spell = Spell { service, planes: change.1, from: change.0 + settling_time, until }
+      if spell.planes == 0 or spell.from >= spell.until { continue }
+      @expect_even(spell, round_trip)
+      spells.push(spell)
+    }
+  }
+
+  spells
+}
+
+// The route from the player's home on the first map.
+fn vesper_to(game: Game, name: Str) -> Route {
+  route(0, game.airways.atlas.cities.find_where(city => city.name == name) else panic("no {name}"))
+}
+
+fn add(edit game: Game, name: Str, planes: Int) {
+  for _ in 0..planes {
+    expect game.airways.add_plane(:player, vesper_to(game, name))
+  }
+}
+
+fn take_off(edit game: Game, name: Str) {
+  expect game.airways.remove_plane(:player, vesper_to(game, name))
+}
+
+fn expect_even_on_day_4(take game: Game, name: Str, planes: Int, round_trip: Int) {
+  service = Service { airline: :player, route: vesper_to(game, name) }
+  expect game.airways.routes(:player).get(service.route) == planes
+
+  var log = Logbook.new(game.airways)
+  log.play_until(edit game, 4 * day)
+  log.expect_even(Spell { service, planes, from: 3 * day, until: 4 * day }, round_trip)
+}
+
+test "with a third plane, Vesper – Alder leaves every 88 minutes" {
+  var game = Game.new(1)
+  add(edit game, "Alder", 1)
+  expect_even_on_day_4(game, "Alder", 3, 3 * 88)
+}
+
+test "with five planes, Vesper – Alder leaves every 52 or 53 minutes" {
+  var game = Game.new(1)
+  add(edit game, "Alder", 3)
+  expect_even_on_day_4(game, "Alder", 5, 264)
+}
+
+test "after gaining two planes and losing one, Vesper – Galen leaves every 127 minutes" {
+  var game = Game.new(1)
+  add(edit game, "Galen", 2)
+  take_off(edit game, "Galen")
+  expect_even_on_day_4(game, "Galen", 2, 2 * 127)
+}
+
+test "after a third plane for just an hour, Vesper – Alder leaves every 132 minutes" {
+  var game = Game.new(1)
+  add(edit game, "Alder", 1)
+  play_until(edit game, 20 * hour)
+  take_off(edit game, "Alder")
+  expect_even_on_day_4(game, "Alder", 2, 2 * 132)
+}
+
+test "with a fifth plane that comes from Pella, Vesper – Orrin leaves every 38 minutes" {
+  var game = Game.new(1)
+  take_off(edit game, "Pella")
+  add(edit game, "Orrin", 4)
+  expect game.airways.market.player_fleet.size == 12
+  expect_even_on_day_4(game, "Orrin", 5, 5 * 38)
+}
+
+test "a third plane to Alder moves no sold flight, and no flight to Zenna" {
+  var game = Game.new(1)
+  zenna = Service { airline: :player, route: vesper_to(game, "Zenna") }
+  on_sale = game.airways.market.player_fleet
+    .flat_map(plane => plane.flights)
+    .filter(flight => flight.departs >= 19 * hour)
+  kept = on_sale.filter(flight => flight.sold > 0 or route(flight.from, flight.to) == zenna.route)
+  expect kept.count(flight => route(flight.from, flight.to) == vesper_to(game, "Alder")) == 3
+
+  add(edit game, "Alder", 1)
+  var log = Logbook.new(game.airways)
+  log.play_until(edit game, 4 * day)
+  for flight in kept {
+    expect log.departures.any(((airline, flown)) => {
+      airline == :player
+        and flown.sold >= flight.sold
+        and Flight { ..flown, sold: flight.sold } == flight
+    })
+  }
+
+  log.expect_even(Spell { service: zenna, planes: 1, from: 19 * hour, until: 4 * day }, 248)
+}
+
+test "in a week on autopilot, every route of either airline settles within 36 hours" {
+  set_time_limit(120s)
+  var game = Game.new(each(1, 2, 3))
+  game.has_autopilot = true
+  var log = Logbook.new(game.airways)
+  log.play_until(edit game, 7 * day)
+  spells = log.expect_settled(game.airways)
+  for airline in Airline.all {
+    expect spells.count(spell => spell.service.airline == airline and spell.planes > 1) >= 3
+  }
+}
