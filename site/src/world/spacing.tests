@@ -1,7 +1,8 @@
 // Watches planes leave, as someone at the airport would, to see that they're evenly spaced.
-import ../rules/basics { Airline, CityId, Minute, Route, day, hour }
+import ../rules/basics { Airline, CityId, Minute, Route, city_count, day, hour }
 import ../rules/plane { Flight }
 import ./airways { Airways, route }
+import ./atlas { Atlas }
 import ./game { Game, play_until }
 import ./traffic { Service }
 
@@ -185,4 +186,84 @@ test "in a week on autopilot, every route of either airline settles within 36 ho
   for airline in Airline.all {
     expect spells.count(spell => spell.service.airline == airline and spell.planes > 1) >= 3
   }
+}
+
+// Three of the four routes share their ends, so a plane that moves may or may not need ferrying.
+type Pair = Int where 0 <= it < 4
+type Few = Int where 1 <= it <= 7
+type Pause = Int where 0 <= it <= 12 * hour
+type Order = add(Airline, Pair, Few) | take_off(Airline, Pair, Few) | wait(Pause)
+type Orders = List<Order> where it.size <= 16
+
+fn longest_route(atlas: Atlas) -> Route {
+  all = List.filled_by(city_count * city_count, k => Route.between(k / city_count, k % city_count))
+  all.filter_map(each => each).max_by(each => atlas.flight_minutes(each.low, each.high))
+    else panic("there are many")
+}
+
+fn Logbook.run_for(edit self, edit airways: Airways, minutes: Int) {
+  for _ in 0..minutes {
+    @note_departures(airways)
+    airways.step()
+  }
+}
+
+fn Logbook.obey(edit self, edit airways: Airways, order: Order) {
+  routes = [route(0, 1), route(0, 2), route(1, 2), longest_route(airways.atlas)]
+  match order {
+    :add(airline, pair, planes) => for _ in 0..planes {
+      if airways.add_plane(airline, routes[pair]) { @note_change(airways, airline, routes[pair]) }
+    }
+    :take_off(airline, pair, planes) => for _ in 0..planes {
+      if airways.remove_plane(airline, routes[pair]) {
+        @note_change(airways, airline, routes[pair])
+      }
+    }
+    :wait(minutes) => @run_for(edit airways, minutes)
+  }
+}
+
+// Each airline begins with seats sold on four routes, and with four planes yet to be delivered.
+test "whatever the airlines do, each route leaves evenly from 36 hours after its last change" (
+  seed: u8,
+  orders: Orders,
+) {
+  set_time_limit(120s)
+  var airways = Airways.new(seed, 12, 0), log = Logbook {}
+  for airline in Airline.all {
+    for pair in 0..4 { log.obey(edit airways, :add(airline, pair, 2)) }
+  }
+
+  log.run_for(edit airways, 2 * hour)
+  for order in orders { log.obey(edit airways, order) }
+
+  log.run_for(edit airways, settling_time + day)
+  _ = log.expect_settled(airways)
+}
+
+test "a whole fleet settles in time, when it's moved to the map's longest route" {
+  set_time_limit(120s)
+  var airways = Airways.new(each(1, 2, 3), 30, 0), log = Logbook {}
+  for _ in 0..30 { log.obey(edit airways, :add(:player, 0, 1)) }
+  for _ in 0..30 {
+    log.run_for(edit airways, 7)
+    log.obey(edit airways, :take_off(:player, 0, 1))
+    log.obey(edit airways, :add(:player, 3, 1))
+  }
+
+  log.run_for(edit airways, settling_time + day)
+  expect log.expect_settled(airways).map(spell => spell.planes) == [30]
+}
+
+test "a route settles in time, however often it was changed before" {
+  var airways = Airways.new(1, 3, 0), log = Logbook {}
+  log.obey(edit airways, :add(:player, 3, 3))
+  for _ in 0..100 {
+    log.run_for(edit airways, 3)
+    log.obey(edit airways, :take_off(:player, 3, 1))
+    log.obey(edit airways, :add(:player, 3, 1))
+  }
+
+  log.run_for(edit airways, settling_time + day)
+  expect log.expect_settled(airways).map(spell => spell.planes) == [3]
 }
