@@ -32,6 +32,7 @@ pub fn assign(
 ) -> Bool {
   claim fleet.size <= max(old fleet.size, allowance)
   claim if not result { fleet == old fleet }
+  claim keeps_sold_flights(old fleet, fleet)
 
   slot = widest_gap(fleet, atlas, route)
   if fleet.size < allowance {
@@ -50,6 +51,7 @@ pub fn assign(
 // Takes a plane off the route, or returns false if none flies it.
 pub fn withdraw(edit fleet: List<Plane>, route: Route, now: Minute) -> Bool {
   claim fleet.size == old fleet.size
+  claim keeps_sold_flights(old fleet, fleet)
 
   chosen = soonest(fleet, route, plane => plane.next_free().1) else return false
   fleet[chosen].stand_down(now)
@@ -58,8 +60,12 @@ pub fn withdraw(edit fleet: List<Plane>, route: Route, now: Minute) -> Bool {
 
 // Keeps the plane's flights on sale as far ahead as they should be.
 pub fn publish(edit plane: Plane, atlas: Atlas, now: Minute) {
+  claim keeps_sold(old plane, plane)
+
   route = copy plane.route else return
   while plane.next_free().1 < now + sales_window {
+    invariant keeps_sold(old plane, plane)
+
     to = route.other_end(plane.next_free().0)
     plane.schedule(to, now, atlas.flight_minutes(route.low, route.high), true)
   }
@@ -125,4 +131,15 @@ fn join(edit plane: Plane, atlas: Atlas, slot: Slot, now: Minute) {
   plane.schedule(to, departs, atlas.flight_minutes(start, to), true)
   plane.route = slot.route
   publish(edit plane, atlas, now)
+}
+
+// Each flight on which someone holds a seat is still the same plane's, and is just as it was.
+spec fn keeps_sold_flights(before: [Plane], after: [Plane]) -> Bool {
+  before.size <= after.size and every k, plane in before { keeps_sold(plane, after[k]) }
+}
+
+spec fn keeps_sold(before: Plane, after: Plane) -> Bool {
+  every k, flight in before.flights {
+    if flight.sold > 0 { k < after.flights.size and after.flights[k] == flight }
+  }
 }
