@@ -31,6 +31,13 @@ The brief leaves these open, so they're this world's choices.
 - A plane has 24 seats, and needs 30 minutes on the ground. A new one is delivered to its first
   route. One that's moved first flies the seats that it has sold, and then goes to its new route
   empty.
+- A route's flights are **evenly spaced.** At both ends, each gap is the round trip (two flights
+  and two stays of 30 minutes) divided by the number of planes, rounded down or up to a minute.
+- When a route gains or loses a plane, it has to **settle.** Each of its planes flies the seats
+  that it has sold, and then waits, for less than a round trip, for its new turn. Later flights,
+  which nobody has booked, are given new times. Settling usually takes under ten hours, and is
+  over within 36 hours of the route's last change. After that no plane stays longer than its 30
+  minutes, and a route that nobody changes keeps its times.
 - Each airline starts with nine planes at work and three spare, and gets another every eight
   hours, up to thirty. Every other day, a festival draws crowds to one city.
 - After seven days the score stands, and you may keep flying. Nothing is saved on a reload.
@@ -52,14 +59,18 @@ The brief leaves these open, so they're this world's choices.
 - Taking a plane off its route cancels no flight that has a passenger or has left
   (`Plane.stand_down`), and putting one on a route never grows a fleet past its allowance
   (`dispatch.assign`).
+- **Settling never moves or cancels a flight on which someone holds a seat,** on that route or any
+  other (`dispatch.assign`, `dispatch.withdraw`, `dispatch.publish`).
 
 ## What's only tested
 
 - That each traveler who turns up is served, and that the journal, from which the map and the
   figures are drawn, matches the seats that were sold. That one is tried on generated orders from
   both airlines.
-- How ties are settled, how routes become evenly spaced flights, the maps, the demand, the
-  festivals, the rival and the season.
+- That a route's flights are evenly spaced within 36 hours of a change, and stay so. Tests watch
+  what leaves both ends, on generated maps and orders, with thirty planes on one route, and for a
+  week of autopilot on three maps.
+- How ties are settled, the maps, the demand, the festivals, the rival and the season.
 - The forecast, which is an estimate. On one small hub it's within a fifth of the truth.
 - The page. Tests open it on a software GPU and look in the picture for the land, day and night,
   cities and their rings, routes, sparks, planes, passengers, festivals, the spotlight and a route
@@ -73,7 +84,8 @@ hasn't been run on a real GPU or a real phone.
 It's all in site/src.
 
 - rules/ has planes, trips, the search and the market. It's in whole numbers, and has the proofs.
-- world/ has the map, the demand, the dispatcher, the journal, the rival's planner and the season.
+- world/ has the map, the demand, the dispatcher and its rota, the journal, the rival's planner and
+  the season.
 - draw/ has a file for each layer of the picture. Start at scene.stet.
 - page/ has the page's state, its input and its panel.
 

@@ -39,7 +39,7 @@ pub fn Airways.add_plane(edit self, airline: Airline, route: Route) -> ignorable
 
 // Returns false if the airline doesn't fly the route.
 pub fn Airways.remove_plane(edit self, airline: Airline, route: Route) -> ignorable Bool {
-  dispatch.withdraw(edit @market.fleet(airline), route, @now)
+  dispatch.withdraw(edit @market.fleet(airline), @atlas, route, @now)
 }
 
 pub fn Airways.allow_another_plane(edit self) { @allowance += 1 }

@@ -3,6 +3,7 @@
 import ../rules/basics { CityId, Minute, Route, hour }
 import ../rules/plane { Plane, turnaround }
 import ./atlas { Atlas }
+import ./rota { Readiness, Start }
 
 const sales_window = 10 * hour
 
@@ -34,27 +35,28 @@ pub fn assign(
   claim if not result { fleet == old fleet }
   claim keeps_sold_flights(old fleet, fleet)
 
-  slot = widest_gap(fleet, atlas, route)
   if fleet.size < allowance {
-    start = [route.low, route.high].min_by(end => slot.next_from(end, now)) else route.low
-    var delivered = Plane.new(start, now)
-    join(edit delivered, atlas, slot, now)
+    var delivered = Plane.new(delivery_city(fleet, atlas, route, now), now)
+    delivered.route = route
     fleet.push(delivered)
-    return true
+  } else {
+    chosen =
+      soonest(fleet, none, plane => readiness(plane, atlas, route, now).soonest()) else return false
+    fleet[chosen].route = route
   }
 
-  chosen = soonest(fleet, none, plane => first_flight(plane, atlas, slot, now).1) else return false
-  join(edit fleet[chosen], atlas, slot, now)
+  space_out(edit fleet, atlas, route, now)
   true
 }
 
 // Takes a plane off the route, or returns false if none flies it.
-pub fn withdraw(edit fleet: List<Plane>, route: Route, now: Minute) -> Bool {
+pub fn withdraw(edit fleet: List<Plane>, atlas: Atlas, route: Route, now: Minute) -> Bool {
   claim fleet.size == old fleet.size
   claim keeps_sold_flights(old fleet, fleet)
 
   chosen = soonest(fleet, route, plane => plane.next_free().1) else return false
   fleet[chosen].stand_down(now)
+  space_out(edit fleet, atlas, route, now)
   true
 }
 
@@ -76,60 +78,59 @@ pub fn round_trip(atlas: Atlas, route: Route) -> Int {
   2 * (atlas.flight_minutes(route.low, route.high) + turnaround)
 }
 
-// Of the planes that fly `route`, or that are spare if it's none, the one with the earliest time.
+// The places in the fleet of the planes that fly `route`, or that are spare if it's none.
+fn places_of(fleet: [Plane], route: Route?) -> List<Int> {
+  List.filled_by(fleet.size, k => k).filter(k => fleet[k].route == route)
+}
+
+// Of those planes, the one with the earliest time.
 fn soonest(fleet: [Plane], route: Route?, time: fn(Plane) -> Minute) -> Int? {
-  places = List.filled_by(fleet.size, k => k).filter(k => fleet[k].route == route)
-  places.min_by(k => time(fleet[k]))
+  places_of(fleet, route).min_by(k => time(fleet[k]))
 }
 
-// A plane's turn in a route's cycle. `phase` is a minute of the cycle at which to leave its low
-// end, and is none if the route is new, when any time will do.
-data Slot { route: Route, cycle: Int, phase: Int? }
+// Gives every plane on the route a new turn, so that they're evenly spaced.
+fn space_out(edit fleet: List<Plane>, atlas: Atlas, route: Route, now: Minute) {
+  claim fleet.size == old fleet.size
+  claim keeps_sold_flights(old fleet, fleet)
 
-// Planes that flew nose to tail would save nobody any waiting, so a newcomer flies midway between
-// the two that are farthest apart.
-fn widest_gap(fleet: [Plane], atlas: Atlas, route: Route) -> Slot {
-  cycle = round_trip(atlas, route)
-  var phases = fleet.filter(plane => plane.route == route).map(plane => {
-    (city, free) = plane.next_free()
-    (free + if city == route.low { 0 } else { cycle / 2 }).floor_mod(cycle)
-  })
-
-  phases.sort()
-  first = copy phases.first() else return Slot { route, cycle, phase: none }
-  phases.push(first + cycle)
-  gaps = List.filled_by(phases.size - 1, k => (phases[k], phases[k + 1]))
-  Slot { route, cycle, phase: gaps.max_by(gap => gap.1 - gap.0).map(gap => (gap.0 + gap.1) / 2) }
+  places = places_of(fleet, route)
+  ready = places.map(place => readiness(fleet[place], atlas, route, now))
+  for k, start in rota.starts(route, round_trip(atlas, route), ready) {
+    take_turn(edit fleet[places[k]], atlas, route, start, now)
+  }
 }
 
-fn Slot.next_from(self, end: CityId, ready: Minute) -> Minute {
-  phase = @phase else return ready
-  lag = if end == @route.low { 0 } else { @cycle / 2 }
-  ready + (phase + lag - ready).floor_mod(@cycle)
+// A new plane could start from either end, so it goes to the one where its turn comes first.
+fn delivery_city(fleet: [Plane], atlas: Atlas, route: Route, now: Minute) -> CityId {
+  others = places_of(fleet, route).map(k => readiness(fleet[k], atlas, route, now))
+  starts =
+    rota.starts(route, round_trip(atlas, route), others + [Readiness { low: now, high: now }])
+  starts[others.size].city
 }
 
-// The end of the route at which the plane can first take its turn, and when.
-fn first_flight(plane: Plane, atlas: Atlas, slot: Slot, now: Minute) -> (CityId, Minute) {
+// When the plane could be ready, if it dropped the flights that nobody needs.
+fn readiness(take plane: Plane, atlas: Atlas, route: Route, now: Minute) -> Readiness {
+  plane.stand_down(now)
   (city, free) = plane.next_free()
-  starts = [slot.route.low, slot.route.high].map(end => {
-    ferrying = if end == city { 0 } else { atlas.flight_minutes(city, end) + turnaround }
-    (end, slot.next_from(end, max(free, now) + ferrying))
+  times = [route.low, route.high].map(end => {
+    max(free, now) + if end == city { 0 } else { atlas.flight_minutes(city, end) + turnaround }
   })
 
-  if starts[0].1 <= starts[1].1 { starts[0] } else { starts[1] }
+  Readiness { low: times[0], high: times[1] }
 }
 
-// A plane that's elsewhere has to fly to its new route, empty.
-fn join(edit plane: Plane, atlas: Atlas, slot: Slot, now: Minute) {
-  (start, departs) = first_flight(plane, atlas, slot, now)
+// The plane flies the seats that it has sold, and then waits for its turn. If it's elsewhere, it
+// has to fly to the route, empty.
+fn take_turn(edit plane: Plane, atlas: Atlas, route: Route, start: Start, now: Minute) {
+  plane.stand_down(now)
   (city, _) = plane.next_free()
-  if city != start {
-    plane.schedule(start, now, atlas.flight_minutes(city, start), false)
+  if city != start.city {
+    plane.schedule(start.city, now, atlas.flight_minutes(city, start.city), false)
   }
 
-  to = slot.route.other_end(start)
-  plane.schedule(to, departs, atlas.flight_minutes(start, to), true)
-  plane.route = slot.route
+  to = route.other_end(start.city)
+  plane.schedule(to, start.departs, atlas.flight_minutes(start.city, to), true)
+  plane.route = route
   publish(edit plane, atlas, now)
 }
 

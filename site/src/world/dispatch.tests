@@ -19,8 +19,8 @@ test "an airline can't fly more planes than it's allowed" {
   expect [0, 1, 2].map(_ => assign(edit fleet, atlas, route, 2, 0)) == [true, true, false]
   expect spare_planes(fleet, 2) == 0 and routes(fleet).get(route) == 2
 
-  expect not withdraw(edit fleet, elsewhere, 0)
-  expect withdraw(edit fleet, route, 0)
+  expect not withdraw(edit fleet, atlas, elsewhere, 0)
+  expect withdraw(edit fleet, atlas, route, 0)
   expect spare_planes(fleet, 2) == 1 and routes(fleet).get(route) == 1
 }
 
@@ -41,7 +41,7 @@ test "a plane that changes routes flies to the new one, empty" {
   atlas = Atlas.new(1)
   var fleet = List<Plane>()
   expect assign(edit fleet, atlas, route, 1, 0)
-  expect withdraw(edit fleet, route, 10)
+  expect withdraw(edit fleet, atlas, route, 10)
   expect assign(edit fleet, atlas, elsewhere, 1, 10)
 
   (ferry, first) = (fleet[0].flights[1], fleet[0].flights[2])

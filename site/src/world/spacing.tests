@@ -176,6 +176,21 @@ test "a third plane to Alder moves no sold flight, and no flight to Zenna" {
   log.expect_even(Spell { service: zenna, planes: 1, from: 19 * hour, until: 4 * day }, 248)
 }
 
+test "a route settles as soon as its sold flights allow, whichever way it changes" {
+  var game = Game.new(1)
+  service = Service { airline: :player, route: vesper_to(game, "Alder") }
+  sold = game.airways.market.player_fleet
+    .flat_map(plane => plane.flights)
+    .filter(flight => flight.sold > 0 and route(flight.from, flight.to) == service.route)
+  last_landing = sold.map(flight => flight.arrives).max() else panic("nothing was sold")
+
+  planes = each(1, 3, 4, 5)
+  if planes == 1 { take_off(edit game, "Alder") } else { add(edit game, "Alder", planes - 2) }
+  var log = Logbook.new(game.airways)
+  log.play_until(edit game, 2 * day)
+  log.expect_even(Spell { service, planes, from: last_landing + 30, until: 2 * day }, 264)
+}
+
 test "in a week on autopilot, every route of either airline settles within 36 hours" {
   set_time_limit(120s)
   var game = Game.new(each(1, 2, 3))
