@@ -74,3 +74,29 @@ test "a city's card says what its people did, and opens routes without a pointer
   tab.press("enter")
   expect tab.texts(css("h2")) == ["Gull – Miro"] and tab.is_visible("1 spare plane")
 }
+
+test "the flights that a card shows come to leave as often as it says" {
+  set_time_limit(120s)
+  tab = open_paused()
+  tab.click("Vesper – Alder")
+  tab.click("Add a plane")
+  expect tab.is_visible("3 planes, leaving every 1 h 28")
+  tab.click("Fastest")
+  wait(15s)
+
+  // The card shows the route's earliest flight that hasn't landed, as "The 18:36 to Alder has…".
+  tab.click("Fast")
+  var times = List<Int>()
+  for _ in 0..40 {
+    wait(250ms)
+    caption = tab.texts(css("figcaption"))[0]
+    if not caption.contains("to Alder") { continue }
+    (some(hours), some(minutes)) =
+      (caption[4..6].to_int(), caption[7..9].to_int()) else panic("there's no time in {caption}")
+    time = hours * 60 + minutes
+    if not times.has(time) { times.push(time) }
+  }
+
+  expect tab.is_visible("Day 3 of 7") and times.size >= 4
+  for k in 1..times.size { expect times[k] - times[k - 1] == 88 }
+}
