@@ -43,7 +43,7 @@ pub fn Market.fleet(self, airline: Airline) -> edit List<Plane> {
 }
 
 // Books the quickest trip that either airline has room on, or returns none if the traveler stays
-// home. If both would arrive at the same minute, the `favorite` gets the traveler.
+// home.
 pub fn Market.serve(edit self, wish: Wish, favorite: Airline) -> Booking? {
   // The trip was on offer, with room on every leg.
   claim if result is some(booking) {
@@ -56,6 +56,18 @@ pub fn Market.serve(edit self, wish: Wish, favorite: Airline) -> Booking? {
     every legs: [Leg] {
       if is_offered((old self).fleet(airline), wish, legs) {
         result is some(booking) and booking.trip.arrives <= arrival((old self).fleet(airline), legs)
+      }
+    }
+  }
+
+  // A tie goes to the favorite, and then to that airline's trip with the fewest changes.
+  claim every airline: Airline {
+    every legs: [Leg] {
+      if result is some(booking)
+          and is_offered((old self).fleet(airline), wish, legs)
+          and booking.trip.arrives == arrival((old self).fleet(airline), legs) {
+        (airline != favorite or booking.airline == favorite)
+          and (airline != booking.airline or booking.trip.legs.size <= legs.size)
       }
     }
   }

@@ -10,7 +10,6 @@ import ./trips {
 // How the traveler can get to a city, and when they could then board a flight there.
 data Way { legs: List<Leg>, ready: Minute }
 
-// Of trips that arrive together, this picks one with the fewest changes.
 pub fn quickest(planes: [Plane], wish: Wish) -> Trip? {
   claim if result is some(trip) {
     is_offered(planes, wish, trip.legs) and trip.arrives == arrival(planes, trip.legs)
@@ -22,17 +21,29 @@ pub fn quickest(planes: [Plane], wish: Wish) -> Trip? {
     }
   }
 
+  // Of trips that arrive together, it's one with the fewest changes.
+  claim every legs: [Leg] {
+    if is_offered(planes, wish, legs) and result?.arrives == arrival(planes, legs) {
+      result is some(trip) and trip.legs.size <= legs.size
+    }
+  }
+
   var ways: List<Way?> = List.filled(city_count, none)
   ways[wish.from] = Way { legs: [], ready: wish.ready }
   for flown in 0..max_legs {
     // Each way can really be flown, and no other of that many legs is better.
     invariant are_real(planes, wish, ways, flown) and are_best(planes, wish, ways, flown)
+    invariant are_shortest(planes, wish, ways)
 
     further = fly_once_more(planes, wish, ways, flown)
     prove every legs: [Leg] {
       if legs.size <= flown + 1 { is_no_better(planes, wish, legs, further) }
     } by {
       stays_best(planes, wish, ways, further, flown, legs)
+    }
+
+    prove every legs: [Leg] { is_no_shorter(planes, wish, legs, further) } by {
+      stays_shortest(planes, wish, ways, further, flown, legs)
     }
 
     ways = further
@@ -46,7 +57,7 @@ pub fn quickest(planes: [Plane], wish: Wish) -> Trip? {
 fn fly_once_more(planes: [Plane], wish: Wish, known: [Way?], flown: Int) -> List<Way?> {
   proved require flown >= 0 and are_real(planes, wish, known, flown)
   claim are_real(planes, wish, result, flown + 1)
-  claim keeps(known, result)
+  claim keeps(known, result) and only_improves(known, result)
   claim every plane in planes { has_tried(known, result, wish, plane.flights) }
 
   var ways: List<Way?> = known
@@ -57,7 +68,7 @@ fn fly_once_more(planes: [Plane], wish: Wish, known: [Way?], flown: Int) -> List
     spec before = ways
     for f, flight in plane.flights {
       invariant are_real(planes, wish, ways, flown + 1) and keeps(before, ways)
-      invariant has_tried(known, ways, wish, plane.flights[..f])
+      invariant has_tried(known, ways, wish, plane.flights[..f]) and only_improves(known, ways)
 
       way = known[flight.from] else continue
       if not can_take(way, flight, wish) { continue }
@@ -112,6 +123,28 @@ spec fn is_no_better(planes: [Plane], wish: Wish, legs: [Leg], ways: [Way?]) -> 
     or is_ready_by(ways, city, ready_after(planes, wish, legs, legs.size))
 }
 
+// No fewer legs lead to a city as soon as its way does.
+spec fn are_shortest(planes: [Plane], wish: Wish, ways: [Way?]) -> Bool {
+  every legs: [Leg] { is_no_shorter(planes, wish, legs, ways) }
+}
+
+spec fn is_no_shorter(planes: [Plane], wish: Wish, legs: [Leg], ways: [Way?]) -> Bool {
+  if not can_follow(planes, wish, legs) { return true }
+  city = city_after(planes, wish, legs, legs.size)
+  some(way) = ways.get(city) else return true
+  way is not some(found)
+    or not leads_to(planes, wish, legs, city)
+    or found.legs.size <= legs.size
+    or found.ready < ready_after(planes, wish, legs, legs.size)
+}
+
+// A way gives place only to one that's sooner.
+spec fn only_improves(known: [Way?], ways: [Way?]) -> Bool {
+  ways.size == known.size and every city in 0..known.size {
+    if known[city] is some(way) { ways[city] == way or is_ready_by(ways, city, way.ready - 1) }
+  }
+}
+
 // No city is reached any later than it was.
 spec fn keeps(known: [Way?], ways: [Way?]) -> Bool {
   every city in 0..known.size {
@@ -157,4 +190,22 @@ proof fn stays_best(
     // The traveler can be at the last leg's gate in time by a way that's known.
     prove is_no_better(planes, wish, legs[..flown], known)
   }
+}
+
+// A way that's new in this round is sooner than any of fewer legs.
+proof fn stays_shortest(
+  planes: [Plane],
+  wish: Wish,
+  known: [Way?],
+  ways: [Way?],
+  flown: Int,
+  legs: [Leg],
+) {
+  require are_best(planes, wish, known, flown) and are_shortest(planes, wish, known)
+  require are_real(planes, wish, ways, flown + 1) and only_improves(known, ways)
+  claim is_no_shorter(planes, wish, legs, ways)
+
+  prove is_no_shorter(planes, wish, legs, known)
+
+  if legs.size <= flown { prove is_no_better(planes, wish, legs, known) }
 }

@@ -24,6 +24,11 @@ test "a direct flight wins a tie with a connection" {
     == [2]
 }
 
+test "one change wins a tie with two, though the longer trip is at the gate first" {
+  detour = [flying(0, 1, 100, 130), flying(1, 5, 150, 180)]
+  expect planes_taken(detour + [flying(0, 5, 200, 280), flying(5, 9, 300, 400)]) == [2, 3]
+}
+
 test "a change of planes takes twenty minutes" {
   expect planes_taken([flying(0, 5, 100, 200), flying(5, 9, 219, 300)]) == []
 }

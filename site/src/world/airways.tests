@@ -32,6 +32,17 @@ test "a hub's planes carry strangers who are bound for its other spokes" {
   expect [0, 1, 2, 4, 5].filter(city => destinations.has(city)) == [0, 1, 2, 5]
 }
 
+test "airlines that fly the same timetable take turns, by the traveler's number" {
+  var airways = Airways.new(1, 1, 0)
+  for airline in Airline.all { airways.add_plane(airline, route(0, 1)) }
+  run_for(edit airways, 6 * hour)
+  flown = airways.journal.journeys.into_list().filter(journey => journey.airline is not none)
+
+  // No flight fills, so each of these travelers had a tie.
+  expect flown.size >= 10 and flown.all(journey => journey.hops[0].seat < 23)
+  expect flown.all(journey => (journey.airline == :player) == (journey.id % 2 == 0))
+}
+
 test "the journal holds exactly one day of travelers" {
   var airways = small_hub()
   run_for(edit airways, day + 100)
