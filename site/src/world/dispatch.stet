@@ -1,6 +1,7 @@
 // Turns an airline's routes into flights. A plane shuttles between the ends of its route, and its
 // flights go on sale some hours ahead.
 import ../rules/basics { CityId, Minute, Route, hour }
+import ../rules/continuity { are_replanned, is_replanned }
 import ../rules/plane { Plane, turnaround }
 import ./atlas { Atlas }
 import ./rota { Readiness, Start }
@@ -33,7 +34,7 @@ pub fn assign(
 ) -> Bool {
   claim fleet.size <= max(old fleet.size, allowance)
   claim if not result { fleet == old fleet }
-  claim keeps_sold_flights(old fleet, fleet)
+  claim are_replanned(old fleet, fleet, now)
 
   if fleet.size < allowance {
     var delivered = Plane.new(delivery_city(fleet, atlas, route, now), now)
@@ -52,7 +53,7 @@ pub fn assign(
 // Takes a plane off the route, or returns false if none flies it.
 pub fn withdraw(edit fleet: List<Plane>, atlas: Atlas, route: Route, now: Minute) -> Bool {
   claim fleet.size == old fleet.size
-  claim keeps_sold_flights(old fleet, fleet)
+  claim are_replanned(old fleet, fleet, now)
 
   chosen = soonest(fleet, route, plane => plane.next_free().1) else return false
   fleet[chosen].stand_down(now)
@@ -62,11 +63,11 @@ pub fn withdraw(edit fleet: List<Plane>, atlas: Atlas, route: Route, now: Minute
 
 // Keeps the plane's flights on sale as far ahead as they should be.
 pub fn publish(edit plane: Plane, atlas: Atlas, now: Minute) {
-  claim keeps_sold(old plane, plane)
+  claim is_replanned(old plane, plane, now)
 
   route = copy plane.route else return
   while plane.next_free().1 < now + sales_window {
-    invariant keeps_sold(old plane, plane)
+    invariant is_replanned(old plane, plane, now)
 
     to = route.other_end(plane.next_free().0)
     plane.schedule(to, now, atlas.flight_minutes(route.low, route.high), true)
@@ -91,7 +92,7 @@ fn soonest(fleet: [Plane], route: Route?, time: fn(Plane) -> Minute) -> Int? {
 // Gives every plane on the route a new turn, so that they're evenly spaced.
 fn space_out(edit fleet: List<Plane>, atlas: Atlas, route: Route, now: Minute) {
   claim fleet.size == old fleet.size
-  claim keeps_sold_flights(old fleet, fleet)
+  claim are_replanned(old fleet, fleet, now)
 
   places = places_of(fleet, route)
   ready = places.map(place => readiness(fleet[place], atlas, route, now))
@@ -122,6 +123,9 @@ fn readiness(take plane: Plane, atlas: Atlas, route: Route, now: Minute) -> Read
 // The plane flies the seats that it has sold, and then waits for its turn. If it's elsewhere, it
 // has to fly to the route, empty.
 fn take_turn(edit plane: Plane, atlas: Atlas, route: Route, start: Start, now: Minute) {
+  proved require start.departs >= now
+  claim is_replanned(old plane, plane, now)
+
   plane.stand_down(now)
   (city, _) = plane.next_free()
   if city != start.city {
@@ -132,15 +136,4 @@ fn take_turn(edit plane: Plane, atlas: Atlas, route: Route, start: Start, now: M
   plane.schedule(to, start.departs, atlas.flight_minutes(start.city, to), true)
   plane.route = route
   publish(edit plane, atlas, now)
-}
-
-// Each flight on which someone holds a seat is still the same plane's, and is just as it was.
-spec fn keeps_sold_flights(before: [Plane], after: [Plane]) -> Bool {
-  before.size <= after.size and every k, plane in before { keeps_sold(plane, after[k]) }
-}
-
-spec fn keeps_sold(before: Plane, after: Plane) -> Bool {
-  every k, flight in before.flights {
-    if flight.sold > 0 { k < after.flights.size and after.flights[k] == flight }
-  }
 }
