@@ -10,6 +10,11 @@ const sales_window = 10 * hour
 
 // How many planes fly each of the airline's routes.
 pub fn routes(fleet: [Plane]) -> Map<Route, Int> {
+  claim every route: Route {
+    result.get(route)
+      == if planes_on(fleet, route) > 0 { some(planes_on(fleet, route)) } else { none }
+  }
+
   var found = Map<Route, Int>()
   for plane in fleet {
     if plane.route is some(route) { found.get_or_insert(route, 0) += 1 }
@@ -21,6 +26,8 @@ pub fn routes(fleet: [Plane]) -> Map<Route, Int> {
 // `allowance` is how many planes the airline may have. Those that it hasn't used yet aren't in its
 // fleet, and are delivered to wherever they're first needed.
 pub fn spare_planes(fleet: [Plane], allowance: Int) -> Int {
+  claim result == allowance - fleet.size + planes_on(fleet, none)
+
   allowance - fleet.count(plane => plane.route is not none)
 }
 
@@ -33,7 +40,8 @@ pub fn assign(
   now: Minute,
 ) -> Bool {
   claim fleet.size <= max(old fleet.size, allowance)
-  claim if not result { fleet == old fleet }
+  claim result == (old fleet.size < allowance or planes_on(old fleet, none) > 0)
+  claim if result { has_gained(old fleet, fleet, route) } else { fleet == old fleet }
   claim are_replanned(old fleet, fleet, now)
 
   if fleet.size < allowance {
@@ -53,6 +61,8 @@ pub fn assign(
 // Takes a plane off the route, or returns false if none flies it.
 pub fn withdraw(edit fleet: List<Plane>, atlas: Atlas, route: Route, now: Minute) -> Bool {
   claim fleet.size == old fleet.size
+  claim result == (planes_on(old fleet, route) > 0)
+  claim if result { has_lost(old fleet, fleet, route) } else { fleet == old fleet }
   claim are_replanned(old fleet, fleet, now)
 
   chosen = soonest(fleet, route, plane => plane.next_free().1) else return false
@@ -81,6 +91,10 @@ pub fn round_trip(atlas: Atlas, route: Route) -> Int {
 
 // The places in the fleet of the planes that fly `route`, or that are spare if it's none.
 fn places_of(fleet: [Plane], route: Route?) -> List<Int> {
+  claim every k: Int {
+    result.has(k) == (0 <= k < fleet.size and fleet[k].route == route)
+  }
+
   List.filled_by(fleet.size, k => k).filter(k => fleet[k].route == route)
 }
 
@@ -91,7 +105,11 @@ fn soonest(fleet: [Plane], route: Route?, time: fn(Plane) -> Minute) -> Int? {
 
 // Gives every plane on the route a new turn, so that they're evenly spaced.
 fn space_out(edit fleet: List<Plane>, atlas: Atlas, route: Route, now: Minute) {
-  claim fleet.size == old fleet.size
+  claim fleet.size == old fleet.size and planes_on(fleet, route) == planes_on(old fleet, route)
+  claim every k, plane in old fleet {
+    if plane.route == route { fleet[k].route == route } else { fleet[k] == plane }
+  }
+
   claim are_replanned(old fleet, fleet, now)
 
   places = places_of(fleet, route)
@@ -124,7 +142,7 @@ fn readiness(take plane: Plane, atlas: Atlas, route: Route, now: Minute) -> Read
 // has to fly to the route, empty.
 fn take_turn(edit plane: Plane, atlas: Atlas, route: Route, start: Start, now: Minute) {
   proved require start.departs >= now
-  claim is_replanned(old plane, plane, now)
+  claim is_replanned(old plane, plane, now) and plane.route == route
 
   plane.stand_down(now)
   (city, _) = plane.next_free()
@@ -136,4 +154,41 @@ fn take_turn(edit plane: Plane, atlas: Atlas, route: Route, start: Start, now: M
   plane.schedule(to, start.departs, atlas.flight_minutes(start.city, to), true)
   plane.route = route
   publish(edit plane, atlas, now)
+}
+
+// How many planes fly the route, or are spare if it's none.
+pub spec fn planes_on(fleet: [Plane], route: Route?) -> Int {
+  fleet.count(plane => plane.route == route)
+}
+
+// The route has one more plane, which was spare or is delivered to one of its ends. No plane that's
+// elsewhere has changed in any way.
+pub spec fn has_gained(before: [Plane], after: [Plane], route: Route) -> Bool {
+  planes_on(after, route) == planes_on(before, route) + 1
+    and before.size <= after.size
+    and every k, plane in after {
+      if plane.route == route {
+        if k < before.size {
+          before[k].route == route or before[k].route is none
+        } else {
+          route.touches(plane.city)
+        }
+      } else {
+        k < before.size and plane == before[k]
+      }
+    }
+}
+
+// The route has one plane fewer, which is now spare. No plane that was elsewhere has changed in any
+// way.
+pub spec fn has_lost(before: [Plane], after: [Plane], route: Route) -> Bool {
+  planes_on(after, route) == planes_on(before, route) - 1
+    and after.size == before.size
+    and every k, plane in before {
+      if plane.route == route {
+        after[k].route == route or after[k].route is none
+      } else {
+        after[k] == plane
+      }
+    }
 }
