@@ -1,10 +1,17 @@
 // Turns an airline's routes into flights. A plane shuttles between the ends of its route, and its
 // flights go on sale some hours ahead.
 import ../rules/basics { CityId, Minute, Route, hour }
-import ../rules/continuity { are_replanned, is_replanned }
+import ../rules/continuity { are_replanned, is_promised, is_replanned }
 import ../rules/plane { Plane, turnaround }
+import ../rules/turns { turn_of }
 import ./atlas { Atlas }
 import ./rota { Readiness, Start }
+import ./shuttle {
+  city_after, ready_after, cycle_of, is_evenly_spaced, is_on_sale_until, last_city, last_minute,
+  shuttles_from, turn, turns_on,
+}
+
+part proofs/dispatch
 
 const sales_window = 10 * hour
 
@@ -42,6 +49,7 @@ pub fn assign(
   claim fleet.size <= max(old fleet.size, allowance)
   claim result == (old fleet.size < allowance or planes_on(old fleet, none) > 0)
   claim if result { has_gained(old fleet, fleet, route) } else { fleet == old fleet }
+  claim if result { is_spaced_out(fleet, atlas, route, now) }
   claim are_replanned(old fleet, fleet, now)
 
   if fleet.size < allowance {
@@ -63,6 +71,7 @@ pub fn withdraw(edit fleet: List<Plane>, atlas: Atlas, route: Route, now: Minute
   claim fleet.size == old fleet.size
   claim result == (planes_on(old fleet, route) > 0)
   claim if result { has_lost(old fleet, fleet, route) } else { fleet == old fleet }
+  claim if result { is_spaced_out(fleet, atlas, route, now) }
   claim are_replanned(old fleet, fleet, now)
 
   chosen = soonest(fleet, route, plane => plane.next_free().1) else return false
@@ -74,11 +83,18 @@ pub fn withdraw(edit fleet: List<Plane>, atlas: Atlas, route: Route, now: Minute
 // Keeps the plane's flights on sale as far ahead as they should be.
 pub fn publish(edit plane: Plane, atlas: Atlas, now: Minute) {
   claim is_replanned(old plane, plane, now)
+  claim if is_on_sale_until(old plane, now) {
+    is_on_sale_until(plane, now + 10 * hour) and is_extended(old plane, plane, atlas)
+  }
 
   route = copy plane.route else return
   while plane.next_free().1 < now + sales_window {
     invariant is_replanned(old plane, plane, now)
+    invariant if is_on_sale_until(old plane, now) {
+      is_on_sale_until(plane, now) and is_extended(old plane, plane, atlas)
+    }
 
+    proof keeps_its_turn(atlas, route, last_city(plane), last_minute(plane))
     to = route.other_end(plane.next_free().0)
     plane.schedule(to, now, atlas.flight_minutes(route.low, route.high), true)
   }
@@ -86,14 +102,14 @@ pub fn publish(edit plane: Plane, atlas: Atlas, now: Minute) {
 
 // How long a plane takes to fly there and back, and be ready to go again.
 pub fn round_trip(atlas: Atlas, route: Route) -> Int {
+  claim result == cycle_of(atlas, route)
+
   2 * (atlas.flight_minutes(route.low, route.high) + turnaround)
 }
 
 // The places in the fleet of the planes that fly `route`, or that are spare if it's none.
 fn places_of(fleet: [Plane], route: Route?) -> List<Int> {
-  claim every k: Int {
-    result.has(k) == (0 <= k < fleet.size and fleet[k].route == route)
-  }
+  claim are_places_of(fleet, route, result)
 
   List.filled_by(fleet.size, k => k).filter(k => fleet[k].route == route)
 }
@@ -110,13 +126,24 @@ fn space_out(edit fleet: List<Plane>, atlas: Atlas, route: Route, now: Minute) {
     if plane.route == route { fleet[k].route == route } else { fleet[k] == plane }
   }
 
-  claim are_replanned(old fleet, fleet, now)
+  claim are_replanned(old fleet, fleet, now) and is_spaced_out(fleet, atlas, route, now)
 
   places = places_of(fleet, route)
   ready = places.map(place => readiness(fleet[place], atlas, route, now))
-  for k, start in rota.starts(route, round_trip(atlas, route), ready) {
+  starts = rota.starts(route, round_trip(atlas, route), ready)
+  for k, start in starts {
+    // The planes so far have taken their turns, and the rest are as they were.
+    invariant fleet.size == old fleet.size
+      and every p, plane in old fleet { places[..k].has(p) or fleet[p] == plane }
+    invariant every i in 0..k {
+      has_started((old fleet)[places[i]], fleet[places[i]], atlas, route, starts[i], now)
+    }
+
     take_turn(edit fleet[places[k]], atlas, route, start, now)
   }
+
+  proof turns_by_place(fleet, atlas, route, places)
+  prove turns_on(fleet, atlas, route) == rota.turns_of(route, cycle_of(atlas, route), starts)
 }
 
 // A new plane could start from either end, so it goes to the one where its turn comes first.
@@ -129,6 +156,9 @@ fn delivery_city(fleet: [Plane], atlas: Atlas, route: Route, now: Minute) -> Cit
 
 // When the plane could be ready, if it dropped the flights that nobody needs.
 fn readiness(take plane: Plane, atlas: Atlas, route: Route, now: Minute) -> Readiness {
+  claim result.low == ready_at(old plane, atlas, route.low, now)
+  claim result.high == ready_at(old plane, atlas, route.high, now)
+
   plane.stand_down(now)
   (city, free) = plane.next_free()
   times = [route.low, route.high].map(end => {
@@ -141,8 +171,9 @@ fn readiness(take plane: Plane, atlas: Atlas, route: Route, now: Minute) -> Read
 // The plane flies the seats that it has sold, and then waits for its turn. If it's elsewhere, it
 // has to fly to the route, empty.
 fn take_turn(edit plane: Plane, atlas: Atlas, route: Route, start: Start, now: Minute) {
-  proved require start.departs >= now
-  claim is_replanned(old plane, plane, now) and plane.route == route
+  proved require route.touches(start.city)
+    and ready_at(plane, atlas, start.city, now) <= start.departs
+  claim has_started(old plane, plane, atlas, route, start, now)
 
   plane.stand_down(now)
   (city, _) = plane.next_free()
@@ -151,7 +182,8 @@ fn take_turn(edit plane: Plane, atlas: Atlas, route: Route, start: Start, now: M
   }
 
   to = route.other_end(start.city)
-  plane.schedule(to, start.departs, atlas.flight_minutes(start.city, to), true)
+  plane.schedule(to, start.departs, atlas.flight_minutes(route.low, route.high), true)
+  proof keeps_its_turn(atlas, route, start.city, start.departs)
   plane.route = route
   publish(edit plane, atlas, now)
 }
@@ -191,4 +223,22 @@ pub spec fn has_lost(before: [Plane], after: [Plane], route: Route) -> Bool {
         after[k] == plane
       }
     }
+}
+
+// The route's planes have evenly spaced turns, and are on sale for ten hours ahead.
+pub spec fn is_spaced_out(fleet: [Plane], atlas: Atlas, route: Route, now: Minute) -> Bool {
+  is_evenly_spaced(fleet, atlas, route) and every plane in fleet {
+    if plane.route == route { is_on_sale_until(plane, now + 10 * hour) }
+  }
+}
+
+// A spare plane is as it was. Any other has all its flights and its turn, and shuttles on from
+// them.
+pub spec fn is_extended(before: Plane, after: Plane, atlas: Atlas) -> Bool {
+  route = before.route else return after == before
+  after.route == route
+    and after.flights.size >= before.flights.size
+    and after.flights[..before.flights.size] == before.flights
+    and turn(after, atlas, route) == turn(before, atlas, route)
+    and shuttles_from(after, before.flights.size, atlas, route)
 }

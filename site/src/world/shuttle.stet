@@ -1,0 +1,66 @@
+// What it is for a fleet to shuttle along its routes, evenly spaced. The dispatcher and the airways
+// are proved against these definitions.
+import ../rules/basics { CityId, Minute, Route }
+import ../rules/plane { Flight, Plane }
+import ../rules/turns { are_even, turn_of }
+import ./atlas { Atlas }
+
+// A round trip is two flights, and two stays of 30 minutes.
+pub spec fn cycle_of(atlas: Atlas, route: Route) -> Int {
+  claim result >= 100
+
+  2 * atlas.flight_minutes(route.low, route.high) + 2 * 30
+}
+
+// Where the plane is, and when it's ready to leave, after this many of its flights.
+pub spec fn city_after(plane: Plane, flown: Int) -> CityId {
+  if flown == 0 { plane.city } else { plane.flights[flown - 1].to }
+}
+
+pub spec fn ready_after(plane: Plane, flown: Int) -> Int {
+  30 + if flown == 0 { plane.landed } else { plane.flights[flown - 1].arrives }
+}
+
+// Where and when the plane's timetable ends, for now.
+pub spec fn last_city(plane: Plane) -> CityId { city_after(plane, plane.flights.size) }
+pub spec fn last_minute(plane: Plane) -> Int { ready_after(plane, plane.flights.size) }
+
+// The turn that the plane will keep, by shuttling on from there.
+pub spec fn turn(plane: Plane, atlas: Atlas, route: Route) -> Int {
+  turn_of(route, cycle_of(atlas, route), last_city(plane), last_minute(plane))
+}
+
+pub spec fn turns_on(fleet: [Plane], atlas: Atlas, route: Route) -> [Int] {
+  fleet.filter(plane => plane.route == route).map(plane => turn(plane, atlas, route))
+}
+
+pub spec fn is_evenly_spaced(fleet: [Plane], atlas: Atlas, route: Route) -> Bool {
+  are_even(cycle_of(atlas, route), turns_on(fleet, atlas, route))
+}
+
+// If the plane has a route, its timetable ends there, and no sooner than `time`.
+pub spec fn is_on_sale_until(plane: Plane, time: Int) -> Bool {
+  if plane.route is some(route) {
+    route.touches(last_city(plane)) and last_minute(plane) >= time
+  }
+}
+
+// The plane keeps its turn, and so does each of its flights from the one in place `first` on. They
+// have every seat for sale, and it stays just 30 minutes before each.
+pub spec fn shuttles_from(plane: Plane, first: Int, atlas: Atlas, route: Route) -> Bool {
+  every k, flight in plane.flights {
+    if k >= first {
+      is_along(flight, atlas, route)
+        and flight.departs == ready_after(plane, k)
+        and turn_of(route, cycle_of(atlas, route), flight.from, flight.departs)
+          == turn(plane, atlas, route)
+    }
+  }
+}
+
+spec fn is_along(flight: Flight, atlas: Atlas, route: Route) -> Bool {
+  ((flight.from, flight.to) == (route.low, route.high)
+      or (flight.from, flight.to) == (route.high, route.low))
+    and flight.arrives == flight.departs + atlas.flight_minutes(route.low, route.high)
+    and flight.seats == 24
+}
