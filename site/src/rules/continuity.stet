@@ -1,6 +1,7 @@
 // What may become of a plane from one moment to the next. `Plane` keeps one timetable in order, and
-// these definitions keep it from being swapped for another. The dispatcher is proved against them.
-import ./basics { Minute }
+// these definitions keep it from being swapped for another. The dispatcher and the airways are
+// proved against them.
+import ./basics { CityId, Minute }
 import ./plane { Flight, Plane }
 
 // There's no taking back a flight that has left, or one on which someone holds a seat.
@@ -29,8 +30,92 @@ pub spec fn is_delivered(plane: Plane, now: Minute) -> Bool {
   plane.landed <= now and every flight in plane.flights { is_new(flight, now) }
 }
 
+// Nothing has changed, except that seats may have been sold.
+pub spec fn is_booked_up(before: Plane, after: Plane) -> Bool {
+  (after.city, after.landed, after.route) == (before.city, before.landed, before.route)
+    and after.flights.size == before.flights.size
+    and every k, flight in before.flights { is_same_flight(flight, after.flights[k]) }
+}
+
+pub spec fn are_booked_up(before: [Plane], after: [Plane]) -> Bool {
+  after.size == before.size and every k, plane in before { is_booked_up(plane, after[k]) }
+}
+
+// All that may happen to a plane as the clock goes from `then` to `now`. It lands if its flight is
+// over, and is otherwise where it was. It keeps each promised flight, and no other is backdated.
+pub spec fn carries_on(before: Plane, after: Plane, then: Minute, now: Minute) -> Bool {
+  flown = landings(before, now)
+  (after.city, after.landed)
+      == (if flown == 0 {
+        (before.city, before.landed)
+      } else {
+        (before.flights[0].to, before.flights[0].arrives)
+      })
+    and (every k, flight in before.flights {
+      if k >= flown and is_promised(flight, then) { has_same(after, k - flown, flight) }
+    })
+    and every k, flight in after.flights {
+      flight.departs >= then
+        or k + flown < before.flights.size and is_same_flight(before.flights[k + flown], flight)
+    }
+}
+
+// No plane leaves a fleet. One that joins it hasn't flown before.
+pub spec fn carry_on(before: [Plane], after: [Plane], then: Minute, now: Minute) -> Bool {
+  before.size <= after.size and every k, plane in after {
+    if k < before.size { carries_on(before[k], plane, then, now) } else { is_delivered(plane, now) }
+  }
+}
+
+// It's 1 if the plane's first flight is over by `now`.
+pub spec fn landings(plane: Plane, now: Minute) -> Int {
+  if plane.flights.size > 0 and plane.flights[0].arrives <= now { 1 } else { 0 }
+}
+
+// The plane has finished just those flights that are over by `now`.
+pub spec fn is_up_to_date(plane: Plane, now: Minute) -> Bool {
+  plane.landed <= now and every flight in plane.flights { flight.arrives > now }
+}
+
+pub spec fn has_same(plane: Plane, k: Int, flight: Flight) -> Bool {
+  0 <= k < plane.flights.size and is_same_flight(flight, plane.flights[k])
+}
+
+// It may have sold more seats.
+spec fn is_same_flight(was: Flight, now: Flight) -> Bool {
+  (now.from, now.to, now.departs, now.arrives, now.seats)
+      == (was.from, was.to, was.departs, was.arrives, was.seats)
+    and now.sold >= was.sold
+}
+
 spec fn is_new(flight: Flight, now: Minute) -> Bool { flight.sold == 0 and flight.departs >= now }
 
 spec fn has(plane: Plane, k: Int, flight: Flight) -> Bool {
   0 <= k < plane.flights.size and plane.flights[k] == flight
+}
+
+// ## What someone who is watching sees
+
+type Whereabouts =
+  | parked(CityId)
+  | flying(from: CityId, to: CityId, departs: Minute, arrives: Minute)
+
+spec fn whereabouts(plane: Plane, now: Minute) -> Whereabouts {
+  match plane.flights.first_where(flight => flight.departs <= now < flight.arrives) {
+    some(flight) => :flying(flight.from, flight.to, flight.departs, flight.arrives)
+    none => :parked(plane.city)
+  }
+}
+
+// From one minute to the next, a plane stays put, takes off from where it was, flies on, or lands
+// where it was bound. That's so whether or not anyone is aboard.
+pub proof fn never_jumps(before: Plane, after: Plane, then: Minute, now: Minute) {
+  require then <= now <= then + 1 and carries_on(before, after, then, now)
+  require is_up_to_date(before, then) and is_up_to_date(after, now)
+  claim match (whereabouts(before, then), whereabouts(after, now)) {
+    (:parked(city), :parked(later)) => later == city
+    (:parked(city), :flying(from, _, departs, _)) => from == city and departs >= then
+    (:flying(_, to, _, arrives), :parked(city)) => city == to and arrives == now
+    (was, is_now) => is_now == was
+  }
 }

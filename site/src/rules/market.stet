@@ -1,5 +1,6 @@
 // Where travelers meet the two airlines. Each traveler takes a trip or stays home, and is counted.
 import ./basics { Airline }
+import ./continuity { are_booked_up }
 import ./plane { Flight, Plane }
 import ./search
 import ./trips { Leg, Trip, Wish, arrival, flight_of, has_room, is_offered }
@@ -120,14 +121,12 @@ fn board(edit planes: List<Plane>, wish: Wish, legs: [Leg]) {
   }
 }
 
-// The flights are the same as before, but for one more seat that's sold on each of these legs.
+// The planes are the same as before, but for one more seat that's sold on each of these legs.
 spec fn has_sold(before: [Plane], after: [Plane], legs: [Leg]) -> Bool {
-  after.size == before.size and every p in 0..before.size {
-    after[p].flights.size == before[p].flights.size and every f in 0..before[p].flights.size {
-      (was, now) = (before[p].flights[f], after[p].flights[f])
-      (now.from, now.to, now.departs, now.arrives, now.seats)
-          == (was.from, was.to, was.departs, was.arrives, was.seats)
-        and now.sold == was.sold + one_if(legs.has(Leg { plane: p, flight: f }))
+  are_booked_up(before, after) and every p in 0..before.size {
+    every f in 0..before[p].flights.size {
+      after[p].flights[f].sold
+        == before[p].flights[f].sold + one_if(legs.has(Leg { plane: p, flight: f }))
     }
   }
 }

@@ -2,10 +2,12 @@
 // turn up and book them.
 import random { Rng }
 import ../rules/basics { Airline, CityId, Minute, Route }
+import ../rules/continuity { are_booked_up, are_replanned, carries_on, carry_on, is_up_to_date }
 import ../rules/market { Booking, Market }
+import ../rules/plane { Plane }
 import ./atlas { Atlas }
 import ./demand { Demand, travelers_a_minute }
-import ./dispatch
+import ./dispatch { has_gained, has_lost, planes_on }
 import ./journal { Hop, Journal, Journey, Landing }
 
 // `allowance` is how many planes each airline may have.
@@ -18,8 +20,18 @@ pub type Airways {
   pub readonly now: Minute,
   rng: Rng,
 }
+  claim every airline: Airline { is_in_order(@market.fleet(airline), @allowance, @now) }
+  // Whatever is done, each plane carries on from where it was, and keeps the flights it has
+  // promised.
+  claim every method {
+    old @now <= @now <= old @now + 1 and every airline: Airline {
+      carry_on((old self).market.fleet(airline), @market.fleet(airline), old @now, @now)
+    }
+  }
 
 pub fn Airways.new(seed: Int, allowance: Int, now: Minute) -> Airways {
+  require allowance >= 0
+
   map = Atlas.new(seed)
   Airways { demand: Demand.new(map), atlas: map, allowance, now, rng: random.stream(seed, 1) }
 }
@@ -34,11 +46,31 @@ pub fn Airways.spare_planes(self, airline: Airline) -> Int {
 
 // Returns false if the airline has no spare plane.
 pub fn Airways.add_plane(edit self, airline: Airline, route: Route) -> ignorable Bool {
+  spec before = (old self).market.fleet(airline)
+  claim result == (before.size < @allowance or planes_on(before, none) > 0)
+  claim if result {
+    has_gained(before, @market.fleet(airline), route)
+  } else {
+    @market.fleet(airline) == before
+  }
+
+  claim is_replanned_by(old self, self, airline)
+
   dispatch.assign(edit @market.fleet(airline), @atlas, route, @allowance, @now)
 }
 
 // Returns false if the airline doesn't fly the route.
 pub fn Airways.remove_plane(edit self, airline: Airline, route: Route) -> ignorable Bool {
+  spec before = (old self).market.fleet(airline)
+  claim result == (planes_on(before, route) > 0)
+  claim if result {
+    has_lost(before, @market.fleet(airline), route)
+  } else {
+    @market.fleet(airline) == before
+  }
+
+  claim is_replanned_by(old self, self, airline)
+
   dispatch.withdraw(edit @market.fleet(airline), @atlas, route, @now)
 }
 
@@ -47,20 +79,42 @@ pub fn Airways.allow_another_plane(edit self) { @allowance += 1 }
 pub fn Airways.hold_festival(edit self, city: CityId?) { @demand = Demand.new(@atlas, city) }
 
 pub fn Airways.step(edit self) {
-  for _ in 0..travelers_a_minute { @serve_traveler() }
+  claim @now == old @now + 1 and @allowance == old @allowance
 
-  @now += 1
-  for airline in Airline.all {
-    for edit plane in @market.fleet(airline) {
-      if plane.land(@now) is some(flight) { @journal.add_landing(Landing { airline, flight }) }
-      dispatch.publish(edit plane, @atlas, @now)
-    }
+  for _ in 0..travelers_a_minute {
+    invariant are_only_booked(old self, self)
+
+    @serve_traveler()
   }
 
+  @now += 1
+  fly(edit @market.fleet(:player), :player, @atlas, @now, edit @journal)
+  fly(edit @market.fleet(:rival), :rival, @atlas, @now, edit @journal)
   @journal.forget_yesterday(@now)
 }
 
+// Brings one airline's planes up to a new minute.
+fn fly(
+  edit fleet: List<Plane>,
+  airline: Airline,
+  atlas: Atlas,
+  now: Minute,
+  edit journal: Journal,
+) {
+  proved require every plane in fleet { is_up_to_date(plane, now - 1) }
+  claim fleet.size == old fleet.size and every k, plane in fleet {
+    carries_on((old fleet)[k], plane, now - 1, now) and is_up_to_date(plane, now)
+  }
+
+  for edit plane in fleet {
+    if plane.land(now) is some(flight) { journal.add_landing(Landing { airline, flight }) }
+    dispatch.publish(edit plane, atlas, now)
+  }
+}
+
 fn Airways.serve_traveler(edit self) {
+  claim are_only_booked(old self, self)
+
   id = @market.tally.travelers
   wish = @demand.next_wish(@atlas, @now, edit @rng)
   booking = @market.serve(wish, if id % 2 == 0 { :player } else { :rival })
@@ -79,4 +133,25 @@ fn hops_of(market: Market, booking: Booking) -> List<Hop> {
       seat: flight.sold - 1,
     }
   })
+}
+
+// The fleet is within its allowance, and each of its planes has landed when it was due to.
+spec fn is_in_order(fleet: [Plane], allowance: Int, now: Minute) -> Bool {
+  fleet.size <= allowance and every plane in fleet { is_up_to_date(plane, now) }
+}
+
+// Nothing has changed but the future of this airline's planes.
+pub spec fn is_replanned_by(before: Airways, after: Airways, airline: Airline) -> Bool {
+  are_replanned(before.market.fleet(airline), after.market.fleet(airline), before.now)
+    and (every other: Airline {
+      other == airline or after.market.fleet(other) == before.market.fleet(other)
+    })
+    and (after.market.tally, after.journal) == (before.market.tally, before.journal)
+    and (after.now, after.allowance) == (before.now, before.allowance)
+}
+
+spec fn are_only_booked(before: Airways, after: Airways) -> Bool {
+  (after.now, after.allowance) == (before.now, before.allowance) and every airline: Airline {
+    are_booked_up(before.market.fleet(airline), after.market.fleet(airline))
+  }
 }
