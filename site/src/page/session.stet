@@ -64,7 +64,7 @@ pub fn set_autopilot(is_on: Bool) { (@game.has_autopilot, @has_begun) = (is_on, 
 // Returns false if there's no spare plane.
 pub fn add_plane(route: Route) -> ignorable Bool {
   @has_begun = true
-  is_added = @game.airways.add_plane(:player, route)
+  is_added = @game.add_plane(route)
   if not is_added {
     toasts.show("You have no spare plane. Take one off another route.", kind: :warning)
   }
@@ -74,7 +74,7 @@ pub fn add_plane(route: Route) -> ignorable Bool {
 }
 
 pub fn remove_plane(route: Route) {
-  @game.airways.remove_plane(:player, route)
+  @game.remove_plane(route)
   refresh_figures()
 }
 

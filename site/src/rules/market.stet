@@ -32,14 +32,19 @@ pub fn Tally.carried_by(self, airline: Airline) -> Int {
 }
 
 pub type Market {
-  pub player_fleet: List<Plane> = [],
-  pub rival_fleet: List<Plane> = [],
+  pub readonly player_fleet: List<Plane> = [],
+  pub readonly rival_fleet: List<Plane> = [],
   pub readonly tally: Tally = Tally {},
 }
 
 pub fn Market.new() -> Market { Market {} }
 
-pub fn Market.fleet(self, airline: Airline) -> edit List<Plane> {
+pub fn Market.fleet(self, airline: Airline) -> read List<Plane> {
+  if airline == :player { @player_fleet } else { @rival_fleet }
+}
+
+// package.stet lets only the airways call this, since their claims cover each change to a fleet.
+pub fn Market.fleet_to_change(self, airline: Airline) -> edit List<Plane> {
   if airline == :player { @player_fleet } else { @rival_fleet }
 }
 
@@ -89,7 +94,10 @@ pub fn Market.serve(edit self, wish: Wish, favorite: Airline) -> Booking? {
   claim @tally.stayed_home == old @tally.stayed_home + one_if(result is none)
 
   choice = @choose(wish, favorite)
-  if choice is some(booking) { board(edit @fleet(booking.airline), wish, booking.trip.legs) }
+  if choice is some(booking) {
+    board(edit @fleet_to_change(booking.airline), wish, booking.trip.legs)
+  }
+
   @tally.count(choice?.airline)
   choice
 }

@@ -21,13 +21,7 @@ pub type Airways {
   rng: Rng,
 }
   claim every airline: Airline { is_in_order(@market.fleet(airline), @allowance, @now) }
-  // Whatever is done, each plane carries on from where it was, and keeps the flights it has
-  // promised.
-  claim every method {
-    old @now <= @now <= old @now + 1 and every airline: Airline {
-      carry_on((old self).market.fleet(airline), @market.fleet(airline), old @now, @now)
-    }
-  }
+  claim every method { follow(old self, self) }
 
 pub fn Airways.new(seed: Int, allowance: Int, now: Minute) -> Airways {
   require allowance >= 0
@@ -46,32 +40,16 @@ pub fn Airways.spare_planes(self, airline: Airline) -> Int {
 
 // Returns false if the airline has no spare plane.
 pub fn Airways.add_plane(edit self, airline: Airline, route: Route) -> ignorable Bool {
-  spec before = (old self).market.fleet(airline)
-  claim result == (before.size < @allowance or planes_on(before, none) > 0)
-  claim if result {
-    has_gained(before, @market.fleet(airline), route)
-  } else {
-    @market.fleet(airline) == before
-  }
+  claim has_added(old self, self, airline, route, result)
 
-  claim is_replanned_by(old self, self, airline)
-
-  dispatch.assign(edit @market.fleet(airline), @atlas, route, @allowance, @now)
+  dispatch.assign(edit @market.fleet_to_change(airline), @atlas, route, @allowance, @now)
 }
 
 // Returns false if the airline doesn't fly the route.
 pub fn Airways.remove_plane(edit self, airline: Airline, route: Route) -> ignorable Bool {
-  spec before = (old self).market.fleet(airline)
-  claim result == (planes_on(before, route) > 0)
-  claim if result {
-    has_lost(before, @market.fleet(airline), route)
-  } else {
-    @market.fleet(airline) == before
-  }
+  claim has_removed(old self, self, airline, route, result)
 
-  claim is_replanned_by(old self, self, airline)
-
-  dispatch.withdraw(edit @market.fleet(airline), @atlas, route, @now)
+  dispatch.withdraw(edit @market.fleet_to_change(airline), @atlas, route, @now)
 }
 
 pub fn Airways.allow_another_plane(edit self) { @allowance += 1 }
@@ -88,8 +66,8 @@ pub fn Airways.step(edit self) {
   }
 
   @now += 1
-  fly(edit @market.fleet(:player), :player, @atlas, @now, edit @journal)
-  fly(edit @market.fleet(:rival), :rival, @atlas, @now, edit @journal)
+  fly(edit @market.fleet_to_change(:player), :player, @atlas, @now, edit @journal)
+  fly(edit @market.fleet_to_change(:rival), :rival, @atlas, @now, edit @journal)
   @journal.forget_yesterday(@now)
 }
 
@@ -138,6 +116,41 @@ fn hops_of(market: Market, booking: Booking) -> List<Hop> {
 // The fleet is within its allowance, and each of its planes has landed when it was due to.
 spec fn is_in_order(fleet: [Plane], allowance: Int, now: Minute) -> Bool {
   fleet.size <= allowance and every plane in fleet { is_up_to_date(plane, now) }
+}
+
+// A minute has passed at most, and each plane of either airline has carried on from where it was.
+pub spec fn follow(before: Airways, after: Airways) -> Bool {
+  before.now <= after.now <= before.now + 1 and every airline: Airline {
+    carry_on(before.market.fleet(airline), after.market.fleet(airline), before.now, after.now)
+  }
+}
+
+// The order is obeyed just if the airline has a spare plane, or has one yet to be delivered.
+pub spec fn has_added(
+  before: Airways,
+  after: Airways,
+  airline: Airline,
+  route: Route,
+  is_obeyed: Bool,
+) -> Bool {
+  (was, now) = (before.market.fleet(airline), after.market.fleet(airline))
+  is_obeyed == (was.size < before.allowance or planes_on(was, none) > 0)
+    and (if is_obeyed { has_gained(was, now, route) } else { now == was })
+    and is_replanned_by(before, after, airline)
+}
+
+// The order is obeyed just if the airline flies the route.
+pub spec fn has_removed(
+  before: Airways,
+  after: Airways,
+  airline: Airline,
+  route: Route,
+  is_obeyed: Bool,
+) -> Bool {
+  (was, now) = (before.market.fleet(airline), after.market.fleet(airline))
+  is_obeyed == (planes_on(was, route) > 0)
+    and (if is_obeyed { has_lost(was, now, route) } else { now == was })
+    and is_replanned_by(before, after, airline)
 }
 
 // Nothing has changed but the future of this airline's planes.

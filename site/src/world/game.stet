@@ -2,7 +2,7 @@
 // the score.
 import random { Rng }
 import ../rules/basics { Airline, CityId, Minute, Route, day, hour }
-import ./airways { Airways }
+import ./airways { Airways, follow, has_added, has_removed, is_replanned_by }
 import ./planner { Move }
 
 pub const season_days = 7
@@ -25,13 +25,15 @@ pub data Score { player: Int, rival: Int }
 // to hear of.
 pub type Game {
   pub readonly seed: Int,
-  pub airways: Airways,
+  pub readonly airways: Airways,
   pub has_autopilot: Bool = false,
   pub readonly festival: CityId? = none,
   pub readonly midnights: List<Score> = [],
   news: List<News> = [],
   rng: Rng,
 }
+  // The airways are never swapped for others, in which the planes might be elsewhere.
+  claim every method { follow(old @airways, @airways) }
 
 pub fn Game.new(seed: Int) -> Game {
   var game = Game {
@@ -54,6 +56,19 @@ pub fn Game.new(seed: Int) -> Game {
 
 pub fn home_of(airline: Airline) -> CityId {
   if airline == :player { 0 } else { 1 }
+}
+
+// The player's orders. Each returns false if it can't be obeyed.
+pub fn Game.add_plane(edit self, route: Route) -> ignorable Bool {
+  claim has_added(old @airways, @airways, :player, route, result)
+
+  @airways.add_plane(:player, route)
+}
+
+pub fn Game.remove_plane(edit self, route: Route) -> ignorable Bool {
+  claim has_removed(old @airways, @airways, :player, route, result)
+
+  @airways.remove_plane(:player, route)
 }
 
 // Moves everything on by a minute. After the season, the traffic goes on but the fleets stop
@@ -100,6 +115,8 @@ fn Game.pass_midnight(edit self) {
 }
 
 fn Game.plan(edit self, airline: Airline) {
+  claim is_replanned_by(old @airways, @airways, airline)
+
   move = planner.best_move(@airways, airline) else return
   if move.from is some(route) { @airways.remove_plane(airline, route) }
   @airways.add_plane(airline, move.to)

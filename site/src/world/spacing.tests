@@ -100,14 +100,10 @@ fn vesper_to(game: Game, name: Str) -> Route {
 }
 
 fn add(edit game: Game, name: Str, planes: Int) {
-  for _ in 0..planes {
-    expect game.airways.add_plane(:player, vesper_to(game, name))
-  }
+  for _ in 0..planes { expect game.add_plane(vesper_to(game, name)) }
 }
 
-fn take_off(edit game: Game, name: Str) {
-  expect game.airways.remove_plane(:player, vesper_to(game, name))
-}
+fn take_off(edit game: Game, name: Str) { expect game.remove_plane(vesper_to(game, name)) }
 
 fn expect_even_on_day_4(take game: Game, name: Str, planes: Int, round_trip: Int) {
   service = Service { airline: :player, route: vesper_to(game, name) }
