@@ -1,7 +1,7 @@
 // The whole of the air traffic, a minute at a time: planes land, flights go on sale, and travelers
 // turn up and book them.
 import random { Rng }
-import ../rules/basics { Airline, CityId, Minute, Route }
+import ../rules/basics { Airline, CityId, Minute, Route, hour }
 import ../rules/continuity { are_booked_up, are_replanned, carries_on, carry_on, is_up_to_date }
 import ../rules/market { Booking, Market }
 import ../rules/plane { Plane }
@@ -9,6 +9,9 @@ import ./atlas { Atlas }
 import ./demand { Demand, travelers_a_minute }
 import ./dispatch { has_gained, has_lost, planes_on }
 import ./journal { Hop, Journal, Journey, Landing }
+import ./shuttle {
+  is_running_evenly, keep_their_times, keeps_its_times, is_on_sale_until, stays_even,
+}
 
 // `allowance` is how many planes each airline may have.
 pub type Airways {
@@ -21,6 +24,7 @@ pub type Airways {
   rng: Rng,
 }
   claim every airline: Airline { is_in_order(@market.fleet(airline), @allowance, @now) }
+  claim every airline: Airline { is_running_evenly(@market.fleet(airline), @atlas, @now) }
   claim every method { follow(old self, self) }
 
 pub fn Airways.new(seed: Int, allowance: Int, now: Minute) -> Airways {
@@ -42,14 +46,18 @@ pub fn Airways.spare_planes(self, airline: Airline) -> Int {
 pub fn Airways.add_plane(edit self, airline: Airline, route: Route) -> ignorable Bool {
   claim has_added(old self, self, airline, route, result)
 
-  dispatch.assign(edit @market.fleet_to_change(airline), @atlas, route, @allowance, @now)
+  is_added = dispatch.assign(edit @market.fleet_to_change(airline), @atlas, route, @allowance, @now)
+  proof stays_even((old self).market.fleet(airline), @market.fleet(airline), @atlas, route)
+  is_added
 }
 
 // Returns false if the airline doesn't fly the route.
 pub fn Airways.remove_plane(edit self, airline: Airline, route: Route) -> ignorable Bool {
   claim has_removed(old self, self, airline, route, result)
 
-  dispatch.withdraw(edit @market.fleet_to_change(airline), @atlas, route, @now)
+  is_removed = dispatch.withdraw(edit @market.fleet_to_change(airline), @atlas, route, @now)
+  proof stays_even((old self).market.fleet(airline), @market.fleet(airline), @atlas, route)
+  is_removed
 }
 
 pub fn Airways.allow_another_plane(edit self) { @allowance += 1 }
@@ -58,6 +66,11 @@ pub fn Airways.hold_festival(edit self, city: CityId?) { @demand = Demand.new(@a
 
 pub fn Airways.step(edit self) {
   claim @now == old @now + 1 and @allowance == old @allowance
+
+  // Time alone changes no plane's route, turn or flights. It only adds more, in the same turn.
+  claim every airline: Airline {
+    keep_their_times((old self).market.fleet(airline), @market.fleet(airline), @atlas, @now)
+  }
 
   for _ in 0..travelers_a_minute {
     invariant are_only_booked(old self, self)
@@ -80,6 +93,8 @@ fn fly(
   edit journal: Journal,
 ) {
   proved require every plane in fleet { is_up_to_date(plane, now - 1) }
+  proved require is_running_evenly(fleet, atlas, now - 1)
+  claim is_running_evenly(fleet, atlas, now) and keep_their_times(old fleet, fleet, atlas, now)
   claim fleet.size == old fleet.size and every k, plane in fleet {
     carries_on((old fleet)[k], plane, now - 1, now) and is_up_to_date(plane, now)
   }
@@ -88,6 +103,8 @@ fn fly(
     if plane.land(now) is some(flight) { journal.add_landing(Landing { airline, flight }) }
     dispatch.publish(edit plane, atlas, now)
   }
+
+  proof stays_even(old fleet, fleet, atlas, none)
 }
 
 fn Airways.serve_traveler(edit self) {
@@ -96,6 +113,8 @@ fn Airways.serve_traveler(edit self) {
   id = @market.tally.travelers
   wish = @demand.next_wish(@atlas, @now, edit @rng)
   booking = @market.serve(wish, if id % 2 == 0 { :player } else { :rival })
+  proof stays_even(old @market.player_fleet, @market.player_fleet, @atlas, none)
+  proof stays_even(old @market.rival_fleet, @market.rival_fleet, @atlas, none)
   hops = if booking is some(made) { hops_of(@market, made) } else { [] }
   @journal.add_journey(Journey { id, wish, airline: booking?.airline, hops })
 }
@@ -164,7 +183,9 @@ pub spec fn is_replanned_by(before: Airways, after: Airways, airline: Airline) -
 }
 
 spec fn are_only_booked(before: Airways, after: Airways) -> Bool {
-  (after.now, after.allowance) == (before.now, before.allowance) and every airline: Airline {
-    are_booked_up(before.market.fleet(airline), after.market.fleet(airline))
-  }
+  identical(after.atlas, before.atlas)
+    and (after.now, after.allowance) == (before.now, before.allowance)
+    and every airline: Airline {
+      are_booked_up(before.market.fleet(airline), after.market.fleet(airline))
+    }
 }

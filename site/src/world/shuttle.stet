@@ -1,6 +1,7 @@
 // What it is for a fleet to shuttle along its routes, evenly spaced. The dispatcher and the airways
 // are proved against these definitions.
-import ../rules/basics { CityId, Minute, Route }
+import ../rules/basics { CityId, Minute, Route, hour }
+import ../rules/continuity { has_same, landings }
 import ../rules/plane { Flight, Plane }
 import ../rules/turns { are_even, turn_of }
 import ./atlas { Atlas }
@@ -63,4 +64,66 @@ spec fn is_along(flight: Flight, atlas: Atlas, route: Route) -> Bool {
       or (flight.from, flight.to) == (route.high, route.low))
     and flight.arrives == flight.departs + atlas.flight_minutes(route.low, route.high)
     and flight.seats == 24
+}
+
+// Every route's turns are evenly spaced, and its planes are on sale for ten hours ahead.
+pub spec fn is_running_evenly(fleet: [Plane], atlas: Atlas, now: Minute) -> Bool {
+  (every route: Route { is_evenly_spaced(fleet, atlas, route) })
+    and every plane in fleet { is_on_sale_until(plane, now + 10 * hour) }
+}
+
+// The plane has every flight that isn't over by `now`, sold or not. If it's spare it has no others,
+// and if it has a route it shuttles on from them, in the same turn.
+pub spec fn keeps_its_times(before: Plane, after: Plane, atlas: Atlas, now: Minute) -> Bool {
+  flown = landings(before, now)
+  left = before.flights.size - flown
+  after.route == before.route
+    and (every k, flight in before.flights {
+      if k >= flown { has_same(after, k - flown, flight) }
+    })
+    and match before.route {
+      some(route) => turn(after, atlas, route) == turn(before, atlas, route)
+        and shuttles_from(after, left, atlas, route)
+      none => after.flights.size == left
+    }
+}
+
+pub spec fn keep_their_times(before: [Plane], after: [Plane], atlas: Atlas, now: Minute) -> Bool {
+  after.size == before.size
+    and every k, plane in before { keeps_its_times(plane, after[k], atlas, now) }
+}
+
+// Apart from one that's `changed`, routes that keep their planes and those planes' turns stay even.
+pub proof fn stays_even(before: [Plane], after: [Plane], atlas: Atlas, changed: Route?) {
+  require every route: Route {
+    route == changed or has_same_turns(before, after, atlas, route)
+  }
+
+  claim every route: Route {
+    if route != changed and is_evenly_spaced(before, atlas, route) {
+      is_evenly_spaced(after, atlas, route)
+    }
+  } by {
+    same_turns(before, after, atlas, route)
+  }
+}
+
+spec fn has_same_turns(before: [Plane], after: [Plane], atlas: Atlas, route: Route) -> Bool {
+  before.size <= after.size and every k, plane in after {
+    if k < before.size and before[k].route == route {
+      plane.route == route and turn(plane, atlas, route) == turn(before[k], atlas, route)
+    } else {
+      plane.route != route
+    }
+  }
+}
+
+proof fn same_turns(before: [Plane], after: [Plane], atlas: Atlas, route: Route) {
+  require has_same_turns(before, after, atlas, route)
+  decreases after.size
+  claim turns_on(after, atlas, route) == turns_on(before, atlas, route)
+
+  if after.size > 0 {
+    same_turns(before[..min(before.size, after.size - 1)], after[..after.size - 1], atlas, route)
+  }
 }
