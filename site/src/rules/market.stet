@@ -87,6 +87,14 @@ pub fn Market.serve(edit self, wish: Wish, favorite: Airline) -> Booking? {
     }
   }
 
+  // No seat is sold on a flight that has left, or that lands too late for them.
+  claim if result is some(booking) {
+    every leg in booking.trip.legs {
+      flight = flight_of((old self).fleet(booking.airline), leg)
+      wish.ready <= flight.departs and flight.arrives <= wish.deadline
+    }
+  }
+
   // They're counted once, under what they did.
   claim @tally.travelers == old @tally.travelers + 1
   claim @tally.with_player == old @tally.with_player + one_if(result?.airline == :player)

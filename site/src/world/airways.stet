@@ -10,7 +10,8 @@ import ./demand { Demand, travelers_a_minute }
 import ./dispatch { has_gained, has_lost, planes_on }
 import ./journal { Hop, Journal, Journey, Landing }
 import ./shuttle {
-  is_running_evenly, keep_their_times, keeps_its_times, is_on_sale_until, stays_even,
+  settle_in_time, is_running_evenly, keep_their_times, keeps_its_times, is_on_sale_until,
+  stays_even,
 }
 
 // `allowance` is how many planes each airline may have.
@@ -25,6 +26,7 @@ pub type Airways {
 }
   claim every airline: Airline { is_in_order(@market.fleet(airline), @allowance, @now) }
   claim every airline: Airline { is_running_evenly(@market.fleet(airline), @atlas, @now) }
+  claim every airline: Airline { settle_in_time(@market.fleet(airline), @now) }
   claim every method { follow(old self, self) }
 
 pub fn Airways.new(seed: Int, allowance: Int, now: Minute) -> Airways {
@@ -93,7 +95,8 @@ fn fly(
   edit journal: Journal,
 ) {
   proved require every plane in fleet { is_up_to_date(plane, now - 1) }
-  proved require is_running_evenly(fleet, atlas, now - 1)
+  proved require is_running_evenly(fleet, atlas, now - 1) and settle_in_time(fleet, now - 1)
+  claim settle_in_time(fleet, now)
   claim is_running_evenly(fleet, atlas, now) and keep_their_times(old fleet, fleet, atlas, now)
   claim fleet.size == old fleet.size and every k, plane in fleet {
     carries_on((old fleet)[k], plane, now - 1, now) and is_up_to_date(plane, now)
@@ -139,9 +142,11 @@ spec fn is_in_order(fleet: [Plane], allowance: Int, now: Minute) -> Bool {
 
 // A minute has passed at most, and each plane of either airline has carried on from where it was.
 pub spec fn follow(before: Airways, after: Airways) -> Bool {
-  before.now <= after.now <= before.now + 1 and every airline: Airline {
-    carry_on(before.market.fleet(airline), after.market.fleet(airline), before.now, after.now)
-  }
+  identical(after.atlas, before.atlas)
+    and before.now <= after.now <= before.now + 1
+    and every airline: Airline {
+      carry_on(before.market.fleet(airline), after.market.fleet(airline), before.now, after.now)
+    }
 }
 
 // The order is obeyed just if the airline has a spare plane, or has one yet to be delivered.
@@ -178,6 +183,7 @@ pub spec fn is_replanned_by(before: Airways, after: Airways, airline: Airline) -
     and (every other: Airline {
       other == airline or after.market.fleet(other) == before.market.fleet(other)
     })
+    and identical(after.atlas, before.atlas)
     and (after.market.tally, after.journal) == (before.market.tally, before.journal)
     and (after.now, after.allowance) == (before.now, before.allowance)
 }

@@ -66,9 +66,14 @@ pub fn Atlas.distance(self, from: CityId, to: CityId) -> F32 {
   (@cities[from].at - @cities[to].at).length()
 }
 
+// Even the map's opposite corners are closer than this.
+pub const longest_flight = 320
+
 // Taking off and landing add twenty minutes to any flight.
 pub fn Atlas.flight_minutes(self, from: CityId, to: CityId) -> Int {
-  20 + (@distance(from, to) * 1.6).to_int_clamped(0, 600)
+  claim 20 <= result <= longest_flight
+
+  20 + (@distance(from, to) * 1.6).to_int_clamped(0, longest_flight - 20)
 }
 
 // The longest that a traveler will spend on the way, counting the wait for their first flight.

@@ -19,3 +19,13 @@ test "a seed always gives the same map, and another seed gives another" {
   expect Atlas.new(1).cities == Atlas.new(1).cities
   expect Atlas.new(1).cities != Atlas.new(2).cities
 }
+
+test "a flight takes as long each way, and none is cut short to fit the longest" {
+  expect 20 + extent.length() * 1.6 < F32(longest_flight)
+  atlas = Atlas.new(1)
+  for from in 0..city_count {
+    for to in 0..from {
+      expect atlas.flight_minutes(from, to) == atlas.flight_minutes(to, from)
+    }
+  }
+}

@@ -41,6 +41,10 @@ pub fn Demand.daily_between(self, from: CityId, to: CityId) -> F64 {
 }
 
 pub fn Demand.next_wish(self, atlas: Atlas, now: Minute, edit rng: Rng) -> Wish {
+  // They can leave at once, and will wait four hours more than one and a half direct flights.
+  claim result.ready == now
+  claim result.deadline == now + 4 * 60 + atlas.flight_minutes(result.from, result.to) * 3 / 2
+
   ticket = rng.float() * @running_totals[@running_totals.size - 1]
   pair = @running_totals.partition_point(total => total <= ticket)
   (from, to) = (pair / city_count, pair % city_count)

@@ -7,8 +7,8 @@ import ../rules/turns { turn_of }
 import ./atlas { Atlas }
 import ./rota { Readiness, Start }
 import ./shuttle {
-  city_after, ready_after, cycle_of, is_evenly_spaced, is_on_sale_until, last_city, last_minute,
-  shuttles_from, turn, turns_on,
+  settle_in_time, settles_in_time, city_after, ready_after, cycle_of, is_evenly_spaced,
+  is_on_sale_until, last_city, last_minute, shuttles_from, turn, turns_on,
 }
 
 part proofs/dispatch
@@ -51,6 +51,7 @@ pub fn assign(
   claim if result { has_gained(old fleet, fleet, route) } else { fleet == old fleet }
   claim if result { is_spaced_out(fleet, atlas, route, now) }
   claim are_replanned(old fleet, fleet, now)
+  claim if settle_in_time(old fleet, now) { settle_in_time(fleet, now) }
 
   if fleet.size < allowance {
     var delivered = Plane.new(delivery_city(fleet, atlas, route, now), now)
@@ -73,6 +74,7 @@ pub fn withdraw(edit fleet: List<Plane>, atlas: Atlas, route: Route, now: Minute
   claim if result { has_lost(old fleet, fleet, route) } else { fleet == old fleet }
   claim if result { is_spaced_out(fleet, atlas, route, now) }
   claim are_replanned(old fleet, fleet, now)
+  claim if settle_in_time(old fleet, now) { settle_in_time(fleet, now) }
 
   chosen = soonest(fleet, route, plane => plane.next_free().1) else return false
   fleet[chosen].stand_down(now)
@@ -83,6 +85,7 @@ pub fn withdraw(edit fleet: List<Plane>, atlas: Atlas, route: Route, now: Minute
 // Keeps the plane's flights on sale as far ahead as they should be.
 pub fn publish(edit plane: Plane, atlas: Atlas, now: Minute) {
   claim is_replanned(old plane, plane, now)
+  claim if settles_in_time(old plane, now) { settles_in_time(plane, now) }
   claim if is_on_sale_until(old plane, now) {
     is_on_sale_until(plane, now + 10 * hour) and is_extended(old plane, plane, atlas)
   }
@@ -90,6 +93,7 @@ pub fn publish(edit plane: Plane, atlas: Atlas, now: Minute) {
   route = copy plane.route else return
   while plane.next_free().1 < now + sales_window {
     invariant is_replanned(old plane, plane, now)
+    invariant if settles_in_time(old plane, now) { settles_in_time(plane, now) }
     invariant if is_on_sale_until(old plane, now) {
       is_on_sale_until(plane, now) and is_extended(old plane, plane, atlas)
     }
@@ -127,6 +131,7 @@ fn space_out(edit fleet: List<Plane>, atlas: Atlas, route: Route, now: Minute) {
   }
 
   claim are_replanned(old fleet, fleet, now) and is_spaced_out(fleet, atlas, route, now)
+  claim if settle_in_time(old fleet, now) { settle_in_time(fleet, now) }
 
   places = places_of(fleet, route)
   ready = places.map(place => readiness(fleet[place], atlas, route, now))
@@ -173,6 +178,7 @@ fn readiness(take plane: Plane, atlas: Atlas, route: Route, now: Minute) -> Read
 fn take_turn(edit plane: Plane, atlas: Atlas, route: Route, start: Start, now: Minute) {
   proved require route.touches(start.city)
     and ready_at(plane, atlas, start.city, now) <= start.departs
+  proved require start.departs < ready_at(plane, atlas, route.low, now) + cycle_of(atlas, route)
   claim has_started(old plane, plane, atlas, route, start, now)
 
   plane.stand_down(now)

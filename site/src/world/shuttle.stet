@@ -4,7 +4,7 @@ import ../rules/basics { CityId, Minute, Route, hour }
 import ../rules/continuity { has_same, landings }
 import ../rules/plane { Flight, Plane }
 import ../rules/turns { are_even, turn_of }
-import ./atlas { Atlas }
+import ./atlas { Atlas, longest_flight }
 
 // A round trip is two flights, and two stays of 30 minutes.
 pub spec fn cycle_of(atlas: Atlas, route: Route) -> Int {
@@ -64,6 +64,19 @@ spec fn is_along(flight: Flight, atlas: Atlas, route: Route) -> Bool {
       or (flight.from, flight.to) == (route.high, route.low))
     and flight.arrives == flight.departs + atlas.flight_minutes(route.low, route.high)
     and flight.seats == 24
+}
+
+// The plane's timetable ends within 36 hours, so any flight after that is yet to be added, in its
+// turn. That's because no flight is long, and nobody has the patience to book one that's far off.
+pub spec fn settles_in_time(plane: Plane, now: Minute) -> Bool {
+  plane.landed <= now and last_minute(plane) <= now + 36 * hour and every flight in plane.flights {
+    flight.arrives <= flight.departs + longest_flight
+      and (flight.sold == 0 or flight.arrives <= now + 12 * hour)
+  }
+}
+
+pub spec fn settle_in_time(fleet: [Plane], now: Minute) -> Bool {
+  every plane in fleet { settles_in_time(plane, now) }
 }
 
 // Every route's turns are evenly spaced, and its planes are on sale for ten hours ahead.
