@@ -138,7 +138,7 @@ fn board(edit planes: List<Plane>, wish: Wish, legs: [Leg]) {
 }
 
 // The planes are the same as before, but for one more seat that's sold on each of these legs.
-spec fn has_sold(before: [Plane], after: [Plane], legs: [Leg]) -> Bool {
+pub spec fn has_sold(before: [Plane], after: [Plane], legs: [Leg]) -> Bool {
   are_booked_up(before, after) and every p in 0..before.size {
     every f in 0..before[p].flights.size {
       after[p].flights[f].sold

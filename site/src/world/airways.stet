@@ -1,18 +1,16 @@
 // The whole of the air traffic, a minute at a time: planes land, flights go on sale, and travelers
 // turn up and book them.
 import random { Rng }
-import ../rules/basics { Airline, CityId, Minute, Route, hour }
-import ../rules/continuity { are_booked_up, are_replanned, carries_on, carry_on, is_up_to_date }
-import ../rules/market { Booking, Market }
+import ../rules/basics { Airline, CityId, Minute, Route, day }
+import ../rules/continuity { are_replanned, carries_on, carry_on, is_up_to_date }
+import ../rules/market { Market }
 import ../rules/plane { Plane }
 import ./atlas { Atlas }
-import ./demand { Demand, travelers_a_minute }
+import ./demand { Demand }
 import ./dispatch { has_gained, has_lost, planes_on }
-import ./journal { Hop, Journal, Journey, Landing }
-import ./shuttle {
-  settle_in_time, is_running_evenly, keep_their_times, keeps_its_times, is_on_sale_until,
-  stays_even,
-}
+import ./journal { Journal, Landing, are_numbered, is_tally_of }
+import ./shuttle { book_and_fly, is_running_evenly, keep_their_times, settle_in_time, stays_even }
+import ./travelers
 
 // `allowance` is how many planes each airline may have.
 pub type Airways {
@@ -21,19 +19,25 @@ pub type Airways {
   pub readonly market: Market = Market(),
   pub readonly journal: Journal = Journal(),
   pub readonly allowance: Int,
-  pub readonly now: Minute,
+  pub readonly now: Minute = 0,
   rng: Rng,
 }
   claim every airline: Airline { is_in_order(@market.fleet(airline), @allowance, @now) }
+  // Each route's planes have evenly spaced turns, which they're all flying within 36 hours.
   claim every airline: Airline { is_running_evenly(@market.fleet(airline), @atlas, @now) }
   claim every airline: Airline { settle_in_time(@market.fleet(airline), @now) }
+  // Nine travelers turn up each minute, and each is counted once. The journal has the last day's.
+  claim @journal.history.size == 9 * @now and are_numbered(@journal.history)
+  claim is_tally_of(@market.tally, @journal.history)
+  claim @journal.journeys.size == 9 * min(@now, day)
+  // No method, even one that's added later, makes a plane jump or breaks a promised flight.
   claim every method { follow(old self, self) }
 
-pub fn Airways.new(seed: Int, allowance: Int, now: Minute) -> Airways {
+pub fn Airways.new(seed: Int, allowance: Int) -> Airways {
   require allowance >= 0
 
   map = Atlas.new(seed)
-  Airways { demand: Demand.new(map), atlas: map, allowance, now, rng: random.stream(seed, 1) }
+  Airways { demand: Demand.new(map), atlas: map, allowance, rng: random.stream(seed, 1) }
 }
 
 pub fn Airways.routes(self, airline: Airline) -> Map<Route, Int> {
@@ -74,16 +78,17 @@ pub fn Airways.step(edit self) {
     keep_their_times((old self).market.fleet(airline), @market.fleet(airline), @atlas, @now)
   }
 
-  for _ in 0..travelers_a_minute {
-    invariant are_only_booked(old self, self)
-
-    @serve_traveler()
-  }
+  travelers.turn_up(edit @market, edit @journal, @demand, @atlas, @now, edit @rng)
+  spec (before, booked) = (old @market, @market)
+  proof stays_even(before.player_fleet, booked.player_fleet, @atlas, none)
+  proof stays_even(before.rival_fleet, booked.rival_fleet, @atlas, none)
 
   @now += 1
   fly(edit @market.fleet_to_change(:player), :player, @atlas, @now, edit @journal)
   fly(edit @market.fleet_to_change(:rival), :rival, @atlas, @now, edit @journal)
   @journal.forget_yesterday(@now)
+  proof book_and_fly(before.player_fleet, booked.player_fleet, @market.player_fleet, @atlas, @now)
+  proof book_and_fly(before.rival_fleet, booked.rival_fleet, @market.rival_fleet, @atlas, @now)
 }
 
 // Brings one airline's planes up to a new minute.
@@ -97,6 +102,8 @@ fn fly(
   proved require every plane in fleet { is_up_to_date(plane, now - 1) }
   proved require is_running_evenly(fleet, atlas, now - 1) and settle_in_time(fleet, now - 1)
   claim settle_in_time(fleet, now)
+  claim journal.history == old journal.history
+    and journal.journeys.size == old journal.journeys.size
   claim is_running_evenly(fleet, atlas, now) and keep_their_times(old fleet, fleet, atlas, now)
   claim fleet.size == old fleet.size and every k, plane in fleet {
     carries_on((old fleet)[k], plane, now - 1, now) and is_up_to_date(plane, now)
@@ -108,31 +115,6 @@ fn fly(
   }
 
   proof stays_even(old fleet, fleet, atlas, none)
-}
-
-fn Airways.serve_traveler(edit self) {
-  claim are_only_booked(old self, self)
-
-  id = @market.tally.travelers
-  wish = @demand.next_wish(@atlas, @now, edit @rng)
-  booking = @market.serve(wish, if id % 2 == 0 { :player } else { :rival })
-  proof stays_even(old @market.player_fleet, @market.player_fleet, @atlas, none)
-  proof stays_even(old @market.rival_fleet, @market.rival_fleet, @atlas, none)
-  hops = if booking is some(made) { hops_of(@market, made) } else { [] }
-  @journal.add_journey(Journey { id, wish, airline: booking?.airline, hops })
-}
-
-fn hops_of(market: Market, booking: Booking) -> List<Hop> {
-  booking.trip.legs.map(leg => {
-    flight = market.fleet(booking.airline)[leg.plane].flights[leg.flight]
-    Hop {
-      from: flight.from,
-      to: flight.to,
-      departs: flight.departs,
-      arrives: flight.arrives,
-      seat: flight.sold - 1,
-    }
-  })
 }
 
 // The fleet is within its allowance, and each of its planes has landed when it was due to.
@@ -186,12 +168,4 @@ pub spec fn is_replanned_by(before: Airways, after: Airways, airline: Airline) -
     and identical(after.atlas, before.atlas)
     and (after.market.tally, after.journal) == (before.market.tally, before.journal)
     and (after.now, after.allowance) == (before.now, before.allowance)
-}
-
-spec fn are_only_booked(before: Airways, after: Airways) -> Bool {
-  identical(after.atlas, before.atlas)
-    and (after.now, after.allowance) == (before.now, before.allowance)
-    and every airline: Airline {
-      are_booked_up(before.market.fleet(airline), after.market.fleet(airline))
-    }
 }

@@ -8,14 +8,14 @@ pub fn run_for(edit airways: Airways, minutes: Int) {
 
 // The player flies from city 0 to cities 1 to 5, and the rival from 1 to 2.
 pub fn small_hub() -> Airways {
-  var airways = Airways.new(1, 6, 0)
+  var airways = Airways.new(1, 6)
   for spoke in 1..=5 { airways.add_plane(:player, route(0, spoke)) }
   airways.add_plane(:rival, route(1, 2))
   airways
 }
 
 test "with no planes, everyone stays home" {
-  var airways = Airways.new(1, 6, 0)
+  var airways = Airways.new(1, 6)
   run_for(edit airways, hour)
   expect airways.market.tally.stayed_home == 540 and airways.market.tally.travelers == 540
 }
@@ -33,7 +33,7 @@ test "a hub's planes carry strangers who are bound for its other spokes" {
 }
 
 test "airlines that fly the same timetable take turns, by the traveler's number" {
-  var airways = Airways.new(1, 1, 0)
+  var airways = Airways.new(1, 1)
   for airline in Airline.all { airways.add_plane(airline, route(0, 1)) }
   run_for(edit airways, 6 * hour)
   flown = airways.journal.journeys.into_list().filter(journey => journey.airline is not none)

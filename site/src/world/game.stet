@@ -38,7 +38,7 @@ pub type Game {
 pub fn Game.new(seed: Int) -> Game {
   var game = Game {
     seed,
-    airways: Airways.new(seed, opening_allowance, 0),
+    airways: Airways.new(seed, opening_allowance),
     rng: random.stream(seed, 2),
   }
 

@@ -1,7 +1,7 @@
 // What it is for a fleet to shuttle along its routes, evenly spaced. The dispatcher and the airways
 // are proved against these definitions.
 import ../rules/basics { CityId, Minute, Route, hour }
-import ../rules/continuity { has_same, landings }
+import ../rules/continuity { are_booked_up, carry_on, has_same, landings }
 import ../rules/plane { Flight, Plane }
 import ../rules/turns { are_even, turn_of }
 import ./atlas { Atlas, longest_flight }
@@ -104,6 +104,21 @@ pub spec fn keeps_its_times(before: Plane, after: Plane, atlas: Atlas, now: Minu
 pub spec fn keep_their_times(before: [Plane], after: [Plane], atlas: Atlas, now: Minute) -> Bool {
   after.size == before.size
     and every k, plane in before { keeps_its_times(plane, after[k], atlas, now) }
+}
+
+// Selling seats at the start of a minute makes no difference to how the planes fly in it.
+pub proof fn book_and_fly(
+  before: [Plane],
+  booked: [Plane],
+  after: [Plane],
+  atlas: Atlas,
+  now: Minute,
+) {
+  require now > 0 and are_booked_up(before, booked) and keep_their_times(booked, after, atlas, now)
+  require carry_on(booked, after, now - 1, now)
+  claim keep_their_times(before, after, atlas, now) and carry_on(before, after, now - 1, now)
+
+  prove every k, plane in before { landings(plane, now) == landings(booked[k], now) }
 }
 
 // Apart from one that's `changed`, routes that keep their planes and those planes' turns stay even.

@@ -240,7 +240,7 @@ test "whatever the airlines do, each route leaves evenly from 36 hours after its
   orders: Orders,
 ) {
   set_time_limit(120s)
-  var airways = Airways.new(seed, 12, 0), log = Logbook {}
+  var airways = Airways.new(seed, 12), log = Logbook {}
   for airline in Airline.all {
     for pair in 0..4 { log.obey(edit airways, :add(airline, pair, 2)) }
   }
@@ -254,7 +254,7 @@ test "whatever the airlines do, each route leaves evenly from 36 hours after its
 
 test "a whole fleet settles in time, when it's moved to the map's longest route" {
   set_time_limit(120s)
-  var airways = Airways.new(each(1, 2, 3), 30, 0), log = Logbook {}
+  var airways = Airways.new(each(1, 2, 3), 30), log = Logbook {}
   for _ in 0..30 { log.obey(edit airways, :add(:player, 0, 1)) }
   for _ in 0..30 {
     log.run_for(edit airways, 7)
@@ -267,7 +267,7 @@ test "a whole fleet settles in time, when it's moved to the map's longest route"
 }
 
 test "a route settles in time, however often it was changed before" {
-  var airways = Airways.new(1, 3, 0), log = Logbook {}
+  var airways = Airways.new(1, 3), log = Logbook {}
   log.obey(edit airways, :add(:player, 3, 3))
   for _ in 0..100 {
     log.run_for(edit airways, 3)
