@@ -122,10 +122,12 @@ spec fn is_in_order(fleet: [Plane], allowance: Int, now: Minute) -> Bool {
   fleet.size <= allowance and every plane in fleet { is_up_to_date(plane, now) }
 }
 
-// A minute has passed at most, and each plane of either airline has carried on from where it was.
+// A minute has passed at most, no journey has been rewritten, and each plane of either airline has
+// carried on from where it was.
 pub spec fn follow(before: Airways, after: Airways) -> Bool {
   identical(after.atlas, before.atlas)
     and before.now <= after.now <= before.now + 1
+    and after.journal.history[..before.journal.history.size] == before.journal.history
     and every airline: Airline {
       carry_on(before.market.fleet(airline), after.market.fleet(airline), before.now, after.now)
     }

@@ -2,8 +2,11 @@
 // the score.
 import random { Rng }
 import ../rules/basics { Airline, CityId, Minute, Route, day, hour }
+import ../rules/market { Tally }
 import ./airways { Airways, follow, has_added, has_removed, is_replanned_by }
+import ./journal { Journey }
 import ./planner { Move }
+import ./shuttle { keep_their_times }
 
 pub const season_days = 7
 
@@ -32,26 +35,26 @@ pub type Game {
   news: List<News> = [],
   rng: Rng,
 }
+  // Each midnight of the season has its score, which counts everyone who had booked by then.
+  claim @midnights.size == min(@airways.now / day, 7)
+    and every k, score in @midnights { is_score_at(score, @airways.journal.history, (k + 1) * day) }
+  // Twelve planes, and at most one more in each eight hours from the first midnight, up to thirty.
+  claim @airways.allowance <= min(10 + @airways.now / (8 * hour), 30)
   // The airways are never swapped for others, in which the planes might be elsewhere.
   claim every method { follow(old @airways, @airways) }
 
 pub fn Game.new(seed: Int) -> Game {
-  var game = Game {
-    seed,
-    airways: Airways.new(seed, opening_allowance),
-    rng: random.stream(seed, 2),
-  }
-
+  var opening = Airways.new(seed, opening_allowance)
   for _ in 0..opening_routes {
     for airline in Airline.all {
-      spoke = planner.best_spoke(game.airways, airline, home_of(airline)) else continue
-      game.airways.add_plane(airline, spoke)
+      spoke = planner.best_spoke(opening, airline, home_of(airline)) else continue
+      opening.add_plane(airline, spoke)
     }
   }
 
-  while game.airways.now < opening_time { game.airways.step() }
+  while opening.now < opening_time { opening.step() }
 
-  game
+  Game { seed, airways: opening, rng: random.stream(seed, 2) }
 }
 
 pub fn home_of(airline: Airline) -> CityId {
@@ -74,9 +77,26 @@ pub fn Game.remove_plane(edit self, route: Route) -> ignorable Bool {
 // Moves everything on by a minute. After the season, the traffic goes on but the fleets stop
 // growing.
 pub fn Game.step(edit self) {
+  claim @airways.now == old @airways.now + 1
+
+  // Without the autopilot, nothing changes the player's routes or their times.
+  claim @has_autopilot == old @has_autopilot
+    and (@has_autopilot
+      or keep_their_times(
+        old @airways.market.player_fleet,
+        @airways.market.player_fleet,
+        @airways.atlas,
+        @airways.now,
+      ))
+
   @airways.step()
   now = @airways.now
-  if now % day == 0 { @pass_midnight() }
+  if now % day == 0 and @midnights.size < season_days {
+    @midnights.push(score_of(@airways.market.tally))
+    if @is_over() { @news.push(:season_over) }
+  }
+
+  if now % day == 0 { @choose_festival() }
   if now % delivery_interval == 0 and not @is_over() {
     @airways.allow_another_plane()
     @news.push(:delivery)
@@ -86,13 +106,20 @@ pub fn Game.step(edit self) {
   if now % planning_interval == 0 and @has_autopilot { @plan(:player) }
 }
 
-pub fn Game.is_over(self) -> Bool { @midnights.size == season_days }
+pub fn Game.is_over(self) -> Bool {
+  claim result == (@airways.now >= 7 * day)
+
+  @midnights.size == season_days
+}
 
 // It stops changing when the season ends.
 pub fn Game.score(self) -> Score {
-  if @is_over() { return @midnights[season_days - 1] }
-  Score { player: @airways.market.tally.with_player, rival: @airways.market.tally.with_rival }
+  claim is_score_at(result, @airways.journal.history, min(@airways.now, 7 * day))
+
+  if @is_over() { @midnights[season_days - 1] } else { score_of(@airways.market.tally) }
 }
+
+fn score_of(tally: Tally) -> Score { Score { player: tally.with_player, rival: tally.with_rival } }
 
 // It's none once the last plane of the season has come.
 pub fn Game.next_delivery(self) -> Minute? {
@@ -102,13 +129,8 @@ pub fn Game.next_delivery(self) -> Minute? {
 
 pub fn Game.take_news(edit self) -> List<News> { replace(edit @news, []) }
 
-fn Game.pass_midnight(edit self) {
-  if not @is_over() {
-    @midnights.push(@score())
-    if @is_over() { @news.push(:season_over) }
-  }
-
-  // Every other day, one of the middling cities holds a festival.
+// Every other day, one of the middling cities holds a festival.
+fn Game.choose_festival(edit self) {
   @festival = if @airways.now / day % 2 == 1 { CityId(8 + @rng.below(16)) } else { none }
   @airways.hold_festival(@festival)
   if @festival is some(city) { @news.push(:festival(city)) }
@@ -121,4 +143,12 @@ fn Game.plan(edit self, airline: Airline) {
   if move.from is some(route) { @airways.remove_plane(airline, route) }
   @airways.add_plane(airline, move.to)
   @news.push(:moved(airline, move))
+}
+
+// Each airline has a point for each traveler who booked with it before `time`. Nine turn up in each
+// minute, so those are the first so many.
+spec fn is_score_at(score: Score, history: [Journey], time: Int) -> Bool {
+  0 <= 9 * time <= history.size
+    and score.player == history[..9 * time].count(journey => journey.airline == :player)
+    and score.rival == history[..9 * time].count(journey => journey.airline == :rival)
 }
