@@ -1,5 +1,6 @@
 import test_tabs { BrowserTab, css, open_tab, wait }
-import ../world/game { Game }
+import ../rules/basics { day, hour }
+import ../world/game { Game, play_until }
 
 with test_tabs
 
@@ -22,6 +23,34 @@ test "the panel shows what the market has counted" {
   ]
   expect tab.texts(css(".fleet p")) == ["3 spare planes · another at 00:00"]
   expect tab.count(css(".planes > span")) == 12 and tab.count(css(".planes > .spare")) == 3
+}
+
+// On the first day these are the same people, so a slip between the two wouldn't show.
+test "on the second day, the score is the season's and the shares are the last 24 hours'" {
+  set_time_limit(120s)
+  tab = open_paused()
+  tab.click("Fastest")
+  wait(6s)
+  tab.click("Pause")
+  expect tab.texts(css(".clock p > *")) == ["10:00", "Day 2 of 7"]
+
+  // A game opens at 19:00, so the first ten hours' travelers are read from its journal.
+  var game = Game.new(1), early = Tally()
+  for journey in game.airways.journal.journeys {
+    if journey.wish.ready < 10 * hour { early.count(journey.airline) }
+  }
+
+  play_until(edit game, day + 10 * hour)
+  all = game.airways.market.tally
+  expect tab.texts(css(".score dd"))
+    == [all.with_player.with_commas(), all.with_rival.with_commas()]
+
+  yours = (all.with_player - early.with_player).with_commas()
+  rivals = (all.with_rival - early.with_rival).with_commas()
+  home = (all.stayed_home - early.stayed_home).with_commas()
+  expect tab.texts(css(".score .shares p")) == [
+    "Of 12,960 travelers in the last 24 hours, {yours} chose you, {rivals} the rival and {home} stayed home.",
+  ]
 }
 
 test "the clock stands still when paused, and runs at the speed that's chosen" {

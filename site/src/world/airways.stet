@@ -41,10 +41,18 @@ pub fn Airways.new(seed: Int, allowance: Int) -> Airways {
 }
 
 pub fn Airways.routes(self, airline: Airline) -> Map<Route, Int> {
+  claim every route: Route {
+    (result.get(route) else 0) == planes_on(@market.fleet(airline), route)
+  }
+
   dispatch.routes(@market.fleet(airline))
 }
 
 pub fn Airways.spare_planes(self, airline: Airline) -> Int {
+  // The panel shows a spare plane just when there's one to be had.
+  claim 0 <= result <= @allowance
+  claim result == @allowance - @market.fleet(airline).size + planes_on(@market.fleet(airline), none)
+
   dispatch.spare_planes(@market.fleet(airline), @allowance)
 }
 

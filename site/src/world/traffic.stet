@@ -2,7 +2,8 @@
 import ../rules/basics { Airline, CityId, Route, city_count }
 import ../rules/market { Tally }
 import ./airways { Airways }
-import ./journal { Journey }
+import ./dispatch { planes_on }
+import ./journal { Journey, is_tally_of }
 
 // One airline's flying between two cities.
 pub data Service { airline: Airline, route: Route }
@@ -27,6 +28,11 @@ pub data Traffic {
 }
 
 pub fn Traffic.of(airways: Airways) -> Traffic {
+  claim counts(result, airways.journal.journeys.items())
+
+  // Each route that's flown is listed, and any that's listed has the planes that it says.
+  claim has_the_planes(result.services, airways)
+
   var traffic = Traffic {
     services: services_of(airways),
     origins: List.filled(city_count, Tally()),
@@ -34,8 +40,16 @@ pub fn Traffic.of(airways: Airways) -> Traffic {
     everyone: Tally(),
   }
 
-  for journey in airways.journal.journeys { traffic.count(journey) }
+  for at, journey in airways.journal.journeys {
+    invariant counts(traffic, airways.journal.journeys.items()[..at])
+    invariant has_the_planes(traffic.services, airways)
+
+    traffic.count(journey)
+  }
+
   for landing in airways.journal.landings {
+    invariant has_the_planes(traffic.services, airways)
+
     route = Route.between(landing.flight.from, landing.flight.to) else continue
     if edit traffic.services.get(Service { airline: landing.airline, route }) is some(usage) {
       usage.sold += landing.flight.sold
@@ -47,26 +61,56 @@ pub fn Traffic.of(airways: Airways) -> Traffic {
 }
 
 fn services_of(airways: Airways) -> Map<Service, Usage> {
+  claim has_the_planes(result, airways)
+
   var services = Map<Service, Usage>()
-  for airline in Airline.all {
-    for route, planes in airways.routes(airline) {
-      services[Service { airline, route }] = Usage { planes }
-    }
-
-    for plane in airways.market.fleet(airline) {
-      for flight in plane.flights {
-        route = Route.between(flight.from, flight.to) else continue
-        if flight.sold > 0 {
-          _ = services.get_or_insert(Service { airline, route }, Usage {})
-        }
-      }
-    }
-  }
-
+  list_services(edit services, airways, :player)
+  list_services(edit services, airways, :rival)
   services
 }
 
+fn list_services(edit services: Map<Service, Usage>, airways: Airways, airline: Airline) {
+  proved require every service, _ in services { service.airline != airline }
+  claim has_listed(old services, services, airways, airline)
+
+  flown = airways.routes(airline)
+  for route, planes in flown {
+    invariant every service: Service {
+      is_done =
+        service.airline == airline and flown.has(service.route) and not _rest.has(service.route)
+      if is_done {
+        has_planes(services, airways, service)
+      } else {
+        services.get(service) == (old services).get(service)
+      }
+    }
+
+    services[Service { airline, route }] = Usage { planes }
+  }
+
+  for plane in airways.market.fleet(airline) {
+    invariant has_listed(old services, services, airways, airline)
+
+    for flight in plane.flights {
+      invariant has_listed(old services, services, airways, airline)
+
+      route = Route.between(flight.from, flight.to) else continue
+      if flight.sold > 0 {
+        _ = services.get_or_insert(Service { airline, route }, Usage {})
+      }
+    }
+  }
+}
+
 fn Traffic.count(edit self, journey: Journey) {
+  claim every earlier: [Journey] {
+    if counts(old self, earlier) { counts(self, earlier + [journey]) }
+  }
+
+  claim every service: Service {
+    @services.get(service)?.planes == (old @services).get(service)?.planes
+  }
+
   @everyone.count(journey.airline)
   @origins[journey.wish.from].count(journey.airline)
   airline = journey.airline else return
@@ -82,4 +126,37 @@ fn Traffic.count(edit self, journey: Journey) {
 // It's none until a flight has landed.
 pub fn Usage.percent_full(self) -> Int? {
   if @seats == 0 { none } else { 100 * @sold / @seats }
+}
+
+// Each of these journeys is counted once among everyone, and once for the city where it starts.
+spec fn counts(traffic: Traffic, journeys: [Journey]) -> Bool {
+  is_tally_of(traffic.everyone, journeys)
+    and traffic.origins.size == city_count
+    and every city, tally in traffic.origins {
+      is_tally_of(tally, journeys.filter(journey => journey.wish.from == city))
+    }
+}
+
+spec fn has_the_planes(services: Map<Service, Usage>, airways: Airways) -> Bool {
+  every service: Service { has_planes(services, airways, service) }
+}
+
+spec fn has_planes(services: Map<Service, Usage>, airways: Airways, service: Service) -> Bool {
+  (services.get(service)?.planes else 0)
+    == planes_on(airways.market.fleet(service.airline), service.route)
+}
+
+spec fn has_listed(
+  before: Map<Service, Usage>,
+  after: Map<Service, Usage>,
+  airways: Airways,
+  airline: Airline,
+) -> Bool {
+  every service: Service {
+    if service.airline == airline {
+      has_planes(after, airways, service)
+    } else {
+      after.get(service) == before.get(service)
+    }
+  }
 }
