@@ -9,17 +9,22 @@ pub data Cabin { flight: Flight, seats: List<CityId?> }
 
 // The service's earliest flight that hasn't landed, if it has one.
 pub fn Cabin.of(airways: Airways, service: Service) -> Cabin? {
-  flights = airways.market.fleet(service.airline).flat_map(plane => plane.flights)
-  on_route =
-    flights.filter(each => each.seats > 0 and Route.between(each.from, each.to) == service.route)
-  flight = try on_route.min_by(each => each.departs)
+  var on_route = List<(Int, Flight)>()
+  for place, plane in airways.market.fleet(service.airline) {
+    for each in plane.flights {
+      if each.seats > 0 and Route.between(each.from, each.to) == service.route {
+        on_route.push((place, each))
+      }
+    }
+  }
+
+  (plane, flight) = try on_route.min_by(each => each.1.departs)
 
   var seats: List<CityId?> = List.filled(flight.seats, none)
   for journey in airways.journal.journeys {
     if journey.airline != service.airline { continue }
     for hop in journey.hops {
-      is_aboard = hop.from == flight.from and hop.to == flight.to and hop.departs == flight.departs
-      if is_aboard and hop.seat < flight.sold { seats[hop.seat] = journey.wish.to }
+      if hop.plane == plane and hop.departs == flight.departs { seats[hop.seat] = journey.wish.to }
     }
   }
 

@@ -1,5 +1,6 @@
 import ../rules/basics { hour }
 import ./airways { route, run_for, small_hub }
+import ./game { Game }
 
 test "a cabin has a traveler in each seat that was sold, and strangers only on the way to the hub" {
   var airways = small_hub()
@@ -14,6 +15,34 @@ test "a cabin has a traveler in each seat that was sold, and strangers only on t
   }
 
   expect most_destinations >= 4
+}
+
+test "a cabin keeps its own travelers when a second plane leaves with it" {
+  // The plane that's taken off flies the seats that it has sold, and a new one gets the same turn.
+  var game = Game.new(1)
+  service = Service { airline: :player, route: route(0, 1) }
+  game.remove_plane(service.route)
+  game.add_plane(service.route)
+
+  var earlier = Cabin.of(game.airways, service) else panic("no flight"), was_doubled = false
+  for _ in 0..6 * hour {
+    game.step()
+    cabin = Cabin.of(game.airways, service) else panic("no flight")
+    (from, departs) = (cabin.flight.from, cabin.flight.departs)
+    if (from, departs) == (earlier.flight.from, earlier.flight.departs) {
+      expect cabin.seats[..earlier.flight.sold] == earlier.seats[..earlier.flight.sold]
+    }
+
+    flights = game.airways.market.player_fleet.flat_map(plane => plane.flights)
+    alike = flights.count(
+      each => (each.from, each.to, each.departs) == (from, cabin.flight.to, departs)
+        and each.sold > 0
+    )
+    was_doubled = was_doubled or alike > 1
+    earlier = cabin
+  }
+
+  expect was_doubled
 }
 
 test "a route that isn't flown has no cabin" {

@@ -7,6 +7,7 @@ fn journey(airline: Airline?, stops: [CityId]) -> Journey {
   wish = Wish { from: stops[0], to: stops[stops.size - 1], ready: 0, deadline: 0 }
   legs = if airline is none { 0 } else { stops.size - 1 }
   hops = List.filled_by(legs, k => Hop {
+    plane: k,
     from: stops[k],
     to: stops[k + 1],
     departs: 0,

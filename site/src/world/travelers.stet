@@ -70,6 +70,7 @@ fn hops_of(market: Market, booking: Booking) -> List<Hop> {
   booking.trip.legs.map(leg => {
     flight = market.fleet(booking.airline)[leg.plane].flights[leg.flight]
     Hop {
+      plane: leg.plane,
       from: flight.from,
       to: flight.to,
       departs: flight.departs,
@@ -111,8 +112,9 @@ pub spec fn is_booked_on(
 spec fn are_hops_of(planes: [Plane], legs: [Leg], hops: [Hop]) -> Bool {
   hops.size == legs.size and every k, hop in hops {
     flight = flight_of(planes, legs[k])
-    (hop.from, hop.to, hop.departs, hop.arrives, hop.seat)
-      == (flight.from, flight.to, flight.departs, flight.arrives, flight.sold)
+    hop.plane == legs[k].plane
+      and (hop.from, hop.to, hop.departs, hop.arrives, hop.seat)
+        == (flight.from, flight.to, flight.departs, flight.arrives, flight.sold)
   }
 }
 
