@@ -1,9 +1,10 @@
 import shading { Vec2, direction, vec2 }
 import test_tabs { BrowserTab, TestColor, css, wait }
 import ./page/looking {
-  arc_of, brightness, colors_along, camera_of, canvas, color_at, develop, is_close, open_map,
-  place_of, point_at,
+  arc_of, brightness, colors_along, camera_of, canvas, click_at, color_at, develop, is_close,
+  open_map, place_of, point_at,
 }
+import ./draw/arc { Arc }
 import ./draw/towns
 import ./rules/basics { Airline, CityId, day }
 import ./world/atlas { Atlas }
@@ -151,6 +152,96 @@ test "rings spread from a festival, and from both ends of a new route" {
   expect tab.texts(css(".festive")) == ["{game.airways.atlas.cities[city].name} festival"]
   expect rings_around(tab, place_of(tab, city)) >= 3
   expect rings_around(tab, place_of(tab, 23)) >= 2 and rings_around(tab, place_of(tab, 24)) >= 2
+}
+
+// How far to the northeast of a city there are pixels that are clearly red.
+fn red_around(tab: BrowserTab, city: CityId) -> List<Int> {
+  List.filled_by(18, k => 13 + k).filter(reach => {
+    color = color_at(tab, place_of(tab, city) + direction(-0.6) * F32(reach))
+    color.r > 55 and color.r > color.g + 10
+  })
+}
+
+fn run_for(tab: BrowserTab, time: Duration) {
+  tab.click("Normal speed")
+  wait(time)
+  tab.click("Pause")
+  develop(tab)
+}
+
+test "a ring in the airline's color spreads from where a plane has landed, and then fades" {
+  set_time_limit(120s)
+  tab = open_map(is_paused: true)
+
+  // One of the rival's planes came down at city 5 eight minutes ago.
+  airways = Game.new(1).airways
+  expect airways.market.rival_fleet.any(plane => (plane.city, plane.landed) == (5, airways.now - 8))
+  expect red_around(tab, 5) == [17, 18]
+
+  run_for(tab, 300ms)
+  wider = red_around(tab, 5)
+  expect not wider.is_empty() and wider.all(reach => 20 <= reach <= 25)
+
+  run_for(tab, 1s)
+  expect red_around(tab, 5) == []
+}
+
+// How many times the line breaks off, in 48 pixels of an arc. A spark may light one pixel of a gap,
+// so it takes two to make a dash.
+fn breaks_in(tab: BrowserTab, arc: Arc) -> Int {
+  is_lit = List.filled_by(50, k => color_at(tab, arc.point(0.35 + F32(k) / arc.span())).r > 95)
+  List
+    .filled_by(48, k => is_lit[k] and is_lit[k + 1] and not is_lit[k + 2])
+    .count(is_break => is_break)
+}
+
+test "a route is dashed while it's closing, and solid again if it gets a plane" {
+  set_time_limit(120s)
+  tab = open_map(is_paused: true)
+  arc = arc_of(tab, :player, 0, 9)
+  expect breaks_in(tab, arc) == 0
+
+  // There's a dash in each six pixels.
+  for (order, breaks) in [("Take a plane off", 8), ("Add a plane", 0)] {
+    tab.click("Vesper – Zenna")
+    tab.click(order)
+    tab.click("Close")
+    wait(2s)
+    develop(tab)
+    expect breaks_in(tab, arc) == breaks
+  }
+}
+
+// The light beside an arc, on both sides.
+fn light_beside(tab: BrowserTab, arc: Arc, offset: F32) -> Int {
+  (colors_along(tab, arc, offset) + colors_along(tab, arc, -offset)).sum(brightness)
+}
+
+test "a line glows on what's beside it, less and less with distance" {
+  set_time_limit(120s)
+  tab = open_map(is_paused: true)
+
+  // These routes cross the dark sea, one from west to east and one from north to south. They're
+  // new, so they have no sparks, and their lines are a pixel wide.
+  ends = [(15, 30), (38, 18)]
+  arcs = ends.map(((from, to)) => arc_of(tab, :player, from, to))
+  offsets: List<F32> = [4, 12, 30]
+  before = arcs.map(arc => offsets.map(offset => light_beside(tab, arc, offset)))
+  for (from, to) in ends {
+    point_at(tab, place_of(tab, from))
+    tab.pointer_down()
+    point_at(tab, place_of(tab, to))
+    tab.pointer_up()
+  }
+
+  click_at(tab, vec2(4, 4))
+  wait(2s)
+  develop(tab)
+  for k, arc in arcs {
+    [near, middle, far] = List.filled_by(3, i => light_beside(tab, arc, offsets[i]) - before[k][i])
+      else panic("there are three")
+    expect near > 2 * middle > 0 and far.abs() < near / 10
+  }
 }
 
 test "the land is brighter by day, and its towns light up at night" {
