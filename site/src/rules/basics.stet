@@ -19,9 +19,15 @@ pub fn Route.between(a: CityId, b: CityId) -> Route? {
   Route { low: min(a, b), high: max(a, b) }
 }
 
-pub fn Route.touches(self, city: CityId) -> Bool { city == @low or city == @high }
+pub fn Route.touches(self, city: CityId) -> Bool {
+  claim result == [@low, @high].has(city)
+
+  city == @low or city == @high
+}
 
 pub fn Route.other_end(self, city: CityId) -> CityId {
+  claim @touches(result) and result != city
+
   if city == @low { @high } else { @low }
 }
 

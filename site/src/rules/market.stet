@@ -28,6 +28,11 @@ pub fn Tally.count(edit self, choice: Airline?) {
 }
 
 pub fn Tally.carried_by(self, airline: Airline) -> Int {
+  claim match airline {
+    :player => result == @with_player
+    :rival => result == @with_rival
+  }
+
   if airline == :player { @with_player } else { @with_rival }
 }
 
@@ -40,6 +45,11 @@ pub type Market {
 pub fn Market.new() -> Market { Market {} }
 
 pub fn Market.fleet(self, airline: Airline) -> read List<Plane> {
+  claim match airline {
+    :player => result == @player_fleet
+    :rival => result == @rival_fleet
+  }
+
   if airline == :player { @player_fleet } else { @rival_fleet }
 }
 

@@ -17,7 +17,11 @@ pub data Flight {
   sold: Int = 0,
 } where departs < arrives and 0 <= sold <= seats <= cabin_seats
 
-pub fn Flight.has_room(self) -> Bool { @sold < @seats }
+pub fn Flight.has_room(self) -> Bool {
+  claim result == (@sold != @seats)
+
+  @sold < @seats
+}
 
 pub fn Flight.is_in_the_air(self, now: Minute) -> Bool { @departs <= now < @arrives }
 
