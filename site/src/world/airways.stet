@@ -2,7 +2,9 @@
 // turn up and book them.
 import random { Rng }
 import ../rules/basics { Airline, CityId, Minute, Route, day }
-import ../rules/continuity { are_replanned, carries_on, carry_on, is_up_to_date }
+import ../rules/continuity {
+  are_replanned, carries_on, carry_on, is_up_to_date, replan_and_carry_on,
+}
 import ../rules/market { Market }
 import ../rules/plane { Plane }
 import ./atlas { Atlas }
@@ -62,6 +64,7 @@ pub fn Airways.add_plane(edit self, airline: Airline, route: Route) -> ignorable
 
   is_added = dispatch.assign(edit @market.fleet_to_change(airline), @atlas, route, @allowance, @now)
   proof stays_even((old self).market.fleet(airline), @market.fleet(airline), @atlas, route)
+  proof replan_and_carry_on((old self).market.fleet(airline), @market.fleet(airline), @now)
   is_added
 }
 
@@ -71,6 +74,7 @@ pub fn Airways.remove_plane(edit self, airline: Airline, route: Route) -> ignora
 
   is_removed = dispatch.withdraw(edit @market.fleet_to_change(airline), @atlas, route, @now)
   proof stays_even((old self).market.fleet(airline), @market.fleet(airline), @atlas, route)
+  proof replan_and_carry_on((old self).market.fleet(airline), @market.fleet(airline), @now)
   is_removed
 }
 

@@ -2,6 +2,7 @@
 // the score.
 import random { Rng }
 import ../rules/basics { Airline, CityId, Minute, Route, day, hour }
+import ../rules/continuity { replan_and_carry_on }
 import ../rules/market { Tally }
 import ./airways { Airways, follow, has_added, has_removed, is_replanned_by }
 import ./journal { Journey }
@@ -143,6 +144,8 @@ fn Game.plan(edit self, airline: Airline) {
   if move.from is some(route) { @airways.remove_plane(airline, route) }
   @airways.add_plane(airline, move.to)
   @news.push(:moved(airline, move))
+  spec (before, after) = (old @airways.market, @airways.market)
+  proof replan_and_carry_on(before.fleet(airline), after.fleet(airline), @airways.now)
 }
 
 // Each airline has a point for each traveler who booked with it before `time`. Nine turn up in each
