@@ -71,8 +71,6 @@ pub spec fn carry_on(before: [Plane], after: [Plane], then: Minute, now: Minute)
 pub proof fn replan_and_carry_on(before: [Plane], after: [Plane], now: Minute) {
   require are_replanned(before, after, now) and every plane in before { is_up_to_date(plane, now) }
   claim carry_on(before, after, now, now)
-
-  prove every plane in before { landings(plane, now) == 0 }
 }
 
 // It's 1 if the plane's first flight is over by `now`.

@@ -1,9 +1,9 @@
 // Where travelers meet the two airlines. Each traveler takes a trip or stays home, and is counted.
 import ./basics { Airline }
 import ./continuity { are_booked_up }
-import ./plane { Flight, Plane }
+import ./plane { Plane }
 import ./search
-import ./trips { Leg, Trip, Wish, arrival, flight_of, has_room, is_offered }
+import ./trips { Leg, Trip, Wish, arrival, flight_of, is_offered }
 
 pub data Booking { airline: Airline, trip: Trip }
 

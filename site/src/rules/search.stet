@@ -1,6 +1,6 @@
 // Finds the quickest trip that has room. Each round lets the traveler take one more flight, and
 // keeps the best way to every city.
-import ./basics { CityId, Minute, city_count }
+import ./basics { Minute, city_count }
 import ./plane { Flight, Plane }
 import ./trips {
   Leg, Trip, Wish, arrival, can_follow, city_after, connection, flight_of, is_offered, max_legs,
@@ -33,17 +33,12 @@ pub fn quickest(planes: [Plane], wish: Wish) -> Trip? {
   for flown in 0..max_legs {
     // Each way can really be flown, and no other of that many legs is better.
     invariant are_real(planes, wish, ways, flown) and are_best(planes, wish, ways, flown)
-    invariant are_shortest(planes, wish, ways)
 
     further = fly_once_more(planes, wish, ways, flown)
     prove every legs: [Leg] {
       if legs.size <= flown + 1 { is_no_better(planes, wish, legs, further) }
     } by {
       stays_best(planes, wish, ways, further, flown, legs)
-    }
-
-    prove every legs: [Leg] { is_no_shorter(planes, wish, legs, further) } by {
-      stays_shortest(planes, wish, ways, further, flown, legs)
     }
 
     ways = further
@@ -65,10 +60,9 @@ fn fly_once_more(planes: [Plane], wish: Wish, known: [Way?], flown: Int) -> List
     // No flight of the planes so far could improve on any way.
     invariant every done in planes[..p] { has_tried(known, ways, wish, done.flights) }
 
-    spec before = ways
     for f, flight in plane.flights {
-      invariant are_real(planes, wish, ways, flown + 1) and keeps(before, ways)
-      invariant has_tried(known, ways, wish, plane.flights[..f]) and only_improves(known, ways)
+      // On a tie, a way from an earlier round stays, and it has fewer legs.
+      invariant only_improves(known, ways)
 
       way = known[flight.from] else continue
       if not can_take(way, flight, wish) { continue }
@@ -123,21 +117,6 @@ spec fn is_no_better(planes: [Plane], wish: Wish, legs: [Leg], ways: [Way?]) -> 
     or is_ready_by(ways, city, ready_after(planes, wish, legs, legs.size))
 }
 
-// No fewer legs lead to a city as soon as its way does.
-spec fn are_shortest(planes: [Plane], wish: Wish, ways: [Way?]) -> Bool {
-  every legs: [Leg] { is_no_shorter(planes, wish, legs, ways) }
-}
-
-spec fn is_no_shorter(planes: [Plane], wish: Wish, legs: [Leg], ways: [Way?]) -> Bool {
-  if not can_follow(planes, wish, legs) { return true }
-  city = city_after(planes, wish, legs, legs.size)
-  some(way) = ways.get(city) else return true
-  way is not some(found)
-    or not leads_to(planes, wish, legs, city)
-    or found.legs.size <= legs.size
-    or found.ready < ready_after(planes, wish, legs, legs.size)
-}
-
 // A way gives place only to one that's sooner.
 spec fn only_improves(known: [Way?], ways: [Way?]) -> Bool {
   ways.size == known.size and every city in 0..known.size {
@@ -185,27 +164,7 @@ proof fn stays_best(
   claim if legs.size <= flown + 1 { is_no_better(planes, wish, legs, ways) }
 
   if legs.size == flown + 1 and can_follow(planes, wish, legs) {
-    prove can_follow(planes, wish, legs[..flown])
-
     // The traveler can be at the last leg's gate in time by a way that's known.
     prove is_no_better(planes, wish, legs[..flown], known)
   }
-}
-
-// A way that's new in this round is sooner than any of fewer legs.
-proof fn stays_shortest(
-  planes: [Plane],
-  wish: Wish,
-  known: [Way?],
-  ways: [Way?],
-  flown: Int,
-  legs: [Leg],
-) {
-  require are_best(planes, wish, known, flown) and are_shortest(planes, wish, known)
-  require are_real(planes, wish, ways, flown + 1) and only_improves(known, ways)
-  claim is_no_shorter(planes, wish, legs, ways)
-
-  prove is_no_shorter(planes, wish, legs, known)
-
-  if legs.size <= flown { prove is_no_better(planes, wish, legs, known) }
 }

@@ -1,5 +1,11 @@
 // A plane with a single flight.
-pub fn flying(from: CityId, to: CityId, departs: Minute, arrives: Minute, sold: Int = 0) -> Plane {
+pub fn flying(
+  from: basics.CityId,
+  to: basics.CityId,
+  departs: Minute,
+  arrives: Minute,
+  sold: Int = 0,
+) -> Plane {
   var plane = Plane.new(from, departs)
   plane.schedule(to, departs, arrives - departs, true)
   for _ in 0..sold { plane.sell_seat(0) }

@@ -7,8 +7,8 @@ import ../rules/turns { turn_of }
 import ./atlas { Atlas }
 import ./rota { Readiness, Start }
 import ./shuttle {
-  settle_in_time, settles_in_time, city_after, ready_after, cycle_of, is_evenly_spaced,
-  is_on_sale_until, last_city, last_minute, shuttles_from, turn, turns_on,
+  city_after, cycle_of, is_evenly_spaced, is_on_sale_until, last_city, last_minute, ready_after,
+  settle_in_time, settles_in_time, shuttles_from, turn, turns_on,
 }
 
 part proofs/dispatch
@@ -92,8 +92,6 @@ pub fn publish(edit plane: Plane, atlas: Atlas, now: Minute) {
 
   route = copy plane.route else return
   while plane.next_free().1 < now + sales_window {
-    invariant is_replanned(old plane, plane, now)
-    invariant if settles_in_time(old plane, now) { settles_in_time(plane, now) }
     invariant if is_on_sale_until(old plane, now) {
       is_on_sale_until(plane, now) and is_extended(old plane, plane, atlas)
     }

@@ -37,8 +37,6 @@ pub fn Journal.forget_yesterday(edit self, now: Minute) {
   claim @history == old @history and @journeys.size == 9 * min(now, day)
 
   while @journeys.first() is some(oldest) and oldest.wish.ready < now - day {
-    invariant @journeys.size >= 9 * min(now, day)
-
     _ = @journeys.pop_front()
   }
 

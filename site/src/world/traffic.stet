@@ -1,5 +1,5 @@
 // The last day's journeys, added up by route and by city.
-import ../rules/basics { Airline, CityId, Route, city_count }
+import ../rules/basics { Airline, Route, city_count }
 import ../rules/market { Tally }
 import ./airways { Airways }
 import ./dispatch { planes_on }
@@ -42,7 +42,6 @@ pub fn Traffic.of(airways: Airways) -> Traffic {
 
   for at, journey in airways.journal.journeys {
     invariant counts(traffic, airways.journal.journeys.items()[..at])
-    invariant has_the_planes(traffic.services, airways)
 
     traffic.count(journey)
   }
@@ -92,8 +91,6 @@ fn list_services(edit services: Map<Service, Usage>, airways: Airways, airline: 
     invariant has_listed(old services, services, airways, airline)
 
     for flight in plane.flights {
-      invariant has_listed(old services, services, airways, airline)
-
       route = Route.between(flight.from, flight.to) else continue
       if flight.sold > 0 {
         _ = services.get_or_insert(Service { airline, route }, Usage {})

@@ -31,10 +31,8 @@ pub fn turn_up(
 
   for served in 0..travelers_a_minute {
     invariant is_only_booked(old market, market, now)
-    invariant is_tally_of(market.tally, journal.history) and are_numbered(journal.history)
     invariant journal.history.size == 9 * now + served
       and journal.history[..9 * now] == old journal.history
-    invariant journal.journeys.size == old journal.journeys.size + served
 
     serve(edit market, edit journal, demand.next_wish(atlas, now, edit rng))
   }

@@ -30,9 +30,6 @@ proof fn turns_by_place(fleet: [Plane], atlas: Atlas, route: Route, places: [Int
 
   if fleet.last() is some(last) {
     rest = fleet[..fleet.size - 1]
-    prove turns
-      == turns_on(rest, atlas, route)
-        + if last.route == route { [turn(last, atlas, route)] } else { [] }
     if last.route == route {
       prove places.size > 0 and places[places.size - 1] == fleet.size - 1
       turns_by_place(rest, atlas, route, places[..places.size - 1])

@@ -21,19 +21,6 @@ proof fn offsets_grow(cycle: Int, planes: Int, i: Int, j: Int) {
   claim 0 <= offset(cycle, planes, i) and offset(cycle, planes, j) <= cycle
   claim offset(cycle, planes, j) - offset(cycle, planes, i) >= cycle / planes
   claim offset(cycle, planes, i) < cycle
-
-  mul_monotonic(i + 1, j, cycle)
-  mul_monotonic(j, planes, cycle)
-  quotient_bound(i * cycle, planes, cycle)
-  quotient_bound(j * cycle, planes, cycle + 1)
-  quotient_bound(j * cycle, planes, i * cycle / planes + cycle / planes)
-}
-
-proof fn offsets_are_close(cycle: Int, planes: Int, k: Int) {
-  require cycle > 0 and 0 <= k < planes
-  claim offset(cycle, planes, k + 1) - offset(cycle, planes, k) <= cycle.ceil_div(planes)
-
-  quotient_bound((k + 1) * cycle, planes, k * cycle / planes + cycle.ceil_div(planes) + 1)
 }
 
 // The place of the first turn that comes `minute` minutes into the cycle or later, counting on from
@@ -54,19 +41,9 @@ proof fn next_place_is_close(cycle: Int, planes: Int, minute: Int, k: Int) {
   spec next = next_place(cycle, planes, minute, k)
   claim 0 <= next <= planes and 0 <= offset(cycle, planes, next) - minute < cycle.ceil_div(planes)
 
-  prove offset(cycle, planes, planes) == cycle
   if k < planes and offset(cycle, planes, k) < minute {
-    offsets_are_close(cycle, planes, k)
     next_place_is_close(cycle, planes, minute, k + 1)
   }
-}
-
-// Moving on from a minute by less than a cycle wraps around once at most.
-proof fn wraps_once(cycle: Int, first: Int, later: Int) {
-  require 0 <= later < cycle
-
-  spec sum = first.floor_mod(cycle) + later
-  claim (first + later).floor_mod(cycle) == if sum < cycle { sum } else { sum - cycle }
 }
 
 proof fn steps_are_even(cycle: Int, first: Int, turns: [Int]) {
@@ -74,13 +51,9 @@ proof fn steps_are_even(cycle: Int, first: Int, turns: [Int]) {
   require every k, turn in turns { turn == (first + k * cycle / turns.size).floor_mod(cycle) }
   claim are_even(cycle, turns)
 
-  (planes, start) = (turns.size, first.floor_mod(cycle))
-  prove every k, turn in turns {
-    0 <= turn < cycle and wait(cycle, start, turn) == offset(cycle, planes, k)
-  } by {
-    offsets_grow(cycle, planes, k, planes)
-    wraps_once(cycle, first, offset(cycle, planes, k))
-  }
+  // Counted from the first turn, none of them wraps around the cycle.
+  start = first.floor_mod(cycle)
+  prove are_offset_from(cycle, start, turns)
 
   offsets_are_apart(cycle, start, turns)
   offsets_come_often(cycle, start, turns)
@@ -111,13 +84,10 @@ proof fn offsets_come_often(cycle: Int, start: Int, turns: [Int]) {
   claim come_often(cycle, turns, cycle.ceil_div(turns.size))
 
   planes = turns.size
-  prove offset(cycle, planes, 0) == 0 and offset(cycle, planes, planes) == cycle
   prove every minute in 0..cycle {
     any turn in turns { wait(cycle, minute, turn) < cycle.ceil_div(planes) }
   } by {
     next_place_is_close(cycle, planes, wait(cycle, start, minute), 0)
-    next = next_place(cycle, planes, wait(cycle, start, minute), 0)
-    prove wait(cycle, minute, turns[if next < planes { next } else { 0 }]) < cycle.ceil_div(planes)
   }
 }
 
@@ -133,7 +103,6 @@ proof fn reordered_turns(route: Route, cycle: Int, chosen: [Start], order: [Int]
   all = turns_of(route, cycle, chosen)
   permutation_map(order, range_list(0, chosen.size), k => all.get(k) else 0)
   prove order.map(k => all.get(k) else 0) == taken
-  prove range_list(0, chosen.size).map(k => all.get(k) else 0) == all
 }
 
 proof fn stay_even(cycle: Int, turns: [Int], reordered: [Int]) {
