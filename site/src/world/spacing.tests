@@ -199,6 +199,35 @@ test "in a week on autopilot, every route of either airline settles within 36 ho
   }
 }
 
+// Whether each wait at the gate is a fair share of the round trip, from the spell's first minute.
+fn Logbook.is_even(self, spell: Spell, round_trip: Int) -> Bool {
+  (shortest, longest) = (round_trip / spell.planes, round_trip.ceil_div(spell.planes))
+  [spell.service.route.low, spell.service.route.high].all(end => {
+    times = @times(spell, end)
+    gaps = List.filled_by(max(times.size - 1, 0), k => times[k + 1] - times[k])
+    (times.first() else spell.until) - spell.from < longest
+      and gaps.all(gap => gap == shortest or gap == longest)
+  })
+}
+
+test "in a week on autopilot, nine changes in ten have settled after ten hours" {
+  set_time_limit(120s)
+  var game = Game.new(each(1, 2, 3))
+  game.has_autopilot = true
+  var log = Logbook.new(game.airways)
+  log.play_until(edit game, 7 * day)
+
+  // These are the changes after which a route was left alone for 36 hours.
+  spells = log.expect_settled(game.airways)
+  quick = spells.count(spell => {
+    flown = spell.service.route
+    round_trip = 2 * game.airways.atlas.flight_minutes(flown.low, flown.high) + 2 * 30
+    log.is_even(Spell { ..spell, from: spell.from - settling_time + 10 * hour }, round_trip)
+  })
+
+  expect spells.size >= 30 and 10 * quick >= 9 * spells.size
+}
+
 // Three of the four routes share their ends, so a plane that moves may or may not need ferrying.
 type Pair = Int where 0 <= it < 4
 type Few = Int where 1 <= it <= 7
