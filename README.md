@@ -44,48 +44,98 @@ The brief leaves these open, so they're this world's choices.
 
 ## What's proved
 
-`stet prove` proves these for every timetable and every traveler.
+`stet prove` proves these for every map, every traveler and any orders from either airline.
+
+**Travelers**
 
 - **A traveler departs only with room on every leg.** The legs join up, in place and in time, from
   where they are to where they're going. Booking sells one seat on each leg, and no other seat
   (`Market.serve`).
 - **They take the quickest offered trip that has room,** of either airline, and stay home only if
-  there's none (`Market.serve`, `search.quickest`).
+  there's none. A tie goes to the airline whose turn it is, and then to its trip with the fewest
+  changes (`search.quickest`, `Market.serve`, `travelers.serve`).
+- **Nine turn up each minute, and each is served once and counted once,** with the airline that
+  they booked or as staying home. The journal has what each one booked, and holds exactly the last
+  24 hours of them (`travelers.turn_up`, `Airways`).
+- **The score is the number who booked with each airline,** up to the end of the seventh day, and
+  then it stands (`Game.score`). The counts behind the panel's shares and the cities' rings are
+  those of the journal, and each route's count of planes is the fleet's (`Traffic.of`).
+
+**Planes**
+
 - **No plane is in two places.** Its flights never overlap, and each leaves from where the last one
   landed (`Plane`).
+- **No plane jumps or vanishes,** whether or not anyone is aboard. From one minute to the next it
+  stays put, takes off from where it was, flies on, or lands where it was bound. A flight that has
+  left, or has a seat sold, is never moved or canceled. That holds for every method of `Airways`
+  and of `Game`, even one that's added later (`follow`, `continuity.never_jumps`). The compiler
+  lets only the market and the airways change a game's fleets (package.stet).
 - **No plane is over capacity.** No flight has more than 24 seats sold (`Flight`).
-- **Every traveler who is served is counted once,** with the airline that they booked or as staying
-  home, and the three counts always add up to the whole (`Market.serve`, `Tally`).
-- Taking a plane off its route cancels no flight that has a passenger or has left
-  (`Plane.stand_down`), and putting one on a route never grows a fleet past its allowance
-  (`dispatch.assign`).
-- **Settling never moves or cancels a flight on which someone holds a seat,** on that route or any
-  other (`dispatch.assign`, `dispatch.withdraw`, `dispatch.publish`).
+- **No fleet passes its allowance,** which never passes thirty (`Airways`, `Game`).
+
+**Routes**
+
+- **An order is obeyed whenever it can be.** Adding a plane is refused only if there's no spare
+  one, and taking one off only if the airline doesn't fly the route. The route gains or loses just
+  one plane. No other route's plane is touched, nor the other airline's fleet, nor the score. A
+  refused order changes no plane (`add_plane` and `remove_plane`, of `Game` and of `Airways`).
+- **Each route's planes always have evenly spaced turns,** where a turn is the minute of the round
+  trip at which a plane leaves (`Airways`). When a route changes, each plane is given a turn of its
+  own, which it takes once it's ready, and less than a round trip later (`rota.starts`).
+- **A route settles within 36 hours.** No timetable reaches further ahead than that. Each flight
+  that's added as time passes is in its plane's turn, after a stay of just 30 minutes, and routes
+  are always on sale for at least ten hours ahead (`Airways`, `Airways.step`).
+- **A route that nobody changes keeps its times** (`Airways.step`). With the autopilot off, only
+  the player's orders change the player's routes (`Game.step`).
+
+### Where the proofs stop
+
+- The claims are written in the definitions of rules/trips, rules/continuity, rules/turns and
+  world/shuttle, so read those as part of them. The three legs and the 20 minutes for a change are
+  constants that the code shares with the claims. Tests check their values.
+- Even spacing is proved of the turns, and of each flight that's added. The last step, from there
+  to the gaps that someone at the gate would time, is only tested.
+- Of a flight's length, all that's proved is that it's from 20 to 320 minutes.
+- Each journey is proved to match the seats that were sold as it was booked. That the whole journal
+  still matches the planes later on is only tested.
+- The proofs end at `Game` and `Traffic.of`. Nothing is proved of the page, which calls them, keeps
+  copies of their figures for up to 300 ms, and replaces the whole game for a new map.
+- Most claims are about calls that return. About a quarter of the guards, such as those on an index
+  or an overflow, are **checked at run time,** and so are a few panics for what can't happen.
+  So it isn't proved that the game never stops on one.
+- Stet's library and its runtime are taken on trust.
 
 ## What's only tested
 
-- That each traveler who turns up is served, and that the journal, from which the map and the
-  figures are drawn, matches the seats that were sold. That one is tried on generated orders from
-  both airlines.
-- That a route's flights are evenly spaced within 36 hours of a change, and stay so. Tests watch
-  what leaves both ends, on generated maps and orders, with thirty planes on one route, and for a
+- The gaps between the flights that really leave both ends of a route, from 36 hours after a
+  change. Tests watch them on generated maps and orders, with thirty planes on one route, and for a
   week of autopilot on three maps.
-- How ties are settled, the maps, the demand, the festivals, the rival and the season.
+- That planes wait no longer than even spacing needs, and that a moved plane goes to its new route
+  empty. Those are tried on examples.
+- That settling usually takes under ten hours. In those weeks of autopilot, it has to for nine
+  changes in ten.
+- That each seat that's sold is flown by the traveler who bought it, on generated orders from both
+  airlines.
+- A route's travelers, connections, load and feeds, the seat map, and a city's wants and handshakes.
+- The maps, the flights' lengths, the demand, the festivals, the opening fleets, when new planes
+  come, and the moves of the rival and the autopilot.
 - The forecast, which is an estimate. On one small hub it's within a fifth of the truth.
 - The page. Tests open it on a software GPU and look in the picture for the land, day and night,
-  cities and their rings, routes, sparks, planes, passengers, festivals, the spotlight and a route
-  that's being drawn. They read back the panel's figures too.
+  cities and their rings, routes, sparks, planes, passengers, festivals, the spotlight, a route
+  that's being drawn, the ripple of a landing, the dashes of a closing route and the glow. They
+  read back the panel's figures too, on the first day and the second.
 
-No test looks at the ripple of a landing, the dashes of a closing route or the glow. The page
-hasn't been run on a real GPU or a real phone.
+The page hasn't been run on a real GPU or a real phone.
 
 ## The code
 
 It's all in site/src.
 
-- rules/ has planes, trips, the search and the market. It's in whole numbers, and has the proofs.
-- world/ has the map, the demand, the dispatcher and its rota, the journal, the rival's planner and
-  the season.
+- rules/ has planes, trips, the search and the market, in whole numbers. It also says what may
+  become of a plane over time (continuity.stet), and what even spacing is (turns.stet).
+- world/ has the map, the demand, the travelers, the dispatcher and its rota, the journal, the
+  rival's planner and the season. airways.stet has the rules that hold at every minute, and
+  world/proofs/ has the longer proofs.
 - draw/ has a file for each layer of the picture. Start at scene.stet.
 - page/ has the page's state, its input and its panel.
 
