@@ -52,3 +52,12 @@ test "the autopilot is a match for the rival" {
   score = game.score()
   expect (score.player - score.rival).abs() < score.rival / 5
 }
+
+test "a plane that's added by mistake is the one that comes off again, since it has sold nothing" {
+  var game = Game.new(1)
+  zenna = Route { low: 0, high: 9 }
+  expect game.add_plane(zenna) and game.remove_plane(zenna)
+
+  // The opening's nine planes come first in the fleet.
+  expect game.airways.market.player_fleet.find_where(plane => plane.route is none) == 9
+}
