@@ -169,7 +169,7 @@ pub spec fn has_removed(
 ) -> Bool {
   (was, now) = (before.market.fleet(airline), after.market.fleet(airline))
   is_obeyed == (planes_on(was, route) > 0)
-    and (if is_obeyed { has_lost(was, now, route) } else { now == was })
+    and (if is_obeyed { has_lost(was, now, route, before.now) } else { now == was })
     and is_replanned_by(before, after, airline)
 }
 

@@ -7,8 +7,8 @@ import ../rules/turns { turn_of }
 import ./atlas { Atlas }
 import ./rota { Readiness, Start }
 import ./shuttle {
-  city_after, cycle_of, is_evenly_spaced, is_on_sale_until, last_city, last_minute, ready_after,
-  settle_in_time, settles_in_time, shuttles_from, turn, turns_on,
+  city_after, cycle_of, free_at, owed, ready_at, is_evenly_spaced, is_on_sale_until, last_city,
+  last_minute, ready_after, settle_in_time, settles_in_time, shuttles_from, turn, turns_on,
 }
 
 part proofs/dispatch
@@ -71,7 +71,7 @@ pub fn assign(
 pub fn withdraw(edit fleet: List<Plane>, atlas: Atlas, route: Route, now: Minute) -> Bool {
   claim fleet.size == old fleet.size
   claim result == (planes_on(old fleet, route) > 0)
-  claim if result { has_lost(old fleet, fleet, route) } else { fleet == old fleet }
+  claim if result { has_lost(old fleet, fleet, route, now) } else { fleet == old fleet }
   claim if result { is_spaced_out(fleet, atlas, route, now) }
   claim are_replanned(old fleet, fleet, now)
   claim if settle_in_time(old fleet, now) { settle_in_time(fleet, now) }
@@ -217,15 +217,25 @@ pub spec fn has_gained(before: [Plane], after: [Plane], route: Route) -> Bool {
 
 // The route has one plane fewer, which is now spare. No plane that was elsewhere has changed in any
 // way.
-pub spec fn has_lost(before: [Plane], after: [Plane], route: Route) -> Bool {
+pub spec fn has_lost(before: [Plane], after: [Plane], route: Route, now: Minute) -> Bool {
   planes_on(after, route) == planes_on(before, route) - 1
     and after.size == before.size
     and every k, plane in before {
       if plane.route == route {
-        after[k].route == route or after[k].route is none
+        after[k].route == route or is_let_go(plane, after[k], before, now)
       } else {
         after[k] == plane
       }
+    }
+}
+
+// The plane is spare, and has only the flights that it must finish. No other plane of its route
+// would have been free any sooner.
+spec fn is_let_go(before: Plane, after: Plane, fleet: [Plane], now: Minute) -> Bool {
+  after.route is none
+    and after.flights == before.flights[..owed(before, now)]
+    and every other in fleet {
+      if other.route == before.route { free_at(before, now) <= free_at(other, now) }
     }
 }
 

@@ -1,7 +1,7 @@
 // What it is for a fleet to shuttle along its routes, evenly spaced. The dispatcher and the airways
 // are proved against these definitions.
 import ../rules/basics { CityId, Minute, Route, hour }
-import ../rules/continuity { are_booked_up, carry_on, has_same, landings }
+import ../rules/continuity { are_booked_up, carry_on, has_same, is_promised, landings }
 import ../rules/plane { Flight, Plane }
 import ../rules/turns { are_even, turn_of }
 import ./atlas { Atlas, longest_flight }
@@ -25,6 +25,22 @@ pub spec fn ready_after(plane: Plane, flown: Int) -> Int {
 // Where and when the plane's timetable ends, for now.
 pub spec fn last_city(plane: Plane) -> CityId { city_after(plane, plane.flights.size) }
 pub spec fn last_minute(plane: Plane) -> Int { ready_after(plane, plane.flights.size) }
+
+// How many of its flights the plane has to finish, which is as far as its last promised one.
+pub spec fn owed(plane: Plane, now: Minute) -> Int {
+  (plane.flights.find_last_where(flight => is_promised(flight, now)) else -1) + 1
+}
+
+// When the plane could leave again, if it flew only those.
+pub spec fn free_at(plane: Plane, now: Minute) -> Int {
+  max(ready_after(plane, owed(plane, now)), now)
+}
+
+// When it could leave `city`, which it may have to fly to first.
+pub spec fn ready_at(plane: Plane, atlas: Atlas, city: CityId, now: Minute) -> Int {
+  from = city_after(plane, owed(plane, now))
+  free_at(plane, now) + if from == city { 0 } else { atlas.flight_minutes(from, city) + 30 }
+}
 
 // The turn that the plane will keep, by shuttling on from there.
 pub spec fn turn(plane: Plane, atlas: Atlas, route: Route) -> Int {

@@ -53,11 +53,3 @@ spec fn has_started(
     and is_on_sale_until(after, now + 10 * hour)
     and turn(after, atlas, route) == start.turn(route, cycle_of(atlas, route))
 }
-
-// When the plane could leave `city`, if it flew only as far as its last promised flight.
-spec fn ready_at(plane: Plane, atlas: Atlas, city: CityId, now: Minute) -> Int {
-  kept = (plane.flights.find_last_where(flight => is_promised(flight, now)) else -1) + 1
-  from = city_after(plane, kept)
-  max(ready_after(plane, kept), now)
-    + if from == city { 0 } else { atlas.flight_minutes(from, city) + 30 }
-}
