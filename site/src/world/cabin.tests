@@ -1,6 +1,6 @@
 import ../rules/basics { hour }
 import ./airways { route, run_for, small_hub }
-import ./game { Game }
+import ./game { Game, play_until }
 
 test "a cabin has a traveler in each seat that was sold, and strangers only on the way to the hub" {
   var airways = small_hub()
@@ -21,6 +21,7 @@ test "a cabin keeps its own travelers when a second plane leaves with it" {
   // The plane that's taken off flies the seats that it has sold, and a new one gets the same turn.
   var game = Game.new(1)
   service = Service { airline: :player, route: route(0, 1) }
+  play_until(edit game, 24 * hour)
   game.remove_plane(service.route)
   game.add_plane(service.route)
 

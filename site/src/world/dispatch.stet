@@ -67,7 +67,7 @@ pub fn assign(
   true
 }
 
-// Takes a plane off the route, or returns false if none flies it.
+// Takes off the route the plane that's free soonest, or returns false if none flies it.
 pub fn withdraw(edit fleet: List<Plane>, atlas: Atlas, route: Route, now: Minute) -> Bool {
   claim fleet.size == old fleet.size
   claim result == (planes_on(old fleet, route) > 0)
@@ -76,7 +76,7 @@ pub fn withdraw(edit fleet: List<Plane>, atlas: Atlas, route: Route, now: Minute
   claim are_replanned(old fleet, fleet, now)
   claim if settle_in_time(old fleet, now) { settle_in_time(fleet, now) }
 
-  chosen = soonest(fleet, route, plane => plane.next_free().1) else return false
+  chosen = soonest(fleet, route, plane => release(plane, now).1) else return false
   fleet[chosen].stand_down(now)
   space_out(edit fleet, atlas, route, now)
   true
@@ -157,15 +157,24 @@ fn delivery_city(fleet: [Plane], atlas: Atlas, route: Route, now: Minute) -> Cit
   starts[others.size].city
 }
 
-// When the plane could be ready, if it dropped the flights that nobody needs.
-fn readiness(take plane: Plane, atlas: Atlas, route: Route, now: Minute) -> Readiness {
-  claim result.low == ready_at(old plane, atlas, route.low, now)
-  claim result.high == ready_at(old plane, atlas, route.high, now)
+// Where and when the plane would be free, if it dropped the flights that nobody needs.
+fn release(take plane: Plane, now: Minute) -> (CityId, Minute) {
+  claim result.0 == city_after(old plane, owed(old plane, now))
+    and result.1 == free_at(old plane, now)
 
   plane.stand_down(now)
   (city, free) = plane.next_free()
+  (city, max(free, now))
+}
+
+// When it could then be ready at each end of the route.
+fn readiness(plane: Plane, atlas: Atlas, route: Route, now: Minute) -> Readiness {
+  claim result.low == ready_at(plane, atlas, route.low, now)
+  claim result.high == ready_at(plane, atlas, route.high, now)
+
+  (city, free) = release(plane, now)
   times = [route.low, route.high].map(end => {
-    max(free, now) + if end == city { 0 } else { atlas.flight_minutes(city, end) + turnaround }
+    free + if end == city { 0 } else { atlas.flight_minutes(city, end) + turnaround }
   })
 
   Readiness { low: times[0], high: times[1] }
