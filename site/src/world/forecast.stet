@@ -94,22 +94,21 @@ fn paths_from(origin: CityId, links: [Link]) -> List<Path?> {
   var paths: List<Path?> = List.filled(city_count, none)
   paths[origin] = Path { minutes: F64(-connection), links: [] }
   for _ in 0..max_legs {
+    // A round goes on from the paths that it began with, since a quicker one may have more legs.
+    known = copy paths
     for id, link in links {
-      extend(edit paths, link.route.low, link, id)
-      extend(edit paths, link.route.high, link, id)
+      extend(edit paths, known, link.route.low, link, id)
+      extend(edit paths, known, link.route.high, link, id)
     }
   }
 
   paths
 }
 
-fn extend(edit paths: List<Path?>, from: CityId, link: Link, id: Int) {
-  so_far = paths[from] else return
+fn extend(edit paths: List<Path?>, known: [Path?], from: CityId, link: Link, id: Int) {
+  so_far = known[from] else return
   (to, minutes) = (link.route.other_end(from), so_far.minutes + F64(connection) + link.minutes)
-  if so_far.links.size == max_legs or (paths[to] is some(known) and known.minutes <= minutes) {
-    return
-  }
-
+  if paths[to] is some(other) and other.minutes <= minutes { return }
   paths[to] = Path { minutes, links: so_far.links + [id] }
 }
 
