@@ -11,7 +11,9 @@ import ./atlas { Atlas }
 import ./demand { Demand }
 import ./dispatch { has_gained, has_lost, planes_on }
 import ./journal { Journal, Landing, are_numbered, is_tally_of }
-import ./shuttle { book_and_fly, is_running_evenly, keep_their_times, settle_in_time, stays_even }
+import ./shuttle {
+  book_and_fly, is_running_evenly, keep_their_times, keep_to_the_map, settle_in_time, stays_even,
+}
 import ./travelers
 
 // `allowance` is how many planes each airline may have.
@@ -25,6 +27,8 @@ pub type Airways {
   rng: Rng,
 }
   claim every airline: Airline { is_in_order(@market.fleet(airline), @allowance, @now) }
+  // Each flight goes to another city, and takes as long as the map says.
+  claim every airline: Airline { keep_to_the_map(@market.fleet(airline), @atlas) }
   // Each route's planes have evenly spaced turns, which they're all flying within 36 hours.
   claim every airline: Airline { is_running_evenly(@market.fleet(airline), @atlas, @now) }
   claim every airline: Airline { settle_in_time(@market.fleet(airline), @now) }
@@ -113,7 +117,8 @@ fn fly(
 ) {
   proved require every plane in fleet { is_up_to_date(plane, now - 1) }
   proved require is_running_evenly(fleet, atlas, now - 1) and settle_in_time(fleet, now - 1)
-  claim settle_in_time(fleet, now)
+  proved require keep_to_the_map(fleet, atlas)
+  claim settle_in_time(fleet, now) and keep_to_the_map(fleet, atlas)
   claim journal.history == old journal.history
     and journal.journeys.size == old journal.journeys.size
   claim is_running_evenly(fleet, atlas, now) and keep_their_times(old fleet, fleet, atlas, now)

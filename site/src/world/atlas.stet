@@ -69,11 +69,11 @@ pub fn Atlas.distance(self, from: CityId, to: CityId) -> F32 {
 // Even the map's opposite corners are closer than this.
 pub const longest_flight = 320
 
-// Taking off and landing add twenty minutes to any flight.
+// Taking off and landing add twenty minutes to any flight, and it takes as long each way.
 pub fn Atlas.flight_minutes(self, from: CityId, to: CityId) -> Int {
   claim 20 <= result <= longest_flight
 
-  20 + (@distance(from, to) * 1.6).to_int_clamped(0, longest_flight - 20)
+  20 + (@distance(min(from, to), max(from, to)) * 1.6).to_int_clamped(0, longest_flight - 20)
 }
 
 // The longest that a traveler will spend on the way, counting the wait for their first flight.

@@ -7,8 +7,9 @@ import ../rules/turns { turn_of }
 import ./atlas { Atlas }
 import ./rota { Readiness, Start }
 import ./shuttle {
-  city_after, cycle_of, free_at, owed, ready_at, is_evenly_spaced, is_on_sale_until, last_city,
-  last_minute, ready_after, settle_in_time, settles_in_time, shuttles_from, turn, turns_on,
+  city_after, cycle_of, keep_to_the_map, keeps_to_the_map, free_at, owed, ready_at,
+  is_evenly_spaced, is_on_sale_until, last_city, last_minute, ready_after, settle_in_time,
+  settles_in_time, shuttles_from, turn, turns_on,
 }
 
 part proofs/dispatch
@@ -52,6 +53,7 @@ pub fn assign(
   claim if result { is_spaced_out(fleet, atlas, route, now) }
   claim are_replanned(old fleet, fleet, now)
   claim if settle_in_time(old fleet, now) { settle_in_time(fleet, now) }
+  claim if keep_to_the_map(old fleet, atlas) { keep_to_the_map(fleet, atlas) }
 
   if fleet.size < allowance {
     var delivered = Plane.new(delivery_city(fleet, atlas, route, now), now)
@@ -75,6 +77,7 @@ pub fn withdraw(edit fleet: List<Plane>, atlas: Atlas, route: Route, now: Minute
   claim if result { is_spaced_out(fleet, atlas, route, now) }
   claim are_replanned(old fleet, fleet, now)
   claim if settle_in_time(old fleet, now) { settle_in_time(fleet, now) }
+  claim if keep_to_the_map(old fleet, atlas) { keep_to_the_map(fleet, atlas) }
 
   chosen = soonest(fleet, route, plane => release(plane, now).1) else return false
   fleet[chosen].stand_down(now)
@@ -86,6 +89,10 @@ pub fn withdraw(edit fleet: List<Plane>, atlas: Atlas, route: Route, now: Minute
 pub fn publish(edit plane: Plane, atlas: Atlas, now: Minute) {
   claim is_replanned(old plane, plane, now)
   claim if settles_in_time(old plane, now) { settles_in_time(plane, now) }
+  claim if keeps_to_the_map(old plane, atlas) and is_on_sale_until(old plane, now) {
+    keeps_to_the_map(plane, atlas)
+  }
+
   claim if is_on_sale_until(old plane, now) {
     is_on_sale_until(plane, now + 10 * hour) and is_extended(old plane, plane, atlas)
   }
@@ -130,6 +137,7 @@ fn space_out(edit fleet: List<Plane>, atlas: Atlas, route: Route, now: Minute) {
 
   claim are_replanned(old fleet, fleet, now) and is_spaced_out(fleet, atlas, route, now)
   claim if settle_in_time(old fleet, now) { settle_in_time(fleet, now) }
+  claim if keep_to_the_map(old fleet, atlas) { keep_to_the_map(fleet, atlas) }
 
   places = places_of(fleet, route)
   ready = places.map(place => readiness(fleet[place], atlas, route, now))

@@ -82,6 +82,19 @@ spec fn is_along(flight: Flight, atlas: Atlas, route: Route) -> Bool {
     and flight.seats == 24
 }
 
+// Each of the plane's flights, even an empty one, goes to another city and takes as long as the map
+// says.
+pub spec fn keeps_to_the_map(plane: Plane, atlas: Atlas) -> Bool {
+  every flight in plane.flights {
+    flight.from != flight.to
+      and flight.arrives == flight.departs + atlas.flight_minutes(flight.from, flight.to)
+  }
+}
+
+pub spec fn keep_to_the_map(fleet: [Plane], atlas: Atlas) -> Bool {
+  every plane in fleet { keeps_to_the_map(plane, atlas) }
+}
+
 // The plane's timetable ends within 36 hours, so any flight after that is yet to be added, in its
 // turn. That's because no flight is long, and nobody has the patience to book one that's far off.
 pub spec fn settles_in_time(plane: Plane, now: Minute) -> Bool {

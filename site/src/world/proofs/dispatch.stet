@@ -50,6 +50,7 @@ spec fn has_started(
   is_replanned(before, after, now)
     and after.route == route
     and (not settles_in_time(before, now) or settles_in_time(after, now))
+    and (not keeps_to_the_map(before, atlas) or keeps_to_the_map(after, atlas))
     and is_on_sale_until(after, now + 10 * hour)
     and turn(after, atlas, route) == start.turn(route, cycle_of(atlas, route))
 }
