@@ -12,7 +12,8 @@ import ./demand { Demand }
 import ./dispatch { has_gained, has_lost, planes_on }
 import ./journal { Journal, Landing, are_numbered, is_tally_of }
 import ./shuttle {
-  book_and_fly, is_running_evenly, keep_their_times, keep_to_the_map, settle_in_time, stays_even,
+  book_and_fly, is_running_evenly, keep_their_times, keep_to_the_map, rejoin, settle_in_time,
+  stays_even,
 }
 import ./travelers
 
@@ -160,7 +161,11 @@ pub spec fn has_added(
 ) -> Bool {
   (was, now) = (before.market.fleet(airline), after.market.fleet(airline))
   is_obeyed == (was.size < before.allowance or planes_on(was, none) > 0)
-    and (if is_obeyed { has_gained(was, now, route) } else { now == was })
+    and (if is_obeyed {
+      has_gained(was, now, route) and rejoin(was, now, before.atlas, route, before.now)
+    } else {
+      now == was
+    })
     and is_replanned_by(before, after, airline)
 }
 
@@ -174,7 +179,11 @@ pub spec fn has_removed(
 ) -> Bool {
   (was, now) = (before.market.fleet(airline), after.market.fleet(airline))
   is_obeyed == (planes_on(was, route) > 0)
-    and (if is_obeyed { has_lost(was, now, route, before.now) } else { now == was })
+    and (if is_obeyed {
+      has_lost(was, now, route, before.now) and rejoin(was, now, before.atlas, route, before.now)
+    } else {
+      now == was
+    })
     and is_replanned_by(before, after, airline)
 }
 

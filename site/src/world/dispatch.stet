@@ -7,7 +7,7 @@ import ../rules/turns { turn_of }
 import ./atlas { Atlas }
 import ./rota { Readiness, Start }
 import ./shuttle {
-  city_after, cycle_of, keep_to_the_map, keeps_to_the_map, free_at, owed, ready_at,
+  city_after, cycle_of, rejoin, rejoins, keep_to_the_map, keeps_to_the_map, free_at, owed, ready_at,
   is_evenly_spaced, is_on_sale_until, last_city, last_minute, ready_after, settle_in_time,
   settles_in_time, shuttles_from, turn, turns_on,
 }
@@ -50,7 +50,10 @@ pub fn assign(
   claim fleet.size <= max(old fleet.size, allowance)
   claim result == (old fleet.size < allowance or planes_on(old fleet, none) > 0)
   claim if result { has_gained(old fleet, fleet, route) } else { fleet == old fleet }
-  claim if result { is_spaced_out(fleet, atlas, route, now) }
+  claim if result {
+    is_spaced_out(fleet, atlas, route, now) and rejoin(old fleet, fleet, atlas, route, now)
+  }
+
   claim are_replanned(old fleet, fleet, now)
   claim if settle_in_time(old fleet, now) { settle_in_time(fleet, now) }
   claim if keep_to_the_map(old fleet, atlas) { keep_to_the_map(fleet, atlas) }
@@ -74,7 +77,10 @@ pub fn withdraw(edit fleet: List<Plane>, atlas: Atlas, route: Route, now: Minute
   claim fleet.size == old fleet.size
   claim result == (planes_on(old fleet, route) > 0)
   claim if result { has_lost(old fleet, fleet, route, now) } else { fleet == old fleet }
-  claim if result { is_spaced_out(fleet, atlas, route, now) }
+  claim if result {
+    is_spaced_out(fleet, atlas, route, now) and rejoin(old fleet, fleet, atlas, route, now)
+  }
+
   claim are_replanned(old fleet, fleet, now)
   claim if settle_in_time(old fleet, now) { settle_in_time(fleet, now) }
   claim if keep_to_the_map(old fleet, atlas) { keep_to_the_map(fleet, atlas) }
@@ -136,6 +142,7 @@ fn space_out(edit fleet: List<Plane>, atlas: Atlas, route: Route, now: Minute) {
   }
 
   claim are_replanned(old fleet, fleet, now) and is_spaced_out(fleet, atlas, route, now)
+  claim rejoin(old fleet, fleet, atlas, route, now)
   claim if settle_in_time(old fleet, now) { settle_in_time(fleet, now) }
   claim if keep_to_the_map(old fleet, atlas) { keep_to_the_map(fleet, atlas) }
 
@@ -194,6 +201,7 @@ fn take_turn(edit plane: Plane, atlas: Atlas, route: Route, start: Start, now: M
   proved require route.touches(start.city)
     and ready_at(plane, atlas, start.city, now) <= start.departs
   proved require start.departs < ready_at(plane, atlas, route.low, now) + cycle_of(atlas, route)
+  proved require start.departs < ready_at(plane, atlas, route.high, now) + cycle_of(atlas, route)
   claim has_started(old plane, plane, atlas, route, start, now)
 
   plane.stand_down(now)

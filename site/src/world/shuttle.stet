@@ -69,10 +69,52 @@ pub spec fn shuttles_from(plane: Plane, first: Int, atlas: Atlas, route: Route) 
     if k >= first {
       is_along(flight, atlas, route)
         and flight.departs == ready_after(plane, k)
-        and turn_of(route, cycle_of(atlas, route), flight.from, flight.departs)
-          == turn(plane, atlas, route)
+        and is_in_turn(flight, plane, atlas, route)
     }
   }
+}
+
+// After `kept` flights the plane may fly to the route, empty. It takes its turn before `limit`,
+// with every seat for sale, and shuttles on from there.
+pub spec fn joins(plane: Plane, kept: Int, limit: Int, atlas: Atlas, route: Route) -> Bool {
+  first = if plane.flights.get(kept)?.seats == 0 { kept + 1 } else { kept }
+  flight = plane.flights.get(first) else return false
+  is_along(flight, atlas, route)
+    and flight.departs < limit
+    and is_in_turn(flight, plane, atlas, route)
+    and shuttles_from(plane, first + 1, atlas, route)
+}
+
+// The plane finishes the flights that it owes, and drops the rest. It then joins the route, less
+// than a round trip after it could first have left either end.
+pub spec fn rejoins(before: Plane, after: Plane, atlas: Atlas, route: Route, now: Minute) -> Bool {
+  kept = owed(before, now)
+  ready = min(ready_at(before, atlas, route.low, now), ready_at(before, atlas, route.high, now))
+  joins(after, kept, ready + cycle_of(atlas, route), atlas, route)
+    and after.flights[..kept] == before.flights[..kept]
+}
+
+// So does each plane that the route now has. A new one is ready at once.
+pub spec fn rejoin(
+  before: [Plane],
+  after: [Plane],
+  atlas: Atlas,
+  route: Route,
+  now: Minute,
+) -> Bool {
+  every k, plane in after {
+    if plane.route == route {
+      if k < before.size {
+        rejoins(before[k], plane, atlas, route, now)
+      } else {
+        joins(plane, 0, now + cycle_of(atlas, route), atlas, route)
+      }
+    }
+  }
+}
+
+spec fn is_in_turn(flight: Flight, plane: Plane, atlas: Atlas, route: Route) -> Bool {
+  turn_of(route, cycle_of(atlas, route), flight.from, flight.departs) == turn(plane, atlas, route)
 }
 
 spec fn is_along(flight: Flight, atlas: Atlas, route: Route) -> Bool {

@@ -49,6 +49,7 @@ spec fn has_started(
 ) -> Bool {
   is_replanned(before, after, now)
     and after.route == route
+    and rejoins(before, after, atlas, route, now)
     and (not settles_in_time(before, now) or settles_in_time(after, now))
     and (not keeps_to_the_map(before, atlas) or keeps_to_the_map(after, atlas))
     and is_on_sale_until(after, now + 10 * hour)
