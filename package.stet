@@ -7,4 +7,7 @@ limits site
   // Every change to a fleet goes through the airways, where it's proved (README.md).
   only site/src/world/airways may use site/src/rules/market.Market.fleet_to_change
 
+  // A seat is only sold to a traveler, whom the market counts.
+  only site/src/rules/market may use site/src/rules/plane.Plane.sell_seat
+
 ui site/
