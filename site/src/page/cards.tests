@@ -1,4 +1,4 @@
-import test_tabs { css, wait }
+import test_tabs { BrowserTab, css, wait }
 import ../world/airways { route }
 import ../world/game { Game }
 import ../world/journal { Journey }
@@ -99,4 +99,24 @@ test "the flights that a card shows come to leave as often as it says" {
 
   expect tab.is_visible("Day 3 of 7") and times.size >= 4
   for k in 1..times.size { expect times[k] - times[k - 1] == 88 }
+}
+
+fn find_city(tab: BrowserTab, name: Str) {
+  tab.type("Find a city", name)
+  tab.press("enter")
+}
+
+fn play_fast(tab: BrowserTab, time: Duration) {
+  tab.click("Fastest")
+  wait(time)
+  tab.click("Pause")
+}
+
+test "a city's card that's left open comes to list the festival that its people are missing" {
+  set_time_limit(120s)
+  tab = open_paused()
+  find_city(tab, "Farrow")
+  expect not tab.is_visible("Fly from Farrow to Ulva")
+  play_fast(tab, 10s)
+  expect tab.has_text(css(".wants"), "0 of 40") and tab.is_visible("Fly from Farrow to Ulva")
 }
