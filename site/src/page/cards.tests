@@ -120,3 +120,27 @@ test "a city's card that's left open comes to list the festival that its people 
   play_fast(tab, 10s)
   expect tab.has_text(css(".wants"), "0 of 40") and tab.is_visible("Fly from Farrow to Ulva")
 }
+
+fn open_card(tab: BrowserTab, name: Str) {
+  if name.contains("–") { tab.click(name) } else { find_city(tab, name) }
+}
+
+// Its rows may be in another order.
+fn card_lines(tab: BrowserTab) -> List<Text> {
+  tab.texts(css(".details :is(h2, h3, p, dd, li, figcaption)")).sorted()
+}
+
+test "any card that has been left open says what it would if it were opened afresh" {
+  set_time_limit(120s)
+  tab = open_paused()
+  tab.click("Autopilot")
+  for name in ["Vesper – Alder", "Vesper", "Miro", "Vesper – Orrin", "Alder"] {
+    open_card(tab, name)
+    play_fast(tab, 4s)
+    left_open = card_lines(tab)
+    tab.click("Close")
+    open_card(tab, name)
+    expect left_open.size > 8 and left_open == card_lines(tab)
+    tab.click("Close")
+  }
+}
