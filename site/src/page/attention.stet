@@ -1,4 +1,5 @@
 // What the player is looking at.
+import ../draw/routes { wants_shown }
 import ../draw/stage { Emphasis }
 import ../rules/basics { Airline, CityId }
 import ../world/cabin { Cabin }
@@ -19,9 +20,10 @@ pub var feeds: List<Feed> = []
 pub var cabin: Cabin? = none
 pub var wants: List<Want> = []
 var wants_of: CityId? = none
+var is_pointing_at_wants = false
 
 task follow_focus {
-  restart on @current, session.edition
+  restart on @current, session.edition, @is_pointing_at_wants
 
   airways = session.game.airways
   service = if @current is some(:service(found)) { found } else { none }
@@ -30,13 +32,17 @@ task follow_focus {
   if @current is some(:city(city)) { update_wants(city) } else { @wants_of = none }
 }
 
-// While one city is in view its rows keep their order, so that no button moves as it's being
-// pressed.
+// While one city is in view no row moves, and none is replaced under the pointer, so that a button
+// stays put as it's being pressed.
 fn update_wants(city: CityId) {
-  order = if @wants_of == city { @wants.map(want => want.to) } else { [] }
-  latest = focus.wants(session.game.airways.journal, city)
-  (@wants, @wants_of) = (latest.sorted_by(want => order.find(want.to) else order.size), city)
+  if @wants_of != city { (@wants, @wants_of, @is_pointing_at_wants) = ([], city, false) }
+  shown = @wants.map(want => want.to)
+  var latest = focus.wants(session.game.airways.journal, city)
+  if @is_pointing_at_wants { latest.sort_by(want => not shown.has(want.to)) }
+  @wants = focus.in_rows(latest[..min(latest.size, wants_shown)], shown)
 }
+
+pub fn point_at_wants(is_pointing: Bool) { @is_pointing_at_wants = is_pointing }
 
 pub fn hover(target: Focus?) { @hovered = target }
 

@@ -1,6 +1,5 @@
 // What the panel says about the route or the city that's in focus.
 import icons { Icon }
-import ../draw/routes { wants_shown }
 import ../rules/basics { CityId, Route }
 import ../world/cabin { Cabin }
 import ../world/dispatch
@@ -123,8 +122,12 @@ view CityCard(city: CityId) {
     </p>
   }
   <h3>"Where you're missing the most of them"</h3>
-  <ul class="rows wants">
-    for want in attention.wants[..min(attention.wants.size, wants_shown)] key want.to {
+  <ul
+    class="rows wants"
+    on.pointerenter={attention.point_at_wants(true)}
+    on.pointerleave={attention.point_at_wants(false)}
+  >
+    for want in attention.wants key want.to {
       label = "Fly from {name} to {session.atlas.cities[want.to].name}"
       <li>
         <CityName city={want.to}/>

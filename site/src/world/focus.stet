@@ -61,3 +61,17 @@ pub fn wants(journal: Journal, from: CityId) -> List<Want> {
   found.retain(want => want.tally.travelers > 0)
   found.sorted_by(want => want.tally.with_player - want.tally.travelers)
 }
+
+// Puts the wants in rows. One that's `shown` already keeps its row, and the others fill the gaps.
+pub fn in_rows(chosen: [Want], shown: [CityId]) -> List<Want> {
+  claim is_permutation(result, chosen)
+
+  var rows: List<Want> = chosen
+  for row, city in shown {
+    if row < rows.size and rows.find_where(want => want.to == city) is some(at) {
+      rows.swap(row, at)
+    }
+  }
+
+  rows
+}

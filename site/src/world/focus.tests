@@ -48,3 +48,9 @@ test "a city's journeys are those that start or change there" {
   trip = journey(:player, [7, 0, 1])
   expect [7, 0, 1, 2].map(city => Focus.city(city).includes(trip)) == [true, true, false, false]
 }
+
+test "a want that's shown keeps its row, and a new one takes the row of one that has gone" {
+  chosen = wants(a_few_journeys(), 7)
+  expect in_rows(chosen, []) == chosen
+  expect in_rows(chosen, [3, 20, 9, 0, 4]).map(want => want.to) == [3, 1, 9, 0, 4]
+}
