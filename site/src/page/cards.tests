@@ -161,3 +161,14 @@ test "any card that has been left open says what it would if it were opened afre
     tab.click("Close")
   }
 }
+
+test "a route that has closed is no longer among those that another one feeds" {
+  set_time_limit(120s)
+  tab = open_paused()
+  tab.click("Vesper – Zenna")
+  tab.click("Take a plane off")
+  play_fast(tab, 5s)
+  tab.click("Vesper – Orrin")
+  expect tab.is_visible("Vesper – Alder") and not tab.is_visible("Vesper – Zenna")
+  expect tab.is_visible("It feeds 6 other routes")
+}
