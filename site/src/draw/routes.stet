@@ -28,14 +28,14 @@ pub fn lines_for(airways: Airways, traffic: Traffic, emphasis: Emphasis) -> List
   })
 
   flown + match emphasis.focus {
-    some(:service(service)) => feed_lines(airways, service)
+    some(:service(service)) => feed_lines(airways, traffic, service)
     some(:city(city)) => want_lines(airways, city)
     none => []
   }
 }
 
 // The more travelers a route hands to another, the wider that one's gold line is.
-fn feed_lines(airways: Airways, service: Service) -> List<Line> {
+fn feed_lines(airways: Airways, traffic: Traffic, service: Service) -> List<Line> {
   touched = Line {
     arc: arc_of(airways.atlas, service),
     color: colors.livery(service.airline) * 1.5,
@@ -43,7 +43,7 @@ fn feed_lines(airways: Airways, service: Service) -> List<Line> {
     width: 2.5,
   }
 
-  fed = focus.feeds(airways.journal, service).map(feed => Line {
+  fed = focus.feeds(airways.journal, traffic.services.keys(), service).map(feed => Line {
     arc: arc_of(airways.atlas, feed.service),
     color: colors.gold * 0.6,
     shine: only_spotlit,

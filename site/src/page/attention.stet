@@ -27,7 +27,8 @@ task follow_focus {
 
   airways = session.game.airways
   service = if @current is some(:service(found)) { found } else { none }
-  @feeds = service.map(each => focus.feeds(airways.journal, each)) else []
+  @feeds =
+    service.map(each => focus.feeds(airways.journal, session.traffic.services.keys(), each)) else []
   @cabin = if service is some(each) { Cabin.of(airways, each) } else { none }
   if @current is some(:city(city)) { update_wants(city) } else { @wants_of = none }
 }
@@ -35,7 +36,10 @@ task follow_focus {
 // While one city is in view no row moves, and none is replaced under the pointer, so that a button
 // stays put as it's being pressed.
 fn update_wants(city: CityId) {
-  if @wants_of != city { (@wants, @wants_of, @is_pointing_at_wants) = ([], city, false) }
+  if @wants_of != city {
+    (@wants, @wants_of, @is_pointing_at_wants) = ([], city, false)
+  }
+
   shown = @wants.map(want => want.to)
   var latest = focus.wants(session.game.airways.journal, city)
   if @is_pointing_at_wants { latest.sort_by(want => not shown.has(want.to)) }

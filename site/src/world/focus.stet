@@ -30,8 +30,9 @@ pub fn Focus.services(self, journal: Journal) -> Set<Service> {
 // Another route that some of a route's travelers take, before it or after it.
 pub data Feed { service: Service, travelers: Int }
 
-// The busiest come first.
-pub fn feeds(journal: Journal, service: Service) -> List<Feed> {
+// The busiest come first. The journal remembers routes that have closed, so this keeps to those
+// that are still `flown`.
+pub fn feeds(journal: Journal, flown: [Service], service: Service) -> List<Feed> {
   var counts = Map<Route, Int>()
   for journey in journal.journeys {
     if not Focus.service(service).includes(journey) { continue }
@@ -45,7 +46,7 @@ pub fn feeds(journal: Journal, service: Service) -> List<Feed> {
     travelers,
   })
 
-  found.sorted_by(feed => -feed.travelers)
+  found.filter(feed => flown.has(feed.service)).sorted_by(feed => -feed.travelers)
 }
 
 // The people of one city who wanted to go to another, and what they did about it.

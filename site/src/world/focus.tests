@@ -28,14 +28,21 @@ fn a_few_journeys() -> Journal {
   journal
 }
 
+fn their_services() -> List<Service> {
+  routes = [route(0, 1), route(0, 2), route(0, 4), route(0, 7), route(2, 3)]
+  Airline.all.flat_map(airline => routes.map(each => Service { airline, route: each }))
+}
+
 test "a route feeds each other route that its own travelers take, in either direction" {
-  found = feeds(a_few_journeys(), Service { airline: :player, route: route(0, 7) })
+  found =
+    feeds(a_few_journeys(), their_services(), Service { airline: :player, route: route(0, 7) })
   expect found.map(feed => (feed.service.route, feed.travelers))
     == [(route(0, 2), 2), (route(0, 1), 1), (route(2, 3), 1)]
 }
 
 test "a route that nobody has flown feeds nothing" {
-  expect feeds(a_few_journeys(), Service { airline: :rival, route: route(0, 1) }).is_empty()
+  expect feeds(a_few_journeys(), their_services(), Service { airline: :rival, route: route(0, 1) })
+    .is_empty()
 }
 
 test "a city's wants begin with those that the player is missing" {
