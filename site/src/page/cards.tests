@@ -172,3 +172,15 @@ test "a route that has closed is no longer among those that another one feeds" {
   expect tab.is_visible("Vesper – Alder") and not tab.is_visible("Vesper – Zenna")
   expect tab.is_visible("It feeds 6 other routes")
 }
+
+test "the card of a route that has closed doesn't come back when the autopilot opens it again" {
+  set_time_limit(120s)
+  tab = open_paused()
+  tab.click("Vesper – Zenna")
+  tab.click("Take a plane off")
+  play_fast(tab, 5s)
+  expect tab.count(css(".details")) == 0
+  tab.click("Autopilot")
+  play_fast(tab, 10s)
+  expect tab.is_visible("Vesper – Zenna") and tab.count(css(".details")) == 0
+}
