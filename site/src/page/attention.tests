@@ -93,3 +93,33 @@ test "a pinch zooms the map about the fingers" {
   expect color_at(tab, hub) == hub_color and color_at(tab, hub.mix(spoke, 2)) == spoke_color
   expect is_close(color_at(tab, hub.mix(strait, 2)), sea)
 }
+
+// Only a card that's pinned can be closed, so that button shows whether anything is.
+test "however a pinned route leaves the panel, nothing stays pinned" {
+  set_time_limit(120s)
+  tab = open_map(is_paused: true)
+  for leaving in ["by its button", "by a key", "by a click", "by closing", "with the map"] {
+    tab.click(if leaving == "with the map" { "Vesper – Orrin" } else { "Vesper – Zenna" })
+    expect tab.is_visible("Close")
+    match leaving {
+      "by its button" => tab.click("Close")
+      "by a key" => tab.press("escape")
+      "by a click" => click_at(tab, vec2(4, 4))
+      "by closing" => {
+        tab.click("Take a plane off")
+        tab.click("Fastest")
+        wait(5s)
+        tab.click("Pause")
+      }
+      else => {
+        tab.click("New map")
+        tab.click("Start over")
+      }
+    }
+
+    hub = tab.bounding_boxes(css(".city"))[0]
+    tab.point_at(canvas(), hub.x + hub.width / 2.0, hub.y - 14.0)
+    expect (leaving, tab.count(css(".details")), tab.is_visible("Close")) == (leaving, 1, false)
+    point_at(tab, vec2(4, 4))
+  }
+}
