@@ -25,6 +25,9 @@ var is_pointing_at_wants = false
 task follow_focus {
   restart on @current, session.edition, @is_pointing_at_wants
 
+  // A route that has closed is let go, or its card would come back if it were opened again.
+  @pinned = still_there(@pinned)
+
   airways = session.game.airways
   service = if @current is some(:service(found)) { found } else { none }
   @feeds =
