@@ -1,6 +1,7 @@
 import test_tabs { BrowserTab, css }
 import ../world/game
-import ./looking { arc_of, colors_along, develop, open_map, place_of, point_at }
+import ./looking { arc_of, canvas, colors_along, develop, open_map, place_of, point_at }
+import ./scoreboard { open_paused }
 
 with test_tabs
 
@@ -55,4 +56,36 @@ test "a fourth route is refused, when there were three spare planes" {
   }
 
   expect spare_planes(tab) == ["0 spare planes"] and tab.is_visible(refusal)
+}
+
+// Just above a city's name, wherever the map has been moved to.
+fn above(tab: BrowserTab, name: Str) -> Vec2 {
+  label = tab.bounding_box(css(".city", text: name))
+  vec2(F32(label.x + label.width / 2.0), F32(label.y - 10.0))
+}
+
+fn drag_on_page(tab: BrowserTab, from: Vec2, to: Vec2) {
+  tab.point_at(css("main"), F64(from.x), F64(from.y))
+  tab.pointer_down()
+  tab.point_at(css("main"), F64(to.x), F64(to.y))
+  tab.pointer_up()
+}
+
+test "a drag that ends on the panel opens no route to a city that's behind it" {
+  set_time_limit(120s)
+  tab = open_map(is_paused: true)
+  tab.press_in(canvas(), "+")
+  expect F64(above(tab, "Kiro").x) > tab.bounding_box(css("aside")).x + 50.0
+  drag_on_page(tab, above(tab, "Alder"), above(tab, "Kiro"))
+  expect spare_planes(tab) == ["3 spare planes"]
+  drag_on_page(tab, above(tab, "Alder"), above(tab, "Jarrah"))
+  expect spare_planes(tab) == ["2 spare planes"]
+}
+
+test "with no GPU to draw the map, a drag across its empty frame opens nothing" {
+  tab = open_paused()
+  tab.resize(1300, 700)
+  expect tab.is_visible("The map needs a browser that has WebGPU.")
+  drag_on_page(tab, place_of(tab, 2), place_of(tab, 15))
+  expect spare_planes(tab) == ["3 spare planes"]
 }
