@@ -27,7 +27,8 @@ main { position: fixed; inset: 0; display: grid; grid-template-columns: 1fr 340p
 
 .map { position: relative; overflow: hidden; user-select: none; }
 .map canvas { position: absolute; inset: 0; width: 100%; height: 100%; touch-action: none; }
-.no-gpu { position: absolute; inset: 45% 1rem auto; text-align: center; }
+/* This covers the empty canvas, so that the pointer can't draw routes on it. */
+.no-gpu { position: absolute; inset: 0; display: grid; place-content: center; margin: 0; padding: 1rem; text-align: center; }
 
 .labels { pointer-events: none; }
 .labels > * { position: absolute; white-space: nowrap; }

@@ -12,6 +12,9 @@ const city_reach: F32 = 20
 const route_reach: F32 = 9
 
 pub fn city_at(atlas: Atlas, camera: Camera, pixel: Vec2) -> CityId? {
+  // A drag is followed beyond the frame, where a zoomed map has cities that can't be seen.
+  if not (0 <= pixel.x <= camera.size.x and 0 <= pixel.y <= camera.size.y) { return none }
+
   ids: List<CityId> = List.filled_by(city_count, id => id)
   nearest(
     ids,
