@@ -47,6 +47,15 @@ test "a new map is only started once the player agrees" {
   expect not tab.is_visible("Vesper – Zenna") and tab.is_visible("3 spare planes")
 }
 
+test "a player who thinks better of a new map has lost none of their week" {
+  tab = open_paused()
+  tab.click("Fastest")
+  tab.click("New map")
+  wait(5s)
+  tab.click("Cancel")
+  expect tab.texts(css(".clock p > *")) == ["19:00", "Day 1 of 7"]
+}
+
 test "on a phone, the panel goes under the map" {
   tab = open_blank_tab()
   tab.resize(390, 800)
