@@ -56,6 +56,26 @@ test "a player who thinks better of a new map has lost none of their week" {
   expect tab.texts(css(".clock p > *")) == ["19:00", "Day 1 of 7"]
 }
 
+test "whichever dialog the player opens, the clock stops, and then goes on as it was" {
+  set_time_limit(120s)
+  tab = open_paused()
+
+  // A button that's added beside these has to be tried too.
+  openers = ["How to play", "New map"]
+  expect tab.count(css("aside > header button")) == openers.size
+  for pace in Pace.all {
+    for opener in openers {
+      tab.click(pace.label)
+      tab.click(opener)
+      time = tab.texts(css(".time"))
+      wait(2s)
+      expect tab.count(css("dialog")) == 1 and tab.texts(css(".time")) == time
+      tab.press("escape")
+      expect tab.count(css("dialog")) == 0 and tab.attribute(pace.label, "aria-pressed") == "true"
+    }
+  }
+}
+
 test "on a phone, the panel goes under the map" {
   tab = open_blank_tab()
   tab.resize(390, 800)
