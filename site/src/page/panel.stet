@@ -11,9 +11,14 @@ import ./route_table { RouteTabs }
 import ./scoreboard { ClockBar, Fleet, Score }
 import ./session
 
+// The clock stops while the player decides.
 fn offer_new_map() {
+  interrupted = session.pace
+  session.set_pace(:paused)
   if await dialog.confirm("Give up this week for a new map?", accept: "Start over") {
     result.start_over(session.game.seed + 1)
+  } else {
+    session.set_pace(interrupted)
   }
 }
 
