@@ -184,3 +184,17 @@ test "the card of a route that has closed doesn't come back when the autopilot o
   play_fast(tab, 10s)
   expect tab.is_visible("Vesper – Zenna") and tab.count(css(".details")) == 0
 }
+
+// Whether the whole of an element is in the part of the panel that shows.
+fn is_in_sight(tab: BrowserTab, target: Str) -> Bool {
+  (panel, box) = (tab.bounding_box(css("aside")), tab.bounding_box(target))
+  panel.y - 1.0 <= box.y and box.y + box.height <= panel.y + panel.height + 1.0
+}
+
+test "on a phone, a route that's chosen from the table shows its name and its buttons" {
+  tab = open_paused()
+  tab.resize(390, 800)
+  tab.click("Vesper – Zenna")
+  wait(1s)
+  expect is_in_sight(tab, css(".details h2")) and is_in_sight(tab, "Add a plane")
+}
