@@ -198,3 +198,18 @@ test "on a phone, a route that's chosen from the table shows its name and its bu
   wait(1s)
   expect is_in_sight(tab, css(".details h2")) and is_in_sight(tab, "Add a plane")
 }
+
+test "on any screen, each card that the player opens shows its name and its Close button" {
+  set_time_limit(120s)
+  tab = open_paused()
+  for (width, height) in [(1100, 700), (800, 390), (640, 300), (390, 800), (320, 560)] {
+    tab.resize(width, height)
+    for name in ["Vesper – Alder", "Vesper – Zenna", "Farrow"] {
+      open_card(tab, name)
+      wait(300ms)
+      expect (width, name, is_in_sight(tab, css(".details h2")), is_in_sight(tab, "Close"))
+        == (width, name, true, true)
+      tab.click("Close")
+    }
+  }
+}
