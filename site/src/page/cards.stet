@@ -12,6 +12,15 @@ import ./session
 import ./words
 
 pub view Card(focus: Focus) {
+  // On a small screen, the panel may have been scrolled past the top of the card.
+  task come_into_sight {
+    run while attention.pinned is not none
+    restart on attention.pinned
+
+    await next_draw()
+    Window.scroll_into_view("card-heading")
+  }
+
   <section class="details">
     match focus {
       :service(service) => <RouteCard service={service}/>
@@ -21,7 +30,7 @@ pub view Card(focus: Focus) {
 }
 
 view Heading(children: view()) {
-  <header>
+  <header id="card-heading">
     <h2>children()</h2>
     if attention.pinned is not none {
       <button class="ghost icon small" aria-label="Close" on.click={attention.pin(none)}>
