@@ -101,7 +101,7 @@ test "the flights that a card shows come to leave as often as it says" {
   for k in 1..times.size { expect times[k] - times[k - 1] == 88 }
 }
 
-fn find_city(tab: BrowserTab, name: Str) {
+pub fn find_city(tab: BrowserTab, name: Str) {
   tab.type("Find a city", name)
   tab.press("enter")
 }
