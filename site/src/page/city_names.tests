@@ -1,4 +1,5 @@
 import test_tabs { css }
+import ../world/atlas { Atlas }
 import ./cards { find_city }
 import ./scoreboard { open_paused }
 
@@ -9,4 +10,17 @@ test "a city isn't offered a flight to itself" {
   find_city(tab, "Vesper")
   tab.type("Fly from Vesper to…", "ve")
   expect tab.texts(css("[role=option] .city-name")) == ["Vela"]
+}
+
+test "each city's card offers flights to just the other thirty-nine" {
+  set_time_limit(120s)
+  tab = open_paused()
+  names = Atlas.new(1).cities.map(city => city.name).sorted()
+  for name in names {
+    find_city(tab, name)
+    tab.press_in("Fly from {name} to…", "down")
+    expect tab.texts(css("[role=option] .city-name")) == names.filter(other => other != name)
+    tab.press("escape")
+    tab.click("Close")
+  }
 }
