@@ -153,7 +153,7 @@ view CityCard(city: CityId) {
       </li>
     }
   </ul>
-  <CityPicker label="Fly from {name} to…" on.pick={open_route(city, value)}/>
+  <CityPicker label="Fly from {name} to…" from={city} on.pick={open_route(city, value)}/>
 }
 
 fn open_route(from: CityId, to: CityId) {

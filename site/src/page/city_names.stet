@@ -15,10 +15,11 @@ pub view CityName(city: CityId) {
   <span class="city-name"><Dot city={city}/>{session.atlas.cities[city].name}</span>
 }
 
-// With this, the whole game can be played from the keyboard.
-pub view CityPicker(label: Str, on.pick: CityId) {
+// With this, the whole game can be played from the keyboard. Given a city to fly `from`, it offers
+// the routes from there.
+pub view CityPicker(label: Str, from: CityId? = none, on.pick: CityId) {
   var typed = ""
-  live matches = cities_beginning(@typed)
+  live matches = cities_beginning(@typed).filter(city => city != from)
 
   <Combobox
     aria-label={label}
