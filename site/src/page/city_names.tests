@@ -24,3 +24,10 @@ test "each city's card offers flights to just the other thirty-nine" {
     tab.click("Close")
   }
 }
+
+test "someone with only a keyboard is told a route's length and forecast before they open it" {
+  tab = open_paused()
+  find_city(tab, "Vesper")
+  tab.type("Fly from Vesper to…", "far")
+  expect tab.texts(css("[role=option] .outlook")) == ["1 h 38 · About 111 more travelers a day"]
+}

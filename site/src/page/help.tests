@@ -29,6 +29,15 @@ test "the clock stops while the help is open" {
   expect tab.count(css("dialog")) == 0 and tab.attribute("Fast", "aria-pressed") == "true"
 }
 
+test "the help gives the keys that zoom and move the map" {
+  tab = open_paused()
+  tab.press("?")
+  expect tab.has_text(
+    css("dialog"),
+    "Tab to the map, zoom with + and −, and move it with the arrows.",
+  )
+}
+
 test "the hint goes once a plane has been put to work" {
   tab = open_paused()
   expect tab.count(css(".hint")) == 1
