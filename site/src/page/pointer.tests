@@ -1,6 +1,7 @@
 import test_tabs { BrowserTab, css }
+import ../world/atlas { Atlas }
 import ../world/game
-import ./looking { arc_of, canvas, colors_along, develop, open_map, place_of, point_at }
+import ./looking { arc_of, canvas, click_at, colors_along, develop, open_map, place_of, point_at }
 import ./scoreboard { open_paused }
 
 with test_tabs
@@ -88,4 +89,22 @@ test "with no GPU to draw the map, a drag across its empty frame opens nothing" 
   expect tab.is_visible("The map needs a browser that has WebGPU.")
   drag_on_page(tab, place_of(tab, 2), place_of(tab, 15))
   expect spare_planes(tab) == ["3 spare planes"]
+}
+
+test "the keyboard is told the same of a route as a drag is, from whichever city is open" {
+  set_time_limit(120s)
+  tab = open_map(is_paused: true)
+  names = Atlas.new(1).cities.map(city => city.name)
+  for (from, to) in [(0, 15), (1, 15), (1, 0), (23, 24), (38, 18), (39, 4)] {
+    start_drag(tab, place_of(tab, from), place_of(tab, to))
+    [title, outlook] = tab.texts(css(".sketch > *")) else panic("there's no note")
+    point_at(tab, place_of(tab, from))
+    tab.pointer_up()
+
+    click_at(tab, place_of(tab, from))
+    tab.type("Fly from {names[from]} to…", names[to])
+    length = title.cut_text(" · ").1 else panic("there's no length")
+    expect tab.texts(css("[role=option] .outlook")) == ["{length} · {outlook}"]
+    tab.press("escape")
+  }
 }
