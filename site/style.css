@@ -107,6 +107,8 @@ aside > .overview:not([hidden]) { flex: 1 0 220px; display: flex; flex-direction
 .figures dd { font-size: 20px; font-weight: 600; line-height: 1.2; }
 .figures dt { font-size: 12px; color: var(--muted-foreground); }
 .handshakes, .city-name { display: inline-flex; align-items: center; gap: 7px; }
+[role=option]:has(.outlook) { display: grid; gap: 0; }
+.outlook { padding-left: 17px; font-size: 12px; color: var(--gold); }
 .dot { display: block; width: 10px; height: 10px; border-radius: 50%; background: #1b2740; }
 
 .rows { margin: -4px 0 0; padding: 0; list-style: none; }

@@ -1,7 +1,9 @@
 // Cities, as the panel shows them and asks for them.
 import widgets/combobox { Combobox }
-import ../rules/basics { CityId, city_count }
+import ../rules/basics { CityId, Route, city_count }
+import ../world/forecast
 import ./session
+import ./words
 
 // It's the same color as the city's disc on the map.
 pub view Dot(city: CityId) {
@@ -34,8 +36,19 @@ pub view CityPicker(label: Str, from: CityId? = none, on.pick: CityId) {
       on.pick(value)
     }
   >
-    view row(city) { <CityName city={city}/> }
+    view row(city) {
+      <CityName city={city}/>
+      if Route.between(from else city, city) is some(route) { <Outlook key={route} route={route}/> }
+    }
   </Combobox>
+}
+
+// What a drag along the route would say. The forecast is made once, as the row appears.
+view Outlook(route: Route) {
+  var promise = forecast.gain(session.game.airways, :player, route)
+  minutes = session.atlas.flight_minutes(route.low, route.high)
+
+  <small class="outlook">"{words.duration(minutes)} · {words.promise(@promise)}"</small>
 }
 
 fn cities_beginning(typed: Str) -> List<CityId> {

@@ -76,6 +76,10 @@ pub view Help() {
         <b>"Color is destination."</b>
         " The sparks on an arc are its last day's travelers. The beads behind a plane are aboard it, and those around a city are changing planes."
       </li>
+      <li>
+        <b>"With just the keys,"</b>
+        " use Find a city to open routes. Tab to the map, zoom with + and −, and move it with the arrows."
+      </li>
     </ul>
     <shortcuts.Sheet commands={commands}/>
     <footer><button class="primary" on.click={close()}>"Back to the map"</button></footer>

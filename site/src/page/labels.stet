@@ -57,10 +57,8 @@ view SketchNote() {
     <span>
       if session.spare_planes == 0 {
         "You have no spare plane"
-      } else if pointer.promise > 0 {
-        "About {pointer.promise.with_noun("more traveler", "more travelers")} a day"
       } else {
-        "Unlikely to add any travelers"
+        {words.promise(pointer.promise)}
       }
     </span>
   </div>

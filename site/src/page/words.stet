@@ -1,4 +1,4 @@
-// How times and shares are written on the page.
+// How times, shares and forecasts are written on the page.
 import ../rules/basics { Minute, day, hour }
 
 pub fn time_of_day(time: Minute) -> Text {
@@ -11,6 +11,12 @@ pub fn duration(minutes: Int) -> Text {
 
 pub fn percent(share: Int?) -> Text {
   if share is some(known) { "{known}%" } else { "–" }
+}
+
+// What the forecast says of one more plane.
+pub fn promise(travelers: Int) -> Text {
+  if travelers <= 0 { return "Unlikely to add any travelers" }
+  "About {travelers.with_noun("more traveler", "more travelers")} a day"
 }
 
 expect time_of_day(day + 9 * hour + 5) == "09:05"
