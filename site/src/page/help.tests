@@ -38,6 +38,13 @@ test "the help gives the keys that zoom and move the map" {
   )
 }
 
+test "on a small screen, the help opens at its beginning" {
+  tab = open_paused()
+  tab.resize(390, 640)
+  tab.click("How to play")
+  expect tab.bounding_box(css("dialog h2")).y >= tab.bounding_box(css("dialog")).y
+}
+
 test "the hint goes once a plane has been put to work" {
   tab = open_paused()
   expect tab.count(css(".hint")) == 1
