@@ -1,4 +1,4 @@
-import test_tabs { css, open_blank_tab, wait }
+import test_tabs { becomes_true, css, open_blank_tab, wait }
 import ./scoreboard { open_paused }
 
 with test_tabs
@@ -43,6 +43,19 @@ test "on a small screen, the help opens at its beginning" {
   tab.resize(390, 640)
   tab.click("How to play")
   expect tab.bounding_box(css("dialog h2")).y >= tab.bounding_box(css("dialog")).y
+}
+
+test "on a screen that's too low for it, each of the page's dialogs opens at its heading" {
+  set_time_limit(120s)
+  tab = open_paused()
+  tab.resize(640, 260)
+  for opener in ["Fastest", "New map", "How to play"] {
+    tab.click(opener)
+    expect becomes_true(70s, () => tab.count(css("dialog")) == 1)
+    expect (opener, tab.bounding_box(css("dialog h2")).y >= tab.bounding_box(css("dialog")).y)
+      == (opener, true)
+    tab.press("escape")
+  }
 }
 
 test "the hint goes once a plane has been put to work" {
