@@ -132,7 +132,7 @@ aside > .overview:not([hidden]) { flex: 1 0 220px; display: flex; flex-direction
 
 /* Dialogs */
 
-dialog h2 { font: 600 24px/1.2 Georgia, "Times New Roman", serif; }
+dialog h2 { font: 600 24px/1.2 Georgia, "Times New Roman", serif; outline: none; }
 .help { width: min(620px, 100vw - 24px); max-width: none; }
 .help li + li { margin-top: 6px; }
 .help b { color: var(--gold); font-weight: 600; }

@@ -50,7 +50,8 @@ pub fn hear_key(event: KeyEvent) {
 
 pub view Help() {
   <Dialog class="help" aria-label="How to play" on.close={close()}>
-    <h2>"How to play"</h2>
+    // Otherwise the focus would go to the button, and scroll a small screen past the heading.
+    <h2 tabindex="-1" autofocus>"How to play"</h2>
     <p>
       "Carry more travelers in a week than the red airline does. You each get three new planes a day."
     </p>

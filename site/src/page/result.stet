@@ -8,7 +8,7 @@ pub view Result() {
   live midnights = session.game.midnights
 
   <Dialog class="result" aria-label="The week's result" on.close={session.dismiss_result()}>
-    <h2>{verdict(session.score)}</h2>
+    <h2 tabindex="-1" autofocus>{verdict(session.score)}</h2>
     <p>
       "You carried " <b class="player">{session.score.player.with_commas()}</b>
       " travelers, and the rival carried "
