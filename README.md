@@ -12,10 +12,31 @@ joins a city to all the others, and fills its planes with strangers.
 - **Touch a city** to see where its people want to go, and who is taking them.
 - Or switch on the **autopilot** and watch. You can pause, speed up, zoom in, or start on a new
   map. Press `?` for the keys.
+- With only a keyboard, **find a city** in the panel. Its card opens routes, with the same forecast.
 
 Color is destination. Each spark on an arc is someone who booked it in the last day. The beads
 behind a plane are its passengers, and those that circle a city are changing planes. The ring
 around a city shows how many of its people fly with you (white) and with the rival (red).
+
+## Open questions
+
+The brief doesn't settle these. Each says what the world does today, and what it could do instead.
+
+1. **Should a week survive a reload?** Nothing is saved, and leaving gives no warning. A week takes
+   ten minutes at normal speed. The page could warn, or save the orders and replay them.
+2. **Should the maps be fair?** The two homes are the same size, but their neighbors aren't. With
+   the same planner running both airlines, the player ends the first twenty maps from 5,312 ahead to
+   2,593 behind, of about 19,000 each. The first map is nearly even. Lopsided ones could be skipped.
+3. **Should the score count only what the player had a hand in?** It includes the 19 hours before
+   they arrive, which on the first thirty maps put them from 495 ahead to 377 behind. It also
+   includes those who book by the last midnight and fly after it. It could start at 19:00, and
+   count travelers as they land.
+4. **Should a slip be free to undo while the clock is stopped?** A flight that leaves this very
+   minute counts as gone, so a plane that's put on the wrong route may fly it once, even if it's
+   taken off at once. It could be called back until the clock moves.
+5. **Is the forecast close enough?** Of 60 routes tried in real games, it was within 30 travelers a
+   day for 52, and out by 63 at worst. It takes a festival to last, and a spare plane to be on hand.
+   It could show a range.
 
 ## The rules
 
@@ -29,8 +50,8 @@ The brief leaves these open, so they're this world's choices.
 - If the airlines would arrive at the same minute, they take turns, by the traveler's number. One
   airline's trips that tie go to the one with the fewest changes.
 - A plane has 24 seats, and needs 30 minutes on the ground. A new one is delivered to its first
-  route. One that's moved first flies the seats that it has sold, and then goes to its new route
-  empty.
+  route. The one that's taken off a route is the one that's free soonest. It first flies the seats
+  that it has sold, and then goes to any new route empty.
 - A route's flights are **evenly spaced.** At both ends, each gap is the round trip (two flights
   and two stays of 30 minutes) divided by the number of planes, rounded down or up to a minute.
 - When a route gains or loses a plane, it has to **settle.** Each of its planes flies the seats
@@ -40,7 +61,12 @@ The brief leaves these open, so they're this world's choices.
   minutes, and a route that nobody changes keeps its times.
 - Each airline starts with nine planes at work and three spare, and gets another every eight
   hours, up to thirty. Every other day, a festival draws crowds to one city.
-- After seven days the score stands, and you may keep flying. Nothing is saved on a reload.
+- After seven days the score stands, and you may keep flying. The clock stops while a dialog is
+  open.
+- A route's figures are the last 24 hours', and the routes that it **feeds** are those still on the
+  map. A city's card lists the six places to which you're missing the most of its people. Its rows
+  keep their places, so they may not be in order, and none is replaced while the pointer is on them.
+- The map zooms out again when its frame changes size.
 
 ## What's proved
 
@@ -50,7 +76,7 @@ The brief leaves these open, so they're this world's choices.
 
 - **A traveler departs only with room on every leg.** The legs join up, in place and in time, from
   where they are to where they're going. Booking sells one seat on each leg, and no other seat
-  (`Market.serve`).
+  (`Market.serve`). The compiler lets only the market sell a seat (package.stet).
 - **They take the quickest offered trip that has room,** of either airline, and stay home only if
   there's none. A tie goes to the airline whose turn it is, and then to its trip with the fewest
   changes (`search.quickest`, `Market.serve`, `travelers.serve`).
@@ -70,6 +96,8 @@ The brief leaves these open, so they're this world's choices.
   left, or has a seat sold, is never moved or canceled. That holds for every method of `Airways`
   and of `Game`, even one that's added later (`follow`, `continuity.never_jumps`). The compiler
   lets only the market and the airways change a game's fleets (package.stet).
+- **Every flight goes to another city, and takes as long as the map says,** even an empty one
+  (`Airways`).
 - **No plane is over capacity.** No flight has more than 24 seats sold (`Flight`).
 - **No fleet passes its allowance,** which never passes thirty (`Airways`, `Game`).
 
@@ -79,12 +107,15 @@ The brief leaves these open, so they're this world's choices.
   one, and taking one off only if the airline doesn't fly the route. The route gains or loses just
   one plane. No other route's plane is touched, nor the other airline's fleet, nor the score. A
   refused order changes no plane (`add_plane` and `remove_plane`, of `Game` and of `Airways`).
+- **The plane that's taken off is the one that's free soonest,** and it keeps no flight after the
+  last that has left or has a seat sold (`remove_plane`).
 - **Each route's planes always have evenly spaced turns,** where a turn is the minute of the round
-  trip at which a plane leaves (`Airways`). When a route changes, each plane is given a turn of its
-  own, which it takes once it's ready, and less than a round trip later (`rota.starts`).
+  trip at which a plane leaves (`Airways`). When a route changes, each of its planes finishes the
+  flights that it owes, and flies to the route empty if it's elsewhere. Less than a round trip after
+  it's ready, it's shuttling in its turn with every seat for sale (`shuttle.rejoin`).
 - **A route settles within 36 hours.** No timetable reaches further ahead than that. Each flight
-  that's added as time passes is in its plane's turn, after a stay of just 30 minutes, and routes
-  are always on sale for at least ten hours ahead (`Airways`, `Airways.step`).
+  that's added as time passes is in its plane's turn, after a stay of just 30 minutes. A plane
+  that has a route always has its next ten hours planned (`Airways`, `Airways.step`).
 - **A route that nobody changes keeps its times** (`Airways.step`). With the autopilot off, only
   the player's orders change the player's routes (`Game.step`).
 
@@ -95,7 +126,7 @@ The brief leaves these open, so they're this world's choices.
   constants that the code shares with the claims. Tests check their values.
 - Even spacing is proved of the turns, and of each flight that's added. The last step, from there
   to the gaps that someone at the gate would time, is only tested.
-- Of a flight's length, all that's proved is that it's from 20 to 320 minutes.
+- Of the length that the map gives a flight, all that's proved is that it's from 20 to 320 minutes.
 - Each journey is proved to match the seats that were sold as it was booked. That the whole journal
   still matches the planes later on is only tested.
 - The proofs end at `Game` and `Traffic.of`. Nothing is proved of the page, which calls them, keeps
@@ -110,20 +141,23 @@ The brief leaves these open, so they're this world's choices.
 - The gaps between the flights that really leave both ends of a route, from 36 hours after a
   change. Tests watch them on generated maps and orders, with thirty planes on one route, and for a
   week of autopilot on three maps.
-- That planes wait no longer than even spacing needs, and that a moved plane goes to its new route
-  empty. Those are tried on examples.
+- That planes wait no longer than even spacing needs, and that one that's on its route already makes
+  no empty flight. Those are tried on examples.
 - That settling usually takes under ten hours. In those weeks of autopilot, it has to for nine
   changes in ten.
 - That each seat that's sold is flown by the traveler who bought it, on generated orders from both
-  airlines.
-- A route's travelers, connections, load and feeds, the seat map, and a city's wants and handshakes.
+  airlines, and seat by seat through three days of them.
+- A route's travelers, connections and load, and a city's handshakes, against a record of those
+  three days. A route's feeds, on generated closings. The seat map and a city's wants, on examples.
 - The maps, the flights' lengths, the demand, the festivals, the opening fleets, when new planes
   come, and the moves of the rival and the autopilot.
-- The forecast, which is an estimate. On one small hub it's within a fifth of the truth.
+- The forecast, which is an estimate. On one small hub it's within a fifth of the truth. Its trips
+  are compared with every string of routes, on generated networks.
 - The page. Tests open it on a software GPU and look in the picture for the land, day and night,
   cities and their rings, routes, sparks, planes, passengers, festivals, the spotlight, a route
   that's being drawn, the ripple of a landing, the dashes of a closing route and the glow. They
-  read back the panel's figures too, on the first day and the second.
+  read back the panel's figures too, on the first day and the second, and check that cards and
+  dialogs open in sight on small screens.
 
 The page hasn't been run on a real GPU or a real phone.
 

@@ -7,7 +7,7 @@ import ./terrain { Terrain, extent }
 // `population` is in thousands, and `hue` goes from 0 to 1 around the wheel of colors.
 pub data City { name: Text, at: Vec2, population: Int, hue: F32 }
 
-// The cities are in order of size. The first two are equal, so that neither airline starts ahead.
+// The cities are in order of size. The first two, which are the airlines' homes, are equal.
 pub type Atlas { pub readonly terrain: Terrain, pub readonly cities: List<City> }
   where cities.size == city_count
 
