@@ -18,26 +18,6 @@ Color is destination. Each spark on an arc is someone who booked it in the last 
 behind a plane are its passengers, and those that circle a city are changing planes. The ring
 around a city shows how many of its people fly with you (white) and with the rival (red).
 
-## Open questions
-
-The brief doesn't settle these. Each says what the world does today, and what it could do instead.
-
-1. **Should a week survive a reload?** Nothing is saved, and leaving gives no warning. A week takes
-   ten minutes at normal speed. The page could warn, or save the orders and replay them.
-2. **Should the maps be fair?** The two homes are the same size, but their neighbors aren't. With
-   the same planner running both airlines, the player ends the first twenty maps from 5,312 ahead to
-   2,593 behind, of about 19,000 each. The first map is nearly even. Lopsided ones could be skipped.
-3. **Should the score count only what the player had a hand in?** It includes the 19 hours before
-   they arrive, which on the first thirty maps put them from 495 ahead to 377 behind. It also
-   includes those who book by the last midnight and fly after it. It could start at 19:00, and
-   count travelers as they land.
-4. **Should a slip be free to undo while the clock is stopped?** A flight that leaves this very
-   minute counts as gone, so a plane that's put on the wrong route may fly it once, even if it's
-   taken off at once. It could be called back until the clock moves.
-5. **Is the forecast close enough?** Of 60 routes tried in real games, it was within 30 travelers a
-   day for 52, and out by 63 at worst. It takes a festival to last, and a spare plane to be on hand.
-   It could show a range.
-
 ## The rules
 
 The brief leaves these open, so they're this world's choices.
@@ -61,12 +41,42 @@ The brief leaves these open, so they're this world's choices.
   minutes, and a route that nobody changes keeps its times.
 - Each airline starts with nine planes at work and three spare, and gets another every eight
   hours, up to thirty. Every other day, a festival draws crowds to one city.
-- After seven days the score stands, and you may keep flying. The clock stops while a dialog is
-  open.
+- The **score** counts bookings from the first midnight to the last. So it has the 19 hours before
+  you arrive, and those who book by the last midnight and fly after it. After seven days it stands,
+  and you may keep flying.
+- The clock stops while a dialog is open. A flight that leaves this very minute counts as gone, even
+  with the clock stopped, so a plane that's put on the wrong route may fly it once.
+- The **forecast** is one number, and an estimate. Of 60 routes tried in real games, it was within
+  30 travelers a day for 52, and out by 63 at worst, which is close enough.
 - A route's figures are the last 24 hours', and the routes that it **feeds** are those still on the
   map. A city's card lists the six places to which you're missing the most of its people. Its rows
   keep their places, so they may not be in order, and none is replaced while the pointer is on them.
 - The map zooms out again when its frame changes size.
+
+**Only fair maps are dealt**
+
+- A map is **fair** if, with the autopilot on from 19:00 on day 1 and no other order, the final
+  scores differ by at most 5% of the higher one. Neither airline has a handicap.
+- There are **28 maps,** which are the fair ones among the first hundred. "New map" and "Next map"
+  deal them in a fixed order, and the first comes again after the last.
+
+**A week survives a reload**
+
+- A reload, or a later visit in the same browser, brings back the week that you left: its map,
+  planes, sold seats, figures and score, every order, and the autopilot's switch. It goes on exactly
+  as it would have, and no game time passes while you're away.
+- If the clock was stopped, it's the same minute. If it was running, you lose three seconds of play
+  at most, and never an order.
+- It opens paused, within five seconds, and says that it was restored. The news starts empty.
+- Starting a map, new or the same, replaces the saved week.
+- A finished week comes back at its last midnight, showing its result. Flying on isn't kept.
+- Each tab goes on with its own game, and the week that's kept is the whole of the one that saved
+  last. A tab saves only when its week has changed, so one that's paused or hidden replaces nothing.
+- If what's saved can't be read, or can't be brought back exactly, as after the rules have changed,
+  the first map starts and the page says that the week couldn't be restored.
+- If the browser won't save, the game goes on, and says so once in that visit. The tab's earlier
+  save is dropped, since it's no longer the week that you'd be leaving. The whole week is saved
+  again as soon as it can be.
 
 ## What's proved
 
