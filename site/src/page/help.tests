@@ -1,5 +1,7 @@
 import test_tabs { becomes_true, css, open_blank_tab, wait }
-import ./scoreboard { open_paused }
+import ../world/game { Game }
+import ../world/maps { fair_seeds }
+import ./scoreboard { figures_of, open_paused }
 
 with test_tabs
 
@@ -74,6 +76,16 @@ test "a new map is only started once the player agrees" {
   tab.click("New map")
   tab.click("Start over")
   expect not tab.is_visible("Vesper – Zenna") and tab.is_visible("3 spare planes")
+}
+
+test "New map deals the fair maps in their order, and then the first again" {
+  set_time_limit(120s)
+  tab = open_paused()
+  for seed in fair_seeds[1..] + [1] {
+    tab.click("New map")
+    tab.click("Start over")
+    expect tab.texts(css(".score dd")) == figures_of(Game.new(seed))
+  }
 }
 
 test "a player who thinks better of a new map has lost none of their week" {

@@ -2,6 +2,7 @@
 import icons { Icon }
 import widgets/dialog
 import ../world/focus { Focus }
+import ../world/maps
 import ./attention
 import ./cards { Card }
 import ./city_names { CityPicker }
@@ -16,7 +17,7 @@ fn offer_new_map() {
   interrupted = session.pace
   session.set_pace(:paused)
   if await dialog.confirm("Give up this week for a new map?", accept: "Start over") {
-    result.start_over(session.game.seed + 1)
+    result.start_over(maps.after(session.game.seed))
   } else {
     session.set_pace(interrupted)
   }

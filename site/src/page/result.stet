@@ -1,6 +1,7 @@
 // How the week ended.
 import widgets/dialog { Dialog }
 import ../world/game { Score }
+import ../world/maps { FairSeed }
 import ./attention
 import ./session
 
@@ -18,12 +19,14 @@ pub view Result() {
     <footer>
       <button on.click={session.dismiss_result()}>"Keep flying"</button>
       <button on.click={start_over(session.game.seed)}>"Same map again"</button>
-      <button class="primary" on.click={start_over(session.game.seed + 1)}>"Next map"</button>
+      <button class="primary" on.click={start_over(maps.after(session.game.seed))}>
+        "Next map"
+      </button>
     </footer>
   </Dialog>
 }
 
-pub fn start_over(seed: Int) {
+pub fn start_over(seed: FairSeed) {
   attention.pin(none)
   session.start(seed)
 }

@@ -1,5 +1,6 @@
 import test_tabs { css, wait }
-import ./scoreboard { open_paused }
+import ../world/game { Game }
+import ./scoreboard { figures_of, open_paused }
 
 fn score(player: Int, rival: Int) -> Score { Score { player, rival } }
 
@@ -32,4 +33,5 @@ test "the week ends with its result, and the next map starts afresh" with test_t
     and tab.is_visible("Day 1 of 7")
     and tab.is_visible("3 spare planes")
   expect tab.count(css("tbody .link")) > 5 and not tab.is_visible("Vesper – Alder")
+  expect tab.texts(css(".score dd")) == figures_of(Game.new(10))
 }

@@ -11,6 +11,11 @@ pub fn open_paused() -> BrowserTab {
   tab
 }
 
+// The score as the panel writes it.
+pub fn figures_of(game: Game) -> List<Text> {
+  [game.score().player.with_commas(), game.score().rival.with_commas()]
+}
+
 test "the panel shows what the market has counted" {
   tab = open_paused()
   tally = Game.new(1).airways.market.tally

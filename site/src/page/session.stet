@@ -2,9 +2,9 @@
 import widgets/toasts
 import ../rules/basics { Minute, Route }
 import ../world/game { Game, News }
+import ../world/maps { FairSeed }
 import ../world/traffic { Traffic }
 
-const first_seed = 1
 const minutes_a_second = 15.0
 const bulletins_kept = 3
 
@@ -15,7 +15,7 @@ pub table Pace | label: Str     | factor: Int {
   fastest      | "Fastest"      | 10
 }
 
-pub var game = Game.new(first_seed)
+pub var game = Game.new(maps.first)
 pub var games_started = 1
 pub var pace = Pace.normal
 
@@ -41,7 +41,7 @@ pub var is_showing_result = false
 
 pub live spare_planes = @game.airways.spare_planes(:player)
 
-pub fn start(seed: Int) {
+pub fn start(seed: FairSeed) {
   @game = Game.new(seed)
   @games_started += 1
   (@atlas, @fraction) = (@game.airways.atlas, 0.0)
