@@ -59,7 +59,10 @@ pub fn set_pace(chosen: Pace) {
   refresh_figures()
 }
 
-pub fn set_autopilot(is_on: Bool) { (@game.has_autopilot, @has_begun) = (is_on, true) }
+pub fn set_autopilot(is_on: Bool) {
+  @has_begun = true
+  @game.set_autopilot(is_on)
+}
 
 // Returns false if there's no spare plane.
 pub fn add_plane(route: Route) -> ignorable Bool {

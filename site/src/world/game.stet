@@ -15,7 +15,7 @@ const opening_routes = 9
 const opening_allowance = 12
 
 // The player arrives to find a day's traffic already under way.
-const opening_time = 19 * hour
+pub const opening_time = 19 * hour
 
 const delivery_interval = 8 * hour
 const planning_interval = 2 * hour
@@ -25,12 +25,17 @@ pub type News = delivery | festival(CityId) | moved(Airline, Move) | season_over
 // How many travelers each airline had carried at some time.
 pub data Score { player: Int, rival: Int }
 
+// Something that the player did, and in which minute.
+pub type Command = add_plane(Route) | remove_plane(Route) | autopilot(Bool)
+pub data Order { time: Minute, command: Command }
+
 // `midnights` has the score at the end of each day of the season. `news` is what the page has yet
-// to hear of.
+// to hear of. The seed and the player's `orders` decide all the rest.
 pub type Game {
   pub readonly seed: Int,
   pub readonly airways: Airways,
-  pub has_autopilot: Bool = false,
+  pub readonly orders: List<Order> = [],
+  pub readonly has_autopilot: Bool = false,
   pub readonly festival: CityId? = none,
   pub readonly midnights: List<Score> = [],
   news: List<News> = [],
@@ -43,6 +48,8 @@ pub type Game {
   claim @airways.allowance <= min(10 + @airways.now / (8 * hour), 30)
   // The airways are never swapped for others, in which the planes might be elsewhere.
   claim every method { follow(old @airways, @airways) }
+  // No order is ever forgotten or rewritten.
+  claim every method { @orders[..(old @orders).size] == old @orders }
 
 pub fn Game.new(seed: Int) -> Game {
   var opening = Airways.new(seed, opening_allowance)
@@ -62,23 +69,45 @@ pub fn home_of(airline: Airline) -> CityId {
   if airline == :player { 0 } else { 1 }
 }
 
-// The player's orders. Each returns false if it can't be obeyed.
+// The player's orders. These two return false if they can't be obeyed.
 pub fn Game.add_plane(edit self, route: Route) -> ignorable Bool {
   claim has_added(old @airways, @airways, :player, route, result)
+  claim has_noted(old self, self, :add_plane(route))
 
+  @orders.push(Order { time: @airways.now, command: :add_plane(route) })
   @airways.add_plane(:player, route)
 }
 
 pub fn Game.remove_plane(edit self, route: Route) -> ignorable Bool {
   claim has_removed(old @airways, @airways, :player, route, result)
+  claim has_noted(old self, self, :remove_plane(route))
 
+  @orders.push(Order { time: @airways.now, command: :remove_plane(route) })
   @airways.remove_plane(:player, route)
+}
+
+pub fn Game.set_autopilot(edit self, is_on: Bool) {
+  claim @has_autopilot == is_on and identical(@airways, old @airways)
+  claim has_noted(old self, self, :autopilot(is_on))
+
+  @orders.push(Order { time: @airways.now, command: :autopilot(is_on) })
+  @has_autopilot = is_on
+}
+
+pub fn Game.obey(edit self, command: Command) {
+  claim has_noted(old self, self, command)
+
+  match command {
+    :add_plane(route) => @add_plane(route)
+    :remove_plane(route) => @remove_plane(route)
+    :autopilot(is_on) => @set_autopilot(is_on)
+  }
 }
 
 // Moves everything on by a minute. After the season, the traffic goes on but the fleets stop
 // growing.
 pub fn Game.step(edit self) {
-  claim @airways.now == old @airways.now + 1
+  claim @airways.now == old @airways.now + 1 and @orders == old @orders
 
   // Without the autopilot, nothing changes the player's routes or their times.
   claim @has_autopilot == old @has_autopilot
@@ -154,4 +183,11 @@ spec fn is_score_at(score: Score, history: [Journey], time: Int) -> Bool {
   0 <= 9 * time <= history.size
     and score.player == history[..9 * time].count(journey => journey.airline == :player)
     and score.rival == history[..9 * time].count(journey => journey.airline == :rival)
+}
+
+// The command is on record, after all the earlier ones, and it took no time.
+spec fn has_noted(before: Game, after: Game, command: Command) -> Bool {
+  after.orders.size == before.orders.size + 1
+    and after.orders.last() == Order { time: before.airways.now, command }
+    and after.airways.now == before.airways.now
 }

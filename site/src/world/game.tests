@@ -47,7 +47,7 @@ test "a player who does nothing loses the week, and then the score stands" {
 test "the autopilot is a match for the rival" {
   set_time_limit(120s)
   var game = Game.new(1)
-  game.has_autopilot = true
+  game.set_autopilot(true)
   play_until(edit game, 4 * day)
   score = game.score()
   expect (score.player - score.rival).abs() < score.rival / 5
@@ -60,4 +60,18 @@ test "a plane that's added by mistake is the one that comes off again, since it 
 
   // The opening's nine planes come first in the fleet.
   expect game.airways.market.player_fleet.find_where(plane => plane.route is none) == 9
+}
+
+test "the player's orders are on record, with their minutes, and the planners' moves aren't" {
+  var game = Game.new(1)
+  zenna = Route { low: 0, high: 9 }
+  game.add_plane(zenna)
+  game.set_autopilot(true)
+  play_until(edit game, 23 * hour)
+  game.remove_plane(zenna)
+  expect game.orders == [
+    Order { time: 19 * hour, command: :add_plane(zenna) },
+    Order { time: 19 * hour, command: :autopilot(true) },
+    Order { time: 23 * hour, command: :remove_plane(zenna) },
+  ]
 }

@@ -3,7 +3,7 @@ import ./game { Game, Score, play_until }
 
 fn autopilots_score(seed: Int) -> Score {
   var game = Game.new(seed)
-  game.has_autopilot = true
+  game.set_autopilot(true)
   play_until(edit game, 7 * day)
   game.score()
 }

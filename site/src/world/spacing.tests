@@ -190,7 +190,7 @@ test "a route settles as soon as its sold flights allow, whichever way it change
 test "in a week on autopilot, every route of either airline settles within 36 hours" {
   set_time_limit(120s)
   var game = Game.new(each(1, 2, 3))
-  game.has_autopilot = true
+  game.set_autopilot(true)
   var log = Logbook.new(game.airways)
   log.play_until(edit game, 7 * day)
   spells = log.expect_settled(game.airways)
@@ -213,7 +213,7 @@ fn Logbook.is_even(self, spell: Spell, round_trip: Int) -> Bool {
 test "in a week on autopilot, nine changes in ten have settled after ten hours" {
   set_time_limit(120s)
   var game = Game.new(each(1, 2, 3))
-  game.has_autopilot = true
+  game.set_autopilot(true)
   var log = Logbook.new(game.airways)
   log.play_until(edit game, 7 * day)
 
