@@ -1,4 +1,5 @@
 // The words that every other rule is written in.
+import json { Json }
 
 pub const city_count = 40
 pub type CityId = Int where 0 <= it < city_count
@@ -10,6 +11,7 @@ pub const day = 24 * hour
 
 // A route is flown both ways, so its ends are kept in order and each pair of cities has just one.
 pub data Route { low: CityId, high: CityId } where low < high
+Route is Json
 
 pub fn Route.between(a: CityId, b: CityId) -> Route? {
   claim (result is none) == (a == b)

@@ -1,5 +1,6 @@
 // A week's contest between the player and the rival: new planes, festivals, the rival's moves and
 // the score.
+import json { Json }
 import random { Rng }
 import ../rules/basics { Airline, CityId, Minute, Route, day, hour }
 import ../rules/continuity { replan_and_carry_on }
@@ -15,7 +16,7 @@ const opening_routes = 9
 const opening_allowance = 12
 
 // The player arrives to find a day's traffic already under way.
-pub const opening_time = 19 * hour
+const opening_time = 19 * hour
 
 const delivery_interval = 8 * hour
 const planning_interval = 2 * hour
@@ -28,6 +29,8 @@ pub data Score { player: Int, rival: Int }
 // Something that the player did, and in which minute.
 pub type Command = add_plane(Route) | remove_plane(Route) | autopilot(Bool)
 pub data Order { time: Minute, command: Command }
+Command is Json
+Order is Json
 
 // `midnights` has the score at the end of each day of the season. `news` is what the page has yet
 // to hear of. The seed and the player's `orders` decide all the rest.

@@ -1,0 +1,147 @@
+import ../rules/basics { Airline, Route, hour }
+import ./game { Score, play_until }
+import ./traffic { Traffic }
+
+const alder = Route { low: 0, high: 1 }
+const zenna = Route { low: 0, high: 9 }
+
+fn text_of(game: Game) -> Text { write(game) else panic("the week is over") }
+
+fn reloaded(game: Game) -> Game { restore(text_of(game)) else panic("it wasn't restored") }
+
+// This compares the games themselves, and doesn't go by their fingerprints.
+fn expect_same(game: Game, other: Game) {
+  (a, b) = (game.airways, other.airways)
+  expect (game.seed, game.has_autopilot, game.festival, game.midnights, game.orders)
+    == (other.seed, other.has_autopilot, other.festival, other.midnights, other.orders)
+  expect (a.now, a.allowance, a.market) == (b.now, b.allowance, b.market)
+  expect a.atlas == b.atlas and a.demand == b.demand
+  expect a.journal.journeys == b.journal.journeys and a.journal.landings == b.journal.landings
+}
+
+// If this fails, the rules have changed, and weeks that were saved before wouldn't go on as they
+// would have. Give current_rules the new number, and the page will refuse them.
+test "current_rules stands for the rules as they are" {
+  set_time_limit(120s)
+  var game = Game.new(1)
+  game.set_autopilot(true)
+  play_until(edit game, 7 * day)
+  expect fingerprint.of(game) == current_rules
+}
+
+test "a week that's restored on day 3 has its planes and its score, and ends as it would have" {
+  set_time_limit(120s)
+  var left = Game.new(1)
+  expect left.airways.atlas.route_name(alder) == "Vesper – Alder"
+  left.add_plane(alder)
+  play_until(edit left, 2 * day + 21 * hour)
+  var game = reloaded(left)
+  expect_same(game, left)
+  expect game.score() == Score { player: 4_239, rival: 5_376 } and game.take_news() == []
+  expect game.airways.routes(:player).get(alder) == 3 and game.airways.spare_planes(:player) == 8
+  play_until(edit game, 7 * day)
+  expect game.score() == Score { player: 10_147, rival: 19_210 }
+}
+
+// There are few cities to choose from, so that orders meet on a route.
+type BigCity = Int where 0 <= it < 4
+type Pause = Int where 0 <= it <= 150
+type Place = Int where 0 <= it < fair_seeds.size
+type Step = add(BigCity, BigCity) | remove(BigCity, BigCity) | autopilot(Bool) | wait(Pause)
+
+fn take_steps(edit game: Game, steps: [Step]) {
+  for step in steps {
+    match step {
+      :add(a, b) => game.add_plane(Route.between(a, b) else continue)
+      :remove(a, b) => game.remove_plane(Route.between(a, b) else continue)
+      :autopilot(is_on) => game.set_autopilot(is_on)
+      :wait(minutes) => play_until(edit game, game.airways.now + minutes)
+    }
+  }
+}
+
+test "a restored week is the week that was left, and goes on as it would have" (
+  place: Place,
+  before: [Step; 10],
+  after: [Step; 4],
+) {
+  set_time_limit(120s)
+  var left = Game.new(fair_seeds[place])
+  take_steps(edit left, before)
+  var game = reloaded(left)
+  expect_same(game, left)
+
+  take_steps(edit left, after + [:wait(150)])
+  take_steps(edit game, after + [:wait(150)])
+  expect_same(game, left)
+}
+
+test "orders in the minutes of a delivery, a festival and the autopilot's moves keep their place" {
+  var left = Game.new(1)
+  for time in [22 * hour - 1, 22 * hour, day - 1, day, day + 1] {
+    play_until(edit left, time)
+    left.set_autopilot(not left.has_autopilot)
+    left.remove_plane(zenna)
+    left.add_plane(alder)
+    expect_same(reloaded(left), left)
+  }
+}
+
+test "a week is kept up to its last midnight, and nothing after that is" {
+  set_time_limit(120s)
+  var left = Game.new(1)
+  play_until(edit left, 7 * day - 1)
+  left.add_plane(zenna)
+  left.step()
+  game = reloaded(left)
+  expect_same(game, left)
+  expect game.is_over()
+
+  var ordered = copy left
+  ordered.add_plane(zenna)
+  left.step()
+  expect write(ordered) is none and write(left) is none
+}
+
+fn a_week() -> SavedWeek {
+  var game = Game.new(1)
+  game.add_plane(zenna)
+  play_until(edit game, 20 * hour)
+  game.remove_plane(alder)
+  play_until(edit game, 21 * hour)
+  json.decode<SavedWeek>(text_of(game))
+}
+
+test "a week isn't restored if any part of it has been changed" {
+  set_time_limit(120s)
+  week = a_week()
+  expect restore(json.encode(week)) is not none
+  [first, second] = week.orders else panic("there are two")
+  for changed in [
+    SavedWeek { ..week, rules: week.rules +% 1 },
+    SavedWeek { ..week, fingerprint: week.fingerprint +% 1 },
+    SavedWeek { ..week, seed: 10 },
+    SavedWeek { ..week, now: week.now + 1 },
+    SavedWeek { ..week, now: Int.max_value() },
+    SavedWeek { ..week, now: -1, orders: [] },
+    SavedWeek { ..week, orders: [first] },
+    SavedWeek { ..week, orders: [second, first] },
+    SavedWeek { ..week, orders: [Order { ..first, time: 0 }, second] },
+    SavedWeek { ..week, orders: [first, Order { ..second, time: Int.max_value() }] },
+    SavedWeek { ..week, orders: [first, Order { ..second, command: :remove_plane(zenna) }] },
+    SavedWeek { ..week, orders: [first, second, Order { ..second, command: :autopilot(true) }] },
+  ] {
+    expect (changed, restore(json.encode(changed)) is none) == (changed, true)
+  }
+}
+
+test "nonsense, a week that's cut short, and a route that isn't on the map aren't restored" {
+  text = json.encode(a_week())
+  for nonsense in ["", "nonsense", "null", `{}`, "[]"] { expect restore(nonsense) is none }
+  for size in 0..text.size { expect restore(text[..size]) is none }
+  for end in [`"high":40`, `"high":0`] { expect restore(text.replace(`"high":9`, end)) is none }
+}
+
+test "a week on a map that isn't dealt isn't restored" {
+  expect restore(text_of(Game.new(2))) is none
+}
