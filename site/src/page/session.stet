@@ -4,9 +4,13 @@ import ../rules/basics { Minute, Route }
 import ../world/game { Game, News }
 import ../world/maps { FairSeed }
 import ../world/traffic { Traffic }
+import ./keeping
 
 const minutes_a_second = 15.0
 const bulletins_kept = 3
+
+// While the clock runs, the week is saved this often. Each order and each pause saves it too.
+const milliseconds_between_saves = 1000.0
 
 pub table Pace | label: Str     | factor: Int {
   paused       | "Pause"        | 0
@@ -41,12 +45,20 @@ pub var is_showing_result = false
 
 pub live spare_planes = @game.airways.spare_planes(:player)
 
-pub fn start(seed: FairSeed) {
-  @game = Game.new(seed)
+task restore_week {
+  restored = keeping.restore() else return
+  @has_begun = not restored.orders.is_empty()
+  play(restored, :paused)
+}
+
+pub fn start(seed: FairSeed) { play(Game.new(seed), :normal) }
+
+fn play(take chosen: Game, first_pace: Pace) {
+  @game = chosen
   @games_started += 1
   (@atlas, @fraction) = (@game.airways.atlas, 0.0)
-  (@bulletins, @is_showing_result) = ([], false)
-  set_pace(:normal)
+  (@bulletins, @is_showing_result) = ([], @game.is_over())
+  set_pace(first_pace)
 }
 
 pub fn dismiss_result() {
@@ -56,18 +68,21 @@ pub fn dismiss_result() {
 
 pub fn set_pace(chosen: Pace) {
   @pace = chosen
+  keeping.save(@game)
   refresh_figures()
 }
 
 pub fn set_autopilot(is_on: Bool) {
   @has_begun = true
   @game.set_autopilot(is_on)
+  keeping.save(@game)
 }
 
 // Returns false if there's no spare plane.
 pub fn add_plane(route: Route) -> ignorable Bool {
   @has_begun = true
   is_added = @game.add_plane(route)
+  keeping.save(@game)
   if not is_added {
     toasts.show("You have no spare plane. Take one off another route.", kind: :warning)
   }
@@ -78,6 +93,7 @@ pub fn add_plane(route: Route) -> ignorable Bool {
 
 pub fn remove_plane(route: Route) {
   @game.remove_plane(route)
+  keeping.save(@game)
   refresh_figures()
 }
 
@@ -100,6 +116,7 @@ task keep_time {
   run while @pace != :paused
 
   var last_frame = await Window.next_frame()
+  var last_save = last_frame
   loop {
     now = await Window.next_frame()
 
@@ -111,6 +128,11 @@ task keep_time {
       @fraction -= 1.0
       @game.step()
       for news in @game.take_news() { announce(news) }
+    }
+
+    if now - last_save >= milliseconds_between_saves {
+      last_save = now
+      keeping.save(@game)
     }
   }
 }

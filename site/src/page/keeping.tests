@@ -1,0 +1,264 @@
+import test_tabs { BrowserTab, becomes_true, css, open_tab, wait }
+import ../rules/basics { day, hour }
+import ./scoreboard { figures_of, open_paused }
+
+with test_tabs
+
+const restored = "Your week was restored. It's paused."
+const not_restored = "Your week couldn't be restored."
+const not_saved = "Your week isn't being saved."
+
+fn clock(tab: BrowserTab) -> List<Text> { tab.texts(css(".clock p > *")) }
+fn score(tab: BrowserTab) -> List<Text> { tab.texts(css(".score dd")) }
+fn is_paused(tab: BrowserTab) -> Bool { tab.attribute("Pause", "aria-pressed") == "true" }
+
+fn notices(tab: BrowserTab) -> List<Text> {
+  [restored, not_restored, not_saved].flat_map(
+    notice => List.filled(tab.count(css(".toasts [data-kind]", showing: notice)), Text(notice))
+  )
+}
+
+fn order(tab: BrowserTab, route: Str, button: Str) {
+  tab.click(route)
+  tab.click(button)
+  tab.click("Close")
+}
+
+fn planes_on(tab: BrowserTab, route: Str) -> Int? {
+  row = try tab.texts(css("tbody tr")).first_where(each => each.starts_with(route))
+  (try row[route.size..].words().list().first()).to_int()
+}
+
+test "orders that are given with the clock stopped are there after a reload" {
+  tab = open_paused()
+  expect notices(tab) == []
+  order(tab, "Vesper – Zenna", "Add a plane")
+  order(tab, "Vesper – Alder", "Take a plane off")
+  tab.reload()
+  expect notices(tab) == [restored] and is_paused(tab)
+  expect clock(tab) == ["19:00", "Day 1 of 7"] and score(tab) == ["1,232", "1,093"]
+  expect planes_on(tab, "Vesper – Zenna") == 2 and planes_on(tab, "Vesper – Alder") == 1
+  expect tab.is_visible("3 spare planes") and tab.count(css(".hint")) == 0
+}
+
+test "a week that's paused on day 3 comes back at that minute, and ends as it would have" {
+  set_time_limit(120s)
+  tab = open_paused()
+  order(tab, "Vesper – Alder", "Add a plane")
+  tab.click("Fastest")
+  wait(20s)
+  tab.click("Pause")
+  expect clock(tab) == ["21:00", "Day 3 of 7"]
+  (panel, table) = (tab.texts(css(".score, .fleet")), tab.texts(css("tbody tr")))
+
+  tab.reload()
+  expect notices(tab) == [restored] and is_paused(tab)
+  wait(5s)
+  expect clock(tab) == ["21:00", "Day 3 of 7"] and score(tab) == ["4,239", "5,376"]
+  expect planes_on(tab, "Vesper – Alder") == 3 and tab.is_visible("8 spare planes")
+  expect (tab.texts(css(".score, .fleet")), tab.texts(css("tbody tr"))) == (panel, table)
+
+  tab.click("Fastest")
+  wait(41s)
+  expect tab.texts(css("dialog b")) == ["10,147", "19,210"]
+}
+
+// To the ten minutes that the clock shows.
+fn minute(tab: BrowserTab) -> Int {
+  [time, date] = clock(tab) else panic("the clock has a time and a day")
+  [days, hours, minutes] = [date[4..5], time[..2], time[3..]].filter_map(part => part.to_int())
+    else panic("those are numbers")
+  (days - 1) * day + hours * hour + minutes
+}
+
+test "a week on autopilot that's reloaded as it runs ends as it would have, and keeps its result" {
+  set_time_limit(120s)
+  tab = open_paused()
+  tab.click("Autopilot")
+  for (date, playing) in [("Day 2 of 7", 6600ms), ("Day 4 of 7", 19900ms), ("Day 7 of 7", 30s)] {
+    tab.click("Fastest")
+    wait(playing)
+    left = minute(tab)
+    tab.reload()
+
+    // At this speed, three seconds are 450 minutes.
+    expect left - 450 < minute(tab) <= left and clock(tab)[1] == date
+    expect notices(tab) == [restored] and is_paused(tab) and tab.is_checked("Autopilot")
+  }
+
+  tab.click("Fastest")
+  wait(10s)
+  expect tab.texts(css("dialog b")) == ["19,367", "19,128"]
+  days = tab.texts(css(".days li"))
+  for _ in 0..2 {
+    tab.reload()
+    expect tab.is_visible("You won the week") and tab.texts(css("dialog b")) == ["19,367", "19,128"]
+    expect clock(tab) == ["00:00", "Day 8"] and is_paused(tab) and tab.is_checked("Autopilot")
+    expect tab.texts(css(".days li")) == days and notices(tab) == [restored]
+
+    // None of this is kept.
+    tab.click("Keep flying")
+    tab.click("Autopilot")
+    wait(3s)
+    tab.click("Pause")
+  }
+
+  tab.reload()
+  tab.click("Same map again")
+  tab.reload()
+  expect clock(tab) == ["19:00", "Day 1 of 7"] and score(tab) == ["1,232", "1,093"]
+  expect not tab.is_checked("Autopilot") and tab.count(css("dialog")) == 0
+}
+
+test "no kind of order is lost by a reload while the clock runs" {
+  tab = open_paused()
+  for (button, planes) in [("Add a plane", 2), ("Take a plane off", 1)] {
+    tab.click("Normal speed")
+    order(tab, "Vesper – Zenna", button)
+    tab.reload()
+    expect planes_on(tab, "Vesper – Zenna") == planes
+  }
+
+  for is_on in [true, false] {
+    tab.click("Normal speed")
+    tab.click("Autopilot")
+    tab.reload()
+    expect tab.is_checked("Autopilot") == is_on
+  }
+}
+
+test "a week that nobody has touched is there the next day, and no time has passed in it" {
+  tab = open_tab("/")
+  tab.set_frame_rate(4)
+  wait(10s)
+  left = minute(tab)
+  tab.close()
+  wait(24h)
+  later = open_tab("/")
+  expect left - 45 < minute(later) <= left and left > 21 * hour
+  expect notices(later) == [restored] and is_paused(later) and later.count(css(".hint")) == 1
+}
+
+fn start_new_map(tab: BrowserTab) {
+  tab.click("New map")
+  tab.click("Start over")
+}
+
+test "a new map replaces the saved week, and the deal goes on from it after a reload" {
+  set_time_limit(120s)
+  tab = open_paused()
+  order(tab, "Vesper – Zenna", "Add a plane")
+  tab.click("Autopilot")
+  tab.click("Fastest")
+  wait(3s)
+  expect clock(tab)[1] == "Day 2 of 7"
+  start_new_map(tab)
+  tab.reload()
+  expect clock(tab) == ["19:00", "Day 1 of 7"] and score(tab) == figures_of(Game.new(10))
+  expect tab.is_visible("3 spare planes") and not tab.is_checked("Autopilot")
+  start_new_map(tab)
+  expect score(tab) == figures_of(Game.new(14))
+}
+
+fn zenna_and_orrin(tab: BrowserTab) -> List<Int?> {
+  ["Vesper – Zenna", "Vesper – Orrin"].map(route => planes_on(tab, route))
+}
+
+test "two tabs go on with their own games, and the one that saved last is kept whole" {
+  (first, second) = (open_paused(), open_paused())
+  order(first, "Vesper – Zenna", "Add a plane")
+  order(second, "Vesper – Orrin", "Add a plane")
+  wait(5s)
+  expect zenna_and_orrin(first) == [2, 1] and zenna_and_orrin(second) == [1, 2]
+  second.reload()
+  expect zenna_and_orrin(second) == [1, 2] and zenna_and_orrin(first) == [2, 1]
+
+  order(first, "Vesper – Zenna", "Add a plane")
+  second.reload()
+  expect zenna_and_orrin(second) == [3, 1]
+}
+
+test "when two tabs run at once, what's kept is always one's whole week" {
+  set_time_limit(120s)
+  (first, second) = (open_paused(), open_paused())
+  order(first, "Vesper – Zenna", "Add a plane")
+  order(second, "Vesper – Orrin", "Add a plane")
+  first.click("Fast")
+  wait(500ms)
+  second.click("Normal speed")
+  var seen = Set<List<Int?>>()
+  for _ in 0..4 {
+    wait(600ms)
+    third = open_tab("/")
+    expect notices(third) == [restored]
+    seen.add(zenna_and_orrin(third))
+    third.close()
+  }
+
+  expect seen.size == 2 and seen.has([2, 1]) and seen.has([1, 2])
+}
+
+test "a tab that's hidden, or paused and only looked at, doesn't replace another's week" {
+  (hidden, idle, played) = (open_paused(), open_paused(), open_paused())
+  hidden.click("Normal speed")
+  wait(1500ms)
+  hidden.hide()
+  order(played, "Vesper – Zenna", "Add a plane")
+  idle.click("How to play")
+  idle.click("Back to the map")
+  wait(5s)
+  played.reload()
+  expect planes_on(played, "Vesper – Zenna") == 2 and clock(played) == ["19:00", "Day 1 of 7"]
+}
+
+test "if what's saved is nonsense, the first map starts, and the page says so" {
+  tab = open_paused()
+  start_new_map(tab)
+  tab.click("Pause")
+  tab.store(:local, key, "nonsense")
+  tab.reload()
+  expect notices(tab) == [not_restored] and not is_paused(tab)
+  expect clock(tab) == ["19:00", "Day 1 of 7"] and score(tab) == ["1,232", "1,093"]
+
+  wait(2s)
+  tab.reload()
+  expect notices(tab) == [restored]
+}
+
+test "with the storage full, orders are obeyed, and the page says once that they aren't saved" {
+  tab = open_paused()
+  tab.set_storage_full(true)
+  for _ in 0..3 { order(tab, "Vesper – Zenna", "Add a plane") }
+  expect planes_on(tab, "Vesper – Zenna") == 4 and notices(tab) == [not_saved]
+
+  tab.click("Dismiss")
+  tab.click("Normal speed")
+  wait(3s)
+  expect notices(tab) == [] and minute(tab) > 19 * hour
+
+  // Once there's room, the whole week is saved.
+  tab.set_storage_full(false)
+  wait(2s)
+  tab.reload()
+  expect planes_on(tab, "Vesper – Zenna") == 4 and notices(tab) == [restored]
+}
+
+test "a week whose last order couldn't be saved doesn't come back without it" {
+  tab = open_paused()
+  order(tab, "Vesper – Zenna", "Add a plane")
+  tab.set_storage_full(true)
+  order(tab, "Vesper – Orrin", "Add a plane")
+  tab.set_storage_full(false)
+  tab.reload()
+  expect zenna_and_orrin(tab) == [1, 1] and notices(tab) == []
+}
+
+test "a tab that can't save leaves another tab's week alone" {
+  (first, second) = (open_paused(), open_paused())
+  order(first, "Vesper – Zenna", "Add a plane")
+  second.set_storage_full(true)
+  order(second, "Vesper – Orrin", "Add a plane")
+  expect notices(second) == [restored, not_saved]
+  first.reload()
+  expect zenna_and_orrin(first) == [2, 1]
+}
