@@ -51,10 +51,14 @@ pub type Game {
   claim @airways.allowance <= min(10 + @airways.now / (8 * hour), 30)
   // The airways are never swapped for others, in which the planes might be elsewhere.
   claim every method { follow(old @airways, @airways) }
-  // No order is ever forgotten or rewritten.
-  claim every method { @orders[..(old @orders).size] == old @orders }
+  // The map stays the same, and no order is ever forgotten or rewritten.
+  claim every method {
+    @seed == old @seed and @orders[..(old @orders).size] == old @orders
+  }
 
 pub fn Game.new(seed: Int) -> Game {
+  claim result.seed == seed and result.orders.is_empty()
+
   var opening = Airways.new(seed, opening_allowance)
   for _ in 0..opening_routes {
     for airline in Airline.all {

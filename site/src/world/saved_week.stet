@@ -50,20 +50,32 @@ pub fn restore(text: Str) -> Game? {
 
 // It's none if the times are out of order, or aren't all in the week.
 fn replay(week: SavedWeek) -> Game? {
+  claim if result is some(game) { is_record_of(week, game) and not has_flown_on(game) }
+
   if week.now > last_midnight { return none }
   var game = Game.new(week.seed)
-  for order in week.orders {
+  for done, order in week.orders {
+    invariant game.seed == week.seed and game.orders == week.orders[..done]
+    invariant every given in game.orders { given.time < last_midnight }
+
     if not game.airways.now <= order.time <= min(week.now, last_midnight - 1) { return none }
-    while game.airways.now < order.time { game.step() }
+    play_on(edit game, order.time)
     game.obey(order.command)
   }
 
   if week.now < game.airways.now { return none }
-  while game.airways.now < week.now { game.step() }
+  play_on(edit game, week.now)
 
   // The player has heard it all already.
   _ = game.take_news()
   game
+}
+
+fn play_on(edit game: Game, until: Minute) {
+  proved require game.airways.now <= until
+  claim game.airways.now == until and game.seed == old game.seed and game.orders == old game.orders
+
+  while game.airways.now < until { game.step() }
 }
 
 spec fn is_record_of(week: SavedWeek, game: Game) -> Bool {

@@ -1,6 +1,5 @@
 import ../rules/basics { Airline, Route, hour }
 import ./game { Score, play_until }
-import ./traffic { Traffic }
 
 const alder = Route { low: 0, high: 1 }
 const zenna = Route { low: 0, high: 9 }
