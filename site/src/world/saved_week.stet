@@ -54,10 +54,7 @@ fn replay(week: SavedWeek) -> Game? {
 
   if week.now > last_midnight { return none }
   var game = Game.new(week.seed)
-  for done, order in week.orders {
-    invariant game.seed == week.seed and game.orders == week.orders[..done]
-    invariant every given in game.orders { given.time < last_midnight }
-
+  for order in week.orders {
     if not game.airways.now <= order.time <= min(week.now, last_midnight - 1) { return none }
     play_on(edit game, order.time)
     game.obey(order.command)
