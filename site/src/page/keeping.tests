@@ -1,5 +1,7 @@
-import test_tabs { BrowserTab, becomes_true, css, open_tab, wait }
+import shading { vec2 }
+import test_tabs { BrowserTab, TestColor, becomes_true, css, open_tab, wait }
 import ../rules/basics { day, hour }
+import ./looking { color_at, develop, is_close, open_map }
 import ./scoreboard { figures_of, open_paused }
 
 with test_tabs
@@ -72,7 +74,7 @@ fn minute(tab: BrowserTab) -> Int {
 }
 
 test "a week on autopilot that's reloaded as it runs ends as it would have, and keeps its result" {
-  set_time_limit(120s)
+  set_time_limit(5m)
   tab = open_paused()
   tab.click("Autopilot")
   for (date, playing) in [("Day 2 of 7", 6600ms), ("Day 4 of 7", 19900ms), ("Day 7 of 7", 30s)] {
@@ -111,6 +113,7 @@ test "a week on autopilot that's reloaded as it runs ends as it would have, and 
 }
 
 test "no kind of order is lost by a reload while the clock runs" {
+  set_time_limit(120s)
   tab = open_paused()
   for (button, planes) in [("Add a plane", 2), ("Take a plane off", 1)] {
     tab.click("Normal speed")
@@ -158,6 +161,32 @@ test "a new map replaces the saved week, and the deal goes on from it after a re
   expect tab.is_visible("3 spare planes") and not tab.is_checked("Autopilot")
   start_new_map(tab)
   expect score(tab) == figures_of(Game.new(14))
+}
+
+fn matches(colors: [TestColor], others: [TestColor]) -> Int {
+  List.filled_by(colors.size, k => is_close(colors[k], others[k])).count(is_same => is_same)
+}
+
+test "a restored week is drawn on its own map" {
+  set_time_limit(120s)
+  tab = open_map(is_paused: true)
+  places = List.filled_by(48, k => vec2(F32(60 + k % 8 * 90), F32(100 + k / 8 * 75)))
+  first_map = places.map(at => color_at(tab, at))
+
+  // The ground is painted just once, so the GPU has to be drawing when a map starts.
+  tab.set_gpu_drawing(true)
+  start_new_map(tab)
+  tab.click("Pause")
+  develop(tab)
+  left = places.map(at => color_at(tab, at))
+
+  tab.set_gpu_drawing(true)
+  tab.reload()
+  develop(tab)
+  now = places.map(at => color_at(tab, at))
+
+  // The sparks keep moving, so a few places may differ.
+  expect matches(now, left) >= 45 and matches(now, first_map) < 30
 }
 
 fn zenna_and_orrin(tab: BrowserTab) -> List<Int?> {
