@@ -75,8 +75,8 @@ The brief leaves these open, so they're this world's choices.
 - If what's saved can't be read, or can't be brought back exactly, as after the rules have changed,
   the first map starts and the page says that the week couldn't be restored.
 - If the browser won't save, the game goes on, and says so once in that visit. The tab's earlier
-  save is dropped, since it's no longer the week that you'd be leaving. The whole week is saved
-  again as soon as it can be.
+  save is dropped, since it's no longer the week that you'd be leaving. Once there's room, the next
+  save has the whole week again.
 
 ## What's proved
 
@@ -129,6 +129,18 @@ The brief leaves these open, so they're this world's choices.
 - **A route that nobody changes keeps its times** (`Airways.step`). With the autopilot off, only
   the player's orders change the player's routes (`Game.step`).
 
+**Saved weeks and maps**
+
+- **Each of the player's three kinds of order is put on record,** with its minute. None is ever
+  forgotten or rewritten, and time alone adds none (`Game`).
+- **What's saved reads back as the week's map, its minute and all its orders.** Any week can be
+  written down until the player flies on after its last midnight, and none after that
+  (`saved_week.write`).
+- **If a week is restored, it has the map, the minute and the orders that were saved,** and the map
+  is one that's dealt (`saved_week.restore`). It's a `Game` like any other, so all of the above holds
+  of it, and each traveler is counted once.
+- **The next map is the next in the list,** and the first follows the last (`maps.after`).
+
 ### Where the proofs stop
 
 - The claims are written in the definitions of rules/trips, rules/continuity, rules/turns and
@@ -139,8 +151,12 @@ The brief leaves these open, so they're this world's choices.
 - Of the length that the map gives a flight, all that's proved is that it's from 20 to 320 minutes.
 - Each journey is proved to match the seats that were sold as it was booked. That the whole journal
   still matches the planes later on is only tested.
-- The proofs end at `Game` and `Traffic.of`. Nothing is proved of the page, which calls them, keeps
-  copies of their figures for up to 300 ms, and replaces the whole game for a new map.
+- A week is restored by playing its orders again. That this gives the same planes, seats and score
+  isn't proved. It's **checked at each restore,** against a 32-bit fingerprint of the week that was
+  saved. That a good week is never refused is only tested.
+- The proofs end at `Game`, `Traffic.of`, `saved_week` and `maps`. Nothing is proved of the page,
+  which calls them, keeps copies of their figures for up to 300 ms, decides when to save, and
+  replaces the whole game for a new map or a restored week.
 - Most claims are about calls that return. About a quarter of the guards, such as those on an index
   or an overflow, are **checked at run time,** and so are a few panics for what can't happen.
   So it isn't proved that the game never stops on one.
@@ -161,6 +177,14 @@ The brief leaves these open, so they're this world's choices.
   three days. A route's feeds, on generated closings. The seat map and a city's wants, on examples.
 - The maps, the flights' lengths, the demand, the festivals, the opening fleets, when new planes
   come, and the moves of the rival and the autopilot.
+- That each map is fair. A test plays all 28 for a week on autopilot, and names any that a change
+  to the rules has made unfair.
+- That a restored week is the same in every plane, seat and journey, and goes on the same, on
+  generated maps and orders. A test also fails when a change to the rules alters the first map's
+  week on autopilot, until `saved_week.current_rules` is changed, which turns away older saves.
+- Reloads, two tabs, nonsense in the storage and a full one, on the page itself.
+- That a whole week is back within five seconds. test/restore_time.mjs times it in Chromium, where
+  it takes under two on a small server. A slow phone may need longer.
 - The forecast, which is an estimate. On one small hub it's within a fifth of the truth. Its trips
   are compared with every string of routes, on generated networks.
 - The page. Tests open it on a software GPU and look in the picture for the land, day and night,
@@ -169,22 +193,24 @@ The brief leaves these open, so they're this world's choices.
   read back the panel's figures too, on the first day and the second, and check that cards and
   dialogs open in sight on small screens.
 
-The page hasn't been run on a real GPU or a real phone.
+The page hasn't been run on a real GPU or a real phone. The week is kept in the browser's local
+storage, and a browser that crashes may not have put its last minute of saves on disk.
 
 ## The code
 
-It's all in site/src.
+It's all in site/src, and saved/ has Stet's record of the form in which a week is saved.
 
 - rules/ has planes, trips, the search and the market, in whole numbers. It also says what may
   become of a plane over time (continuity.stet), and what even spacing is (turns.stet).
 - world/ has the map, the demand, the travelers, the dispatcher and its rota, the journal, the
-  rival's planner and the season. airways.stet has the rules that hold at every minute, and
-  world/proofs/ has the longer proofs.
+  rival's planner, the season, the list of fair maps and the saved week. airways.stet has the rules
+  that hold at every minute, and world/proofs/ has the longer proofs.
 - draw/ has a file for each layer of the picture. Start at scene.stet.
-- page/ has the page's state, its input and its panel.
+- page/ has the page's state, its input and its panel. keeping.stet talks to the browser's storage.
 
 The page uses Stet's look, icons, data_table, tabs, dialog, toasts, tooltips, shortcuts, combobox
 and gestures. It leaves extra/zoomable, which is for a picture or markup in a frame: here the GPU
 redraws the map at each zoom, and a drag from a city has to draw a route. The running news is a
 plain log and not toasts, since it comes every few seconds and needs no answer. A card's short
-lists of feeds and wants are plain lists, with no headings to sort by.
+lists of feeds and wants are plain lists, with no headings to sort by. The week isn't in a
+`storage.slot`, which follows other tabs' saves, since each tab has to go on with its own game.
