@@ -1,7 +1,7 @@
 import shading { vec2 }
-import test_tabs { BrowserTab, TestColor, becomes_true, css, open_tab, wait }
+import test_tabs { BrowserTab, css, open_tab, wait }
 import ../rules/basics { day, hour }
-import ./looking { color_at, develop, is_close, open_map }
+import ./looking { color_at, develop, open_map }
 import ./scoreboard { figures_of, open_paused }
 
 with test_tabs
@@ -163,14 +163,12 @@ test "a new map replaces the saved week, and the deal goes on from it after a re
   expect score(tab) == figures_of(Game.new(14))
 }
 
-fn matches(colors: [TestColor], others: [TestColor]) -> Int {
-  List.filled_by(colors.size, k => is_close(colors[k], others[k])).count(is_same => is_same)
-}
-
 test "a restored week is drawn on its own map" {
   set_time_limit(120s)
   tab = open_map(is_paused: true)
-  places = List.filled_by(48, k => vec2(F32(60 + k % 8 * 90), F32(100 + k / 8 * 75)))
+
+  // Sparks move even while the clock is stopped, so these are off the routes, to the west and east.
+  places = [60, 150, 690].flat_map(x => List.filled_by(6, k => vec2(F32(x), F32(100 + k * 75))))
   first_map = places.map(at => color_at(tab, at))
 
   // The ground is painted just once, so the GPU has to be drawing when a map starts.
@@ -183,10 +181,7 @@ test "a restored week is drawn on its own map" {
   tab.set_gpu_drawing(true)
   tab.reload()
   develop(tab)
-  now = places.map(at => color_at(tab, at))
-
-  // The sparks keep moving, so a few places may differ.
-  expect matches(now, left) >= 45 and matches(now, first_map) < 30
+  expect places.map(at => color_at(tab, at)) == left and left != first_map
 }
 
 fn zenna_and_orrin(tab: BrowserTab) -> List<Int?> {
