@@ -29,9 +29,9 @@ The brief leaves these open, so they're this world's choices.
   times as long as a direct flight would take. Flights go on sale about ten hours ahead.
 - If the airlines would arrive at the same minute, they take turns, by the traveler's number. One
   airline's trips that tie go to the one with the fewest changes.
-- A plane has 24 seats, and needs 30 minutes on the ground. A new one is delivered to its first
-  route. The one that's taken off a route is the one that's free soonest. It first flies the seats
-  that it has sold, and then goes to any new route empty.
+- A plane needs 30 minutes on the ground. A new one is delivered to its first route. The one that's
+  taken off a route is the one of its kind that's free soonest. It first flies the seats that it has
+  sold, and then goes to any new route empty.
 - A route's flights are **evenly spaced.** At both ends, each gap is the round trip (two flights
   and two stays of 30 minutes) divided by the number of planes, rounded down or up to a minute.
 - When a route gains or loses a plane, it has to **settle.** Each of its planes flies the seats
@@ -39,8 +39,8 @@ The brief leaves these open, so they're this world's choices.
   which nobody has booked, are given new times. Settling usually takes under ten hours, and is
   over within 36 hours of the route's last change. After that no plane stays longer than its 30
   minutes, and a route that nobody changes keeps its times.
-- Each airline starts with nine planes at work and three spare, and gets another every eight
-  hours, up to thirty. Every other day, a festival draws crowds to one city.
+- Each airline starts with nine jets at work and three spare, and gets another every eight hours,
+  up to an allowance of thirty. Every other day, a festival draws crowds to one city.
 - The **score** counts bookings from the first midnight to the last. So it has the 19 hours before
   you arrive, and those who book by the last midnight and fly after it. After seven days it stands,
   and you may keep flying.
@@ -53,6 +53,24 @@ The brief leaves these open, so they're this world's choices.
   keep their places, so they may not be in order, and none is replaced while the pointer is on them.
 - The map zooms out again when its frame changes size.
 
+**Jets and commuters**
+
+- A **jet** has 24 seats, and a **commuter** has 10. They fly and are booked alike. Both may share a
+  route, and all its planes are evenly spaced together.
+- Two commuters count as one jet. An airline's jets and half its commuters always add up to its
+  allowance, counting those that are spare, undelivered or still finishing their flights.
+- Adding uses a spare plane of the kind that you chose. Only if there's none, it **trades** a spare
+  jet for two commuters, or two spare commuters for a jet. What you get is new.
+- A plane can be traded only if it's spare and has no flight left to finish, or hasn't yet been
+  delivered. One that's parked goes first, since an undelivered one can start anywhere at once.
+- A traded plane never flies again, and no other plane leaves the game. No plane changes its kind.
+- An order that can't be obeyed changes nothing, and the page says why. If it's waiting only for
+  spare planes to land, the page gives the minute from which they can be traded.
+- The **switch** in the panel chooses the kind that a drag or a city's card adds and forecasts. It
+  starts at jet. Your route's card adds or takes off either kind, with a forecast for each.
+- How full a route is goes by the seats that it really flew.
+- The rival and the autopilot plan alike, and use both kinds under these rules.
+
 **Only fair maps are dealt**
 
 - A map is **fair** if, with the autopilot on from 19:00 on day 1 and no other order, the final
@@ -63,8 +81,8 @@ The brief leaves these open, so they're this world's choices.
 **A week survives a reload**
 
 - A reload, or a later visit in the same browser, brings back the week that you left: its map,
-  planes, sold seats, figures and score, every order, and the autopilot's switch. It goes on exactly
-  as it would have, and no game time passes while you're away.
+  planes, sold seats, figures and score, every order and trade, and the autopilot's switch. It goes
+  on exactly as it would have, and no game time passes while you're away.
 - If the clock was stopped, it's the same minute. If it was running, you lose three seconds of play
   at most, and never an order.
 - It opens paused, within five seconds, and says that it was restored. The news starts empty.
@@ -73,7 +91,8 @@ The brief leaves these open, so they're this world's choices.
 - Each tab goes on with its own game, and the week that's kept is the whole of the one that saved
   last. A tab saves only when its week has changed, so one that's paused or hidden replaces nothing.
 - If what's saved can't be read, or can't be brought back exactly, as after the rules have changed,
-  the first map starts and the page says that the week couldn't be restored.
+  the first map starts and the page says that the week couldn't be restored. That goes for any week
+  from before there were commuters.
 - If the browser won't save, the game goes on, and says so once in that visit. The tab's earlier
   save is dropped, since it's no longer the week that you'd be leaving. Once there's room, the next
   save has the whole week again.
