@@ -12,7 +12,8 @@ pub spec fn is_promised(flight: Flight, now: Minute) -> Bool {
 // Only the plane's future has changed. It last came down where it did, each promised flight is just
 // as it was, and each new one is empty and doesn't leave in the past.
 pub spec fn is_replanned(before: Plane, after: Plane, now: Minute) -> Bool {
-  (after.city, after.landed) == (before.city, before.landed)
+  is_same_plane(before, after)
+    and (after.city, after.landed) == (before.city, before.landed)
     and (every k, flight in before.flights {
       if is_promised(flight, now) { has(after, k, flight) }
     })
@@ -32,7 +33,8 @@ pub spec fn is_delivered(plane: Plane, now: Minute) -> Bool {
 
 // Nothing has changed, except that seats may have been sold.
 pub spec fn is_booked_up(before: Plane, after: Plane) -> Bool {
-  (after.city, after.landed, after.route) == (before.city, before.landed, before.route)
+  is_same_plane(before, after)
+    and (after.city, after.landed, after.route) == (before.city, before.landed, before.route)
     and after.flights.size == before.flights.size
     and every k, flight in before.flights { is_same_flight(flight, after.flights[k]) }
 }
@@ -45,7 +47,8 @@ pub spec fn are_booked_up(before: [Plane], after: [Plane]) -> Bool {
 // over, and is otherwise where it was. It keeps each promised flight, and no other is backdated.
 pub spec fn carries_on(before: Plane, after: Plane, then: Minute, now: Minute) -> Bool {
   flown = landings(before, now)
-  (after.city, after.landed)
+  is_same_plane(before, after)
+    and (after.city, after.landed)
       == (if flown == 0 {
         (before.city, before.landed)
       } else {
@@ -86,6 +89,8 @@ pub spec fn is_up_to_date(plane: Plane, now: Minute) -> Bool {
 pub spec fn has_same(plane: Plane, k: Int, flight: Flight) -> Bool {
   0 <= k < plane.flights.size and is_same_flight(flight, plane.flights[k])
 }
+
+spec fn is_same_plane(before: Plane, after: Plane) -> Bool { after.id == before.id }
 
 // It may have sold more seats.
 spec fn is_same_flight(was: Flight, now: Flight) -> Bool {

@@ -25,9 +25,11 @@ pub fn Flight.has_room(self) -> Bool {
 
 pub fn Flight.is_in_the_air(self, now: Minute) -> Bool { @departs <= now < @arrives }
 
-// `city` and `landed` say where and when the plane last came down, and `flights` are those that
-// it has yet to finish. It has no `route` while it's spare.
+// No two of an airline's planes ever have the same `id`. `city` and `landed` say where and when the
+// plane last came down, and `flights` are those that it has yet to finish. It has no `route` while
+// it's spare.
 pub type Plane {
+  pub readonly id: Int,
   pub readonly city: CityId,
   pub readonly landed: Minute,
   pub readonly flights: List<Flight> = [],
@@ -46,7 +48,9 @@ pub type Plane {
   }
 
 // A new plane, which is ready to leave `city` at once.
-pub fn Plane.new(city: CityId, now: Minute) -> Plane { Plane { city, landed: now - turnaround } }
+pub fn Plane.new(id: Int, city: CityId, now: Minute) -> Plane {
+  Plane { id, city, landed: now - turnaround }
+}
 
 // Where and when the plane could begin another flight.
 pub fn Plane.next_free(self) -> (CityId, Minute) {

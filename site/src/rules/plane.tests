@@ -1,6 +1,6 @@
 // It flies from city 0 to 1, back to 0, and on to 2.
 fn shuttle() -> Plane {
-  var plane = Plane.new(0, 100)
+  var plane = Plane.new(0, 0, 100)
   for to in [1, 0, 2] { plane.schedule(to, 0, 60, true) }
   plane
 }

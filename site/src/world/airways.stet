@@ -17,7 +17,8 @@ import ./shuttle {
 }
 import ./travelers
 
-// `allowance` is how many planes each airline may have.
+// `allowance` is how many planes each airline may have. No plane has yet had `next_id`, or any id
+// after it.
 pub type Airways {
   pub readonly atlas: Atlas,
   pub readonly demand: Demand,
@@ -25,6 +26,7 @@ pub type Airways {
   pub readonly journal: Journal = Journal(),
   pub readonly allowance: Int,
   pub readonly now: Minute = 0,
+  next_id: Int = 0,
   rng: Rng,
 }
   claim every airline: Airline { is_in_order(@market.fleet(airline), @allowance, @now) }
@@ -67,7 +69,15 @@ pub fn Airways.spare_planes(self, airline: Airline) -> Int {
 pub fn Airways.add_plane(edit self, airline: Airline, route: Route) -> ignorable Bool {
   claim has_added(old self, self, airline, route, result)
 
-  is_added = dispatch.assign(edit @market.fleet_to_change(airline), @atlas, route, @allowance, @now)
+  is_added = dispatch.assign(
+    edit @market.fleet_to_change(airline),
+    @atlas,
+    route,
+    @allowance,
+    @next_id,
+    @now,
+  )
+  if is_added { @next_id += 1 }
   proof stays_even((old self).market.fleet(airline), @market.fleet(airline), @atlas, route)
   proof replan_and_carry_on((old self).market.fleet(airline), @market.fleet(airline), @now)
   is_added

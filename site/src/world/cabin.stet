@@ -10,10 +10,10 @@ pub data Cabin { flight: Flight, seats: List<CityId?> }
 // The service's earliest flight that hasn't landed, if it has one.
 pub fn Cabin.of(airways: Airways, service: Service) -> Cabin? {
   var on_route = List<(Int, Flight)>()
-  for place, plane in airways.market.fleet(service.airline) {
+  for plane in airways.market.fleet(service.airline) {
     for each in plane.flights {
       if each.seats > 0 and Route.between(each.from, each.to) == service.route {
-        on_route.push((place, each))
+        on_route.push((plane.id, each))
       }
     }
   }

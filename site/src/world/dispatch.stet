@@ -39,12 +39,13 @@ pub fn spare_planes(fleet: [Plane], allowance: Int) -> Int {
   allowance - fleet.count(plane => plane.route is not none)
 }
 
-// Puts a spare plane on the route, or returns false if there isn't one.
+// Puts a spare plane on the route, or returns false if there isn't one. A new plane gets the `id`.
 pub fn assign(
   edit fleet: List<Plane>,
   atlas: Atlas,
   route: Route,
   allowance: Int,
+  id: Int,
   now: Minute,
 ) -> Bool {
   claim fleet.size <= max(old fleet.size, allowance)
@@ -59,7 +60,7 @@ pub fn assign(
   claim if keep_to_the_map(old fleet, atlas) { keep_to_the_map(fleet, atlas) }
 
   if fleet.size < allowance {
-    var delivered = Plane.new(delivery_city(fleet, atlas, route, now), now)
+    var delivered = Plane.new(id, delivery_city(fleet, atlas, route, now), now)
     delivered.route = route
     fleet.push(delivered)
   } else {

@@ -4,8 +4,8 @@ import ../rules/market { Tally }
 import ../rules/plane { Flight }
 import ../rules/trips { Wish }
 
-// One flight of a journey. `plane` is a place in the airline's fleet, since two planes may leave
-// together. Seats are numbered from 0, in the order that they were sold.
+// One flight of a journey. It has its plane's id, since two planes may leave together.
+// Seats are numbered from 0, in the order that they were sold.
 pub data Hop { plane: Int, from: CityId, to: CityId, departs: Minute, arrives: Minute, seat: Int }
 
 // Someone who stayed home has no airline and no hops. `id` counts the travelers before them.

@@ -5,7 +5,7 @@ import ../rules/basics { hour }
 import ./airways { Airways, route }
 import ./traffic { Service, Traffic, Usage }
 
-// A plane's flight, by its airline, its place in the fleet and the minute that it leaves.
+// A plane's flight, by its airline, its id and the minute that it leaves.
 type Departure = (Airline, Int, Minute)
 
 // `tickets` has the hops that have been booked and not yet flown. Nothing else is ever forgotten.
@@ -17,9 +17,9 @@ type Record {
 
 fn Record.watch_a_minute(edit self, edit airways: Airways) {
   for airline in Airline.all {
-    for place, plane in airways.market.fleet(airline) {
+    for plane in airways.market.fleet(airline) {
       flight = plane.flights.first() else continue
-      if flight.arrives == airways.now + 1 { @land(airline, place, flight) }
+      if flight.arrives == airways.now + 1 { @land(airline, plane.id, flight) }
     }
   }
 

@@ -66,9 +66,10 @@ fn serve(edit market: Market, edit journal: Journal, wish: Wish) {
 
 fn hops_of(market: Market, booking: Booking) -> List<Hop> {
   booking.trip.legs.map(leg => {
-    flight = market.fleet(booking.airline)[leg.plane].flights[leg.flight]
+    plane = market.fleet(booking.airline)[leg.plane]
+    flight = plane.flights[leg.flight]
     Hop {
-      plane: leg.plane,
+      plane: plane.id,
       from: flight.from,
       to: flight.to,
       departs: flight.departs,
@@ -110,7 +111,7 @@ pub spec fn is_booked_on(
 spec fn are_hops_of(planes: [Plane], legs: [Leg], hops: [Hop]) -> Bool {
   hops.size == legs.size and every k, hop in hops {
     flight = flight_of(planes, legs[k])
-    hop.plane == legs[k].plane
+    hop.plane == planes[legs[k].plane].id
       and (hop.from, hop.to, hop.departs, hop.arrives, hop.seat)
         == (flight.from, flight.to, flight.departs, flight.arrives, flight.sold)
   }
