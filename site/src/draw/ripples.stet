@@ -26,8 +26,8 @@ pub fn Ripples.notice(edit self, traffic: Traffic, seconds: F32) {
   @launches.retain(launch => seconds - launch.seconds < launch_seconds)
   var latest = Map<Service, Int>()
   for service, usage in traffic.services {
-    latest[service] = usage.planes
-    if @planes is some(before) and usage.planes > (before.get(service) else 0) {
+    latest[service] = usage.planes.total()
+    if @planes is some(before) and usage.planes.total() > (before.get(service) else 0) {
       @launches.push(Launch { service, seconds })
     }
   }

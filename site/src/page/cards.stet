@@ -46,7 +46,7 @@ view RouteCard(service: Service) {
   <Heading>
     <span class="{service.airline.name}">{session.atlas.route_name(service.route)}</span>
   </Heading>
-  <Frequency service={service} planes={usage.planes}/>
+  <Frequency service={service} planes={usage.planes.total()}/>
   <dl class="figures">
     <div><dt>"travelers in 24 h"</dt><dd>"{usage.travelers}"</dd></div>
     <div><dt>"of them connect"</dt><dd>"{usage.connecting}"</dd></div>

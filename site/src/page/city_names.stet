@@ -45,7 +45,7 @@ pub view CityPicker(label: Str, from: CityId? = none, on.pick: CityId) {
 
 // What a drag along the route would say. The forecast is made once, as the row appears.
 view Outlook(route: Route) {
-  var promise = forecast.gain(session.game.airways, :player, route)
+  var promise = forecast.gain(session.game.airways, :player, route, :jet)
   minutes = session.atlas.flight_minutes(route.low, route.high)
 
   <small class="outlook">"{words.duration(minutes)} · {words.promise(@promise)}"</small>

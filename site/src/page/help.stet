@@ -1,7 +1,7 @@
 // The keys, and the page that explains the game.
 import widgets/dialog { Dialog }
 import widgets/shortcuts { Command }
-import ../rules/plane { cabin_seats }
+import ../rules/kinds { Kind }
 import ./attention
 import ./pointer
 import ./session { Pace }
@@ -71,7 +71,7 @@ pub view Help() {
       </li>
       <li>
         <b>"A hub fills planes."</b>
-        " Each new spoke joins a city to all the others. But there are just {cabin_seats} seats, a connection uses two, and a direct flight can steal it."
+        " Each new spoke joins a city to all the others. But there are just {Kind.jet.seats} seats, a connection uses two, and a direct flight can steal it."
       </li>
       <li>
         <b>"Color is destination."</b>

@@ -55,7 +55,7 @@ fn stretch_sketch(from: CityId, event: PointerEvent) {
   target = city_under(event) else from
   route = Route.between(from, target)
   if route is some(offered) and route != @sketch?.route {
-    @promise = forecast.gain(session.game.airways, :player, offered)
+    @promise = forecast.gain(session.game.airways, :player, offered, :jet)
   }
 
   cities = session.atlas.cities

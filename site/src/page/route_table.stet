@@ -65,7 +65,7 @@ fn rows_of(airline: Airline) -> List<Row> {
     usage = try session.traffic.services.get(service)
     Row {
       name: session.atlas.route_name(service.route),
-      planes: usage.planes,
+      planes: usage.planes.total(),
       travelers: usage.travelers,
       full: usage.percent_full(),
     }

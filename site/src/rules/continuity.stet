@@ -90,7 +90,9 @@ pub spec fn has_same(plane: Plane, k: Int, flight: Flight) -> Bool {
   0 <= k < plane.flights.size and is_same_flight(flight, plane.flights[k])
 }
 
-spec fn is_same_plane(before: Plane, after: Plane) -> Bool { after.id == before.id }
+spec fn is_same_plane(before: Plane, after: Plane) -> Bool {
+  (after.id, after.kind) == (before.id, before.kind)
+}
 
 // It may have sold more seats.
 spec fn is_same_flight(was: Flight, now: Flight) -> Bool {

@@ -1,8 +1,7 @@
 // A plane and its flights. Only this file can change them, so the claims here hold whatever the
 // player or the rival does.
 import ./basics { CityId, Minute, Route }
-
-pub const cabin_seats = 24
+import ./kinds { Kind }
 
 // A plane stays on the ground for at least this many minutes between flights.
 pub const turnaround = 30
@@ -15,7 +14,7 @@ pub data Flight {
   arrives: Minute,
   seats: Int,
   sold: Int = 0,
-} where departs < arrives and 0 <= sold <= seats <= cabin_seats
+} where departs < arrives and 0 <= sold <= seats
 
 pub fn Flight.has_room(self) -> Bool {
   claim result == (@sold != @seats)
@@ -30,11 +29,14 @@ pub fn Flight.is_in_the_air(self, now: Minute) -> Bool { @departs <= now < @arri
 // it's spare.
 pub type Plane {
   pub readonly id: Int,
+  pub readonly kind: Kind,
   pub readonly city: CityId,
   pub readonly landed: Minute,
   pub readonly flights: List<Flight> = [],
   pub route: Route? = none,
 }
+  // A flight has all of the plane's own seats for sale, or none.
+  claim every flight in @flights { flight.seats == @kind.seats or flight.seats == 0 }
   // Each flight leaves from where the plane last came down.
   claim every k, flight in @flights {
     flight.from == if k == 0 { @city } else { @flights[k - 1].to }
@@ -48,8 +50,8 @@ pub type Plane {
   }
 
 // A new plane, which is ready to leave `city` at once.
-pub fn Plane.new(id: Int, city: CityId, now: Minute) -> Plane {
-  Plane { id, city, landed: now - turnaround }
+pub fn Plane.new(id: Int, kind: Kind, city: CityId, now: Minute) -> Plane {
+  Plane { id, kind, city, landed: now - turnaround }
 }
 
 // Where and when the plane could begin another flight.
@@ -66,7 +68,7 @@ pub fn Plane.schedule(edit self, to: CityId, earliest: Minute, minutes: Int, is_
 
   (from, free) = @next_free()
   departs = max(earliest, free)
-  seats = if is_for_sale { cabin_seats } else { 0 }
+  seats = if is_for_sale { @kind.seats } else { 0 }
   @flights.push(Flight { from, to, departs, arrives: departs + minutes, seats })
 }
 
@@ -120,5 +122,7 @@ pub proof fn is_never_in_two_places(plane: Plane, now: Minute) {
     }
   }
 
-  claim every flight in plane.flights { flight.sold <= 24 }
+  claim every flight in plane.flights {
+    flight.sold <= if plane.kind == :jet { 24 } else { 10 }
+  }
 }

@@ -1,6 +1,6 @@
 // It flies from city 0 to 1, back to 0, and on to 2.
 fn shuttle() -> Plane {
-  var plane = Plane.new(0, 0, 100)
+  var plane = Plane.new(0, :jet, 0, 100)
   for to in [1, 0, 2] { plane.schedule(to, 0, 60, true) }
   plane
 }
@@ -34,4 +34,14 @@ test "an empty plane that stands down finishes the flight that it's on" {
   var plane = shuttle()
   plane.stand_down(100)
   expect plane.next_free() == (1, 190)
+}
+
+test "a jet has 24 seats for sale, and a commuter has 10" {
+  seats = Kind.all.map(kind => {
+    var plane = Plane.new(0, kind, 0, 100)
+    plane.schedule(1, 0, 60, true)
+    plane.flights[0].seats
+  })
+
+  expect seats == [24, 10]
 }

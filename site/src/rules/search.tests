@@ -6,7 +6,7 @@ pub fn flying(
   arrives: Minute,
   sold: Int = 0,
 ) -> Plane {
-  var plane = Plane.new(0, from, departs)
+  var plane = Plane.new(0, :jet, from, departs)
   plane.schedule(to, departs, arrives - departs, true)
   for _ in 0..sold { plane.sell_seat(0) }
   plane

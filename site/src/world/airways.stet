@@ -5,11 +5,12 @@ import ../rules/basics { Airline, CityId, Minute, Route, day }
 import ../rules/continuity {
   are_replanned, carries_on, carry_on, is_up_to_date, replan_and_carry_on,
 }
+import ../rules/kinds { Kind, Mix }
 import ../rules/market { Market }
 import ../rules/plane { Plane }
 import ./atlas { Atlas }
 import ./demand { Demand }
-import ./dispatch { has_gained, has_lost, planes_on }
+import ./dispatch { has_gained, has_lost, mix_on, planes_on }
 import ./journal { Journal, Landing, are_numbered, is_tally_of }
 import ./shuttle {
   book_and_fly, is_running_evenly, keep_their_times, keep_to_the_map, rejoin, settle_in_time,
@@ -49,9 +50,9 @@ pub fn Airways.new(seed: Int, allowance: Int) -> Airways {
   Airways { demand: Demand.new(map), atlas: map, allowance, rng: random.stream(seed, 1) }
 }
 
-pub fn Airways.routes(self, airline: Airline) -> Map<Route, Int> {
+pub fn Airways.routes(self, airline: Airline) -> Map<Route, Mix> {
   claim every route: Route {
-    (result.get(route) else 0) == planes_on(@market.fleet(airline), route)
+    (result.get(route) else Mix {}) == mix_on(@market.fleet(airline), route)
   }
 
   dispatch.routes(@market.fleet(airline))

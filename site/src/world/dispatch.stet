@@ -2,6 +2,7 @@
 // flights go on sale some hours ahead.
 import ../rules/basics { CityId, Minute, Route, hour }
 import ../rules/continuity { are_replanned, is_promised, is_replanned }
+import ../rules/kinds { Kind, Mix }
 import ../rules/plane { Plane, turnaround }
 import ../rules/turns { turn_of }
 import ./atlas { Atlas }
@@ -16,16 +17,15 @@ part proofs/dispatch
 
 const sales_window = 10 * hour
 
-// How many planes fly each of the airline's routes.
-pub fn routes(fleet: [Plane]) -> Map<Route, Int> {
+// The planes that fly each of the airline's routes.
+pub fn routes(fleet: [Plane]) -> Map<Route, Mix> {
   claim every route: Route {
-    result.get(route)
-      == if planes_on(fleet, route) > 0 { some(planes_on(fleet, route)) } else { none }
+    result.get(route) == if planes_on(fleet, route) > 0 { some(mix_on(fleet, route)) } else { none }
   }
 
-  var found = Map<Route, Int>()
+  var found = Map<Route, Mix>()
   for plane in fleet {
-    if plane.route is some(route) { found.get_or_insert(route, 0) += 1 }
+    if plane.route is some(route) { found.get_or_insert(route, Mix {}).add(plane.kind, 1) }
   }
 
   found
@@ -60,7 +60,7 @@ pub fn assign(
   claim if keep_to_the_map(old fleet, atlas) { keep_to_the_map(fleet, atlas) }
 
   if fleet.size < allowance {
-    var delivered = Plane.new(id, delivery_city(fleet, atlas, route, now), now)
+    var delivered = Plane.new(id, :jet, delivery_city(fleet, atlas, route, now), now)
     delivered.route = route
     fleet.push(delivered)
   } else {
@@ -221,6 +221,14 @@ fn take_turn(edit plane: Plane, atlas: Atlas, route: Route, start: Start, now: M
 // How many planes fly the route, or are spare if it's none.
 pub spec fn planes_on(fleet: [Plane], route: Route?) -> Int {
   fleet.count(plane => plane.route == route)
+}
+
+// The same, by kind.
+pub spec fn mix_on(fleet: [Plane], route: Route?) -> Mix {
+  Mix {
+    jets: fleet.count(plane => plane.route == route and plane.kind == :jet),
+    commuters: fleet.count(plane => plane.route == route and plane.kind == :commuter),
+  }
 }
 
 // The route has one more plane, which was spare or is delivered to one of its ends. No plane that's

@@ -17,11 +17,11 @@ test "an airline can't fly more planes than it's allowed" {
   atlas = Atlas.new(1)
   var fleet = List<Plane>()
   expect [0, 1, 2].map(id => assign(edit fleet, atlas, route, 2, id, 0)) == [true, true, false]
-  expect spare_planes(fleet, 2) == 0 and routes(fleet).get(route) == 2
+  expect spare_planes(fleet, 2) == 0 and routes(fleet).get(route) == Mix { jets: 2 }
 
   expect not withdraw(edit fleet, atlas, elsewhere, 0)
   expect withdraw(edit fleet, atlas, route, 0)
-  expect spare_planes(fleet, 2) == 1 and routes(fleet).get(route) == 1
+  expect spare_planes(fleet, 2) == 1 and routes(fleet).get(route) == Mix { jets: 1 }
 }
 
 test "four planes on a route are evenly spaced" {

@@ -1,7 +1,7 @@
 // Estimates how many travelers a day a network of routes would carry. It goes by average waits in
 // place of a timetable, so it's rough, but it's quick enough to try hundreds of networks.
 import ../rules/basics { Airline, CityId, Route, city_count, day }
-import ../rules/plane { cabin_seats }
+import ../rules/kinds { Kind, Mix }
 import ../rules/trips { connection, max_legs }
 import ./airways { Airways }
 import ./dispatch
@@ -34,8 +34,8 @@ pub fn Forecast.new(airways: Airways, airline: Airline) -> Forecast {
   Forecast { threats }
 }
 
-// `routes` says how many planes fly each.
-pub fn Forecast.travelers(self, airways: Airways, routes: Map<Route, Int>) -> F64 {
+// `routes` says which planes fly each.
+pub fn Forecast.travelers(self, airways: Airways, routes: Map<Route, Mix>) -> F64 {
   links = links_of(airways, routes)
   flows = @flows(airways, links)
   rooms = room_on_links(links, flows)
@@ -45,29 +45,37 @@ pub fn Forecast.travelers(self, airways: Airways, routes: Map<Route, Int>) -> F6
   total
 }
 
-// How many more travelers a day the airline might carry with one more plane on this route.
-pub fn gain(airways: Airways, airline: Airline, route: Route) -> Int {
+// How many more travelers a day the airline might carry with more or fewer planes of a kind on this
+// route. It's below zero for a loss.
+pub fn gain(airways: Airways, airline: Airline, route: Route, kind: Kind, planes: Int = 1) -> Int {
   outlook = Forecast.new(airways, airline)
   routes = airways.routes(airline)
-  more = outlook.travelers(airways, changed(routes, route, 1)) - outlook.travelers(airways, routes)
+  more = outlook.travelers(airways, changed(routes, route, kind, planes))
+    - outlook.travelers(airways, routes)
   more.round().to_int_clamped()
 }
 
 // The same routes, with more or fewer planes on one of them.
-pub fn changed(take routes: Map<Route, Int>, route: Route, planes: Int) -> Map<Route, Int> {
-  routes.get_or_insert(route, 0) += planes
-  routes.retain((_, count) => count > 0)
+pub fn changed(
+  take routes: Map<Route, Mix>,
+  route: Route,
+  kind: Kind,
+  planes: Int,
+) -> Map<Route, Mix> {
+  routes.get_or_insert(route, Mix {}).add(kind, planes)
+  routes.retain((_, mix) => mix.total() > 0)
   routes
 }
 
-fn links_of(airways: Airways, routes: Map<Route, Int>) -> List<Link> {
+fn links_of(airways: Airways, routes: Map<Route, Mix>) -> List<Link> {
   routes.map((route, planes) => {
-    interval = F64(dispatch.round_trip(airways.atlas, route)) / F64(planes)
+    round_trip = F64(dispatch.round_trip(airways.atlas, route))
+    interval = round_trip / F64(planes.total())
     flying = airways.atlas.flight_minutes(route.low, route.high)
     Link {
       route,
       minutes: F64(flying) + interval / 2.0,
-      seats: F64(2 * cabin_seats * day) / interval,
+      seats: F64(2 * planes.seats() * day) / round_trip,
     }
   })
 }

@@ -1,5 +1,6 @@
 import random
 import ./airways { route }
+import ./game { Game, vesper_to }
 
 fn link(a: CityId, b: CityId, minutes: F64) -> Link {
   Link { route: route(a, b), minutes, seats: 100.0 }
@@ -39,4 +40,13 @@ test "on any network, the forecast's trips are the quickest that have three legs
     path = paths[to] else continue
     expect path.minutes == path.links.sum(id => links[id].minutes + 20.0) - 20.0
   }
+}
+
+test "a commuter promises nearly as much as a jet to a small city, and much less to a large one" {
+  game = Game.new(1)
+  [jet, commuter, far_jet, far_commuter] = ["Xanthe", "Dovan"].flat_map(
+    name => Kind.all.map(kind => gain(game.airways, :player, vesper_to(game, name), kind))
+  ) else panic("there are four")
+  expect jet == 115 and 4 * commuter >= 3 * jet
+  expect 0 < 4 * far_commuter < 3 * far_jet
 }

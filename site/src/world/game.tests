@@ -2,6 +2,12 @@ pub fn play_until(edit game: Game, time: Minute) {
   while game.airways.now < time { game.step() }
 }
 
+// The route from the player's home on the first map.
+pub fn vesper_to(game: Game, name: Str) -> Route {
+  high = game.airways.atlas.cities.find_where(city => city.name == name) else panic("no {name}")
+  Route { low: 0, high }
+}
+
 test "both airlines open with nine planes flying and three to spare" {
   game = Game.new(1)
   for airline in Airline.all {

@@ -2,6 +2,7 @@
 // did.
 import random
 import ../rules/basics { hour }
+import ../rules/kinds { Mix }
 import ./airways { Airways, route }
 import ./traffic { Service, Traffic, Usage }
 
@@ -42,7 +43,7 @@ fn Record.land(edit self, airline: Airline, plane: Int, flight: Flight) {
   @landings.push(Landing { airline, flight })
 }
 
-fn Record.usage(self, service: Service, planes: Int, since: Minute) -> Usage {
+fn Record.usage(self, service: Service, planes: Mix, since: Minute) -> Usage {
   booked = @journeys.filter(
     each => each.wish.ready >= since
       and each.airline == service.airline
@@ -84,7 +85,9 @@ test "through three days of orders, each ticket is flown and the figures are the
   (traffic, since) = (Traffic.of(airways), airways.now - day)
   expect traffic.services.size > 10
   for service, usage in traffic.services {
-    planes = airways.market.fleet(service.airline).count(plane => plane.route == service.route)
+    flying = airways.market.fleet(service.airline).filter(plane => plane.route == service.route)
+    jets = flying.count(plane => plane.kind == :jet)
+    planes = Mix { jets, commuters: flying.size - jets }
     expect usage == record.usage(service, planes, since)
   }
 

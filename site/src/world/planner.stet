@@ -1,6 +1,7 @@
 // Decides where an airline's next plane should go. It runs the rival, and the player's autopilot.
 // It takes whichever move the forecast likes best, be that a spoke or a direct flight.
 import ../rules/basics { Airline, CityId, Route, city_count }
+import ../rules/kinds { Mix }
 import ./airways { Airways }
 import ./forecast { Forecast, changed }
 
@@ -17,11 +18,14 @@ pub fn best_move(airways: Airways, airline: Airline) -> Move? {
     return Move { from: none, to: try best_addition(airways, outlook, routes) }
   }
 
-  weakest =
-    try best_of(routes.keys(), route => outlook.travelers(airways, changed(routes, route, -1)))
-  without = changed(routes, weakest, -1)
+  weakest = try best_of(
+    routes.keys(),
+    route => outlook.travelers(airways, changed(routes, route, :jet, -1)),
+  )
+  without = changed(routes, weakest, :jet, -1)
   to = try best_addition(airways, outlook, without)
-  promise = outlook.travelers(airways, changed(without, to, 1)) - outlook.travelers(airways, routes)
+  promise =
+    outlook.travelers(airways, changed(without, to, :jet, 1)) - outlook.travelers(airways, routes)
   if promise < worth_moving { return none }
   Move { from: weakest, to }
 }
@@ -31,11 +35,11 @@ pub fn best_spoke(airways: Airways, airline: Airline, hub: CityId) -> Route? {
   outlook = Forecast.new(airways, airline)
   routes = airways.routes(airline)
   spokes = List.filled_by(city_count, city => Route.between(hub, city)).filter_map(spoke => spoke)
-  best_of(spokes, route => outlook.travelers(airways, changed(routes, route, 1)))
+  best_of(spokes, route => outlook.travelers(airways, changed(routes, route, :jet, 1)))
 }
 
-fn best_addition(airways: Airways, outlook: Forecast, routes: Map<Route, Int>) -> Route? {
-  best_of(candidates(routes), route => outlook.travelers(airways, changed(routes, route, 1)))
+fn best_addition(airways: Airways, outlook: Forecast, routes: Map<Route, Mix>) -> Route? {
+  best_of(candidates(routes), route => outlook.travelers(airways, changed(routes, route, :jet, 1)))
 }
 
 fn best_of(routes: [Route], score: fn(Route) -> F64) -> Route? {
@@ -47,7 +51,7 @@ fn best_of(routes: [Route], score: fn(Route) -> F64) -> Route? {
 
 // Trying all 780 pairs would stall the page. This keeps the routes that are flown already, any from
 // the three busiest airports, and any between the eight largest cities.
-fn candidates(routes: Map<Route, Int>) -> List<Route> {
+fn candidates(routes: Map<Route, Mix>) -> List<Route> {
   var busiest: List<CityId> = List.filled_by(city_count, city => city)
   busiest.sort_by(city => -routes.count((route, _) => route.touches(city)))
 

@@ -17,8 +17,8 @@ test "the forecast is within a fifth of what's really carried" {
 
 test "a small town is worth more as a spoke of the hub than on a route of its own" {
   airways = small_hub()
-  expect forecast.gain(airways, :player, route(0, 12))
-    > 2 * forecast.gain(airways, :player, route(9, 12))
+  expect forecast.gain(airways, :player, route(0, 12), :jet)
+    > 2 * forecast.gain(airways, :player, route(9, 12), :jet)
 }
 
 test "the planner moves a plane off a route that nobody wants" {

@@ -37,7 +37,8 @@ test "a week that's restored on day 3 has its planes and its score, and ends as 
   var game = reloaded(left)
   expect_same(game, left)
   expect game.score() == Score { player: 4_239, rival: 5_376 } and game.take_news() == []
-  expect game.airways.routes(:player).get(alder) == 3 and game.airways.spare_planes(:player) == 8
+  expect game.airways.routes(:player).get(alder)?.jets == 3
+    and game.airways.spare_planes(:player) == 8
   play_until(edit game, 7 * day)
   expect game.score() == Score { player: 10_147, rival: 19_210 }
 }

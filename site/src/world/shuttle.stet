@@ -67,7 +67,7 @@ pub spec fn is_on_sale_until(plane: Plane, time: Int) -> Bool {
 pub spec fn shuttles_from(plane: Plane, first: Int, atlas: Atlas, route: Route) -> Bool {
   every k, flight in plane.flights {
     if k >= first {
-      is_along(flight, atlas, route)
+      is_along(flight, plane, atlas, route)
         and flight.departs == ready_after(plane, k)
         and is_in_turn(flight, plane, atlas, route)
     }
@@ -79,7 +79,7 @@ pub spec fn shuttles_from(plane: Plane, first: Int, atlas: Atlas, route: Route) 
 pub spec fn joins(plane: Plane, kept: Int, limit: Int, atlas: Atlas, route: Route) -> Bool {
   first = if plane.flights.get(kept)?.seats == 0 { kept + 1 } else { kept }
   flight = plane.flights.get(first) else return false
-  is_along(flight, atlas, route)
+  is_along(flight, plane, atlas, route)
     and flight.departs < limit
     and is_in_turn(flight, plane, atlas, route)
     and shuttles_from(plane, first + 1, atlas, route)
@@ -117,11 +117,11 @@ spec fn is_in_turn(flight: Flight, plane: Plane, atlas: Atlas, route: Route) -> 
   turn_of(route, cycle_of(atlas, route), flight.from, flight.departs) == turn(plane, atlas, route)
 }
 
-spec fn is_along(flight: Flight, atlas: Atlas, route: Route) -> Bool {
+spec fn is_along(flight: Flight, plane: Plane, atlas: Atlas, route: Route) -> Bool {
   ((flight.from, flight.to) == (route.low, route.high)
       or (flight.from, flight.to) == (route.high, route.low))
     and flight.arrives == flight.departs + atlas.flight_minutes(route.low, route.high)
-    and flight.seats == 24
+    and flight.seats == plane.kind.seats
 }
 
 // Each of the plane's flights, even an empty one, goes to another city and takes as long as the map

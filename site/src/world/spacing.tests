@@ -3,7 +3,7 @@ import ../rules/basics { Airline, CityId, Minute, Route, city_count, day, hour }
 import ../rules/plane { Flight }
 import ./airways { Airways, route }
 import ./atlas { Atlas }
-import ./game { Game, play_until }
+import ./game { Game, play_until, vesper_to }
 import ./traffic { Service }
 
 const settling_time = 36 * hour
@@ -28,7 +28,7 @@ fn Logbook.new(airways: Airways) -> Logbook {
 }
 
 fn Logbook.note_change(edit self, airways: Airways, airline: Airline, changed: Route) {
-  planes = airways.routes(airline).get(changed) else 0
+  planes = airways.routes(airline).get(changed)?.total() else 0
   @changes.get_or_insert(Service { airline, route: changed }, []).push((airways.now, planes))
 }
 
@@ -94,11 +94,6 @@ fn Logbook.expect_settled(self, airways: Airways) -> List<Spell> {
   spells
 }
 
-// The route from the player's home on the first map.
-fn vesper_to(game: Game, name: Str) -> Route {
-  route(0, game.airways.atlas.cities.find_where(city => city.name == name) else panic("no {name}"))
-}
-
 fn add(edit game: Game, name: Str, planes: Int) {
   for _ in 0..planes { expect game.add_plane(vesper_to(game, name)) }
 }
@@ -107,7 +102,7 @@ fn take_off(edit game: Game, name: Str) { expect game.remove_plane(vesper_to(gam
 
 fn expect_even_on_day_4(take game: Game, name: Str, planes: Int, round_trip: Int) {
   service = Service { airline: :player, route: vesper_to(game, name) }
-  expect game.airways.routes(:player).get(service.route) == planes
+  expect game.airways.routes(:player).get(service.route)?.total() == planes
 
   var log = Logbook.new(game.airways)
   log.play_until(edit game, 4 * day)

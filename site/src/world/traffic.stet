@@ -1,8 +1,9 @@
 // The last day's journeys, added up by route and by city.
 import ../rules/basics { Airline, Route, city_count }
+import ../rules/kinds { Mix }
 import ../rules/market { Tally }
 import ./airways { Airways }
-import ./dispatch { planes_on }
+import ./dispatch { mix_on }
 import ./journal { Journey, is_tally_of }
 
 // One airline's flying between two cities.
@@ -11,7 +12,7 @@ pub data Service { airline: Airline, route: Route }
 // `connecting` counts the travelers for whom the route is only part of the way. `sold` and `seats`
 // are those of the flights that have landed.
 pub data Usage {
-  planes: Int = 0,
+  planes: Mix = Mix {},
   travelers: Int = 0,
   connecting: Int = 0,
   sold: Int = 0,
@@ -139,8 +140,8 @@ spec fn has_the_planes(services: Map<Service, Usage>, airways: Airways) -> Bool 
 }
 
 spec fn has_planes(services: Map<Service, Usage>, airways: Airways, service: Service) -> Bool {
-  (services.get(service)?.planes else 0)
-    == planes_on(airways.market.fleet(service.airline), service.route)
+  (services.get(service)?.planes else Mix {})
+    == mix_on(airways.market.fleet(service.airline), service.route)
 }
 
 spec fn has_listed(

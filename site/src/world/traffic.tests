@@ -25,7 +25,7 @@ test "a closed route is listed until its last sold flight has landed" {
   service = Service { airline: :rival, route: route(1, 2) }
   run_for(edit airways, 5 * hour)
   airways.remove_plane(:rival, service.route)
-  expect Traffic.of(airways).services.get(service)?.planes == 0
+  expect Traffic.of(airways).services.get(service)?.planes == Mix {}
   run_for(edit airways, 12 * hour)
   expect not Traffic.of(airways).services.has(service)
 }
