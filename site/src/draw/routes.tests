@@ -11,9 +11,9 @@ test "touching a route lights just the others on the map that share a traveler w
 ) {
   set_time_limit(120s)
   var airways = small_hub()
-  airways.add_plane(:player, route(opened, 6))
+  airways.add_plane(:player, route(opened, 6), :jet)
   run_for(edit airways, 6 * hour)
-  airways.remove_plane(:player, route(0, closed))
+  airways.remove_plane(:player, route(0, closed), :jet)
   run_for(edit airways, pause)
 
   traffic = Traffic.of(airways)

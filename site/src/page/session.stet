@@ -43,7 +43,7 @@ pub data Bulletin { key id: Int, time: Minute, news: News }
 pub var bulletins: List<Bulletin> = []
 pub var is_showing_result = false
 
-pub live spare_planes = @game.airways.spare_planes(:player)
+pub live spare_planes = @game.airways.spare_planes(:player).jets
 
 task restore_week {
   restored = keeping.restore() else return
@@ -81,7 +81,7 @@ pub fn set_autopilot(is_on: Bool) {
 // Returns false if there's no spare plane.
 pub fn add_plane(route: Route) -> ignorable Bool {
   @has_begun = true
-  is_added = @game.add_plane(route)
+  is_added = @game.add_plane(route, :jet)
   keeping.save(@game)
   if not is_added {
     toasts.show("You have no spare plane. Take one off another route.", kind: :warning)
@@ -92,7 +92,7 @@ pub fn add_plane(route: Route) -> ignorable Bool {
 }
 
 pub fn remove_plane(route: Route) {
-  @game.remove_plane(route)
+  @game.remove_plane(route, :jet)
   keeping.save(@game)
   refresh_figures()
 }

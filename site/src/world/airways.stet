@@ -16,9 +16,10 @@ import ./shuttle {
   book_and_fly, is_running_evenly, keep_their_times, keep_to_the_map, rejoin, settle_in_time,
   stays_even,
 }
+import ./spares
 import ./travelers
 
-// `allowance` is how many planes each airline may have. No plane has yet had `next_id`, or any id
+// `allowance` is how many jets each airline may have. No plane has yet had `next_id`, or any id
 // after it.
 pub type Airways {
   pub readonly atlas: Atlas,
@@ -58,37 +59,37 @@ pub fn Airways.routes(self, airline: Airline) -> Map<Route, Mix> {
   dispatch.routes(@market.fleet(airline))
 }
 
-pub fn Airways.spare_planes(self, airline: Airline) -> Int {
-  // The panel shows a spare plane just when there's one to be had.
-  claim 0 <= result <= @allowance
-  claim result == @allowance - @market.fleet(airline).size + planes_on(@market.fleet(airline), none)
-
-  dispatch.spare_planes(@market.fleet(airline), @allowance)
+pub fn Airways.spare_planes(self, airline: Airline) -> Mix {
+  spares.of(@market.fleet(airline), @allowance)
 }
 
-// Returns false if the airline has no spare plane.
-pub fn Airways.add_plane(edit self, airline: Airline, route: Route) -> ignorable Bool {
-  claim has_added(old self, self, airline, route, result)
+// When a plane of this kind could be added. It's none if the airline hasn't enough to spare.
+pub fn Airways.can_add_from(self, airline: Airline, kind: Kind) -> Minute? {
+  spares.ready_from(@market.fleet(airline), @allowance, kind, @now)
+}
 
-  is_added = dispatch.assign(
-    edit @market.fleet_to_change(airline),
-    @atlas,
-    route,
-    @allowance,
-    @next_id,
-    @now,
-  )
+// Returns false if the airline has no spare plane of that kind, and can't trade for one.
+pub fn Airways.add_plane(edit self, airline: Airline, route: Route, kind: Kind) -> ignorable Bool {
+  claim has_added(old self, self, airline, route, kind, result)
+
+  edit fleet = @market.fleet_to_change(airline)
+  is_added = dispatch.assign(edit fleet, @atlas, route, kind, @allowance, @next_id, @now)
   if is_added { @next_id += 1 }
   proof stays_even((old self).market.fleet(airline), @market.fleet(airline), @atlas, route)
   proof replan_and_carry_on((old self).market.fleet(airline), @market.fleet(airline), @now)
   is_added
 }
 
-// Returns false if the airline doesn't fly the route.
-pub fn Airways.remove_plane(edit self, airline: Airline, route: Route) -> ignorable Bool {
-  claim has_removed(old self, self, airline, route, result)
+// Returns false if the airline has no plane of that kind on the route.
+pub fn Airways.remove_plane(
+  edit self,
+  airline: Airline,
+  route: Route,
+  kind: Kind,
+) -> ignorable Bool {
+  claim has_removed(old self, self, airline, route, kind, result)
 
-  is_removed = dispatch.withdraw(edit @market.fleet_to_change(airline), @atlas, route, @now)
+  is_removed = dispatch.withdraw(edit @market.fleet_to_change(airline), @atlas, route, kind, @now)
   proof stays_even((old self).market.fleet(airline), @market.fleet(airline), @atlas, route)
   proof replan_and_carry_on((old self).market.fleet(airline), @market.fleet(airline), @now)
   is_removed
@@ -148,7 +149,8 @@ fn fly(
 
 // The fleet is within its allowance, and each of its planes has landed when it was due to.
 spec fn is_in_order(fleet: [Plane], allowance: Int, now: Minute) -> Bool {
-  fleet.size <= allowance and every plane in fleet { is_up_to_date(plane, now) }
+  fleet.sum(plane => plane.kind.halves) <= 2 * allowance
+    and every plane in fleet { is_up_to_date(plane, now) }
 }
 
 // A minute has passed at most, no journey has been rewritten, and each plane of either airline has
@@ -168,10 +170,11 @@ pub spec fn has_added(
   after: Airways,
   airline: Airline,
   route: Route,
+  kind: Kind,
   is_obeyed: Bool,
 ) -> Bool {
   (was, now) = (before.market.fleet(airline), after.market.fleet(airline))
-  is_obeyed == (was.size < before.allowance or planes_on(was, none) > 0)
+  is_obeyed == (before.can_add_from(airline, kind) == before.now)
     and (if is_obeyed {
       has_gained(was, now, route) and rejoin(was, now, before.atlas, route, before.now)
     } else {
@@ -180,18 +183,20 @@ pub spec fn has_added(
     and is_replanned_by(before, after, airline)
 }
 
-// The order is obeyed just if the airline flies the route.
+// The order is obeyed just if the airline has a plane of that kind on the route.
 pub spec fn has_removed(
   before: Airways,
   after: Airways,
   airline: Airline,
   route: Route,
+  kind: Kind,
   is_obeyed: Bool,
 ) -> Bool {
   (was, now) = (before.market.fleet(airline), after.market.fleet(airline))
-  is_obeyed == (planes_on(was, route) > 0)
+  is_obeyed == (mix_on(was, route).count(kind) > 0)
     and (if is_obeyed {
-      has_lost(was, now, route, before.now) and rejoin(was, now, before.atlas, route, before.now)
+      has_lost(was, now, route, kind, before.now)
+        and rejoin(was, now, before.atlas, route, before.now)
     } else {
       now == was
     })

@@ -9,8 +9,8 @@ pub fn run_for(edit airways: Airways, minutes: Int) {
 // The player flies from city 0 to cities 1 to 5, and the rival from 1 to 2.
 pub fn small_hub() -> Airways {
   var airways = Airways.new(1, 6)
-  for spoke in 1..=5 { airways.add_plane(:player, route(0, spoke)) }
-  airways.add_plane(:rival, route(1, 2))
+  for spoke in 1..=5 { airways.add_plane(:player, route(0, spoke), :jet) }
+  airways.add_plane(:rival, route(1, 2), :jet)
   airways
 }
 
@@ -34,7 +34,7 @@ test "a hub's planes carry strangers who are bound for its other spokes" {
 
 test "airlines that fly the same timetable take turns, by the traveler's number" {
   var airways = Airways.new(1, 1)
-  for airline in Airline.all { airways.add_plane(airline, route(0, 1)) }
+  for airline in Airline.all { airways.add_plane(airline, route(0, 1), :jet) }
   run_for(edit airways, 6 * hour)
   flown = airways.journal.journeys.into_list().filter(journey => journey.airline is not none)
 
@@ -56,8 +56,8 @@ type Order = add(Airline, BigCity, BigCity) | remove(Airline, BigCity, BigCity) 
 
 fn obey(edit airways: Airways, order: Order) {
   match order {
-    :add(airline, a, b) => airways.add_plane(airline, Route.between(a, b) else return)
-    :remove(airline, a, b) => airways.remove_plane(airline, Route.between(a, b) else return)
+    :add(airline, a, b) => airways.add_plane(airline, Route.between(a, b) else return, :jet)
+    :remove(airline, a, b) => airways.remove_plane(airline, Route.between(a, b) else return, :jet)
     :wait(minutes) => run_for(edit airways, minutes)
   }
 }
@@ -75,7 +75,7 @@ test "whatever the airlines do, each seat that's sold is flown, by the traveler 
   for order in orders[..min(orders.size, 12)] {
     obey(edit airways, order)
     run_for(edit airways, 5)
-    for airline in Airline.all { expect 0 <= airways.spare_planes(airline) <= 6 }
+    for airline in Airline.all { expect 0 <= airways.spare_planes(airline).jets <= 6 }
   }
 
   var unclaimed = Map<Text, Int>()

@@ -22,8 +22,8 @@ test "a cabin keeps its own travelers when a second plane leaves with it" {
   var game = Game.new(1)
   service = Service { airline: :player, route: route(0, 1) }
   play_until(edit game, 24 * hour)
-  game.remove_plane(service.route)
-  game.add_plane(service.route)
+  game.remove_plane(service.route, :jet)
+  game.add_plane(service.route, :jet)
 
   var earlier = Cabin.of(game.airways, service) else panic("no flight"), was_doubled = false
   for _ in 0..6 * hour {

@@ -12,6 +12,7 @@ import ./shuttle {
   is_evenly_spaced, is_on_sale_until, last_city, last_minute, ready_after, settle_in_time,
   settles_in_time, shuttles_from, turn, turns_on,
 }
+import ./spares
 
 part proofs/dispatch
 
@@ -31,53 +32,68 @@ pub fn routes(fleet: [Plane]) -> Map<Route, Mix> {
   found
 }
 
-// `allowance` is how many planes the airline may have. Those that it hasn't used yet aren't in its
-// fleet, and are delivered to wherever they're first needed.
-pub fn spare_planes(fleet: [Plane], allowance: Int) -> Int {
-  claim result == allowance - fleet.size + planes_on(fleet, none)
-
-  allowance - fleet.count(plane => plane.route is not none)
-}
-
-// Puts a spare plane on the route, or returns false if there isn't one. A new plane gets the `id`.
+// Puts a spare plane on the route, trading for one if it has to. Returns false if it can't. A new
+// plane gets the `id`.
 pub fn assign(
   edit fleet: List<Plane>,
   atlas: Atlas,
   route: Route,
+  kind: Kind,
   allowance: Int,
   id: Int,
   now: Minute,
 ) -> Bool {
-  claim fleet.size <= max(old fleet.size, allowance)
-  claim result == (old fleet.size < allowance or planes_on(old fleet, none) > 0)
-  claim if result { has_gained(old fleet, fleet, route) } else { fleet == old fleet }
-  claim if result {
-    is_spaced_out(fleet, atlas, route, now) and rejoin(old fleet, fleet, atlas, route, now)
-  }
-
-  claim are_replanned(old fleet, fleet, now)
+  claim if not result { fleet == old fleet }
+  claim if result { is_spaced_out(fleet, atlas, route, now) }
   claim if settle_in_time(old fleet, now) { settle_in_time(fleet, now) }
   claim if keep_to_the_map(old fleet, atlas) { keep_to_the_map(fleet, atlas) }
 
-  if fleet.size < allowance {
-    var delivered = Plane.new(id, :jet, delivery_city(fleet, atlas, route, now), now)
-    delivered.route = route
-    fleet.push(delivered)
+  if spares.ready_from(fleet, allowance, kind, now) != now { return false }
+  if spares.of(fleet, allowance).count(kind) == 0 {
+    spares.trade_for(edit fleet, kind)
+    deliver(edit fleet, atlas, route, kind, id, now)
+  } else if spares.undelivered(fleet, allowance).count(kind) > 0 {
+    deliver(edit fleet, atlas, route, kind, id, now)
   } else {
-    chosen =
-      soonest(fleet, none, plane => readiness(plane, atlas, route, now).soonest()) else return false
-    fleet[chosen].route = route
+    recall(edit fleet, atlas, route, kind, now)
   }
 
-  space_out(edit fleet, atlas, route, now)
   true
 }
 
-// Takes off the route the plane that's free soonest, or returns false if none flies it.
-pub fn withdraw(edit fleet: List<Plane>, atlas: Atlas, route: Route, now: Minute) -> Bool {
+// Brings a new plane to the route.
+fn deliver(edit fleet: List<Plane>, atlas: Atlas, route: Route, kind: Kind, id: Int, now: Minute) {
+  claim has_gained(old fleet, fleet, route) and are_replanned(old fleet, fleet, now)
+  claim is_spaced_out(fleet, atlas, route, now) and rejoin(old fleet, fleet, atlas, route, now)
+
+  var delivered = Plane.new(id, kind, delivery_city(fleet, atlas, route, now), now)
+  delivered.route = route
+  fleet.push(delivered)
+  space_out(edit fleet, atlas, route, now)
+}
+
+// Of the spare planes that have flown before, sends the one that can start soonest.
+fn recall(edit fleet: List<Plane>, atlas: Atlas, route: Route, kind: Kind, now: Minute) {
+  claim has_gained(old fleet, fleet, route) and are_replanned(old fleet, fleet, now)
+  claim is_spaced_out(fleet, atlas, route, now) and rejoin(old fleet, fleet, atlas, route, now)
+
+  chosen = soonest(fleet, none, kind, plane => readiness(plane, atlas, route, now).soonest())
+    else panic("there's a spare plane")
+  fleet[chosen].route = route
+  space_out(edit fleet, atlas, route, now)
+}
+
+// Takes off the route the plane of that kind that's free soonest, or returns false if it has none.
+pub fn withdraw(
+  edit fleet: List<Plane>,
+  atlas: Atlas,
+  route: Route,
+  kind: Kind,
+  now: Minute,
+) -> Bool {
   claim fleet.size == old fleet.size
-  claim result == (planes_on(old fleet, route) > 0)
-  claim if result { has_lost(old fleet, fleet, route, now) } else { fleet == old fleet }
+  claim result == (mix_on(old fleet, route).count(kind) > 0)
+  claim if result { has_lost(old fleet, fleet, route, kind, now) } else { fleet == old fleet }
   claim if result {
     is_spaced_out(fleet, atlas, route, now) and rejoin(old fleet, fleet, atlas, route, now)
   }
@@ -86,7 +102,7 @@ pub fn withdraw(edit fleet: List<Plane>, atlas: Atlas, route: Route, now: Minute
   claim if settle_in_time(old fleet, now) { settle_in_time(fleet, now) }
   claim if keep_to_the_map(old fleet, atlas) { keep_to_the_map(fleet, atlas) }
 
-  chosen = soonest(fleet, route, plane => release(plane, now).1) else return false
+  chosen = soonest(fleet, route, kind, plane => release(plane, now).1) else return false
   fleet[chosen].stand_down(now)
   space_out(edit fleet, atlas, route, now)
   true
@@ -130,9 +146,9 @@ fn places_of(fleet: [Plane], route: Route?) -> List<Int> {
   List.filled_by(fleet.size, k => k).filter(k => fleet[k].route == route)
 }
 
-// Of those planes, the one with the earliest time.
-fn soonest(fleet: [Plane], route: Route?, time: fn(Plane) -> Minute) -> Int? {
-  places_of(fleet, route).min_by(k => time(fleet[k]))
+// Of those planes, the one of this kind that has the earliest time.
+fn soonest(fleet: [Plane], route: Route?, kind: Kind, time: fn(Plane) -> Minute) -> Int? {
+  places_of(fleet, route).filter(k => fleet[k].kind == kind).min_by(k => time(fleet[k]))
 }
 
 // Gives every plane on the route a new turn, so that they're evenly spaced.
@@ -249,27 +265,35 @@ pub spec fn has_gained(before: [Plane], after: [Plane], route: Route) -> Bool {
     }
 }
 
-// The route has one plane fewer, which is now spare. No plane that was elsewhere has changed in any
-// way.
-pub spec fn has_lost(before: [Plane], after: [Plane], route: Route, now: Minute) -> Bool {
+// The route has one plane fewer, which is of this kind and is now spare. No plane that was
+// elsewhere has changed in any way.
+pub spec fn has_lost(
+  before: [Plane],
+  after: [Plane],
+  route: Route,
+  kind: Kind,
+  now: Minute,
+) -> Bool {
   planes_on(after, route) == planes_on(before, route) - 1
     and after.size == before.size
     and every k, plane in before {
       if plane.route == route {
-        after[k].route == route or is_let_go(plane, after[k], before, now)
+        after[k].route == route or plane.kind == kind and is_let_go(plane, after[k], before, now)
       } else {
         after[k] == plane
       }
     }
 }
 
-// The plane is spare, and has only the flights that it must finish. No other plane of its route
-// would have been free any sooner.
+// The plane is spare, and has only the flights that it must finish. No other plane of its kind on
+// its route would have been free any sooner.
 spec fn is_let_go(before: Plane, after: Plane, fleet: [Plane], now: Minute) -> Bool {
   after.route is none
     and after.flights == before.flights[..owed(before, now)]
     and every other in fleet {
-      if other.route == before.route { free_at(before, now) <= free_at(other, now) }
+      if other.route == before.route and other.kind == before.kind {
+        free_at(before, now) <= free_at(other, now)
+      }
     }
 }
 

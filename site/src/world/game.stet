@@ -4,6 +4,7 @@ import json { Json }
 import random { Rng }
 import ../rules/basics { Airline, CityId, Minute, Route, day, hour }
 import ../rules/continuity { replan_and_carry_on }
+import ../rules/kinds { Kind }
 import ../rules/market { Tally }
 import ./airways { Airways, follow, has_added, has_removed, is_replanned_by }
 import ./journal { Journey }
@@ -27,7 +28,7 @@ pub type News = delivery | festival(CityId) | moved(Airline, Move) | season_over
 pub data Score { player: Int, rival: Int }
 
 // Something that the player did, and in which minute.
-pub type Command = add_plane(Route) | remove_plane(Route) | autopilot(Bool)
+pub type Command = add_plane(Route, Kind) | remove_plane(Route, Kind) | autopilot(Bool)
 pub data Order { time: Minute, command: Command }
 Command is Json
 Order is Json
@@ -47,7 +48,7 @@ pub type Game {
   // Each midnight of the season has its score, which counts everyone who had booked by then.
   claim @midnights.size == min(@airways.now / day, 7)
     and every k, score in @midnights { is_score_at(score, @airways.journal.history, (k + 1) * day) }
-  // Twelve planes, and at most one more in each eight hours from the first midnight, up to thirty.
+  // Twelve jets, and at most one more in each eight hours from the first midnight, up to thirty.
   claim @airways.allowance <= min(10 + @airways.now / (8 * hour), 30)
   // The airways are never swapped for others, in which the planes might be elsewhere.
   claim every method { follow(old @airways, @airways) }
@@ -63,7 +64,7 @@ pub fn Game.new(seed: Int) -> Game {
   for _ in 0..opening_routes {
     for airline in Airline.all {
       spoke = planner.best_spoke(opening, airline, home_of(airline)) else continue
-      opening.add_plane(airline, spoke)
+      opening.add_plane(airline, spoke, :jet)
     }
   }
 
@@ -77,20 +78,20 @@ pub fn home_of(airline: Airline) -> CityId {
 }
 
 // The player's orders. These two return false if they can't be obeyed.
-pub fn Game.add_plane(edit self, route: Route) -> ignorable Bool {
-  claim has_added(old @airways, @airways, :player, route, result)
-  claim has_noted(old self, self, :add_plane(route))
+pub fn Game.add_plane(edit self, route: Route, kind: Kind) -> ignorable Bool {
+  claim has_added(old @airways, @airways, :player, route, kind, result)
+  claim has_noted(old self, self, :add_plane(route, kind))
 
-  @orders.push(Order { time: @airways.now, command: :add_plane(route) })
-  @airways.add_plane(:player, route)
+  @orders.push(Order { time: @airways.now, command: :add_plane(route, kind) })
+  @airways.add_plane(:player, route, kind)
 }
 
-pub fn Game.remove_plane(edit self, route: Route) -> ignorable Bool {
-  claim has_removed(old @airways, @airways, :player, route, result)
-  claim has_noted(old self, self, :remove_plane(route))
+pub fn Game.remove_plane(edit self, route: Route, kind: Kind) -> ignorable Bool {
+  claim has_removed(old @airways, @airways, :player, route, kind, result)
+  claim has_noted(old self, self, :remove_plane(route, kind))
 
-  @orders.push(Order { time: @airways.now, command: :remove_plane(route) })
-  @airways.remove_plane(:player, route)
+  @orders.push(Order { time: @airways.now, command: :remove_plane(route, kind) })
+  @airways.remove_plane(:player, route, kind)
 }
 
 pub fn Game.set_autopilot(edit self, is_on: Bool) {
@@ -105,8 +106,8 @@ pub fn Game.obey(edit self, command: Command) {
   claim has_noted(old self, self, command)
 
   match command {
-    :add_plane(route) => @add_plane(route)
-    :remove_plane(route) => @remove_plane(route)
+    :add_plane(route, kind) => @add_plane(route, kind)
+    :remove_plane(route, kind) => @remove_plane(route, kind)
     :autopilot(is_on) => @set_autopilot(is_on)
   }
 }
@@ -177,8 +178,8 @@ fn Game.plan(edit self, airline: Airline) {
   claim is_replanned_by(old @airways, @airways, airline)
 
   move = planner.best_move(@airways, airline) else return
-  if move.from is some(route) { @airways.remove_plane(airline, route) }
-  @airways.add_plane(airline, move.to)
+  if move.from is some(route) { @airways.remove_plane(airline, route, :jet) }
+  @airways.add_plane(airline, move.to, :jet)
   @news.push(:moved(airline, move))
   spec (before, after) = (old @airways.market, @airways.market)
   proof replan_and_carry_on(before.fleet(airline), after.fleet(airline), @airways.now)

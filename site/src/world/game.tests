@@ -1,3 +1,5 @@
+import ../rules/kinds { Mix }
+
 pub fn play_until(edit game: Game, time: Minute) {
   while game.airways.now < time { game.step() }
 }
@@ -8,10 +10,10 @@ pub fn vesper_to(game: Game, name: Str) -> Route {
   Route { low: 0, high }
 }
 
-test "both airlines open with nine planes flying and three to spare" {
+test "both airlines open with nine jets flying and three to spare" {
   game = Game.new(1)
   for airline in Airline.all {
-    expect game.airways.spare_planes(airline) == 3
+    expect game.airways.spare_planes(airline) == Mix { jets: 3 }
     expect game.airways.market.tally.carried_by(airline) > 200
   }
 }
@@ -21,7 +23,7 @@ test "the rival puts its planes to work, and leaves the player's alone" {
   before = game.airways.routes(:player)
   play_until(edit game, day + 4 * hour)
   expect game.airways.allowance == 13
-  expect game.airways.spare_planes(:rival) == 0
+  expect game.airways.spare_planes(:rival) == Mix {}
   expect game.airways.routes(:player) == before
 }
 
@@ -62,7 +64,7 @@ test "the autopilot is a match for the rival" {
 test "a plane that's added by mistake is the one that comes off again, since it has sold nothing" {
   var game = Game.new(1)
   zenna = Route { low: 0, high: 9 }
-  expect game.add_plane(zenna) and game.remove_plane(zenna)
+  expect game.add_plane(zenna, :jet) and game.remove_plane(zenna, :jet)
 
   // The opening's nine planes come first in the fleet.
   expect game.airways.market.player_fleet.find_where(plane => plane.route is none) == 9
@@ -71,13 +73,13 @@ test "a plane that's added by mistake is the one that comes off again, since it 
 test "the player's orders are on record, with their minutes, and the planners' moves aren't" {
   var game = Game.new(1)
   zenna = Route { low: 0, high: 9 }
-  game.add_plane(zenna)
+  game.add_plane(zenna, :jet)
   game.set_autopilot(true)
   play_until(edit game, 23 * hour)
-  game.remove_plane(zenna)
+  game.remove_plane(zenna, :jet)
   expect game.orders == [
-    Order { time: 19 * hour, command: :add_plane(zenna) },
+    Order { time: 19 * hour, command: :add_plane(zenna, :jet) },
     Order { time: 19 * hour, command: :autopilot(true) },
-    Order { time: 23 * hour, command: :remove_plane(zenna) },
+    Order { time: 23 * hour, command: :remove_plane(zenna, :jet) },
   ]
 }

@@ -72,9 +72,9 @@ test "through three days of orders, each ticket is flown and the figures are the
     for _ in 0..rng.below(hour) { record.watch_a_minute(edit airways) }
     chosen = Route.between(rng.below(7), rng.below(7)) else continue
     airline = Airline.all[rng.below(2)]
-    if rng.below(3) == 0 or not airways.add_plane(airline, chosen) {
+    if rng.below(3) == 0 or not airways.add_plane(airline, chosen, :jet) {
       flown = airways.routes(airline).keys()
-      if not flown.is_empty() { airways.remove_plane(airline, flown[rng.below(flown.size)]) }
+      if not flown.is_empty() { airways.remove_plane(airline, flown[rng.below(flown.size)], :jet) }
     }
   }
 

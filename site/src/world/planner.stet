@@ -14,7 +14,7 @@ pub data Move { from: Route?, to: Route }
 pub fn best_move(airways: Airways, airline: Airline) -> Move? {
   outlook = Forecast.new(airways, airline)
   routes = airways.routes(airline)
-  if airways.spare_planes(airline) > 0 {
+  if airways.spare_planes(airline).jets > 0 {
     return Move { from: none, to: try best_addition(airways, outlook, routes) }
   }
 

@@ -23,7 +23,7 @@ test "a small town is worth more as a spoke of the hub than on a route of its ow
 
 test "the planner moves a plane off a route that nobody wants" {
   var airways = small_hub()
-  airways.add_plane(:player, route(38, 39))
+  airways.add_plane(:player, route(38, 39), :jet)
   expect best_move(airways, :player)?.from == route(38, 39)
 }
 

@@ -32,13 +32,13 @@ test "a week that's restored on day 3 has its planes and its score, and ends as 
   set_time_limit(120s)
   var left = Game.new(1)
   expect left.airways.atlas.route_name(alder) == "Vesper – Alder"
-  left.add_plane(alder)
+  left.add_plane(alder, :jet)
   play_until(edit left, 2 * day + 21 * hour)
   var game = reloaded(left)
   expect_same(game, left)
   expect game.score() == Score { player: 4_239, rival: 5_376 } and game.take_news() == []
   expect game.airways.routes(:player).get(alder)?.jets == 3
-    and game.airways.spare_planes(:player) == 8
+    and game.airways.spare_planes(:player).jets == 8
   play_until(edit game, 7 * day)
   expect game.score() == Score { player: 10_147, rival: 19_210 }
 }
@@ -52,8 +52,8 @@ type Step = add(BigCity, BigCity) | remove(BigCity, BigCity) | autopilot(Bool) |
 fn take_steps(edit game: Game, steps: [Step]) {
   for step in steps {
     match step {
-      :add(a, b) => game.add_plane(Route.between(a, b) else continue)
-      :remove(a, b) => game.remove_plane(Route.between(a, b) else continue)
+      :add(a, b) => game.add_plane(Route.between(a, b) else continue, :jet)
+      :remove(a, b) => game.remove_plane(Route.between(a, b) else continue, :jet)
       :autopilot(is_on) => game.set_autopilot(is_on)
       :wait(minutes) => play_until(edit game, game.airways.now + minutes)
     }
@@ -81,8 +81,8 @@ test "orders in the minutes of a delivery, a festival and the autopilot's moves 
   for time in [22 * hour - 1, 22 * hour, day - 1, day, day + 1] {
     play_until(edit left, time)
     left.set_autopilot(not left.has_autopilot)
-    left.remove_plane(zenna)
-    left.add_plane(alder)
+    left.remove_plane(zenna, :jet)
+    left.add_plane(alder, :jet)
     expect_same(reloaded(left), left)
   }
 }
@@ -91,23 +91,23 @@ test "a week is kept up to its last midnight, and nothing after that is" {
   set_time_limit(120s)
   var left = Game.new(1)
   play_until(edit left, 7 * day - 1)
-  left.add_plane(zenna)
+  left.add_plane(zenna, :jet)
   left.step()
   game = reloaded(left)
   expect_same(game, left)
   expect game.is_over()
 
   var ordered = copy left
-  ordered.add_plane(zenna)
+  ordered.add_plane(zenna, :jet)
   left.step()
   expect write(ordered) is none and write(left) is none
 }
 
 fn a_week() -> SavedWeek {
   var game = Game.new(1)
-  game.add_plane(zenna)
+  game.add_plane(zenna, :jet)
   play_until(edit game, 20 * hour)
-  game.remove_plane(alder)
+  game.remove_plane(alder, :jet)
   play_until(edit game, 21 * hour)
   json.decode<SavedWeek>(text_of(game))
 }
@@ -128,7 +128,7 @@ test "a week isn't restored if any part of it has been changed" {
     SavedWeek { ..week, orders: [second, first] },
     SavedWeek { ..week, orders: [Order { ..first, time: 0 }, second] },
     SavedWeek { ..week, orders: [first, Order { ..second, time: Int.max_value() }] },
-    SavedWeek { ..week, orders: [first, Order { ..second, command: :remove_plane(zenna) }] },
+    SavedWeek { ..week, orders: [first, Order { ..second, command: :remove_plane(zenna, :jet) }] },
     SavedWeek { ..week, orders: [first, second, Order { ..second, command: :autopilot(true) }] },
   ] {
     expect (changed, restore(json.encode(changed)) is none) == (changed, true)
@@ -144,4 +144,13 @@ test "nonsense, a week that's cut short, and a route that isn't on the map aren'
 
 test "a week on a map that isn't dealt isn't restored" {
   expect restore(text_of(Game.new(2))) is none
+}
+
+test "a week that was saved before there were commuters isn't restored" {
+  untouched = `{"rules":3739332300,"seed":1,"orders":[],"now":1140,"fingerprint":3489714665}`
+  played = `{"rules":3739332300,"seed":1,"orders":[`
+    + `{"time":1140,"command":{"add_plane":{"low":0,"high":9}}},`
+    + `{"time":1200,"command":{"remove_plane":{"low":0,"high":1}}}`
+    + `],"now":1260,"fingerprint":2043943513}`
+  expect restore(untouched) is none and restore(played) is none
 }

@@ -95,10 +95,10 @@ fn Logbook.expect_settled(self, airways: Airways) -> List<Spell> {
 }
 
 fn add(edit game: Game, name: Str, planes: Int) {
-  for _ in 0..planes { expect game.add_plane(vesper_to(game, name)) }
+  for _ in 0..planes { expect game.add_plane(vesper_to(game, name), :jet) }
 }
 
-fn take_off(edit game: Game, name: Str) { expect game.remove_plane(vesper_to(game, name)) }
+fn take_off(edit game: Game, name: Str) { expect game.remove_plane(vesper_to(game, name), :jet) }
 
 fn expect_even_on_day_4(take game: Game, name: Str, planes: Int, round_trip: Int) {
   service = Service { airline: :player, route: vesper_to(game, name) }
@@ -247,10 +247,10 @@ fn Logbook.obey(edit self, edit airways: Airways, order: Order) {
   routes = [route(0, 1), route(0, 2), route(1, 2), longest_route(airways.atlas)]
   match order {
     :add(airline, pair, planes) => for _ in 0..planes {
-      if airways.add_plane(airline, routes[pair]) { @note_change(airways, airline, routes[pair]) }
+      if airways.add_plane(airline, routes[pair], :jet) { @note_change(airways, airline, routes[pair]) }
     }
     :take_off(airline, pair, planes) => for _ in 0..planes {
-      if airways.remove_plane(airline, routes[pair]) {
+      if airways.remove_plane(airline, routes[pair], :jet) {
         @note_change(airways, airline, routes[pair])
       }
     }

@@ -24,7 +24,7 @@ test "a closed route is listed until its last sold flight has landed" {
   var airways = small_hub()
   service = Service { airline: :rival, route: route(1, 2) }
   run_for(edit airways, 5 * hour)
-  airways.remove_plane(:rival, service.route)
+  airways.remove_plane(:rival, service.route, :jet)
   expect Traffic.of(airways).services.get(service)?.planes == Mix {}
   run_for(edit airways, 12 * hour)
   expect not Traffic.of(airways).services.has(service)

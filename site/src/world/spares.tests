@@ -1,0 +1,110 @@
+// Trades, as the player meets them at 19:00 on the first map.
+import ../rules/basics { hour }
+import ../rules/plane { Flight }
+import ./game { Game, play_until, vesper_to }
+
+// Returns how many of the orders were obeyed.
+pub fn add(edit game: Game, name: Str, kind: Kind, planes: Int = 1) -> ignorable Int {
+  List.filled_by(planes, _ => game.add_plane(vesper_to(game, name), kind)).count(done => done)
+}
+
+fn take_off(edit game: Game, name: Str, kind: Kind) -> ignorable Bool {
+  game.remove_plane(vesper_to(game, name), kind)
+}
+
+fn spare(game: Game) -> Mix { game.airways.spare_planes(:player) }
+
+fn flying(game: Game, name: Str) -> Mix? { game.airways.routes(:player).get(vesper_to(game, name)) }
+
+fn expect_refused(edit game: Game, name: Str, kind: Kind, until: Minute?) {
+  before = copy game.airways.market
+  expect game.airways.can_add_from(:player, kind) == until
+  expect add(edit game, name, kind) == 0 and game.airways.market == before
+}
+
+test "three spare jets make six commuters, and a seventh is refused" {
+  var game = Game.new(1)
+  expect add(edit game, "Xanthe", :commuter) == 1 and spare(game) == Mix { jets: 2, commuters: 1 }
+  expect add(edit game, "Xanthe", :commuter) == 1 and spare(game) == Mix { jets: 2 }
+  expect add(edit game, "Xanthe", :commuter, 4) == 4 and spare(game) == Mix {}
+  expect_refused(edit game, "Xanthe", :commuter, none)
+  expect flying(game, "Xanthe") == Mix { commuters: 6 }
+}
+
+test "the plane that's taken off is of the kind that's asked for" {
+  var game = Game.new(1)
+  expect not take_off(edit game, "Pella", :commuter)
+  add(edit game, "Pella", :commuter, 2)
+  expect flying(game, "Pella") == Mix { jets: 1, commuters: 2 } and spare(game) == Mix { jets: 2 }
+  expect take_off(edit game, "Pella", :jet)
+  expect flying(game, "Pella") == Mix { commuters: 2 } and spare(game) == Mix { jets: 3 }
+  expect not take_off(edit game, "Pella", :jet)
+}
+
+test "a jet isn't traded until it has flown the seats that it has sold" {
+  var game = Game.new(1)
+  add(edit game, "Alder", :jet, 3)
+  take_off(edit game, "Galen", :jet)
+  expect spare(game) == Mix { jets: 1 }
+  jet = copy game.airways.market.player_fleet.first_where(plane => plane.route is none)
+    else panic("one is spare")
+  sold = jet.flights.filter(flight => flight.sold > 0)
+  expect sold.map(flight => flight.departs) == [19 * hour + 3, 21 * hour + 10]
+
+  landing = 22 * hour + 47
+  for time in [19 * hour, landing - 1] {
+    play_until(edit game, time)
+    expect_refused(edit game, "Xanthe", :commuter, landing)
+  }
+
+  game.step()
+  expect add(edit game, "Xanthe", :commuter) == 1 and spare(game) == Mix { commuters: 1 }
+  expect not game.airways.market.player_fleet.any(plane => plane.id == jet.id)
+
+  // Everyone who booked either flight was aboard when it landed.
+  journal = game.airways.journal
+  for flight in sold {
+    booked = journal.journeys.count(
+      each => each.hops.any(hop => hop.plane == jet.id and hop.departs == flight.departs)
+    )
+    expect booked >= flight.sold
+    expect journal.landings.any(each => each.flight == Flight { ..flight, sold: booked })
+  }
+}
+
+test "two commuters aren't traded for a jet while one of them is in the sky" {
+  var game = Game.new(1)
+  add(edit game, "Alder", :jet, 2)
+  add(edit game, "Xanthe", :commuter)
+  expect spare(game) == Mix { commuters: 1 }
+  expect_refused(edit game, "Orrin", :jet, none)
+
+  take_off(edit game, "Xanthe", :commuter)
+  expect spare(game) == Mix { commuters: 2 }
+  landing = 19 * hour + 49
+  for time in [19 * hour, landing - 1] {
+    play_until(edit game, time)
+    expect_refused(edit game, "Orrin", :jet, landing)
+  }
+
+  game.step()
+  expect add(edit game, "Orrin", :jet) == 1 and spare(game) == Mix {}
+  expect flying(game, "Orrin") == Mix { jets: 2 }
+}
+
+test "a spare plane that's still flying is used, sooner than trading for a new one" {
+  var game = Game.new(1)
+  add(edit game, "Xanthe", :commuter, 2)
+  take_off(edit game, "Xanthe", :commuter)
+  ids = game.airways.market.player_fleet.map(plane => plane.id)
+  expect add(edit game, "Farrow", :commuter) == 1 and spare(game) == Mix { jets: 2 }
+  expect game.airways.market.player_fleet.map(plane => plane.id) == ids
+}
+
+test "a parked jet is traded before one that's undelivered" {
+  var game = Game.new(1)
+  take_off(edit game, "Galen", :jet)
+  play_until(edit game, 23 * hour)
+  add(edit game, "Xanthe", :commuter)
+  expect undelivered(game.airways.market.player_fleet, 12) == Mix { jets: 3, commuters: 1 }
+}
