@@ -52,12 +52,17 @@ test "the journal holds exactly one day of travelers" {
 // There are few cities to choose from, so that routes overlap and connect.
 type BigCity = Int where 0 <= it < 5
 type Pause = Int where 0 <= it <= 90
-type Order = add(Airline, BigCity, BigCity) | remove(Airline, BigCity, BigCity) | wait(Pause)
+
+type Order =
+  | add(Airline, BigCity, BigCity, Kind)
+  | remove(Airline, BigCity, BigCity, Kind)
+  | wait(Pause)
 
 fn obey(edit airways: Airways, order: Order) {
   match order {
-    :add(airline, a, b) => airways.add_plane(airline, Route.between(a, b) else return, :jet)
-    :remove(airline, a, b) => airways.remove_plane(airline, Route.between(a, b) else return, :jet)
+    :add(airline, a, b, kind) => airways.add_plane(airline, Route.between(a, b) else return, kind)
+    :remove(airline, a, b, kind) =>
+      airways.remove_plane(airline, Route.between(a, b) else return, kind)
     :wait(minutes) => run_for(edit airways, minutes)
   }
 }
@@ -75,7 +80,10 @@ test "whatever the airlines do, each seat that's sold is flown, by the traveler 
   for order in orders[..min(orders.size, 12)] {
     obey(edit airways, order)
     run_for(edit airways, 5)
-    for airline in Airline.all { expect 0 <= airways.spare_planes(airline).jets <= 6 }
+    for airline in Airline.all {
+      Mix { jets, commuters } = airways.spare_planes(airline)
+      expect jets >= 0 and commuters >= 0 and 2 * jets + commuters <= 2 * 6
+    }
   }
 
   var unclaimed = Map<Text, Int>()

@@ -46,6 +46,18 @@ test "a cabin keeps its own travelers when a second plane leaves with it" {
   expect was_doubled
 }
 
+test "a cabin keeps its own travelers when a plane before it in the fleet is traded away" {
+  var game = Game.new(1)
+  for _ in 0..2 { game.remove_plane(route(0, 1), :jet) }
+  play_until(edit game, 30 * hour)
+  expect game.airways.market.player_fleet[0].route is none
+
+  service = Service { airline: :player, route: route(0, 9) }
+  before = Cabin.of(game.airways, service) else panic("no flight")
+  expect game.add_plane(route(0, 20), :commuter) and game.airways.market.player_fleet.size == 9
+  expect Cabin.of(game.airways, service) == before and before.destinations() > 0
+}
+
 test "a route that isn't flown has no cabin" {
   expect Cabin.of(small_hub(), Service { airline: :rival, route: route(0, 2) }) is none
 }

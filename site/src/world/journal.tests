@@ -2,7 +2,7 @@
 // did.
 import random
 import ../rules/basics { hour }
-import ../rules/kinds { Mix }
+import ../rules/kinds { Kind, Mix }
 import ./airways { Airways, route }
 import ./traffic { Service, Traffic, Usage }
 
@@ -71,16 +71,22 @@ test "through three days of orders, each ticket is flown and the figures are the
   while airways.now < 3 * day {
     for _ in 0..rng.below(hour) { record.watch_a_minute(edit airways) }
     chosen = Route.between(rng.below(7), rng.below(7)) else continue
-    airline = Airline.all[rng.below(2)]
-    if rng.below(3) == 0 or not airways.add_plane(airline, chosen, :jet) {
+    (airline, kind) = (Airline.all[rng.below(2)], Kind.all[rng.below(2)])
+    if rng.below(3) == 0 or not airways.add_plane(airline, chosen, kind) {
       flown = airways.routes(airline).keys()
-      if not flown.is_empty() { airways.remove_plane(airline, flown[rng.below(flown.size)], :jet) }
+      if not flown.is_empty() {
+        airways.remove_plane(airline, flown[rng.below(flown.size)], kind)
+      }
     }
   }
 
   // Nobody has been left at a gate, and some have changed planes twice.
   expect record.tickets.all((_, hops) => hops[0].arrives > airways.now)
   expect record.journeys.any(each => each.hops.size == 3)
+
+  // Both kinds have been filled, and no flight had any other number of seats.
+  expect Set.of(record.landings.map(each => each.flight.seats)) == Set.of([0, 10, 24])
+  expect [10, 24].all(seats => record.landings.any(each => each.flight.sold == seats))
 
   (traffic, since) = (Traffic.of(airways), airways.now - day)
   expect traffic.services.size > 10

@@ -1,4 +1,5 @@
 import ../rules/basics { Airline, Route, hour }
+import ../rules/kinds { Kind }
 import ./game { Score, play_until }
 
 const alder = Route { low: 0, high: 1 }
@@ -47,13 +48,18 @@ test "a week that's restored on day 3 has its planes and its score, and ends as 
 type BigCity = Int where 0 <= it < 4
 type Pause = Int where 0 <= it <= 150
 type Place = Int where 0 <= it < fair_seeds.size
-type Step = add(BigCity, BigCity) | remove(BigCity, BigCity) | autopilot(Bool) | wait(Pause)
+
+type Step =
+  | add(BigCity, BigCity, Kind)
+  | remove(BigCity, BigCity, Kind)
+  | autopilot(Bool)
+  | wait(Pause)
 
 fn take_steps(edit game: Game, steps: [Step]) {
   for step in steps {
     match step {
-      :add(a, b) => game.add_plane(Route.between(a, b) else continue, :jet)
-      :remove(a, b) => game.remove_plane(Route.between(a, b) else continue, :jet)
+      :add(a, b, kind) => game.add_plane(Route.between(a, b) else continue, kind)
+      :remove(a, b, kind) => game.remove_plane(Route.between(a, b) else continue, kind)
       :autopilot(is_on) => game.set_autopilot(is_on)
       :wait(minutes) => play_until(edit game, game.airways.now + minutes)
     }
@@ -126,6 +132,10 @@ test "a week isn't restored if any part of it has been changed" {
     SavedWeek { ..week, now: -1, orders: [] },
     SavedWeek { ..week, orders: [first] },
     SavedWeek { ..week, orders: [second, first] },
+    SavedWeek {
+      ..week,
+      orders: [Order { ..first, command: :add_plane(zenna, :commuter) }, second],
+    },
     SavedWeek { ..week, orders: [Order { ..first, time: 0 }, second] },
     SavedWeek { ..week, orders: [first, Order { ..second, time: Int.max_value() }] },
     SavedWeek { ..week, orders: [first, Order { ..second, command: :remove_plane(zenna, :jet) }] },

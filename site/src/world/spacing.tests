@@ -1,5 +1,6 @@
 // Watches planes leave, as someone at the airport would, to see that they're evenly spaced.
 import ../rules/basics { Airline, CityId, Minute, Route, city_count, day, hour }
+import ../rules/kinds { Kind }
 import ../rules/plane { Flight }
 import ./airways { Airways, route }
 import ./atlas { Atlas }
@@ -53,14 +54,18 @@ fn Logbook.play_until(edit self, edit game: Game, time: Minute) {
   }
 }
 
-fn Logbook.times(self, spell: Spell, end: CityId) -> List<Minute> {
-  flights = @departures.filter(((airline, flight)) => {
+fn Logbook.flights(self, spell: Spell, end: CityId) -> List<Flight> {
+  found = @departures.filter(((airline, flight)) => {
     airline == spell.service.airline
       and (flight.from, flight.to) == (end, spell.service.route.other_end(end))
       and spell.from <= flight.departs < spell.until
   })
 
-  flights.map(each => each.1.departs)
+  found.map(each => each.1)
+}
+
+fn Logbook.times(self, spell: Spell, end: CityId) -> List<Minute> {
+  @flights(spell, end).map(flight => flight.departs)
 }
 
 fn Logbook.expect_even(self, spell: Spell, round_trip: Int) {
@@ -94,8 +99,8 @@ fn Logbook.expect_settled(self, airways: Airways) -> List<Spell> {
   spells
 }
 
-fn add(edit game: Game, name: Str, planes: Int) {
-  for _ in 0..planes { expect game.add_plane(vesper_to(game, name), :jet) }
+fn add(edit game: Game, name: Str, planes: Int, kind: Kind = :jet) {
+  for _ in 0..planes { expect game.add_plane(vesper_to(game, name), kind) }
 }
 
 fn take_off(edit game: Game, name: Str) { expect game.remove_plane(vesper_to(game, name), :jet) }
@@ -142,6 +147,38 @@ test "with a fifth plane that comes from Pella, Vesper – Orrin leaves every 38
   add(edit game, "Orrin", 4)
   expect game.airways.market.player_fleet.size == 12
   expect_even_on_day_4(game, "Orrin", 5, 5 * 38)
+}
+
+test "a jet and two commuters leave each end of Vesper – Pella 52 minutes apart, in rotation" {
+  var game = Game.new(1)
+  add(edit game, "Pella", 2, kind: :commuter)
+  service = Service { airline: :player, route: vesper_to(game, "Pella") }
+  var log = Logbook.new(game.airways)
+  log.play_until(edit game, 4 * day)
+  spell = Spell { service, planes: 3, from: 3 * day, until: 4 * day }
+  log.expect_even(spell, 3 * 52)
+  for end in [service.route.low, service.route.high] {
+    seats = log.flights(spell, end).map(flight => flight.seats)
+    first_jet = seats.find(24) else panic("the jet never left")
+    expect seats == List.filled_by(seats.size, k => if k % 3 == first_jet { 24 } else { 10 })
+  }
+}
+
+test "thirty jets make sixty commuters, which leave each end of one route 2 or 3 minutes apart" {
+  set_time_limit(120s)
+  var game = Game.new(1)
+  for flown, planes in game.airways.routes(:player) {
+    for _ in 0..planes.jets { expect game.remove_plane(flown, :jet) }
+  }
+
+  play_until(edit game, 6 * day + 16 * hour)
+  add(edit game, "Pella", 60, kind: :commuter)
+  service = Service { airline: :player, route: vesper_to(game, "Pella") }
+  expect not game.add_plane(service.route, :commuter)
+
+  var log = Logbook.new(game.airways)
+  log.play_until(edit game, 8 * day + 16 * hour)
+  log.expect_even(Spell { service, planes: 60, from: 7 * day, until: game.airways.now }, 156)
 }
 
 test "a third plane to Alder moves no sold flight, and no flight to Zenna" {
@@ -227,7 +264,7 @@ test "in a week on autopilot, nine changes in ten have settled after ten hours" 
 type Pair = Int where 0 <= it < 4
 type Few = Int where 1 <= it <= 7
 type Pause = Int where 0 <= it <= 12 * hour
-type Order = add(Airline, Pair, Few) | take_off(Airline, Pair, Few) | wait(Pause)
+type Order = add(Airline, Pair, Few, Kind) | take_off(Airline, Pair, Few, Kind) | wait(Pause)
 type Orders = List<Order> where it.size <= 16
 
 fn longest_route(atlas: Atlas) -> Route {
@@ -246,11 +283,13 @@ fn Logbook.run_for(edit self, edit airways: Airways, minutes: Int) {
 fn Logbook.obey(edit self, edit airways: Airways, order: Order) {
   routes = [route(0, 1), route(0, 2), route(1, 2), longest_route(airways.atlas)]
   match order {
-    :add(airline, pair, planes) => for _ in 0..planes {
-      if airways.add_plane(airline, routes[pair], :jet) { @note_change(airways, airline, routes[pair]) }
+    :add(airline, pair, planes, kind) => for _ in 0..planes {
+      if airways.add_plane(airline, routes[pair], kind) {
+        @note_change(airways, airline, routes[pair])
+      }
     }
-    :take_off(airline, pair, planes) => for _ in 0..planes {
-      if airways.remove_plane(airline, routes[pair], :jet) {
+    :take_off(airline, pair, planes, kind) => for _ in 0..planes {
+      if airways.remove_plane(airline, routes[pair], kind) {
         @note_change(airways, airline, routes[pair])
       }
     }
@@ -266,7 +305,7 @@ test "whatever the airlines do, each route leaves evenly from 36 hours after its
   set_time_limit(120s)
   var airways = Airways.new(seed, 12), log = Logbook {}
   for airline in Airline.all {
-    for pair in 0..4 { log.obey(edit airways, :add(airline, pair, 2)) }
+    for pair in 0..4 { log.obey(edit airways, :add(airline, pair, 2, :jet)) }
   }
 
   log.run_for(edit airways, 2 * hour)
@@ -279,24 +318,25 @@ test "whatever the airlines do, each route leaves evenly from 36 hours after its
 test "a whole fleet settles in time, when it's moved to the map's longest route" {
   set_time_limit(120s)
   var airways = Airways.new(each(1, 2, 3), 30), log = Logbook {}
-  for _ in 0..30 { log.obey(edit airways, :add(:player, 0, 1)) }
-  for _ in 0..30 {
+  (kind, planes) = each((Kind.jet, 30), (Kind.commuter, 60))
+  for _ in 0..planes { log.obey(edit airways, :add(:player, 0, 1, kind)) }
+  for _ in 0..planes {
     log.run_for(edit airways, 7)
-    log.obey(edit airways, :take_off(:player, 0, 1))
-    log.obey(edit airways, :add(:player, 3, 1))
+    log.obey(edit airways, :take_off(:player, 0, 1, kind))
+    log.obey(edit airways, :add(:player, 3, 1, kind))
   }
 
   log.run_for(edit airways, settling_time + day)
-  expect log.expect_settled(airways).map(spell => spell.planes) == [30]
+  expect log.expect_settled(airways).map(spell => spell.planes) == [planes]
 }
 
 test "a route settles in time, however often it was changed before" {
   var airways = Airways.new(1, 3), log = Logbook {}
-  log.obey(edit airways, :add(:player, 3, 3))
+  log.obey(edit airways, :add(:player, 3, 3, :jet))
   for _ in 0..100 {
     log.run_for(edit airways, 3)
-    log.obey(edit airways, :take_off(:player, 3, 1))
-    log.obey(edit airways, :add(:player, 3, 1))
+    log.obey(edit airways, :take_off(:player, 3, 1, :jet))
+    log.obey(edit airways, :add(:player, 3, 1, :jet))
   }
 
   log.run_for(edit airways, settling_time + day)

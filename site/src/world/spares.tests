@@ -1,6 +1,7 @@
 // Trades, as the player meets them at 19:00 on the first map.
 import ../rules/basics { hour }
 import ../rules/plane { Flight }
+import ./airways { Airways, route, run_for }
 import ./game { Game, play_until, vesper_to }
 
 // Returns how many of the orders were obeyed.
@@ -107,4 +108,82 @@ test "a parked jet is traded before one that's undelivered" {
   play_until(edit game, 23 * hour)
   add(edit game, "Xanthe", :commuter)
   expect undelivered(game.airways.market.player_fleet, 12) == Mix { jets: 3, commuters: 1 }
+}
+
+// A plain model of the rules. It counts the undelivered planes one by one, where the game works
+// them out from the allowance. `busy_until` has the last landing of each plane that's spare.
+type Hangar { undelivered: List<Kind>, busy_until: List<(Kind, Minute)> = [] }
+
+fn Hangar.spare(self, kind: Kind) -> Int {
+  @undelivered.count(each => each == kind) + @busy_until.count(each => each.0 == kind)
+}
+
+fn Hangar.can_add_from(self, kind: Kind, now: Minute) -> Minute? {
+  if @spare(kind) > 0 { return now }
+  times = @undelivered.map(_ => now) + @busy_until.map(each => max(each.1, now))
+  times.sorted().get(if kind == :jet { 1 } else { 0 })
+}
+
+fn Hangar.use(edit self, kind: Kind, now: Minute) {
+  if @spare(kind) == 0 {
+    parked = @busy_until.count(each => each.1 <= now)
+    for _ in parked..if kind == :jet { 2 } else { 1 } { _ = @undelivered.pop() }
+    @undelivered += if kind == :jet { [Kind.jet] } else { [Kind.commuter, Kind.commuter] }
+  }
+
+  if @undelivered.find(kind) is some(place) { _ = @undelivered.remove(place) }
+}
+
+type Spoke = Int where 1 <= it <= 3
+type Pause = Int where 0 <= it <= 3 * hour
+type Order = add(Spoke, Kind) | remove(Spoke, Kind) | wait(Pause) | new_jet
+
+test "on any orders, planes are added, traded and refused as a plain model says" (
+  orders: [Order; 40],
+) {
+  set_time_limit(120s)
+  var airways = Airways.new(1, 2), hangar = Hangar { undelivered: [:jet, :jet] }
+  var traded = Set<Int>()
+  for order in orders {
+    (before, now) = (copy airways.market.player_fleet, airways.now)
+    match order {
+      :add(spoke, kind) => {
+        ready = hangar.can_add_from(kind, now)
+        expect airways.can_add_from(:player, kind) == ready
+        expect airways.add_plane(:player, route(0, spoke), kind) == (ready == now)
+        if ready == now {
+          hangar.use(kind, now)
+        } else {
+          expect airways.market.player_fleet == before
+        }
+      }
+      :remove(spoke, kind) => airways.remove_plane(:player, route(0, spoke), kind)
+      :wait(minutes) => run_for(edit airways, minutes)
+      :new_jet => {
+        airways.allow_another_plane()
+        hangar.undelivered.push(:jet)
+      }
+    }
+
+    fleet = airways.market.player_fleet
+    for was in before {
+      match fleet.first_where(plane => plane.id == was.id) {
+        some(plane) => expect plane.kind == was.kind
+        none => {
+          expect order is :add(_, _) and was.route is none and was.flights.is_empty()
+          traded.add(was.id)
+        }
+      }
+    }
+
+    expect not fleet.any(plane => traded.has(plane.id))
+    hangar.busy_until = fleet
+      .filter(plane => plane.route is none)
+      .map(plane => (plane.kind, plane.flights.map(flight => flight.arrives).max() else 0))
+    expect airways.spare_planes(:player)
+      == Mix { jets: hangar.spare(:jet), commuters: hangar.spare(:commuter) }
+
+    owned = hangar.undelivered + fleet.map(plane => plane.kind)
+    expect owned.size + owned.count(kind => kind == :jet) == 2 * airways.allowance
+  }
 }
