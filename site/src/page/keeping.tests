@@ -1,7 +1,10 @@
 import shading { vec2 }
 import test_tabs { BrowserTab, css, open_tab, wait }
+import ../draw/routes
 import ../rules/basics { day, hour }
-import ./looking { color_at, develop, open_map }
+import ../world/maps
+import ../world/traffic { Traffic }
+import ./looking { camera_of, color_at, develop, open_map }
 import ./scoreboard { figures_of, open_paused }
 
 with test_tabs
@@ -56,13 +59,13 @@ test "a week that's paused on day 3 comes back at that minute, and ends as it wo
   tab.reload()
   expect notices(tab) == [restored] and is_paused(tab)
   wait(5s)
-  expect clock(tab) == ["21:00", "Day 3 of 7"] and score(tab) == ["4,239", "5,376"]
+  expect clock(tab) == ["21:00", "Day 3 of 7"] and score(tab) == ["4,059", "5,918"]
   expect planes_on(tab, "Vesper – Alder") == 3 and tab.is_visible("8 spare planes")
   expect (tab.texts(css(".score, .fleet")), tab.texts(css("tbody tr"))) == (panel, table)
 
   tab.click("Fastest")
   wait(41s)
-  expect tab.texts(css("dialog b")) == ["10,147", "19,210"]
+  expect tab.texts(css("dialog b")) == ["9,213", "20,818"]
 }
 
 // To the ten minutes that the clock shows.
@@ -90,11 +93,11 @@ test "a week on autopilot that's reloaded as it runs ends as it would have, and 
 
   tab.click("Fastest")
   wait(10s)
-  expect tab.texts(css("dialog b")) == ["19,367", "19,128"]
+  expect tab.texts(css("dialog b")) == ["20,554", "19,828"]
   days = tab.texts(css(".days li"))
   for _ in 0..2 {
     tab.reload()
-    expect tab.is_visible("You won the week") and tab.texts(css("dialog b")) == ["19,367", "19,128"]
+    expect tab.is_visible("You won the week") and tab.texts(css("dialog b")) == ["20,554", "19,828"]
     expect clock(tab) == ["00:00", "Day 8"] and is_paused(tab) and tab.is_checked("Autopilot")
     expect tab.texts(css(".days li")) == days and notices(tab) == [restored]
 
@@ -157,18 +160,23 @@ test "a new map replaces the saved week, and the deal goes on from it after a re
   expect clock(tab)[1] == "Day 2 of 7"
   start_new_map(tab)
   tab.reload()
-  expect clock(tab) == ["19:00", "Day 1 of 7"] and score(tab) == figures_of(Game.new(10))
+  expect clock(tab) == ["19:00", "Day 1 of 7"] and score(tab) == figures_of(Game.new(5))
   expect tab.is_visible("3 spare planes") and not tab.is_checked("Autopilot")
   start_new_map(tab)
-  expect score(tab) == figures_of(Game.new(14))
+  expect score(tab) == figures_of(Game.new(10))
 }
 
 test "a restored week is drawn on its own map" {
   set_time_limit(120s)
   tab = open_map(is_paused: true)
 
-  // Sparks move even while the clock is stopped, so these are off the routes, to the west and east.
-  places = [60, 150, 690].flat_map(x => List.filled_by(6, k => vec2(F32(x), F32(100 + k * 75))))
+  // Sparks move even while the clock is stopped, so these are well off the second map's routes.
+  second = Game.new(maps.after(maps.first)).airways
+  arcs = Traffic.of(second).services
+    .keys()
+    .map(service => routes.arc_of(second.atlas, service).on_screen(camera_of(tab)))
+  grid = List.filled_by(48, k => vec2(F32(60 + k / 6 * 90), F32(100 + k % 6 * 75)))
+  places = grid.filter(at => arcs.all(arc => arc.distance_to(at) > 50))[..18]
   first_map = places.map(at => color_at(tab, at))
 
   // The ground is painted just once, so the GPU has to be drawing when a map starts.

@@ -1,6 +1,8 @@
 // What the page says when something happens in the game.
+import ../rules/kinds { Kind }
 import ../world/atlas { Atlas }
 import ../world/game { News }
+import ../world/planner { Move }
 import ./session
 import ./words
 
@@ -17,14 +19,31 @@ pub view Ticker() {
 
 fn headline(news: News, atlas: Atlas) -> Text {
   match news {
-    :delivery => "Each airline has a new plane."
+    :delivery => "Each airline has a new jet."
     :festival(city) => "Crowds are heading to {atlas.cities[city].name} for a day's festival."
     :season_over => "The week is over."
-    :moved(airline, move) => {
+    :moved(airline, moves) => {
       who = if airline == :player { "Your autopilot" } else { "The rival" }
-      to = atlas.route_name(move.to)
-      from = move.from else return "{who} puts a plane on {to}."
-      "{who} moves a plane from {atlas.route_name(from)} to {to}."
+      "{who} {words.series(deeds(moves, atlas))}."
     }
   }
+}
+
+// The planes that are put to work are told of together, a kind at a time.
+fn deeds(moves: [Move], atlas: Atlas) -> List<Text> {
+  var told = List<Text>(), added = Map<Kind, List<Text>>()
+  for move in moves {
+    match move {
+      :add(kind, to) => added.get_or_insert(kind, []).push(atlas.route_name(to))
+      :remove(kind, from) =>
+        told.push("takes a {kind.name} off {atlas.route_name(from)} to trade it")
+      :transfer(kind, from, to) =>
+        told.push("moves a {kind.name} from {atlas.route_name(from)} to {atlas.route_name(to)}")
+    }
+  }
+
+  told + added.map((kind, routes) => {
+    planes = if routes.size == 1 { "a {kind.name}" } else { "{kind.name}s" }
+    "puts {planes} on {words.series(routes)}"
+  })
 }

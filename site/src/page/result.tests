@@ -12,7 +12,7 @@ test "the news tells of the rival's moves and of a festival" with test_tabs {
   tab = open_paused()
   tab.click("Fast")
   wait(4s)
-  expect tab.has_text(css(".news"), "21:00 The rival puts a plane on ")
+  expect tab.has_text(css(".news"), "21:00 The rival puts commuters on ")
   wait(4s)
   expect tab.has_text(css(".news"), "00:00 Crowds are heading to ")
 }
@@ -33,5 +33,5 @@ test "the week ends with its result, and the next map starts afresh" with test_t
     and tab.is_visible("Day 1 of 7")
     and tab.is_visible("3 spare planes")
   expect tab.count(css("tbody .link")) > 5 and not tab.is_visible("Vesper – Alder")
-  expect tab.texts(css(".score dd")) == figures_of(Game.new(10))
+  expect tab.texts(css(".score dd")) == figures_of(Game.new(5))
 }

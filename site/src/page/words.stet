@@ -13,6 +13,11 @@ pub fn percent(share: Int?) -> Text {
   if share is some(known) { "{known}%" } else { "–" }
 }
 
+pub fn series(items: [Text]) -> Text {
+  if items.size < 2 { return items.join("") }
+  "{items[..items.size - 1].join(", ")} and {items[items.size - 1]}"
+}
+
 // What the forecast says of one more plane.
 pub fn promise(travelers: Int) -> Text {
   if travelers <= 0 { return "Unlikely to add any travelers" }

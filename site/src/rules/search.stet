@@ -64,8 +64,11 @@ fn fly_once_more(planes: [Plane], wish: Wish, known: [Way?], flown: Int) -> List
       // On a tie, a way from an earlier round stays, and it has fewer legs.
       invariant only_improves(known, ways)
 
+      // Its later flights land later still.
+      if flight.arrives > wish.deadline { break }
+
       way = known[flight.from] else continue
-      if not can_take(way, flight, wish) { continue }
+      if not can_take(way, flight) { continue }
       ready = flight.arrives + connection
       if ways[flight.to] is some(other) and other.ready <= ready { continue }
       proof leads_on(planes, wish, way.legs, Leg { plane: p, flight: f })
@@ -76,9 +79,7 @@ fn fly_once_more(planes: [Plane], wish: Wish, known: [Way?], flown: Int) -> List
   ways
 }
 
-fn can_take(way: Way, flight: Flight, wish: Wish) -> Bool {
-  way.ready <= flight.departs and flight.has_room() and flight.arrives <= wish.deadline
-}
+fn can_take(way: Way, flight: Flight) -> Bool { way.ready <= flight.departs and flight.has_room() }
 
 // ## Why it's right
 

@@ -6,38 +6,70 @@ import ../rules/trips { connection, max_legs }
 import ./airways { Airways }
 import ./dispatch
 
-// One airline's view of the market. `threats` has the other's offer for each pair of cities.
-pub type Forecast { threats: List<Threat?> }
+// One airline's view of the market, for each pair of cities. Someone who leaves an empty seat with
+// the other airline counts as one traveler, plus `rivalry`.
+pub type Forecast { pairs: List<Pair>, rivalry: F64 = 0.0 }
 
-// `room` is the share of those who'd like the trip that find a seat on it.
-data Threat { minutes: F64, room: F64 }
+// `wishes` is for a day, both ways. `threat` is the other airline's offer.
+data Pair { wishes: F64, patience: F64, threat: Threat? = none }
+
+// `willing` is the share of travelers for whom it's quick enough, and `room` is the share of those
+// that find a seat on it.
+data Threat { minutes: F64, willing: F64, room: F64 }
 
 // A route in the network. `minutes` includes the average wait, and `seats` is for a day, both ways.
 data Link { route: Route, minutes: F64, seats: F64 }
 
-// The quickest way to a city, by the places of its links in the network.
-data Path { minutes: F64, links: List<Int> }
+// A way to a city. `link` is the place of its last leg in the network, and `before` has the rest.
+data Path { city: CityId, minutes: F64, link: Int, before: Frozen<Path>? }
 
 // The travelers a day who would take one path, if it had room for them all.
-data Flow { pair: Int, path: Path, travelers: F64 }
+data Flow { pair: Int, path: Frozen<Path>, travelers: F64 }
 
-pub fn Forecast.new(airways: Airways, airline: Airline) -> Forecast {
-  unopposed = Forecast { threats: List.filled(city_count * city_count, none) }
-  links = links_of(airways, airways.routes(airline.other()))
-  flows = unopposed.flows(airways, links)
-  rooms = room_on_links(links, flows)
-  var threats = unopposed.threats
-  for flow in flows {
-    threats[flow.pair] = Threat { minutes: flow.path.minutes, room: room_on(flow.path, rooms) }
+pub fn Forecast.new(airways: Airways, airline: Airline, rivalry: F64 = 0.0) -> Forecast {
+  var outlook = Forecast {
+    pairs: List.filled_by(city_count * city_count, pair => {
+      (from, to) = (pair / city_count, pair % city_count)
+      Pair {
+        wishes: airways.demand.daily_between(from, to) + airways.demand.daily_between(to, from),
+        patience: F64(airways.atlas.patience(from, to)),
+      }
+    }),
   }
 
-  Forecast { threats }
+  links = links_of(airways, airways.routes(airline.other()))
+  flows = outlook.flows(links)
+  rooms = room_on_links(links, flows)
+  for flow in flows {
+    edit pair = outlook.pairs[flow.pair]
+    (minutes, room) = (flow.path.minutes, room_on(flow.path, rooms))
+    pair.threat = Threat { minutes, willing: chance_of_beating(minutes, pair.patience), room }
+  }
+
+  outlook.rivalry = rivalry
+  outlook
 }
 
 // `routes` says which planes fly each.
 pub fn Forecast.travelers(self, airways: Airways, routes: Map<Route, Mix>) -> F64 {
   links = links_of(airways, routes)
-  flows = @flows(airways, links)
+  carried(links, @flows(links))
+}
+
+// The same with one more plane on the route, for each kind in turn. They'd keep the same timetable,
+// so the trips are only worked out once.
+pub fn Forecast.with_each_kind(
+  self,
+  airways: Airways,
+  routes: Map<Route, Mix>,
+  route: Route,
+) -> List<F64> {
+  networks = Kind.all.map(kind => links_of(airways, changed(copy routes, route, kind, 1)))
+  flows = @flows(networks[0])
+  networks.map(links => carried(links, flows))
+}
+
+fn carried(links: [Link], flows: [Flow]) -> F64 {
   rooms = room_on_links(links, flows)
   var total = 0.0
   for flow in flows { total += flow.travelers * room_on(flow.path, rooms) }
@@ -81,51 +113,64 @@ fn links_of(airways: Airways, routes: Map<Route, Mix>) -> List<Link> {
 }
 
 // Traffic is taken to be the same both ways, so each pair of cities has one flow.
-fn Forecast.flows(self, airways: Airways, links: [Link]) -> List<Flow> {
+fn Forecast.flows(self, links: [Link]) -> List<Flow> {
+  gates = gates_of(links)
   var flows = List<Flow>()
   for from in 0..city_count {
-    if not links.any(link => link.route.touches(from)) { continue }
-    paths = paths_from(from, links)
+    if gates[from].is_empty() { continue }
+    paths = paths_from(from, links, gates)
     for to in from + 1..city_count {
       path = paths[to] else continue
       pair = from * city_count + to
-      wishes = airways.demand.daily_between(from, to) + airways.demand.daily_between(to, from)
-      share = share_won(path.minutes, F64(airways.atlas.patience(from, to)), @threats[pair])
-      flows.push(Flow { pair, path, travelers: wishes * share })
+      flows.push(Flow { pair, path, travelers: @takers(pair, path.minutes) })
     }
   }
 
   flows
 }
 
-fn paths_from(origin: CityId, links: [Link]) -> List<Path?> {
-  var paths: List<Path?> = List.filled(city_count, none)
-  paths[origin] = Path { minutes: F64(-connection), links: [] }
+// The places of the links that each city has.
+fn gates_of(links: [Link]) -> List<List<Int>> {
+  var gates = List.filled(city_count, List<Int>())
+  for id, link in links {
+    gates[link.route.low].push(id)
+    gates[link.route.high].push(id)
+  }
+
+  gates
+}
+
+// The quickest way to each city. A round goes on from just the paths that the last one found.
+fn paths_from(origin: CityId, links: [Link], gates: [List<Int>]) -> List<Frozen<Path>?> {
+  var paths: List<Frozen<Path>?> = List.filled(city_count, none)
+  var latest: List<Frozen<Path>?> = [none]
   for _ in 0..max_legs {
-    // A round goes on from the paths that it began with, since a quicker one may have more legs.
-    known = copy paths
-    for id, link in links {
-      extend(edit paths, known, link.route.low, link, id)
-      extend(edit paths, known, link.route.high, link, id)
+    for before in replace(edit latest, []) {
+      from = before?.city else origin
+      ready = if before is some(path) { path.minutes + F64(connection) } else { 0.0 }
+      for link in gates[from] {
+        (city, minutes) = (links[link].route.other_end(from), ready + links[link].minutes)
+        if city == origin or paths[city] is some(other) and other.minutes <= minutes { continue }
+        paths[city] = Frozen.of(Path { city, minutes, link, before })
+        latest.push(paths[city])
+      }
     }
   }
 
   paths
 }
 
-fn extend(edit paths: List<Path?>, known: [Path?], from: CityId, link: Link, id: Int) {
-  so_far = known[from] else return
-  (to, minutes) = (link.route.other_end(from), so_far.minutes + F64(connection) + link.minutes)
-  if paths[to] is some(other) and other.minutes <= minutes { return }
-  paths[to] = Path { minutes, links: so_far.links + [id] }
-}
-
 // A trip loses those for whom it's too slow, and those who find a quicker seat with the other
 // airline.
-fn share_won(minutes: F64, patience: F64, threat: Threat?) -> F64 {
+fn Forecast.takers(self, pair: Int, minutes: F64) -> F64 {
+  Pair { wishes, patience, threat } = @pairs[pair]
   willing = chance_of_beating(minutes, patience)
-  other = threat else return willing
-  willing * (1.0 - other.room * chance_of_beating(other.minutes, min(minutes, patience)))
+  other = threat else return wishes * willing
+  beaten = chance_of_beating(other.minutes, min(minutes, patience))
+
+  // These would have found a seat with the other airline, and nobody else will fill it.
+  taken = (other.willing - beaten) * other.room * other.room
+  wishes * (willing * (1.0 - other.room * beaten + @rivalry * taken))
 }
 
 // Waits vary, so a trip that's slower on average is still sometimes the quicker.
@@ -136,9 +181,7 @@ fn chance_of_beating(minutes: F64, other: F64) -> F64 {
 // Travelers come in clumps, so a link begins to turn some away before it's quite full.
 fn room_on_links(links: [Link], flows: [Flow]) -> List<F64> {
   var wanted = List.filled(links.size, 0.0)
-  for flow in flows {
-    for id in flow.path.links { wanted[id] += flow.travelers }
-  }
+  for flow in flows { add_along(edit wanted, flow.path, flow.travelers) }
 
   List.filled_by(
     links.size,
@@ -146,4 +189,12 @@ fn room_on_links(links: [Link], flows: [Flow]) -> List<F64> {
   )
 }
 
-fn room_on(path: Path, rooms: [F64]) -> F64 { path.links.map(id => rooms[id]).min() else 1.0 }
+fn add_along(edit wanted: List<F64>, path: Path, travelers: F64) {
+  wanted[path.link] += travelers
+  if path.before is some(before) { add_along(edit wanted, before, travelers) }
+}
+
+fn room_on(path: Path, rooms: [F64]) -> F64 {
+  before = path.before else return rooms[path.link]
+  min(rooms[path.link], room_on(before, rooms))
+}

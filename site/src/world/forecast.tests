@@ -6,11 +6,17 @@ fn link(a: CityId, b: CityId, minutes: F64) -> Link {
   Link { route: route(a, b), minutes, seats: 100.0 }
 }
 
+fn legs_of(path: Path) -> List<Int> {
+  before = path.before else return [path.link]
+  legs_of(before) + [path.link]
+}
+
 test "a trip of three legs is found, though there's a quicker way to its first stop" {
   links = [
     link(0, 1, 30.0), link(1, 2, 30.0), link(0, 2, 200.0), link(2, 3, 30.0), link(3, 4, 30.0),
   ]
-  expect paths_from(0, links)[4] == Path { minutes: 300.0, links: [2, 3, 4] }
+  path = paths_from(0, links, gates_of(links))[4] else panic("there's no way")
+  expect path.minutes == 300.0 and legs_of(path) == [2, 3, 4]
 }
 
 // Tries every string of links, and returns the minutes of the quickest that gets there.
@@ -34,11 +40,11 @@ test "on any network, the forecast's trips are the quickest that have three legs
     if a != b { links.push(link(a, b, F64(20 + rng.below(400)))) }
   }
 
-  paths = paths_from(0, links)
+  paths = paths_from(0, links, gates_of(links))
   for to in 1..8 {
     expect paths[to]?.minutes == by_every_way(links, 0, to, 3)
     path = paths[to] else continue
-    expect path.minutes == path.links.sum(id => links[id].minutes + 20.0) - 20.0
+    expect path.minutes == legs_of(path).sum(id => links[id].minutes + 20.0) - 20.0
   }
 }
 

@@ -22,7 +22,12 @@ const opening_time = 19 * hour
 const delivery_interval = 8 * hour
 const planning_interval = 2 * hour
 
-pub type News = delivery | festival(CityId) | moved(Airline, Move) | season_over
+// A planner's turn puts this many spare jets to work, or their worth in commuters. Any more would
+// stall the page.
+const jets_a_turn = 3
+
+// A planner's whole turn is one piece of news, so that it doesn't crowd out the rest.
+pub type News = delivery | festival(CityId) | moved(Airline, List<Move>) | season_over
 
 // How many travelers each airline had carried at some time.
 pub data Score { player: Int, rival: Int }
@@ -174,15 +179,37 @@ fn Game.choose_festival(edit self) {
   if @festival is some(city) { @news.push(:festival(city)) }
 }
 
+// Between one delivery and the next, a planner also takes one look at the planes that it has
+// placed.
 fn Game.plan(edit self, airline: Airline) {
   claim is_replanned_by(old @airways, @airways, airline)
 
-  move = planner.best_move(@airways, airline) else return
-  if move.from is some(route) { @airways.remove_plane(airline, route, :jet) }
-  @airways.add_plane(airline, move.to, :jet)
-  @news.push(:moved(airline, move))
+  is_review = @airways.now % delivery_interval / planning_interval == 1
+    and @airways.spare_planes(airline).total() == 0
+  var made: List<Move> = if is_review { planner.rearrange(@airways, airline) } else { [] }
+  for move in made { make(edit @airways, airline, move) }
+
+  for _ in 0..jets_a_turn {
+    moves = planner.use_spares(@airways, airline)
+    if moves.is_empty() { break }
+    for move in moves { make(edit @airways, airline, move) }
+    made.append(moves)
+  }
+
+  if not made.is_empty() { @news.push(:moved(airline, made)) }
   spec (before, after) = (old @airways.market, @airways.market)
   proof replan_and_carry_on(before.fleet(airline), after.fleet(airline), @airways.now)
+}
+
+fn make(edit airways: Airways, airline: Airline, move: Move) {
+  match move {
+    :add(kind, route) => airways.add_plane(airline, route, kind)
+    :remove(kind, route) => airways.remove_plane(airline, route, kind)
+    :transfer(kind, from, to) => {
+      airways.remove_plane(airline, from, kind)
+      airways.add_plane(airline, to, kind)
+    }
+  }
 }
 
 // Each airline has a point for each traveler who booked with it before `time`. Nine turn up in each

@@ -21,7 +21,7 @@ test "both airlines open with nine jets flying and three to spare" {
 test "the rival puts its planes to work, and leaves the player's alone" {
   var game = Game.new(1)
   before = game.airways.routes(:player)
-  play_until(edit game, day + 4 * hour)
+  play_until(edit game, day + 2 * hour)
   expect game.airways.allowance == 13
   expect game.airways.spare_planes(:rival) == Mix {}
   expect game.airways.routes(:player) == before

@@ -1,10 +1,10 @@
 // The maps that are dealt, by their seeds.
 
-// These are the fair ones among the first hundred. Finding that out takes a week's play for each,
+// These are the fair ones among the first fifty. Finding that out takes a week's play for each,
 // so it's done ahead of time, and maps.tests does it again.
 pub const fair_seeds: List<Int> = [
-  1, 10, 14, 16, 25, 26, 27, 29, 31, 32, 33, 43, 45, 46, 47, 52, 58, 64, 65, 68, 69, 70, 78, 81, 82,
-  88, 90, 95,
+  1, 5, 10, 11, 12, 13, 14, 15, 16, 17, 19, 20, 21, 22, 24, 25, 28, 29, 31, 32, 34, 37, 40, 42, 44,
+  45, 46, 47, 49, 50,
 ]
 
 pub type FairSeed = Int where fair_seeds.has(it)

@@ -23,15 +23,15 @@ test "the autopilot ends each map that's dealt within 5% of the rival" {
   expect (seed, score, is_fair(score)) == (seed, score, true)
 }
 
-test "28 different maps are dealt before the first comes again" {
+test "30 different maps are dealt before the first comes again" {
   var dealt: List<Int> = [first]
-  for _ in 1..28 { dealt.push(after(dealt[dealt.size - 1])) }
+  for _ in 1..30 { dealt.push(after(dealt[dealt.size - 1])) }
 
-  expect dealt == fair_seeds and Set.of(dealt).size == 28 and after(dealt[27]) == first
+  expect dealt == fair_seeds and Set.of(dealt).size == 30 and after(dealt[29]) == first
 }
 
-test "the first map is as it always was, and the lopsided second one isn't dealt" {
+test "the first map is still first, and the lopsided second one isn't dealt" {
   set_time_limit(120s)
-  expect autopilots_score(first) == Score { player: 19_367, rival: 19_128 }
-  expect autopilots_score(2) == Score { player: 20_308, rival: 16_951 } and not fair_seeds.has(2)
+  expect autopilots_score(first) == Score { player: 20_554, rival: 19_828 }
+  expect autopilots_score(2) == Score { player: 20_882, rival: 19_170 } and not fair_seeds.has(2)
 }

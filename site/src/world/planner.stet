@@ -1,52 +1,132 @@
-// Decides where an airline's next plane should go. It runs the rival, and the player's autopilot.
-// It takes whichever move the forecast likes best, be that a spoke or a direct flight.
+// Decides where an airline's next planes should go. It runs the rival, and the player's autopilot.
+// It takes whichever moves the forecast likes best, be they spokes or direct flights, and weighs
+// each jet against the two commuters that it's worth.
 import ../rules/basics { Airline, CityId, Route, city_count }
-import ../rules/kinds { Mix }
+import ../rules/kinds { Kind, Mix }
 import ./airways { Airways }
 import ./forecast { Forecast, changed }
 
-// Moving a plane wastes hours, so it has to promise this many more travelers a day.
-const worth_moving = 70.0
+// Moving a jet wastes hours, so it has to promise this many more travelers a day. A commuter has to
+// promise half as many.
+const worth_moving = 40.0
 
-// `from` is the route that gives up a plane, and is none if a spare one is used.
-pub data Move { from: Route?, to: Route }
+// The score is a race, so a traveler who's taken from the other airline is worth this much extra.
+const rivalry = 0.75
 
-pub fn best_move(airways: Airways, airline: Airline) -> Move? {
-  outlook = Forecast.new(airways, airline)
-  routes = airways.routes(airline)
-  if airways.spare_planes(airline).jets > 0 {
-    return Move { from: none, to: try best_addition(airways, outlook, routes) }
-  }
+// For each kind, this many of the most promising routes are tried in combination with other moves.
+const shortlisted = 6
 
-  weakest = try best_of(
-    routes.keys(),
-    route => outlook.travelers(airways, changed(routes, route, :jet, -1)),
-  )
-  without = changed(routes, weakest, :jet, -1)
-  to = try best_addition(airways, outlook, without)
-  promise =
-    outlook.travelers(airways, changed(without, to, :jet, 1)) - outlook.travelers(airways, routes)
-  if promise < worth_moving { return none }
-  Move { from: weakest, to }
+// A plane is only removed so that it can be traded, once it has landed.
+pub type Move = add(Kind, Route) | remove(Kind, Route) | transfer(Kind, from: Route, to: Route)
+
+// Some moves, the network that they'd make, and what the forecast thinks of that.
+data Plan { moves: List<Move> = [], routes: Map<Route, Mix>, worth: F64 }
+
+type Planner { airways: read Airways, outlook: Forecast, today: Plan, shortlist: List<Route> }
+
+// Puts a spare jet to work, or up to two commuters. There are no moves if nothing is spare, or if
+// the best use is a trade that has to wait for planes to land.
+pub fn use_spares(airways: Airways, airline: Airline) -> List<Move> {
+  spare = airways.spare_planes(airline)
+  if spare.total() == 0 { return [] }
+
+  planner = Planner.new(airways, airline)
+  commuter = planner.adding(planner.today, :commuter)
+  if spare == Mix { commuters: 1 } { return commuter.moves }
+
+  (jet, pair) = (planner.adding(planner.today, :jet), planner.adding(commuter, :commuter))
+  kind: Kind = if jet.worth >= pair.worth { :jet } else { :commuter }
+  if airways.can_add_from(airline, kind) != airways.now { return [] }
+  if kind == :jet { return jet.moves }
+
+  // After an odd commuter, the next would take another trade.
+  if spare.commuters == 1 { commuter.moves } else { pair.moves }
 }
 
-// The best place for a plane that has to fly from `hub`.
+// Moves the weakest plane, or takes planes off to trade them, if that's worth the trouble.
+pub fn rearrange(airways: Airways, airline: Airline) -> List<Move> {
+  planner = Planner.new(airways, airline)
+  options = planner.rearrangements()
+  chosen =
+    best(options.filter(plan => plan.worth >= planner.today.worth + plan.trouble())) else return []
+  if chosen.moves is [:remove(kind, from), :add(_, to)] { return [:transfer(kind, from, to)] }
+  chosen.moves.filter(move => move is :remove(_, _))
+}
+
+fn Planner.new(airways: Airways, airline: Airline) -> Planner {
+  outlook = Forecast.new(airways, airline, rivalry: rivalry)
+  routes = airways.routes(airline)
+  tried = candidates(routes).map(route => (route, outlook.with_each_kind(airways, routes, route)))
+  var shortlist = Set<Route>()
+  for kind in Kind.all {
+    ranked = tried.sorted_by(each => -each.1[Int(kind)].to_int_clamped())
+    for each in ranked[..shortlisted] { shortlist.add(each.0) }
+  }
+
+  today = Plan { worth: outlook.travelers(airways, routes), routes }
+  Planner { airways, outlook, today, shortlist: shortlist.into_list() }
+}
+
+// Each gives up as much as it puts back.
+fn Planner.rearrangements(self) -> List<Plan> {
+  var found = List<Plan>()
+  if @removing(@today, :jet) is some(less) {
+    found.push(@adding(less, :jet))
+    found.push(@adding(@adding(less, :commuter), :commuter))
+  }
+
+  if @removing(@today, :commuter) is some(less) {
+    found.push(@adding(less, :commuter))
+    if @removing(less, :commuter) is some(least) { found.push(@adding(least, :jet)) }
+  }
+
+  // A jet that flies half empty may have a route that one commuter could keep open.
+  swaps =
+    @today.flown_by(:jet).map(route => @after(@after(@today, route, :jet, -1), route, :commuter, 1))
+  if best(swaps) is some(swap) { found.push(@adding(swap, :commuter)) }
+
+  found
+}
+
+// The plan, with one more plane wherever it does most good. That may be a route that lost one.
+fn Planner.adding(self, plan: Plan, kind: Kind) -> Plan {
+  left = plan.moves.filter_map(move => if move is :remove(_, route) { route } else { none })
+  best((@shortlist + left).map(route => @after(plan, route, kind, 1)))
+    else panic("the shortlist is never empty")
+}
+
+// The plan, without whichever plane of this kind would be missed least.
+fn Planner.removing(self, plan: Plan, kind: Kind) -> Plan? {
+  best(plan.flown_by(kind).map(route => @after(plan, route, kind, -1)))
+}
+
+// `planes` is 1 or -1.
+fn Planner.after(self, plan: Plan, route: Route, kind: Kind, planes: Int) -> Plan {
+  move: Move = if planes > 0 { :add(kind, route) } else { :remove(kind, route) }
+  routes = changed(plan.routes, route, kind, planes)
+  Plan { moves: plan.moves + [move], worth: @outlook.travelers(@airways, routes), routes }
+}
+
+fn Plan.flown_by(self, kind: Kind) -> List<Route> {
+  @routes.filter((_, planes) => planes.count(kind) > 0).keys()
+}
+
+// How much the plan has to promise, for the planes that it takes off.
+fn Plan.trouble(self) -> F64 {
+  halves = @moves.sum(move => if move is :remove(kind, _) { kind.halves } else { 0 })
+  worth_moving * F64(halves) / 2.0
+}
+
+fn best(plans: [Plan]) -> Plan? { plans.max_by(plan => plan.worth.to_int_clamped()) }
+
+// The best place for a jet that has to fly from `hub`.
 pub fn best_spoke(airways: Airways, airline: Airline, hub: CityId) -> Route? {
   outlook = Forecast.new(airways, airline)
   routes = airways.routes(airline)
   spokes = List.filled_by(city_count, city => Route.between(hub, city)).filter_map(spoke => spoke)
-  best_of(spokes, route => outlook.travelers(airways, changed(routes, route, :jet, 1)))
-}
-
-fn best_addition(airways: Airways, outlook: Forecast, routes: Map<Route, Mix>) -> Route? {
-  best_of(candidates(routes), route => outlook.travelers(airways, changed(routes, route, :jet, 1)))
-}
-
-fn best_of(routes: [Route], score: fn(Route) -> F64) -> Route? {
-  routes
-    .map(route => (route, score(route).to_int_clamped()))
-    .max_by(each => each.1)
-    .map(each => each.0)
+  spokes.max_by(
+    route => outlook.travelers(airways, changed(copy routes, route, :jet, 1)).to_int_clamped()
+  )
 }
 
 // Trying all 780 pairs would stall the page. This keeps the routes that are flown already, any from

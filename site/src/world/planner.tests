@@ -1,5 +1,7 @@
-import ../rules/basics { day }
+import ../rules/basics { day, hour }
 import ./airways { route, run_for, small_hub }
+import ./game { Game, Score, play_until }
+import ./maps
 
 fn carried_in_a_day(take airways: Airways) -> Int {
   run_for(edit airways, day / 2)
@@ -21,12 +23,96 @@ test "a small town is worth more as a spoke of the hub than on a route of its ow
     > 2 * forecast.gain(airways, :player, route(9, 12), :jet)
 }
 
-test "the planner moves a plane off a route that nobody wants" {
+test "the planner takes a jet off a route that nobody wants" {
   var airways = small_hub()
   airways.add_plane(:player, route(38, 39), :jet)
-  expect best_move(airways, :player)?.from == route(38, 39)
+  expect rearrange(airways, :player) is [:remove(:jet, from) | :transfer(:jet, from, _)]
+    and from == route(38, 39)
+}
+
+test "the planner moves a commuter off a route that nobody wants" {
+  var airways = small_hub()
+  for spoke in [route(0, 6), route(38, 39)] { airways.add_plane(:player, spoke, :commuter) }
+  expect rearrange(airways, :player) is [:transfer(:commuter, from, _)] and from == route(38, 39)
 }
 
 test "the planner uses a spare plane before it moves one" {
-  expect best_move(small_hub(), :rival) is some(move) and move.from is none
+  expect use_spares(small_hub(), :rival).first() is some(:add(_, _))
+}
+
+test "the planners choose both kinds, make each move that they announce, and leave no plane idle" {
+  set_time_limit(120s)
+  var game = Game.new(each(1, 5)), idle_hours = 0, added = Set<(Airline, Kind)>()
+  game.set_autopilot(true)
+  while not game.is_over() {
+    var expected = Airline.all.map(airline => game.airways.routes(airline))
+    game.step()
+    for news in game.take_news() {
+      :moved(airline, moves) = news else continue
+      edit routes = expected[Int(airline)]
+      for move in moves {
+        if move is :add(kind, _) { added.add((airline, kind)) }
+        routes = match move {
+          :add(kind, to) => changed(routes, to, kind, 1)
+          :remove(kind, from) => changed(routes, from, kind, -1)
+          :transfer(kind, from, to) => changed(changed(routes, from, kind, -1), to, kind, 1)
+        }
+      }
+    }
+
+    expect Airline.all.map(airline => game.airways.routes(airline)) == expected
+    if game.airways.now % hour == 0 {
+      are_all_busy = Airline.all.all(airline => game.airways.spare_planes(airline).total() == 0)
+      idle_hours = if are_all_busy { 0 } else { idle_hours + 1 }
+      expect idle_hours <= 24
+    }
+  }
+
+  // Each planner has chosen each kind for a spare plane.
+  expect added.size == 4
+}
+
+test "after a week on autopilot both airlines fly both kinds, to more cities and with more aboard" {
+  set_time_limit(120s)
+  var game = Game.new(1)
+  game.set_autopilot(true)
+  play_until(edit game, 7 * day)
+  var served = Set<CityId>()
+  for airline in Airline.all {
+    routes = game.airways.routes(airline)
+    expect Kind.all.all(kind => routes.any((_, planes) => planes.count(kind) > 0))
+    for flown, _ in routes {
+      served.add(flown.low)
+      served.add(flown.high)
+    }
+  }
+
+  // With only jets, ten cities had no flight, and this many had been carried.
+  expect city_count - served.size < 10
+  expect game.score().player + game.score().rival > 38_495
+}
+
+// This player turns each spare jet into commuters at once, on the spokes with the best forecasts.
+fn score_with_only_commuters(seed: Int) -> Score {
+  var game = Game.new(seed)
+  while not game.is_over() {
+    while game.airways.can_add_from(:player, :commuter) == game.airways.now {
+      (outlook, routes) = (Forecast.new(game.airways, :player), game.airways.routes(:player))
+      spoke = List.filled_by(city_count - 1, k => route(0, k + 1)).max_by(each => {
+        outlook.travelers(game.airways, changed(copy routes, each, :commuter, 1)).to_int_clamped()
+      })
+
+      game.add_plane(spoke else panic("there are 39"), :commuter)
+    }
+
+    game.step()
+  }
+
+  game.score()
+}
+
+test "a player who only knows that commuters exist loses on most maps" {
+  set_time_limit(5m)
+  scores = maps.fair_seeds[..8].map(score_with_only_commuters)
+  expect scores.count(score => score.rival > score.player) >= 6
 }

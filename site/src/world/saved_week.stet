@@ -8,7 +8,7 @@ import ./maps { fair_seeds }
 
 // The fingerprint of the first map's week on autopilot, which a test keeps up to date. So a change
 // to the rules is noticed even if it would only show later in the week.
-const current_rules: u32 = 3_038_380_522
+const current_rules: u32 = 3_063_814_384
 
 const last_midnight = season_days * day
 

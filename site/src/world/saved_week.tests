@@ -37,11 +37,11 @@ test "a week that's restored on day 3 has its planes and its score, and ends as 
   play_until(edit left, 2 * day + 21 * hour)
   var game = reloaded(left)
   expect_same(game, left)
-  expect game.score() == Score { player: 4_239, rival: 5_376 } and game.take_news() == []
+  expect game.score() == Score { player: 4_059, rival: 5_918 } and game.take_news() == []
   expect game.airways.routes(:player).get(alder)?.jets == 3
     and game.airways.spare_planes(:player).jets == 8
   play_until(edit game, 7 * day)
-  expect game.score() == Score { player: 10_147, rival: 19_210 }
+  expect game.score() == Score { player: 9_213, rival: 20_818 }
 }
 
 // There are few cities to choose from, so that orders meet on a route.
@@ -126,7 +126,7 @@ test "a week isn't restored if any part of it has been changed" {
   for changed in [
     SavedWeek { ..week, rules: week.rules +% 1 },
     SavedWeek { ..week, fingerprint: week.fingerprint +% 1 },
-    SavedWeek { ..week, seed: 10 },
+    SavedWeek { ..week, seed: 5 },
     SavedWeek { ..week, now: week.now + 1 },
     SavedWeek { ..week, now: Int.max_value() },
     SavedWeek { ..week, now: -1, orders: [] },

@@ -47,9 +47,15 @@ fn Logbook.play_until(edit self, edit game: Game, time: Minute) {
     @note_departures(game.airways)
     game.step()
     for news in game.take_news() {
-      :moved(airline, move) = news else continue
-      if move.from is some(left) { @note_change(game.airways, airline, left) }
-      @note_change(game.airways, airline, move.to)
+      :moved(airline, moves) = news else continue
+      for move in moves {
+        routes: List<Route> = match move {
+          :add(_, changed) | :remove(_, changed) => [changed]
+          :transfer(_, from, to) => [from, to]
+        }
+
+        for changed in routes { @note_change(game.airways, airline, changed) }
+      }
     }
   }
 }

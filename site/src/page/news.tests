@@ -1,0 +1,23 @@
+import ../rules/basics { Route }
+
+const alder = Route { low: 0, high: 1 }
+const orrin = Route { low: 0, high: 2 }
+
+test "the news says which kind of plane each move is about" {
+  atlas = Atlas.new(1)
+  all: List<News> = [
+    :delivery,
+    :moved(:rival, [:add(:commuter, alder)]),
+    :moved(:rival, [:remove(:jet, orrin)]),
+    :moved(:player, [:transfer(:jet, alder, orrin)]),
+    :moved(:rival, [:add(:jet, orrin), :add(:commuter, alder), :add(:commuter, orrin)]),
+  ]
+
+  expect all.map(news => headline(news, atlas)) == [
+    "Each airline has a new jet.",
+    "The rival puts a commuter on Vesper – Alder.",
+    "The rival takes a jet off Vesper – Orrin to trade it.",
+    "Your autopilot moves a jet from Vesper – Alder to Vesper – Orrin.",
+    "The rival puts a jet on Vesper – Orrin and puts commuters on Vesper – Alder and Vesper – Orrin.",
+  ]
+}
