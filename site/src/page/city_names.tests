@@ -29,5 +29,5 @@ test "someone with only a keyboard is told a route's length and forecast before 
   tab = open_paused()
   find_city(tab, "Vesper")
   tab.type("Fly from Vesper to…", "far")
-  expect tab.texts(css("[role=option] .outlook")) == ["1 h 38 · About 111 more travelers a day"]
+  expect tab.texts(css("[role=option] .outlook")) == ["1 h 38 · About 113 more travelers a day"]
 }

@@ -6,6 +6,9 @@ import ../rules/trips { connection, max_legs }
 import ./airways { Airways }
 import ./dispatch
 
+// In looking for a detour, a link that has no room counts as this much slower.
+const full_link_minutes = 400.0
+
 // One airline's view of the market, for each pair of cities. Someone who leaves an empty seat with
 // the other airline counts as one traveler, plus `rivalry`.
 pub type Forecast { pairs: List<Pair>, rivalry: F64 = 0.0 }
@@ -82,9 +85,48 @@ fn carried(links: [Link], flows: [Flow]) -> F64 {
 pub fn gain(airways: Airways, airline: Airline, route: Route, kind: Kind, planes: Int = 1) -> Int {
   outlook = Forecast.new(airways, airline)
   routes = airways.routes(airline)
-  more = outlook.travelers(airways, changed(routes, route, kind, planes))
-    - outlook.travelers(airways, routes)
-  more.round().to_int_clamped()
+  before = outlook.travelers_closely(airways, routes)
+  after = outlook.travelers_closely(airways, changed(routes, route, kind, planes))
+  (after - before).round().to_int_clamped()
+}
+
+// This is nearer the truth than `travelers`, but too slow for the planners. Those who find the
+// quickest way full try another, as when a commuter opens a shortcut that's too small for them all.
+fn Forecast.travelers_closely(self, airways: Airways, routes: Map<Route, Mix>) -> F64 {
+  links = links_of(airways, routes)
+  quickest = @flows(links)
+  rooms = room_on_links(links, quickest)
+  crowded = List.filled_by(links.size, id => Link {
+    ..links[id],
+    minutes: links[id].minutes + full_link_minutes * (1.0 - rooms[id]),
+  })
+
+  // Both networks join the same pairs of cities, so their flows are in the same order.
+  var detours = List<Flow>()
+  for k, other in @flows(crowded) {
+    (first, minutes) = (quickest[k].path, minutes_along(other.path, links))
+    if minutes <= minutes_along(first, links) { continue }
+    turned_away = 1.0 - room_on(first, rooms)
+    detours.push(Flow { ..other, travelers: @takers(other.pair, minutes) * turned_away })
+  }
+
+  carried_closely(links, quickest + detours)
+}
+
+// Someone who's turned away from one leg takes no seat on the others, which leaves more room there.
+// A few rounds are enough for that to settle.
+fn carried_closely(links: [Link], flows: [Flow]) -> F64 {
+  var rooms = List.filled(links.size, 1.0)
+  for _ in 0..4 {
+    var seated = List.filled(links.size, 0.0)
+    for flow in flows {
+      add_along(edit seated, flow.path, flow.travelers * room_on_every_leg(flow.path, rooms))
+    }
+
+    rooms = List.filled_by(links.size, id => links[id].room_for(seated[id] / rooms[id]))
+  }
+
+  flows.sum(flow => flow.travelers * room_on_every_leg(flow.path, rooms))
 }
 
 // The same routes, with more or fewer planes on one of them.
@@ -178,20 +220,29 @@ fn chance_of_beating(minutes: F64, other: F64) -> F64 {
   1.0 / (1.0 + ((minutes - other) / 50.0).exp())
 }
 
-// Travelers come in clumps, so a link begins to turn some away before it's quite full.
 fn room_on_links(links: [Link], flows: [Flow]) -> List<F64> {
   var wanted = List.filled(links.size, 0.0)
   for flow in flows { add_along(edit wanted, flow.path, flow.travelers) }
 
-  List.filled_by(
-    links.size,
-    id => 1.0 / (1.0 + (wanted[id] / links[id].seats).powi(4)).sqrt().sqrt(),
-  )
+  List.filled_by(links.size, id => links[id].room_for(wanted[id]))
 }
+
+// Travelers come in clumps, so a link begins to turn some away before it's quite full.
+fn Link.room_for(self, wanted: F64) -> F64 { 1.0 / (1.0 + (wanted / @seats).powi(4)).sqrt().sqrt() }
 
 fn add_along(edit wanted: List<F64>, path: Path, travelers: F64) {
   wanted[path.link] += travelers
   if path.before is some(before) { add_along(edit wanted, before, travelers) }
+}
+
+fn minutes_along(path: Path, links: [Link]) -> F64 {
+  before = path.before else return links[path.link].minutes
+  minutes_along(before, links) + F64(connection) + links[path.link].minutes
+}
+
+fn room_on_every_leg(path: Path, rooms: [F64]) -> F64 {
+  before = path.before else return rooms[path.link]
+  rooms[path.link] * room_on_every_leg(before, rooms)
 }
 
 fn room_on(path: Path, rooms: [F64]) -> F64 {

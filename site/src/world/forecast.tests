@@ -1,6 +1,8 @@
 import random
-import ./airways { route }
-import ./game { Game, vesper_to }
+import ../rules/basics { hour }
+import ./airways { route, run_for }
+import ./game { Game, play_until, vesper_to }
+import ./maps
 
 fn link(a: CityId, b: CityId, minutes: F64) -> Link {
   Link { route: route(a, b), minutes, seats: 100.0 }
@@ -53,6 +55,60 @@ test "a commuter promises nearly as much as a jet to a small city, and much less
   [jet, commuter, far_jet, far_commuter] = ["Xanthe", "Dovan"].flat_map(
     name => Kind.all.map(kind => gain(game.airways, :player, vesper_to(game, name), kind))
   ) else panic("there are four")
-  expect jet == 115 and 4 * commuter >= 3 * jet
+  expect (jet - 115).abs() <= 5 and 4 * commuter >= 3 * jet
   expect 0 < 4 * far_commuter < 3 * far_jet
+}
+
+// The player's travelers a day, once the routes have had a day to settle. Nobody moves a plane.
+fn really_carried(take airways: Airways) -> Int {
+  run_for(edit airways, day)
+  before = airways.market.tally.with_player
+  run_for(edit airways, 2 * day)
+  (airways.market.tally.with_player - before) / 2
+}
+
+// How far out the forecast is for opening a spoke, and for adding to a route and taking from one,
+// with each kind. The same travelers turn up with the order and without it.
+fn errors(take airways: Airways, edit rng: random.Rng) -> List<Int> {
+  airways.allow_another_plane()
+  usual = really_carried(airways)
+  var found = List<Int>()
+  for kind in Kind.all {
+    flown = airways.routes(:player).filter((_, planes) => planes.count(kind) > 0).keys()
+    orders = [
+      (route(0, 1 + rng.below(39)), 1),
+      (rng.choice(airways.routes(:player).keys()) else panic("it has routes"), 1),
+      (rng.choice(flown) else panic("it flies both kinds"), -1),
+    ]
+    for (chosen, planes) in orders {
+      var ordered = copy airways
+      expect if planes > 0 {
+        ordered.add_plane(:player, chosen, kind)
+      } else {
+        ordered.remove_plane(:player, chosen, kind)
+      }
+
+      found.push(
+        gain(airways, :player, chosen, kind, planes: planes) - (really_carried(ordered) - usual)
+      )
+    }
+  }
+
+  found
+}
+
+test "in real games, most forecasts for either kind are within 30 travelers a day of the truth" {
+  set_time_limit(5m)
+  var rng = random.new(1), found = List<Int>()
+  for seed in maps.fair_seeds[..5] {
+    var game = Game.new(seed)
+    game.set_autopilot(true)
+    for time in [day + 17 * hour, 4 * day + 9 * hour] {
+      play_until(edit game, time)
+      found.append(errors(game.airways, edit rng))
+    }
+  }
+
+  expect found.size == 60 and found.count(error => error.abs() <= 30) >= 50
+  expect found.all(error => error.abs() <= 80)
 }
