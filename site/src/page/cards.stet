@@ -86,7 +86,7 @@ view Frequency(service: Service, planes: Int) {
         aria-label="Take a plane off"
         data-tip="Take a plane off"
         disabled={planes == 0}
-        on.click={session.remove_plane(service.route)}
+        on.click={session.remove_plane(service.route, :jet)}
       >
         <Icon name={icons.minus}/>
       </button>
@@ -94,8 +94,7 @@ view Frequency(service: Service, planes: Int) {
         class="icon small"
         aria-label="Add a plane"
         data-tip="Add a plane"
-        disabled={session.spare_planes == 0}
-        on.click={session.add_plane(service.route)}
+        on.click={session.add_plane(service.route, :jet)}
       >
         <Icon name={icons.plus}/>
       </button>
@@ -158,7 +157,7 @@ view CityCard(city: CityId) {
 
 fn open_route(from: CityId, to: CityId) {
   route = Route.between(from, to) else return
-  if session.add_plane(route) {
+  if session.add_plane(route, session.chosen_kind) {
     attention.pin(Focus.service(Service { airline: :player, route }))
   }
 }

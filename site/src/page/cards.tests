@@ -27,11 +27,11 @@ test "a route gains and loses planes, and closes once its sold flights have land
   tab = open_paused()
   tab.click("Vesper – Zenna")
   tab.click("Add a plane")
-  expect tab.is_visible("2 planes, leaving every 2 h 04") and tab.is_visible("2 spare planes")
+  expect tab.is_visible("2 planes, leaving every 2 h 04") and tab.is_visible("2 spare jets")
   tab.click("Take a plane off")
   tab.click("Take a plane off")
   expect tab.is_visible("Closing, once its sold flights have landed")
-    and tab.is_visible("4 spare planes")
+    and tab.is_visible("4 spare jets")
 
   tab.click("Fastest")
   wait(6s)
@@ -72,7 +72,7 @@ test "a city's card says what its people did, and opens routes without a pointer
   tab.press("enter")
   tab.type("Fly from Miro to…", "gul")
   tab.press("enter")
-  expect tab.texts(css("h2")) == ["Gull – Miro"] and tab.is_visible("1 spare plane")
+  expect tab.texts(css("h2")) == ["Gull – Miro"] and tab.is_visible("1 spare jet")
 }
 
 test "the flights that a card shows come to leave as often as it says" {

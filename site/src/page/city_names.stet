@@ -1,7 +1,7 @@
 // Cities, as the panel shows them and asks for them.
 import widgets/combobox { Combobox }
 import ../rules/basics { CityId, Route, city_count }
-import ../world/forecast
+import ./promise { Promise }
 import ./session
 import ./words
 
@@ -38,17 +38,16 @@ pub view CityPicker(label: Str, from: CityId? = none, on.pick: CityId) {
   >
     view row(city) {
       <CityName city={city}/>
-      if Route.between(from else city, city) is some(route) { <Outlook key={route} route={route}/> }
+      if Route.between(from else city, city) is some(route) { <Outlook route={route}/> }
     }
   </Combobox>
 }
 
-// What a drag along the route would say. The forecast is made once, as the row appears.
+// What a drag along the route would say.
 view Outlook(route: Route) {
-  var promise = forecast.gain(session.game.airways, :player, route, :jet)
   minutes = session.atlas.flight_minutes(route.low, route.high)
 
-  <small class="outlook">"{words.duration(minutes)} · {words.promise(@promise)}"</small>
+  <small class="outlook">"{words.duration(minutes)} · " <Promise route={route}/></small>
 }
 
 fn cities_beginning(typed: Str) -> List<CityId> {

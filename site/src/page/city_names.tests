@@ -29,5 +29,21 @@ test "someone with only a keyboard is told a route's length and forecast before 
   tab = open_paused()
   find_city(tab, "Vesper")
   tab.type("Fly from Vesper to…", "far")
-  expect tab.texts(css("[role=option] .outlook")) == ["1 h 38 · About 113 more travelers a day"]
+  expect tab.texts(css("[role=option] .outlook"))
+    == ["1 h 38 · About 113 more travelers a day by jet"]
+}
+
+test "a city's card forecasts and adds the kind that's chosen" {
+  tab = open_paused()
+  find_city(tab, "Vesper")
+  tab.click("Commuter")
+  tab.type("Fly from Vesper to…", "dov")
+  expect tab.has_text(css("[role=option] .outlook"), "About 67 more travelers a day by commuter")
+  tab.press("enter")
+  expect tab.is_visible("2 spare jets and 1 spare commuter")
+
+  tab.click("Close")
+  find_city(tab, "Farrow")
+  tab.click("Fly from Farrow to Vesper")
+  expect tab.is_visible("2 spare jets")
 }

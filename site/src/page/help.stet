@@ -6,13 +6,14 @@ import ./attention
 import ./pointer
 import ./session { Pace }
 
-type Action = pause | pace(Pace) | autopilot | let_go | help
+type Action = pause | pace(Pace) | kind | autopilot | let_go | help
 
 const commands: List<Command<Action>> = [
   Command { id: :pause, label: "Pause or go on", keys: "p" },
   Command { id: :pace(:normal), label: "Normal speed", keys: "1" },
   Command { id: :pace(:fast), label: "Fast", keys: "2" },
   Command { id: :pace(:fastest), label: "Fastest", keys: "3" },
+  Command { id: :kind, label: "Jet or commuter", keys: "k" },
   Command { id: :autopilot, label: "Autopilot", keys: "a" },
   Command { id: :let_go, label: "Let go of a route or a city", keys: "escape" },
   Command { id: :help, label: "How to play", keys: "?" },
@@ -39,6 +40,7 @@ pub fn hear_key(event: KeyEvent) {
   match chosen {
     :pause => session.set_pace(if session.pace == :paused { :normal } else { :paused })
     :pace(pace) => session.set_pace(pace)
+    :kind => session.choose_kind(session.chosen_kind.other())
     :autopilot => session.set_autopilot(not session.game.has_autopilot)
     :let_go => {
       pointer.drop_sketch()

@@ -75,7 +75,7 @@ test "a new map is only started once the player agrees" {
   expect tab.is_visible("Vesper – Zenna")
   tab.click("New map")
   tab.click("Start over")
-  expect not tab.is_visible("Vesper – Zenna") and tab.is_visible("3 spare planes")
+  expect not tab.is_visible("Vesper – Zenna") and tab.is_visible("3 spare jets")
 }
 
 test "New map deals the fair maps in their order, and then the first again" {

@@ -43,7 +43,7 @@ test "orders that are given with the clock stopped are there after a reload" {
   expect notices(tab) == [restored] and is_paused(tab)
   expect clock(tab) == ["19:00", "Day 1 of 7"] and score(tab) == ["1,232", "1,093"]
   expect planes_on(tab, "Vesper – Zenna") == 2 and planes_on(tab, "Vesper – Alder") == 1
-  expect tab.is_visible("3 spare planes") and tab.count(css(".hint")) == 0
+  expect tab.is_visible("3 spare jets") and tab.count(css(".hint")) == 0
 }
 
 test "a week that's paused on day 3 comes back at that minute, and ends as it would have" {
@@ -60,7 +60,7 @@ test "a week that's paused on day 3 comes back at that minute, and ends as it wo
   expect notices(tab) == [restored] and is_paused(tab)
   wait(5s)
   expect clock(tab) == ["21:00", "Day 3 of 7"] and score(tab) == ["4,059", "5,918"]
-  expect planes_on(tab, "Vesper – Alder") == 3 and tab.is_visible("8 spare planes")
+  expect planes_on(tab, "Vesper – Alder") == 3 and tab.is_visible("8 spare jets")
   expect (tab.texts(css(".score, .fleet")), tab.texts(css("tbody tr"))) == (panel, table)
 
   tab.click("Fastest")
@@ -161,7 +161,7 @@ test "a new map replaces the saved week, and the deal goes on from it after a re
   start_new_map(tab)
   tab.reload()
   expect clock(tab) == ["19:00", "Day 1 of 7"] and score(tab) == figures_of(Game.new(5))
-  expect tab.is_visible("3 spare planes") and not tab.is_checked("Autopilot")
+  expect tab.is_visible("3 spare jets") and not tab.is_checked("Autopilot")
   start_new_map(tab)
   expect score(tab) == figures_of(Game.new(10))
 }

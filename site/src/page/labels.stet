@@ -3,6 +3,7 @@ import ../draw/routes
 import ../draw/towns
 import ./attention
 import ./pointer
+import ./promise { Promise }
 import ./session
 import ./viewport
 import ./words
@@ -55,10 +56,10 @@ view SketchNote() {
   >
     <b>"{session.atlas.route_name(route)} · {words.duration(minutes)}"</b>
     <span>
-      if session.spare_planes == 0 {
-        "You have no spare plane"
+      if session.refusal(session.chosen_kind) is some(refusal) {
+        {refusal.reason}
       } else {
-        {words.promise(pointer.promise)}
+        <Promise route={route}/>
       }
     </span>
   </div>

@@ -5,7 +5,6 @@ import extra/gestures
 import ../draw/routes { Sketch }
 import ../rules/basics { CityId, Route }
 import ../world/focus { Focus }
-import ../world/forecast
 import ./attention
 import ./picking
 import ./session
@@ -17,9 +16,6 @@ var pointers = gestures.Pointers.new()
 var grabbed: CityId? = none
 
 pub var sketch: Sketch? = none
-
-// How many more travelers a day the sketched route should bring.
-pub var promise = 0
 
 pub fn press(event: PointerEvent) {
   if event.button != 0 { return }
@@ -38,7 +34,7 @@ pub fn move(event: PointerEvent) {
 
 pub fn lift(event: PointerEvent) {
   if @pointers.lift(event) { attention.pin(focus_under(event)) }
-  if @sketch?.route is some(route) { session.add_plane(route) }
+  if @sketch?.route is some(route) { session.add_plane(route, session.chosen_kind) }
   drop_sketch()
 }
 
@@ -54,10 +50,6 @@ fn stretch_sketch(from: CityId, event: PointerEvent) {
   attention.pin(none)
   target = city_under(event) else from
   route = Route.between(from, target)
-  if route is some(offered) and route != @sketch?.route {
-    @promise = forecast.gain(session.game.airways, :player, offered, :jet)
-  }
-
   cities = session.atlas.cities
   to = if route is none { viewport.camera.to_map(pixel_of(event)) } else { cities[target].at }
   @sketch = Sketch { from: cities[from].at, to, route }

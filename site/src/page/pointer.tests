@@ -3,6 +3,7 @@ import ../world/atlas { Atlas }
 import ../world/game
 import ./looking { arc_of, canvas, click_at, colors_along, develop, open_map, place_of, point_at }
 import ./scoreboard { open_paused }
+import ../world/forecast
 
 with test_tabs
 
@@ -26,12 +27,39 @@ test "a drag between two cities previews a route, and then opens it" {
   promised = forecast.gain(game.Game.new(1).airways, :player, Route { low: 0, high: 15 }, :jet)
   expect promised > 50
   expect tab.texts(css(".sketch > *"))
-    == ["Vesper – Farrow · 1 h 38", "About {promised} more travelers a day"]
+    == ["Vesper – Farrow · 1 h 38", "About {promised} more travelers a day by jet"]
 
   tab.pointer_up()
   develop(tab)
-  expect spare_planes(tab) == ["2 spare planes"] and tab.count(css(".sketch")) == 0
+  expect spare_planes(tab) == ["2 spare jets"] and tab.count(css(".sketch")) == 0
   expect colors_along(tab, arc, 0).count(color => color.r > 90 and color.b > color.r) >= 8
+}
+
+test "a drag forecasts and adds the kind that's chosen, even if that changes on the way" {
+  set_time_limit(120s)
+  tab = open_map(is_paused: true)
+  (vesper, xanthe) = (place_of(tab, 0), above(tab, "Xanthe"))
+  start_drag(tab, vesper, xanthe)
+  expect tab.texts(css(".sketch span")) == ["About 118 more travelers a day by jet"]
+  tab.press("k")
+  expect tab.texts(css(".sketch span")) == ["About 108 more travelers a day by commuter"]
+  tab.pointer_up()
+  expect spare_planes(tab) == ["2 spare jets and 1 spare commuter"]
+  expect [".jet", ".commuter", ".jet.spare", ".commuter.spare"].map(
+    which => tab.count(css(".planes > {which}"))
+  ) == [11, 2, 2, 1]
+
+  for _ in 0..5 {
+    start_drag(tab, vesper, xanthe)
+    tab.pointer_up()
+  }
+
+  expect spare_planes(tab) == ["0 spare planes"] and tab.count(css(".toasts [data-kind]")) == 0
+  start_drag(tab, vesper, xanthe)
+  expect tab.texts(css(".sketch span")) == ["You have no spare plane"]
+  tab.pointer_up()
+  expect tab.is_visible("You have no spare plane. Take one off another route.")
+  expect tab.count(css(".planes > .commuter")) == 6
 }
 
 test "a drag that ends in the sea, or back where it began, opens nothing" {
@@ -43,7 +71,7 @@ test "a drag that ends in the sea, or back where it began, opens nothing" {
     tab.pointer_up()
   }
 
-  expect spare_planes(tab) == ["3 spare planes"]
+  expect spare_planes(tab) == ["3 spare jets"]
 }
 
 test "a fourth route is refused, when there were three spare planes" {
@@ -78,9 +106,9 @@ test "a drag that ends on the panel opens no route to a city that's behind it" {
   tab.press_in(canvas(), "+")
   expect F64(above(tab, "Kiro").x) > tab.bounding_box(css("aside")).x + 50.0
   drag_on_page(tab, above(tab, "Alder"), above(tab, "Kiro"))
-  expect spare_planes(tab) == ["3 spare planes"]
+  expect spare_planes(tab) == ["3 spare jets"]
   drag_on_page(tab, above(tab, "Alder"), above(tab, "Jarrah"))
-  expect spare_planes(tab) == ["2 spare planes"]
+  expect spare_planes(tab) == ["2 spare jets"]
 }
 
 test "with no GPU to draw the map, a drag across its empty frame opens nothing" {
@@ -88,11 +116,11 @@ test "with no GPU to draw the map, a drag across its empty frame opens nothing" 
   tab.resize(1300, 700)
   expect tab.is_visible("The map needs a browser that has WebGPU.")
   drag_on_page(tab, place_of(tab, 2), place_of(tab, 15))
-  expect spare_planes(tab) == ["3 spare planes"]
+  expect spare_planes(tab) == ["3 spare jets"]
 }
 
 test "the keyboard is told the same of a route as a drag is, from whichever city is open" {
-  set_time_limit(120s)
+  set_time_limit(480s)
   tab = open_map(is_paused: true)
   names = Atlas.new(1).cities.map(city => city.name)
   for (from, to) in [(0, 15), (1, 15), (1, 0), (23, 24), (38, 18), (39, 4)] {

@@ -31,7 +31,7 @@ test "the week ends with its result, and the next map starts afresh" with test_t
   tab.click("Next map")
   expect tab.count(css("dialog")) == 0
     and tab.is_visible("Day 1 of 7")
-    and tab.is_visible("3 spare planes")
+    and tab.is_visible("3 spare jets")
   expect tab.count(css("tbody .link")) > 5 and not tab.is_visible("Vesper – Alder")
   expect tab.texts(css(".score dd")) == figures_of(Game.new(5))
 }

@@ -1,6 +1,7 @@
 // The top of the panel: the clock, the score and the fleet.
 import icons { Icon }
 import ../rules/basics { day }
+import ../rules/kinds { Kind, Mix }
 import ../rules/market { Tally }
 import ../world/game { season_days }
 import ./session { Pace }
@@ -65,24 +66,35 @@ pub view ShareBar(tally: Tally) {
 }
 
 pub view Fleet() {
-  live allowance = session.game.airways.allowance
+  live at_work = session.game.airways.planes_at_work(:player)
   live next = session.game.next_delivery()
   live has_autopilot = session.game.has_autopilot
 
   <section class="fleet" aria-label="Your fleet">
     <div class="planes" aria-hidden="true">
-      for k in 0..@allowance {
-        <span class.spare={k >= @allowance - session.spare_planes}><Icon name={icons.plane}/></span>
-      }
+      <PlaneIcons planes={@at_work} is_spare={false}/>
+      <PlaneIcons planes={session.spare_planes} is_spare={true}/>
     </div>
     <p>
-      <b class.spare={session.spare_planes > 0}>
-        {session.spare_planes.with_noun("spare plane", "spare planes")}
+      <b class.spare={session.spare_planes.total() > 0}>
+        {words.planes(session.spare_planes, what: "spare ")}
       </b>
       if @next is some(time) {
-        <span class="muted">" · another at {words.time_of_day(time)}"</span>
+        <span class="muted">" · new jet at {words.time_of_day(time)}"</span>
       }
     </p>
+    <div class="segmented" role="group" aria-label="Kind of plane to add">
+      for kind in Kind.all {
+        <button
+          class="small"
+          aria-pressed={session.chosen_kind == kind}
+          data-tip="A drag adds a {kind.name}, with {kind.seats} seats"
+          on.click={session.choose_kind(kind)}
+        >
+          {words.title(kind)}
+        </button>
+      }
+    </div>
     <label data-tip="Let the rival's planner run your airline too">
       <input
         type="checkbox"
@@ -93,4 +105,12 @@ pub view Fleet() {
       "Autopilot"
     </label>
   </section>
+}
+
+view PlaneIcons(planes: Mix, is_spare: Bool) {
+  for kind in Kind.all {
+    for _ in 0..planes.count(kind) {
+      <span class="{kind.name}" class.spare={is_spare}><Icon name={icons.plane}/></span>
+    }
+  }
 }

@@ -16,6 +16,8 @@ pub fn figures_of(game: Game) -> List<Text> {
   [game.score().player.with_commas(), game.score().rival.with_commas()]
 }
 
+fn chosen_kind(tab: BrowserTab) -> List<Text> { tab.texts(css(".fleet [aria-pressed=true]")) }
+
 test "the panel shows what the market has counted" {
   tab = open_paused()
   tally = Game.new(1).airways.market.tally
@@ -26,7 +28,7 @@ test "the panel shows what the market has counted" {
   expect tab.texts(css(".score .shares p")) == [
     "Of 10,260 travelers in the last 24 hours, {yours} chose you, {rivals} the rival and {tally.stayed_home.with_commas()} stayed home.",
   ]
-  expect tab.texts(css(".fleet p")) == ["3 spare planes · another at 00:00"]
+  expect tab.texts(css(".fleet p")) == ["3 spare jets · new jet at 00:00"]
   expect tab.count(css(".planes > span")) == 12 and tab.count(css(".planes > .spare")) == 3
 }
 
@@ -68,7 +70,22 @@ test "the clock stands still when paused, and runs at the speed that's chosen" {
   tab.click("Fast")
   wait(8s)
   expect tab.texts(css(".clock p > *")) == ["02:00", "Day 2 of 7"]
-  expect tab.texts(css(".fleet p")) == ["4 spare planes · another at 08:00"]
+  expect tab.texts(css(".fleet p")) == ["4 spare jets · new jet at 08:00"]
+}
+
+test "the switch starts at jet, and a button or a key changes it until the next map" {
+  tab = open_paused()
+  expect chosen_kind(tab) == ["Jet"]
+  tab.click("Commuter")
+  expect chosen_kind(tab) == ["Commuter"]
+  for kind in ["Jet", "Commuter"] {
+    tab.press("k")
+    expect chosen_kind(tab) == [kind]
+  }
+
+  tab.click("New map")
+  tab.click("Start over")
+  expect chosen_kind(tab) == ["Jet"]
 }
 
 test "the autopilot puts the spare planes to work" {

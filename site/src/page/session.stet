@@ -1,10 +1,12 @@
 // The game that's being played, and the clock that drives it.
 import widgets/toasts
 import ../rules/basics { Minute, Route }
+import ../rules/kinds { Kind }
 import ../world/game { Game, News }
 import ../world/maps { FairSeed }
 import ../world/traffic { Traffic }
 import ./keeping
+import ./words
 
 const minutes_a_second = 15.0
 const bulletins_kept = 3
@@ -22,6 +24,9 @@ pub table Pace | label: Str     | factor: Int {
 pub var game = Game.new(maps.first)
 pub var games_started = 1
 pub var pace = Pace.normal
+
+// The kind of plane that a drag or a city's card adds.
+pub var chosen_kind = Kind.jet
 
 // Whether the player has yet put a plane to work, by hand or by autopilot.
 pub var has_begun = false
@@ -43,7 +48,7 @@ pub data Bulletin { key id: Int, time: Minute, news: News }
 pub var bulletins: List<Bulletin> = []
 pub var is_showing_result = false
 
-pub live spare_planes = @game.airways.spare_planes(:player).jets
+pub live spare_planes = @game.airways.spare_planes(:player)
 
 task restore_week {
   restored = keeping.restore() else return
@@ -56,7 +61,7 @@ pub fn start(seed: FairSeed) { play(Game.new(seed), :normal) }
 fn play(take chosen: Game, first_pace: Pace) {
   @game = chosen
   @games_started += 1
-  (@atlas, @fraction) = (@game.airways.atlas, 0.0)
+  (@atlas, @fraction, @chosen_kind) = (@game.airways.atlas, 0.0, :jet)
   (@bulletins, @is_showing_result) = ([], @game.is_over())
   set_pace(first_pace)
 }
@@ -78,21 +83,44 @@ pub fn set_autopilot(is_on: Bool) {
   keeping.save(@game)
 }
 
-// Returns false if there's no spare plane.
-pub fn add_plane(route: Route) -> ignorable Bool {
+pub fn choose_kind(kind: Kind) { @chosen_kind = kind }
+
+// Why the player can't add a plane of this kind just now, and what to do about it.
+pub data Refusal { reason: Text, advice: Text }
+
+pub fn refusal(kind: Kind) -> Refusal? {
+  time = @game.airways.can_add_from(:player, kind) else return Refusal {
+    reason: if @spare_planes.total() == 0 {
+      "You have no spare plane"
+    } else {
+      "It takes two spare commuters to trade for a jet"
+    },
+    advice: "Take one off another route",
+  }
+
+  if time == @game.airways.now { return none }
+  planes = if kind == :jet { "Two spare commuters" } else { "A spare jet" }
+  Refusal {
+    reason: "{planes} can be traded from {words.time_of_day(time)}",
+    advice: "Until then, there are flights to finish",
+  }
+}
+
+// Returns false if the order is refused.
+pub fn add_plane(route: Route, kind: Kind) -> ignorable Bool {
   @has_begun = true
-  is_added = @game.add_plane(route, :jet)
+  is_added = @game.add_plane(route, kind)
   keeping.save(@game)
-  if not is_added {
-    toasts.show("You have no spare plane. Take one off another route.", kind: :warning)
+  if not is_added and refusal(kind) is some(why) {
+    toasts.show("{why.reason}. {why.advice}.", kind: :warning)
   }
 
   refresh_figures()
   is_added
 }
 
-pub fn remove_plane(route: Route) {
-  @game.remove_plane(route, :jet)
+pub fn remove_plane(route: Route, kind: Kind) {
+  @game.remove_plane(route, kind)
   keeping.save(@game)
   refresh_figures()
 }

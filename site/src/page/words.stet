@@ -1,5 +1,6 @@
 // How times, shares and forecasts are written on the page.
 import ../rules/basics { Minute, day, hour }
+import ../rules/kinds { Kind, Mix }
 
 pub fn time_of_day(time: Minute) -> Text {
   "{(time % day / hour).zero_pad(2)}:{(time % hour).zero_pad(2)}"
@@ -13,16 +14,32 @@ pub fn percent(share: Int?) -> Text {
   if share is some(known) { "{known}%" } else { "–" }
 }
 
+pub fn title(kind: Kind) -> Str {
+  if kind == :jet { "Jet" } else { "Commuter" }
+}
+
+// A kind of which there are none is left out. `what` goes before the noun, as in "2 spare jets".
+pub fn planes(mix: Mix, what: Str = "") -> Text {
+  if mix.total() == 0 { return "0 {what}planes" }
+  series(
+    Kind.all
+      .filter(kind => mix.count(kind) > 0)
+      .map(kind => mix.count(kind).with_noun("{what}{kind.name}", "{what}{kind.name}s"))
+  )
+}
+
 pub fn series(items: [Text]) -> Text {
   if items.size < 2 { return items.join("") }
   "{items[..items.size - 1].join(", ")} and {items[items.size - 1]}"
 }
 
 // What the forecast says of one more plane.
-pub fn promise(travelers: Int) -> Text {
-  if travelers <= 0 { return "Unlikely to add any travelers" }
-  "About {travelers.with_noun("more traveler", "more travelers")} a day"
+pub fn promise(travelers: Int, kind: Kind) -> Text {
+  if travelers <= 0 { return "Unlikely to add any travelers by {kind.name}" }
+  "About {travelers.with_noun("more traveler", "more travelers")} a day by {kind.name}"
 }
 
 expect time_of_day(day + 9 * hour + 5) == "09:05"
 expect duration(59) == "59 min" and duration(125) == "2 h 05"
+expect planes(Mix { jets: 1, commuters: 2 }) == "1 jet and 2 commuters"
+expect planes(Mix { commuters: 1 }, what: "spare ") == "1 spare commuter"

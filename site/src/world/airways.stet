@@ -59,6 +59,15 @@ pub fn Airways.routes(self, airline: Airline) -> Map<Route, Mix> {
   dispatch.routes(@market.fleet(airline))
 }
 
+// The planes that have a route.
+pub fn Airways.planes_at_work(self, airline: Airline) -> Mix {
+  fleet = @market.fleet(airline)
+  Mix {
+    jets: fleet.count(plane => plane.route is not none and plane.kind == :jet),
+    commuters: fleet.count(plane => plane.route is not none and plane.kind == :commuter),
+  }
+}
+
 pub fn Airways.spare_planes(self, airline: Airline) -> Mix {
   spares.of(@market.fleet(airline), @allowance)
 }
