@@ -96,14 +96,19 @@ aside > .overview:not([hidden]) { flex: 1 0 220px; display: flex; flex-direction
 .routes [role=tabpanel] { flex: 1; display: flex; flex-direction: column; min-height: 0; margin: 0; padding: 4px 0 0; }
 .routes [role=tabpanel] > * { max-height: 100%; }
 .routes :is(th, td) { padding: 3px 4px; height: 28px; white-space: nowrap; font-size: 12px; }
+.routes thead th + th { padding-left: 0; }
+.routes .count { line-height: 1.1; }
 .routes .link { min-height: 0; font-size: 12px; text-decoration: none; }
 
 .details { display: grid; gap: 10px; padding-top: 12px; border-top: 1px solid var(--border); font-size: 13px; }
 .details h2 { flex: 1; font-size: 17px; line-height: 28px; }
 .details h3 { font-size: 12px; font-weight: 500; color: var(--muted-foreground); }
 .details input, .overview input { width: 100%; }
-.frequency { display: flex; align-items: center; gap: 6px; }
-.frequency p { flex: 1; }
+.orders { display: grid; gap: 4px; }
+.orders > div { display: grid; grid-template-columns: 70px 1fr 1fr; align-items: center; gap: 4px; }
+.orders small { font-size: 12px; color: var(--muted-foreground); }
+.order { display: flex; align-items: center; gap: 6px; font-size: 12px; white-space: nowrap; }
+.order b { font-weight: 400; }
 .figures { display: flex; justify-content: space-between; }
 .figures div { display: flex; flex-direction: column-reverse; }
 .figures dd { font-size: 20px; font-weight: 600; line-height: 1.2; }
@@ -130,6 +135,7 @@ aside > .overview:not([hidden]) { flex: 1 0 220px; display: flex; flex-direction
   border-radius: 52px 14px 14px 52px / 28px 28px 28px 28px;
   background: #0e182c;
 }
+.seats.short { width: 56%; box-sizing: border-box; }
 .seats .dot { width: auto; height: 14px; border-radius: 3px 6px 6px 3px; }
 
 /* Dialogs */

@@ -202,7 +202,7 @@ test "a route is dashed while it's closing, and solid again if it gets a plane" 
   expect breaks_in(tab, arc) == 0
 
   // There's a dash in each six pixels.
-  for (order, breaks) in [("Take a plane off", 8), ("Add a plane", 0)] {
+  for (order, breaks) in [("Take a jet off", 8), ("Add a jet", 0)] {
     tab.click("Vesper – Zenna")
     tab.click(order)
     tab.click("Close")

@@ -4,6 +4,7 @@ import ../draw/stage { Emphasis }
 import ../rules/basics { Airline, CityId }
 import ../world/cabin { Cabin }
 import ../world/focus { Feed, Focus, Want }
+import ../world/forecast { Prospect }
 import ./session
 
 var hovered: Focus? = none
@@ -18,6 +19,7 @@ pub live emphasis = Emphasis { featured: @featured, focus: @current }
 // values, and are worked out only as often as the other figures are.
 pub var feeds: List<Feed> = []
 pub var cabin: Cabin? = none
+pub var prospects: List<Prospect> = []
 pub var wants: List<Want> = []
 var wants_of: CityId? = none
 var is_pointing_at_wants = false
@@ -33,6 +35,12 @@ task follow_focus {
   @feeds =
     service.map(each => focus.feeds(airways.journal, session.traffic.services.keys(), each)) else []
   @cabin = if service is some(each) { Cabin.of(airways, each) } else { none }
+  @prospects = if service is some(each) and each.airline == :player {
+    forecast.prospects(airways, :player, each.route)
+  } else {
+    []
+  }
+
   if @current is some(:city(city)) { update_wants(city) } else { @wants_of = none }
 }
 

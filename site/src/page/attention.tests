@@ -106,7 +106,7 @@ test "however a pinned route leaves the panel, nothing stays pinned" {
       "by a key" => tab.press("escape")
       "by a click" => click_at(tab, vec2(4, 4))
       "by closing" => {
-        tab.click("Take a plane off")
+        tab.click("Take a jet off")
         tab.click("Fastest")
         wait(5s)
         tab.click("Pause")

@@ -1,6 +1,7 @@
 // What the panel says about the route or the city that's in focus.
 import icons { Icon }
 import ../rules/basics { CityId, Route }
+import ../rules/kinds { Kind, Mix }
 import ../world/cabin { Cabin }
 import ../world/dispatch
 import ../world/focus { Focus }
@@ -46,7 +47,8 @@ view RouteCard(service: Service) {
   <Heading>
     <span class="{service.airline.name}">{session.atlas.route_name(service.route)}</span>
   </Heading>
-  <Frequency service={service} planes={usage.planes.total()}/>
+  <Frequency route={service.route} planes={usage.planes}/>
+  if service.airline == :player { <Orders route={service.route}/> }
   <dl class="figures">
     <div><dt>"travelers in 24 h"</dt><dd>"{usage.travelers}"</dd></div>
     <div><dt>"of them connect"</dt><dd>"{usage.connecting}"</dd></div>
@@ -70,43 +72,69 @@ view RouteCard(service: Service) {
   </ul>
 }
 
-view Frequency(service: Service, planes: Int) {
-  <div class="frequency">
-    <p>
-      if planes == 0 {
-        "Closing, once its sold flights have landed"
-      } else {
-        interval = dispatch.round_trip(session.atlas, service.route) / planes
-        "{planes.with_noun("plane", "planes")}, leaving every {words.duration(interval)}"
-      }
-    </p>
-    if service.airline == :player {
-      <button
-        class="icon small"
-        aria-label="Take a plane off"
-        data-tip="Take a plane off"
-        disabled={planes == 0}
-        on.click={session.remove_plane(service.route, :jet)}
-      >
-        <Icon name={icons.minus}/>
-      </button>
-      <button
-        class="icon small"
-        aria-label="Add a plane"
-        data-tip="Add a plane"
-        on.click={session.add_plane(service.route, :jet)}
-      >
-        <Icon name={icons.plus}/>
-      </button>
+view Frequency(route: Route, planes: Mix) {
+  <p class="frequency">
+    if planes.total() == 0 {
+      "Closing, once its sold flights have landed"
+    } else {
+      interval = dispatch.round_trip(session.atlas, route) / planes.total()
+      "{words.planes(planes)}, leaving every {words.duration(interval)}"
     }
+  </p>
+}
+
+// The four orders that the player can give a route, each with its forecast.
+view Orders(route: Route) {
+  <div class="orders">
+    for prospect in attention.prospects key prospect.kind {
+      kind = prospect.kind
+      <div role="group" aria-label="{words.title(kind)}s">
+        <span>{words.title(kind)}</span>
+        <OrderButton
+          label="Take a {kind.name} off"
+          travelers={prospect.removing}
+          on.order={session.remove_plane(route, kind)}
+        >
+          <Icon name={icons.minus}/>
+        </OrderButton>
+        <OrderButton
+          label="Add a {kind.name}"
+          travelers={prospect.adding}
+          on.order={session.add_plane(route, kind)}
+        >
+          <Icon name={icons.plus}/>
+        </OrderButton>
+      </div>
+    }
+    <small>"Travelers a day that you'd gain or lose, roughly"</small>
   </div>
+}
+
+// `travelers` is none if the route has no such plane to take off.
+view OrderButton(label: Str, travelers: Int?, children: view(), on.order) {
+  <span class="order">
+    <button
+      class="icon small"
+      aria-label={label}
+      data-tip={label}
+      disabled={travelers is none}
+      on.click={on.order()}
+    >
+      children()
+    </button>
+    if travelers is some(change) {
+      <b class.spare={change > 0}>{words.change(change)}</b>
+    } else {
+      <b class="muted">"none here"</b>
+    }
+  </span>
 }
 
 view SeatMap(cabin: Cabin) {
   flight = cabin.flight
 
   <figure class="cabin">
-    <div class="seats">
+    <div class="seats" class.short={cabin.seats.size < Kind.jet.seats}>
       for k, seat in cabin.seats key k {
         if seat is some(city) { <Dot city={city}/> } else { <i class="dot"></i> }
       }

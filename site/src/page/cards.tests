@@ -1,6 +1,8 @@
 import test_tabs { BrowserTab, css, wait }
+import ../rules/kinds { Kind }
 import ../world/airways { route }
-import ../world/game { Game }
+import ../world/forecast
+import ../world/game { Game, vesper_to }
 import ../world/journal { Journey }
 import ./scoreboard { open_paused }
 
@@ -14,7 +16,7 @@ test "a route's card counts its travelers, its connections and the routes that i
   aboard = opening_journeys().filter(each => each.airline == :player and each.flies(route(0, 9)))
   connecting = aboard.count(each => each.hops.size > 1)
   expect tab.texts(css(".figures dd")) == ["{aboard.size}", "{connecting}", "67%"]
-  expect tab.is_visible("1 plane, leaving every 4 h 08")
+  expect tab.is_visible("1 jet, leaving every 4 h 08")
   expect tab.is_visible("It feeds 7 other routes")
   expect tab.texts(css(".rows li > *"))[..2]
     == ["Vesper – Alder", "{aboard.count(each => each.flies(route(0, 1)))}"]
@@ -26,10 +28,10 @@ test "a route's card counts its travelers, its connections and the routes that i
 test "a route gains and loses planes, and closes once its sold flights have landed" {
   tab = open_paused()
   tab.click("Vesper – Zenna")
-  tab.click("Add a plane")
-  expect tab.is_visible("2 planes, leaving every 2 h 04") and tab.is_visible("2 spare jets")
-  tab.click("Take a plane off")
-  tab.click("Take a plane off")
+  tab.click("Add a jet")
+  expect tab.is_visible("2 jets, leaving every 2 h 04") and tab.is_visible("2 spare jets")
+  tab.click("Take a jet off")
+  tab.click("Take a jet off")
   expect tab.is_visible("Closing, once its sold flights have landed")
     and tab.is_visible("4 spare jets")
 
@@ -38,11 +40,71 @@ test "a route gains and loses planes, and closes once its sold flights have land
   expect tab.is_visible("Vesper – Orrin") and not tab.is_visible("Vesper – Zenna")
 }
 
+// The cells of a route's row in the table.
+fn row_of(tab: BrowserTab, name: Str) -> List<Text> {
+  cells = tab.texts(css("tbody :is(.link, .count, td:last-child span)"))
+  from = cells.find(name) else panic("{name} isn't listed")
+  until = cells[from..].find_where(cell => cell.ends_with("%") or cell == "–") else panic("no load")
+  cells[from..from + until]
+}
+
+test "a route's card adds and takes off either kind, and the table tells them apart" {
+  tab = open_paused()
+  tab.click("Vesper – Pella")
+  expect tab.is_disabled("Take a commuter off")
+  for _ in 0..2 { tab.click("Add a commuter") }
+  expect tab.is_visible("1 jet and 2 commuters, leaving every 52 min")
+  expect tab.is_visible("2 spare jets")
+  tab.click("Close")
+  expect row_of(tab, "Vesper – Pella") == ["Vesper – Pella", "1 jet", "2 commuters"]
+
+  tab.click("Vesper – Pella")
+  tab.click("Take a jet off")
+  expect tab.is_visible("2 commuters, leaving every 1 h 18") and tab.is_visible("3 spare jets")
+  expect tab.is_disabled("Take a jet off") and tab.texts(css(".order b"))[0] == "none here"
+  tab.click("Take a commuter off")
+  expect tab.is_visible("1 commuter, leaving every 2 h 36")
+  expect tab.is_visible("3 spare jets and 1 spare commuter")
+}
+
+test "the rival's table tells the kinds apart too" {
+  tab = open_paused()
+  play_fast(tab, 1500ms)
+  tab.click("Rival's routes")
+  expect row_of(tab, "Alder – Dovan") == ["Alder – Dovan", "2 jets"]
+  expect row_of(tab, "Vesper – Orrin") == ["Vesper – Orrin", "1 commuter"]
+}
+
+test "a route's card gives the forecast for each of its four orders, as they'd be now" {
+  var game = Game.new(1)
+  pella = vesper_to(game, "Pella")
+  game.add_plane(pella, :commuter)
+  [jet_off, jet_on, commuter_off, commuter_on] = Kind.all.flat_map(
+    kind => [-1, 1].map(planes => forecast.gain(game.airways, :player, pella, kind, planes: planes))
+  ) else panic("there are four")
+  expect jet_off < commuter_off < 0 < commuter_on < jet_on
+
+  tab = open_paused()
+  tab.click("Vesper – Pella")
+  tab.click("Add a commuter")
+  expect tab.texts(css(".order b"))
+    == ["lose {-jet_off}", "gain {jet_on}", "lose {-commuter_off}", "gain {commuter_on}"]
+}
+
+test "a commuter's card has its interval, and a seat map of ten seats" {
+  tab = open_paused()
+  tab.click("Commuter")
+  find_city(tab, "Vesper")
+  tab.type("Fly from Vesper to…", "xan")
+  tab.press("enter")
+  expect tab.is_visible("1 commuter, leaving every 2 h 38") and tab.count(css(".seats .dot")) == 10
+}
+
 test "the rival's routes can be read, but not changed" {
   tab = open_paused()
   tab.click("Rival's routes")
   tab.click("Alder – Dovan")
-  expect tab.has_text(css(".frequency"), "2 planes") and tab.count(css(".frequency button")) == 0
+  expect tab.has_text(css(".frequency"), "2 jets") and tab.count(css(".orders")) == 0
 }
 
 test "the table lists each route's planes, travelers and load" {
@@ -50,7 +112,7 @@ test "the table lists each route's planes, travelers and load" {
   travelers = opening_journeys().count(each => each.airline == :player and each.flies(route(0, 9)))
   expect tab.count(css("tbody .link")) == 8
   cells = tab.texts(css("tbody :is(th, td)")).filter(cell => not cell.is_empty())
-  expect cells[cells.size - 4..] == ["Vesper – Zenna", "1", "{travelers}", "67%"]
+  expect cells[cells.size - 4..] == ["Vesper – Zenna", "1 jet", "{travelers}", "67%"]
 }
 
 test "a city's card says what its people did, and opens routes without a pointer" {
@@ -79,8 +141,8 @@ test "the flights that a card shows come to leave as often as it says" {
   set_time_limit(120s)
   tab = open_paused()
   tab.click("Vesper – Alder")
-  tab.click("Add a plane")
-  expect tab.is_visible("3 planes, leaving every 1 h 28")
+  tab.click("Add a jet")
+  expect tab.is_visible("3 jets, leaving every 1 h 28")
   tab.click("Fastest")
   wait(15s)
 
@@ -144,7 +206,7 @@ fn open_card(tab: BrowserTab, name: Str) {
 
 // Its rows may be in another order.
 fn card_lines(tab: BrowserTab) -> List<Text> {
-  tab.texts(css(".details :is(h2, h3, p, dd, li, figcaption)")).sorted()
+  tab.texts(css(".details :is(h2, h3, p, dd, li, figcaption, .order)")).sorted()
 }
 
 test "any card that has been left open says what it would if it were opened afresh" {
@@ -166,7 +228,7 @@ test "a route that has closed is no longer among those that another one feeds" {
   set_time_limit(120s)
   tab = open_paused()
   tab.click("Vesper – Zenna")
-  tab.click("Take a plane off")
+  tab.click("Take a jet off")
   play_fast(tab, 5s)
   tab.click("Vesper – Orrin")
   expect tab.is_visible("Vesper – Alder") and not tab.is_visible("Vesper – Zenna")
@@ -177,7 +239,7 @@ test "the card of a route that has closed doesn't come back when the autopilot o
   set_time_limit(120s)
   tab = open_paused()
   tab.click("Vesper – Zenna")
-  tab.click("Take a plane off")
+  tab.click("Take a jet off")
   play_fast(tab, 5s)
   expect tab.count(css(".details")) == 0
   tab.click("Autopilot")
@@ -196,7 +258,8 @@ test "on a phone, a route that's chosen from the table shows its name and its bu
   tab.resize(390, 800)
   tab.click("Vesper – Zenna")
   wait(1s)
-  expect is_in_sight(tab, css(".details h2")) and is_in_sight(tab, "Add a plane")
+  expect is_in_sight(tab, css(".details h2")) and is_in_sight(tab, "Add a commuter")
+  expect is_in_sight(tab, "Add a jet")
 }
 
 test "on any screen, each card that the player opens shows its name and its Close button" {
@@ -211,5 +274,18 @@ test "on any screen, each card that the player opens shows its name and its Clos
         == (width, name, true, true)
       tab.click("Close")
     }
+  }
+}
+
+test "on a phone, no figure is cut off in the fleet, the table or a card with both kinds" {
+  tab = open_paused()
+  tab.resize(360, 740)
+  tab.click("Vesper – Pella")
+  tab.click("Add a commuter")
+  expect not tab.overflows_horizontally(css("aside"))
+  tab.click("Close")
+  panel = tab.bounding_box(css("aside"))
+  for box in tab.bounding_boxes(css("thead th, .count, .fleet button, .fleet label")) {
+    expect panel.x <= box.x and box.x + box.width <= panel.x + panel.width
   }
 }

@@ -15,9 +15,9 @@ test "the keys run the clock and the autopilot, and let go of a route" {
   expect tab.is_checked("Autopilot")
 
   tab.click("Vesper – Zenna")
-  expect tab.is_visible("Add a plane")
+  expect tab.is_visible("Add a jet")
   tab.press("escape")
-  expect not tab.is_visible("Add a plane")
+  expect not tab.is_visible("Add a jet")
 }
 
 test "the clock stops while the help is open" {
@@ -64,7 +64,7 @@ test "the hint goes once a plane has been put to work" {
   tab = open_paused()
   expect tab.count(css(".hint")) == 1
   tab.click("Vesper – Zenna")
-  tab.click("Add a plane")
+  tab.click("Add a jet")
   expect tab.count(css(".hint")) == 0
 }
 

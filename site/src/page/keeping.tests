@@ -37,8 +37,8 @@ fn planes_on(tab: BrowserTab, route: Str) -> Int? {
 test "orders that are given with the clock stopped are there after a reload" {
   tab = open_paused()
   expect notices(tab) == []
-  order(tab, "Vesper – Zenna", "Add a plane")
-  order(tab, "Vesper – Alder", "Take a plane off")
+  order(tab, "Vesper – Zenna", "Add a jet")
+  order(tab, "Vesper – Alder", "Take a jet off")
   tab.reload()
   expect notices(tab) == [restored] and is_paused(tab)
   expect clock(tab) == ["19:00", "Day 1 of 7"] and score(tab) == ["1,232", "1,093"]
@@ -49,7 +49,7 @@ test "orders that are given with the clock stopped are there after a reload" {
 test "a week that's paused on day 3 comes back at that minute, and ends as it would have" {
   set_time_limit(120s)
   tab = open_paused()
-  order(tab, "Vesper – Alder", "Add a plane")
+  order(tab, "Vesper – Alder", "Add a jet")
   tab.click("Fastest")
   wait(20s)
   tab.click("Pause")
@@ -118,7 +118,7 @@ test "a week on autopilot that's reloaded as it runs ends as it would have, and 
 test "no kind of order is lost by a reload while the clock runs" {
   set_time_limit(120s)
   tab = open_paused()
-  for (button, planes) in [("Add a plane", 2), ("Take a plane off", 1)] {
+  for (button, planes) in [("Add a jet", 2), ("Take a jet off", 1)] {
     tab.click("Normal speed")
     order(tab, "Vesper – Zenna", button)
     tab.reload()
@@ -153,7 +153,7 @@ fn start_new_map(tab: BrowserTab) {
 test "a new map replaces the saved week, and the deal goes on from it after a reload" {
   set_time_limit(120s)
   tab = open_paused()
-  order(tab, "Vesper – Zenna", "Add a plane")
+  order(tab, "Vesper – Zenna", "Add a jet")
   tab.click("Autopilot")
   tab.click("Fastest")
   wait(3s)
@@ -198,14 +198,14 @@ fn zenna_and_orrin(tab: BrowserTab) -> List<Int?> {
 
 test "two tabs go on with their own games, and the one that saved last is kept whole" {
   (first, second) = (open_paused(), open_paused())
-  order(first, "Vesper – Zenna", "Add a plane")
-  order(second, "Vesper – Orrin", "Add a plane")
+  order(first, "Vesper – Zenna", "Add a jet")
+  order(second, "Vesper – Orrin", "Add a jet")
   wait(5s)
   expect zenna_and_orrin(first) == [2, 1] and zenna_and_orrin(second) == [1, 2]
   second.reload()
   expect zenna_and_orrin(second) == [1, 2] and zenna_and_orrin(first) == [2, 1]
 
-  order(first, "Vesper – Zenna", "Add a plane")
+  order(first, "Vesper – Zenna", "Add a jet")
   second.reload()
   expect zenna_and_orrin(second) == [3, 1]
 }
@@ -213,8 +213,8 @@ test "two tabs go on with their own games, and the one that saved last is kept w
 test "when two tabs run at once, what's kept is always one's whole week" {
   set_time_limit(120s)
   (first, second) = (open_paused(), open_paused())
-  order(first, "Vesper – Zenna", "Add a plane")
-  order(second, "Vesper – Orrin", "Add a plane")
+  order(first, "Vesper – Zenna", "Add a jet")
+  order(second, "Vesper – Orrin", "Add a jet")
   first.click("Fast")
   wait(500ms)
   second.click("Normal speed")
@@ -235,7 +235,7 @@ test "a tab that's hidden, or paused and only looked at, doesn't replace another
   hidden.click("Normal speed")
   wait(1500ms)
   hidden.hide()
-  order(played, "Vesper – Zenna", "Add a plane")
+  order(played, "Vesper – Zenna", "Add a jet")
   idle.click("How to play")
   idle.click("Back to the map")
   wait(5s)
@@ -260,7 +260,7 @@ test "if what's saved is nonsense, the first map starts, and the page says so" {
 test "with the storage full, orders are obeyed, and the page says once that they aren't saved" {
   tab = open_paused()
   tab.set_storage_full(true)
-  for _ in 0..3 { order(tab, "Vesper – Zenna", "Add a plane") }
+  for _ in 0..3 { order(tab, "Vesper – Zenna", "Add a jet") }
   expect planes_on(tab, "Vesper – Zenna") == 4 and notices(tab) == [not_saved]
 
   tab.click("Dismiss")
@@ -277,9 +277,9 @@ test "with the storage full, orders are obeyed, and the page says once that they
 
 test "a week whose last order couldn't be saved doesn't come back without it" {
   tab = open_paused()
-  order(tab, "Vesper – Zenna", "Add a plane")
+  order(tab, "Vesper – Zenna", "Add a jet")
   tab.set_storage_full(true)
-  order(tab, "Vesper – Orrin", "Add a plane")
+  order(tab, "Vesper – Orrin", "Add a jet")
   tab.set_storage_full(false)
   tab.reload()
   expect zenna_and_orrin(tab) == [1, 1] and notices(tab) == []
@@ -287,9 +287,9 @@ test "a week whose last order couldn't be saved doesn't come back without it" {
 
 test "a tab that can't save leaves another tab's week alone" {
   (first, second) = (open_paused(), open_paused())
-  order(first, "Vesper – Zenna", "Add a plane")
+  order(first, "Vesper – Zenna", "Add a jet")
   second.set_storage_full(true)
-  order(second, "Vesper – Orrin", "Add a plane")
+  order(second, "Vesper – Orrin", "Add a jet")
   expect notices(second) == [restored, not_saved]
   first.reload()
   expect zenna_and_orrin(first) == [2, 1]

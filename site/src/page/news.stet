@@ -43,7 +43,7 @@ fn deeds(moves: [Move], atlas: Atlas) -> List<Text> {
   }
 
   told + added.map((kind, routes) => {
-    planes = if routes.size == 1 { "a {kind.name}" } else { "{kind.name}s" }
-    "puts {planes} on {words.series(routes)}"
+    planes = if routes.size == 1 { "a {kind.name}" } else { "{routes.size} {kind.name}s" }
+    "puts {planes} on {words.series(Set.of(routes).into_list())}"
   })
 }

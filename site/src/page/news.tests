@@ -11,6 +11,7 @@ test "the news says which kind of plane each move is about" {
     :moved(:rival, [:remove(:jet, orrin)]),
     :moved(:player, [:transfer(:jet, alder, orrin)]),
     :moved(:rival, [:add(:jet, orrin), :add(:commuter, alder), :add(:commuter, orrin)]),
+    :moved(:rival, [:add(:jet, orrin), :add(:jet, orrin)]),
   ]
 
   expect all.map(news => headline(news, atlas)) == [
@@ -18,6 +19,7 @@ test "the news says which kind of plane each move is about" {
     "The rival puts a commuter on Vesper – Alder.",
     "The rival takes a jet off Vesper – Orrin to trade it.",
     "Your autopilot moves a jet from Vesper – Alder to Vesper – Orrin.",
-    "The rival puts a jet on Vesper – Orrin and puts commuters on Vesper – Alder and Vesper – Orrin.",
+    "The rival puts a jet on Vesper – Orrin and puts 2 commuters on Vesper – Alder and Vesper – Orrin.",
+    "The rival puts 2 jets on Vesper – Orrin.",
   ]
 }

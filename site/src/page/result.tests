@@ -12,7 +12,7 @@ test "the news tells of the rival's moves and of a festival" with test_tabs {
   tab = open_paused()
   tab.click("Fast")
   wait(4s)
-  expect tab.has_text(css(".news"), "21:00 The rival puts commuters on ")
+  expect tab.has_text(css(".news"), "21:00 The rival puts 6 commuters on ")
   wait(4s)
   expect tab.has_text(css(".news"), "00:00 Crowds are heading to ")
 }

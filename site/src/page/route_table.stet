@@ -3,13 +3,14 @@ import fields
 import extra/data_table
 import widgets/tabs
 import ../rules/basics { Airline }
+import ../rules/kinds { Mix }
 import ../world/focus { Focus }
 import ../world/traffic { Service }
 import ./attention
 import ./session
 import ./words
 
-pub data Row { name: Text, planes: Int, travelers: Int, full: Int? }
+pub data Row { name: Text, planes: Int, jets: Int, travelers: Int, full: Int? }
 pub Row is fields.Fields
 
 pub view RouteTabs() {
@@ -31,10 +32,10 @@ pub view RouteTabs() {
 
 view RouteTable(airline: Airline) {
   live columns = [
-    data_table.column("name", "Route", width: 124),
-    data_table.column("planes", "Planes", width: 68, numeric: true),
-    data_table.column("travelers", "24 h", width: 56, numeric: true),
-    data_table.column("full", "Full", width: 54, numeric: true),
+    data_table.column("name", "Route", width: 120),
+    data_table.column("planes", "Planes", width: 84, numeric: true),
+    data_table.column("travelers", "24 h", width: 52, numeric: true),
+    data_table.column("full", "Full", width: 48, numeric: true),
   ]
   live rows = rows_of(airline)
   live table =
@@ -49,11 +50,18 @@ view RouteTable(airline: Airline) {
     view cell(row, field) {
       match field {
         "name" => <button class="link" on.click={pin_route(airline, row.name)}>{row.name}</button>
+        "planes" => <Planes planes={Mix { jets: row.jets, commuters: row.planes - row.jets }}/>
         "full" => <span class.spare={(row.full else 0) >= 90}>{words.percent(row.full)}</span>
         else => "{@table.cell_text(row, field)}"
       }
     }
   </data_table.Table>
+}
+
+// Each kind has a line of its own, since the column is narrow.
+view Planes(planes: Mix) {
+  if planes.total() == 0 { "0" }
+  for count in words.counts(planes) { <div class="count">{count}</div> }
 }
 
 fn services_of(airline: Airline) -> List<Service> {
@@ -66,6 +74,7 @@ fn rows_of(airline: Airline) -> List<Row> {
     Row {
       name: session.atlas.route_name(service.route),
       planes: usage.planes.total(),
+      jets: usage.planes.jets,
       travelers: usage.travelers,
       full: usage.percent_full(),
     }

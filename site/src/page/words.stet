@@ -19,13 +19,13 @@ pub fn title(kind: Kind) -> Str {
 }
 
 // A kind of which there are none is left out. `what` goes before the noun, as in "2 spare jets".
+pub fn counts(mix: Mix, what: Str = "") -> List<Text> {
+  present = Kind.all.filter(kind => mix.count(kind) > 0)
+  present.map(kind => mix.count(kind).with_noun("{what}{kind.name}", "{what}{kind.name}s"))
+}
+
 pub fn planes(mix: Mix, what: Str = "") -> Text {
-  if mix.total() == 0 { return "0 {what}planes" }
-  series(
-    Kind.all
-      .filter(kind => mix.count(kind) > 0)
-      .map(kind => mix.count(kind).with_noun("{what}{kind.name}", "{what}{kind.name}s"))
-  )
+  if mix.total() == 0 { "0 {what}planes" } else { series(counts(mix, what: what)) }
 }
 
 pub fn series(items: [Text]) -> Text {
@@ -39,6 +39,13 @@ pub fn promise(travelers: Int, kind: Kind) -> Text {
   "About {travelers.with_noun("more traveler", "more travelers")} a day by {kind.name}"
 }
 
+// What an order should do to the day's travelers.
+pub fn change(travelers: Int) -> Text {
+  if travelers == 0 { return "no change" }
+  if travelers > 0 { "gain {travelers}" } else { "lose {-travelers}" }
+}
+
+expect [40, 0, -152].map(change) == ["gain 40", "no change", "lose 152"]
 expect time_of_day(day + 9 * hour + 5) == "09:05"
 expect duration(59) == "59 min" and duration(125) == "2 h 05"
 expect planes(Mix { jets: 1, commuters: 2 }) == "1 jet and 2 commuters"

@@ -90,6 +90,22 @@ pub fn gain(airways: Airways, airline: Airline, route: Route, kind: Kind, planes
   (after - before).round().to_int_clamped()
 }
 
+// The gain from adding a plane of this kind to a route, and from taking one off, if it has one.
+pub data Prospect { kind: Kind, adding: Int, removing: Int? }
+
+pub fn prospects(airways: Airways, airline: Airline, route: Route) -> List<Prospect> {
+  planes = airways.routes(airline).get(route) else Mix {}
+  Kind.all.map(kind => Prospect {
+    kind,
+    adding: gain(airways, airline, route, kind),
+    removing: if planes.count(kind) > 0 {
+      gain(airways, airline, route, kind, planes: -1)
+    } else {
+      none
+    },
+  })
+}
+
 // This is nearer the truth than `travelers`, but too slow for the planners. Those who find the
 // quickest way full try another, as when a commuter opens a shortcut that's too small for them all.
 fn Forecast.travelers_closely(self, airways: Airways, routes: Map<Route, Mix>) -> F64 {
