@@ -81,6 +81,34 @@ test "a plane is as far along its arc as its timetable says" {
   }
 }
 
+// How many pixels near a place are exactly the color of the player's planes.
+fn hull_around(tab: BrowserTab, at: Vec2) -> Int {
+  List
+    .filled_by(11 * 11, k => color_at(tab, at + vec2(F32(k % 11 - 5), F32(k / 11 - 5)) * 1.5))
+    .count(color => color.r > 235 and color.g > 240 and color.b > 245)
+}
+
+test "a commuter is plainly smaller on the map than a jet" {
+  set_time_limit(120s)
+  [jet, commuter] = ["Jet", "Commuter"].map(kind => {
+    // The plane leaves at once, over the dark sea and with nobody aboard.
+    tab = open_map(is_paused: true, browser: kind)
+    tab.click(kind)
+    point_at(tab, place_of(tab, 15))
+    tab.pointer_down()
+    point_at(tab, place_of(tab, 30))
+    tab.pointer_up()
+    click_at(tab, vec2(4, 4))
+    run_for(tab, 2s)
+    minutes = Atlas.new(1).flight_minutes(15, 30)
+    found = hull_around(tab, arc_of(tab, :player, 15, 30).point(30 / F32(minutes)))
+    tab.close()
+    found
+  }) else panic("there are two")
+
+  expect 0 < 2 * commuter < jet
+}
+
 // A bead is exactly the color of its destination's disc, which a spark never is.
 test "passengers follow their plane, and those who are changing planes circle the hub" {
   set_time_limit(120s)

@@ -3,6 +3,7 @@ import gpu
 import graphics { RenderPass }
 import shading { Quad, Rgb, Rgba, Vec2, smoothstep, vec2 }
 import ../rules/basics { Airline, Route }
+import ../rules/kinds { Kind }
 import ../rules/plane { Flight }
 import ../world/airways { Airways }
 import ../world/traffic { Service }
@@ -14,31 +15,36 @@ import ./stage { Shine, Stage }
 // `size` is in pixels, from the middle to the nose.
 data Marker { at: Vec2, heading: Vec2, size: F32, color: Rgb, opacity: F32 }
 
-// Under the spotlight, only the planes on the `lit` services stay bright.
 pub fn draw(edit pass: RenderPass, airways: Airways, lit: Set<Service>, stage: Stage) {
-  var markers = List<Marker>()
-  for airline in [Airline.rival, Airline.player] {
-    for plane in airways.market.fleet(airline) {
-      flight = plane.flights.first() else continue
-      if not flight.is_in_the_air(airways.now) { continue }
-      is_lit =
-        Route.between(flight.from, flight.to) is some(route) and lit.has(Service { airline, route })
-      markers.push(marker_for(airways, airline, flight, is_lit, stage))
-    }
-  }
-
   pass.draw_quads(
-    gpu.Buffer.of(markers),
+    gpu.Buffer.of(markers(airways, lit, stage)),
     :alpha,
     marker => marker.quad(),
     (pixel, marker) => marker.color_at((pixel.uv * 2 - 1) * margin),
   )
 }
 
+// Under the spotlight, only the planes on the `lit` services stay bright.
+fn markers(airways: Airways, lit: Set<Service>, stage: Stage) -> List<Marker> {
+  var found = List<Marker>()
+  for airline in [Airline.rival, Airline.player] {
+    for plane in airways.market.fleet(airline) {
+      flight = plane.flights.first() else continue
+      if not flight.is_in_the_air(airways.now) { continue }
+      is_lit =
+        Route.between(flight.from, flight.to) is some(route) and lit.has(Service { airline, route })
+      found.push(marker_for(airways, airline, plane.kind, flight, is_lit, stage))
+    }
+  }
+
+  found
+}
+
 // A plane grows as it climbs. One that's only moving to a new route is faint.
 fn marker_for(
   airways: Airways,
   airline: Airline,
+  kind: Kind,
   flight: Flight,
   is_lit: Bool,
   stage: Stage,
@@ -47,6 +53,7 @@ fn marker_for(
   along =
     (F32(airways.now - flight.departs) + stage.fraction) / F32(flight.arrives - flight.departs)
   climb = smoothstep(0, 40, min(along, 1 - along) * arc.span())
+  scale: F32 = if kind == :jet { 1.0 } else { 0.62 }
   shine = Shine {
     usual: if flight.seats == 0 { 0.4 } else { 1.0 },
     spotlit: if is_lit { 1.0 } else { 0.15 },
@@ -55,7 +62,7 @@ fn marker_for(
   Marker {
     at: arc.point(along),
     heading: arc.heading(along),
-    size: (5 + 5 * climb) * stage.camera.mark_scale(),
+    size: (5 + 5 * climb) * scale * stage.camera.mark_scale(),
     color: colors.livery(airline),
     opacity: shine.on(stage),
   }
