@@ -55,7 +55,7 @@ pub view Help() {
     // Otherwise the focus would go to the button, and scroll a small screen past the heading.
     <h2 tabindex="-1" autofocus>"How to play"</h2>
     <p>
-      "Carry more travelers in a week than the red airline does. You each get three new planes a day."
+      "Carry more travelers in a week than the red airline does. You each get three new jets a day."
     </p>
     <ul>
       <li>
@@ -73,7 +73,15 @@ pub view Help() {
       </li>
       <li>
         <b>"A hub fills planes."</b>
-        " Each new spoke joins a city to all the others. But there are just {Kind.jet.seats} seats, a connection uses two, and a direct flight can steal it."
+        " Each new spoke joins a city to all the others. But seats are few, a connection uses two, and a direct flight can steal it."
+      </li>
+      <li>
+        <b>"Fit the plane to the route."</b>
+        " A jet has {Kind.jet.seats} seats, and pays where flights fill, as between large cities. Two commuters have just {Kind.commuter.seats} each, and pay where a jet would be half empty: they reach two small cities, or halve the wait."
+      </li>
+      <li>
+        <b>"The switch in the panel"</b>
+        " chooses which kind you add. If you have none to spare, a spare jet is traded for two commuters, or two for a jet, once they've finished their flights."
       </li>
       <li>
         <b>"Color is destination."</b>

@@ -40,6 +40,18 @@ test "the help gives the keys that zoom and move the map" {
   )
 }
 
+test "the help says when each kind pays, and gives the key that chooses one" {
+  tab = open_paused()
+  tab.press("?")
+  for words in [
+    "24 seats, and pays where flights fill",
+    "10 each, and pay where",
+    "Jet or commuter",
+  ] {
+    expect tab.has_text(css("dialog"), words)
+  }
+}
+
 test "on a small screen, the help opens at its beginning" {
   tab = open_paused()
   tab.resize(390, 640)
