@@ -9,7 +9,12 @@ import ../world/atlas { Atlas }
 pub fn canvas() -> Text { css("canvas") }
 
 // The test's GPU is drawn in software, so it only draws when `develop` asks.
-pub fn open_map(width: Int = 1100, height: Int = 560, is_paused: Bool = false, browser: Str = "tab") -> BrowserTab {
+pub fn open_map(
+  width: Int = 1100,
+  height: Int = 560,
+  is_paused: Bool = false,
+  browser: Str = "tab",
+) -> BrowserTab {
   tab = open_blank_tab(browser: browser)
   tab.add_gpu()
   tab.resize(width, height)

@@ -70,11 +70,95 @@ pub spec fn carry_on(before: [Plane], after: [Plane], then: Minute, now: Minute)
   }
 }
 
-// A change of plans is one way for a fleet to carry on, in no time at all.
-pub proof fn replan_and_carry_on(before: [Plane], after: [Plane], now: Minute) {
-  require are_replanned(before, after, now) and every plane in before { is_up_to_date(plane, now) }
-  claim carry_on(before, after, now, now)
+// ## Fleets that may trade planes
+
+// So no two planes have the same id.
+pub spec fn are_in_order_of_id(fleet: [Plane]) -> Bool {
+  every later in 0..fleet.size {
+    every earlier in 0..later { fleet[earlier].id < fleet[later].id }
+  }
 }
+
+pub spec fn have_ids_below(fleet: [Plane], next_id: Int) -> Bool {
+  are_in_order_of_id(fleet) and every plane in fleet { plane.id < next_id }
+}
+
+// The plane isn't in the sky at `now`, and nobody who held a seat on it at `then` has yet to land.
+spec fn is_free_to_go(plane: Plane, then: Minute, now: Minute) -> Bool {
+  every flight in plane.flights { flight.arrives <= now or not is_promised(flight, then) }
+}
+
+// Each plane has only been replanned, or was free to go. Any other is new, and has an id that no
+// plane has had before, so one that has gone never comes back.
+pub spec fn are_rearranged(before: [Plane], after: [Plane], next_id: Int, now: Minute) -> Bool {
+  (every was in before {
+    is_free_to_go(was, now, now) or any plane in after { is_replanned(was, plane, now) }
+  })
+    and every plane in after {
+      plane.id >= next_id and is_delivered(plane, now)
+        or any was in before { is_replanned(was, plane, now) }
+    }
+}
+
+// The same, as the clock goes from `then` to `now`.
+pub spec fn go_on(
+  before: [Plane],
+  after: [Plane],
+  next_id: Int,
+  then: Minute,
+  now: Minute,
+) -> Bool {
+  (every was in before {
+    is_free_to_go(was, then, now) or any plane in after { carries_on(was, plane, then, now) }
+  })
+    and every plane in after {
+      plane.id >= next_id and is_delivered(plane, now)
+        or any was in before { carries_on(was, plane, then, now) }
+    }
+}
+
+// Replanning a fleet without a trade is one way to rearrange it.
+pub proof fn replan_in_place(before: [Plane], after: [Plane], next_id: Int, now: Minute) {
+  require are_replanned(before, after, now)
+  require every k in before.size..after.size { after[k].id >= next_id }
+  claim are_rearranged(before, after, next_id, now)
+}
+
+// A change of plans is one way for a fleet to go on, in no time at all.
+pub proof fn rearrange_and_go_on(before: [Plane], after: [Plane], next_id: Int, now: Minute) {
+  require are_rearranged(before, after, next_id, now)
+  require every plane in before { is_up_to_date(plane, now) }
+  claim go_on(before, after, next_id, now, now)
+}
+
+pub proof fn rearrange_twice(
+  before: [Plane],
+  between: [Plane],
+  after: [Plane],
+  next_id: Int,
+  later_id: Int,
+  now: Minute,
+) {
+  require are_rearranged(before, between, next_id, now) and next_id <= later_id
+  require are_rearranged(between, after, later_id, now)
+  claim are_rearranged(before, after, next_id, now)
+}
+
+pub proof fn go_on_and_rearrange(
+  before: [Plane],
+  between: [Plane],
+  after: [Plane],
+  next_id: Int,
+  later_id: Int,
+  then: Minute,
+  now: Minute,
+) {
+  require go_on(before, between, next_id, then, now) and next_id <= later_id and then <= now
+  require are_rearranged(between, after, later_id, now)
+  claim go_on(before, after, next_id, then, now)
+}
+
+// ## Helpers
 
 // It's 1 if the plane's first flight is over by `now`.
 pub spec fn landings(plane: Plane, now: Minute) -> Int {

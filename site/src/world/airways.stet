@@ -3,20 +3,21 @@
 import random { Rng }
 import ../rules/basics { Airline, CityId, Minute, Route, day }
 import ../rules/continuity {
-  are_replanned, carries_on, carry_on, is_up_to_date, replan_and_carry_on,
+  are_rearranged, are_replanned, carries_on, go_on, go_on_and_rearrange, have_ids_below,
+  is_up_to_date, rearrange_and_go_on, rearrange_twice, replan_in_place,
 }
 import ../rules/kinds { Kind, Mix }
 import ../rules/market { Market }
 import ../rules/plane { Plane }
 import ./atlas { Atlas }
 import ./demand { Demand }
-import ./dispatch { has_gained, has_lost, mix_on, planes_on }
+import ./dispatch { has_lost, is_assigned, mix_on }
 import ./journal { Journal, Landing, are_numbered, is_tally_of }
 import ./shuttle {
   book_and_fly, is_running_evenly, keep_their_times, keep_to_the_map, rejoin, settle_in_time,
   stays_even,
 }
-import ./spares
+import ./spares { can_add, fits, halves, spare }
 import ./travelers
 
 // `allowance` is how many jets each airline may have. No plane has yet had `next_id`, or any id
@@ -32,6 +33,7 @@ pub type Airways {
   rng: Rng,
 }
   claim every airline: Airline { is_in_order(@market.fleet(airline), @allowance, @now) }
+  claim every airline: Airline { have_ids_below(@market.fleet(airline), @next_id) }
   // Each flight goes to another city, and takes as long as the map says.
   claim every airline: Airline { keep_to_the_map(@market.fleet(airline), @atlas) }
   // Each route's planes have evenly spaced turns, which they're all flying within 36 hours.
@@ -69,11 +71,27 @@ pub fn Airways.planes_at_work(self, airline: Airline) -> Mix {
 }
 
 pub fn Airways.spare_planes(self, airline: Airline) -> Mix {
+  claim every kind: Kind {
+    0 <= result.count(kind) == spare(@market.fleet(airline), @allowance, kind)
+  }
+
+  // With those at work, the jets and half the commuters come to the allowance.
+  spec at_work = @planes_at_work(airline)
+  claim 2 * (at_work.jets + result.jets) + at_work.commuters + result.commuters == 2 * @allowance
+
   spares.of(@market.fleet(airline), @allowance)
 }
 
 // When a plane of this kind could be added. It's none if the airline hasn't enough to spare.
 pub fn Airways.can_add_from(self, airline: Airline, kind: Kind) -> Minute? {
+  spec fleet = @market.fleet(airline)
+  claim match result {
+    some(time) => @now <= time
+      and can_add(fleet, @allowance, kind, time)
+      and every earlier in @now..time { not can_add(fleet, @allowance, kind, earlier) }
+    none => every time: Int { not can_add(fleet, @allowance, kind, time) }
+  }
+
   spares.ready_from(@market.fleet(airline), @allowance, kind, @now)
 }
 
@@ -84,8 +102,7 @@ pub fn Airways.add_plane(edit self, airline: Airline, route: Route, kind: Kind) 
   edit fleet = @market.fleet_to_change(airline)
   is_added = dispatch.assign(edit fleet, @atlas, route, kind, @allowance, @next_id, @now)
   if is_added { @next_id += 1 }
-  proof stays_even((old self).market.fleet(airline), @market.fleet(airline), @atlas, route)
-  proof replan_and_carry_on((old self).market.fleet(airline), @market.fleet(airline), @now)
+  proof replan_and_follow(old self, self, airline)
   is_added
 }
 
@@ -100,7 +117,8 @@ pub fn Airways.remove_plane(
 
   is_removed = dispatch.withdraw(edit @market.fleet_to_change(airline), @atlas, route, kind, @now)
   proof stays_even((old self).market.fleet(airline), @market.fleet(airline), @atlas, route)
-  proof replan_and_carry_on((old self).market.fleet(airline), @market.fleet(airline), @now)
+  proof replan_in_place((old self).market.fleet(airline), @market.fleet(airline), @next_id, @now)
+  proof replan_and_follow(old self, self, airline)
   is_removed
 }
 
@@ -141,6 +159,7 @@ fn fly(
   proved require is_running_evenly(fleet, atlas, now - 1) and settle_in_time(fleet, now - 1)
   proved require keep_to_the_map(fleet, atlas)
   claim settle_in_time(fleet, now) and keep_to_the_map(fleet, atlas)
+  claim halves(fleet) == halves(old fleet)
   claim journal.history == old journal.history
     and journal.journeys.size == old journal.journeys.size
   claim is_running_evenly(fleet, atlas, now) and keep_their_times(old fleet, fleet, atlas, now)
@@ -158,22 +177,28 @@ fn fly(
 
 // The fleet is within its allowance, and each of its planes has landed when it was due to.
 spec fn is_in_order(fleet: [Plane], allowance: Int, now: Minute) -> Bool {
-  fleet.sum(plane => plane.kind.halves) <= 2 * allowance
-    and every plane in fleet { is_up_to_date(plane, now) }
+  fits(fleet, allowance) and every plane in fleet { is_up_to_date(plane, now) }
 }
 
 // A minute has passed at most, no journey has been rewritten, and each plane of either airline has
-// carried on from where it was.
+// carried on from where it was, unless it was free to be traded.
 pub spec fn follow(before: Airways, after: Airways) -> Bool {
   identical(after.atlas, before.atlas)
+    and before.next_id <= after.next_id
     and before.now <= after.now <= before.now + 1
     and after.journal.history[..before.journal.history.size] == before.journal.history
     and every airline: Airline {
-      carry_on(before.market.fleet(airline), after.market.fleet(airline), before.now, after.now)
+      go_on(
+        before.market.fleet(airline),
+        after.market.fleet(airline),
+        before.next_id,
+        before.now,
+        after.now,
+      )
     }
 }
 
-// The order is obeyed just if the airline has a spare plane, or has one yet to be delivered.
+// The order is obeyed just if the airline has a spare plane of that kind, or can trade for one.
 pub spec fn has_added(
   before: Airways,
   after: Airways,
@@ -183,9 +208,9 @@ pub spec fn has_added(
   is_obeyed: Bool,
 ) -> Bool {
   (was, now) = (before.market.fleet(airline), after.market.fleet(airline))
-  is_obeyed == (before.can_add_from(airline, kind) == before.now)
+  is_obeyed == can_add(was, before.allowance, kind, before.now)
     and (if is_obeyed {
-      has_gained(was, now, route) and rejoin(was, now, before.atlas, route, before.now)
+      is_assigned(was, now, before.atlas, route, kind, before.allowance, before.now)
     } else {
       now == was
     })
@@ -205,6 +230,7 @@ pub spec fn has_removed(
   is_obeyed == (mix_on(was, route).count(kind) > 0)
     and (if is_obeyed {
       has_lost(was, now, route, kind, before.now)
+        and are_replanned(was, now, before.now)
         and rejoin(was, now, before.atlas, route, before.now)
     } else {
       now == was
@@ -212,13 +238,87 @@ pub spec fn has_removed(
     and is_replanned_by(before, after, airline)
 }
 
-// Nothing has changed but the future of this airline's planes.
+// Nothing has changed but the future of this airline's planes, and any that it has traded.
 pub spec fn is_replanned_by(before: Airways, after: Airways, airline: Airline) -> Bool {
-  are_replanned(before.market.fleet(airline), after.market.fleet(airline), before.now)
+  are_rearranged(
+    before.market.fleet(airline),
+    after.market.fleet(airline),
+    before.next_id,
+    before.now,
+  )
+    and before.next_id <= after.next_id
     and (every other: Airline {
       other == airline or after.market.fleet(other) == before.market.fleet(other)
     })
     and identical(after.atlas, before.atlas)
     and (after.market.tally, after.journal) == (before.market.tally, before.journal)
     and (after.now, after.allowance) == (before.now, before.allowance)
+}
+
+// One change of plans after another is still a change of plans.
+pub proof fn replan_twice(before: Airways, between: Airways, after: Airways, airline: Airline) {
+  require is_replanned_by(before, between, airline) and is_replanned_by(between, after, airline)
+  claim is_replanned_by(before, after, airline)
+
+  rearrange_twice(
+    before.market.fleet(airline),
+    between.market.fleet(airline),
+    after.market.fleet(airline),
+    before.next_id,
+    between.next_id,
+    before.now,
+  )
+}
+
+// A change of plans at the end of a minute, or in no time at all, still follows.
+pub proof fn follow_and_replan(
+  before: Airways,
+  between: Airways,
+  after: Airways,
+  airline: Airline,
+) {
+  require follow(before, between) and is_replanned_by(between, after, airline)
+  claim follow(before, after)
+
+  go_on_and_rearrange(
+    before.market.fleet(airline),
+    between.market.fleet(airline),
+    after.market.fleet(airline),
+    before.next_id,
+    between.next_id,
+    before.now,
+    between.now,
+  )
+}
+
+// A change of plans takes no time, and is one way for the airways to go on.
+pub proof fn replan_and_follow(before: Airways, after: Airways, airline: Airline) {
+  require is_replanned_by(before, after, airline)
+  claim follow(before, after)
+
+  prove every each: Airline {
+    go_on(
+      before.market.fleet(each),
+      after.market.fleet(each),
+      before.next_id,
+      before.now,
+      before.now,
+    )
+  } by {
+    if each != airline {
+      replan_in_place(
+        before.market.fleet(each),
+        after.market.fleet(each),
+        before.next_id,
+        before.now,
+      )
+    }
+
+    rearrange_and_go_on(
+      before.market.fleet(each),
+      after.market.fleet(each),
+      before.next_id,
+      before.now,
+    )
+  }
 }

@@ -1,7 +1,10 @@
 // Turns an airline's routes into flights. A plane shuttles between the ends of its route, and its
 // flights go on sale some hours ahead.
 import ../rules/basics { CityId, Minute, Route, hour }
-import ../rules/continuity { are_replanned, is_promised, is_replanned }
+import ../rules/continuity {
+  are_rearranged, are_replanned, have_ids_below, is_promised, is_replanned, is_up_to_date,
+  rearrange_twice, replan_in_place,
+}
 import ../rules/kinds { Kind, Mix }
 import ../rules/plane { Plane, turnaround }
 import ../rules/turns { turn_of }
@@ -9,10 +12,12 @@ import ./atlas { Atlas }
 import ./rota { Readiness, Start }
 import ./shuttle {
   city_after, cycle_of, rejoin, rejoins, keep_to_the_map, keeps_to_the_map, free_at, owed, ready_at,
-  is_evenly_spaced, is_on_sale_until, last_city, last_minute, ready_after, settle_in_time,
-  settles_in_time, shuttles_from, turn, turns_on,
+  is_evenly_spaced, is_on_sale_until, is_running_evenly, stays_even, last_city, last_minute,
+  ready_after, settle_in_time, settles_in_time, shuttles_from, turn, turns_on,
 }
-import ./spares
+import ./spares {
+  can_add, fits, halves, has_spent, is_traded_from, parked, spare, to_come, tradable, unassigned,
+}
 
 part proofs/dispatch
 
@@ -43,44 +48,95 @@ pub fn assign(
   id: Int,
   now: Minute,
 ) -> Bool {
-  claim if not result { fleet == old fleet }
-  claim if result { is_spaced_out(fleet, atlas, route, now) }
+  proved require fits(fleet, allowance) and every plane in fleet { is_up_to_date(plane, now) }
+  claim result == can_add(old fleet, allowance, kind, now) and fits(fleet, allowance)
+  claim if result {
+    is_assigned(old fleet, fleet, atlas, route, kind, allowance, now)
+      and is_spaced_out(fleet, atlas, route, now)
+  } else {
+    fleet == old fleet
+  }
+
+  claim are_rearranged(old fleet, fleet, id, now)
+  claim if have_ids_below(old fleet, id) { have_ids_below(fleet, id + 1) }
+  claim every plane in fleet { is_up_to_date(plane, now) }
+  claim if is_running_evenly(old fleet, atlas, now) { is_running_evenly(fleet, atlas, now) }
   claim if settle_in_time(old fleet, now) { settle_in_time(fleet, now) }
   claim if keep_to_the_map(old fleet, atlas) { keep_to_the_map(fleet, atlas) }
 
-  if spares.ready_from(fleet, allowance, kind, now) != now { return false }
+  if not spares.suffice(fleet, allowance, kind, now) { return false }
   if spares.of(fleet, allowance).count(kind) == 0 {
-    spares.trade_for(edit fleet, kind)
-    deliver(edit fleet, atlas, route, kind, id, now)
-  } else if spares.undelivered(fleet, allowance).count(kind) > 0 {
+    trade_and_deliver(edit fleet, atlas, route, kind, allowance, id, now)
+    return true
+  }
+
+  if spares.undelivered(fleet, allowance).count(kind) > 0 {
     deliver(edit fleet, atlas, route, kind, id, now)
   } else {
     recall(edit fleet, atlas, route, kind, now)
   }
 
+  proof replan_in_place(old fleet, fleet, id, now)
   true
+}
+
+fn trade_and_deliver(
+  edit fleet: List<Plane>,
+  atlas: Atlas,
+  route: Route,
+  kind: Kind,
+  allowance: Int,
+  id: Int,
+  now: Minute,
+) {
+  proved require fits(fleet, allowance) and every plane in fleet { is_up_to_date(plane, now) }
+  proved require spare(fleet, allowance, kind) == 0 and can_add(fleet, allowance, kind, now)
+  claim is_assigned(old fleet, fleet, atlas, route, kind, allowance, now) and fits(fleet, allowance)
+  claim stays_sound(old fleet, fleet, atlas, route, now)
+    and are_rearranged(old fleet, fleet, id, now)
+  claim if have_ids_below(old fleet, id) { have_ids_below(fleet, id + 1) }
+  claim every plane in fleet { is_up_to_date(plane, now) }
+
+  prove tradable(fleet, allowance, kind.other(), now)
+    == to_come(fleet, allowance, kind.other()) + parked(fleet, kind.other())
+  spares.trade_for(edit fleet, kind)
+  spec kept = fleet
+  proof trade_harms_nothing(old fleet, kept, atlas, kind.other(), id, now)
+
+  deliver(edit fleet, atlas, route, kind, id, now)
+  proof replan_in_place(kept, fleet, id, now)
+  proof rearrange_twice(old fleet, kept, fleet, id, id, now)
+  prove has_spent(old fleet, fleet, allowance, kind) and fits(fleet, allowance)
 }
 
 // Brings a new plane to the route.
 fn deliver(edit fleet: List<Plane>, atlas: Atlas, route: Route, kind: Kind, id: Int, now: Minute) {
-  claim has_gained(old fleet, fleet, route) and are_replanned(old fleet, fleet, now)
-  claim is_spaced_out(fleet, atlas, route, now) and rejoin(old fleet, fleet, atlas, route, now)
+  claim is_put_to_work(old fleet, fleet, atlas, route, kind, now)
+    and stays_sound(old fleet, fleet, atlas, route, now)
+  claim fleet.size == old fleet.size + 1 and fleet[fleet.size - 1].id == id
+  claim halves(fleet) == halves(old fleet) + kind.halves
+  claim every each: Kind { unassigned(fleet, each) == unassigned(old fleet, each) }
 
   var delivered = Plane.new(id, kind, delivery_city(fleet, atlas, route, now), now)
   delivered.route = route
   fleet.push(delivered)
   space_out(edit fleet, atlas, route, now)
+  proof stays_even(old fleet, fleet, atlas, route)
 }
 
 // Of the spare planes that have flown before, sends the one that can start soonest.
 fn recall(edit fleet: List<Plane>, atlas: Atlas, route: Route, kind: Kind, now: Minute) {
-  claim has_gained(old fleet, fleet, route) and are_replanned(old fleet, fleet, now)
-  claim is_spaced_out(fleet, atlas, route, now) and rejoin(old fleet, fleet, atlas, route, now)
+  claim is_put_to_work(old fleet, fleet, atlas, route, kind, now)
+    and stays_sound(old fleet, fleet, atlas, route, now)
+  claim fleet.size == old fleet.size and halves(fleet) == halves(old fleet)
+  claim unassigned(fleet, kind) == unassigned(old fleet, kind) - 1
+  claim unassigned(fleet, kind.other()) == unassigned(old fleet, kind.other())
 
   chosen = soonest(fleet, none, kind, plane => readiness(plane, atlas, route, now).soonest())
     else panic("there's a spare plane")
   fleet[chosen].route = route
   space_out(edit fleet, atlas, route, now)
+  proof stays_even(old fleet, fleet, atlas, route)
 }
 
 // Takes off the route the plane of that kind that's free soonest, or returns false if it has none.
@@ -91,7 +147,7 @@ pub fn withdraw(
   kind: Kind,
   now: Minute,
 ) -> Bool {
-  claim fleet.size == old fleet.size
+  claim fleet.size == old fleet.size and halves(fleet) == halves(old fleet)
   claim result == (mix_on(old fleet, route).count(kind) > 0)
   claim if result { has_lost(old fleet, fleet, route, kind, now) } else { fleet == old fleet }
   claim if result {
@@ -148,12 +204,15 @@ fn places_of(fleet: [Plane], route: Route?) -> List<Int> {
 
 // Of those planes, the one of this kind that has the earliest time.
 fn soonest(fleet: [Plane], route: Route?, kind: Kind, time: fn(Plane) -> Minute) -> Int? {
-  places_of(fleet, route).filter(k => fleet[k].kind == kind).min_by(k => time(fleet[k]))
+  all = List.filled_by(fleet.size, k => k)
+  all.filter(k => fleet[k].route == route and fleet[k].kind == kind).min_by(k => time(fleet[k]))
 }
 
 // Gives every plane on the route a new turn, so that they're evenly spaced.
 fn space_out(edit fleet: List<Plane>, atlas: Atlas, route: Route, now: Minute) {
   claim fleet.size == old fleet.size and planes_on(fleet, route) == planes_on(old fleet, route)
+  claim halves(fleet) == halves(old fleet)
+  claim every kind: Kind { unassigned(fleet, kind) == unassigned(old fleet, kind) }
   claim every k, plane in old fleet {
     if plane.route == route { fleet[k].route == route } else { fleet[k] == plane }
   }
@@ -247,17 +306,52 @@ pub spec fn mix_on(fleet: [Plane], route: Route?) -> Mix {
   }
 }
 
-// The route has one more plane, which was spare or is delivered to one of its ends. No plane that's
-// elsewhere has changed in any way.
-pub spec fn has_gained(before: [Plane], after: [Plane], route: Route) -> Bool {
+// The plane came from the spares. Only if there was none of its kind did any plane leave the fleet,
+// and `kept` has those that stayed.
+pub spec fn is_assigned(
+  before: [Plane],
+  after: [Plane],
+  atlas: Atlas,
+  route: Route,
+  kind: Kind,
+  allowance: Int,
+  now: Minute,
+) -> Bool {
+  has_spent(before, after, allowance, kind)
+    and if spare(before, allowance, kind) > 0 {
+      is_put_to_work(before, after, atlas, route, kind, now)
+    } else {
+      any kept: [Plane] {
+        is_traded_from(before, kept, kind.other())
+          and is_put_to_work(kept, after, atlas, route, kind, now)
+      }
+    }
+}
+
+pub spec fn is_put_to_work(
+  before: [Plane],
+  after: [Plane],
+  atlas: Atlas,
+  route: Route,
+  kind: Kind,
+  now: Minute,
+) -> Bool {
+  has_gained(before, after, route, kind)
+    and are_replanned(before, after, now)
+    and rejoin(before, after, atlas, route, now)
+}
+
+// The route has one more plane, which is of this kind, and was spare or is delivered to one of its
+// ends. No plane that's elsewhere has changed in any way.
+spec fn has_gained(before: [Plane], after: [Plane], route: Route, kind: Kind) -> Bool {
   planes_on(after, route) == planes_on(before, route) + 1
     and before.size <= after.size
     and every k, plane in after {
       if plane.route == route {
         if k < before.size {
-          before[k].route == route or before[k].route is none
+          before[k].route == route or before[k].route is none and plane.kind == kind
         } else {
-          route.touches(plane.city)
+          route.touches(plane.city) and plane.kind == kind
         }
       } else {
         k < before.size and plane == before[k]

@@ -3,10 +3,12 @@
 import json { Json }
 import random { Rng }
 import ../rules/basics { Airline, CityId, Minute, Route, day, hour }
-import ../rules/continuity { replan_and_carry_on }
 import ../rules/kinds { Kind }
 import ../rules/market { Tally }
-import ./airways { Airways, follow, has_added, has_removed, is_replanned_by }
+import ./airways {
+  Airways, follow, follow_and_replan, has_added, has_removed, is_replanned_by, replan_and_follow,
+  replan_twice,
+}
 import ./journal { Journey }
 import ./planner { Move }
 import ./shuttle { keep_their_times }
@@ -145,8 +147,12 @@ pub fn Game.step(edit self) {
     @news.push(:delivery)
   }
 
-  if now % planning_interval == hour { @plan(:rival) }
-  if now % planning_interval == 0 and @has_autopilot { @plan(:player) }
+  airline: Airline = if now % planning_interval == hour { :rival } else { :player }
+  if now % hour == 0 and (airline == :rival or @has_autopilot) {
+    spec between = @airways
+    @plan(airline)
+    proof follow_and_replan(old @airways, between, @airways, airline)
+  }
 }
 
 pub fn Game.is_over(self) -> Bool {
@@ -187,28 +193,39 @@ fn Game.plan(edit self, airline: Airline) {
   is_review = @airways.now % delivery_interval / planning_interval == 1
     and @airways.spare_planes(airline).total() == 0
   var made: List<Move> = if is_review { planner.rearrange(@airways, airline) } else { [] }
-  for move in made { make(edit @airways, airline, move) }
+  make_all(edit @airways, airline, made)
 
   for _ in 0..jets_a_turn {
+    invariant is_replanned_by(old @airways, @airways, airline)
+
     moves = planner.use_spares(@airways, airline)
     if moves.is_empty() { break }
-    for move in moves { make(edit @airways, airline, move) }
+    spec between = @airways
+    make_all(edit @airways, airline, moves)
+    proof replan_twice(old @airways, between, @airways, airline)
     made.append(moves)
   }
 
   if not made.is_empty() { @news.push(:moved(airline, made)) }
-  spec (before, after) = (old @airways.market, @airways.market)
-  proof replan_and_carry_on(before.fleet(airline), after.fleet(airline), @airways.now)
+  proof replan_and_follow(old @airways, @airways, airline)
 }
 
-fn make(edit airways: Airways, airline: Airline, move: Move) {
-  match move {
-    :add(kind, route) => airways.add_plane(airline, route, kind)
-    :remove(kind, route) => airways.remove_plane(airline, route, kind)
-    :transfer(kind, from, to) => {
+fn make_all(edit airways: Airways, airline: Airline, moves: [Move]) {
+  claim is_replanned_by(old airways, airways, airline)
+
+  for move in moves {
+    invariant is_replanned_by(old airways, airways, airline)
+
+    spec before = airways
+    if move is :remove(kind, from) | :transfer(kind, from, _) {
       airways.remove_plane(airline, from, kind)
-      airways.add_plane(airline, to, kind)
     }
+
+    proof replan_twice(old airways, before, airways, airline)
+
+    spec between = airways
+    if move is :add(kind, to) | :transfer(kind, _, to) { airways.add_plane(airline, to, kind) }
+    proof replan_twice(old airways, between, airways, airline)
   }
 }
 

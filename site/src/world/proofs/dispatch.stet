@@ -55,3 +55,38 @@ spec fn has_started(
     and is_on_sale_until(after, now + 10 * hour)
     and turn(after, atlas, route) == start.turn(route, cycle_of(atlas, route))
 }
+
+// The route has been spaced out, and the fleet still has whatever else it had.
+spec fn stays_sound(
+  before: [Plane],
+  after: [Plane],
+  atlas: Atlas,
+  route: Route,
+  now: Minute,
+) -> Bool {
+  is_spaced_out(after, atlas, route, now)
+    and (not settle_in_time(before, now) or settle_in_time(after, now))
+    and (not keep_to_the_map(before, atlas) or keep_to_the_map(after, atlas))
+    and (not is_running_evenly(before, atlas, now) or is_running_evenly(after, atlas, now))
+}
+
+// A parked plane has no route and no flights, so nothing that's true of those changes when it goes.
+proof fn trade_harms_nothing(
+  before: [Plane],
+  after: [Plane],
+  atlas: Atlas,
+  kind: Kind,
+  id: Int,
+  now: Minute,
+) {
+  require is_traded_from(before, after, kind)
+  claim are_rearranged(before, after, id, now)
+  claim if is_running_evenly(before, atlas, now) { is_running_evenly(after, atlas, now) }
+  claim if settle_in_time(before, now) { settle_in_time(after, now) }
+  claim if keep_to_the_map(before, atlas) { keep_to_the_map(after, atlas) }
+  claim if have_ids_below(before, id) { have_ids_below(after, id) }
+
+  prove every route: Route {
+    turns_on(after, atlas, route) == turns_on(before, atlas, route)
+  }
+}
