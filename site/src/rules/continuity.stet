@@ -20,7 +20,8 @@ pub spec fn is_replanned(before: Plane, after: Plane, now: Minute) -> Bool {
     and every k, flight in after.flights { has(before, k, flight) or is_new(flight, now) }
 }
 
-// No plane has left the fleet or changed its place in it. Any that has joined starts on the ground.
+// Where there's no trade, no plane has left the fleet or changed its place in it. Any that has
+// joined starts on the ground.
 pub spec fn are_replanned(before: [Plane], after: [Plane], now: Minute) -> Bool {
   before.size <= after.size and every k, plane in after {
     if k < before.size { is_replanned(before[k], plane, now) } else { is_delivered(plane, now) }
@@ -63,7 +64,7 @@ pub spec fn carries_on(before: Plane, after: Plane, then: Minute, now: Minute) -
     }
 }
 
-// No plane leaves a fleet. One that joins it hasn't flown before.
+// Where there's no trade, no plane leaves a fleet. One that joins it hasn't flown before.
 pub spec fn carry_on(before: [Plane], after: [Plane], then: Minute, now: Minute) -> Bool {
   before.size <= after.size and every k, plane in after {
     if k < before.size { carries_on(before[k], plane, then, now) } else { is_delivered(plane, now) }
@@ -158,7 +159,7 @@ pub proof fn go_on_and_rearrange(
   claim go_on(before, after, next_id, then, now)
 }
 
-// ## Helpers
+// ## Definitions that those share
 
 // It's 1 if the plane's first flight is over by `now`.
 pub spec fn landings(plane: Plane, now: Minute) -> Int {

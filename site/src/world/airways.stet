@@ -20,6 +20,8 @@ import ./shuttle {
 import ./spares { can_add, fits, halves, spare }
 import ./travelers
 
+part proofs/airways
+
 // `allowance` is how many jets each airline may have. No plane has yet had `next_id`, or any id
 // after it.
 pub type Airways {
@@ -253,72 +255,4 @@ pub spec fn is_replanned_by(before: Airways, after: Airways, airline: Airline) -
     and identical(after.atlas, before.atlas)
     and (after.market.tally, after.journal) == (before.market.tally, before.journal)
     and (after.now, after.allowance) == (before.now, before.allowance)
-}
-
-// One change of plans after another is still a change of plans.
-pub proof fn replan_twice(before: Airways, between: Airways, after: Airways, airline: Airline) {
-  require is_replanned_by(before, between, airline) and is_replanned_by(between, after, airline)
-  claim is_replanned_by(before, after, airline)
-
-  rearrange_twice(
-    before.market.fleet(airline),
-    between.market.fleet(airline),
-    after.market.fleet(airline),
-    before.next_id,
-    between.next_id,
-    before.now,
-  )
-}
-
-// A change of plans at the end of a minute, or in no time at all, still follows.
-pub proof fn follow_and_replan(
-  before: Airways,
-  between: Airways,
-  after: Airways,
-  airline: Airline,
-) {
-  require follow(before, between) and is_replanned_by(between, after, airline)
-  claim follow(before, after)
-
-  go_on_and_rearrange(
-    before.market.fleet(airline),
-    between.market.fleet(airline),
-    after.market.fleet(airline),
-    before.next_id,
-    between.next_id,
-    before.now,
-    between.now,
-  )
-}
-
-// A change of plans takes no time, and is one way for the airways to go on.
-pub proof fn replan_and_follow(before: Airways, after: Airways, airline: Airline) {
-  require is_replanned_by(before, after, airline)
-  claim follow(before, after)
-
-  prove every each: Airline {
-    go_on(
-      before.market.fleet(each),
-      after.market.fleet(each),
-      before.next_id,
-      before.now,
-      before.now,
-    )
-  } by {
-    if each != airline {
-      replan_in_place(
-        before.market.fleet(each),
-        after.market.fleet(each),
-        before.next_id,
-        before.now,
-      )
-    }
-
-    rearrange_and_go_on(
-      before.market.fleet(each),
-      after.market.fleet(each),
-      before.next_id,
-      before.now,
-    )
-  }
 }

@@ -80,6 +80,7 @@ pub fn assign(
   true
 }
 
+// What a trade brings is new, so it goes straight to the route.
 fn trade_and_deliver(
   edit fleet: List<Plane>,
   atlas: Atlas,
@@ -106,7 +107,6 @@ fn trade_and_deliver(
   deliver(edit fleet, atlas, route, kind, id, now)
   proof replan_in_place(kept, fleet, id, now)
   proof rearrange_twice(old fleet, kept, fleet, id, id, now)
-  prove has_spent(old fleet, fleet, allowance, kind) and fits(fleet, allowance)
 }
 
 // Brings a new plane to the route.

@@ -196,8 +196,6 @@ fn Game.plan(edit self, airline: Airline) {
   make_all(edit @airways, airline, made)
 
   for _ in 0..jets_a_turn {
-    invariant is_replanned_by(old @airways, @airways, airline)
-
     moves = planner.use_spares(@airways, airline)
     if moves.is_empty() { break }
     spec between = @airways
@@ -214,8 +212,6 @@ fn make_all(edit airways: Airways, airline: Airline, moves: [Move]) {
   claim is_replanned_by(old airways, airways, airline)
 
   for move in moves {
-    invariant is_replanned_by(old airways, airways, airline)
-
     spec before = airways
     if move is :remove(kind, from) | :transfer(kind, from, _) {
       airways.remove_plane(airline, from, kind)
@@ -223,9 +219,7 @@ fn make_all(edit airways: Airways, airline: Airline, moves: [Move]) {
 
     proof replan_twice(old airways, before, airways, airline)
 
-    spec between = airways
     if move is :add(kind, to) | :transfer(kind, _, to) { airways.add_plane(airline, to, kind) }
-    proof replan_twice(old airways, between, airways, airline)
   }
 }
 

@@ -52,12 +52,7 @@ pub fn ready_from(fleet: [Plane], allowance: Int, kind: Kind, now: Minute) -> Mi
   if planes.count(kind) <= 0 and planes.count(kind.other()) < price(kind) { return none }
 
   var time = now
-  while not suffice(fleet, allowance, kind, time) {
-    invariant now <= time
-      and every earlier in now..time { not can_add(fleet, allowance, kind, earlier) }
-
-    time += 1
-  }
+  while not suffice(fleet, allowance, kind, time) { time += 1 }
 
   time
 }

@@ -85,8 +85,4 @@ proof fn trade_harms_nothing(
   claim if settle_in_time(before, now) { settle_in_time(after, now) }
   claim if keep_to_the_map(before, atlas) { keep_to_the_map(after, atlas) }
   claim if have_ids_below(before, id) { have_ids_below(after, id) }
-
-  prove every route: Route {
-    turns_on(after, atlas, route) == turns_on(before, atlas, route)
-  }
 }
