@@ -28,6 +28,10 @@ pub fn quickest(planes: [Plane], wish: Wish) -> Trip? {
     }
   }
 
+  // This settles most searches, and much more quickly.
+  if not has_flight(planes, wish, flight => flight.to == wish.to) { return none }
+  if not has_flight(planes, wish, flight => flight.from == wish.from) { return none }
+
   var ways: List<Way?> = List.filled(city_count, none)
   ways[wish.from] = Way { legs: [], ready: wish.ready }
   for flown in 0..max_legs {
@@ -46,6 +50,16 @@ pub fn quickest(planes: [Plane], wish: Wish) -> Trip? {
 
   way = try ways[wish.to]
   Trip { legs: way.legs, arrives: way.ready - connection }
+}
+
+// Whether there's such a flight with room, in the time that the traveler has.
+fn has_flight(planes: [Plane], wish: Wish, is_wanted: fn(Flight) -> Bool) -> Bool {
+  planes.any(plane => plane.flights.any(flight => {
+    is_wanted(flight)
+      and flight.has_room()
+      and wish.ready <= flight.departs
+      and flight.arrives <= wish.deadline
+  }))
 }
 
 // Tries every flight as the next leg of the ways that are known.

@@ -23,6 +23,9 @@ data Threat { minutes: F64, willing: F64, room: F64 }
 // A route in the network. `minutes` includes the average wait, and `seats` is for a day, both ways.
 data Link { route: Route, minutes: F64, seats: F64 }
 
+// A link as it's seen from one of its ends. `link` is its place in the network.
+data Gate { link: Int, to: CityId, minutes: F64 }
+
 // A way to a city. `link` is the place of its last leg in the network, and `before` has the rest.
 data Path { city: CityId, minutes: F64, link: Int, before: Frozen<Path>? }
 
@@ -176,7 +179,7 @@ fn Forecast.flows(self, links: [Link]) -> List<Flow> {
   var flows = List<Flow>()
   for from in 0..city_count {
     if gates[from].is_empty() { continue }
-    paths = paths_from(from, links, gates)
+    paths = paths_from(from, gates)
     for to in from + 1..city_count {
       path = paths[to] else continue
       pair = from * city_count + to
@@ -187,29 +190,28 @@ fn Forecast.flows(self, links: [Link]) -> List<Flow> {
   flows
 }
 
-// The places of the links that each city has.
-fn gates_of(links: [Link]) -> List<List<Int>> {
-  var gates = List.filled(city_count, List<Int>())
-  for id, link in links {
-    gates[link.route.low].push(id)
-    gates[link.route.high].push(id)
+// The ways out of each city.
+fn gates_of(links: [Link]) -> List<List<Gate>> {
+  var gates = List.filled(city_count, List<Gate>())
+  for link, Link { route, minutes, .. } in links {
+    gates[route.low].push(Gate { link, to: route.high, minutes })
+    gates[route.high].push(Gate { link, to: route.low, minutes })
   }
 
   gates
 }
 
 // The quickest way to each city. A round goes on from just the paths that the last one found.
-fn paths_from(origin: CityId, links: [Link], gates: [List<Int>]) -> List<Frozen<Path>?> {
+fn paths_from(origin: CityId, gates: [List<Gate>]) -> List<Frozen<Path>?> {
   var paths: List<Frozen<Path>?> = List.filled(city_count, none)
   var latest: List<Frozen<Path>?> = [none]
   for _ in 0..max_legs {
     for before in replace(edit latest, []) {
-      from = before?.city else origin
       ready = if before is some(path) { path.minutes + F64(connection) } else { 0.0 }
-      for link in gates[from] {
-        (city, minutes) = (links[link].route.other_end(from), ready + links[link].minutes)
+      for gate in gates[before?.city else origin] {
+        (city, minutes) = (gate.to, ready + gate.minutes)
         if city == origin or paths[city] is some(other) and other.minutes <= minutes { continue }
-        paths[city] = Frozen.of(Path { city, minutes, link, before })
+        paths[city] = Frozen.of(Path { city, minutes, link: gate.link, before })
         latest.push(paths[city])
       }
     }

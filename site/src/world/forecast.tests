@@ -17,7 +17,7 @@ test "a trip of three legs is found, though there's a quicker way to its first s
   links = [
     link(0, 1, 30.0), link(1, 2, 30.0), link(0, 2, 200.0), link(2, 3, 30.0), link(3, 4, 30.0),
   ]
-  path = paths_from(0, links, gates_of(links))[4] else panic("there's no way")
+  path = paths_from(0, gates_of(links))[4] else panic("there's no way")
   expect path.minutes == 300.0 and legs_of(path) == [2, 3, 4]
 }
 
@@ -42,7 +42,7 @@ test "on any network, the forecast's trips are the quickest that have three legs
     if a != b { links.push(link(a, b, F64(20 + rng.below(400)))) }
   }
 
-  paths = paths_from(0, links, gates_of(links))
+  paths = paths_from(0, gates_of(links))
   for to in 1..8 {
     expect paths[to]?.minutes == by_every_way(links, 0, to, 3)
     path = paths[to] else continue
