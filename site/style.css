@@ -83,9 +83,11 @@ h1 i { font-weight: 400; color: var(--gold); }
 .bar .home { background: none; }
 
 .fleet { display: flex; flex-wrap: wrap; align-items: center; justify-content: space-between; gap: 4px; font-size: 12px; }
-.fleet .planes { display: flex; flex-wrap: wrap; align-items: center; gap: 0 2px; width: 100%; font-size: 15px; color: #5f7394; }
+.fleet .planes { display: flex; flex-wrap: wrap; width: 100%; font-size: 15px; color: #5f7394; }
 .fleet .planes svg { fill: currentColor; stroke-width: 0; }
-.fleet .planes .commuter { font-size: 10px; }
+/* Two commuters take the room of one jet, so a trade doesn't move the buttons below. */
+.fleet .planes span { display: grid; place-content: center; width: 19px; height: 20px; }
+.fleet .planes .commuter { width: 9.5px; font-size: 9px; }
 .fleet p { width: 100%; }
 .fleet label { font-size: 12px; }
 

@@ -1,4 +1,4 @@
-import test_tabs { BrowserTab, css, wait }
+import test_tabs { BrowserTab, css, role, wait }
 import ../rules/kinds { Kind }
 import ../world/airways { route }
 import ../world/forecast
@@ -288,4 +288,32 @@ test "on a phone, no figure is cut off in the fleet, the table or a card with bo
   for box in tab.bounding_boxes(css("thead th, .count, .fleet button, .fleet label")) {
     expect panel.x <= box.x and box.x + box.width <= panel.x + panel.width
   }
+}
+
+test "a route's buttons stay where they are while jets are traded for commuters" {
+  tab = open_paused()
+  tab.resize(1100, 700)
+  play_fast(tab, 9s)
+  tab.click("Vesper – Pella")
+  before = tab.bounding_box("Add a commuter")
+  for _ in 0..12 {
+    tab.click("Add a commuter")
+    expect tab.bounding_box("Add a commuter") == before
+  }
+
+  expect tab.count(css(".planes > .commuter")) == 12
+}
+
+test "with only the keys, the player chooses a kind, opens a route and takes the plane off again" {
+  tab = open_paused()
+  tab.press("k")
+  find_city(tab, "Vesper")
+  tab.type("Fly from Vesper to…", "xan")
+  tab.press("enter")
+  for _ in 0..20 {
+    if not tab.is_focused(role(:button, "Take a commuter off")) { tab.press("tab") }
+  }
+
+  tab.press("enter")
+  expect tab.is_visible("2 spare jets and 2 spare commuters")
 }
