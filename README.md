@@ -1,14 +1,15 @@
 # Hubs and Handshakes
 
-Forty cities make 780 pairs, and you have twelve planes. You have a week to carry more travelers
+Forty cities make 780 pairs, and you have twelve jets. You have a week to carry more travelers
 than the red airline does. A direct flight pleases one pair of cities, but each spoke of a hub
 joins a city to all the others, and fills its planes with strangers.
 
     stet run    # serves it at http://127.0.0.1:8080, for a browser that has WebGPU
 
 - **Drag from city to city** to put a spare plane on that route. A forecast says what it may bring.
+- **Choose a jet or a commuter** in the panel, or press `k`. A small city needs a small plane.
 - **Touch a route** to light up the other flights that it feeds. Click it to see who's in the
-  cabin, and to add a plane or take one off.
+  cabin, and to add or take off a plane of either kind.
 - **Touch a city** to see where its people want to go, and who is taking them.
 - Or switch on the **autopilot** and watch. You can pause, speed up, zoom in, or start on a new
   map. Press `?` for the keys.
@@ -46,8 +47,9 @@ The brief leaves these open, so they're this world's choices.
   and you may keep flying.
 - The clock stops while a dialog is open. A flight that leaves this very minute counts as gone, even
   with the clock stopped, so a plane that's put on the wrong route may fly it once.
-- The **forecast** is one number, and an estimate. Of 60 routes tried in real games, it was within
-  30 travelers a day for 52, and out by 63 at worst, which is close enough.
+- A **forecast** is one number, and an estimate. Of 60 orders of all four sorts that were tried in
+  real games, it was within 30 travelers a day for 53, and out by 75 at worst. Taking a jet off is
+  the largest change and the least sure, and is within 30 about three times in four.
 - A route's figures are the last 24 hours', and the routes that it **feeds** are those still on the
   map. A city's card lists the six places to which you're missing the most of its people. Its rows
   keep their places, so they may not be in order, and none is replaced while the pointer is on them.
@@ -67,15 +69,19 @@ The brief leaves these open, so they're this world's choices.
 - An order that can't be obeyed changes nothing, and the page says why. If it's waiting only for
   spare planes to land, the page gives the minute from which they can be traded.
 - The **switch** in the panel chooses the kind that a drag or a city's card adds and forecasts. It
-  starts at jet. Your route's card adds or takes off either kind, with a forecast for each.
+  starts at jet, with each map and after a reload. Your route's card adds or takes off either kind,
+  with a forecast for each.
 - How full a route is goes by the seats that it really flew.
-- The rival and the autopilot plan alike, and use both kinds under these rules.
+- The rival and the autopilot plan alike, and use both kinds under these rules. Every two hours,
+  each puts up to three spare jets to work, whole or as commuters. Every eight, it may move its
+  weakest plane or take planes off to trade them. It values a traveler more for taking them from the
+  other airline. Each of its turns is one line of news.
 
 **Only fair maps are dealt**
 
 - A map is **fair** if, with the autopilot on from 19:00 on day 1 and no other order, the final
   scores differ by at most 5% of the higher one. Neither airline has a handicap.
-- There are **28 maps,** which are the fair ones among the first hundred. "New map" and "Next map"
+- There are **30 maps,** which are the fair ones among the first fifty. "New map" and "Next map"
   deal them in a fixed order, and the first comes again after the last.
 
 **A week survives a reload**
@@ -114,30 +120,41 @@ The brief leaves these open, so they're this world's choices.
   24 hours of them (`travelers.turn_up`, `Airways`).
 - **The score is the number who booked with each airline,** up to the end of the seventh day, and
   then it stands (`Game.score`). The counts behind the panel's shares and the cities' rings are
-  those of the journal, and each route's count of planes is the fleet's (`Traffic.of`).
+  those of the journal, and each route's count of each kind is the fleet's (`Traffic.of`).
 
 **Planes**
 
 - **No plane is in two places.** Its flights never overlap, and each leaves from where the last one
   landed (`Plane`).
-- **No plane jumps or vanishes,** whether or not anyone is aboard. From one minute to the next it
-  stays put, takes off from where it was, flies on, or lands where it was bound. A flight that has
-  left, or has a seat sold, is never moved or canceled. That holds for every method of `Airways`
-  and of `Game`, even one that's added later (`follow`, `continuity.never_jumps`). The compiler
-  lets only the market and the airways change a game's fleets (package.stet).
+- **No plane jumps,** whether or not anyone is aboard. From one minute to the next it stays put,
+  takes off from where it was, flies on, or lands where it was bound. A flight that has left, or has
+  a seat sold, is never moved or canceled. That holds for every method of `Airways` and of `Game`,
+  even one that's added later (`follow`, `continuity.never_jumps`). The compiler lets only the
+  market and the airways change a game's fleets (package.stet).
+- **No plane changes its kind, or leaves the game while it's in the sky or has a seat sold.** One
+  that has left never comes back, since any that joins has a new id (`follow`).
 - **Every flight goes to another city, and takes as long as the map says,** even an empty one
   (`Airways`).
-- **No plane is over capacity.** No flight has more than 24 seats sold (`Flight`).
-- **No fleet passes its allowance,** which never passes thirty (`Airways`, `Game`).
+- **No plane is over capacity.** No flight has more than 24 seats sold on a jet, or 10 on a commuter
+  (`Plane`).
+- **An airline's jets and half its commuters add up to its allowance,** counting those that are
+  spare or undelivered (`Airways.spare_planes`). The allowance never passes thirty (`Game`).
 
-**Routes**
+**Routes and trades**
 
-- **An order is obeyed whenever it can be.** Adding a plane is refused only if there's no spare
-  one, and taking one off only if the airline doesn't fly the route. The route gains or loses just
-  one plane. No other route's plane is touched, nor the other airline's fleet, nor the score. A
-  refused order changes no plane (`add_plane` and `remove_plane`, of `Game` and of `Airways`).
-- **The plane that's taken off is the one that's free soonest,** and it keeps no flight after the
-  last that has left or has a seat sold (`remove_plane`).
+- **An order is obeyed whenever it can be.** Adding a plane is refused only if there's no spare one
+  of that kind and none can be traded for, and taking one off only if the route has none of that
+  kind. The route gains or loses just one plane, of that kind. No other route's plane is touched,
+  nor the other airline's fleet, nor the score. A refused order changes no plane (`add_plane` and
+  `remove_plane`, of `Game` and of `Airways`).
+- **Adding trades only if there's no spare plane of that kind,** and gives exactly a jet for two
+  commuters, or two commuters for a jet. Only a spare plane with no flights left, or an undelivered
+  one, is given up (`dispatch.is_assigned`). Taking a plane off, and the passing of time, take no
+  plane from a fleet (`remove_plane`, `Airways.step`).
+- **The minute that's given for a trade is the first** at which enough of the spare planes will have
+  landed. None is given only if waiting for them wouldn't help (`Airways.can_add_from`).
+- **The plane that's taken off is the one of its kind that's free soonest,** and it keeps no flight
+  after the last that has left or has a seat sold (`remove_plane`).
 - **Each route's planes always have evenly spaced turns,** where a turn is the minute of the round
   trip at which a plane leaves (`Airways`). When a route changes, each of its planes finishes the
   flights that it owes, and flies to the route empty if it's elsewhere. Less than a round trip after
@@ -162,9 +179,11 @@ The brief leaves these open, so they're this world's choices.
 
 ### Where the proofs stop
 
-- The claims are written in the definitions of rules/trips, rules/continuity, rules/turns and
-  world/shuttle, so read those as part of them. The three legs and the 20 minutes for a change are
-  constants that the code shares with the claims. Tests check their values.
+- The claims are written in the definitions of rules/trips, rules/continuity, rules/turns,
+  world/shuttle and world/spares, so read those as part of them. The three legs and the 20 minutes
+  for a change are constants that the code shares with the claims. Tests check their values.
+- Undelivered planes aren't stored, but are whatever the fleet leaves of the allowance. A test
+  compares that with a model that counts them one by one.
 - Even spacing is proved of the turns, and of each flight that's added. The last step, from there
   to the gaps that someone at the gate would time, is only tested.
 - Of the length that the map gives a flight, all that's proved is that it's from 20 to 320 minutes.
@@ -184,7 +203,7 @@ The brief leaves these open, so they're this world's choices.
 ## What's only tested
 
 - The gaps between the flights that really leave both ends of a route, from 36 hours after a
-  change. Tests watch them on generated maps and orders, with thirty planes on one route, and for a
+  change. Tests watch them on generated maps and orders, with sixty planes on one route, and for a
   week of autopilot on three maps.
 - That planes wait no longer than even spacing needs, and that one that's on its route already makes
   no empty flight. Those are tried on examples.
@@ -196,21 +215,23 @@ The brief leaves these open, so they're this world's choices.
   three days. A route's feeds, on generated closings. The seat map and a city's wants, on examples.
 - The maps, the flights' lengths, the demand, the festivals, the opening fleets, when new planes
   come, and the moves of the rival and the autopilot.
-- That each map is fair. A test plays all 28 for a week on autopilot, and names any that a change
+- That commuters alone don't win. A player who at once turns each spare jet into commuters, on the
+  spokes with the best forecasts, has to lose on six of the first eight maps.
+- That each map is fair. A test plays all 30 for a week on autopilot, and names any that a change
   to the rules has made unfair.
 - That a restored week is the same in every plane, seat and journey, and goes on the same, on
   generated maps and orders. A test also fails when a change to the rules alters the first map's
   week on autopilot, until `saved_week.current_rules` is changed, which turns away older saves.
 - Reloads, two tabs, nonsense in the storage and a full one, on the page itself.
 - That a whole week is back within five seconds. test/restore_time.mjs times it in Chromium, where
-  it takes under two on a small server. A slow phone may need longer.
-- The forecast, which is an estimate. On one small hub it's within a fifth of the truth. Its trips
-  are compared with every string of routes, on generated networks.
+  it usually takes two or three on a small server. A slow phone may need longer.
+- The forecast, which is an estimate. Sixty orders in real games are played out and compared with
+  it. Its trips are compared with every string of routes, on generated networks.
 - The page. Tests open it on a software GPU and look in the picture for the land, day and night,
-  cities and their rings, routes, sparks, planes, passengers, festivals, the spotlight, a route
-  that's being drawn, the ripple of a landing, the dashes of a closing route and the glow. They
-  read back the panel's figures too, on the first day and the second, and check that cards and
-  dialogs open in sight on small screens.
+  cities and their rings, routes, sparks, both kinds of plane, passengers, festivals, the spotlight,
+  a route that's being drawn, the ripple of a landing, the dashes of a closing route and the glow.
+  They read back the panel's figures too, on the first day and the second, and the reason for each
+  refusal. They check that cards and dialogs open in sight on small screens.
 
 The page hasn't been run on a real GPU or a real phone. The week is kept in the browser's local
 storage, and a browser that crashes may not have put its last minute of saves on disk.
@@ -219,11 +240,11 @@ storage, and a browser that crashes may not have put its last minute of saves on
 
 It's all in site/src, and saved/ has Stet's record of the form in which a week is saved.
 
-- rules/ has planes, trips, the search and the market, in whole numbers. It also says what may
+- rules/ has planes and their kinds, trips, the search and the market. It also says what may
   become of a plane over time (continuity.stet), and what even spacing is (turns.stet).
 - world/ has the map, the demand, the travelers, the dispatcher and its rota, the journal, the
-  rival's planner, the season, the list of fair maps and the saved week. airways.stet has the rules
-  that hold at every minute, and world/proofs/ has the longer proofs.
+  spare planes and trades, the rival's planner, the season, the list of fair maps and the saved
+  week. airways.stet has the rules that hold at every minute, and world/proofs/ the longer proofs.
 - draw/ has a file for each layer of the picture. Start at scene.stet.
 - page/ has the page's state, its input and its panel. keeping.stet talks to the browser's storage.
 
@@ -231,5 +252,5 @@ The page uses Stet's look, icons, data_table, tabs, dialog, toasts, tooltips, sh
 and gestures. It leaves extra/zoomable, which is for a picture or markup in a frame: here the GPU
 redraws the map at each zoom, and a drag from a city has to draw a route. The running news is a
 plain log and not toasts, since it comes every few seconds and needs no answer. A card's short
-lists of feeds and wants are plain lists, with no headings to sort by. The week isn't in a
+lists of feeds, wants and orders are plain lists, with no headings to sort by. The week isn't in a
 `storage.slot`, which follows other tabs' saves, since each tab has to go on with its own game.
