@@ -9,7 +9,7 @@ joins a city to all the others, and fills its planes with strangers.
 - **Drag from city to city** to put a spare plane on that route. A forecast says what it may bring.
 - **Choose a jet or a commuter** in the panel, or press `k`. A small city needs a small plane.
 - **Touch a route** to light up the other flights that it feeds. Click it to see who's in the
-  cabin, and to add or take off a plane of either kind.
+  cabin, to add or take off a plane of either kind, or to swap one kind for the other.
 - **Touch a city** to see where its people want to go, and who is taking them.
 - Or switch on the **autopilot** and watch. You can pause, speed up, zoom in, or start on a new
   map. Press `?` for the keys.
@@ -47,6 +47,7 @@ The brief leaves these open, so they're this world's choices.
   and you may keep flying.
 - The clock stops while a dialog is open. A flight that leaves this very minute counts as gone, even
   with the clock stopped, so a plane that's put on the wrong route may fly it once.
+- A running clock shows tens of minutes, and a stopped one shows the exact minute.
 - A **forecast** is one number, and an estimate. Of 60 orders of all four sorts that were tried in
   real games, it was within 30 travelers a day for 53, and out by 75 at worst. Taking a jet off is
   the largest change and the least sure, and is within 30 about three times in four.
@@ -63,7 +64,7 @@ The brief leaves these open, so they're this world's choices.
   allowance, counting those that are spare, undelivered or still finishing their flights.
 - Adding uses a spare plane of the kind that you chose. Only if there's none, it **trades** a spare
   jet for two commuters, or two spare commuters for a jet. What you get is new.
-- A plane can be traded only if it's spare and has no flight left to finish, or hasn't yet been
+- Adding can trade a plane only if it's spare and has no flight left to finish, or hasn't yet been
   delivered. One that's parked goes first, since an undelivered one can start anywhere at once.
 - A traded plane never flies again, and no other plane leaves the game. No plane changes its kind.
 - An order that can't be obeyed changes nothing, and the page says why. If it's waiting only for
@@ -77,6 +78,21 @@ The brief leaves these open, so they're this world's choices.
   weakest plane or take planes off to trade them. It values a traveler more for taking them from the
   other airline. Each of its turns is one line of news.
 
+**Swaps**
+
+- Your route's card can **swap** a jet for two commuters, or two commuters for a jet, if the route
+  has those planes. Each swap has a forecast of its own. No spare plane is needed, used or left over.
+- The planes that go are those of their kind that are free soonest. They leave the route at once,
+  and fly the seats that they've sold.
+- **The new planes come in the minute that the old ones have finished,** with no further order. That's
+  at once if nothing was sold, and otherwise within twelve hours. They can't come sooner, since the
+  allowance counts a plane that's still finishing its flights. The route settles after each change.
+- Until then the swap is **under way,** and the card says what's coming and when. Its planes aren't
+  spare, so no order can take them, and it can't be called off. If several swaps of commuters are
+  under way on a route, a jet comes as soon as any two have finished.
+- The page's forecasts count a swap that's under way as done. The rival and the autopilot never swap,
+  and go by the planes that a route has at the time.
+
 **Only fair maps are dealt**
 
 - A map is **fair** if, with the autopilot on from 19:00 on day 1 and no other order, the final
@@ -87,8 +103,8 @@ The brief leaves these open, so they're this world's choices.
 **A week survives a reload**
 
 - A reload, or a later visit in the same browser, brings back the week that you left: its map,
-  planes, sold seats, figures and score, every order and trade, and the autopilot's switch. It goes
-  on exactly as it would have, and no game time passes while you're away.
+  planes, sold seats, figures and score, every order, trade and swap, and the autopilot's switch. It
+  goes on exactly as it would have, and no game time passes while you're away.
 - If the clock was stopped, it's the same minute. If it was running, you lose three seconds of play
   at most, and never an order.
 - It opens paused, within five seconds, and says that it was restored. The news starts empty.
