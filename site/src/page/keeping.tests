@@ -68,12 +68,12 @@ test "a week that's paused on day 3 comes back at that minute, and ends as it wo
   expect tab.texts(css("dialog b")) == ["9,213", "20,818"]
 }
 
-// To the ten minutes that the clock shows.
+// To the ten minutes that a running clock shows, so that a stopped one can be compared with it.
 fn minute(tab: BrowserTab) -> Int {
   [time, date] = clock(tab) else panic("the clock has a time and a day")
   [days, hours, minutes] = [date[4..5], time[..2], time[3..]].filter_map(part => part.to_int())
     else panic("those are numbers")
-  (days - 1) * day + hours * hour + minutes
+  (days - 1) * day + hours * hour + minutes / 10 * 10
 }
 
 test "a week on autopilot that's reloaded as it runs ends as it would have, and keeps its result" {

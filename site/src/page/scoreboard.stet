@@ -8,8 +8,9 @@ import ./session { Pace }
 import ./words
 
 pub view ClockBar() {
-  // The minutes go by too quickly to read, so they're rounded.
-  live time = session.game.airways.now / 10 * 10
+  // While the clock runs, the minutes go by too quickly to read, so they're rounded.
+  live now = session.game.airways.now
+  live time = if session.pace == :paused { @now } else { @now / 10 * 10 }
   live is_over = session.game.is_over()
 
   <div class="clock">

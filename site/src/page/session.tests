@@ -132,3 +132,18 @@ test "a week from before there were commuters is turned away, with the usual mes
   tab.visit("/")
   expect tab.is_visible("Your week couldn't be restored.") and spare(tab) == ["3 spare jets"]
 }
+
+test "a week that was left at 22:47, before there were swaps, comes back at 22:47" {
+  tab = open_blank_tab()
+  tab.store(
+    :local,
+    "week",
+    `{"rules":3063814384,"seed":1,"orders":[`
+      + `{"time":1140,"command":{"add_plane":[{"low":0,"high":20},"commuter"]}}`
+      + `],"now":1367,"fingerprint":2311440388}`,
+  )
+  tab.visit("/")
+  expect tab.is_visible("Your week was restored. It's paused.")
+    and tab.is_visible("Vesper – Xanthe")
+  expect tab.texts(css(".score dd")) == ["1,478", "1,367"] and tab.texts(css(".time")) == ["22:47"]
+}

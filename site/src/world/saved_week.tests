@@ -164,3 +164,12 @@ test "a week that was saved before there were commuters isn't restored" {
     + `],"now":1260,"fingerprint":2043943513}`
   expect restore(untouched) is none and restore(played) is none
 }
+
+test "a week that was saved before there were swaps is restored, whatever its orders" {
+  played = `{"rules":3063814384,"seed":1,"orders":[`
+    + `{"time":1140,"command":{"remove_plane":[{"low":0,"high":9},"jet"]}},`
+    + `{"time":1500,"command":{"add_plane":[{"low":0,"high":9},"commuter"]}},`
+    + `{"time":1500,"command":{"autopilot":true}}`
+    + `],"now":3000,"fingerprint":3486544731}`
+  expect restore(played)?.score() == Score { player: 3_719, rival: 3_752 }
+}
