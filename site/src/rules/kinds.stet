@@ -13,6 +13,11 @@ pub fn Kind.other(self) -> Kind {
   if self == :jet { :commuter } else { :jet }
 }
 
+// How many planes of this kind change hands in a trade or a swap.
+pub fn Kind.per_trade(self) -> Int {
+  if self == :jet { 1 } else { 2 }
+}
+
 // How many planes there are of each kind.
 pub data Mix { jets: Int = 0, commuters: Int = 0 }
 

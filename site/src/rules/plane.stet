@@ -26,15 +26,18 @@ pub fn Flight.is_in_the_air(self, now: Minute) -> Bool { @departs <= now < @arri
 
 // No two of an airline's planes ever have the same `id`. `city` and `landed` say where and when the
 // plane last came down, and `flights` are those that it has yet to finish. It has no `route` while
-// it's spare.
+// it's spare, or once it has been `swapped_from` one and is only waiting to leave the fleet.
 pub type Plane {
   pub readonly id: Int,
   pub readonly kind: Kind,
   pub readonly city: CityId,
   pub readonly landed: Minute,
   pub readonly flights: List<Flight> = [],
-  pub route: Route? = none,
+  pub readonly route: Route? = none,
+  pub readonly swapped_from: Route? = none,
 }
+  // A plane that has been swapped is never put to work again.
+  claim @route is none or @swapped_from is none
   // A flight has all of the plane's own seats for sale, or none.
   claim every flight in @flights { flight.seats == @kind.seats or flight.seats == 0 }
   // Each flight leaves from where the plane last came down.
@@ -52,6 +55,14 @@ pub type Plane {
 // A new plane, which is ready to leave `city` at once.
 pub fn Plane.new(id: Int, kind: Kind, city: CityId, now: Minute) -> Plane {
   Plane { id, kind, city, landed: now - turnaround }
+}
+
+pub fn Plane.is_spare(self) -> Bool { @route is none and @swapped_from is none }
+
+pub fn Plane.put_on(edit self, route: Route) {
+  proved require @swapped_from is none
+
+  @route = route
 }
 
 // Where and when the plane could begin another flight.
@@ -112,6 +123,13 @@ pub fn Plane.stand_down(edit self, now: Minute) {
   last_needed = @flights.find_last_where(flight => flight.sold > 0 or flight.departs <= now)
   @flights.truncate((last_needed else -1) + 1)
   @route = none
+}
+
+// Takes the plane off its route in the same way, but for good.
+pub fn Plane.swap_out(edit self, now: Minute) {
+  route = copy @route
+  @stand_down(now)
+  @swapped_from = route
 }
 
 // Whoever looks up at any minute sees a plane on one flight at most, and never overloaded.

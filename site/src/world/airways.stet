@@ -18,6 +18,7 @@ import ./shuttle {
   stays_even,
 }
 import ./spares { can_add, fits, halves, spare }
+import ./swaps { Swap }
 import ./travelers
 
 part proofs/airways
@@ -63,12 +64,12 @@ pub fn Airways.routes(self, airline: Airline) -> Map<Route, Mix> {
   dispatch.routes(@market.fleet(airline))
 }
 
-// The planes that have a route.
+// The planes that have a route, or are finishing their flights before a swap.
 pub fn Airways.planes_at_work(self, airline: Airline) -> Mix {
   fleet = @market.fleet(airline)
   Mix {
-    jets: fleet.count(plane => plane.route is not none and plane.kind == :jet),
-    commuters: fleet.count(plane => plane.route is not none and plane.kind == :commuter),
+    jets: fleet.count(plane => not plane.is_spare() and plane.kind == :jet),
+    commuters: fleet.count(plane => not plane.is_spare() and plane.kind == :commuter),
   }
 }
 
@@ -124,11 +125,38 @@ pub fn Airways.remove_plane(
   is_removed
 }
 
+// Swaps a jet on the route for two commuters, or two commuters for a jet. `kind` is what goes.
+// Returns false if the airline hasn't those planes there.
+pub fn Airways.swap_planes(
+  edit self,
+  airline: Airline,
+  route: Route,
+  kind: Kind,
+) -> ignorable Bool {
+  edit fleet = @market.fleet_to_change(airline)
+  if not dispatch.begin_swap(edit fleet, @atlas, Swap { route, kind }, @now) { return false }
+  @finish_swaps(airline)
+  true
+}
+
+fn Airways.finish_swaps(edit self, airline: Airline) {
+  while swaps.next_due(@market.fleet(airline)) is some(swap) {
+    dispatch.finish_swap(edit @market.fleet_to_change(airline), @atlas, swap, @next_id, @now)
+    @next_id += swap.kind.other().per_trade()
+  }
+}
+
 pub fn Airways.allow_another_plane(edit self) { @allowance += 1 }
 
 pub fn Airways.hold_festival(edit self, city: CityId?) { @demand = Demand.new(@atlas, city) }
 
 pub fn Airways.step(edit self) {
+  @pass_a_minute()
+  @finish_swaps(:player)
+  @finish_swaps(:rival)
+}
+
+fn Airways.pass_a_minute(edit self) {
   claim @now == old @now + 1 and @allowance == old @allowance
 
   // Time alone changes no plane's route, turn or flights. It only adds more, in the same turn.

@@ -18,6 +18,7 @@ import ./shuttle {
 import ./spares {
   can_add, fits, halves, has_spent, is_traded_from, parked, spare, to_come, tradable, unassigned,
 }
+import ./swaps { Swap }
 
 part proofs/dispatch
 
@@ -118,7 +119,7 @@ fn deliver(edit fleet: List<Plane>, atlas: Atlas, route: Route, kind: Kind, id: 
   claim every each: Kind { unassigned(fleet, each) == unassigned(old fleet, each) }
 
   var delivered = Plane.new(id, kind, delivery_city(fleet, atlas, route, now), now)
-  delivered.route = route
+  delivered.put_on(route)
   fleet.push(delivered)
   space_out(edit fleet, atlas, route, now)
   proof stays_even(old fleet, fleet, atlas, route)
@@ -134,7 +135,7 @@ fn recall(edit fleet: List<Plane>, atlas: Atlas, route: Route, kind: Kind, now: 
 
   chosen = soonest(fleet, none, kind, plane => readiness(plane, atlas, route, now).soonest())
     else panic("there's a spare plane")
-  fleet[chosen].route = route
+  fleet[chosen].put_on(route)
   space_out(edit fleet, atlas, route, now)
   proof stays_even(old fleet, fleet, atlas, route)
 }
@@ -162,6 +163,30 @@ pub fn withdraw(
   fleet[chosen].stand_down(now)
   space_out(edit fleet, atlas, route, now)
   true
+}
+
+// Takes the planes that are free soonest off the route for a swap, or returns false if it hasn't
+// enough of them.
+pub fn begin_swap(edit fleet: List<Plane>, atlas: Atlas, swap: Swap, now: Minute) -> Bool {
+  Swap { route, kind } = swap
+  flying = fleet.count(plane => plane.route == route and plane.kind == kind)
+  if flying < kind.per_trade() { return false }
+
+  // Both commuters go before the rest get new turns, or the second might be sent off this minute.
+  for _ in 0..kind.per_trade() {
+    chosen = soonest(fleet, route, kind, plane => release(plane, now).1) else panic("it has enough")
+    fleet[chosen].swap_out(now)
+  }
+
+  space_out(edit fleet, atlas, route, now)
+  true
+}
+
+// Trades the planes of a swap that's due for new ones on its route, whose ids start at `id`.
+pub fn finish_swap(edit fleet: List<Plane>, atlas: Atlas, swap: Swap, id: Int, now: Minute) {
+  swaps.give_up(edit fleet, swap)
+  kind = swap.kind.other()
+  for k in 0..kind.per_trade() { deliver(edit fleet, atlas, swap.route, kind, id + k, now) }
 }
 
 // Keeps the plane's flights on sale as far ahead as they should be.
@@ -195,17 +220,21 @@ pub fn round_trip(atlas: Atlas, route: Route) -> Int {
   2 * (atlas.flight_minutes(route.low, route.high) + turnaround)
 }
 
-// The places in the fleet of the planes that fly `route`, or that are spare if it's none.
+// The places in the fleet of the planes that fly `route`, or that have no route if it's none.
 fn places_of(fleet: [Plane], route: Route?) -> List<Int> {
   claim are_places_of(fleet, route, result)
 
   List.filled_by(fleet.size, k => k).filter(k => fleet[k].route == route)
 }
 
-// Of those planes, the one of this kind that has the earliest time.
+// Of those planes, the one of this kind that has the earliest time. A swapped one isn't to be had.
 fn soonest(fleet: [Plane], route: Route?, kind: Kind, time: fn(Plane) -> Minute) -> Int? {
   all = List.filled_by(fleet.size, k => k)
-  all.filter(k => fleet[k].route == route and fleet[k].kind == kind).min_by(k => time(fleet[k]))
+  all
+    .filter(
+      k => fleet[k].route == route and fleet[k].swapped_from is none and fleet[k].kind == kind
+    )
+    .min_by(k => time(fleet[k]))
 }
 
 // Gives every plane on the route a new turn, so that they're evenly spaced.
@@ -274,6 +303,7 @@ fn readiness(plane: Plane, atlas: Atlas, route: Route, now: Minute) -> Readiness
 // The plane flies the seats that it has sold, and then waits for its turn. If it's elsewhere, it
 // has to fly to the route, empty.
 fn take_turn(edit plane: Plane, atlas: Atlas, route: Route, start: Start, now: Minute) {
+  proved require plane.route == route
   proved require route.touches(start.city)
     and ready_at(plane, atlas, start.city, now) <= start.departs
   proved require start.departs < ready_at(plane, atlas, route.low, now) + cycle_of(atlas, route)
@@ -289,11 +319,11 @@ fn take_turn(edit plane: Plane, atlas: Atlas, route: Route, start: Start, now: M
   to = route.other_end(start.city)
   plane.schedule(to, start.departs, atlas.flight_minutes(route.low, route.high), true)
   proof keeps_its_turn(atlas, route, start.city, start.departs)
-  plane.route = route
+  plane.put_on(route)
   publish(edit plane, atlas, now)
 }
 
-// How many planes fly the route, or are spare if it's none.
+// How many planes fly the route, or have no route if it's none.
 pub spec fn planes_on(fleet: [Plane], route: Route?) -> Int {
   fleet.count(plane => plane.route == route)
 }

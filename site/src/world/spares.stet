@@ -17,7 +17,7 @@ pub fn undelivered(fleet: [Plane], allowance: Int) -> Mix {
   Mix { jets: left / 2, commuters: left % 2 }
 }
 
-// These are the planes that have no route, even if they have flights to finish.
+// These are the planes that have no route and aren't swapped, even if they have flights to finish.
 pub fn of(fleet: [Plane], allowance: Int) -> Mix {
   claim every kind: Kind { result.count(kind) == spare(fleet, allowance, kind) }
 
@@ -68,9 +68,7 @@ pub fn trade_for(edit fleet: List<Plane>, kind: Kind) {
 }
 
 // How many planes of the other kind it takes to get one of these.
-fn price(kind: Kind) -> Int {
-  if kind == :jet { 2 } else { 1 }
-}
+fn price(kind: Kind) -> Int { kind.other().per_trade() }
 
 fn give_up(edit fleet: List<Plane>, kind: Kind) {
   claim is_traded_from(old fleet, fleet, kind)
@@ -81,7 +79,7 @@ fn give_up(edit fleet: List<Plane>, kind: Kind) {
   _ = fleet.remove(place)
 }
 
-fn is_spare(plane: Plane, kind: Kind) -> Bool { plane.route is none and plane.kind == kind }
+fn is_spare(plane: Plane, kind: Kind) -> Bool { plane.is_spare() and plane.kind == kind }
 
 fn is_done_by(plane: Plane, time: Minute) -> Bool {
   plane.flights.all(flight => flight.arrives <= time)
@@ -101,8 +99,12 @@ pub spec fn to_come(fleet: [Plane], allowance: Int, kind: Kind) -> Int {
   if kind == :jet { left / 2 } else { left % 2 }
 }
 
+pub spec fn is_unassigned(plane: Plane, kind: Kind) -> Bool {
+  plane.route is none and plane.swapped_from is none and plane.kind == kind
+}
+
 pub spec fn unassigned(fleet: [Plane], kind: Kind) -> Int {
-  fleet.count(plane => plane.route is none and plane.kind == kind)
+  fleet.count(plane => is_unassigned(plane, kind))
 }
 
 pub spec fn spare(fleet: [Plane], allowance: Int, kind: Kind) -> Int {
@@ -110,7 +112,7 @@ pub spec fn spare(fleet: [Plane], allowance: Int, kind: Kind) -> Int {
 }
 
 pub spec fn is_parked(plane: Plane, kind: Kind) -> Bool {
-  plane.route is none and plane.kind == kind and plane.flights.size == 0
+  is_unassigned(plane, kind) and plane.flights.size == 0
 }
 
 pub spec fn parked(fleet: [Plane], kind: Kind) -> Int {
@@ -120,9 +122,7 @@ pub spec fn parked(fleet: [Plane], kind: Kind) -> Int {
 // How many planes of this kind are undelivered, or are spare and have no flight left at `time`.
 pub spec fn tradable(fleet: [Plane], allowance: Int, kind: Kind, time: Int) -> Int {
   to_come(fleet, allowance, kind) + fleet.count(plane => {
-    plane.route is none
-      and plane.kind == kind
-      and every flight in plane.flights { flight.arrives <= time }
+    is_unassigned(plane, kind) and every flight in plane.flights { flight.arrives <= time }
   })
 }
 

@@ -1,0 +1,113 @@
+// Swaps, as the player meets them at 19:00 on the first map.
+import ../rules/basics { hour }
+import ./airways { Airways, run_for }
+import ./game { Game, vesper_to }
+
+// The first map's airways, and the route from the player's home to this city.
+fn opening(name: Str) -> (Airways, Route) {
+  game = Game.new(1)
+  (game.airways, vesper_to(game, name))
+}
+
+fn planes_of(airways: Airways) -> read List<Plane> { airways.market.player_fleet }
+
+fn flying(airways: Airways, route: Route) -> Mix { airways.routes(:player).get(route) else Mix {} }
+
+fn run_until(edit airways: Airways, time: Minute) { run_for(edit airways, time - airways.now) }
+
+test "a jet that has sold nothing is swapped at once, even with nothing spare" {
+  var (airways, alder) = opening("Alder")
+  for _ in 0..3 { airways.add_plane(:player, alder, :jet) }
+  expect airways.swap_planes(:player, alder, :jet)
+  expect flying(airways, alder) == Mix { jets: 4, commuters: 2 }
+  expect airways.spare_planes(:player) == Mix {} and awaited(planes_of(airways), alder) is none
+}
+
+test "two commuters are swapped for a jet, and the spare planes are left alone" {
+  var (airways, orrin) = opening("Orrin")
+  for _ in 0..3 { airways.add_plane(:player, orrin, :commuter) }
+  expect airways.spare_planes(:player) == Mix { jets: 1, commuters: 1 }
+  expect airways.swap_planes(:player, orrin, :commuter)
+  expect flying(airways, orrin) == Mix { jets: 2, commuters: 1 }
+  expect airways.spare_planes(:player) == Mix { jets: 1, commuters: 1 }
+}
+
+test "a swap is refused if the route hasn't the planes, whatever is spare" {
+  var (airways, pella) = opening("Pella")
+  airways.add_plane(:player, pella, :commuter)
+  airways.remove_plane(:player, pella, :jet)
+  before = copy airways.market
+  for kind in Kind.all { expect not airways.swap_planes(:player, pella, kind) }
+  expect airways.market == before
+}
+
+test "a jet flies the seats that it has sold, and its commuters come in the minute that it lands" {
+  var (airways, galen) = opening("Galen")
+  jet = copy planes_of(airways).first_where(plane => plane.route == galen) else panic("it has one")
+  expect airways.swap_planes(:player, galen, :jet)
+
+  landing = 22 * hour + 47
+  for time in [19 * hour, landing - 1] {
+    run_until(edit airways, time)
+    expect flying(airways, galen) == Mix {} and airways.spare_planes(:player) == Mix { jets: 3 }
+    expect awaited(planes_of(airways), galen)
+      == Awaited { planes: Mix { commuters: 2 }, until: landing }
+  }
+
+  airways.step()
+  expect flying(airways, galen) == Mix { commuters: 2 }
+    and awaited(planes_of(airways), galen) is none
+  expect airways.spare_planes(:player) == Mix { jets: 3 }
+  expect not planes_of(airways).any(plane => plane.id == jet.id)
+
+  // One leaves each end at once.
+  firsts = planes_of(airways).filter(plane => plane.route == galen).map(plane => plane.flights[0])
+  expect firsts.map(flight => (flight.from, flight.departs)).sorted()
+    == [(galen.low, landing), (galen.high, landing)]
+  for sold in jet.flights.filter(flight => flight.sold > 0) {
+    expect airways.journal.landings.any(each => {
+      (each.flight.to, each.flight.departs) == (sold.to, sold.departs)
+        and each.flight.sold >= sold.sold
+    })
+  }
+}
+
+test "a plane that's being swapped can't be added elsewhere, traded, taken off or swapped again" {
+  var (airways, galen) = opening("Galen")
+  alder = Route { low: 0, high: 1 }
+  for _ in 0..3 { airways.add_plane(:player, alder, :jet) }
+  airways.swap_planes(:player, galen, :jet)
+  before = copy airways.market
+  for kind in Kind.all {
+    expect airways.can_add_from(:player, kind) is none
+      and not airways.add_plane(:player, alder, kind)
+    expect not airways.remove_plane(:player, galen, kind)
+    expect not airways.swap_planes(:player, galen, kind)
+  }
+
+  expect airways.market == before
+
+  // The jet that's sent back to work is the spare one, though the swapped one is free sooner.
+  airways.remove_plane(:player, Route { low: 0, high: 9 }, :jet)
+  expect airways.add_plane(:player, galen, :jet)
+  run_until(edit airways, 23 * hour)
+  expect flying(airways, galen) == Mix { jets: 1, commuters: 2 }
+}
+
+test "a jet doesn't come until the second of its commuters has landed" {
+  var (airways, pella) = opening("Pella")
+  for _ in 0..2 { airways.add_plane(:player, pella, :commuter) }
+  run_for(edit airways, 5 * hour)
+  expect airways.swap_planes(:player, pella, :commuter)
+  going = planes_of(airways).filter(plane => plane.swapped_from == pella)
+  [first, second] = going.filter_map(plane => plane.flights.last()?.arrives).sorted()
+    else panic("both have flights")
+  expect first < second and awaited(planes_of(airways), pella)?.until == second
+
+  run_until(edit airways, second - 1)
+  expect flying(airways, pella) == Mix { jets: 1 }
+    and airways.spare_planes(:player) == Mix { jets: 2 }
+  airways.step()
+  expect flying(airways, pella) == Mix { jets: 2 }
+    and airways.spare_planes(:player) == Mix { jets: 2 }
+}
