@@ -32,6 +32,7 @@ fn Hash.add(edit self, numbers: [Int]) {
 fn Hash.add_plane(edit self, plane: Plane) {
   @add([plane.id, Int(plane.kind)])
   @add([plane.city, plane.landed, plane.route?.low else -1, plane.route?.high else -1])
+  if plane.swapped_from is some(route) { @add([route.low, route.high]) }
   for flight in plane.flights { @add_flight(flight) }
 }
 

@@ -35,7 +35,12 @@ pub type News = delivery | festival(CityId) | moved(Airline, List<Move>) | seaso
 pub data Score { player: Int, rival: Int }
 
 // Something that the player did, and in which minute.
-pub type Command = add_plane(Route, Kind) | remove_plane(Route, Kind) | autopilot(Bool)
+pub type Command =
+  | add_plane(Route, Kind)
+  | remove_plane(Route, Kind)
+  | swap_planes(Route, Kind)
+  | autopilot(Bool)
+
 pub data Order { time: Minute, command: Command }
 Command is Json
 Order is Json
@@ -84,7 +89,7 @@ pub fn home_of(airline: Airline) -> CityId {
   if airline == :player { 0 } else { 1 }
 }
 
-// The player's orders. These two return false if they can't be obeyed.
+// The player's orders. These three return false if they can't be obeyed.
 pub fn Game.add_plane(edit self, route: Route, kind: Kind) -> ignorable Bool {
   claim has_added(old @airways, @airways, :player, route, kind, result)
   claim has_noted(old self, self, :add_plane(route, kind))
@@ -101,6 +106,13 @@ pub fn Game.remove_plane(edit self, route: Route, kind: Kind) -> ignorable Bool 
   @airways.remove_plane(:player, route, kind)
 }
 
+pub fn Game.swap_planes(edit self, route: Route, kind: Kind) -> ignorable Bool {
+  claim has_noted(old self, self, :swap_planes(route, kind))
+
+  @orders.push(Order { time: @airways.now, command: :swap_planes(route, kind) })
+  @airways.swap_planes(:player, route, kind)
+}
+
 pub fn Game.set_autopilot(edit self, is_on: Bool) {
   claim @has_autopilot == is_on and identical(@airways, old @airways)
   claim has_noted(old self, self, :autopilot(is_on))
@@ -115,6 +127,7 @@ pub fn Game.obey(edit self, command: Command) {
   match command {
     :add_plane(route, kind) => @add_plane(route, kind)
     :remove_plane(route, kind) => @remove_plane(route, kind)
+    :swap_planes(route, kind) => @swap_planes(route, kind)
     :autopilot(is_on) => @set_autopilot(is_on)
   }
 }

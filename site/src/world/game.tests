@@ -77,9 +77,26 @@ test "the player's orders are on record, with their minutes, and the planners' m
   game.set_autopilot(true)
   play_until(edit game, 23 * hour)
   game.remove_plane(zenna, :jet)
+  game.swap_planes(zenna, :jet)
   expect game.orders == [
     Order { time: 19 * hour, command: :add_plane(zenna, :jet) },
     Order { time: 19 * hour, command: :autopilot(true) },
     Order { time: 23 * hour, command: :remove_plane(zenna, :jet) },
+    Order { time: 23 * hour, command: :swap_planes(zenna, :jet) },
   ]
+}
+
+test "the autopilot can't take a plane that the player is swapping" {
+  var game = Game.new(1)
+  galen = vesper_to(game, "Galen")
+  game.set_autopilot(true)
+  expect game.swap_planes(galen, :jet)
+
+  // It has two turns before the jet lands, at 22:47.
+  play_until(edit game, 22 * hour + 46)
+  expect game.airways.spare_planes(:player) == Mix {}
+  before = game.airways.routes(:player).get(galen) else Mix {}
+  game.step()
+  expect game.airways.routes(:player).get(galen)
+    == Mix { ..before, commuters: before.commuters + 2 }
 }

@@ -1,6 +1,7 @@
 import ../rules/basics { Airline, Route, hour }
-import ../rules/kinds { Kind }
+import ../rules/kinds { Kind, Mix }
 import ./game { Score, play_until }
+import ./swaps
 
 const alder = Route { low: 0, high: 1 }
 const zenna = Route { low: 0, high: 9 }
@@ -52,6 +53,7 @@ type Place = Int where 0 <= it < fair_seeds.size
 type Step =
   | add(BigCity, BigCity, Kind)
   | remove(BigCity, BigCity, Kind)
+  | swap(BigCity, BigCity, Kind)
   | autopilot(Bool)
   | wait(Pause)
 
@@ -60,6 +62,7 @@ fn take_steps(edit game: Game, steps: [Step]) {
     match step {
       :add(a, b, kind) => game.add_plane(Route.between(a, b) else continue, kind)
       :remove(a, b, kind) => game.remove_plane(Route.between(a, b) else continue, kind)
+      :swap(a, b, kind) => game.swap_planes(Route.between(a, b) else continue, kind)
       :autopilot(is_on) => game.set_autopilot(is_on)
       :wait(minutes) => play_until(edit game, game.airways.now + minutes)
     }
@@ -91,6 +94,20 @@ test "orders in the minutes of a delivery, a festival and the autopilot's moves 
     left.add_plane(alder, :jet)
     expect_same(reloaded(left), left)
   }
+}
+
+test "a swap is restored whether it's under way or over, and ends as it would have" {
+  var left = Game.new(1)
+  left.swap_planes(zenna, :jet)
+  until = swaps.awaited(left.airways.market.player_fleet, zenna)?.until else panic("it has to wait")
+  play_until(edit left, each(19 * hour, until - 1, until))
+  var game = reloaded(left)
+  expect_same(game, left)
+
+  play_until(edit left, until + hour)
+  play_until(edit game, until + hour)
+  expect_same(game, left)
+  expect game.airways.routes(:player).get(zenna) == Mix { commuters: 2 }
 }
 
 test "a week is kept up to its last midnight, and nothing after that is" {
@@ -139,6 +156,7 @@ test "a week isn't restored if any part of it has been changed" {
     SavedWeek { ..week, orders: [Order { ..first, time: 0 }, second] },
     SavedWeek { ..week, orders: [first, Order { ..second, time: Int.max_value() }] },
     SavedWeek { ..week, orders: [first, Order { ..second, command: :remove_plane(zenna, :jet) }] },
+    SavedWeek { ..week, orders: [first, Order { ..second, command: :swap_planes(alder, :jet) }] },
     SavedWeek { ..week, orders: [first, second, Order { ..second, command: :autopilot(true) }] },
   ] {
     expect (changed, restore(json.encode(changed)) is none) == (changed, true)
