@@ -56,6 +56,7 @@ type Pause = Int where 0 <= it <= 90
 type Order =
   | add(Airline, BigCity, BigCity, Kind)
   | remove(Airline, BigCity, BigCity, Kind)
+  | swap(Airline, BigCity, BigCity, Kind)
   | wait(Pause)
 
 fn obey(edit airways: Airways, order: Order) {
@@ -63,6 +64,8 @@ fn obey(edit airways: Airways, order: Order) {
     :add(airline, a, b, kind) => airways.add_plane(airline, Route.between(a, b) else return, kind)
     :remove(airline, a, b, kind) =>
       airways.remove_plane(airline, Route.between(a, b) else return, kind)
+    :swap(airline, a, b, kind) =>
+      airways.swap_planes(airline, Route.between(a, b) else return, kind)
     :wait(minutes) => run_for(edit airways, minutes)
   }
 }

@@ -5,6 +5,7 @@ import ../rules/plane { Flight }
 import ./airways { Airways, route }
 import ./atlas { Atlas }
 import ./game { Game, play_until, vesper_to }
+import ./swaps
 import ./traffic { Service }
 
 const settling_time = 36 * hour
@@ -28,8 +29,10 @@ fn Logbook.new(airways: Airways) -> Logbook {
   log
 }
 
+// A swap counts from the player's click, though its new planes may come hours later.
 fn Logbook.note_change(edit self, airways: Airways, airline: Airline, changed: Route) {
-  planes = airways.routes(airline).get(changed)?.total() else 0
+  awaited = swaps.awaited(airways.market.fleet(airline), changed)?.planes.total() else 0
+  planes = awaited + (airways.routes(airline).get(changed)?.total() else 0)
   @changes.get_or_insert(Service { airline, route: changed }, []).push((airways.now, planes))
 }
 
@@ -170,6 +173,13 @@ test "a jet and two commuters leave each end of Vesper – Pella 52 minutes apar
   }
 }
 
+test "after a jet is added to Vesper – Pella and one is swapped, it leaves every 52 minutes" {
+  var game = Game.new(1)
+  add(edit game, "Pella", 1)
+  expect game.swap_planes(vesper_to(game, "Pella"), :jet)
+  expect_even_on_day_4(game, "Pella", 3, 3 * 52)
+}
+
 test "thirty jets make sixty commuters, which leave each end of one route 2 or 3 minutes apart" {
   set_time_limit(120s)
   var game = Game.new(1)
@@ -270,7 +280,13 @@ test "in a week on autopilot, nine changes in ten have settled after ten hours" 
 type Pair = Int where 0 <= it < 4
 type Few = Int where 1 <= it <= 7
 type Pause = Int where 0 <= it <= 12 * hour
-type Order = add(Airline, Pair, Few, Kind) | take_off(Airline, Pair, Few, Kind) | wait(Pause)
+
+type Order =
+  | add(Airline, Pair, Few, Kind)
+  | take_off(Airline, Pair, Few, Kind)
+  | swap(Airline, Pair, Few, Kind)
+  | wait(Pause)
+
 type Orders = List<Order> where it.size <= 16
 
 fn longest_route(atlas: Atlas) -> Route {
@@ -296,6 +312,11 @@ fn Logbook.obey(edit self, edit airways: Airways, order: Order) {
     }
     :take_off(airline, pair, planes, kind) => for _ in 0..planes {
       if airways.remove_plane(airline, routes[pair], kind) {
+        @note_change(airways, airline, routes[pair])
+      }
+    }
+    :swap(airline, pair, times, kind) => for _ in 0..times {
+      if airways.swap_planes(airline, routes[pair], kind) {
         @note_change(airways, airline, routes[pair])
       }
     }
@@ -334,6 +355,19 @@ test "a whole fleet settles in time, when it's moved to the map's longest route"
 
   log.run_for(edit airways, settling_time + day)
   expect log.expect_settled(airways).map(spell => spell.planes) == [planes]
+}
+
+test "a whole fleet settles in time, when it's swapped and swapped back on the longest route" {
+  set_time_limit(120s)
+  var airways = Airways.new(each(1, 2, 3), 30), log = Logbook {}
+  for _ in 0..30 { log.obey(edit airways, :add(:player, 3, 1, :jet)) }
+  for kind in Kind.all {
+    log.run_for(edit airways, 5 * hour)
+    for _ in 0..30 { log.obey(edit airways, :swap(:player, 3, 1, kind)) }
+    log.run_for(edit airways, settling_time + day)
+  }
+
+  expect log.expect_settled(airways).map(spell => spell.planes) == [60, 30]
 }
 
 test "a route settles in time, however often it was changed before" {

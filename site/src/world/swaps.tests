@@ -1,6 +1,6 @@
 // Swaps, as the player meets them at 19:00 on the first map.
 import ../rules/basics { hour }
-import ./airways { Airways, run_for }
+import ./airways { Airways, route, run_for }
 import ./game { Game, vesper_to }
 
 // The first map's airways, and the route from the player's home to this city.
@@ -11,7 +11,7 @@ fn opening(name: Str) -> (Airways, Route) {
 
 fn planes_of(airways: Airways) -> read List<Plane> { airways.market.player_fleet }
 
-fn flying(airways: Airways, route: Route) -> Mix { airways.routes(:player).get(route) else Mix {} }
+fn flying(airways: Airways, flown: Route) -> Mix { airways.routes(:player).get(flown) else Mix {} }
 
 fn run_until(edit airways: Airways, time: Minute) { run_for(edit airways, time - airways.now) }
 
@@ -74,7 +74,7 @@ test "a jet flies the seats that it has sold, and its commuters come in the minu
 
 test "a plane that's being swapped can't be added elsewhere, traded, taken off or swapped again" {
   var (airways, galen) = opening("Galen")
-  alder = Route { low: 0, high: 1 }
+  alder = route(0, 1)
   for _ in 0..3 { airways.add_plane(:player, alder, :jet) }
   airways.swap_planes(:player, galen, :jet)
   before = copy airways.market
@@ -88,7 +88,7 @@ test "a plane that's being swapped can't be added elsewhere, traded, taken off o
   expect airways.market == before
 
   // The jet that's sent back to work is the spare one, though the swapped one is free sooner.
-  airways.remove_plane(:player, Route { low: 0, high: 9 }, :jet)
+  airways.remove_plane(:player, route(0, 9), :jet)
   expect airways.add_plane(:player, galen, :jet)
   run_until(edit airways, 23 * hour)
   expect flying(airways, galen) == Mix { jets: 1, commuters: 2 }
@@ -110,4 +110,94 @@ test "a jet doesn't come until the second of its commuters has landed" {
   airways.step()
   expect flying(airways, pella) == Mix { jets: 2 }
     and airways.spare_planes(:player) == Mix { jets: 2 }
+}
+
+// A plain model of one route. `going` has each swapped plane's kind, and when it's done flying.
+type Ledger { planes: Mix = Mix {}, going: List<(Kind, Minute)> = [] }
+
+fn Ledger.catch_up(edit self, now: Minute) {
+  @going.sort_by(each => each.1)
+  while @going.find_where(each => each.0 == :jet and each.1 <= now) is some(place) {
+    _ = @going.remove(place)
+    @planes.commuters += 2
+  }
+
+  while @going.count(each => each.0 == :commuter and each.1 <= now) >= 2 {
+    for _ in 0..2 {
+      _ = @going.remove(@going.find_where(each => each.0 == :commuter) else panic("there are two"))
+    }
+
+    @planes.jets += 1
+  }
+}
+
+// Returns false if the route hasn't the planes.
+fn Ledger.swap(edit self, fleet: [Plane], flown: Route, kind: Kind, now: Minute) -> Bool {
+  needed = if kind == :jet { 1 } else { 2 }
+  if @planes.count(kind) < needed { return false }
+  done = fleet.filter(plane => plane.route == flown and plane.kind == kind).map(plane => {
+    plane.flights.last_where(flight => flight.sold > 0 or flight.departs <= now)?.arrives else now
+  })
+
+  @going += done.sorted()[..needed].map(time => (kind, time))
+  @planes.add(kind, -needed)
+  true
+}
+
+type Spoke = Int where 1 <= it <= 2
+type Pause = Int where 0 <= it <= 2 * hour
+type Order = add(Spoke, Kind) | remove(Spoke, Kind) | swap(Spoke, Kind) | wait(Pause)
+
+// Brings the model up to the minute, and compares it with the airways.
+fn expect_as_modeled(airways: Airways, edit ledgers: Map<Route, Ledger>) {
+  var owned = airways.spare_planes(:player)
+  for flown, edit ledger in ledgers {
+    ledger.catch_up(airways.now)
+    expect flying(airways, flown) == ledger.planes
+    expect awaited(planes_of(airways), flown)?.until == ledger.going.map(each => each.1).max()
+    for kind in Kind.all {
+      owned.add(kind, ledger.planes.count(kind) + ledger.going.count(each => each.0 == kind))
+    }
+  }
+
+  expect 2 * owned.jets + owned.commuters == 2 * airways.allowance
+}
+
+test "on any orders, swaps begin and end as a plain model says, and touch nothing else" (
+  orders: [Order; 30],
+) {
+  set_time_limit(120s)
+  var airways = Airways.new(1, 8), ledgers = Map<Route, Ledger>()
+  starters: List<Order> = [:add(1, :jet), :add(1, :commuter), :add(2, :commuter), :add(2, :jet)]
+  for order in starters + starters + [:wait(hour)] + orders + List.filled(6, Order.wait(2 * hour)) {
+    (before, spare) = (copy planes_of(airways), airways.spare_planes(:player))
+    match order {
+      :add(spoke, kind) => if airways.add_plane(:player, route(0, spoke), kind) {
+        ledgers.get_or_insert(route(0, spoke), Ledger {}).planes.add(kind, 1)
+      }
+      :remove(spoke, kind) => if airways.remove_plane(:player, route(0, spoke), kind) {
+        ledgers[route(0, spoke)].planes.add(kind, -1)
+      }
+      :swap(spoke, kind) => {
+        flown = route(0, spoke)
+        can_swap = ledgers[flown].swap(before, flown, kind, airways.now)
+        expect airways.swap_planes(:player, flown, kind) == can_swap
+        for plane in before {
+          if plane.route != flown and plane.swapped_from != flown {
+            expect planes_of(airways).has(plane)
+          }
+        }
+      }
+      :wait(minutes) => for _ in 0..minutes {
+        airways.step()
+        expect_as_modeled(airways, edit ledgers)
+      }
+    }
+
+    expect_as_modeled(airways, edit ledgers)
+    if order is :swap(_, _) | :wait(_) { expect airways.spare_planes(:player) == spare }
+  }
+
+  // Twelve hours have passed since the last order.
+  expect planes_of(airways).all(plane => plane.swapped_from is none)
 }
