@@ -5,6 +5,7 @@ import ../rules/kinds { Kind, Mix }
 import ../rules/trips { connection, max_legs }
 import ./airways { Airways }
 import ./dispatch
+import ./swaps
 
 // In looking for a detour, a link that has no room counts as this much slower.
 const full_link_minutes = 400.0
@@ -86,27 +87,52 @@ fn carried(links: [Link], flows: [Flow]) -> F64 {
 // How many more travelers a day the airline might carry with more or fewer planes of a kind on this
 // route. It's below zero for a loss.
 pub fn gain(airways: Airways, airline: Airline, route: Route, kind: Kind, planes: Int = 1) -> Int {
-  outlook = Forecast.new(airways, airline)
-  routes = airways.routes(airline)
-  before = outlook.travelers_closely(airways, routes)
-  after = outlook.travelers_closely(airways, changed(routes, route, kind, planes))
-  (after - before).round().to_int_clamped()
+  baseline = Baseline.new(airways, airline)
+  baseline.gain(changed(baseline.routes, route, kind, planes))
 }
 
-// The gain from adding a plane of this kind to a route, and from taking one off, if it has one.
-pub data Prospect { kind: Kind, adding: Int, removing: Int? }
+// The gain from adding a plane of this kind to a route, from taking one off, and from swapping this
+// kind for the other. It's none where the route hasn't the planes for that.
+pub data Prospect { kind: Kind, adding: Int, removing: Int?, swapping: Int? }
 
 pub fn prospects(airways: Airways, airline: Airline, route: Route) -> List<Prospect> {
-  planes = airways.routes(airline).get(route) else Mix {}
+  flying = airways.routes(airline).get(route) else Mix {}
+  baseline = Baseline.new(airways, airline)
+  routes = baseline.routes
   Kind.all.map(kind => Prospect {
     kind,
-    adding: gain(airways, airline, route, kind),
-    removing: if planes.count(kind) > 0 {
-      gain(airways, airline, route, kind, planes: -1)
+    adding: baseline.gain(changed(copy routes, route, kind, 1)),
+    removing: if flying.count(kind) > 0 {
+      baseline.gain(changed(copy routes, route, kind, -1))
+    } else {
+      none
+    },
+    swapping: if flying.count(kind) >= kind.per_trade() {
+      baseline.gain(swapped(copy routes, route, kind))
     } else {
       none
     },
   })
+}
+
+// What an order is measured against: the airline's routes once its swaps are over, and the
+// travelers a day that they'd carry.
+type Baseline { airways: read Airways, outlook: Forecast, routes: Map<Route, Mix>, travelers: F64 }
+
+fn Baseline.new(airways: Airways, airline: Airline) -> Baseline {
+  var routes = airways.routes(airline)
+  for route, awaited in swaps.under_way(airways.market.fleet(airline)) {
+    for kind in Kind.all {
+      routes.get_or_insert(route, Mix {}).add(kind, awaited.planes.count(kind))
+    }
+  }
+
+  outlook = Forecast.new(airways, airline)
+  Baseline { airways, travelers: outlook.travelers_closely(airways, routes), outlook, routes }
+}
+
+fn Baseline.gain(self, routes: Map<Route, Mix>) -> Int {
+  (@outlook.travelers_closely(@airways, routes) - @travelers).round().to_int_clamped()
 }
 
 // This is nearer the truth than `travelers`, but too slow for the planners. Those who find the
@@ -158,6 +184,12 @@ pub fn changed(
   routes.get_or_insert(route, Mix {}).add(kind, planes)
   routes.retain((_, mix) => mix.total() > 0)
   routes
+}
+
+// The same routes, with planes of this kind on one of them swapped for the other kind.
+fn swapped(take routes: Map<Route, Mix>, route: Route, kind: Kind) -> Map<Route, Mix> {
+  with_both = changed(routes, route, kind.other(), kind.other().per_trade())
+  changed(with_both, route, kind, -kind.per_trade())
 }
 
 fn links_of(airways: Airways, routes: Map<Route, Mix>) -> List<Link> {

@@ -112,3 +112,64 @@ test "in real games, most forecasts for either kind are within 30 travelers a da
   expect found.size == 60 and found.count(error => error.abs() <= 30) >= 50
   expect found.all(error => error.abs() <= 80)
 }
+
+fn swap_gain(airways: Airways, flown: Route, kind: Kind) -> Int? {
+  prospects(airways, :player, flown)[Int(kind)].swapping
+}
+
+test "swapping Vesper – Pella's jet promises a gain, and Vesper – Orrin's a loss" {
+  game = Game.new(1)
+  (pella, orrin) = (vesper_to(game, "Pella"), vesper_to(game, "Orrin"))
+  expect swap_gain(game.airways, pella, :jet) is some(gained) and gained > 0
+  expect swap_gain(game.airways, orrin, :jet) is some(lost) and lost < 0
+  for flown in [pella, orrin] { expect swap_gain(game.airways, flown, :commuter) is none }
+}
+
+test "a swap that's under way counts as done in the forecasts, but its planes can't be ordered off" {
+  var game = Game.new(1), by_hand = Game.new(1)
+  (galen, xanthe) = (vesper_to(game, "Galen"), vesper_to(game, "Xanthe"))
+  game.swap_planes(galen, :jet)
+  for _ in 0..2 { by_hand.add_plane(galen, :commuter) }
+  by_hand.remove_plane(galen, :jet)
+  expect prospects(game.airways, :player, galen)
+    == prospects(by_hand.airways, :player, galen)
+      .map(each => Prospect { ..each, removing: none, swapping: none })
+  expect gain(game.airways, :player, xanthe, :jet) == gain(by_hand.airways, :player, xanthe, :jet)
+}
+
+// How far out the forecast is for swapping a jet on each of three routes, and then for swapping two
+// commuters back.
+fn swap_errors(airways: Airways, edit rng: random.Rng) -> List<Int> {
+  usual = really_carried(airways)
+  var flown = airways.routes(:player).filter((_, planes) => planes.jets > 0).keys()
+  rng.shuffle(edit flown)
+  var found = List<Int>()
+  for chosen in flown[..3] {
+    var ordered = copy airways, before = usual
+    for kind in Kind.all {
+      promised = swap_gain(ordered, chosen, kind) else panic("it has the planes")
+      expect ordered.swap_planes(:player, chosen, kind)
+      found.push(promised - (really_carried(ordered) - before))
+      run_for(edit ordered, 12 * hour)
+      if kind == :jet { before = really_carried(ordered) }
+    }
+  }
+
+  found
+}
+
+test "in real games, the forecasts for swaps are as close to the truth as the others" {
+  set_time_limit(5m)
+  var rng = random.new(1), found = List<Int>()
+  for seed in maps.fair_seeds[..5] {
+    var game = Game.new(seed)
+    game.set_autopilot(true)
+    for time in [day + 17 * hour, 4 * day + 9 * hour] {
+      play_until(edit game, time)
+      found.append(swap_errors(game.airways, edit rng))
+    }
+  }
+
+  expect found.size == 60 and found.count(error => error.abs() <= 30) >= 50
+  expect found.all(error => error.abs() <= 80)
+}

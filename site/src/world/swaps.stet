@@ -18,6 +18,16 @@ pub fn awaited(fleet: [Plane], route: Route) -> Awaited? {
   Awaited { planes: Mix { jets: (going.size - jets) / 2, commuters: 2 * jets }, until }
 }
 
+// The same, for each route that has one.
+pub fn under_way(fleet: [Plane]) -> Map<Route, Awaited> {
+  var found = Map<Route, Awaited>()
+  for route in Set.of(fleet.filter_map(plane => plane.swapped_from)) {
+    if awaited(fleet, route) is some(planes) { found[route] = planes }
+  }
+
+  found
+}
+
 // A swap whose planes have all finished their flights, if there is one.
 pub fn next_due(fleet: [Plane]) -> Swap? {
   for plane in fleet {
