@@ -109,8 +109,9 @@ aside > .overview:not([hidden]) { flex: 1 0 220px; display: flex; flex-direction
 .orders { display: grid; gap: 4px; }
 .orders > div { display: grid; grid-template-columns: 70px 1fr 1fr; align-items: center; gap: 4px; }
 .orders small { font-size: 12px; color: var(--muted-foreground); }
-.order { display: flex; align-items: center; gap: 6px; font-size: 12px; white-space: nowrap; }
-.order b { font-weight: 400; }
+.order, .swap { display: flex; align-items: center; gap: 6px; font-size: 12px; white-space: nowrap; }
+.order b, .swap b { font-weight: 400; }
+.swap button { flex: none; width: 204px; padding-inline: 0; font-size: 12px; }
 .figures { display: flex; justify-content: space-between; }
 .figures div { display: flex; flex-direction: column-reverse; }
 .figures dd { font-size: 20px; font-weight: 600; line-height: 1.2; }

@@ -83,7 +83,7 @@ view Frequency(route: Route, planes: Mix) {
   </p>
 }
 
-// The four orders that the player can give a route, each with its forecast.
+// The six orders that the player can give a route, each with its forecast.
 view Orders(route: Route) {
   <div class="orders">
     for prospect in attention.prospects key prospect.kind {
@@ -106,6 +106,18 @@ view Orders(route: Route) {
         </OrderButton>
       </div>
     }
+    for prospect in attention.prospects key prospect.kind {
+      <p class="swap">
+        <button
+          class="small"
+          disabled={prospect.swapping is none}
+          on.click={session.swap_planes(route, prospect.kind)}
+        >
+          {words.swap(prospect.kind)}
+        </button>
+        <Change travelers={prospect.swapping} otherwise="too few"/>
+      </p>
+    }
     <small>"Travelers a day that you'd gain or lose, roughly"</small>
   </div>
 }
@@ -122,12 +134,17 @@ view OrderButton(label: Str, travelers: Int?, children: view(), on.order) {
     >
       children()
     </button>
-    if travelers is some(change) {
-      <b class.spare={change > 0}>{words.change(change)}</b>
-    } else {
-      <b class="muted">"none here"</b>
-    }
+    <Change travelers={travelers} otherwise="none here"/>
   </span>
+}
+
+// An order's forecast, or why it can't be given.
+view Change(travelers: Int?, otherwise: Str) {
+  if travelers is some(change) {
+    <b class.spare={change > 0}>{words.change(change)}</b>
+  } else {
+    <b class="muted">{otherwise}</b>
+  }
 }
 
 view SeatMap(cabin: Cabin) {

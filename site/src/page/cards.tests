@@ -105,6 +105,7 @@ test "the rival's routes can be read, but not changed" {
   tab.click("Rival's routes")
   tab.click("Alder – Dovan")
   expect tab.has_text(css(".frequency"), "2 jets") and tab.count(css(".orders")) == 0
+  expect not tab.screen().contains("Swap")
 }
 
 test "the table lists each route's planes, travelers and load" {
@@ -316,4 +317,81 @@ test "with only the keys, the player chooses a kind, opens a route and takes the
 
   tab.press("enter")
   expect tab.is_visible("2 spare jets and 2 spare commuters")
+}
+
+const swap_jet = "Swap a jet for two commuters"
+const swap_commuters = "Swap two commuters for a jet"
+
+test "a card forecasts a gain or a loss for a swap, and offers it only if the route has the planes" {
+  tab = open_paused()
+  tab.click("Vesper – Orrin")
+  expect tab.texts(css(".swap b")) == ["lose 30", "too few"] and tab.is_disabled(swap_commuters)
+  tab.click("Close")
+  tab.click("Vesper – Pella")
+  expect tab.texts(css(".swap b")) == ["gain 21", "too few"] and tab.is_disabled(swap_commuters)
+
+  tab.click("Add a commuter")
+  expect tab.is_disabled(swap_commuters) and not tab.is_disabled(swap_jet)
+  tab.click("Add a commuter")
+  tab.click("Take a jet off")
+  expect tab.is_disabled(swap_jet) and not tab.is_disabled(swap_commuters)
+
+  // That would undo the swap of the jet.
+  expect tab.texts(css(".swap b")) == ["too few", "lose 21"]
+}
+
+test "one click swaps a jet for two commuters, and uses no spare plane" {
+  tab = open_paused()
+  tab.click("Vesper – Pella")
+  tab.click("Add a jet")
+  tab.click(swap_jet)
+  expect tab.is_visible("1 jet and 2 commuters, leaving every 52 min")
+  expect tab.is_visible("2 spare jets")
+}
+
+test "a jet is swapped with nothing spare, and a reload keeps the swap" {
+  tab = open_paused()
+  tab.click("Vesper – Alder")
+  for _ in 0..3 { tab.click("Add a jet") }
+  tab.click(swap_jet)
+  for _ in 0..2 {
+    expect tab.is_visible("4 jets and 2 commuters, leaving every 44 min")
+    expect tab.is_visible("0 spare planes")
+    tab.reload()
+    tab.click("Vesper – Alder")
+  }
+}
+
+test "one click swaps two commuters for a jet, and leaves the spare planes alone" {
+  tab = open_paused()
+  tab.click("Vesper – Orrin")
+  for _ in 0..3 { tab.click("Add a commuter") }
+  expect tab.is_visible("1 spare jet and 1 spare commuter")
+  tab.click(swap_commuters)
+  expect tab.is_visible("2 jets and 1 commuter, leaving every 1 h 03")
+  expect tab.is_visible("1 spare jet and 1 spare commuter")
+}
+
+fn press_by_keys(tab: BrowserTab, button: Str) {
+  for _ in 0..60 {
+    if not tab.is_focused(role(:button, button)) { tab.press("tab") }
+  }
+
+  expect tab.is_focused(role(:button, button))
+  tab.press("enter")
+}
+
+test "on a phone, a jet is swapped by keys alone, and both swaps can be read" {
+  tab = open_paused()
+  tab.resize(each(390, 320), 800)
+  for button in ["Vesper – Calla", "Add a jet", swap_jet] { press_by_keys(tab, button) }
+  expect tab.is_visible("1 jet and 2 commuters, leaving every 1 h 18")
+
+  expect not tab.overflows_horizontally(css("aside"))
+  for button in [swap_jet, swap_commuters] {
+    expect is_in_sight(tab, button) and not tab.overflows_horizontally(button)
+  }
+
+  (card, forecasts) = (tab.bounding_box(css(".details")), tab.bounding_boxes(css(".swap b")))
+  expect forecasts.size == 2 and forecasts.all(box => box.x + box.width <= card.x + card.width)
 }

@@ -84,6 +84,10 @@ pub view Help() {
         " chooses which kind you add. If you have none to spare, a spare jet is traded for two commuters, or two for a jet, once they've finished their flights."
       </li>
       <li>
+        <b>"Swap a route's planes"</b>
+        " from its card: a jet for two commuters, or two for a jet. It takes no spare plane. The new ones come as soon as the old ones have flown the seats that they've sold."
+      </li>
+      <li>
         <b>"Color is destination."</b>
         " The sparks on an arc are its last day's travelers. The beads behind a plane are aboard it, and those around a city are changing planes."
       </li>

@@ -52,6 +52,12 @@ test "the help says when each kind pays, and gives the key that chooses one" {
   }
 }
 
+test "the help says that a route's planes can be swapped" {
+  tab = open_paused()
+  tab.press("?")
+  expect tab.has_text(css("dialog"), "Swap a route's planes from its card")
+}
+
 test "on a small screen, the help opens at its beginning" {
   tab = open_paused()
   tab.resize(390, 640)

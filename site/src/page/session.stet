@@ -125,6 +125,13 @@ pub fn remove_plane(route: Route, kind: Kind) {
   refresh_figures()
 }
 
+pub fn swap_planes(route: Route, kind: Kind) {
+  @has_begun = true
+  @game.swap_planes(route, kind)
+  keeping.save(@game)
+  refresh_figures()
+}
+
 fn refresh_figures() {
   @traffic = Traffic.of(@game.airways)
   @score = @game.score()

@@ -18,6 +18,11 @@ pub fn title(kind: Kind) -> Str {
   if kind == :jet { "Jet" } else { "Commuter" }
 }
 
+// `kind` is what goes.
+pub fn swap(kind: Kind) -> Str {
+  if kind == :jet { "Swap a jet for two commuters" } else { "Swap two commuters for a jet" }
+}
+
 // A kind of which there are none is left out. `what` goes before the noun, as in "2 spare jets".
 pub fn counts(mix: Mix, what: Str = "") -> List<Text> {
   present = Kind.all.filter(kind => mix.count(kind) > 0)
