@@ -24,7 +24,7 @@ pub fn lines_for(airways: Airways, traffic: Traffic, emphasis: Emphasis) -> List
     arc: arc_of(airways.atlas, service),
     color: colors.livery(service.airline),
     shine: Shine { usual: if service.airline == :player { 0.3 } else { 0.6 }, spotlit: 0.03 },
-    dash: if usage.planes.total() == 0 { 6.0 } else { 0.0 },
+    dash: if usage.is_closing() { 6.0 } else { 0.0 },
   })
 
   flown + match emphasis.focus {

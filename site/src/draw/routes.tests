@@ -31,3 +31,12 @@ test "touching a route lights just the others on the map that share a traveler w
     expect gold.size == fed.size and fed.all(other => gold.has(arc_of(airways.atlas, other)))
   }
 }
+
+test "a route that's waiting for a swap stays on the map, undashed, though it has sold no seat" {
+  var airways = small_hub()
+  airways.swap_planes(:player, route(0, 1), :jet)
+  traffic = Traffic.of(airways)
+  expect traffic.services.get(Service { airline: :player, route: route(0, 1) })?.planes.total() == 0
+  lines = lines_for(airways, traffic, Emphasis {})
+  expect lines.size == 6 and lines.all(line => line.dash == 0)
+}

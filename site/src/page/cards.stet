@@ -1,11 +1,11 @@
 // What the panel says about the route or the city that's in focus.
 import icons { Icon }
 import ../rules/basics { CityId, Route }
-import ../rules/kinds { Kind, Mix }
+import ../rules/kinds { Kind }
 import ../world/cabin { Cabin }
 import ../world/dispatch
 import ../world/focus { Focus }
-import ../world/traffic { Service }
+import ../world/traffic { Service, Usage }
 import ./attention
 import ./city_names { CityName, CityPicker, Dot }
 import ./scoreboard { ShareBar, Shares }
@@ -47,8 +47,16 @@ view RouteCard(service: Service) {
   <Heading>
     <span class="{service.airline.name}">{session.atlas.route_name(service.route)}</span>
   </Heading>
-  <Frequency route={service.route} planes={usage.planes}/>
+  <Frequency route={service.route} usage={usage}/>
   if service.airline == :player { <Orders route={service.route}/> }
+
+  // This goes below the buttons, so that they don't move as it comes and goes.
+  if usage.awaited is some(awaited) {
+    <p class="awaited spare" role="status">
+      "Swapping: {words.planes(awaited.planes)} will join by {words.time_of_day(awaited.until)}. "
+      "Until then, there are flights to finish."
+    </p>
+  }
   <dl class="figures">
     <div><dt>"travelers in 24 h"</dt><dd>"{usage.travelers}"</dd></div>
     <div><dt>"of them connect"</dt><dd>"{usage.connecting}"</dd></div>
@@ -72,10 +80,14 @@ view RouteCard(service: Service) {
   </ul>
 }
 
-view Frequency(route: Route, planes: Mix) {
+view Frequency(route: Route, usage: Usage) {
+  planes = usage.planes
+
   <p class="frequency">
-    if planes.total() == 0 {
+    if usage.is_closing() {
       "Closing, once its sold flights have landed"
+    } else if planes.total() == 0 {
+      "Waiting for its new planes"
     } else {
       interval = dispatch.round_trip(session.atlas, route) / planes.total()
       "{words.planes(planes)}, leaving every {words.duration(interval)}"

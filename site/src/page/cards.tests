@@ -395,3 +395,34 @@ test "on a phone, a jet is swapped by keys alone, and both swaps can be read" {
   (card, forecasts) = (tab.bounding_box(css(".details")), tab.bounding_boxes(css(".swap b")))
   expect forecasts.size == 2 and forecasts.all(box => box.x + box.width <= card.x + card.width)
 }
+
+test "a jet that has sold seats is swapped by one click, and the page says when the swap will end" {
+  tab = open_paused()
+  tab.click("Vesper – Galen")
+  tab.click(swap_jet)
+  for _ in 0..2 {
+    expect tab.texts(css(".frequency, .awaited")) == [
+      "Waiting for its new planes",
+      "Swapping: 2 commuters will join by 22:47. Until then, there are flights to finish.",
+    ]
+    expect tab.is_disabled(swap_jet) and tab.is_disabled("Take a jet off")
+    expect tab.is_visible("3 spare jets") and tab.count(css(".planes > .jet")) == 12
+    tab.reload()
+    expect row_of(tab, "Vesper – Galen") == ["Vesper – Galen", "swapping"]
+    tab.click("Vesper – Galen")
+  }
+
+  play_fast(tab, 1750ms)
+  expect tab.texts(css(".frequency, .awaited")) == ["2 commuters, leaving every 2 h 07"]
+  expect tab.is_visible("3 spare jets") and tab.count(css(".planes > .commuter")) == 2
+}
+
+test "a route's buttons stay where they are when a swap has to wait" {
+  tab = open_paused()
+  tab.click("Vesper – Alder")
+  before = tab.bounding_box(swap_jet)
+  for awaited in ["2 commuters", "4 commuters"] {
+    tab.click(swap_jet)
+    expect tab.has_text(css(".awaited"), awaited) and tab.bounding_box(swap_jet) == before
+  }
+}

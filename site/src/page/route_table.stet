@@ -10,7 +10,7 @@ import ./attention
 import ./session
 import ./words
 
-pub data Row { name: Text, planes: Int, jets: Int, travelers: Int, full: Int? }
+pub data Row { name: Text, planes: Int, jets: Int, is_swapping: Bool, travelers: Int, full: Int? }
 pub Row is fields.Fields
 
 pub view RouteTabs() {
@@ -50,7 +50,7 @@ view RouteTable(airline: Airline) {
     view cell(row, field) {
       match field {
         "name" => <button class="link" on.click={pin_route(airline, row.name)}>{row.name}</button>
-        "planes" => <Planes planes={Mix { jets: row.jets, commuters: row.planes - row.jets }}/>
+        "planes" => <Planes row={row}/>
         "full" => <span class.spare={(row.full else 0) >= 90}>{words.percent(row.full)}</span>
         else => "{@table.cell_text(row, field)}"
       }
@@ -59,9 +59,12 @@ view RouteTable(airline: Airline) {
 }
 
 // Each kind has a line of its own, since the column is narrow.
-view Planes(planes: Mix) {
-  if planes.total() == 0 { "0" }
+view Planes(row: Row) {
+  planes = Mix { jets: row.jets, commuters: row.planes - row.jets }
+
+  if planes.total() == 0 and not row.is_swapping { "0" }
   for count in words.counts(planes) { <div class="count">{count}</div> }
+  if row.is_swapping { <div class="count spare">"swapping"</div> }
 }
 
 fn services_of(airline: Airline) -> List<Service> {
@@ -75,6 +78,7 @@ fn rows_of(airline: Airline) -> List<Row> {
       name: session.atlas.route_name(service.route),
       planes: usage.planes.total(),
       jets: usage.planes.jets,
+      is_swapping: usage.awaited is not none,
       travelers: usage.travelers,
       full: usage.percent_full(),
     }

@@ -5,22 +5,24 @@ import ../rules/market { Tally }
 import ./airways { Airways }
 import ./dispatch { mix_on }
 import ./journal { Journey, is_tally_of }
+import ./swaps { Awaited }
 
 // One airline's flying between two cities.
 pub data Service { airline: Airline, route: Route }
 
 // `connecting` counts the travelers for whom the route is only part of the way. `sold` and `seats`
-// are those of the flights that have landed.
+// are those of the flights that have landed. `awaited` is none unless a swap is under way.
 pub data Usage {
   planes: Mix = Mix {},
+  awaited: Awaited? = none,
   travelers: Int = 0,
   connecting: Int = 0,
   sold: Int = 0,
   seats: Int = 0,
 }
 
-// `services` has those that are open, and those that still have sold flights to finish. `origins`
-// says what each city's own people did, and `handshakes` how many others changed planes there.
+// `services` has those that are open, or have sold flights or a swap to finish. `origins` says what
+// each city's own people did, and `handshakes` how many others changed planes there.
 pub data Traffic {
   services: Map<Service, Usage>,
   origins: List<Tally>,
@@ -98,6 +100,12 @@ fn list_services(edit services: Map<Service, Usage>, airways: Airways, airline: 
       }
     }
   }
+
+  for route, awaited in swaps.under_way(airways.market.fleet(airline)) {
+    invariant has_listed(old services, services, airways, airline)
+
+    services.get_or_insert(Service { airline, route }, Usage {}).awaited = awaited
+  }
 }
 
 fn Traffic.count(edit self, journey: Journey) {
@@ -120,6 +128,8 @@ fn Traffic.count(edit self, journey: Journey) {
     }
   }
 }
+
+pub fn Usage.is_closing(self) -> Bool { @planes.total() == 0 and @awaited is none }
 
 // It's none until a flight has landed.
 pub fn Usage.percent_full(self) -> Int? {
