@@ -36,6 +36,7 @@ pub spec fn is_delivered(plane: Plane, now: Minute) -> Bool {
 pub spec fn is_booked_up(before: Plane, after: Plane) -> Bool {
   is_same_plane(before, after)
     and (after.city, after.landed, after.route) == (before.city, before.landed, before.route)
+    and after.swapped_from == before.swapped_from
     and after.flights.size == before.flights.size
     and every k, flight in before.flights { is_same_flight(flight, after.flights[k]) }
 }

@@ -18,7 +18,10 @@ import ./shuttle {
   stays_even,
 }
 import ./spares { can_add, fits, halves, spare }
-import ./swaps { Swap }
+import ./swaps {
+  Swap, are_in_pairs, finished, fly_on, have_paid_out, have_same_swaps, is_due_on, is_swapped,
+  none_is_due, planes_in_a_swap, touches_only,
+}
 import ./travelers
 
 part proofs/airways
@@ -42,6 +45,8 @@ pub type Airways {
   // Each route's planes have evenly spaced turns, which they're all flying within 36 hours.
   claim every airline: Airline { is_running_evenly(@market.fleet(airline), @atlas, @now) }
   claim every airline: Airline { settle_in_time(@market.fleet(airline), @now) }
+  // Commuters are only ever swapped two at a time.
+  claim every airline: Airline { are_in_pairs(@market.fleet(airline)) }
   // Nine travelers turn up each minute, and each is counted once. The journal has the last day's.
   claim @journal.history.size == 9 * @now and are_numbered(@journal.history)
   claim is_tally_of(@market.tally, @journal.history)
@@ -133,17 +138,60 @@ pub fn Airways.swap_planes(
   route: Route,
   kind: Kind,
 ) -> ignorable Bool {
-  edit fleet = @market.fleet_to_change(airline)
-  if not dispatch.begin_swap(edit fleet, @atlas, Swap { route, kind }, @now) { return false }
-  @finish_swaps(airline)
-  true
+  claim has_swapped(old self, self, airline, route, kind, result)
+
+  swap = Swap { route, kind }
+  is_begun = @begin_swap(airline, swap)
+  spec between = self
+  if is_begun and swap.is_due(@market.fleet(airline)) { @finish_swap(airline, swap) }
+  proof replan_twice(old self, between, self, airline)
+  proof replan_and_follow(old self, self, airline)
+  is_begun
+}
+
+fn Airways.begin_swap(edit self, airline: Airline, swap: Swap) -> Bool {
+  claim has_swapped(old self, self, airline, swap.route, swap.kind, result)
+
+  is_begun = dispatch.begin_swap(edit @market.fleet_to_change(airline), @atlas, swap, @now)
+  proof replan_in_place((old self).market.fleet(airline), @market.fleet(airline), @next_id, @now)
+  proof replan_and_follow(old self, self, airline)
+  is_begun
+}
+
+fn Airways.finish_swap(edit self, airline: Airline, swap: Swap) {
+  proved require finished(@market.fleet(airline), swap.route, swap.kind)
+    >= planes_in_a_swap(swap.kind)
+  spec was = (old self).market.fleet(airline)
+  claim is_replanned_by(old self, self, airline)
+  claim have_paid_out(was, @market.fleet(airline))
+  claim touches_only(was, @market.fleet(airline), swap.route)
+  claim every route: Route {
+    is_due_on(was, route) or not is_due_on(@market.fleet(airline), route)
+  }
+
+  dispatch.finish_swap(edit @market.fleet_to_change(airline), @atlas, swap, @next_id, @now)
+  @next_id += 2
+  proof replan_and_follow(old self, self, airline)
 }
 
 fn Airways.finish_swaps(edit self, airline: Airline) {
+  claim is_replanned_by(old self, self, airline) and none_is_due(@market.fleet(airline))
+  claim have_paid_out((old self).market.fleet(airline), @market.fleet(airline))
+
   while swaps.next_due(@market.fleet(airline)) is some(swap) {
-    dispatch.finish_swap(edit @market.fleet_to_change(airline), @atlas, swap, @next_id, @now)
-    @next_id += swap.kind.other().per_trade()
+    invariant is_replanned_by(old self, self, airline)
+    invariant have_paid_out((old self).market.fleet(airline), @market.fleet(airline))
+    invariant every route: Route {
+      is_due_on((old self).market.fleet(airline), route)
+        or not is_due_on(@market.fleet(airline), route)
+    }
+
+    spec between = self
+    @finish_swap(airline, swap)
+    proof replan_twice(old self, between, self, airline)
   }
+
+  proof replan_and_follow(old self, self, airline)
 }
 
 pub fn Airways.allow_another_plane(edit self) { @allowance += 1 }
@@ -151,9 +199,18 @@ pub fn Airways.allow_another_plane(edit self) { @allowance += 1 }
 pub fn Airways.hold_festival(edit self, city: CityId?) { @demand = Demand.new(@atlas, city) }
 
 pub fn Airways.step(edit self) {
+  claim @now == old @now + 1 and @allowance == old @allowance
+  claim every airline: Airline {
+    fly_on((old self).market.fleet(airline), @market.fleet(airline), @atlas, @now)
+  }
+
   @pass_a_minute()
+  spec flown = self
   @finish_swaps(:player)
+  proof follow_and_replan(old self, flown, self, :player)
+  spec between = self
   @finish_swaps(:rival)
+  proof follow_and_replan(old self, between, self, :rival)
 }
 
 fn Airways.pass_a_minute(edit self) {
@@ -168,6 +225,8 @@ fn Airways.pass_a_minute(edit self) {
   spec (before, booked) = (old @market, @market)
   proof stays_even(before.player_fleet, booked.player_fleet, @atlas, none)
   proof stays_even(before.rival_fleet, booked.rival_fleet, @atlas, none)
+  prove have_same_swaps(before.player_fleet, booked.player_fleet)
+  prove have_same_swaps(before.rival_fleet, booked.rival_fleet)
 
   @now += 1
   fly(edit @market.fleet_to_change(:player), :player, @atlas, @now, edit @journal)
@@ -189,7 +248,7 @@ fn fly(
   proved require is_running_evenly(fleet, atlas, now - 1) and settle_in_time(fleet, now - 1)
   proved require keep_to_the_map(fleet, atlas)
   claim settle_in_time(fleet, now) and keep_to_the_map(fleet, atlas)
-  claim halves(fleet) == halves(old fleet)
+  claim halves(fleet) == halves(old fleet) and have_same_swaps(old fleet, fleet)
   claim journal.history == old journal.history
     and journal.journeys.size == old journal.journeys.size
   claim is_running_evenly(fleet, atlas, now) and keep_their_times(old fleet, fleet, atlas, now)
@@ -241,6 +300,7 @@ pub spec fn has_added(
   is_obeyed == can_add(was, before.allowance, kind, before.now)
     and (if is_obeyed {
       is_assigned(was, now, before.atlas, route, kind, before.allowance, before.now)
+        and have_same_swaps(was, now)
     } else {
       now == was
     })
@@ -265,6 +325,21 @@ pub spec fn has_removed(
     } else {
       now == was
     })
+    and is_replanned_by(before, after, airline)
+}
+
+// The order is obeyed just if the airline has a jet on the route to swap, or two commuters.
+pub spec fn has_swapped(
+  before: Airways,
+  after: Airways,
+  airline: Airline,
+  route: Route,
+  kind: Kind,
+  is_obeyed: Bool,
+) -> Bool {
+  (was, now) = (before.market.fleet(airline), after.market.fleet(airline))
+  is_obeyed == (mix_on(was, route).count(kind) >= planes_in_a_swap(kind))
+    and (if is_obeyed { is_swapped(was, now, Swap { route, kind }) } else { now == was })
     and is_replanned_by(before, after, airline)
 }
 

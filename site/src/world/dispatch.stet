@@ -16,9 +16,13 @@ import ./shuttle {
   ready_after, settle_in_time, settles_in_time, shuttles_from, turn, turns_on,
 }
 import ./spares {
-  can_add, fits, halves, has_spent, is_traded_from, parked, spare, to_come, tradable, unassigned,
+  can_add, fits, halves, has_lost_idle_planes, has_spent, is_traded_from, parked, spare, to_come,
+  tradable, unassigned,
 }
-import ./swaps { Swap }
+import ./swaps {
+  Swap, are_in_pairs, finished, going, has_given_up, have_paid_out, have_same_swaps, is_even_trade,
+  is_swapped, planes_in_a_swap, staying, touches_only,
+}
 
 part proofs/dispatch
 
@@ -58,7 +62,7 @@ pub fn assign(
     fleet == old fleet
   }
 
-  claim are_rearranged(old fleet, fleet, id, now)
+  claim are_rearranged(old fleet, fleet, id, now) and have_same_swaps(old fleet, fleet)
   claim if have_ids_below(old fleet, id) { have_ids_below(fleet, id + 1) }
   claim every plane in fleet { is_up_to_date(plane, now) }
   claim if is_running_evenly(old fleet, atlas, now) { is_running_evenly(fleet, atlas, now) }
@@ -98,12 +102,13 @@ fn trade_and_deliver(
     and are_rearranged(old fleet, fleet, id, now)
   claim if have_ids_below(old fleet, id) { have_ids_below(fleet, id + 1) }
   claim every plane in fleet { is_up_to_date(plane, now) }
+  claim have_same_swaps(old fleet, fleet)
 
   prove tradable(fleet, allowance, kind.other(), now)
     == to_come(fleet, allowance, kind.other()) + parked(fleet, kind.other())
   spares.trade_for(edit fleet, kind)
   spec kept = fleet
-  proof trade_harms_nothing(old fleet, kept, atlas, kind.other(), id, now)
+  proof trade_harms_nothing(old fleet, kept, atlas, id, now)
 
   deliver(edit fleet, atlas, route, kind, id, now)
   proof replan_in_place(kept, fleet, id, now)
@@ -117,6 +122,14 @@ fn deliver(edit fleet: List<Plane>, atlas: Atlas, route: Route, kind: Kind, id: 
   claim fleet.size == old fleet.size + 1 and fleet[fleet.size - 1].id == id
   claim halves(fleet) == halves(old fleet) + kind.halves
   claim every each: Kind { unassigned(fleet, each) == unassigned(old fleet, each) }
+  claim have_same_swaps(old fleet, fleet) and touches_only(old fleet, fleet, route)
+  claim every other: Route {
+    every each: Kind {
+      added = if (other, each) == (route, kind) { 1 } else { 0 }
+      staying(fleet, other, each) == staying(old fleet, other, each) + added
+        and finished(fleet, other, each) == finished(old fleet, other, each)
+    }
+  }
 
   var delivered = Plane.new(id, kind, delivery_city(fleet, atlas, route, now), now)
   delivered.put_on(route)
@@ -132,6 +145,7 @@ fn recall(edit fleet: List<Plane>, atlas: Atlas, route: Route, kind: Kind, now: 
   claim fleet.size == old fleet.size and halves(fleet) == halves(old fleet)
   claim unassigned(fleet, kind) == unassigned(old fleet, kind) - 1
   claim unassigned(fleet, kind.other()) == unassigned(old fleet, kind.other())
+  claim have_same_swaps(old fleet, fleet)
 
   chosen = soonest(fleet, none, kind, plane => readiness(plane, atlas, route, now).soonest())
     else panic("there's a spare plane")
@@ -155,7 +169,7 @@ pub fn withdraw(
     is_spaced_out(fleet, atlas, route, now) and rejoin(old fleet, fleet, atlas, route, now)
   }
 
-  claim are_replanned(old fleet, fleet, now)
+  claim are_replanned(old fleet, fleet, now) and have_same_swaps(old fleet, fleet)
   claim if settle_in_time(old fleet, now) { settle_in_time(fleet, now) }
   claim if keep_to_the_map(old fleet, atlas) { keep_to_the_map(fleet, atlas) }
 
@@ -168,25 +182,83 @@ pub fn withdraw(
 // Takes the planes that are free soonest off the route for a swap, or returns false if it hasn't
 // enough of them.
 pub fn begin_swap(edit fleet: List<Plane>, atlas: Atlas, swap: Swap, now: Minute) -> Bool {
-  Swap { route, kind } = swap
-  flying = fleet.count(plane => plane.route == route and plane.kind == kind)
-  if flying < kind.per_trade() { return false }
-
-  // Both commuters go before the rest get new turns, or the second might be sent off this minute.
-  for _ in 0..kind.per_trade() {
-    chosen = soonest(fleet, route, kind, plane => release(plane, now).1) else panic("it has enough")
-    fleet[chosen].swap_out(now)
+  claim result == (staying(old fleet, swap.route, swap.kind) >= planes_in_a_swap(swap.kind))
+  claim if result {
+    is_swapped(old fleet, fleet, swap)
+      and has_sent_off(old fleet, fleet, swap, now)
+      and rejoin(old fleet, fleet, atlas, swap.route, now)
+      and stays_sound(old fleet, fleet, atlas, swap.route, now)
+  } else {
+    fleet == old fleet
   }
 
-  space_out(edit fleet, atlas, route, now)
+  claim fleet.size == old fleet.size and are_replanned(old fleet, fleet, now)
+  claim if are_in_pairs(old fleet) { are_in_pairs(fleet) }
+
+  flying = fleet.count(plane => plane.route == swap.route and plane.kind == swap.kind)
+  if flying < swap.kind.per_trade() { return false }
+
+  // Both commuters go before the rest get new turns, or the second might be sent off this minute.
+  send_off(edit fleet, swap, now)
+  if swap.kind.per_trade() == 2 { send_off(edit fleet, swap, now) }
+  space_out(edit fleet, atlas, swap.route, now)
+  proof stays_even(old fleet, fleet, atlas, swap.route)
   true
 }
 
-// Trades the planes of a swap that's due for new ones on its route, whose ids start at `id`.
+fn send_off(edit fleet: List<Plane>, swap: Swap, now: Minute) {
+  proved require staying(fleet, swap.route, swap.kind) >= 1
+  claim has_sent_off(old fleet, fleet, swap, now) and is_even_trade(old fleet, fleet)
+  claim every k, plane in fleet { plane == (old fleet)[k] or plane.route is none }
+  claim are_replanned(old fleet, fleet, now)
+  claim every route: Route {
+    every kind: Kind {
+      sent = if (route, kind) == (swap.route, swap.kind) { 1 } else { 0 }
+      staying(fleet, route, kind) == staying(old fleet, route, kind) - sent
+        and going(fleet, route, kind) == going(old fleet, route, kind) + sent
+    }
+  }
+
+  chosen = soonest(fleet, swap.route, swap.kind, plane => release(plane, now).1)
+    else panic("the route has such a plane")
+  fleet[chosen].swap_out(now)
+}
+
+// Trades the planes of a swap that's due for new ones on its route, whose ids are `id` and the
+// next.
 pub fn finish_swap(edit fleet: List<Plane>, atlas: Atlas, swap: Swap, id: Int, now: Minute) {
+  proved require finished(fleet, swap.route, swap.kind) >= planes_in_a_swap(swap.kind)
+  proved require every plane in fleet { is_up_to_date(plane, now) }
+  claim have_paid_out(old fleet, fleet) and touches_only(old fleet, fleet, swap.route)
+  claim every route: Route {
+    every kind: Kind {
+      gone = if (route, kind) == (swap.route, swap.kind) { planes_in_a_swap(kind) } else { 0 }
+      going(fleet, route, kind) == going(old fleet, route, kind) - gone
+        and finished(fleet, route, kind) == finished(old fleet, route, kind) - gone
+    }
+  }
+
+  claim is_exchanged(old fleet, fleet, atlas, swap, now)
+  claim stays_sound(old fleet, fleet, atlas, swap.route, now)
+    and are_rearranged(old fleet, fleet, id, now)
+  claim if have_ids_below(old fleet, id) { have_ids_below(fleet, id + 2) }
+  claim every plane in fleet { is_up_to_date(plane, now) }
+
   swaps.give_up(edit fleet, swap)
+  spec kept = fleet
+  proof trade_harms_nothing(old fleet, kept, atlas, id, now)
+
   kind = swap.kind.other()
-  for k in 0..kind.per_trade() { deliver(edit fleet, atlas, swap.route, kind, id + k, now) }
+  deliver(edit fleet, atlas, swap.route, kind, id, now)
+  spec first = fleet
+  proof touch_twice(old fleet, kept, first, swap.route)
+  if kind.per_trade() == 2 {
+    deliver(edit fleet, atlas, swap.route, kind, id + 1, now)
+    proof touch_twice(old fleet, first, fleet, swap.route)
+  }
+
+  proof replan_in_place(kept, fleet, id, now)
+  proof rearrange_twice(old fleet, kept, fleet, id, id, now)
 }
 
 // Keeps the plane's flights on sale as far ahead as they should be.
@@ -244,6 +316,13 @@ fn space_out(edit fleet: List<Plane>, atlas: Atlas, route: Route, now: Minute) {
   claim every kind: Kind { unassigned(fleet, kind) == unassigned(old fleet, kind) }
   claim every k, plane in old fleet {
     if plane.route == route { fleet[k].route == route } else { fleet[k] == plane }
+  }
+
+  claim have_same_swaps(old fleet, fleet) and every other: Route {
+    every kind: Kind {
+      staying(fleet, other, kind) == staying(old fleet, other, kind)
+        and finished(fleet, other, kind) == finished(old fleet, other, kind)
+    }
   }
 
   claim are_replanned(old fleet, fleet, now) and is_spaced_out(fleet, atlas, route, now)
@@ -412,13 +491,51 @@ pub spec fn has_lost(
 // The plane is spare, and has only the flights that it must finish. No other plane of its kind on
 // its route would have been free any sooner.
 spec fn is_let_go(before: Plane, after: Plane, fleet: [Plane], now: Minute) -> Bool {
-  after.route is none
+  after.is_spare()
     and after.flights == before.flights[..owed(before, now)]
     and every other in fleet {
       if other.route == before.route and other.kind == before.kind {
         free_at(before, now) <= free_at(other, now)
       }
     }
+}
+
+// Each plane that has left the route is of the swap's kind, and has only the flights that it must
+// finish. None of that kind that stays would have been free any sooner.
+spec fn has_sent_off(before: [Plane], after: [Plane], swap: Swap, now: Minute) -> Bool {
+  after.size == before.size and every k, plane in before {
+    if plane.route != swap.route {
+      after[k] == plane
+    } else if after[k].route != swap.route {
+      (after[k].swapped_from, plane.kind) == (some(swap.route), swap.kind)
+        and after[k].flights == plane.flights[..owed(plane, now)]
+        and every j, other in before {
+          if after[j].route == swap.route and other.kind == swap.kind {
+            free_at(plane, now) <= free_at(other, now)
+          }
+        }
+    }
+  }
+}
+
+// The swap's planes have left the fleet, and `kept` has the rest. Its route has then gained a jet,
+// or one commuter and a second, just as if they had been added.
+spec fn is_exchanged(
+  before: [Plane],
+  after: [Plane],
+  atlas: Atlas,
+  swap: Swap,
+  now: Minute,
+) -> Bool {
+  any kept: [Plane] {
+    has_given_up(before, kept, swap, planes_in_a_swap(swap.kind)) and match swap.kind {
+      :commuter => is_put_to_work(kept, after, atlas, swap.route, :jet, now)
+      :jet => any first: [Plane] {
+        is_put_to_work(kept, first, atlas, swap.route, :commuter, now)
+          and is_put_to_work(first, after, atlas, swap.route, :commuter, now)
+      }
+    }
+  }
 }
 
 // The route's planes have evenly spaced turns, and are on sale for ten hours ahead.
@@ -428,8 +545,8 @@ pub spec fn is_spaced_out(fleet: [Plane], atlas: Atlas, route: Route, now: Minut
   }
 }
 
-// A spare plane is as it was. Any other has all its flights and its turn, and shuttles on from
-// them.
+// A plane with no route is as it was. Any other has all its flights and its turn, and shuttles on
+// from them.
 pub spec fn is_extended(before: Plane, after: Plane, atlas: Atlas) -> Bool {
   route = before.route else return after == before
   after.route == route

@@ -6,12 +6,12 @@ import ../rules/basics { Airline, CityId, Minute, Route, day, hour }
 import ../rules/kinds { Kind }
 import ../rules/market { Tally }
 import ./airways {
-  Airways, follow, follow_and_replan, has_added, has_removed, is_replanned_by, replan_and_follow,
-  replan_twice,
+  Airways, follow, follow_and_replan, has_added, has_removed, has_swapped, is_replanned_by,
+  replan_and_follow, replan_twice,
 }
 import ./journal { Journey }
 import ./planner { Move }
-import ./shuttle { keep_their_times }
+import ./swaps { fly_on }
 
 pub const season_days = 7
 
@@ -107,6 +107,7 @@ pub fn Game.remove_plane(edit self, route: Route, kind: Kind) -> ignorable Bool 
 }
 
 pub fn Game.swap_planes(edit self, route: Route, kind: Kind) -> ignorable Bool {
+  claim has_swapped(old @airways, @airways, :player, route, kind, result)
   claim has_noted(old self, self, :swap_planes(route, kind))
 
   @orders.push(Order { time: @airways.now, command: :swap_planes(route, kind) })
@@ -137,10 +138,10 @@ pub fn Game.obey(edit self, command: Command) {
 pub fn Game.step(edit self) {
   claim @airways.now == old @airways.now + 1 and @orders == old @orders
 
-  // Without the autopilot, nothing changes the player's routes or their times.
+  // Without the autopilot, only the end of a swap changes the player's routes or their times.
   claim @has_autopilot == old @has_autopilot
     and (@has_autopilot
-      or keep_their_times(
+      or fly_on(
         old @airways.market.player_fleet,
         @airways.market.player_fleet,
         @airways.atlas,

@@ -156,12 +156,12 @@ pub spec fn is_running_evenly(fleet: [Plane], atlas: Atlas, now: Minute) -> Bool
     and every plane in fleet { is_on_sale_until(plane, now + 10 * hour) }
 }
 
-// The plane has every flight that isn't over by `now`, sold or not. If it's spare it has no others,
-// and if it has a route it shuttles on from them, in the same turn.
+// The plane has every flight that isn't over by `now`, sold or not. If it has a route it shuttles
+// on from them, in the same turn, and if not it has no others.
 pub spec fn keeps_its_times(before: Plane, after: Plane, atlas: Atlas, now: Minute) -> Bool {
   flown = landings(before, now)
   left = before.flights.size - flown
-  after.route == before.route
+  (after.route, after.swapped_from) == (before.route, before.swapped_from)
     and (every k, flight in before.flights {
       if k >= flown { has_same(after, k - flown, flight) }
     })

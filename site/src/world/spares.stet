@@ -4,6 +4,7 @@ import ../rules/basics { Minute, Route }
 import ../rules/continuity { are_in_order_of_id }
 import ../rules/kinds { Kind, Mix }
 import ../rules/plane { Plane }
+import ./swaps { have_same_swaps }
 
 // Two commuters are only traded for when one is needed at once, so at most one is left over.
 pub fn undelivered(fleet: [Plane], allowance: Int) -> Mix {
@@ -144,16 +145,25 @@ pub spec fn has_spent(before: [Plane], after: [Plane], allowance: Int, kind: Kin
   }
 }
 
-// The fleet has lost only parked planes of this kind. The rest are untouched, and in their order.
+// The fleet has lost only parked planes of this kind.
 pub spec fn is_traded_from(before: [Plane], after: [Plane], kind: Kind) -> Bool {
   gone = before.size - after.size
-  (every plane in after { before.has(plane) })
+  has_lost_idle_planes(before, after)
     and (every plane in before { after.has(plane) or is_parked(plane, kind) })
-    and (not are_in_order_of_id(before) or are_in_order_of_id(after))
-    and (every route: Route {
-      after.filter(plane => plane.route == route) == before.filter(plane => plane.route == route)
-    })
+    and have_same_swaps(before, after)
     and halves(after) == halves(before) - (if kind == :jet { 2 * gone } else { gone })
     and unassigned(after, kind) == unassigned(before, kind) - gone
     and unassigned(after, kind.other()) == unassigned(before, kind.other())
+}
+
+// Any plane that has gone had no route and no flight. The rest are untouched, and in their order.
+pub spec fn has_lost_idle_planes(before: [Plane], after: [Plane]) -> Bool {
+  (every plane in after { before.has(plane) })
+    and (every plane in before {
+      after.has(plane) or plane.route is none and plane.flights.size == 0
+    })
+    and (not are_in_order_of_id(before) or are_in_order_of_id(after))
+    and every route: Route {
+      after.filter(plane => plane.route == route) == before.filter(plane => plane.route == route)
+    }
 }

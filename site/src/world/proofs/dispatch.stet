@@ -70,19 +70,17 @@ spec fn stays_sound(
     and (not is_running_evenly(before, atlas, now) or is_running_evenly(after, atlas, now))
 }
 
-// A parked plane has no route and no flights, so nothing that's true of those changes when it goes.
-proof fn trade_harms_nothing(
-  before: [Plane],
-  after: [Plane],
-  atlas: Atlas,
-  kind: Kind,
-  id: Int,
-  now: Minute,
-) {
-  require is_traded_from(before, after, kind)
+// An idle plane has no route and no flights, so nothing that's true of those changes when it goes.
+proof fn trade_harms_nothing(before: [Plane], after: [Plane], atlas: Atlas, id: Int, now: Minute) {
+  require has_lost_idle_planes(before, after)
   claim are_rearranged(before, after, id, now)
   claim if is_running_evenly(before, atlas, now) { is_running_evenly(after, atlas, now) }
   claim if settle_in_time(before, now) { settle_in_time(after, now) }
   claim if keep_to_the_map(before, atlas) { keep_to_the_map(after, atlas) }
   claim if have_ids_below(before, id) { have_ids_below(after, id) }
+}
+
+proof fn touch_twice(before: [Plane], between: [Plane], after: [Plane], route: Route) {
+  require touches_only(before, between, route) and touches_only(between, after, route)
+  claim touches_only(before, after, route)
 }
