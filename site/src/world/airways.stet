@@ -19,8 +19,8 @@ import ./shuttle {
 }
 import ./spares { can_add, fits, halves, spare }
 import ./swaps {
-  Swap, are_in_pairs, finished, fly_on, have_paid_out, have_same_swaps, is_due_on, is_swapped,
-  none_is_due, planes_in_a_swap, touches_only,
+  Swap, are_in_pairs, finished, fly_on, frees_at_most, has_ended, have_paid_out, have_same_swaps,
+  is_due_on, is_swapped, none_is_due, planes_in_a_swap, touches_only,
 }
 import ./travelers
 
@@ -140,6 +140,9 @@ pub fn Airways.swap_planes(
 ) -> ignorable Bool {
   claim has_swapped(old self, self, airline, route, kind, result)
 
+  // If the planes have no flight to finish, the new ones come at once.
+  claim if none_is_due((old self).market.fleet(airline)) { none_is_due(@market.fleet(airline)) }
+
   swap = Swap { route, kind }
   is_begun = @begin_swap(airline, swap)
   spec between = self
@@ -151,6 +154,12 @@ pub fn Airways.swap_planes(
 
 fn Airways.begin_swap(edit self, airline: Airline, swap: Swap) -> Bool {
   claim has_swapped(old self, self, airline, swap.route, swap.kind, result)
+  claim frees_at_most(
+    (old self).market.fleet(airline),
+    @market.fleet(airline),
+    swap,
+    planes_in_a_swap(swap.kind),
+  )
 
   is_begun = dispatch.begin_swap(edit @market.fleet_to_change(airline), @atlas, swap, @now)
   proof replan_in_place((old self).market.fleet(airline), @market.fleet(airline), @next_id, @now)
@@ -165,9 +174,7 @@ fn Airways.finish_swap(edit self, airline: Airline, swap: Swap) {
   claim is_replanned_by(old self, self, airline)
   claim have_paid_out(was, @market.fleet(airline))
   claim touches_only(was, @market.fleet(airline), swap.route)
-  claim every route: Route {
-    is_due_on(was, route) or not is_due_on(@market.fleet(airline), route)
-  }
+  claim has_ended(was, @market.fleet(airline), swap, planes_in_a_swap(swap.kind))
 
   dispatch.finish_swap(edit @market.fleet_to_change(airline), @atlas, swap, @next_id, @now)
   @next_id += 2

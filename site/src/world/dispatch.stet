@@ -20,8 +20,8 @@ import ./spares {
   tradable, unassigned,
 }
 import ./swaps {
-  Swap, are_in_pairs, finished, going, has_given_up, have_paid_out, have_same_swaps, is_even_trade,
-  is_swapped, planes_in_a_swap, staying, touches_only,
+  Swap, are_in_pairs, finished, frees_at_most, going, has_ended, has_given_up, have_paid_out,
+  have_same_swaps, is_even_trade, is_swapped, planes_in_a_swap, staying, touches_only,
 }
 
 part proofs/dispatch
@@ -194,6 +194,7 @@ pub fn begin_swap(edit fleet: List<Plane>, atlas: Atlas, swap: Swap, now: Minute
 
   claim fleet.size == old fleet.size and are_replanned(old fleet, fleet, now)
   claim if are_in_pairs(old fleet) { are_in_pairs(fleet) }
+  claim frees_at_most(old fleet, fleet, swap, planes_in_a_swap(swap.kind))
 
   flying = fleet.count(plane => plane.route == swap.route and plane.kind == swap.kind)
   if flying < swap.kind.per_trade() { return false }
@@ -210,7 +211,7 @@ fn send_off(edit fleet: List<Plane>, swap: Swap, now: Minute) {
   proved require staying(fleet, swap.route, swap.kind) >= 1
   claim has_sent_off(old fleet, fleet, swap, now) and is_even_trade(old fleet, fleet)
   claim every k, plane in fleet { plane == (old fleet)[k] or plane.route is none }
-  claim are_replanned(old fleet, fleet, now)
+  claim are_replanned(old fleet, fleet, now) and frees_at_most(old fleet, fleet, swap, 1)
   claim every route: Route {
     every kind: Kind {
       sent = if (route, kind) == (swap.route, swap.kind) { 1 } else { 0 }
@@ -230,14 +231,7 @@ pub fn finish_swap(edit fleet: List<Plane>, atlas: Atlas, swap: Swap, id: Int, n
   proved require finished(fleet, swap.route, swap.kind) >= planes_in_a_swap(swap.kind)
   proved require every plane in fleet { is_up_to_date(plane, now) }
   claim have_paid_out(old fleet, fleet) and touches_only(old fleet, fleet, swap.route)
-  claim every route: Route {
-    every kind: Kind {
-      gone = if (route, kind) == (swap.route, swap.kind) { planes_in_a_swap(kind) } else { 0 }
-      going(fleet, route, kind) == going(old fleet, route, kind) - gone
-        and finished(fleet, route, kind) == finished(old fleet, route, kind) - gone
-    }
-  }
-
+  claim has_ended(old fleet, fleet, swap, planes_in_a_swap(swap.kind))
   claim is_exchanged(old fleet, fleet, atlas, swap, now)
   claim stays_sound(old fleet, fleet, atlas, swap.route, now)
     and are_rearranged(old fleet, fleet, id, now)

@@ -158,14 +158,31 @@ pub spec fn has_given_up(before: [Plane], after: [Plane], swap: Swap, planes: In
     and touches_only(before, after, swap.route)
     and halves(after) == halves(before) - (if swap.kind == :jet { 2 * planes } else { planes })
     and (every kind: Kind { unassigned(after, kind) == unassigned(before, kind) })
+    and has_ended(before, after, swap, planes)
     and every route: Route {
-      every kind: Kind {
-        gone = if (route, kind) == (swap.route, swap.kind) { planes } else { 0 }
-        staying(after, route, kind) == staying(before, route, kind)
-          and going(after, route, kind) == going(before, route, kind) - gone
-          and finished(after, route, kind) == finished(before, route, kind) - gone
-      }
+      every kind: Kind { staying(after, route, kind) == staying(before, route, kind) }
     }
+}
+
+// This many of the swap's planes, which had finished, are no longer being swapped. All others are.
+pub spec fn has_ended(before: [Plane], after: [Plane], swap: Swap, planes: Int) -> Bool {
+  every route: Route {
+    every kind: Kind {
+      gone = if (route, kind) == (swap.route, swap.kind) { planes } else { 0 }
+      going(after, route, kind) == going(before, route, kind) - gone
+        and finished(after, route, kind) == finished(before, route, kind) - gone
+    }
+  }
+}
+
+// Only this swap has more planes that have finished than it did, and by no more than `planes`.
+pub spec fn frees_at_most(before: [Plane], after: [Plane], swap: Swap, planes: Int) -> Bool {
+  every route: Route {
+    every kind: Kind {
+      freed = if (route, kind) == (swap.route, swap.kind) { planes } else { 0 }
+      finished(after, route, kind) <= finished(before, route, kind) + freed
+    }
+  }
 }
 
 // Swaps that were due have given their routes just the planes that were coming to them. No other
