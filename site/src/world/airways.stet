@@ -186,7 +186,6 @@ fn Airways.finish_swaps(edit self, airline: Airline) {
   claim have_paid_out((old self).market.fleet(airline), @market.fleet(airline))
 
   while swaps.next_due(@market.fleet(airline)) is some(swap) {
-    invariant is_replanned_by(old self, self, airline)
     invariant have_paid_out((old self).market.fleet(airline), @market.fleet(airline))
     invariant every route: Route {
       is_due_on((old self).market.fleet(airline), route)

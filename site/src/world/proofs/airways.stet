@@ -6,6 +6,7 @@ pub proof fn replan_and_follow(before: Airways, after: Airways, airline: Airline
   require is_replanned_by(before, after, airline)
   claim follow(before, after)
 
+  // One airline's fleet is rearranged, and the other's stays as it is.
   (was, now) = (before.market.fleet(airline), after.market.fleet(airline))
   rearrange_and_go_on(was, now, before.next_id, before.now)
   other = before.market.fleet(airline.other())

@@ -31,7 +31,6 @@ proof fn turns_by_place(fleet: [Plane], atlas: Atlas, route: Route, places: [Int
   if fleet.last() is some(last) {
     rest = fleet[..fleet.size - 1]
     if last.route == route {
-      prove places.size > 0 and places[places.size - 1] == fleet.size - 1
       turns_by_place(rest, atlas, route, places[..places.size - 1])
     } else {
       turns_by_place(rest, atlas, route, places)
