@@ -48,9 +48,10 @@ The brief leaves these open, so they're this world's choices.
 - The clock stops while a dialog is open. A flight that leaves this very minute counts as gone, even
   with the clock stopped, so a plane that's put on the wrong route may fly it once.
 - A running clock shows tens of minutes, and a stopped one shows the exact minute.
-- A **forecast** is one number, and an estimate. Of 60 orders of all four sorts that were tried in
+- A **forecast** is one number, and an estimate. Of 60 orders to add or take off that were tried in
   real games, it was within 30 travelers a day for 53, and out by 75 at worst. Taking a jet off is
-  the largest change and the least sure, and is within 30 about three times in four.
+  the largest change and the least sure, and is within 30 about three times in four. Of 60 swaps,
+  it was within 30 for 50, and out by 60 at worst.
 - A route's figures are the last 24 hours', and the routes that it **feeds** are those still on the
   map. A city's card lists the six places to which you're missing the most of its people. Its rows
   keep their places, so they may not be in order, and none is replaced while the pointer is on them.
@@ -81,17 +82,19 @@ The brief leaves these open, so they're this world's choices.
 **Swaps**
 
 - Your route's card can **swap** a jet for two commuters, or two commuters for a jet, if the route
-  has those planes. Each swap has a forecast of its own. No spare plane is needed, used or left over.
+  has those planes. Each has a forecast of its own. No spare plane is needed, used or left over.
 - The planes that go are those of their kind that are free soonest. They leave the route at once,
   and fly the seats that they've sold.
-- **The new planes come in the minute that the old ones have finished,** with no further order. That's
-  at once if nothing was sold, and otherwise within twelve hours. They can't come sooner, since the
-  allowance counts a plane that's still finishing its flights. The route settles after each change.
+- **The new planes come in the minute that the old ones have finished,** with no further order.
+  That's at once if those are on the ground with nothing sold, and otherwise within twelve hours.
+  They can't come sooner, since the allowance counts a plane that's still finishing its flights.
+  The route settles after the old planes leave, and again after the new ones join.
 - Until then the swap is **under way,** and the card says what's coming and when. Its planes aren't
   spare, so no order can take them, and it can't be called off. If several swaps of commuters are
   under way on a route, a jet comes as soon as any two have finished.
-- The page's forecasts count a swap that's under way as done. The rival and the autopilot never swap,
-  and go by the planes that a route has at the time.
+- The page's forecasts count a swap that's under way as done. The rival and the autopilot never
+  swap, and go by the planes that a route has at the time. So the autopilot may add to a route
+  that's waiting for its new planes.
 
 **Only fair maps are dealt**
 
@@ -154,7 +157,8 @@ The brief leaves these open, so they're this world's choices.
 - **No plane is over capacity.** No flight has more than 24 seats sold on a jet, or 10 on a commuter
   (`Plane`).
 - **An airline's jets and half its commuters add up to its allowance,** counting those that are
-  spare or undelivered (`Airways.spare_planes`). The allowance never passes thirty (`Game`).
+  spare, undelivered or being swapped (`Airways.spare_planes`). The allowance never passes thirty
+  (`Game`).
 
 **Routes and trades**
 
@@ -165,8 +169,8 @@ The brief leaves these open, so they're this world's choices.
   `remove_plane`, of `Game` and of `Airways`).
 - **Adding trades only if there's no spare plane of that kind,** and gives exactly a jet for two
   commuters, or two commuters for a jet. Only a spare plane with no flights left, or an undelivered
-  one, is given up (`dispatch.is_assigned`). Taking a plane off, and the passing of time, take no
-  plane from a fleet (`remove_plane`, `Airways.step`).
+  one, is given up (`dispatch.is_assigned`). Taking a plane off takes none from the fleet, and nor
+  does the passing of time, unless it ends a swap (`remove_plane`, `Airways.step`).
 - **The minute that's given for a trade is the first** at which enough of the spare planes will have
   landed. None is given only if waiting for them wouldn't help (`Airways.can_add_from`).
 - **The plane that's taken off is the one of its kind that's free soonest,** and it keeps no flight
@@ -178,12 +182,29 @@ The brief leaves these open, so they're this world's choices.
 - **A route settles within 36 hours.** No timetable reaches further ahead than that. Each flight
   that's added as time passes is in its plane's turn, after a stay of just 30 minutes. A plane
   that has a route always has its next ten hours planned (`Airways`, `Airways.step`).
-- **A route that nobody changes keeps its times** (`Airways.step`). With the autopilot off, only
-  the player's orders change the player's routes (`Game.step`).
+- **A route that nobody changes keeps its times,** where the end of a swap is a change to its own
+  route (`Airways.step`). With the autopilot off, only the player's orders and the ends of their
+  swaps change the player's routes (`Game.step`).
+
+**Swaps**
+
+- **A swap is obeyed just if the route has the planes,** and a refused one changes no plane.
+  Counting those that are on their way, the route has a jet fewer and two commuters more, or the
+  other way around. There are as many spare planes of each kind as before (`Game.swap_planes`).
+- **A swap changes no other route,** as it begins or as it ends. Every other plane is just as it
+  was (`Game.swap_planes`, `Airways.step`).
+- **The planes that go are the route's own, of their kind, that are free soonest.** They keep only
+  the flights that they must finish (`dispatch.begin_swap`), and can't be given a route while
+  they do (`Plane`).
+- **A swap is never left half done.** Commuters always go in pairs (`Airways`), and time never
+  changes what a route will have once its swaps are over. A swapped plane gains no flight, and no
+  minute ends with a swap still waiting once its planes have all landed (`Airways.step`).
+- **What comes is new,** and takes its turn on the route within a round trip
+  (`dispatch.finish_swap`).
 
 **Saved weeks and maps**
 
-- **Each of the player's three kinds of order is put on record,** with its minute. None is ever
+- **Each of the player's four kinds of order is put on record,** with its minute. None is ever
   forgotten or rewritten, and time alone adds none (`Game`).
 - **What's saved reads back as the week's map, its minute and all its orders.** Any week can be
   written down until the player flies on after its last midnight, and none after that
@@ -196,8 +217,9 @@ The brief leaves these open, so they're this world's choices.
 ### Where the proofs stop
 
 - The claims are written in the definitions of rules/trips, rules/continuity, rules/turns,
-  world/shuttle and world/spares, so read those as part of them. The three legs and the 20 minutes
-  for a change are constants that the code shares with the claims. Tests check their values.
+  world/shuttle, world/spares and world/swaps, so read those as part of them. The three legs and the
+  20 minutes for a change are constants that the code shares with the claims. Tests check their
+  values.
 - Undelivered planes aren't stored, but are whatever the fleet leaves of the allowance. A test
   compares that with a model that counts them one by one.
 - Even spacing is proved of the turns, and of each flight that's added. The last step, from there
@@ -221,6 +243,11 @@ The brief leaves these open, so they're this world's choices.
 - The gaps between the flights that really leave both ends of a route, from 36 hours after a
   change. Tests watch them on generated maps and orders, with sixty planes on one route, and for a
   week of autopilot on three maps.
+- That a swap is over within twelve hours, at the minute that the card gives, and that its route
+  has settled 36 hours after the click. Those are tried on generated orders, and the first two
+  against a plain model.
+- That a week with no swap plays as it did before there were swaps. Tests restore two weeks that
+  were saved then, and compare a whole week on autopilot with its old fingerprint.
 - That planes wait no longer than even spacing needs, and that one that's on its route already makes
   no empty flight. Those are tried on examples.
 - That settling usually takes under ten hours. In those weeks of autopilot, it has to for nine
@@ -241,8 +268,8 @@ The brief leaves these open, so they're this world's choices.
 - Reloads, two tabs, nonsense in the storage and a full one, on the page itself.
 - That a whole week is back within five seconds. test/restore_time.mjs times it in Chromium, where
   it usually takes two or three on a small server. A slow phone may need longer.
-- The forecast, which is an estimate. Sixty orders in real games are played out and compared with
-  it. Its trips are compared with every string of routes, on generated networks.
+- The forecast, which is an estimate. Sixty orders and sixty swaps in real games are played out and
+  compared with it. Its trips are compared with every string of routes, on generated networks.
 - The page. Tests open it on a software GPU and look in the picture for the land, day and night,
   cities and their rings, routes, sparks, both kinds of plane, passengers, festivals, the spotlight,
   a route that's being drawn, the ripple of a landing, the dashes of a closing route and the glow.
@@ -259,8 +286,9 @@ It's all in site/src, and saved/ has Stet's record of the form in which a week i
 - rules/ has planes and their kinds, trips, the search and the market. It also says what may
   become of a plane over time (continuity.stet), and what even spacing is (turns.stet).
 - world/ has the map, the demand, the travelers, the dispatcher and its rota, the journal, the
-  spare planes and trades, the rival's planner, the season, the list of fair maps and the saved
-  week. airways.stet has the rules that hold at every minute, and world/proofs/ the longer proofs.
+  spare planes and trades, the swaps, the rival's planner, the season, the list of fair maps and the
+  saved week. airways.stet has the rules that hold at every minute, and world/proofs/ the longer
+  proofs.
 - draw/ has a file for each layer of the picture. Start at scene.stet.
 - page/ has the page's state, its input and its panel. keeping.stet talks to the browser's storage.
 
