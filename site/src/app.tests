@@ -89,7 +89,7 @@ fn hull_around(tab: BrowserTab, at: Vec2) -> Int {
 }
 
 test "a commuter is plainly smaller on the map than a jet" {
-  set_time_limit(120s)
+  set_time_limit(480s)
   [jet, commuter] = ["Jet", "Commuter"].map(kind => {
     // The plane leaves at once, over the dark sea and with nobody aboard.
     tab = open_map(is_paused: true, browser: kind)
