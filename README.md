@@ -182,25 +182,24 @@ The brief leaves these open, so they're this world's choices.
 - **A route settles within 36 hours.** No timetable reaches further ahead than that. Each flight
   that's added as time passes is in its plane's turn, after a stay of just 30 minutes. A plane
   that has a route always has its next ten hours planned (`Airways`, `Airways.step`).
-- **A route that nobody changes keeps its times,** where the end of a swap is a change to its own
-  route (`Airways.step`). With the autopilot off, only the player's orders and the ends of their
-  swaps change the player's routes (`Game.step`).
+- **A route that nobody changes keeps its times,** unless a swap on it ends (`Airways.step`). With
+  the autopilot off, your routes change only when you give an order or one of your swaps ends
+  (`Game.step`).
 
 **Swaps**
 
 - **A swap is obeyed just if the route has the planes,** and a refused one changes no plane.
-  Counting those that are on their way, the route has a jet fewer and two commuters more, or the
-  other way around. There are as many spare planes of each kind as before (`Game.swap_planes`).
-- **A swap changes no other route,** as it begins or as it ends. Every other plane is just as it
-  was (`Game.swap_planes`, `Airways.step`).
-- **The planes that go are the route's own, of their kind, that are free soonest.** They keep only
-  the flights that they must finish (`dispatch.begin_swap`), and can't be given a route while
-  they do (`Plane`).
-- **A swap is never left half done.** Commuters always go in pairs (`Airways`), and time never
-  changes what a route will have once its swaps are over. A swapped plane gains no flight, and no
-  minute ends with a swap still waiting once its planes have all landed (`Airways.step`).
-- **What comes is new,** and takes its turn on the route within a round trip
-  (`dispatch.finish_swap`).
+  Counting the planes that it's waiting for, the route has a jet fewer and two commuters more, or
+  the other way around. There are as many spare planes of each kind as before (`Game.swap_planes`).
+- **A swap changes no other route,** and no spare plane, as it begins or as it ends
+  (`Game.swap_planes`, `Airways.step`). The planes that stay on its own route may get new times.
+- **Of the route's planes of that kind, those that are free soonest go.** They keep only the flights
+  that they must finish (`dispatch.begin_swap`), and can't be given a route while they do (`Plane`).
+- **A swap is never left half done.** In the minute that the old planes have all landed, the route
+  gets the whole of what it's owed (`Airways.step`). Until then it's short of those planes, and may
+  have none. Commuters always go in pairs (`Airways`). That the wait is twelve hours at most is only
+  tested.
+- **The planes that come are new,** and first leave within a round trip (`dispatch.finish_swap`).
 
 **Saved weeks and maps**
 
@@ -220,6 +219,8 @@ The brief leaves these open, so they're this world's choices.
   world/shuttle, world/spares and world/swaps, so read those as part of them. The three legs and the
   20 minutes for a change are constants that the code shares with the claims. Tests check their
   values.
+- The rules for orders and swaps say what each one does by itself. With the autopilot on, its next
+  turn may change any of your routes, and may undo a swap.
 - Undelivered planes aren't stored, but are whatever the fleet leaves of the allowance. A test
   compares that with a model that counts them one by one.
 - Even spacing is proved of the turns, and of each flight that's added. The last step, from there
