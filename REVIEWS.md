@@ -51,3 +51,76 @@ README.md allows each of these, but a player could be hurt by it.
 - Pictures on a software GPU, and the card on touch screens from 320 pixels wide.
 
 Nothing was run on a real phone or GPU, or in any browser but Chromium.
+
+## 2027-01-09, at 87af1d2 (a second look, where the first didn't)
+
+Three bugs, all in the page, and all seen in Chromium on the site that `stet build` makes. No panic
+was found, and no fault in bookings, planes or the score. Each input begins on the first map, paused
+at 19:00 on day 1.
+
+### Bug 1: a refused order replaces the week that another tab saved
+
+- **Input:** drag from Vesper to Dovan, Kiro and Ibiri, so that nothing is spare. Open a second tab,
+  play on there to day 4, pause and close it. In the first tab, still paused, drag from Vesper to
+  Sable, which is refused with "You have no spare plane". Reload.
+- **Right answer:** the week comes back on day 4. README.md says that "an order that can't be obeyed
+  changes nothing", and that "a tab saves only when its week has changed, so one that's paused or
+  hidden replaces nothing".
+- **What happened:** it came back at 19:00 on day 1, and the later week was gone, with no warning.
+  The save was still day 4's until the refused drag.
+
+### Bug 2: moving the mouse over the map turns what's typed into other orders
+
+- **Input:** click "Find a city". Push the mouse out of the way, across any city or route and onto
+  the sea. Type `dovan`, and let the clock run.
+- **Right answer:** the field offers Dovan, as it does if the mouse touches nothing on its way.
+  Looking for a city should give no order.
+- **What happened:** the field stayed empty, and the `a` switched the autopilot on. At 20:00 it
+  traded all three spare jets for six commuters, and put them on routes of its own choosing.
+- **Keys go astray on the cards too,** while the mouse is on something else. The card's heading
+  changes, but what was typed or chosen carries over.
+  - Click Vesper, type `dov` in "Fly from Vesper to…", nudge the mouse onto Ibiri and press Enter.
+    The jet went on Dovan – Ibiri.
+  - Open Vesper – Pella, Tab to "Swap a jet for two commuters", nudge the mouse onto Vesper – Zenna
+    and press Enter. Zenna's only jet was swapped, which can't be called off.
+
+### Bug 3: the forecasts in a city's open list go stale
+
+- **Input:** open Vesper's card, run the clock, click "Fly from Vesper to…", and leave the list open
+  past midnight. That's 20 seconds at normal speed, and Ulva's festival then begins.
+- **Right answer:** about 253 more travelers a day for Ulva, which the list says once it's closed and
+  opened again. README.md says that the card has "the same forecast" as a drag, and that the page
+  keeps copies of figures "for up to 300 ms".
+- **What happened:** it still said 125. In another run, no row changed in seven hours of the game,
+  though the autopilot had put every spare plane to work.
+
+### For the owner to decide
+
+1. **A forecast counts a festival as if it would never end.** At 17:00 on day 2 of each of the 30
+   maps, a jet was put on the route from home to the festival, with no other order. The forecast was
+   too high every time, against what the next 24 hours really added: by over 30 travelers on 29 maps,
+   and by over 75 on 19. Vesper – Ulva promised 261 and brought 169, and the worst promised 358 and
+   brought 194. The rival played on as usual. README.md's "out by 75 at worst" comes from a test in
+   which the festival doesn't end. Three days of the seven have one.
+2. **A city's row can vanish from under the keyboard.** Tab to "Fly from Vesper to Halden" on
+   Vesper's card, and press `1`. Within a second the row is replaced, the focus is lost, and Enter
+   does nothing. README.md holds the rows still only for the pointer.
+3. **Small things in the look.** Where scroll bars take up room, the table of routes scrolls
+   sideways, and a long one has the edge of its "Full" column cut off. With forced colors, the seat
+   map and the bar of shares are blank. At 320 by 256, which is a window of 1280 by 1024 zoomed to
+   400%, the map has no width at all.
+
+### What else was tried
+
+- All 30 maps on autopilot in one tab of Chromium, by "Next map". Each was fair, had the score that
+  `stet eval` gives, and had daily bars that added up to it. Flying on past day 100 kept the score
+  and the save, and the heap stayed at about 30 MB or less.
+- On those weeks, neither planner left a plane spare for over ten hours, or put one back on the route
+  that it had just left in that turn. At their ends, every route could be touched on the map, even
+  on a phone's.
+- 700 random clicks, drags, zooms and keys, with seven reloads that each brought back the same panel.
+- A touch drag that's canceled, joined by a second finger, or turned on its side. Double clicks on
+  "New map", "Start over" and a city's rows. Held keys, each sort of the table, and fifty routes.
+- Leaving the page and coming back by Back, and windows from one pixel to 7,680 wide.
+
+Nothing was run on a real phone or GPU, or in any browser but Chromium.
