@@ -90,3 +90,127 @@ test "a city's row stays while it has the focus, though the clock runs" {
   tab.press("enter")
   expect heading(tab) == ["Vesper – Halden"] and tab.has_text(css(".frequency"), "1 jet,")
 }
+
+// What the panel says, where the focus is, and what has been typed.
+fn place(tab: BrowserTab) -> List<Text> {
+  typed = if tab.count(css("[role=combobox]:focus")) == 1 { tab.value(css(":focus")) } else { "" }
+  tab.texts(css("aside")) + [tab.name_of(css(":focus")), typed]
+}
+
+fn expect_mouse_is_ignored(tab: BrowserTab, spots: [Vec2]) {
+  before = place(tab)
+  for spot in spots {
+    point_at(tab, spot)
+    expect place(tab) == before
+  }
+
+  tab.hover(css("h1"))
+  expect place(tab) == before
+}
+
+test "wherever Tab leads, on any card, the mouse leaves the panel, the typing and the focus alone" {
+  set_time_limit(480s)
+  tab = open_map(is_paused: true)
+  spots = [on_city(tab, "Orrin"), on_spoke(tab, "Zenna"), sea]
+  for card in ["none", "a route's", "a city's", "one that's only touched"] {
+    click_at(tab, sea)
+    match card {
+      "a route's" => click_at(tab, on_spoke(tab, "Pella"))
+      "a city's" => click_at(tab, on_city(tab, "Vesper"))
+      "one that's only touched" => point_at(tab, on_city(tab, "Farrow"))
+      else => {}
+    }
+
+    // The click left the focus on the map, which comes before the panel.
+    shown = heading(tab)
+    last = if card == "a route's" { role(:button, swap_jet) } else { css("[role=combobox]:focus") }
+    while tab.count(last) == 0 or not tab.is_focused(last) {
+      tab.press("tab")
+      if tab.count(css("[role=combobox]:focus")) == 1 { tab.press("v") }
+      expect_mouse_is_ignored(tab, spots)
+    }
+
+    expect heading(tab) == shown and shown.is_empty() == (card == "none")
+  }
+
+  // The arrows lead to a control too, and so does Tab to the map itself.
+  click_at(tab, sea)
+  tab.click("Your routes")
+  tab.press("right")
+  expect_mouse_is_ignored(tab, spots)
+  tab.click("New map")
+  tab.press("escape")
+  tab.press("shift+tab")
+  expect tab.is_focused(css("canvas"))
+  expect_mouse_is_ignored(tab, spots)
+}
+
+test "a click or a drag takes over from the keys, and a shortcut doesn't take over from the mouse" {
+  set_time_limit(240s)
+  tab = open_map(is_paused: true)
+  (orrin, zenna) = (on_city(tab, "Orrin"), on_spoke(tab, "Zenna"))
+  for start in [css("canvas"), role(:button, "Pause"), "Find a city"] {
+    for end in [sea, sea + vec2(30, 0)] {
+      tab.press("tab")
+      tab_to(tab, start)
+      point_at(tab, sea)
+      tab.pointer_down()
+      point_at(tab, end)
+      tab.pointer_up()
+      tab.press("k")
+      point_at(tab, orrin)
+      expect heading(tab) == ["Orrin"]
+      point_at(tab, sea)
+    }
+  }
+
+  // A card that the keys held on show goes once the mouse is in use again.
+  point_at(tab, orrin)
+  tab_to(tab, role(:button, "Jet"))
+  tab.click("Pause")
+  tab.hover(css("h1"))
+  expect heading(tab) == []
+  tab.press("k")
+  point_at(tab, zenna)
+  expect heading(tab) == ["Vesper – Zenna"]
+}
+
+test "neither a button's focus nor a field's text passes from one card to another" {
+  set_time_limit(240s)
+  tab = open_map(is_paused: true)
+  tab.click("Vesper – Pella")
+  tab.click("Add a jet")
+  point_at(tab, on_spoke(tab, "Zenna"))
+  tab.press("enter")
+  expect tab.is_visible("1 jet, leaving every 4 h 08") and tab.is_visible("2 spare jets")
+
+  click_at(tab, on_city(tab, "Vesper"))
+  tab.type("Fly from Vesper to…", "dov")
+  click_at(tab, on_city(tab, "Orrin"))
+  expect tab.value("Fly from Orrin to…") == ""
+}
+
+fn rows(tab: BrowserTab) -> List<Text> { tab.texts(css(".wants .city-name")) }
+
+// In the smallest city, a day may pass in which nobody wants to go where a row leads.
+test "any row of a city's card stays while the player is on it, and catches up afterward" {
+  set_time_limit(240s)
+  (name, row) = (Atlas.new(1).cities[each(0, 39)].name, each(0, 3, 5))
+  tab = open_paused()
+  find_city(tab, name)
+  to = rows(tab)[row]
+  button = role(:button, "Fly from {name} to {to}")
+  tab_to(tab, button)
+  tab.press("3")
+  for _ in 0..12 {
+    wait(2s)
+    expect rows(tab)[row] == to and tab.is_focused(button)
+  }
+
+  tab.press("p")
+  tab.focus("Fly from {name} to…")
+  left_open = rows(tab).sorted()
+  tab.click("Close")
+  find_city(tab, name)
+  expect left_open == rows(tab).sorted()
+}
