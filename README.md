@@ -54,7 +54,12 @@ The brief leaves these open, so they're this world's choices.
   it was within 30 for 50, and out by 60 at worst.
 - A route's figures are the last 24 hours', and the routes that it **feeds** are those still on the
   map. A city's card lists the six places to which you're missing the most of its people. Its rows
-  keep their places, so they may not be in order, and none is replaced while the pointer is on them.
+  keep their places, so they may not be in order. None is replaced while the pointer is on them, and
+  nor is one that has the focus.
+- **The keys come before the mouse.** While you're in a field, or on a control that you reached by
+  keys, moving the mouse leaves the panel, your typing and your place as they are. The map itself is
+  such a control, if you tabbed to it. A click or a drag on the map takes over. A card that you go
+  into stays open as if you had clicked it, and no typing or focus passes from one card to the next.
 - The map zooms out again when its frame changes size.
 
 **Jets and commuters**
@@ -266,6 +271,7 @@ The brief leaves these open, so they're this world's choices.
 - That a restored week is the same in every plane, seat and journey, and goes on the same, on
   generated maps and orders. A test also fails when a change to the rules alters the first map's
   week on autopilot, until `saved_week.current_rules` is changed, which turns away older saves.
+- That the mouse leaves the keys alone, at each stop of Tab on each kind of card.
 - Reloads, two tabs, nonsense in the storage and a full one, on the page itself.
 - That a whole week is back within five seconds. test/restore_time.mjs times it in Chromium, where
   it usually takes two or three on a small server. A slow phone may need longer.

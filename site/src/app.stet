@@ -3,13 +3,21 @@ import widgets/dialog
 import widgets/toasts
 import widgets/tooltips
 import ./page/help { Help }
+import ./page/keyboard
 import ./page/map { Chart }
 import ./page/panel { Panel }
 import ./page/result { Result }
 import ./page/session
 
 view Page() {
-  <main class="dark" on.keydown={help.hear_key(event)}>
+  <main
+    class="dark"
+    on.keydown={
+      keyboard.hear_key(event)
+      help.hear_key(event)
+    }
+    on.pointerdown={keyboard.hear_press()}
+  >
     <Chart/>
     <Panel/>
     if session.is_showing_result { <Result/> }

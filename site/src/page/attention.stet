@@ -5,6 +5,7 @@ import ../rules/basics { Airline, CityId }
 import ../world/cabin { Cabin }
 import ../world/focus { Feed, Focus, Want }
 import ../world/forecast { Prospect }
+import ./keyboard
 import ./session
 
 var hovered: Focus? = none
@@ -41,25 +42,38 @@ task follow_focus {
     []
   }
 
-  if @current is some(:city(city)) { update_wants(city) } else { @wants_of = none }
+  some(:city(city)) = copy @current else {
+    @wants_of = none
+    return
+  }
+
+  // A row catches up once the focus has left it, even while the clock is stopped.
+  loop {
+    update_wants(city)
+    await Window.wait_for_match(".wants :focus")
+  }
 }
 
-// While one city is in view no row moves, and none is replaced under the pointer, so that a button
-// stays put as it's being pressed.
+// While one city is in view no row moves, and none is replaced under the pointer or the focus, so
+// that a button stays put as it's being pressed.
 fn update_wants(city: CityId) {
   if @wants_of != city {
     (@wants, @wants_of, @is_pointing_at_wants) = ([], city, false)
   }
 
   shown = @wants.map(want => want.to)
-  var latest = focus.wants(session.game.airways.journal, city)
-  if @is_pointing_at_wants { latest.sort_by(want => not shown.has(want.to)) }
+  focused = Window.find(".wants button", "id").find_where(button => button.1)
+  held = shown.filter(to => @is_pointing_at_wants or shown.find(to) == focused)
+  latest = focus.wants(session.game.airways.journal, city, held: held)
   @wants = focus.in_rows(latest[..min(latest.size, wants_shown)], shown)
 }
 
 pub fn point_at_wants(is_pointing: Bool) { @is_pointing_at_wants = is_pointing }
 
-pub fn hover(target: Focus?) { @hovered = target }
+// Another card would take away the control that the keys are on.
+pub fn hover(target: Focus?) {
+  if not keyboard.is_in_use() { @hovered = target }
+}
 
 pub fn pin(target: Focus?) { (@pinned, @hovered) = (target, none) }
 

@@ -22,10 +22,12 @@ pub view Card(focus: Focus) {
     Window.scroll_into_view("card-heading")
   }
 
-  <section class="details">
+  // A card that the player goes into is theirs until they let it go. Each has its own key, so that
+  // no focus or typing passes from one to the next.
+  <section class="details" on.focusin={attention.pin(focus)}>
     match focus {
-      :service(service) => <RouteCard service={service}/>
-      :city(city) => <CityCard city={city}/>
+      :service(service) => <RouteCard key={service} service={service}/>
+      :city(city) => <CityCard key={city} city={city}/>
     }
   </section>
 }

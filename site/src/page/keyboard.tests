@@ -170,6 +170,7 @@ test "a click or a drag takes over from the keys, and a shortcut doesn't take ov
   tab.click("Pause")
   tab.hover(css("h1"))
   expect heading(tab) == []
+  tab.click("Your routes")
   tab.press("k")
   point_at(tab, zenna)
   expect heading(tab) == ["Vesper – Zenna"]

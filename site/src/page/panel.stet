@@ -24,7 +24,8 @@ fn offer_new_map() {
 }
 
 pub view Panel() {
-  <aside>
+  // The pointer may have left the map while the keys were holding a card on show.
+  <aside on.pointermove={attention.hover(none)}>
     <header>
       <h1>"Hubs " <i>"and"</i> " Handshakes"</h1>
       <button

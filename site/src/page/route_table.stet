@@ -7,6 +7,7 @@ import ../rules/kinds { Mix }
 import ../world/focus { Focus }
 import ../world/traffic { Service }
 import ./attention
+import ./keyboard
 import ./session
 import ./words
 
@@ -21,6 +22,7 @@ pub view RouteTabs() {
       items={Airline.all}
       selected={attention.featured}
       on.select={attention.feature(value)}
+      on.focusin={keyboard.hear_focus_in_tabs()}
     >
       view label(airline) {
         if airline == :player { "Your routes" } else { "Rival's routes" }

@@ -52,15 +52,16 @@ pub fn feeds(journal: Journal, flown: [Service], service: Service) -> List<Feed>
 // The people of one city who wanted to go to another, and what they did about it.
 pub data Want { to: CityId, tally: Tally }
 
-// Those with the most travelers that the player didn't carry come first.
-pub fn wants(journal: Journal, from: CityId) -> List<Want> {
+// Those with the most travelers that the player didn't carry come first, after any that are `held`.
+// Those are listed even if nobody has wanted them.
+pub fn wants(journal: Journal, from: CityId, held: [CityId] = []) -> List<Want> {
   var found = List.filled_by(city_count, to => Want { to, tally: Tally() })
   for journey in journal.journeys {
     if journey.wish.from == from { found[journey.wish.to].tally.count(journey.airline) }
   }
 
-  found.retain(want => want.tally.travelers > 0)
-  found.sorted_by(want => want.tally.with_player - want.tally.travelers)
+  found.retain(want => want.tally.travelers > 0 or held.has(want.to))
+  found.sorted_by(want => (not held.has(want.to), want.tally.with_player - want.tally.travelers))
 }
 
 // Puts the wants in rows. One that's `shown` already keeps its row, and the others fill the gaps.
