@@ -1,10 +1,10 @@
 import shading { vec2 }
 import test_tabs { BrowserTab, css, open_tab, wait }
 import ../draw/routes
-import ../rules/basics { day, hour }
+import ../rules/basics { CityId, day, hour }
 import ../world/maps
 import ../world/traffic { Traffic }
-import ./looking { camera_of, color_at, develop, open_map }
+import ./looking { camera_of, color_at, develop, open_map, place_of, point_at }
 import ./scoreboard { figures_of, open_paused }
 
 with test_tabs
@@ -241,6 +241,32 @@ test "a tab that's hidden, or paused and only looked at, doesn't replace another
   wait(5s)
   played.reload()
   expect planes_on(played, "Vesper – Zenna") == 2 and clock(played) == ["19:00", "Day 1 of 7"]
+}
+
+fn drag_from_vesper(tab: BrowserTab, to: CityId) {
+  point_at(tab, place_of(tab, 0))
+  tab.pointer_down()
+  point_at(tab, place_of(tab, to))
+  tab.pointer_up()
+}
+
+test "a drag that's refused in a paused tab doesn't replace the week that another tab played on" {
+  set_time_limit(480s)
+  (dovan, xanthe) = (3, 20)
+  first = open_map(is_paused: true)
+  for _ in 0..3 { drag_from_vesper(first, dovan) }
+
+  second = open_paused()
+  second.click("Fastest")
+  wait(22s)
+  second.click("Pause")
+  left = clock(second)
+  second.close()
+
+  drag_from_vesper(first, xanthe)
+  expect first.has_text(css(".toasts"), "You have no spare plane")
+  first.reload()
+  expect clock(first) == left and left[1] == "Day 4 of 7"
 }
 
 test "if what's saved is nonsense, the first map starts, and the page says so" {

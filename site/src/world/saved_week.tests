@@ -191,3 +191,15 @@ test "a week that was saved before there were swaps is restored, whatever its or
     + `],"now":3000,"fingerprint":3486544731}`
   expect restore(played)?.score() == Score { player: 3_719, rival: 3_752 }
 }
+
+// Refused orders used to be put on record. Here the last three were refused.
+test "a week that was saved with refused orders in it is restored, and is saved as it was read" {
+  dovan = `{"time":1140,"command":{"add_plane":[{"low":0,"high":3},"jet"]}},`
+  played = `{"rules":3063814384,"seed":1,"orders":[`
+    + dovan.repeat(4)
+    + `{"time":1140,"command":{"remove_plane":[{"low":0,"high":9},"commuter"]}},`
+    + `{"time":1140,"command":{"swap_planes":[{"low":0,"high":9},"commuter"]}}`
+    + `],"now":1500,"fingerprint":2677160729}`
+  game = restore(played) else panic("it wasn't restored")
+  expect game.score() == Score { player: 1_660, rival: 1_526 } and write(game) == played
+}
