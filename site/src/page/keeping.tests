@@ -4,6 +4,7 @@ import ../draw/routes
 import ../rules/basics { CityId, day, hour }
 import ../world/maps
 import ../world/traffic { Traffic }
+import ./cards { find_city }
 import ./looking { camera_of, color_at, develop, open_map, place_of, point_at }
 import ./scoreboard { figures_of, open_paused }
 
@@ -267,6 +268,25 @@ test "a drag that's refused in a paused tab doesn't replace the week that anothe
   expect first.has_text(css(".toasts"), "You have no spare plane")
   first.reload()
   expect clock(first) == left and left[1] == "Day 4 of 7"
+}
+
+// A tab whose last save failed has a week that it would save at any chance.
+test "however an order is refused, what's kept stays as it was" {
+  set_time_limit(240s)
+  tab = open_paused()
+  tab.click("Vesper – Zenna")
+  tab.set_storage_full(each(false, true))
+  for _ in 0..3 { tab.click("Add a jet") }
+  tab.set_storage_full(false)
+  tab.store(:local, key, "another tab's week")
+  for button in ["Add a jet", "Add a commuter"] { tab.click(button) }
+  tab.click("Close")
+  find_city(tab, "Vesper")
+  tab.click("Fly from Vesper to Dovan")
+  tab.type("Fly from Vesper to…", "xan")
+  tab.press("enter")
+  expect tab.has_text(css(".toasts"), "You have no spare plane")
+  expect tab.stored(:local, key) == "another tab's week"
 }
 
 test "if what's saved is nonsense, the first map starts, and the page says so" {

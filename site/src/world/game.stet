@@ -89,10 +89,11 @@ pub fn home_of(airline: Airline) -> CityId {
   if airline == :player { 0 } else { 1 }
 }
 
-// The player's orders. These three return false if they can't be obeyed.
+// The player's orders. These three return false if they can't be obeyed, and then nothing has
+// changed.
 pub fn Game.add_plane(edit self, route: Route, kind: Kind) -> ignorable Bool {
   claim has_added(old @airways, @airways, :player, route, kind, result)
-  claim has_noted(old self, self, :add_plane(route, kind))
+  claim if result { has_noted(old self, self, :add_plane(route, kind)) } else { identical(self, old self) }
 
   @orders.push(Order { time: @airways.now, command: :add_plane(route, kind) })
   @airways.add_plane(:player, route, kind)
@@ -100,7 +101,7 @@ pub fn Game.add_plane(edit self, route: Route, kind: Kind) -> ignorable Bool {
 
 pub fn Game.remove_plane(edit self, route: Route, kind: Kind) -> ignorable Bool {
   claim has_removed(old @airways, @airways, :player, route, kind, result)
-  claim has_noted(old self, self, :remove_plane(route, kind))
+  claim if result { has_noted(old self, self, :remove_plane(route, kind)) } else { identical(self, old self) }
 
   @orders.push(Order { time: @airways.now, command: :remove_plane(route, kind) })
   @airways.remove_plane(:player, route, kind)
@@ -108,7 +109,7 @@ pub fn Game.remove_plane(edit self, route: Route, kind: Kind) -> ignorable Bool 
 
 pub fn Game.swap_planes(edit self, route: Route, kind: Kind) -> ignorable Bool {
   claim has_swapped(old @airways, @airways, :player, route, kind, result)
-  claim has_noted(old self, self, :swap_planes(route, kind))
+  claim if result { has_noted(old self, self, :swap_planes(route, kind)) } else { identical(self, old self) }
 
   @orders.push(Order { time: @airways.now, command: :swap_planes(route, kind) })
   @airways.swap_planes(:player, route, kind)
