@@ -73,8 +73,9 @@ The brief leaves these open, so they're this world's choices.
 - Adding can trade a plane only if it's spare and has no flight left to finish, or hasn't yet been
   delivered. One that's parked goes first, since an undelivered one can start anywhere at once.
 - A traded plane never flies again, and no other plane leaves the game. No plane changes its kind.
-- An order that can't be obeyed changes nothing, and the page says why. If it's waiting only for
-  spare planes to land, the page gives the minute from which they can be traded.
+- An order that can't be obeyed changes nothing, not even which week is kept, and the page says why.
+  If it's waiting only for spare planes to land, the page gives the minute from which they can be
+  traded.
 - The **switch** in the panel chooses the kind that a drag or a city's card adds and forecasts. It
   starts at jet, with each map and after a reload. Your route's card adds or takes off either kind,
   with a forecast for each.
@@ -208,8 +209,11 @@ The brief leaves these open, so they're this world's choices.
 
 **Saved weeks and maps**
 
-- **Each of the player's four kinds of order is put on record,** with its minute. None is ever
-  forgotten or rewritten, and time alone adds none (`Game`).
+- **Each of the player's four kinds of order is put on record,** with its minute, if it's obeyed.
+  None is ever forgotten or rewritten, and time alone adds none (`Game`).
+- **A refused order leaves the whole game as it was,** and so the week that would be saved
+  (`add_plane`, `remove_plane` and `swap_planes`, of `Game`). That the page then saves nothing is
+  only tested.
 - **What's saved reads back as the week's map, its minute and all its orders.** Any week can be
   written down until the player flies on after its last midnight, and none after that
   (`saved_week.write`).

@@ -108,26 +108,30 @@ pub fn refusal(kind: Kind) -> Refusal? {
 
 // Returns false if the order is refused.
 pub fn add_plane(route: Route, kind: Kind) -> ignorable Bool {
-  @has_begun = true
   is_added = @game.add_plane(route, kind)
-  keeping.save(@game)
-  if not is_added and refusal(kind) is some(why) {
+  if is_added {
+    @has_begun = true
+    keep_order()
+  } else if refusal(kind) is some(why) {
     toasts.show("{why.reason}. {why.advice}.", kind: :warning)
   }
 
-  refresh_figures()
   is_added
 }
 
 pub fn remove_plane(route: Route, kind: Kind) {
-  @game.remove_plane(route, kind)
-  keeping.save(@game)
-  refresh_figures()
+  if @game.remove_plane(route, kind) { keep_order() }
 }
 
 pub fn swap_planes(route: Route, kind: Kind) {
-  @has_begun = true
-  @game.swap_planes(route, kind)
+  if @game.swap_planes(route, kind) {
+    @has_begun = true
+    keep_order()
+  }
+}
+
+// This is only for an order that was obeyed, since a save may replace another tab's week.
+fn keep_order() {
   keeping.save(@game)
   refresh_figures()
 }

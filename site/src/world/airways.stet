@@ -106,6 +106,7 @@ pub fn Airways.can_add_from(self, airline: Airline, kind: Kind) -> Minute? {
 // Returns false if the airline has no spare plane of that kind, and can't trade for one.
 pub fn Airways.add_plane(edit self, airline: Airline, route: Route, kind: Kind) -> ignorable Bool {
   claim has_added(old self, self, airline, route, kind, result)
+  claim result or identical(self, old self)
 
   edit fleet = @market.fleet_to_change(airline)
   is_added = dispatch.assign(edit fleet, @atlas, route, kind, @allowance, @next_id, @now)
@@ -122,6 +123,7 @@ pub fn Airways.remove_plane(
   kind: Kind,
 ) -> ignorable Bool {
   claim has_removed(old self, self, airline, route, kind, result)
+  claim result or identical(self, old self)
 
   is_removed = dispatch.withdraw(edit @market.fleet_to_change(airline), @atlas, route, kind, @now)
   proof stays_even((old self).market.fleet(airline), @market.fleet(airline), @atlas, route)
@@ -139,6 +141,7 @@ pub fn Airways.swap_planes(
   kind: Kind,
 ) -> ignorable Bool {
   claim has_swapped(old self, self, airline, route, kind, result)
+  claim result or identical(self, old self)
 
   // If the planes have no flight to finish, the new ones come at once.
   claim if none_is_due((old self).market.fleet(airline)) { none_is_due(@market.fleet(airline)) }
@@ -154,6 +157,7 @@ pub fn Airways.swap_planes(
 
 fn Airways.begin_swap(edit self, airline: Airline, swap: Swap) -> Bool {
   claim has_swapped(old self, self, airline, swap.route, swap.kind, result)
+  claim result or identical(self, old self)
   claim frees_at_most(
     (old self).market.fleet(airline),
     @market.fleet(airline),

@@ -93,46 +93,65 @@ pub fn home_of(airline: Airline) -> CityId {
 // changed.
 pub fn Game.add_plane(edit self, route: Route, kind: Kind) -> ignorable Bool {
   claim has_added(old @airways, @airways, :player, route, kind, result)
-  claim if result { has_noted(old self, self, :add_plane(route, kind)) } else { identical(self, old self) }
+  claim if result {
+    has_noted(old self, self, :add_plane(route, kind))
+  } else {
+    identical(self, old self)
+  }
 
-  @orders.push(Order { time: @airways.now, command: :add_plane(route, kind) })
-  @airways.add_plane(:player, route, kind)
+  is_added = @airways.add_plane(:player, route, kind)
+  if is_added { @note(:add_plane(route, kind)) }
+  is_added
 }
 
 pub fn Game.remove_plane(edit self, route: Route, kind: Kind) -> ignorable Bool {
   claim has_removed(old @airways, @airways, :player, route, kind, result)
-  claim if result { has_noted(old self, self, :remove_plane(route, kind)) } else { identical(self, old self) }
+  claim if result {
+    has_noted(old self, self, :remove_plane(route, kind))
+  } else {
+    identical(self, old self)
+  }
 
-  @orders.push(Order { time: @airways.now, command: :remove_plane(route, kind) })
-  @airways.remove_plane(:player, route, kind)
+  is_removed = @airways.remove_plane(:player, route, kind)
+  if is_removed { @note(:remove_plane(route, kind)) }
+  is_removed
 }
 
 pub fn Game.swap_planes(edit self, route: Route, kind: Kind) -> ignorable Bool {
   claim has_swapped(old @airways, @airways, :player, route, kind, result)
-  claim if result { has_noted(old self, self, :swap_planes(route, kind)) } else { identical(self, old self) }
+  claim if result {
+    has_noted(old self, self, :swap_planes(route, kind))
+  } else {
+    identical(self, old self)
+  }
 
-  @orders.push(Order { time: @airways.now, command: :swap_planes(route, kind) })
-  @airways.swap_planes(:player, route, kind)
+  is_begun = @airways.swap_planes(:player, route, kind)
+  if is_begun { @note(:swap_planes(route, kind)) }
+  is_begun
 }
 
 pub fn Game.set_autopilot(edit self, is_on: Bool) {
   claim @has_autopilot == is_on and identical(@airways, old @airways)
   claim has_noted(old self, self, :autopilot(is_on))
 
-  @orders.push(Order { time: @airways.now, command: :autopilot(is_on) })
+  @note(:autopilot(is_on))
   @has_autopilot = is_on
 }
 
-pub fn Game.obey(edit self, command: Command) {
+// Gives an order from a saved week again. Older saves have refused orders too, which stay on record
+// so that the week is the one that was saved.
+pub fn Game.repeat(edit self, command: Command) {
   claim has_noted(old self, self, command)
 
   match command {
-    :add_plane(route, kind) => @add_plane(route, kind)
-    :remove_plane(route, kind) => @remove_plane(route, kind)
-    :swap_planes(route, kind) => @swap_planes(route, kind)
+    :add_plane(route, kind) => if not @add_plane(route, kind) { @note(command) }
+    :remove_plane(route, kind) => if not @remove_plane(route, kind) { @note(command) }
+    :swap_planes(route, kind) => if not @swap_planes(route, kind) { @note(command) }
     :autopilot(is_on) => @set_autopilot(is_on)
   }
 }
+
+fn Game.note(edit self, command: Command) { @orders.push(Order { time: @airways.now, command }) }
 
 // Moves everything on by a minute. After the season, the traffic goes on but the fleets stop
 // growing.

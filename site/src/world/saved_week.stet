@@ -57,7 +57,7 @@ fn replay(week: SavedWeek) -> Game? {
   for order in week.orders {
     if not game.airways.now <= order.time <= min(week.now, last_midnight - 1) { return none }
     play_on(edit game, order.time)
-    game.obey(order.command)
+    game.repeat(order.command)
   }
 
   if week.now < game.airways.now { return none }
