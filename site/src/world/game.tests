@@ -100,3 +100,13 @@ test "the autopilot can't take a plane that the player is swapping" {
   expect game.airways.routes(:player).get(galen)
     == Mix { ..before, commuters: before.commuters + 2 }
 }
+
+test "the autopilot doesn't make up for a jet that's being swapped" {
+  (name, time) = each(("Umber", day + 45), ("Quill", day + 30), ("Quill", day + 5 * hour))
+  var game = Game.new(1)
+  swapped = vesper_to(game, name)
+  expect game.swap_planes(swapped, :jet)
+  game.set_autopilot(true)
+  play_until(edit game, time)
+  expect game.airways.routes(:player).get(swapped) == Mix { commuters: 2 }
+}

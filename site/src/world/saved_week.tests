@@ -203,3 +203,11 @@ test "a week that was saved with refused orders in it is restored, and is saved 
   game = restore(played) else panic("it wasn't restored")
   expect game.score() == Score { player: 1_660, rival: 1_526 } and write(game) == played
 }
+
+test "a week that was saved when the autopilot ignored swaps is restored, if it met none" {
+  played = `{"rules":3063814384,"seed":1,"orders":[`
+    + `{"time":1140,"command":{"swap_planes":[{"low":0,"high":9},"jet"]}},`
+    + `{"time":1700,"command":{"autopilot":true}}`
+    + `],"now":3000,"fingerprint":1362604400}`
+  expect restore(played)?.score() == Score { player: 3_678, rival: 3_711 }
+}
