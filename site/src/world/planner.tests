@@ -1,3 +1,4 @@
+import random
 import ../rules/basics { day, hour }
 import ./airways { route, run_for, small_hub }
 import ./game { Game, Score, play_until }
@@ -115,4 +116,57 @@ test "a player who only knows that commuters exist loses on most maps" {
   set_time_limit(5m)
   scores = maps.fair_seeds[..8].map(score_with_only_commuters)
   expect scores.count(score => score.rival > score.player) >= 6
+}
+
+type Place = Int where 0 <= it < maps.fair_seeds.size
+
+// Swaps planes on about half the player's routes, of whichever kind each has.
+fn swap_some(edit airways: Airways, edit rng: random.Rng) {
+  for flown, _ in airways.routes(:player) {
+    if rng.below(2) == 0 { continue }
+    for kind in rng.sample(Kind.all, 2) {
+      if airways.swap_planes(:player, flown, kind) { break }
+    }
+  }
+}
+
+test "during swaps, the planner adds as it would after them, and takes off only planes that it has" (
+  place: Place,
+  seed: u16,
+) {
+  set_time_limit(5m)
+  var game = Game.new(maps.fair_seeds[place]), rng = random.new(seed)
+  game.set_autopilot(true)
+  play_until(edit game, 20 * hour + rng.below(3 * hour))
+  var during = copy game.airways
+  during.allow_another_plane()
+  swap_some(edit during, edit rng)
+
+  // No planner has a turn while the airways run by themselves.
+  var after = copy during
+  run_for(edit after, 12 * hour)
+  expect use_spares(during, :player) == use_spares(after, :player)
+
+  for move in rearrange(during, :player) {
+    if move is :remove(kind, from) | :transfer(kind, from, _) {
+      expect during.remove_plane(:player, from, kind)
+    }
+  }
+}
+
+test "the planner waits for a swap's new planes before it moves them, and then moves them" {
+  var airways = small_hub()
+  unwanted = route(38, 39)
+  airways.add_plane(:player, unwanted, :jet)
+  run_for(edit airways, 1)
+  airways.swap_planes(:player, unwanted, :jet)
+  expect airways.routes(:player).get(unwanted) is none
+  expect not rearrange(airways, :player).any(move => takes_from(move) == unwanted)
+
+  run_for(edit airways, 12 * hour)
+  expect rearrange(airways, :player).any(move => takes_from(move) == unwanted)
+}
+
+fn takes_from(move: Move) -> Route? {
+  if move is :remove(_, from) | :transfer(_, from, _) { from } else { none }
 }
