@@ -98,9 +98,10 @@ The brief leaves these open, so they're this world's choices.
 - Until then the swap is **under way,** and the card says what's coming and when. Its planes aren't
   spare, so no order can take them, and it can't be called off. If several swaps of commuters are
   under way on a route, a jet comes as soon as any two have finished.
-- The page's forecasts count a swap that's under way as done. The rival and the autopilot never
-  swap, and go by the planes that a route has at the time. So the autopilot may add to a route
-  that's waiting for its new planes.
+- The page's forecasts and the autopilot count a swap that's under way as done, so the autopilot
+  doesn't make up for planes that are coming. It may still add one that the route deserves anyway,
+  and move the new planes like any others once they've come. The rival goes by the planes that your
+  routes have at the time. Neither ever swaps.
 
 **Only fair maps are dealt**
 
@@ -123,7 +124,8 @@ The brief leaves these open, so they're this world's choices.
   last. A tab saves only when its week has changed, so one that's paused or hidden replaces nothing.
 - If what's saved can't be read, or can't be brought back exactly, as after the rules have changed,
   the first map starts and the page says that the week couldn't be restored. That goes for any week
-  from before there were commuters.
+  from before there were commuters, and may go for an older one in which the autopilot planned
+  during a swap.
 - If the browser won't save, the game goes on, and says so once in that visit. The tab's earlier
   save is dropped, since it's no longer the week that you'd be leaving. Once there's room, the next
   save has the whole week again.
@@ -229,7 +231,7 @@ The brief leaves these open, so they're this world's choices.
   20 minutes for a change are constants that the code shares with the claims. Tests check their
   values.
 - The rules for orders and swaps say what each one does by itself. With the autopilot on, its next
-  turn may change any of your routes, and may undo a swap.
+  turn may change any of your routes.
 - Undelivered planes aren't stored, but are whatever the fleet leaves of the allowance. A test
   compares that with a model that counts them one by one.
 - Even spacing is proved of the turns, and of each flight that's added. The last step, from there
@@ -256,6 +258,7 @@ The brief leaves these open, so they're this world's choices.
 - That a swap is over within twelve hours, at the minute that the card gives, and that its route
   has settled 36 hours after the click. Those are tried on generated orders, and the first two
   against a plain model.
+- That the autopilot uses a spare plane during swaps as it would after them, on generated swaps.
 - That a week with no swap plays as it did before there were swaps. Tests restore two weeks that
   were saved then, and compare a whole week on autopilot with its old fingerprint.
 - That planes wait no longer than even spacing needs, and that one that's on its route already makes

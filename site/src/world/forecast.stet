@@ -120,13 +120,7 @@ pub fn prospects(airways: Airways, airline: Airline, route: Route) -> List<Prosp
 type Baseline { airways: read Airways, outlook: Forecast, routes: Map<Route, Mix>, travelers: F64 }
 
 fn Baseline.new(airways: Airways, airline: Airline) -> Baseline {
-  var routes = airways.routes(airline)
-  for route, awaited in swaps.under_way(airways.market.fleet(airline)) {
-    for kind in Kind.all {
-      routes.get_or_insert(route, Mix {}).add(kind, awaited.planes.count(kind))
-    }
-  }
-
+  routes = routes_after_swaps(airways, airline)
   outlook = Forecast.new(airways, airline)
   Baseline { airways, travelers: outlook.travelers_closely(airways, routes), outlook, routes }
 }
@@ -172,6 +166,18 @@ fn carried_closely(links: [Link], flows: [Flow]) -> F64 {
   }
 
   flows.sum(flow => flow.travelers * room_on_every_leg(flow.path, rooms))
+}
+
+// The planes that each route will have once the swaps that are under way are over.
+pub fn routes_after_swaps(airways: Airways, airline: Airline) -> Map<Route, Mix> {
+  var routes = airways.routes(airline)
+  for route, awaited in swaps.under_way(airways.market.fleet(airline)) {
+    for kind in Kind.all {
+      routes.get_or_insert(route, Mix {}).add(kind, awaited.planes.count(kind))
+    }
+  }
+
+  routes
 }
 
 // The same routes, with more or fewer planes on one of them.

@@ -22,7 +22,15 @@ pub type Move = add(Kind, Route) | remove(Kind, Route) | transfer(Kind, from: Ro
 // Some moves, the network that they'd make, and what the forecast thinks of that.
 data Plan { moves: List<Move> = [], routes: Map<Route, Mix>, worth: F64 }
 
-type Planner { airways: read Airways, outlook: Forecast, today: Plan, shortlist: List<Route> }
+// `today` counts each swap that's under way as done, and `flying` has just the planes that are
+// there.
+type Planner {
+  airways: read Airways,
+  outlook: Forecast,
+  today: Plan,
+  flying: Map<Route, Mix>,
+  shortlist: List<Route>,
+}
 
 // Puts a spare jet to work, or up to two commuters. There are no moves if nothing is spare, or if
 // the best use is a trade that has to wait for planes to land.
@@ -55,7 +63,7 @@ pub fn rearrange(airways: Airways, airline: Airline) -> List<Move> {
 
 fn Planner.new(airways: Airways, airline: Airline) -> Planner {
   outlook = Forecast.new(airways, airline, rivalry: rivalry)
-  routes = airways.routes(airline)
+  routes = forecast.routes_after_swaps(airways, airline)
   tried = candidates(routes).map(route => (route, outlook.with_each_kind(airways, routes, route)))
   var shortlist = Set<Route>()
   for kind in Kind.all {
@@ -64,7 +72,13 @@ fn Planner.new(airways: Airways, airline: Airline) -> Planner {
   }
 
   today = Plan { worth: outlook.travelers(airways, routes), routes }
-  Planner { airways, outlook, today, shortlist: shortlist.into_list() }
+  Planner {
+    airways,
+    outlook,
+    today,
+    flying: airways.routes(airline),
+    shortlist: shortlist.into_list(),
+  }
 }
 
 // Each gives up as much as it puts back.
@@ -81,8 +95,8 @@ fn Planner.rearrangements(self) -> List<Plan> {
   }
 
   // A jet that flies half empty may have a route that one commuter could keep open.
-  swaps =
-    @today.flown_by(:jet).map(route => @after(@after(@today, route, :jet, -1), route, :commuter, 1))
+  swaps = @able_to_lose(@today, :jet)
+    .map(route => @after(@after(@today, route, :jet, -1), route, :commuter, 1))
   if best(swaps) is some(swap) { found.push(@adding(swap, :commuter)) }
 
   found
@@ -97,7 +111,7 @@ fn Planner.adding(self, plan: Plan, kind: Kind) -> Plan {
 
 // The plan, without whichever plane of this kind would be missed least.
 fn Planner.removing(self, plan: Plan, kind: Kind) -> Plan? {
-  best(plan.flown_by(kind).map(route => @after(plan, route, kind, -1)))
+  best(@able_to_lose(plan, kind).map(route => @after(plan, route, kind, -1)))
 }
 
 // `planes` is 1 or -1.
@@ -107,8 +121,13 @@ fn Planner.after(self, plan: Plan, route: Route, kind: Kind, planes: Int) -> Pla
   Plan { moves: plan.moves + [move], worth: @outlook.travelers(@airways, routes), routes }
 }
 
-fn Plan.flown_by(self, kind: Kind) -> List<Route> {
-  @routes.filter((_, planes) => planes.count(kind) > 0).keys()
+// The routes that have a plane of this kind left to take off. A swap's can't be until it has come.
+fn Planner.able_to_lose(self, plan: Plan, kind: Kind) -> List<Route> {
+  @flying
+    .filter(
+      (route, planes) => planes.count(kind) > plan.moves.count(move => move == :remove(kind, route))
+    )
+    .keys()
 }
 
 // How much the plan has to promise, for the planes that it takes off.
