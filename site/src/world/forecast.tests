@@ -173,3 +173,30 @@ test "in real games, the forecasts for swaps are as close to the truth as the ot
   expect found.size == 60 and found.count(error => error.abs() <= 30) >= 50
   expect found.all(error => error.abs() <= 80)
 }
+
+// The travelers that one more plane really brings in the next 24 hours, with the rival at work.
+fn added_in_a_day(game: Game, flown: Route, kind: Kind) -> Int {
+  var usual = copy game, ordered = copy game
+  expect ordered.add_plane(flown, kind)
+  play_until(edit usual, game.airways.now + day)
+  play_until(edit ordered, game.airways.now + day)
+  ordered.score().player - usual.score().player
+}
+
+fn to_festival(game: Game) -> Route { route(0, game.festival else panic("there's no festival")) }
+
+test "an hour before Ulva's festival ends, a jet there promises about what it brings" {
+  var game = Game.new(1)
+  play_until(edit game, day + 23 * hour)
+  expect to_festival(game) == vesper_to(game, "Ulva")
+  expect added_in_a_day(game, to_festival(game), :jet) == 151
+  expect (gain(game.airways, :player, to_festival(game), :jet) - 151).abs() <= 30
+}
+
+test "at 17:00 on the first ten maps, a jet to the festival promises within 75 of what it brings" {
+  set_time_limit(5m)
+  var game = Game.new(maps.fair_seeds[each(0..10)])
+  play_until(edit game, day + 17 * hour)
+  promised = gain(game.airways, :player, to_festival(game), :jet)
+  expect (promised - added_in_a_day(game, to_festival(game), :jet)).abs() <= 75
+}
