@@ -200,3 +200,63 @@ test "at 17:00 on the first ten maps, a jet to the festival promises within 75 o
   promised = gain(game.airways, :player, to_festival(game), :jet)
   expect (promised - added_in_a_day(game, to_festival(game), :jet)).abs() <= 75
 }
+
+// What a change of routes would gain in a day, if travelers went on wishing just as they do now.
+fn steady_gain(airways: Airways, routes: Map<Route, Mix>) -> F64 {
+  outlook = Forecast.new(airways, :player)
+  outlook.travelers_closely(airways, routes)
+    - outlook.travelers_closely(airways, airways.routes(:player))
+}
+
+// A plain model, which goes through the next 24 hours a minute at a time.
+fn gain_by_the_minute(game: Game, routes: Map<Route, Mix>) -> F64 {
+  var ordinary = copy game.airways, total = 0.0
+  ordinary.hold_festival(none)
+  (today, later) = (steady_gain(game.airways, routes), steady_gain(ordinary, routes))
+  now = game.airways.now
+  for minute in now..now + day {
+    total += if minute / day == now / day { today } else { later }
+  }
+
+  total / F64(day)
+}
+
+test "each forecast has a festival for the time that it has left, and none that hasn't begun" {
+  set_time_limit(5m)
+  var game = Game.new(maps.fair_seeds[each(0..3)])
+  game.set_autopilot(true)
+  for time in [day - 1, day, day + 1, day + 9 * hour, 2 * day - 1, 2 * day, 3 * day + 14 * hour] {
+    play_until(edit game, time)
+    routes = game.airways.routes(:player)
+    for chosen in routes.keys() + [route(0, game.festival else 20)] {
+      for told in prospects(game.airways, :player, chosen) {
+        for (shown, ordered) in [
+          (
+            some(gain(game.airways, :player, chosen, told.kind)),
+            changed(copy routes, chosen, told.kind, 1),
+          ),
+          (some(told.adding), changed(copy routes, chosen, told.kind, 1)),
+          (told.removing, changed(copy routes, chosen, told.kind, -1)),
+          (told.swapping, swapped(copy routes, chosen, told.kind)),
+        ] {
+          travelers = shown else continue
+          expect (F64(travelers) - gain_by_the_minute(game, ordered)).abs() < 0.501
+        }
+      }
+    }
+  }
+}
+
+// README.md gives these figures. Early in the day, the rival has yet to answer the festival.
+test "on all the maps, a jet to the festival brings about what it promises, at any time of day" {
+  set_time_limit(5m)
+  (time, within_75, worst) = each((1, 20, 130), (8, 27, 100), (17, 30, 50), (23, 30, 70))
+  found = maps.fair_seeds.map(seed => {
+    var game = Game.new(seed)
+    play_until(edit game, day + time * hour)
+    promised = gain(game.airways, :player, to_festival(game), :jet)
+    (promised - added_in_a_day(game, to_festival(game), :jet)).abs()
+  })
+
+  expect found.count(error => error <= 75) >= within_75 and found.all(error => error <= worst)
+}
