@@ -48,10 +48,25 @@ The brief leaves these open, so they're this world's choices.
 - The clock stops while a dialog is open. A flight that leaves this very minute counts as gone, even
   with the clock stopped, so a plane that's put on the wrong route may fly it once.
 - A running clock shows tens of minutes, and a stopped one shows the exact minute.
-- A **forecast** is one number, and an estimate. Of 60 orders to add or take off that were tried in
-  real games, it was within 30 travelers a day for 53, and out by 75 at worst. Taking a jet off is
-  the largest change and the least sure, and is within 30 about three times in four. Of 60 swaps,
-  it was within 30 for 50, and out by 60 at worst.
+- A **forecast** is one number, and an estimate, for **the next 24 hours.** It counts a festival for
+  the time that it has left, and an ordinary day for the rest. It doesn't foresee a festival that
+  hasn't begun. The rival and the autopilot still judge a festival as if it would last.
+- Of 60 orders to add or take off that were tried in real games, the forecast was within 30
+  travelers a day for 53, and out by 50 at worst. Taking a jet off is the largest change and the
+  least sure, and is within 30 about three times in four. Of 60 swaps, it was within 30 for 50, and
+  out by 56 at worst. Those are against what the routes carry once they've settled, with the rival
+  held still. Half were on a festival's day.
+- **A route to the festival is less sure,** above all early in its day. On each of the 30 maps, a jet
+  was put on the route from home to the festival on day 2, and its forecast was compared with what
+  it added in the next 24 hours, while the rival played on:
+
+  | Ordered at | Within 30 | Within 75 | Most too high | Most too low |
+  |-|-|-|-|-|
+  | 01:00 | 6 | 22 | 126 | 81 |
+  | 08:00 | 11 | 29 | 75 | 97 |
+  | 17:00 | 26 | 30 | 22 | 45 |
+  | 23:00 | 20 | 30 | 12 | 68 |
+
 - A route's figures are the last 24 hours', and the routes that it **feeds** are those still on the
   map. A city's card lists the six places to which you're missing the most of its people. Its rows
   keep their places, so they may not be in order. None is replaced while the pointer is on them, and
@@ -283,7 +298,8 @@ The brief leaves these open, so they're this world's choices.
 - That a whole week is back within five seconds. test/restore_time.mjs times it in Chromium, where
   it usually takes two or three on a small server. A slow phone may need longer.
 - The forecast, which is an estimate. Sixty orders and sixty swaps in real games are played out and
-  compared with it. Its trips are compared with every string of routes, on generated networks.
+  compared with it, as are 120 jets to festivals. Its share of a festival is compared with a plain
+  model, and its trips with every string of routes, on generated networks.
 - The page. Tests open it on a software GPU and look in the picture for the land, day and night,
   cities and their rings, routes, sparks, both kinds of plane, passengers, festivals, the spotlight,
   a route that's being drawn, the ripple of a landing, the dashes of a closing route and the glow.

@@ -11,7 +11,7 @@ const festival_draw = 7.0
 
 // Both lists have an entry for each origin and destination. `daily` is how many travelers to
 // expect, and `running_totals` adds those up, for picking a pair at random.
-pub type Demand { daily: List<F64>, running_totals: List<F64> }
+pub type Demand { pub readonly festival: CityId?, daily: List<F64>, running_totals: List<F64> }
 
 pub fn Demand.new(atlas: Atlas, festival: CityId? = none) -> Demand {
   pulls = List.filled_by(city_count * city_count, pair => {
@@ -26,7 +26,7 @@ pub fn Demand.new(atlas: Atlas, festival: CityId? = none) -> Demand {
   var running_totals = daily
   for pair in 1..daily.size { running_totals[pair] += running_totals[pair - 1] }
 
-  Demand { daily, running_totals }
+  Demand { festival, daily, running_totals }
 }
 
 // Large cities draw more travelers, and far ones fewer. Close neighbors mostly go by road.

@@ -4,6 +4,7 @@ import ../rules/basics { Airline, CityId, Route, city_count, day }
 import ../rules/kinds { Kind, Mix }
 import ../rules/trips { connection, max_legs }
 import ./airways { Airways }
+import ./demand { Demand }
 import ./dispatch
 import ./swaps
 
@@ -33,12 +34,17 @@ data Path { city: CityId, minutes: F64, link: Int, before: Frozen<Path>? }
 // The travelers a day who would take one path, if it had room for them all.
 data Flow { pair: Int, path: Frozen<Path>, travelers: F64 }
 
+// This takes today's demand to last, even if there's a festival.
 pub fn Forecast.new(airways: Airways, airline: Airline, rivalry: F64 = 0.0) -> Forecast {
+  Forecast { ..Forecast.under(airways.demand, airways, airline), rivalry }
+}
+
+fn Forecast.under(demand: Demand, airways: Airways, airline: Airline) -> Forecast {
   var outlook = Forecast {
     pairs: List.filled_by(city_count * city_count, pair => {
       (from, to) = (pair / city_count, pair % city_count)
       Pair {
-        wishes: airways.demand.daily_between(from, to) + airways.demand.daily_between(to, from),
+        wishes: demand.daily_between(from, to) + demand.daily_between(to, from),
         patience: F64(airways.atlas.patience(from, to)),
       }
     }),
@@ -53,7 +59,6 @@ pub fn Forecast.new(airways: Airways, airline: Airline, rivalry: F64 = 0.0) -> F
     pair.threat = Threat { minutes, willing: chance_of_beating(minutes, pair.patience), room }
   }
 
-  outlook.rivalry = rivalry
   outlook
 }
 
@@ -84,8 +89,8 @@ fn carried(links: [Link], flows: [Flow]) -> F64 {
   total
 }
 
-// How many more travelers a day the airline might carry with more or fewer planes of a kind on this
-// route. It's below zero for a loss.
+// How many more travelers the airline might carry in the next 24 hours, with more or fewer planes
+// of a kind on this route. It's below zero for a loss.
 pub fn gain(airways: Airways, airline: Airline, route: Route, kind: Kind, planes: Int = 1) -> Int {
   baseline = Baseline.new(airways, airline)
   baseline.gain(changed(baseline.routes, route, kind, planes))
@@ -115,18 +120,45 @@ pub fn prospects(airways: Airways, airline: Airline, route: Route) -> List<Prosp
   })
 }
 
-// What an order is measured against: the airline's routes once its swaps are over, and the
-// travelers a day that they'd carry.
-type Baseline { airways: read Airways, outlook: Forecast, routes: Map<Route, Mix>, travelers: F64 }
+// What an order is measured against: the airline's routes once its swaps are over, and what they'd
+// carry in the next 24 hours.
+type Baseline { airways: read Airways, routes: Map<Route, Mix>, spells: List<Spell> }
 
+// A share of those hours in which the demand stays the same, and the travelers a day at that rate.
+// Each is forecast by itself, since a festival's crowd can't use the seats that fly after it.
+data Spell { share: F64, outlook: Forecast, travelers: F64 }
+
+fn Spell.new(
+  minutes: Int,
+  take outlook: Forecast,
+  airways: Airways,
+  routes: Map<Route, Mix>,
+) -> Spell {
+  travelers = outlook.travelers_closely(airways, routes)
+  Spell { share: F64(minutes) / F64(day), outlook, travelers }
+}
+
+// A festival ends at midnight, and one that hasn't begun isn't foreseen.
 fn Baseline.new(airways: Airways, airline: Airline) -> Baseline {
   routes = routes_after_swaps(airways, airline)
-  outlook = Forecast.new(airways, airline)
-  Baseline { airways, travelers: outlook.travelers_closely(airways, routes), outlook, routes }
+  after_festival = if airways.demand.festival is none { 0 } else { airways.now % day }
+  var spells: List<Spell> = [
+    Spell(day - after_festival, Forecast.new(airways, airline), airways, routes),
+  ]
+  if after_festival > 0 {
+    ordinary = Forecast.under(Demand.new(airways.atlas), airways, airline)
+    spells.push(Spell(after_festival, ordinary, airways, routes))
+  }
+
+  Baseline { airways, routes, spells }
 }
 
 fn Baseline.gain(self, routes: Map<Route, Mix>) -> Int {
-  (@outlook.travelers_closely(@airways, routes) - @travelers).round().to_int_clamped()
+  change = @spells.sum(spell => {
+    spell.share * (spell.outlook.travelers_closely(@airways, routes) - spell.travelers)
+  })
+
+  change.round().to_int_clamped()
 }
 
 // This is nearer the truth than `travelers`, but too slow for the planners. Those who find the

@@ -60,11 +60,20 @@ test "a commuter promises nearly as much as a jet to a small city, and much less
 }
 
 // The player's travelers a day, once the routes have had a day to settle. Nobody moves a plane.
-fn really_carried(take airways: Airways) -> Int {
+fn steadily_carried(take airways: Airways) -> Int {
   run_for(edit airways, day)
   before = airways.market.tally.with_player
   run_for(edit airways, 2 * day)
   (airways.market.tally.with_player - before) / 2
+}
+
+// The same, with any festival counted only for the time that it has left.
+fn really_carried(take airways: Airways) -> Int {
+  if airways.demand.festival is none { return steadily_carried(airways) }
+  left = day - airways.now % day
+  festive = steadily_carried(airways)
+  airways.hold_festival(none)
+  (festive * left + steadily_carried(airways) * (day - left)) / day
 }
 
 // How far out the forecast is for opening a spoke, and for adding to a route and taking from one,
@@ -247,10 +256,10 @@ test "each forecast has a festival for the time that it has left, and none that 
   }
 }
 
-// README.md gives these figures. Early in the day, the rival has yet to answer the festival.
+// README.md gives these figures.
 test "on all the maps, a jet to the festival brings about what it promises, at any time of day" {
   set_time_limit(5m)
-  (time, within_75, worst) = each((1, 20, 130), (8, 27, 100), (17, 30, 50), (23, 30, 70))
+  (time, within_75, worst) = each((1, 22, 126), (8, 29, 97), (17, 30, 45), (23, 30, 68))
   found = maps.fair_seeds.map(seed => {
     var game = Game.new(seed)
     play_until(edit game, day + time * hour)
