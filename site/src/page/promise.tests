@@ -1,6 +1,6 @@
 import test_tabs { BrowserTab, css, wait }
-import ../rules/basics { day, hour }
-import ../world/game { Game, play_until, vesper_to }
+import ../rules/basics { hour }
+import ../world/game { Game, vesper_to }
 import ./cards { find_city }
 import ./looking { open_map, place_of, point_at }
 import ./scoreboard { open_paused }
@@ -55,4 +55,46 @@ test "a drag that's held over Ulva through midnight comes to promise the festiva
   tab.press("p")
   wait(2s)
   expect promised(tab.texts(css(".sketch span"))[0]) > 200
+}
+
+// The forecasts that the game gives as it stands, in the order that the page shows them.
+fn forecasts(game: Game, is_list: Bool) -> List<Int> {
+  if not is_list {
+    told = forecast.prospects(game.airways, :player, vesper_to(game, "Alder"))
+    return told.map(each => each.adding)
+  }
+
+  names = game.airways.atlas.cities[1..].map(city => city.name).sorted()
+  names.map(name => max(0, forecast.gain(game.airways, :player, vesper_to(game, name), :jet)))
+}
+
+fn on_show(tab: BrowserTab, is_list: Bool) -> List<Int> {
+  if is_list { return listed(tab).values() }
+  tab.texts(css(".order:last-child b")).map(text => text.cut(' ').1?.to_int() else 0)
+}
+
+// The autopilot, the rival and a festival change the forecasts, most of them at each hour.
+test "while the clock runs, each forecast on show is one that was true in the last two seconds" {
+  set_time_limit(480s)
+  is_list = each(true, false)
+  tab = open_paused()
+  tab.click("Autopilot")
+  if is_list { find_city(tab, "Vesper") } else { tab.click("Vesper – Alder") }
+  tab.click("Normal speed")
+  if is_list { tab.click(field) }
+
+  // There are 15 minutes in each second.
+  var game = Game.new(1), history = List<List<Int>>()
+  game.set_autopilot(true)
+  for second in 1..=30 {
+    wait(1s)
+    while game.airways.now <= 19 * hour + 15 * second {
+      history.push(forecasts(game, is_list))
+      game.step()
+    }
+
+    (recent, shown) = (history[max(0, history.size - 31)..], on_show(tab, is_list))
+    expect shown.size == history[0].size
+    for row, travelers in shown { expect recent.any(told => told[row] == travelers) }
+  }
 }
