@@ -50,7 +50,9 @@ The brief leaves these open, so they're this world's choices.
 - A running clock shows tens of minutes, and a stopped one shows the exact minute.
 - A **forecast** is one number, and an estimate, for **the next 24 hours.** It counts a festival for
   the time that it has left, and an ordinary day for the rest. It doesn't foresee a festival that
-  hasn't begun. The rival and the autopilot still judge a festival as if it would last.
+  hasn't begun. The rival and the autopilot judge a festival as if it would last.
+- A forecast that's on show is **never more than two seconds old,** even in an open list or on a drag
+  that's held still.
 - Of 60 orders to add or take off that were tried in real games, the forecast was within 30
   travelers a day for 53, and out by 50 at worst. Taking a jet off is the largest change and the
   least sure, and is within 30 about three times in four. Of 60 swaps, it was within 30 for 50, and
@@ -258,8 +260,8 @@ The brief leaves these open, so they're this world's choices.
   isn't proved. It's **checked at each restore,** against a 32-bit fingerprint of the week that was
   saved. That a good week is never refused is only tested.
 - The proofs end at `Game`, `Traffic.of`, `saved_week` and `maps`. Nothing is proved of the page,
-  which calls them, keeps copies of their figures for up to 300 ms, decides when to save, and
-  replaces the whole game for a new map or a restored week.
+  which calls them, keeps copies of their figures for up to 300 ms and of a forecast for a second
+  and a half, decides when to save, and replaces the whole game for a new map or a restored week.
 - Most claims are about calls that return. About a quarter of the guards, such as those on an index
   or an overflow, are **checked at run time,** and so are a few panics for what can't happen.
   So it isn't proved that the game never stops on one.
@@ -293,6 +295,8 @@ The brief leaves these open, so they're this world's choices.
 - That a restored week is the same in every plane, seat and journey, and goes on the same, on
   generated maps and orders. A test also fails when a change to the rules alters the first map's
   week on autopilot, until `saved_week.current_rules` is changed, which turns away older saves.
+- The age of the forecasts on show, in a city's list, on a route's card and on a drag. That the game
+  stays smooth with the whole list open was only timed by hand, in Chromium.
 - That the mouse leaves the keys alone, at each stop of Tab on each kind of card.
 - Reloads, two tabs, nonsense in the storage and a full one, on the page itself.
 - That a whole week is back within five seconds. test/restore_time.mjs times it in Chromium, where

@@ -1,17 +1,50 @@
 // What the forecast says of one more plane, of the kind that the player has chosen.
-import ../rules/basics { Route }
+import ../rules/basics { Route, city_count }
 import ../rules/kinds { Kind }
-import ../world/forecast
+import ../world/forecast { Baseline }
 import ./session
 import ./words
+
+// A forecast is made this often, from a baseline that's as old as the page's other figures.
+// Together that has to be under two seconds.
+const interval = 1200ms
+
+// All the forecasts on show share this, which is most of the work of making one. It comes with the
+// edition of the figures that it's for.
+var shared: (Int, Baseline)? = none
+
+fn latest_gain(route: Route, kind: Kind) -> Int {
+  if @shared is some((edition, baseline)) and edition == session.edition {
+    return baseline.adding(route, kind)
+  }
+
+  baseline = Baseline.new(session.game.airways, :player)
+  @shared = (session.edition, baseline)
+  baseline.adding(route, kind)
+}
 
 pub view Promise(route: Route) {
   <Estimate key={(route, session.chosen_kind)} route={route} kind={session.chosen_kind}/>
 }
 
-// The game changes at every frame, so the forecast is made just once, as this appears.
 view Estimate(route: Route, kind: Kind) {
-  var travelers = forecast.gain(session.game.airways, :player, route, kind)
+  var travelers: Int? = none
 
-  {words.promise(@travelers, kind)}
+  // The routes from one city each have a moment of their own in the interval, since to work out a
+  // whole list at once would stall the page.
+  task keep_fresh {
+    var due = Clock.monotonic() + interval * ((route.low + route.high) % city_count) / city_count
+    var edition: Int? = none
+    loop {
+      if replace(edit edition, session.edition) != session.edition {
+        @travelers = latest_gain(route, kind)
+      }
+
+      now = Clock.monotonic()
+      while due <= now { due += interval }
+      await sleep(due - now)
+    }
+  }
+
+  if @travelers is some(gain) { {words.promise(gain, kind)} }
 }

@@ -4,6 +4,7 @@ import ../rules/basics { Airline, CityId, Route, city_count, day }
 import ../rules/kinds { Kind, Mix }
 import ../rules/trips { connection, max_legs }
 import ./airways { Airways }
+import ./atlas { Atlas }
 import ./demand { Demand }
 import ./dispatch
 import ./swaps
@@ -50,7 +51,7 @@ fn Forecast.under(demand: Demand, airways: Airways, airline: Airline) -> Forecas
     }),
   }
 
-  links = links_of(airways, airways.routes(airline.other()))
+  links = links_of(airways.atlas, airways.routes(airline.other()))
   flows = outlook.flows(links)
   rooms = room_on_links(links, flows)
   for flow in flows {
@@ -64,7 +65,7 @@ fn Forecast.under(demand: Demand, airways: Airways, airline: Airline) -> Forecas
 
 // `routes` says which planes fly each.
 pub fn Forecast.travelers(self, airways: Airways, routes: Map<Route, Mix>) -> F64 {
-  links = links_of(airways, routes)
+  links = links_of(airways.atlas, routes)
   carried(links, @flows(links))
 }
 
@@ -76,7 +77,7 @@ pub fn Forecast.with_each_kind(
   routes: Map<Route, Mix>,
   route: Route,
 ) -> List<F64> {
-  networks = Kind.all.map(kind => links_of(airways, changed(copy routes, route, kind, 1)))
+  networks = Kind.all.map(kind => links_of(airways.atlas, changed(copy routes, route, kind, 1)))
   flows = @flows(networks[0])
   networks.map(links => carried(links, flows))
 }
@@ -92,8 +93,7 @@ fn carried(links: [Link], flows: [Flow]) -> F64 {
 // How many more travelers the airline might carry in the next 24 hours, with more or fewer planes
 // of a kind on this route. It's below zero for a loss.
 pub fn gain(airways: Airways, airline: Airline, route: Route, kind: Kind, planes: Int = 1) -> Int {
-  baseline = Baseline.new(airways, airline)
-  baseline.gain(changed(baseline.routes, route, kind, planes))
+  Baseline.new(airways, airline).adding(route, kind, planes: planes)
 }
 
 // The gain from adding a plane of this kind to a route, from taking one off, and from swapping this
@@ -122,7 +122,7 @@ pub fn prospects(airways: Airways, airline: Airline, route: Route) -> List<Prosp
 
 // What an order is measured against: the airline's routes once its swaps are over, and what they'd
 // carry in the next 24 hours.
-type Baseline { airways: read Airways, routes: Map<Route, Mix>, spells: List<Spell> }
+pub type Baseline { atlas: Atlas, routes: Map<Route, Mix>, spells: List<Spell> }
 
 // A share of those hours in which the demand stays the same, and the travelers a day at that rate.
 // Each is forecast by itself, since a festival's crowd can't use the seats that fly after it.
@@ -131,31 +131,35 @@ data Spell { share: F64, outlook: Forecast, travelers: F64 }
 fn Spell.new(
   minutes: Int,
   take outlook: Forecast,
-  airways: Airways,
+  atlas: Atlas,
   routes: Map<Route, Mix>,
 ) -> Spell {
-  travelers = outlook.travelers_closely(airways, routes)
+  travelers = outlook.travelers_closely(atlas, routes)
   Spell { share: F64(minutes) / F64(day), outlook, travelers }
 }
 
 // A festival ends at midnight, and one that hasn't begun isn't foreseen.
-fn Baseline.new(airways: Airways, airline: Airline) -> Baseline {
+pub fn Baseline.new(airways: Airways, airline: Airline) -> Baseline {
   routes = routes_after_swaps(airways, airline)
   after_festival = if airways.demand.festival is none { 0 } else { airways.now % day }
   var spells: List<Spell> = [
-    Spell(day - after_festival, Forecast.new(airways, airline), airways, routes),
+    Spell(day - after_festival, Forecast.new(airways, airline), airways.atlas, routes),
   ]
   if after_festival > 0 {
     ordinary = Forecast.under(Demand.new(airways.atlas), airways, airline)
-    spells.push(Spell(after_festival, ordinary, airways, routes))
+    spells.push(Spell(after_festival, ordinary, airways.atlas, routes))
   }
 
-  Baseline { airways, routes, spells }
+  Baseline { atlas: airways.atlas, routes, spells }
+}
+
+pub fn Baseline.adding(self, route: Route, kind: Kind, planes: Int = 1) -> Int {
+  @gain(changed(copy @routes, route, kind, planes))
 }
 
 fn Baseline.gain(self, routes: Map<Route, Mix>) -> Int {
   change = @spells.sum(spell => {
-    spell.share * (spell.outlook.travelers_closely(@airways, routes) - spell.travelers)
+    spell.share * (spell.outlook.travelers_closely(@atlas, routes) - spell.travelers)
   })
 
   change.round().to_int_clamped()
@@ -163,8 +167,8 @@ fn Baseline.gain(self, routes: Map<Route, Mix>) -> Int {
 
 // This is nearer the truth than `travelers`, but too slow for the planners. Those who find the
 // quickest way full try another, as when a commuter opens a shortcut that's too small for them all.
-fn Forecast.travelers_closely(self, airways: Airways, routes: Map<Route, Mix>) -> F64 {
-  links = links_of(airways, routes)
+fn Forecast.travelers_closely(self, atlas: Atlas, routes: Map<Route, Mix>) -> F64 {
+  links = links_of(atlas, routes)
   quickest = @flows(links)
   rooms = room_on_links(links, quickest)
   crowded = List.filled_by(links.size, id => Link {
@@ -230,11 +234,11 @@ fn swapped(take routes: Map<Route, Mix>, route: Route, kind: Kind) -> Map<Route,
   changed(with_both, route, kind, -kind.per_trade())
 }
 
-fn links_of(airways: Airways, routes: Map<Route, Mix>) -> List<Link> {
+fn links_of(atlas: Atlas, routes: Map<Route, Mix>) -> List<Link> {
   routes.map((route, planes) => {
-    round_trip = F64(dispatch.round_trip(airways.atlas, route))
+    round_trip = F64(dispatch.round_trip(atlas, route))
     interval = round_trip / F64(planes.total())
-    flying = airways.atlas.flight_minutes(route.low, route.high)
+    flying = atlas.flight_minutes(route.low, route.high)
     Link {
       route,
       minutes: F64(flying) + interval / 2.0,

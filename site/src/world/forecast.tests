@@ -213,8 +213,8 @@ test "at 17:00 on the first ten maps, a jet to the festival promises within 75 o
 // What a change of routes would gain in a day, if travelers went on wishing just as they do now.
 fn steady_gain(airways: Airways, routes: Map<Route, Mix>) -> F64 {
   outlook = Forecast.new(airways, :player)
-  outlook.travelers_closely(airways, routes)
-    - outlook.travelers_closely(airways, airways.routes(:player))
+  outlook.travelers_closely(airways.atlas, routes)
+    - outlook.travelers_closely(airways.atlas, airways.routes(:player))
 }
 
 // A plain model, which goes through the next 24 hours a minute at a time.
