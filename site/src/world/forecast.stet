@@ -17,7 +17,10 @@ const full_link_minutes = 400.0
 pub type Forecast { pairs: List<Pair>, rivalry: F64 = 0.0 }
 
 // `wishes` is for a day, both ways. `threat` is the other airline's offer.
-data Pair { wishes: F64, patience: F64, threat: Threat? = none }
+data Pair { wishes: F64, patience: F64, threat: Threat? = none, usual: Takers? = none }
+
+// The travelers a day who would take a trip of this length.
+data Takers { minutes: F64, travelers: F64 }
 
 // `willing` is the share of travelers for whom it's quick enough, and `room` is the share of those
 // that find a seat on it.
@@ -66,7 +69,8 @@ fn Forecast.under(demand: Demand, airways: Airways, airline: Airline) -> Forecas
 // `routes` says which planes fly each.
 pub fn Forecast.travelers(self, airways: Airways, routes: Map<Route, Mix>) -> F64 {
   links = links_of(airways.atlas, routes)
-  carried(links, @flows(links))
+  flows = @flows(links)
+  carried(flows, room_on_links(links, flows))
 }
 
 // The same with one more plane on the route, for each kind in turn. They'd keep the same timetable,
@@ -79,11 +83,18 @@ pub fn Forecast.with_each_kind(
 ) -> List<F64> {
   networks = Kind.all.map(kind => links_of(airways.atlas, changed(copy routes, route, kind, 1)))
   flows = @flows(networks[0])
-  networks.map(links => carried(links, flows))
+  wanted = wanted_on_links(networks[0], flows)
+  networks.map(links => carried(flows, rooms_for(links, wanted)))
 }
 
-fn carried(links: [Link], flows: [Flow]) -> F64 {
-  rooms = room_on_links(links, flows)
+// Networks that are much like this one will be forecast more quickly, with the same results.
+pub fn Forecast.prepare_for(edit self, airways: Airways, routes: Map<Route, Mix>) {
+  for flow in @flows(links_of(airways.atlas, routes)) {
+    @pairs[flow.pair].usual = Takers { minutes: flow.path.minutes, travelers: flow.travelers }
+  }
+}
+
+fn carried(flows: [Flow], rooms: [F64]) -> F64 {
   var total = 0.0
   for flow in flows { total += flow.travelers * room_on(flow.path, rooms) }
 
@@ -128,12 +139,7 @@ pub type Baseline { atlas: Atlas, routes: Map<Route, Mix>, spells: List<Spell> }
 // Each is forecast by itself, since a festival's crowd can't use the seats that fly after it.
 data Spell { share: F64, outlook: Forecast, travelers: F64 }
 
-fn Spell.new(
-  minutes: Int,
-  take outlook: Forecast,
-  atlas: Atlas,
-  routes: Map<Route, Mix>,
-) -> Spell {
+fn Spell.new(minutes: Int, take outlook: Forecast, atlas: Atlas, routes: Map<Route, Mix>) -> Spell {
   travelers = outlook.travelers_closely(atlas, routes)
   Spell { share: F64(minutes) / F64(day), outlook, travelers }
 }
@@ -297,7 +303,8 @@ fn paths_from(origin: CityId, gates: [List<Gate>]) -> List<Frozen<Path>?> {
 // A trip loses those for whom it's too slow, and those who find a quicker seat with the other
 // airline.
 fn Forecast.takers(self, pair: Int, minutes: F64) -> F64 {
-  Pair { wishes, patience, threat } = @pairs[pair]
+  Pair { wishes, patience, threat, usual } = @pairs[pair]
+  if usual is some(known) and known.minutes == minutes { return known.travelers }
   willing = chance_of_beating(minutes, patience)
   other = threat else return wishes * willing
   beaten = chance_of_beating(other.minutes, min(minutes, patience))
@@ -313,9 +320,17 @@ fn chance_of_beating(minutes: F64, other: F64) -> F64 {
 }
 
 fn room_on_links(links: [Link], flows: [Flow]) -> List<F64> {
+  rooms_for(links, wanted_on_links(links, flows))
+}
+
+fn wanted_on_links(links: [Link], flows: [Flow]) -> List<F64> {
   var wanted = List.filled(links.size, 0.0)
   for flow in flows { add_along(edit wanted, flow.path, flow.travelers) }
 
+  wanted
+}
+
+fn rooms_for(links: [Link], wanted: [F64]) -> List<F64> {
   List.filled_by(links.size, id => links[id].room_for(wanted[id]))
 }
 

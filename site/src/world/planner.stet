@@ -62,8 +62,9 @@ pub fn rearrange(airways: Airways, airline: Airline) -> List<Move> {
 }
 
 fn Planner.new(airways: Airways, airline: Airline) -> Planner {
-  outlook = Forecast.new(airways, airline, rivalry: rivalry)
   routes = forecast.routes_after_swaps(airways, airline)
+  var outlook = Forecast.new(airways, airline, rivalry: rivalry)
+  outlook.prepare_for(airways, routes)
   tried = candidates(routes).map(route => (route, outlook.with_each_kind(airways, routes, route)))
   var shortlist = Set<Route>()
   for kind in Kind.all {
