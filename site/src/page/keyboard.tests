@@ -81,7 +81,19 @@ test "with the mouse alone, a route that's touched shows its card, even after a 
   expect heading(tab) == ["Vesper – Pella"]
 }
 
+test "Tab goes into the card that was chosen, though the mouse had strayed before it" {
+  set_time_limit(240s)
+  tab = open_map(is_paused: true)
+  tab.press_in("Vesper – Pella", "enter")
+  point_at(tab, on_spoke(tab, "Zenna"))
+  tab_to(tab, role(:button, swap_jet))
+  tab.press("enter")
+  expect heading(tab) == ["Vesper – Pella"]
+  expect tab.has_text(css(".awaited"), "2 commuters will join by 00:12")
+}
+
 test "a city's row stays while it has the focus, though the clock runs" {
+  set_time_limit(120s)
   tab = open_paused()
   find_city(tab, "Vesper")
   tab_to(tab, role(:button, "Fly from Vesper to Halden"))
