@@ -75,8 +75,9 @@ The brief leaves these open, so they're this world's choices.
   nor is one that has the focus.
 - **The keys come before the mouse.** While you're in a field, or on a control that you reached by
   keys, moving the mouse leaves the panel, your typing and your place as they are. The map itself is
-  such a control, if you tabbed to it. A click or a drag on the map takes over. A card that you go
-  into stays open as if you had clicked it, and no typing or focus passes from one card to the next.
+  such a control, if you tabbed to it. A click or a drag on the map takes over. Tab brings back the
+  card that you chose, if the mouse is touching another. A card that you go into stays open as if
+  you had clicked it, and no typing or focus passes from one card to the next.
 - The map zooms out again when its frame changes size.
 
 **Jets and commuters**

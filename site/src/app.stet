@@ -2,6 +2,7 @@
 import widgets/dialog
 import widgets/toasts
 import widgets/tooltips
+import ./page/attention
 import ./page/help { Help }
 import ./page/keyboard
 import ./page/map { Chart }
@@ -14,6 +15,7 @@ view Page() {
     class="dark"
     on.keydown={
       keyboard.hear_key(event)
+      attention.hear_key(event)
       help.hear_key(event)
     }
     on.pointerdown={keyboard.hear_press()}
