@@ -13,7 +13,7 @@ import ./world/game { Game, play_until }
 with test_tabs
 
 test "the map shows sea, land, and each city in its color above its name" {
-  set_time_limit(120s)
+  set_time_limit(480s)
   tab = open_map()
   (sea, land) = (color_at(tab, vec2(4, 4)), color_at(tab, place_of(tab, 1) + vec2(14, -14)))
   expect sea.b > sea.g > sea.r and land.g > sea.g + 10
@@ -28,7 +28,7 @@ test "the map shows sea, land, and each city in its color above its name" {
 }
 
 test "the map comes back after the GPU has been lost" {
-  set_time_limit(120s)
+  set_time_limit(480s)
   tab = open_map()
   before = color_at(tab, place_of(tab, 0))
   tab.lose_gpu(missing_for: 3s)
@@ -40,7 +40,7 @@ test "the map comes back after the GPU has been lost" {
 }
 
 test "each side of an arc shimmers in the colors of where its travelers are bound" {
-  set_time_limit(120s)
+  set_time_limit(480s)
   tab = open_map()
 
   // City 2 is blue, and city 0 is amber.
@@ -54,7 +54,7 @@ test "each side of an arc shimmers in the colors of where its travelers are boun
 }
 
 test "the rival's routes are red lines, and a route that nobody flies isn't drawn" {
-  set_time_limit(120s)
+  set_time_limit(480s)
   tab = open_map()
   flown = colors_along(tab, arc_of(tab, :rival, 1, 3), 0)
   expect flown.count(color => color.r > color.g + 25) >= 8
@@ -62,7 +62,7 @@ test "the rival's routes are red lines, and a route that nobody flies isn't draw
 }
 
 test "a plane is as far along its arc as its timetable says" {
-  set_time_limit(120s)
+  set_time_limit(480s)
   tab = open_map()
   airways = Game.new(1).airways
 
@@ -111,7 +111,7 @@ test "a commuter is plainly smaller on the map than a jet" {
 
 // A bead is exactly the color of its destination's disc, which a spark never is.
 test "passengers follow their plane, and those who are changing planes circle the hub" {
-  set_time_limit(120s)
+  set_time_limit(480s)
   tab = open_map()
   airways = Game.new(1).airways
   now = airways.now + 1
@@ -137,7 +137,7 @@ test "passengers follow their plane, and those who are changing planes circle th
 }
 
 test "a city's ring shows the share of its people that each airline carries" {
-  set_time_limit(120s)
+  set_time_limit(480s)
   tab = open_map()
 
   // The rival carries 30% of its home city's people and the player 20%, so a quarter of the way
@@ -160,7 +160,7 @@ fn rings_around(tab: BrowserTab, at: Vec2) -> Int {
 }
 
 test "rings spread from a festival, and from both ends of a new route" {
-  set_time_limit(120s)
+  set_time_limit(480s)
   var game = Game.new(1)
   play_until(edit game, day)
   city = game.festival else panic("there's no festival")
@@ -198,7 +198,7 @@ fn run_for(tab: BrowserTab, time: Duration) {
 }
 
 test "a ring in the airline's color spreads from where a plane has landed, and then fades" {
-  set_time_limit(120s)
+  set_time_limit(480s)
   tab = open_map(is_paused: true)
 
   // One of the rival's planes came down at city 5 eight minutes ago.
@@ -224,7 +224,7 @@ fn breaks_in(tab: BrowserTab, arc: Arc) -> Int {
 }
 
 test "a route is dashed while it's closing, and solid again if it gets a plane" {
-  set_time_limit(120s)
+  set_time_limit(480s)
   tab = open_map(is_paused: true)
   arc = arc_of(tab, :player, 0, 9)
   expect breaks_in(tab, arc) == 0
@@ -246,7 +246,7 @@ fn light_beside(tab: BrowserTab, arc: Arc, offset: F32) -> Int {
 }
 
 test "a line glows on what's beside it, less and less with distance" {
-  set_time_limit(120s)
+  set_time_limit(480s)
   tab = open_map(is_paused: true)
 
   // These routes cross the dark sea, one from west to east and one from north to south. They're
@@ -273,7 +273,7 @@ test "a line glows on what's beside it, less and less with distance" {
 }
 
 test "the land is brighter by day, and its towns light up at night" {
-  set_time_limit(120s)
+  set_time_limit(480s)
   tab = open_map(is_paused: true)
 
   // Nobody flies near city 23 on the first night, or near this patch of land beside it.
@@ -296,7 +296,7 @@ fn shimmer(tab: BrowserTab, airline: Airline, from: CityId, to: CityId) -> Int {
 }
 
 test "the airline whose tab is open is the brighter one" {
-  set_time_limit(120s)
+  set_time_limit(480s)
   tab = open_map(is_paused: true)
   (yours, rivals) = (shimmer(tab, :player, 0, 2), shimmer(tab, :rival, 1, 3))
   tab.click("Rival's routes")

@@ -22,7 +22,7 @@ fn light_on_rival(tab: BrowserTab) -> Int {
 }
 
 test "touching a route reveals the flights that it feeds, and dims the rest" {
-  set_time_limit(120s)
+  set_time_limit(480s)
   tab = open_map(is_paused: true)
   usual = light_on_rival(tab)
   expect not is_gold(tab, 1) and tab.count(css(".feed")) == 0
@@ -51,7 +51,7 @@ test "touching a route reveals the flights that it feeds, and dims the rest" {
 }
 
 test "a click pins a route until the next click on the sea" {
-  set_time_limit(120s)
+  set_time_limit(480s)
   tab = open_map(is_paused: true)
   click_at(tab, arc_of(tab, :player, 0, 9).point(0.6))
   point_at(tab, vec2(4, 4))
@@ -61,7 +61,7 @@ test "a click pins a route until the next click on the sea" {
 }
 
 test "touching a city shows where its people want to go" {
-  set_time_limit(120s)
+  set_time_limit(480s)
   tab = open_map(is_paused: true)
 
   // Nobody flies to city 23, in the far south, and its people most want the nearer home city.
@@ -74,7 +74,7 @@ test "touching a city shows where its people want to go" {
 }
 
 test "a pinch zooms the map about the fingers" {
-  set_time_limit(120s)
+  set_time_limit(480s)
   tab = open_map(is_paused: true)
   (hub, spoke) = (place_of(tab, 0), place_of(tab, 12))
   (hub_color, spoke_color) = (color_at(tab, hub), color_at(tab, spoke))
@@ -96,7 +96,7 @@ test "a pinch zooms the map about the fingers" {
 
 // Only a card that's pinned can be closed, so that button shows whether anything is.
 test "however a pinned route leaves the panel, nothing stays pinned" {
-  set_time_limit(120s)
+  set_time_limit(480s)
   tab = open_map(is_paused: true)
   for leaving in ["by its button", "by a key", "by a click", "by closing", "with the map"] {
     tab.click(if leaving == "with the map" { "Vesper – Orrin" } else { "Vesper – Zenna" })

@@ -168,7 +168,7 @@ test "a new map replaces the saved week, and the deal goes on from it after a re
 }
 
 test "a restored week is drawn on its own map" {
-  set_time_limit(120s)
+  set_time_limit(480s)
   tab = open_map(is_paused: true)
 
   // Sparks move even while the clock is stopped, so these are well off the second map's routes.

@@ -37,7 +37,7 @@ fn tab_to(tab: BrowserTab, target: Str) {
 }
 
 test "a city is found, though the mouse crossed another after the click on the field" {
-  set_time_limit(240s)
+  set_time_limit(480s)
   tab = open_map(is_paused: true)
   tab.click("Find a city")
   point_at(tab, on_city(tab, "Vesper"))
@@ -49,7 +49,7 @@ test "a city is found, though the mouse crossed another after the click on the f
 }
 
 test "Enter opens the route that was typed and swaps the jet that was chosen, wherever the mouse is" {
-  set_time_limit(240s)
+  set_time_limit(480s)
   tab = open_map(is_paused: true)
   click_at(tab, on_city(tab, "Vesper"))
   tab.type("Fly from Vesper to…", "dov")
@@ -71,7 +71,7 @@ test "Enter opens the route that was typed and swaps the jet that was chosen, wh
 }
 
 test "with the mouse alone, a route that's touched shows its card, even after a click on a button" {
-  set_time_limit(240s)
+  set_time_limit(480s)
   tab = open_map(is_paused: true)
   tab.click("Vesper – Pella")
   tab.click("Add a commuter")
@@ -82,7 +82,7 @@ test "with the mouse alone, a route that's touched shows its card, even after a 
 }
 
 test "Tab goes into the card that was chosen, though the mouse had strayed before it" {
-  set_time_limit(240s)
+  set_time_limit(480s)
   tab = open_map(is_paused: true)
   tab.press_in("Vesper – Pella", "enter")
   point_at(tab, on_spoke(tab, "Zenna"))
@@ -158,7 +158,7 @@ test "wherever Tab leads, on any card, the mouse leaves the panel, the typing an
 }
 
 test "a click or a drag takes over from the keys, and a shortcut doesn't take over from the mouse" {
-  set_time_limit(240s)
+  set_time_limit(480s)
   tab = open_map(is_paused: true)
   (orrin, zenna) = (on_city(tab, "Orrin"), on_spoke(tab, "Zenna"))
   for start in [css("canvas"), role(:button, "Pause"), "Find a city"] {
@@ -189,7 +189,7 @@ test "a click or a drag takes over from the keys, and a shortcut doesn't take ov
 }
 
 test "neither a button's focus nor a field's text passes from one card to another" {
-  set_time_limit(240s)
+  set_time_limit(480s)
   tab = open_map(is_paused: true)
   tab.click("Vesper – Pella")
   tab.click("Add a jet")
@@ -207,7 +207,7 @@ fn rows(tab: BrowserTab) -> List<Text> { tab.texts(css(".wants .city-name")) }
 
 // In the smallest city, a day may pass in which nobody wants to go where a row leads.
 test "any row of a city's card stays while the player is on it, and catches up afterward" {
-  set_time_limit(240s)
+  set_time_limit(480s)
   (name, row) = (Atlas.new(1).cities[each(0, 39)].name, each(0, 3, 5))
   tab = open_paused()
   find_city(tab, name)

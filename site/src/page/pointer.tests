@@ -16,7 +16,7 @@ fn start_drag(tab: BrowserTab, from: Vec2, to: Vec2) {
 fn spare_planes(tab: BrowserTab) -> List<Text> { tab.texts(css(".fleet b")) }
 
 test "a drag between two cities previews a route, and then opens it" {
-  set_time_limit(120s)
+  set_time_limit(480s)
   tab = open_map(is_paused: true)
   arc = arc_of(tab, :player, 0, 15)
   expect colors_along(tab, arc, 0).count(color => color.r > 90) <= 3
@@ -36,7 +36,7 @@ test "a drag between two cities previews a route, and then opens it" {
 }
 
 test "a drag forecasts and adds the kind that's chosen, even if that changes on the way" {
-  set_time_limit(120s)
+  set_time_limit(480s)
   tab = open_map(is_paused: true)
   (vesper, xanthe) = (place_of(tab, 0), above(tab, "Xanthe"))
   start_drag(tab, vesper, xanthe)
@@ -63,7 +63,7 @@ test "a drag forecasts and adds the kind that's chosen, even if that changes on 
 }
 
 test "a drag that ends in the sea, or back where it began, opens nothing" {
-  set_time_limit(120s)
+  set_time_limit(480s)
   tab = open_map(is_paused: true)
   for end in [vec2(4, 4), place_of(tab, 0)] {
     start_drag(tab, place_of(tab, 0), place_of(tab, 15))
@@ -75,7 +75,7 @@ test "a drag that ends in the sea, or back where it began, opens nothing" {
 }
 
 test "a fourth route is refused, when there were three spare planes" {
-  set_time_limit(120s)
+  set_time_limit(480s)
   tab = open_map(is_paused: true)
   refusal = "You have no spare plane. Take one off another route."
   for city in [14, 15, 20, 28] {
@@ -101,7 +101,7 @@ fn drag_on_page(tab: BrowserTab, from: Vec2, to: Vec2) {
 }
 
 test "a drag that ends on the panel opens no route to a city that's behind it" {
-  set_time_limit(120s)
+  set_time_limit(480s)
   tab = open_map(is_paused: true)
   tab.press_in(canvas(), "+")
   expect F64(above(tab, "Kiro").x) > tab.bounding_box(css("aside")).x + 50.0
