@@ -51,16 +51,16 @@ The brief leaves these open, so they're this world's choices.
 - A **forecast** is one number, and an estimate, for **the next 24 hours.** It counts a festival for
   the time that it has left, and an ordinary day for the rest. It doesn't foresee a festival that
   hasn't begun. The rival and the autopilot judge a festival as if it would last.
-- A forecast that's on show is **never more than two seconds old,** even in an open list or on a drag
-  that's held still.
+- A forecast that's on show is **never more than two seconds old,** even in an open list or on a
+  drag that's held still.
 - Of 60 orders to add or take off that were tried in real games, the forecast was within 30
   travelers a day for 53, and out by 50 at worst. Taking a jet off is the largest change and the
   least sure, and is within 30 about three times in four. Of 60 swaps, it was within 30 for 50, and
   out by 56 at worst. Those are against what the routes carry once they've settled, with the rival
   held still. Half were on a festival's day.
-- **A route to the festival is less sure,** above all early in its day. On each of the 30 maps, a jet
-  was put on the route from home to the festival on day 2, and its forecast was compared with what
-  it added in the next 24 hours, while the rival played on:
+- **A route to the festival is less sure,** above all early in its day. On each of the 30 maps, a
+  jet was put on the route from home to the festival on day 2, and its forecast was compared with
+  what it added in the next 24 hours, while the rival played on:
 
   | Ordered at | Within 30 | Within 75 | Most too high | Most too low |
   |-|-|-|-|-|
@@ -301,7 +301,7 @@ The brief leaves these open, so they're this world's choices.
 - That the mouse leaves the keys alone, at each stop of Tab on each kind of card.
 - Reloads, two tabs, nonsense in the storage and a full one, on the page itself.
 - That a whole week is back within five seconds. test/restore_time.mjs times it in Chromium, where
-  it usually takes two or three on a small server. A slow phone may need longer.
+  it takes from two to nearly five on a small server. A slow phone may need longer.
 - The forecast, which is an estimate. Sixty orders and sixty swaps in real games are played out and
   compared with it, as are 120 jets to festivals. Its share of a festival is compared with a plain
   model, and its trips with every string of routes, on generated networks.
@@ -325,7 +325,8 @@ It's all in site/src, and saved/ has Stet's record of the form in which a week i
   saved week. airways.stet has the rules that hold at every minute, and world/proofs/ the longer
   proofs.
 - draw/ has a file for each layer of the picture. Start at scene.stet.
-- page/ has the page's state, its input and its panel. keeping.stet talks to the browser's storage.
+- page/ has the page's state, its input and its panel. keeping.stet talks to the browser's storage,
+  and keyboard.stet tells when the mouse has to give way to the keys.
 
 The page uses Stet's look, icons, data_table, tabs, dialog, toasts, tooltips, shortcuts, combobox
 and gestures. It leaves extra/zoomable, which is for a picture or markup in a frame: here the GPU

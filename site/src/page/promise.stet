@@ -9,8 +9,8 @@ import ./words
 // Together that has to be under two seconds.
 const interval = 1200ms
 
-// All the forecasts on show share this, which is most of the work of making one. It comes with the
-// edition of the figures that it's for.
+// All the forecasts on show share this, which is over half the work of making one. It comes with
+// the edition of the figures that it's for.
 var shared: (Int, Baseline)? = none
 
 fn latest_gain(route: Route, kind: Kind) -> Int {
