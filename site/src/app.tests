@@ -1,14 +1,15 @@
 import shading { Vec2, direction, vec2 }
 import test_tabs { BrowserTab, TestColor, css, wait }
-import ./page/looking {
-  arc_of, brightness, colors_along, camera_of, canvas, click_at, color_at, develop, is_close,
-  open_map, place_of, point_at,
-}
 import ./draw/arc { Arc }
 import ./draw/towns
+import ./helpers/games { play_until }
+import ./page/looking {
+  arc_of, brightness, camera_of, canvas, click_at, color_at, colors_along, develop, is_close,
+  open_map, place_of, point_at,
+}
 import ./rules/basics { Airline, CityId, day }
 import ./world/atlas { Atlas }
-import ./world/game { Game, play_until }
+import ./world/game { Game }
 
 with test_tabs
 
@@ -99,7 +100,7 @@ test "a commuter is plainly smaller on the map than a jet" {
     point_at(tab, place_of(tab, 30))
     tab.pointer_up()
     click_at(tab, vec2(4, 4))
-    run_for(tab, 2s)
+    play_and_look(tab, 2s)
     minutes = Atlas.new(1).flight_minutes(15, 30)
     found = hull_around(tab, arc_of(tab, :player, 15, 30).point(30 / F32(minutes)))
     tab.close()
@@ -190,7 +191,7 @@ fn red_around(tab: BrowserTab, city: CityId) -> List<Int> {
   })
 }
 
-fn run_for(tab: BrowserTab, time: Duration) {
+fn play_and_look(tab: BrowserTab, time: Duration) {
   tab.click("Normal speed")
   wait(time)
   tab.click("Pause")
@@ -206,11 +207,11 @@ test "a ring in the airline's color spreads from where a plane has landed, and t
   expect airways.market.rival_fleet.any(plane => (plane.city, plane.landed) == (5, airways.now - 8))
   expect red_around(tab, 5) == [17, 18]
 
-  run_for(tab, 300ms)
+  play_and_look(tab, 300ms)
   wider = red_around(tab, 5)
   expect not wider.is_empty() and wider.all(reach => 20 <= reach <= 25)
 
-  run_for(tab, 1s)
+  play_and_look(tab, 1s)
   expect red_around(tab, 5) == []
 }
 

@@ -1,5 +1,5 @@
+import ../helpers/games { run_for, small_hub }
 import ../rules/basics { hour }
-import ../world/airways { run_for, small_hub }
 
 test "a plane to the hub trails a bead for each seat sold, in several destinations' colors" {
   var airways = small_hub()

@@ -1,5 +1,5 @@
+import ../helpers/games { route, run_for }
 import ../rules/basics { day, hour }
-import ../world/airways { route, run_for }
 import ./camera { Camera }
 
 fn drawn(airways: Airways) -> List<Marker> {

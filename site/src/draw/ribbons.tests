@@ -1,5 +1,5 @@
+import ../helpers/games { run_for, small_hub }
 import ../rules/basics { hour }
-import ../world/airways { run_for, small_hub }
 
 test "every leg has a spark, in the color of the journey's end and not the leg's" {
   var airways = small_hub()

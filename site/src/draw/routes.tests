@@ -1,5 +1,5 @@
+import ../helpers/games { route, run_for, small_hub }
 import ../rules/basics { hour }
-import ../world/airways { route, run_for, small_hub }
 
 type Spoke = Int where 1 <= it <= 5
 type Pause = Int where 0 <= it <= 16 * hour

@@ -1,7 +1,7 @@
 import shading { vec2 }
 import test_tabs { BrowserTab, css, wait }
+import ../helpers/games { route }
 import ../rules/basics { CityId }
-import ../world/airways { route }
 import ../world/game { Game }
 import ./looking {
   arc_of, camera_of, canvas, click_at, color_at, colors_along, develop, is_close, open_map,

@@ -1,8 +1,8 @@
 import test_tabs { BrowserTab, css, role, wait }
+import ../helpers/games { route, vesper_to }
 import ../rules/kinds { Kind }
-import ../world/airways { route }
 import ../world/forecast
-import ../world/game { Game, vesper_to }
+import ../world/game { Game }
 import ../world/journal { Journey }
 import ./scoreboard { open_paused }
 

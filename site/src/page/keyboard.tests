@@ -1,7 +1,7 @@
 // The keys, while the mouse wanders over the map.
 import shading { Vec2, vec2 }
 import test_tabs { BrowserTab, css, role, wait }
-import ../rules/basics { CityId }
+import ../helpers/games { city_named }
 import ../world/atlas { Atlas }
 import ./cards { find_city }
 import ./looking { arc_of, click_at, open_map, place_of, point_at }
@@ -12,13 +12,11 @@ with test_tabs
 const sea = vec2(4, 4)
 const swap_jet = "Swap a jet for two commuters"
 
-fn city(name: Str) -> CityId {
-  Atlas.new(1).cities.find_where(each => each.name == name) else panic("there's no {name}")
+fn on_city(tab: BrowserTab, name: Str) -> Vec2 { place_of(tab, city_named(Atlas.new(1), name)) }
+
+fn on_spoke(tab: BrowserTab, name: Str) -> Vec2 {
+  arc_of(tab, :player, 0, city_named(Atlas.new(1), name)).point(0.6)
 }
-
-fn on_city(tab: BrowserTab, name: Str) -> Vec2 { place_of(tab, city(name)) }
-
-fn on_spoke(tab: BrowserTab, name: Str) -> Vec2 { arc_of(tab, :player, 0, city(name)).point(0.6) }
 
 fn heading(tab: BrowserTab) -> List<Text> { tab.texts(css(".details h2")) }
 

@@ -1,6 +1,7 @@
 import test_tabs { BrowserTab, css, wait }
+import ../helpers/games { vesper_to }
 import ../rules/basics { hour }
-import ../world/game { Game, vesper_to }
+import ../world/game { Game }
 import ./cards { find_city }
 import ./looking { open_map, place_of, point_at }
 import ./scoreboard { open_paused }

@@ -1,6 +1,7 @@
 import test_tabs { BrowserTab, css, open_tab, wait }
+import ../helpers/games { play_until }
 import ../rules/basics { day, hour }
-import ../world/game { Game, play_until }
+import ../world/game { Game }
 
 with test_tabs
 

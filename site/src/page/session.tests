@@ -1,9 +1,8 @@
 // Trades, as the page tells of them and brings them back.
 import test_tabs { BrowserTab, css, open_blank_tab }
+import ../helpers/games { add, play_until, take_every_jet_off, take_off }
 import ../rules/basics { day, hour }
-import ../world/game { play_until, vesper_to }
 import ../world/saved_week
-import ../world/spares { add }
 import ./cards { find_city }
 
 with test_tabs
@@ -50,7 +49,7 @@ test "a route's card shows a loss for taking its jet off, and the jet's trade wa
 test "a commuter is still refused at 22:46, and is added at 22:47" {
   var left = Game.new(1)
   add(edit left, "Alder", :jet, planes: 3)
-  left.remove_plane(vesper_to(left, "Galen"), :jet)
+  take_off(edit left, "Galen", :jet)
   (minute, is_refused) = each((46, true), (47, false))
   play_until(edit left, 22 * hour + minute)
 
@@ -88,7 +87,7 @@ test "two commuters make a jet at 19:49, and a reload keeps the trade" {
   var left = Game.new(1)
   add(edit left, "Alder", :jet, planes: 2)
   add(edit left, "Xanthe", :commuter)
-  left.remove_plane(vesper_to(left, "Xanthe"), :commuter)
+  take_off(edit left, "Xanthe", :commuter)
   play_until(edit left, 19 * hour + 49)
 
   tab = open_week(left)
@@ -101,10 +100,7 @@ test "two commuters make a jet at 19:49, and a reload keeps the trade" {
 test "sixty commuters on one route are all in the panel after a reload" {
   set_time_limit(240s)
   var left = Game.new(1)
-  for flown, planes in left.airways.routes(:player) {
-    for _ in 0..planes.jets { left.remove_plane(flown, :jet) }
-  }
-
+  take_every_jet_off(edit left)
   play_until(edit left, 6 * day + 16 * hour)
   add(edit left, "Pella", :commuter, planes: 59)
   tab = open_week(left)

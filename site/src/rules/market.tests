@@ -1,5 +1,5 @@
+import ../helpers/games { one_flight }
 import ./basics { CityId }
-import ./search { flying }
 
 fn wish(from: CityId, to: CityId) -> Wish { Wish { from, to, ready: 0, deadline: 600 } }
 
@@ -8,7 +8,11 @@ fn counts(market: Market) -> (Int, Int, Int) {
 }
 
 test "travelers fill the quicker airline, then the slower, and then stay home" {
-  var market = Market { player_fleet: [flying(0, 9, 0, 200)], rival_fleet: [flying(0, 9, 50, 199)] }
+  var market = Market {
+    player_fleet: [one_flight(0, 9, 0, 200)],
+    rival_fleet: [one_flight(0, 9, 50, 199)],
+  }
+
   for _ in 0..30 { _ = market.serve(wish(0, 9), :player) }
   expect counts(market) == (6, 24, 0)
   for _ in 0..30 { _ = market.serve(wish(0, 9), :player) }
@@ -16,14 +20,18 @@ test "travelers fill the quicker airline, then the slower, and then stay home" {
 }
 
 test "the favorite wins a tie" {
-  var market = Market { player_fleet: [flying(0, 9, 0, 200)], rival_fleet: [flying(0, 9, 0, 200)] }
+  var market = Market {
+    player_fleet: [one_flight(0, 9, 0, 200)],
+    rival_fleet: [one_flight(0, 9, 0, 200)],
+  }
+
   expect market.serve(wish(0, 9), :player)?.airline == :player
   expect market.serve(wish(0, 9), :rival)?.airline == :rival
 }
 
 test "one flight is shared by every journey that needs it" {
   var market = Market {
-    player_fleet: [flying(0, 5, 0, 60), flying(5, 8, 90, 150), flying(5, 9, 90, 150)],
+    player_fleet: [one_flight(0, 5, 0, 60), one_flight(5, 8, 90, 150), one_flight(5, 9, 90, 150)],
   }
 
   for to in [5, 8, 9, 9] { _ = market.serve(wish(0, to), :player) }
@@ -31,12 +39,19 @@ test "one flight is shared by every journey that needs it" {
 }
 
 test "nobody takes a first leg that would strand them" {
-  var market = Market { player_fleet: [flying(0, 5, 0, 60), flying(5, 9, 90, 150, sold: 24)] }
+  var market = Market {
+    player_fleet: [one_flight(0, 5, 0, 60), one_flight(5, 9, 90, 150, sold: 24)],
+  }
+
   expect market.serve(wish(0, 9), :player) is none
   expect market.player_fleet[0].flights[0].sold == 0
 }
 
 test "nobody changes from one airline to the other" {
-  var market = Market { player_fleet: [flying(0, 5, 0, 60)], rival_fleet: [flying(5, 9, 90, 150)] }
+  var market = Market {
+    player_fleet: [one_flight(0, 5, 0, 60)],
+    rival_fleet: [one_flight(5, 9, 90, 150)],
+  }
+
   expect market.serve(wish(0, 9), :player) is none
 }

@@ -1,18 +1,5 @@
+import ../helpers/games { add, route, run_for, small_hub }
 import ../rules/basics { day, hour }
-
-pub fn route(a: CityId, b: CityId) -> Route { Route.between(a, b) else panic("they're one city") }
-
-pub fn run_for(edit airways: Airways, minutes: Int) {
-  for _ in 0..minutes { airways.step() }
-}
-
-// The player flies from city 0 to cities 1 to 5, and the rival from 1 to 2.
-pub fn small_hub() -> Airways {
-  var airways = Airways.new(1, 6)
-  for spoke in 1..=5 { airways.add_plane(:player, route(0, spoke), :jet) }
-  airways.add_plane(:rival, route(1, 2), :jet)
-  airways
-}
 
 test "with no planes, everyone stays home" {
   var airways = Airways.new(1, 6)

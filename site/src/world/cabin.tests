@@ -1,6 +1,6 @@
+import ../helpers/games { play_until, route, run_for, small_hub }
 import ../rules/basics { hour }
-import ./airways { route, run_for, small_hub }
-import ./game { Game, play_until }
+import ./game { Game }
 
 test "a cabin has a traveler in each seat that was sold, and strangers only on the way to the hub" {
   var airways = small_hub()

@@ -1,6 +1,6 @@
+import ../helpers/games { route }
 import ../rules/basics { Airline }
 import ../rules/trips { Wish }
-import ./airways { route }
 import ./journal { Hop }
 
 fn journey(airline: Airline?, stops: [CityId]) -> Journey {

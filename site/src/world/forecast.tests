@@ -1,7 +1,8 @@
 import random
+import ../helpers/games { play_until, route, run_for, vesper_to }
 import ../rules/basics { hour }
-import ./airways { route, run_for }
-import ./game { Game, play_until, vesper_to }
+import ./airways
+import ./game { Game }
 import ./maps
 
 fn link(a: CityId, b: CityId, minutes: F64) -> Link {

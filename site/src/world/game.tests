@@ -1,14 +1,5 @@
+import ../helpers/games { play_until, vesper_to }
 import ../rules/kinds { Mix }
-
-pub fn play_until(edit game: Game, time: Minute) {
-  while game.airways.now < time { game.step() }
-}
-
-// The route from the player's home on the first map.
-pub fn vesper_to(game: Game, name: Str) -> Route {
-  high = game.airways.atlas.cities.find_where(city => city.name == name) else panic("no {name}")
-  Route { low: 0, high }
-}
 
 test "both airlines open with nine jets flying and three to spare" {
   game = Game.new(1)

@@ -1,9 +1,10 @@
 // Checks the journal, and the figures that are drawn from it, against a record of what the planes
 // did.
 import random
+import ../helpers/games { route }
 import ../rules/basics { hour }
 import ../rules/kinds { Kind, Mix }
-import ./airways { Airways, route }
+import ./airways { Airways }
 import ./traffic { Service, Traffic, Usage }
 
 // A plane's flight, by its airline, its id and the minute that it leaves.

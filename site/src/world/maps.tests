@@ -1,5 +1,6 @@
+import ../helpers/games { play_until }
 import ../rules/basics { day }
-import ./game { Game, Score, play_until }
+import ./game { Game, Score }
 
 fn autopilots_score(seed: Int) -> Score {
   var game = Game.new(seed)

@@ -1,7 +1,7 @@
 import random
+import ../helpers/games { play_until, route, run_for, small_hub }
 import ../rules/basics { day, hour }
-import ./airways { route, run_for, small_hub }
-import ./game { Game, Score, play_until }
+import ./game { Game, Score }
 import ./maps
 
 fn carried_in_a_day(take airways: Airways) -> Int {

@@ -1,6 +1,7 @@
+import ../helpers/games { add, play_until }
 import ../rules/basics { Airline, Route, hour }
 import ../rules/kinds { Kind, Mix }
-import ./game { Score, play_until }
+import ./game { Score }
 import ./swaps
 
 const alder = Route { low: 0, high: 1 }

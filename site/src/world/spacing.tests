@@ -1,10 +1,11 @@
 // Watches planes leave, as someone at the airport would, to see that they're evenly spaced.
+import ../helpers/games { add, play_until, route, run_for, take_every_jet_off, take_off, vesper_to }
 import ../rules/basics { Airline, CityId, Minute, Route, city_count, day, hour }
 import ../rules/kinds { Kind }
 import ../rules/plane { Flight }
-import ./airways { Airways, route }
+import ./airways { Airways }
 import ./atlas { Atlas }
-import ./game { Game, play_until, vesper_to }
+import ./game { Game }
 import ./swaps
 import ./traffic { Service }
 
@@ -108,12 +109,6 @@ fn Logbook.expect_settled(self, airways: Airways) -> List<Spell> {
   spells
 }
 
-fn add(edit game: Game, name: Str, planes: Int, kind: Kind = :jet) {
-  for _ in 0..planes { expect game.add_plane(vesper_to(game, name), kind) }
-}
-
-fn take_off(edit game: Game, name: Str) { expect game.remove_plane(vesper_to(game, name), :jet) }
-
 fn expect_even_on_day_4(take game: Game, name: Str, planes: Int, round_trip: Int) {
   service = Service { airline: :player, route: vesper_to(game, name) }
   expect game.airways.routes(:player).get(service.route)?.total() == planes
@@ -125,42 +120,42 @@ fn expect_even_on_day_4(take game: Game, name: Str, planes: Int, round_trip: Int
 
 test "with a third plane, Vesper – Alder leaves every 88 minutes" {
   var game = Game.new(1)
-  add(edit game, "Alder", 1)
+  add(edit game, "Alder", :jet)
   expect_even_on_day_4(game, "Alder", 3, 3 * 88)
 }
 
 test "with five planes, Vesper – Alder leaves every 52 or 53 minutes" {
   var game = Game.new(1)
-  add(edit game, "Alder", 3)
+  add(edit game, "Alder", :jet, planes: 3)
   expect_even_on_day_4(game, "Alder", 5, 264)
 }
 
 test "after gaining two planes and losing one, Vesper – Galen leaves every 127 minutes" {
   var game = Game.new(1)
-  add(edit game, "Galen", 2)
-  take_off(edit game, "Galen")
+  add(edit game, "Galen", :jet, planes: 2)
+  take_off(edit game, "Galen", :jet)
   expect_even_on_day_4(game, "Galen", 2, 2 * 127)
 }
 
 test "after a third plane for just an hour, Vesper – Alder leaves every 132 minutes" {
   var game = Game.new(1)
-  add(edit game, "Alder", 1)
+  add(edit game, "Alder", :jet)
   play_until(edit game, 20 * hour)
-  take_off(edit game, "Alder")
+  take_off(edit game, "Alder", :jet)
   expect_even_on_day_4(game, "Alder", 2, 2 * 132)
 }
 
 test "with a fifth plane that comes from Pella, Vesper – Orrin leaves every 38 minutes" {
   var game = Game.new(1)
-  take_off(edit game, "Pella")
-  add(edit game, "Orrin", 4)
+  take_off(edit game, "Pella", :jet)
+  add(edit game, "Orrin", :jet, planes: 4)
   expect game.airways.market.player_fleet.size == 12
   expect_even_on_day_4(game, "Orrin", 5, 5 * 38)
 }
 
 test "a jet and two commuters leave each end of Vesper – Pella 52 minutes apart, in rotation" {
   var game = Game.new(1)
-  add(edit game, "Pella", 2, kind: :commuter)
+  add(edit game, "Pella", :commuter, planes: 2)
   service = Service { airline: :player, route: vesper_to(game, "Pella") }
   var log = Logbook.new(game.airways)
   log.play_until(edit game, 4 * day)
@@ -175,7 +170,7 @@ test "a jet and two commuters leave each end of Vesper – Pella 52 minutes apar
 
 test "after a jet is added to Vesper – Pella and one is swapped, it leaves every 52 minutes" {
   var game = Game.new(1)
-  add(edit game, "Pella", 1)
+  add(edit game, "Pella", :jet)
   expect game.swap_planes(vesper_to(game, "Pella"), :jet)
   expect_even_on_day_4(game, "Pella", 3, 3 * 52)
 }
@@ -183,12 +178,9 @@ test "after a jet is added to Vesper – Pella and one is swapped, it leaves eve
 test "thirty jets make sixty commuters, which leave each end of one route 2 or 3 minutes apart" {
   set_time_limit(120s)
   var game = Game.new(1)
-  for flown, planes in game.airways.routes(:player) {
-    for _ in 0..planes.jets { expect game.remove_plane(flown, :jet) }
-  }
-
+  take_every_jet_off(edit game)
   play_until(edit game, 6 * day + 16 * hour)
-  add(edit game, "Pella", 60, kind: :commuter)
+  add(edit game, "Pella", :commuter, planes: 60)
   service = Service { airline: :player, route: vesper_to(game, "Pella") }
   expect not game.add_plane(service.route, :commuter)
 
@@ -206,7 +198,7 @@ test "a third plane to Alder moves no sold flight, and no flight to Zenna" {
   kept = on_sale.filter(flight => flight.sold > 0 or route(flight.from, flight.to) == zenna.route)
   expect kept.count(flight => route(flight.from, flight.to) == vesper_to(game, "Alder")) == 3
 
-  add(edit game, "Alder", 1)
+  add(edit game, "Alder", :jet)
   var log = Logbook.new(game.airways)
   log.play_until(edit game, 4 * day)
   for flight in kept {
@@ -229,7 +221,12 @@ test "a route settles as soon as its sold flights allow, whichever way it change
   last_landing = sold.map(flight => flight.arrives).max() else panic("nothing was sold")
 
   planes = each(1, 3, 4, 5)
-  if planes == 1 { take_off(edit game, "Alder") } else { add(edit game, "Alder", planes - 2) }
+  if planes == 1 {
+    take_off(edit game, "Alder", :jet)
+  } else {
+    add(edit game, "Alder", :jet, planes: planes - 2)
+  }
+
   var log = Logbook.new(game.airways)
   log.play_until(edit game, 2 * day)
   log.expect_even(Spell { service, planes, from: last_landing + 30, until: 2 * day }, 264)

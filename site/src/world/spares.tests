@@ -1,17 +1,9 @@
 // Trades, as the player meets them at 19:00 on the first map.
+import ../helpers/games { add, play_until, route, run_for, take_off, vesper_to }
 import ../rules/basics { hour }
 import ../rules/plane { Flight }
-import ./airways { Airways, route, run_for }
-import ./game { Game, play_until, vesper_to }
-
-// Returns how many of the orders were obeyed.
-pub fn add(edit game: Game, name: Str, kind: Kind, planes: Int = 1) -> ignorable Int {
-  List.filled_by(planes, _ => game.add_plane(vesper_to(game, name), kind)).count(done => done)
-}
-
-fn take_off(edit game: Game, name: Str, kind: Kind) -> ignorable Bool {
-  game.remove_plane(vesper_to(game, name), kind)
-}
+import ./airways { Airways }
+import ./game { Game }
 
 fn spare(game: Game) -> Mix { game.airways.spare_planes(:player) }
 
@@ -20,31 +12,34 @@ fn flying(game: Game, name: Str) -> Mix? { game.airways.routes(:player).get(vesp
 fn expect_refused(edit game: Game, name: Str, kind: Kind, until: Minute?) {
   before = copy game.airways.market
   expect game.airways.can_add_from(:player, kind) == until
-  expect add(edit game, name, kind) == 0 and game.airways.market == before
+  expect not game.add_plane(vesper_to(game, name), kind) and game.airways.market == before
 }
 
 test "three spare jets make six commuters, and a seventh is refused" {
   var game = Game.new(1)
-  expect add(edit game, "Xanthe", :commuter) == 1 and spare(game) == Mix { jets: 2, commuters: 1 }
-  expect add(edit game, "Xanthe", :commuter) == 1 and spare(game) == Mix { jets: 2 }
-  expect add(edit game, "Xanthe", :commuter, 4) == 4 and spare(game) == Mix {}
+  add(edit game, "Xanthe", :commuter)
+  expect spare(game) == Mix { jets: 2, commuters: 1 }
+  add(edit game, "Xanthe", :commuter)
+  expect spare(game) == Mix { jets: 2 }
+  add(edit game, "Xanthe", :commuter, planes: 4)
+  expect spare(game) == Mix {}
   expect_refused(edit game, "Xanthe", :commuter, none)
   expect flying(game, "Xanthe") == Mix { commuters: 6 }
 }
 
 test "the plane that's taken off is of the kind that's asked for" {
   var game = Game.new(1)
-  expect not take_off(edit game, "Pella", :commuter)
-  add(edit game, "Pella", :commuter, 2)
+  expect not game.remove_plane(vesper_to(game, "Pella"), :commuter)
+  add(edit game, "Pella", :commuter, planes: 2)
   expect flying(game, "Pella") == Mix { jets: 1, commuters: 2 } and spare(game) == Mix { jets: 2 }
-  expect take_off(edit game, "Pella", :jet)
+  take_off(edit game, "Pella", :jet)
   expect flying(game, "Pella") == Mix { commuters: 2 } and spare(game) == Mix { jets: 3 }
-  expect not take_off(edit game, "Pella", :jet)
+  expect not game.remove_plane(vesper_to(game, "Pella"), :jet)
 }
 
 test "a jet isn't traded until it has flown the seats that it has sold" {
   var game = Game.new(1)
-  add(edit game, "Alder", :jet, 3)
+  add(edit game, "Alder", :jet, planes: 3)
   take_off(edit game, "Galen", :jet)
   expect spare(game) == Mix { jets: 1 }
   jet = copy game.airways.market.player_fleet.first_where(plane => plane.route is none)
@@ -59,7 +54,8 @@ test "a jet isn't traded until it has flown the seats that it has sold" {
   }
 
   game.step()
-  expect add(edit game, "Xanthe", :commuter) == 1 and spare(game) == Mix { commuters: 1 }
+  add(edit game, "Xanthe", :commuter)
+  expect spare(game) == Mix { commuters: 1 }
   expect not game.airways.market.player_fleet.any(plane => plane.id == jet.id)
 
   // Everyone who booked either flight was aboard when it landed.
@@ -75,7 +71,7 @@ test "a jet isn't traded until it has flown the seats that it has sold" {
 
 test "two commuters aren't traded for a jet while one of them is in the sky" {
   var game = Game.new(1)
-  add(edit game, "Alder", :jet, 2)
+  add(edit game, "Alder", :jet, planes: 2)
   add(edit game, "Xanthe", :commuter)
   expect spare(game) == Mix { commuters: 1 }
   expect_refused(edit game, "Orrin", :jet, none)
@@ -89,16 +85,18 @@ test "two commuters aren't traded for a jet while one of them is in the sky" {
   }
 
   game.step()
-  expect add(edit game, "Orrin", :jet) == 1 and spare(game) == Mix {}
+  add(edit game, "Orrin", :jet)
+  expect spare(game) == Mix {}
   expect flying(game, "Orrin") == Mix { jets: 2 }
 }
 
 test "a spare plane that's still flying is used, sooner than trading for a new one" {
   var game = Game.new(1)
-  add(edit game, "Xanthe", :commuter, 2)
+  add(edit game, "Xanthe", :commuter, planes: 2)
   take_off(edit game, "Xanthe", :commuter)
   ids = game.airways.market.player_fleet.map(plane => plane.id)
-  expect add(edit game, "Farrow", :commuter) == 1 and spare(game) == Mix { jets: 2 }
+  add(edit game, "Farrow", :commuter)
+  expect spare(game) == Mix { jets: 2 }
   expect game.airways.market.player_fleet.map(plane => plane.id) == ids
 }
 

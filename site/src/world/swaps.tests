@@ -1,7 +1,8 @@
 // Swaps, as the player meets them at 19:00 on the first map.
+import ../helpers/games { add, route, run_for, run_until, vesper_to }
 import ../rules/basics { hour }
-import ./airways { Airways, route, run_for }
-import ./game { Game, vesper_to }
+import ./airways { Airways }
+import ./game { Game }
 
 // The first map's airways, and the route from the player's home to this city.
 fn opening(name: Str) -> (Airways, Route) {
@@ -12,8 +13,6 @@ fn opening(name: Str) -> (Airways, Route) {
 fn planes_of(airways: Airways) -> read List<Plane> { airways.market.player_fleet }
 
 fn flying(airways: Airways, flown: Route) -> Mix { airways.routes(:player).get(flown) else Mix {} }
-
-fn run_until(edit airways: Airways, time: Minute) { run_for(edit airways, time - airways.now) }
 
 test "a jet that has sold nothing is swapped at once, even with nothing spare" {
   var (airways, alder) = opening("Alder")

@@ -1,5 +1,5 @@
+import ../helpers/games { route, run_for, small_hub }
 import ../rules/basics { hour }
-import ./airways { route, run_for, small_hub }
 
 test "a hub's figures agree with each other, and with the market's own count" {
   var airways = small_hub()
