@@ -3,10 +3,11 @@ import test_tabs { BrowserTab, TestColor, css, wait }
 import ./draw/arc { Arc }
 import ./draw/towns
 import ./helpers/games { play_until }
-import ./page/looking {
-  arc_of, brightness, camera_of, canvas, click_at, color_at, colors_along, develop, is_close,
-  open_map, place_of, point_at,
+import ./helpers/picture {
+  arc_of, brightness, camera_of, click_at, color_at, colors_along, develop, drag, is_close,
+  open_map, place_of, sea,
 }
+import ./helpers/tabs { order, play_fast }
 import ./rules/basics { Airline, CityId, day }
 import ./world/atlas { Atlas }
 import ./world/game { Game }
@@ -16,8 +17,8 @@ with test_tabs
 test "the map shows sea, land, and each city in its color above its name" {
   set_time_limit(480s)
   tab = open_map()
-  (sea, land) = (color_at(tab, vec2(4, 4)), color_at(tab, place_of(tab, 1) + vec2(14, -14)))
-  expect sea.b > sea.g > sea.r and land.g > sea.g + 10
+  (water, land) = (color_at(tab, sea), color_at(tab, place_of(tab, 1) + vec2(14, -14)))
+  expect water.b > water.g > water.r and land.g > water.g + 10
 
   (west, east) = (color_at(tab, place_of(tab, 0)), color_at(tab, place_of(tab, 1)))
   expect west.r > west.g > west.b + 60 and east.g > east.r + 60
@@ -95,11 +96,8 @@ test "a commuter is plainly smaller on the map than a jet" {
     // The plane leaves at once, over the dark sea and with nobody aboard.
     tab = open_map(is_paused: true, browser: kind)
     tab.click(kind)
-    point_at(tab, place_of(tab, 15))
-    tab.pointer_down()
-    point_at(tab, place_of(tab, 30))
-    tab.pointer_up()
-    click_at(tab, vec2(4, 4))
+    drag(tab, place_of(tab, 15), place_of(tab, 30))
+    click_at(tab, sea)
     play_and_look(tab, 2s)
     minutes = Atlas.new(1).flight_minutes(15, 30)
     found = hull_around(tab, arc_of(tab, :player, 15, 30).point(30 / F32(minutes)))
@@ -168,14 +166,9 @@ test "rings spread from a festival, and from both ends of a new route" {
   tab = open_map(is_paused: true)
   expect rings_around(tab, place_of(tab, city)) <= 1 and rings_around(tab, place_of(tab, 23)) <= 1
 
-  tab.click("Fastest")
-  wait(2300ms)
-  tab.click("Pause")
+  play_fast(tab, 2300ms)
   wait(2s)
-  point_at(tab, place_of(tab, 24))
-  tab.pointer_down()
-  point_at(tab, place_of(tab, 23))
-  tab.pointer_up()
+  drag(tab, place_of(tab, 24), place_of(tab, 23))
   wait(200ms)
   develop(tab)
   expect tab.texts(css(".festive")) == ["{game.airways.atlas.cities[city].name} festival"]
@@ -231,10 +224,8 @@ test "a route is dashed while it's closing, and solid again if it gets a plane" 
   expect breaks_in(tab, arc) == 0
 
   // There's a dash in each six pixels.
-  for (order, breaks) in [("Take a jet off", 8), ("Add a jet", 0)] {
-    tab.click("Vesper – Zenna")
-    tab.click(order)
-    tab.click("Close")
+  for (button, breaks) in [("Take a jet off", 8), ("Add a jet", 0)] {
+    order(tab, "Vesper – Zenna", button)
     wait(2s)
     develop(tab)
     expect breaks_in(tab, arc) == breaks
@@ -256,14 +247,9 @@ test "a line glows on what's beside it, less and less with distance" {
   arcs = ends.map(((from, to)) => arc_of(tab, :player, from, to))
   offsets: List<F32> = [4, 12, 30]
   before = arcs.map(arc => offsets.map(offset => light_beside(tab, arc, offset)))
-  for (from, to) in ends {
-    point_at(tab, place_of(tab, from))
-    tab.pointer_down()
-    point_at(tab, place_of(tab, to))
-    tab.pointer_up()
-  }
+  for (from, to) in ends { drag(tab, place_of(tab, from), place_of(tab, to)) }
 
-  click_at(tab, vec2(4, 4))
+  click_at(tab, sea)
   wait(2s)
   develop(tab)
   for k, arc in arcs {
@@ -283,9 +269,7 @@ test "the land is brighter by day, and its towns light up at night" {
   at_night = brightness(color_at(tab, land))
   lamps = outskirts.sum(at => color_at(tab, at).r)
 
-  tab.click("Fastest")
-  wait(6s)
-  tab.click("Pause")
+  play_fast(tab, 6s)
   develop(tab)
   expect brightness(color_at(tab, land)) > at_night + 20
   expect outskirts.sum(at => color_at(tab, at).r) < lamps * 3 / 4

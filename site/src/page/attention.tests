@@ -1,12 +1,13 @@
 import shading { vec2 }
 import test_tabs { BrowserTab, css, wait }
 import ../helpers/games { route }
+import ../helpers/picture {
+  arc_of, camera_of, canvas, click_at, color_at, colors_along, develop, is_close, open_map,
+  place_of, point_at, sea,
+}
+import ../helpers/tabs { play_fast, start_new_map }
 import ../rules/basics { CityId }
 import ../world/game { Game }
-import ./looking {
-  arc_of, camera_of, canvas, click_at, color_at, colors_along, develop, is_close, open_map,
-  place_of, point_at,
-}
 
 with test_tabs
 
@@ -44,7 +45,7 @@ test "touching a route reveals the flights that it feeds, and dims the rest" {
 
   expect both > 0 and tag.map(k => tab.texts(css(".feed"))[k]) == "{both}"
 
-  point_at(tab, vec2(4, 4))
+  point_at(tab, sea)
   wait(500ms)
   develop(tab)
   expect not is_gold(tab, 1) and tab.count(css(".feed")) == 0
@@ -54,9 +55,9 @@ test "a click pins a route until the next click on the sea" {
   set_time_limit(480s)
   tab = open_map(is_paused: true)
   click_at(tab, arc_of(tab, :player, 0, 9).point(0.6))
-  point_at(tab, vec2(4, 4))
+  point_at(tab, sea)
   expect tab.count(css(".feed")) > 2
-  click_at(tab, vec2(4, 4))
+  click_at(tab, sea)
   expect tab.count(css(".feed")) == 0
 }
 
@@ -79,8 +80,8 @@ test "a pinch zooms the map about the fingers" {
   (hub, spoke) = (place_of(tab, 0), place_of(tab, 12))
   (hub_color, spoke_color) = (color_at(tab, hub), color_at(tab, spoke))
   strait = camera_of(tab).to_screen(vec2(73, 67))
-  sea = color_at(tab, strait)
-  expect not is_close(color_at(tab, hub.mix(strait, 2)), sea)
+  water = color_at(tab, strait)
+  expect not is_close(color_at(tab, hub.mix(strait, 2)), water)
 
   // The ground is only painted when the view changes, so the GPU has to be drawing then.
   tab.set_gpu_drawing(true)
@@ -91,7 +92,7 @@ test "a pinch zooms the map about the fingers" {
   tab.finger_move(canvas(), x + 80.0, y, finger: 2)
   develop(tab)
   expect color_at(tab, hub) == hub_color and color_at(tab, hub.mix(spoke, 2)) == spoke_color
-  expect is_close(color_at(tab, hub.mix(strait, 2)), sea)
+  expect is_close(color_at(tab, hub.mix(strait, 2)), water)
 }
 
 // Only a card that's pinned can be closed, so that button shows whether anything is.
@@ -104,22 +105,17 @@ test "however a pinned route leaves the panel, nothing stays pinned" {
     match leaving {
       "by its button" => tab.click("Close")
       "by a key" => tab.press("escape")
-      "by a click" => click_at(tab, vec2(4, 4))
+      "by a click" => click_at(tab, sea)
       "by closing" => {
         tab.click("Take a jet off")
-        tab.click("Fastest")
-        wait(5s)
-        tab.click("Pause")
+        play_fast(tab, 5s)
       }
-      else => {
-        tab.click("New map")
-        tab.click("Start over")
-      }
+      else => start_new_map(tab)
     }
 
     hub = tab.bounding_boxes(css(".city"))[0]
     tab.point_at(canvas(), hub.x + hub.width / 2.0, hub.y - 14.0)
     expect (leaving, tab.count(css(".details")), tab.is_visible("Close")) == (leaving, 1, false)
-    point_at(tab, vec2(4, 4))
+    point_at(tab, sea)
   }
 }

@@ -1,10 +1,12 @@
 import test_tabs { BrowserTab, css, role, wait }
 import ../helpers/games { route, vesper_to }
+import ../helpers/tabs {
+  find_city, fly_from, open_paused, play_fast, swap_commuters, swap_jet, tab_to,
+}
 import ../rules/kinds { Kind }
 import ../world/forecast
 import ../world/game { Game }
 import ../world/journal { Journey }
-import ./scoreboard { open_paused }
 
 with test_tabs
 
@@ -94,9 +96,7 @@ test "a route's card gives the forecast for each of its four orders, as they'd b
 test "a commuter's card has its interval, and a seat map of ten seats" {
   tab = open_paused()
   tab.click("Commuter")
-  find_city(tab, "Vesper")
-  tab.type("Fly from Vesper to…", "xan")
-  tab.press("enter")
+  fly_from(tab, "Vesper", "xan")
   expect tab.is_visible("1 commuter, leaving every 2 h 38") and tab.count(css(".seats .dot")) == 10
 }
 
@@ -118,8 +118,7 @@ test "the table lists each route's planes, travelers and load" {
 
 test "a city's card says what its people did, and opens routes without a pointer" {
   tab = open_paused()
-  tab.type("Find a city", "far")
-  tab.press("enter")
+  find_city(tab, "far")
   locals = opening_journeys().filter(each => each.wish.from == 15)
   expect tab.has_text(
     css(".details .shares"),
@@ -131,10 +130,7 @@ test "a city's card says what its people did, and opens routes without a pointer
   tab.click("Fly from Farrow to Vesper")
   expect tab.texts(css("h2")) == ["Vesper – Farrow"] and tab.is_visible("It feeds no other route")
   tab.click("Close")
-  tab.type("Find a city", "Miro")
-  tab.press("enter")
-  tab.type("Fly from Miro to…", "gul")
-  tab.press("enter")
+  fly_from(tab, "Miro", "gul")
   expect tab.texts(css("h2")) == ["Gull – Miro"] and tab.is_visible("1 spare jet")
 }
 
@@ -162,17 +158,6 @@ test "the flights that a card shows come to leave as often as it says" {
 
   expect tab.is_visible("Day 3 of 7") and times.size >= 4
   for k in 1..times.size { expect times[k] - times[k - 1] == 88 }
-}
-
-pub fn find_city(tab: BrowserTab, name: Str) {
-  tab.type("Find a city", name)
-  tab.press("enter")
-}
-
-fn play_fast(tab: BrowserTab, time: Duration) {
-  tab.click("Fastest")
-  wait(time)
-  tab.click("Pause")
 }
 
 test "a city's card that's left open comes to list the festival that its people are missing" {
@@ -308,19 +293,11 @@ test "a route's buttons stay where they are while jets are traded for commuters"
 test "with only the keys, the player chooses a kind, opens a route and takes the plane off again" {
   tab = open_paused()
   tab.press("k")
-  find_city(tab, "Vesper")
-  tab.type("Fly from Vesper to…", "xan")
-  tab.press("enter")
-  for _ in 0..20 {
-    if not tab.is_focused(role(:button, "Take a commuter off")) { tab.press("tab") }
-  }
-
+  fly_from(tab, "Vesper", "xan")
+  tab_to(tab, role(:button, "Take a commuter off"))
   tab.press("enter")
   expect tab.is_visible("2 spare jets and 2 spare commuters")
 }
-
-const swap_jet = "Swap a jet for two commuters"
-const swap_commuters = "Swap two commuters for a jet"
 
 test "a card forecasts a gain or a loss for a swap, and offers it only if the route has the planes" {
   tab = open_paused()
@@ -372,19 +349,14 @@ test "one click swaps two commuters for a jet, and leaves the spare planes alone
   expect tab.is_visible("1 spare jet and 1 spare commuter")
 }
 
-fn press_by_keys(tab: BrowserTab, button: Str) {
-  for _ in 0..60 {
-    if not tab.is_focused(role(:button, button)) { tab.press("tab") }
-  }
-
-  expect tab.is_focused(role(:button, button))
-  tab.press("enter")
-}
-
 test "on a phone, a jet is swapped by keys alone, and both swaps can be read" {
   tab = open_paused()
   tab.resize(each(390, 320), 800)
-  for button in ["Vesper – Calla", "Add a jet", swap_jet] { press_by_keys(tab, button) }
+  for button in ["Vesper – Calla", "Add a jet", swap_jet] {
+    tab_to(tab, role(:button, button))
+    tab.press("enter")
+  }
+
   expect tab.is_visible("1 jet and 2 commuters, leaving every 1 h 18")
 
   expect not tab.overflows_horizontally(css("aside"))

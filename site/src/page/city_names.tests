@@ -1,7 +1,6 @@
 import test_tabs { css }
+import ../helpers/tabs { find_city, open_paused }
 import ../world/atlas { Atlas }
-import ./cards { find_city }
-import ./scoreboard { open_paused }
 
 with test_tabs
 

@@ -1,7 +1,7 @@
 import test_tabs { becomes_true, css, open_blank_tab, wait }
+import ../helpers/tabs { clock_shown, open_paused, score_shown, score_written, start_new_map }
 import ../world/game { Game }
 import ../world/maps { fair_seeds }
-import ./scoreboard { figures_of, open_paused }
 
 with test_tabs
 
@@ -91,8 +91,7 @@ test "a new map is only started once the player agrees" {
   tab.click("New map")
   tab.click("Cancel")
   expect tab.is_visible("Vesper – Zenna")
-  tab.click("New map")
-  tab.click("Start over")
+  start_new_map(tab)
   expect not tab.is_visible("Vesper – Zenna") and tab.is_visible("3 spare jets")
 }
 
@@ -100,9 +99,8 @@ test "New map deals the fair maps in their order, and then the first again" {
   set_time_limit(120s)
   tab = open_paused()
   for seed in fair_seeds[1..] + [1] {
-    tab.click("New map")
-    tab.click("Start over")
-    expect tab.texts(css(".score dd")) == figures_of(Game.new(seed))
+    start_new_map(tab)
+    expect score_shown(tab) == score_written(Game.new(seed))
   }
 }
 
@@ -112,7 +110,7 @@ test "a player who thinks better of a new map has lost none of their week" {
   tab.click("New map")
   wait(5s)
   tab.click("Cancel")
-  expect tab.texts(css(".clock p > *")) == ["19:00", "Day 1 of 7"]
+  expect clock_shown(tab) == ["19:00", "Day 1 of 7"]
 }
 
 test "whichever dialog the player opens, the clock stops, and then goes on as it was" {

@@ -1,12 +1,13 @@
 import shading { vec2 }
 import test_tabs { BrowserTab, css, open_tab, wait }
 import ../draw/routes
+import ../helpers/picture { camera_of, color_at, develop, drag, on_city, open_map }
+import ../helpers/tabs {
+  clock_shown, find_city, open_paused, order, play_fast, score_shown, score_written, start_new_map,
+}
 import ../rules/basics { CityId, day, hour }
 import ../world/maps
 import ../world/traffic { Traffic }
-import ./cards { find_city }
-import ./looking { camera_of, color_at, develop, open_map, place_of, point_at }
-import ./scoreboard { figures_of, open_paused }
 
 with test_tabs
 
@@ -14,20 +15,12 @@ const restored = "Your week was restored. It's paused."
 const not_restored = "Your week couldn't be restored."
 const not_saved = "Your week isn't being saved."
 
-fn clock(tab: BrowserTab) -> List<Text> { tab.texts(css(".clock p > *")) }
-fn score(tab: BrowserTab) -> List<Text> { tab.texts(css(".score dd")) }
 fn is_paused(tab: BrowserTab) -> Bool { tab.attribute("Pause", "aria-pressed") == "true" }
 
 fn notices(tab: BrowserTab) -> List<Text> {
   [restored, not_restored, not_saved].flat_map(
     notice => List.filled(tab.count(css(".toasts [data-kind]", showing: notice)), Text(notice))
   )
-}
-
-fn order(tab: BrowserTab, route: Str, button: Str) {
-  tab.click(route)
-  tab.click(button)
-  tab.click("Close")
 }
 
 fn planes_on(tab: BrowserTab, route: Str) -> Int? {
@@ -42,7 +35,7 @@ test "orders that are given with the clock stopped are there after a reload" {
   order(tab, "Vesper – Alder", "Take a jet off")
   tab.reload()
   expect notices(tab) == [restored] and is_paused(tab)
-  expect clock(tab) == ["19:00", "Day 1 of 7"] and score(tab) == ["1,232", "1,093"]
+  expect clock_shown(tab) == ["19:00", "Day 1 of 7"] and score_shown(tab) == ["1,232", "1,093"]
   expect planes_on(tab, "Vesper – Zenna") == 2 and planes_on(tab, "Vesper – Alder") == 1
   expect tab.is_visible("3 spare jets") and tab.count(css(".hint")) == 0
 }
@@ -51,16 +44,14 @@ test "a week that's paused on day 3 comes back at that minute, and ends as it wo
   set_time_limit(120s)
   tab = open_paused()
   order(tab, "Vesper – Alder", "Add a jet")
-  tab.click("Fastest")
-  wait(20s)
-  tab.click("Pause")
-  expect clock(tab) == ["21:00", "Day 3 of 7"]
+  play_fast(tab, 20s)
+  expect clock_shown(tab) == ["21:00", "Day 3 of 7"]
   (panel, table) = (tab.texts(css(".score, .fleet")), tab.texts(css("tbody tr")))
 
   tab.reload()
   expect notices(tab) == [restored] and is_paused(tab)
   wait(5s)
-  expect clock(tab) == ["21:00", "Day 3 of 7"] and score(tab) == ["4,059", "5,918"]
+  expect clock_shown(tab) == ["21:00", "Day 3 of 7"] and score_shown(tab) == ["4,059", "5,918"]
   expect planes_on(tab, "Vesper – Alder") == 3 and tab.is_visible("8 spare jets")
   expect (tab.texts(css(".score, .fleet")), tab.texts(css("tbody tr"))) == (panel, table)
 
@@ -71,7 +62,7 @@ test "a week that's paused on day 3 comes back at that minute, and ends as it wo
 
 // To the ten minutes that a running clock shows, so that a stopped one can be compared with it.
 fn minute(tab: BrowserTab) -> Int {
-  [time, date] = clock(tab) else panic("the clock has a time and a day")
+  [time, date] = clock_shown(tab) else panic("the clock has a time and a day")
   [days, hours, minutes] = [date[4..5], time[..2], time[3..]].filter_map(part => part.to_int())
     else panic("those are numbers")
   (days - 1) * day + hours * hour + minutes / 10 * 10
@@ -88,7 +79,7 @@ test "a week on autopilot that's reloaded as it runs ends as it would have, and 
     tab.reload()
 
     // At this speed, three seconds are 450 minutes.
-    expect left - 450 < minute(tab) <= left and clock(tab)[1] == date
+    expect left - 450 < minute(tab) <= left and clock_shown(tab)[1] == date
     expect notices(tab) == [restored] and is_paused(tab) and tab.is_checked("Autopilot")
   }
 
@@ -99,7 +90,7 @@ test "a week on autopilot that's reloaded as it runs ends as it would have, and 
   for _ in 0..2 {
     tab.reload()
     expect tab.is_visible("You won the week") and tab.texts(css("dialog b")) == ["20,554", "19,828"]
-    expect clock(tab) == ["00:00", "Day 8"] and is_paused(tab) and tab.is_checked("Autopilot")
+    expect clock_shown(tab) == ["00:00", "Day 8"] and is_paused(tab) and tab.is_checked("Autopilot")
     expect tab.texts(css(".days li")) == days and notices(tab) == [restored]
 
     // None of this is kept.
@@ -112,7 +103,7 @@ test "a week on autopilot that's reloaded as it runs ends as it would have, and 
   tab.reload()
   tab.click("Same map again")
   tab.reload()
-  expect clock(tab) == ["19:00", "Day 1 of 7"] and score(tab) == ["1,232", "1,093"]
+  expect clock_shown(tab) == ["19:00", "Day 1 of 7"] and score_shown(tab) == ["1,232", "1,093"]
   expect not tab.is_checked("Autopilot") and tab.count(css("dialog")) == 0
 }
 
@@ -146,11 +137,6 @@ test "a week that nobody has touched is there the next day, and no time has pass
   expect notices(later) == [restored] and is_paused(later) and later.count(css(".hint")) == 1
 }
 
-fn start_new_map(tab: BrowserTab) {
-  tab.click("New map")
-  tab.click("Start over")
-}
-
 test "a new map replaces the saved week, and the deal goes on from it after a reload" {
   set_time_limit(120s)
   tab = open_paused()
@@ -158,13 +144,14 @@ test "a new map replaces the saved week, and the deal goes on from it after a re
   tab.click("Autopilot")
   tab.click("Fastest")
   wait(3s)
-  expect clock(tab)[1] == "Day 2 of 7"
+  expect clock_shown(tab)[1] == "Day 2 of 7"
   start_new_map(tab)
   tab.reload()
-  expect clock(tab) == ["19:00", "Day 1 of 7"] and score(tab) == figures_of(Game.new(5))
+  expect clock_shown(tab) == ["19:00", "Day 1 of 7"]
+    and score_shown(tab) == score_written(Game.new(5))
   expect tab.is_visible("3 spare jets") and not tab.is_checked("Autopilot")
   start_new_map(tab)
-  expect score(tab) == figures_of(Game.new(10))
+  expect score_shown(tab) == score_written(Game.new(10))
 }
 
 test "a restored week is drawn on its own map" {
@@ -241,33 +228,25 @@ test "a tab that's hidden, or paused and only looked at, doesn't replace another
   idle.click("Back to the map")
   wait(5s)
   played.reload()
-  expect planes_on(played, "Vesper – Zenna") == 2 and clock(played) == ["19:00", "Day 1 of 7"]
-}
-
-fn drag_from_vesper(tab: BrowserTab, to: CityId) {
-  point_at(tab, place_of(tab, 0))
-  tab.pointer_down()
-  point_at(tab, place_of(tab, to))
-  tab.pointer_up()
+  expect planes_on(played, "Vesper – Zenna") == 2 and clock_shown(played) == ["19:00", "Day 1 of 7"]
 }
 
 test "a drag that's refused in a paused tab doesn't replace the week that another tab played on" {
   set_time_limit(480s)
-  (dovan, xanthe) = (3, 20)
   first = open_map(is_paused: true)
-  for _ in 0..3 { drag_from_vesper(first, dovan) }
+  for _ in 0..3 {
+    drag(first, on_city(first, "Vesper"), on_city(first, "Dovan"))
+  }
 
   second = open_paused()
-  second.click("Fastest")
-  wait(22s)
-  second.click("Pause")
-  left = clock(second)
+  play_fast(second, 22s)
+  left = clock_shown(second)
   second.close()
 
-  drag_from_vesper(first, xanthe)
+  drag(first, on_city(first, "Vesper"), on_city(first, "Xanthe"))
   expect first.has_text(css(".toasts"), "You have no spare plane")
   first.reload()
-  expect clock(first) == left and left[1] == "Day 4 of 7"
+  expect clock_shown(first) == left and left[1] == "Day 4 of 7"
 }
 
 // A tab whose last save failed has a week that it would save at any chance.
@@ -296,7 +275,7 @@ test "if what's saved is nonsense, the first map starts, and the page says so" {
   tab.store(:local, key, "nonsense")
   tab.reload()
   expect notices(tab) == [not_restored] and not is_paused(tab)
-  expect clock(tab) == ["19:00", "Day 1 of 7"] and score(tab) == ["1,232", "1,093"]
+  expect clock_shown(tab) == ["19:00", "Day 1 of 7"] and score_shown(tab) == ["1,232", "1,093"]
 
   wait(2s)
   tab.reload()

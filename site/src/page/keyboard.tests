@@ -1,37 +1,15 @@
 // The keys, while the mouse wanders over the map.
 import shading { Vec2, vec2 }
 import test_tabs { BrowserTab, css, role, wait }
-import ../helpers/games { city_named }
+import ../helpers/picture { click_at, drag, on_city, on_spoke, open_map, point_at, sea }
+import ../helpers/tabs { card_heading, find_city, open_paused, swap_jet, tab_to }
 import ../world/atlas { Atlas }
-import ./cards { find_city }
-import ./looking { arc_of, click_at, open_map, place_of, point_at }
-import ./scoreboard { open_paused }
 
 with test_tabs
-
-const sea = vec2(4, 4)
-const swap_jet = "Swap a jet for two commuters"
-
-fn on_city(tab: BrowserTab, name: Str) -> Vec2 { place_of(tab, city_named(Atlas.new(1), name)) }
-
-fn on_spoke(tab: BrowserTab, name: Str) -> Vec2 {
-  arc_of(tab, :player, 0, city_named(Atlas.new(1), name)).point(0.6)
-}
-
-fn heading(tab: BrowserTab) -> List<Text> { tab.texts(css(".details h2")) }
 
 // Unlike `tab.type`, this doesn't put the focus anywhere first.
 fn press_letters(tab: BrowserTab, letters: Str) {
   for letter in letters.chars { tab.press("{letter}") }
-}
-
-fn tab_to(tab: BrowserTab, target: Str) {
-  for _ in 0..60 {
-    if tab.is_focused(target) { return }
-    tab.press("tab")
-  }
-
-  panic("Tab never reaches {target}")
 }
 
 test "a city is found, though the mouse crossed another after the click on the field" {
@@ -42,7 +20,7 @@ test "a city is found, though the mouse crossed another after the click on the f
   point_at(tab, sea)
   press_letters(tab, "dovan")
   tab.press("enter")
-  expect heading(tab) == ["Dovan"]
+  expect card_heading(tab) == ["Dovan"]
   expect not tab.is_checked("Autopilot") and tab.is_visible("3 spare jets")
 }
 
@@ -53,7 +31,7 @@ test "Enter opens the route that was typed and swaps the jet that was chosen, wh
   tab.type("Fly from Vesper to…", "dov")
   point_at(tab, on_city(tab, "Orrin"))
   tab.press("enter")
-  expect heading(tab) == ["Vesper – Dovan"] and tab.is_visible("2 spare jets")
+  expect card_heading(tab) == ["Vesper – Dovan"] and tab.is_visible("2 spare jets")
   tab.click("Close")
   expect tab.texts(css("tbody .link")).filter(name => name.contains("Dovan")) == ["Vesper – Dovan"]
 
@@ -61,7 +39,7 @@ test "Enter opens the route that was typed and swaps the jet that was chosen, wh
   tab_to(tab, role(:button, swap_jet))
   point_at(tab, on_spoke(tab, "Zenna"))
   tab.press("enter")
-  expect heading(tab) == ["Vesper – Pella"]
+  expect card_heading(tab) == ["Vesper – Pella"]
   expect tab.has_text(css(".awaited"), "2 commuters will join by 00:12")
   tab.click("Close")
   tab.click("Vesper – Zenna")
@@ -74,9 +52,9 @@ test "with the mouse alone, a route that's touched shows its card, even after a 
   tab.click("Vesper – Pella")
   tab.click("Add a commuter")
   point_at(tab, on_spoke(tab, "Zenna"))
-  expect heading(tab) == ["Vesper – Zenna"]
+  expect card_heading(tab) == ["Vesper – Zenna"]
   point_at(tab, sea)
-  expect heading(tab) == ["Vesper – Pella"]
+  expect card_heading(tab) == ["Vesper – Pella"]
 }
 
 test "Tab goes into the card that was chosen, though the mouse had strayed before it" {
@@ -86,7 +64,7 @@ test "Tab goes into the card that was chosen, though the mouse had strayed befor
   point_at(tab, on_spoke(tab, "Zenna"))
   tab_to(tab, role(:button, swap_jet))
   tab.press("enter")
-  expect heading(tab) == ["Vesper – Pella"]
+  expect card_heading(tab) == ["Vesper – Pella"]
   expect tab.has_text(css(".awaited"), "2 commuters will join by 00:12")
 }
 
@@ -98,7 +76,7 @@ test "a city's row stays while it has the focus, though the clock runs" {
   tab.press("1")
   wait(2s)
   tab.press("enter")
-  expect heading(tab) == ["Vesper – Halden"] and tab.has_text(css(".frequency"), "1 jet,")
+  expect card_heading(tab) == ["Vesper – Halden"] and tab.has_text(css(".frequency"), "1 jet,")
 }
 
 // What the panel says, where the focus is, and what has been typed.
@@ -132,7 +110,7 @@ test "wherever Tab leads, on any card, the mouse leaves the panel, the typing an
     }
 
     // The click left the focus on the map, which comes before the panel.
-    shown = heading(tab)
+    shown = card_heading(tab)
     last = if card == "a route's" { role(:button, swap_jet) } else { css("[role=combobox]:focus") }
     while tab.count(last) == 0 or not tab.is_focused(last) {
       tab.press("tab")
@@ -140,7 +118,7 @@ test "wherever Tab leads, on any card, the mouse leaves the panel, the typing an
       expect_mouse_is_ignored(tab, spots)
     }
 
-    expect heading(tab) == shown and shown.is_empty() == (card == "none")
+    expect card_heading(tab) == shown and shown.is_empty() == (card == "none")
   }
 
   // The arrows lead to a control too, and so does Tab to the map itself.
@@ -163,13 +141,10 @@ test "a click or a drag takes over from the keys, and a shortcut doesn't take ov
     for end in [sea, sea + vec2(30, 0)] {
       tab.press("tab")
       tab_to(tab, start)
-      point_at(tab, sea)
-      tab.pointer_down()
-      point_at(tab, end)
-      tab.pointer_up()
+      drag(tab, sea, end)
       tab.press("k")
       point_at(tab, orrin)
-      expect heading(tab) == ["Orrin"]
+      expect card_heading(tab) == ["Orrin"]
       point_at(tab, sea)
     }
   }
@@ -179,11 +154,11 @@ test "a click or a drag takes over from the keys, and a shortcut doesn't take ov
   tab_to(tab, role(:button, "Jet"))
   tab.click("Pause")
   tab.hover(css("h1"))
-  expect heading(tab) == []
+  expect card_heading(tab) == []
   tab.click("Your routes")
   tab.press("k")
   point_at(tab, zenna)
-  expect heading(tab) == ["Vesper – Zenna"]
+  expect card_heading(tab) == ["Vesper – Zenna"]
 }
 
 test "neither a button's focus nor a field's text passes from one card to another" {

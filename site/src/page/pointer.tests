@@ -1,19 +1,14 @@
 import test_tabs { BrowserTab, css }
+import ../helpers/picture {
+  above, arc_of, canvas, click_at, colors_along, develop, drag, hold_drag, open_map, place_of,
+  point_at, sea,
+}
+import ../helpers/tabs { open_paused, spares_shown }
 import ../world/atlas { Atlas }
-import ../world/game
-import ./looking { arc_of, canvas, click_at, colors_along, develop, open_map, place_of, point_at }
-import ./scoreboard { open_paused }
 import ../world/forecast
+import ../world/game
 
 with test_tabs
-
-fn start_drag(tab: BrowserTab, from: Vec2, to: Vec2) {
-  point_at(tab, from)
-  tab.pointer_down()
-  point_at(tab, to)
-}
-
-fn spare_planes(tab: BrowserTab) -> List<Text> { tab.texts(css(".fleet b")) }
 
 test "a drag between two cities previews a route, and then opens it" {
   set_time_limit(480s)
@@ -21,7 +16,7 @@ test "a drag between two cities previews a route, and then opens it" {
   arc = arc_of(tab, :player, 0, 15)
   expect colors_along(tab, arc, 0).count(color => color.r > 90) <= 3
 
-  start_drag(tab, place_of(tab, 0), place_of(tab, 15) + vec2(5, 5))
+  hold_drag(tab, place_of(tab, 0), place_of(tab, 15) + vec2(5, 5))
   develop(tab)
   expect colors_along(tab, arc, 0).count(color => color.r > 200 and color.r > color.b + 40) >= 8
   promised = forecast.gain(game.Game.new(1).airways, :player, Route { low: 0, high: 15 }, :jet)
@@ -31,7 +26,7 @@ test "a drag between two cities previews a route, and then opens it" {
 
   tab.pointer_up()
   develop(tab)
-  expect spare_planes(tab) == ["2 spare jets"] and tab.count(css(".sketch")) == 0
+  expect spares_shown(tab) == ["2 spare jets"] and tab.count(css(".sketch")) == 0
   expect colors_along(tab, arc, 0).count(color => color.r > 90 and color.b > color.r) >= 8
 }
 
@@ -39,23 +34,20 @@ test "a drag forecasts and adds the kind that's chosen, even if that changes on 
   set_time_limit(480s)
   tab = open_map(is_paused: true)
   (vesper, xanthe) = (place_of(tab, 0), above(tab, "Xanthe"))
-  start_drag(tab, vesper, xanthe)
+  hold_drag(tab, vesper, xanthe)
   expect tab.texts(css(".sketch span")) == ["About 118 more travelers a day by jet"]
   tab.press("k")
   expect tab.texts(css(".sketch span")) == ["About 108 more travelers a day by commuter"]
   tab.pointer_up()
-  expect spare_planes(tab) == ["2 spare jets and 1 spare commuter"]
+  expect spares_shown(tab) == ["2 spare jets and 1 spare commuter"]
   expect [".jet", ".commuter", ".jet.spare", ".commuter.spare"].map(
     which => tab.count(css(".planes > {which}"))
   ) == [11, 2, 2, 1]
 
-  for _ in 0..5 {
-    start_drag(tab, vesper, xanthe)
-    tab.pointer_up()
-  }
+  for _ in 0..5 { drag(tab, vesper, xanthe) }
 
-  expect spare_planes(tab) == ["0 spare planes"] and tab.count(css(".toasts [data-kind]")) == 0
-  start_drag(tab, vesper, xanthe)
+  expect spares_shown(tab) == ["0 spare planes"] and tab.count(css(".toasts [data-kind]")) == 0
+  hold_drag(tab, vesper, xanthe)
   expect tab.texts(css(".sketch span")) == ["You have no spare plane"]
   tab.pointer_up()
   expect tab.is_visible("You have no spare plane. Take one off another route.")
@@ -65,13 +57,13 @@ test "a drag forecasts and adds the kind that's chosen, even if that changes on 
 test "a drag that ends in the sea, or back where it began, opens nothing" {
   set_time_limit(480s)
   tab = open_map(is_paused: true)
-  for end in [vec2(4, 4), place_of(tab, 0)] {
-    start_drag(tab, place_of(tab, 0), place_of(tab, 15))
+  for end in [sea, place_of(tab, 0)] {
+    hold_drag(tab, place_of(tab, 0), place_of(tab, 15))
     point_at(tab, end)
     tab.pointer_up()
   }
 
-  expect spare_planes(tab) == ["3 spare jets"]
+  expect spares_shown(tab) == ["3 spare jets"]
 }
 
 test "a fourth route is refused, when there were three spare planes" {
@@ -80,24 +72,10 @@ test "a fourth route is refused, when there were three spare planes" {
   refusal = "You have no spare plane. Take one off another route."
   for city in [14, 15, 20, 28] {
     expect not tab.is_visible(refusal)
-    start_drag(tab, place_of(tab, 0), place_of(tab, city))
-    tab.pointer_up()
+    drag(tab, place_of(tab, 0), place_of(tab, city))
   }
 
-  expect spare_planes(tab) == ["0 spare planes"] and tab.is_visible(refusal)
-}
-
-// Just above a city's name, wherever the map has been moved to.
-fn above(tab: BrowserTab, name: Str) -> Vec2 {
-  label = tab.bounding_box(css(".city", text: name))
-  vec2(F32(label.x + label.width / 2.0), F32(label.y - 10.0))
-}
-
-fn drag_on_page(tab: BrowserTab, from: Vec2, to: Vec2) {
-  tab.point_at(css("main"), F64(from.x), F64(from.y))
-  tab.pointer_down()
-  tab.point_at(css("main"), F64(to.x), F64(to.y))
-  tab.pointer_up()
+  expect spares_shown(tab) == ["0 spare planes"] and tab.is_visible(refusal)
 }
 
 test "a drag that ends on the panel opens no route to a city that's behind it" {
@@ -105,18 +83,18 @@ test "a drag that ends on the panel opens no route to a city that's behind it" {
   tab = open_map(is_paused: true)
   tab.press_in(canvas(), "+")
   expect F64(above(tab, "Kiro").x) > tab.bounding_box(css("aside")).x + 50.0
-  drag_on_page(tab, above(tab, "Alder"), above(tab, "Kiro"))
-  expect spare_planes(tab) == ["3 spare jets"]
-  drag_on_page(tab, above(tab, "Alder"), above(tab, "Jarrah"))
-  expect spare_planes(tab) == ["2 spare jets"]
+  drag(tab, above(tab, "Alder"), above(tab, "Kiro"), over: "main")
+  expect spares_shown(tab) == ["3 spare jets"]
+  drag(tab, above(tab, "Alder"), above(tab, "Jarrah"), over: "main")
+  expect spares_shown(tab) == ["2 spare jets"]
 }
 
 test "with no GPU to draw the map, a drag across its empty frame opens nothing" {
   tab = open_paused()
   tab.resize(1300, 700)
   expect tab.is_visible("The map needs a browser that has WebGPU.")
-  drag_on_page(tab, place_of(tab, 2), place_of(tab, 15))
-  expect spare_planes(tab) == ["3 spare jets"]
+  drag(tab, place_of(tab, 2), place_of(tab, 15), over: "main")
+  expect spares_shown(tab) == ["3 spare jets"]
 }
 
 test "the keyboard is told the same of a route as a drag is, from whichever city is open" {
@@ -124,7 +102,7 @@ test "the keyboard is told the same of a route as a drag is, from whichever city
   tab = open_map(is_paused: true)
   names = Atlas.new(1).cities.map(city => city.name)
   for (from, to) in [(0, 15), (1, 15), (1, 0), (23, 24), (38, 18), (39, 4)] {
-    start_drag(tab, place_of(tab, from), place_of(tab, to))
+    hold_drag(tab, place_of(tab, from), place_of(tab, to))
     [title, outlook] = tab.texts(css(".sketch > *")) else panic("there's no note")
     point_at(tab, place_of(tab, from))
     tab.pointer_up()

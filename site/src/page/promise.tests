@@ -1,10 +1,9 @@
 import test_tabs { BrowserTab, css, wait }
 import ../helpers/games { vesper_to }
+import ../helpers/picture { hold_drag, on_city, open_map }
+import ../helpers/tabs { find_city, open_paused }
 import ../rules/basics { hour }
 import ../world/game { Game }
-import ./cards { find_city }
-import ./looking { open_map, place_of, point_at }
-import ./scoreboard { open_paused }
 
 with test_tabs
 
@@ -47,9 +46,7 @@ test "a city's open list follows the game past midnight, and says what a fresh o
 test "a drag that's held over Ulva through midnight comes to promise the festival's crowd" {
   set_time_limit(240s)
   tab = open_map(is_paused: true)
-  point_at(tab, place_of(tab, 0))
-  tab.pointer_down()
-  point_at(tab, place_of(tab, vesper_to(Game.new(1), "Ulva").high))
+  hold_drag(tab, on_city(tab, "Vesper"), on_city(tab, "Ulva"))
   expect tab.texts(css(".sketch span")).map(text => promised(text)) == [125]
   tab.press("3")
   wait(2100ms)

@@ -1,6 +1,6 @@
 import test_tabs { css, wait }
+import ../helpers/tabs { clock_shown, open_paused, score_shown, score_written }
 import ../world/game { Game }
-import ./scoreboard { figures_of, open_paused }
 
 fn score(player: Int, rival: Int) -> Score { Score { player, rival } }
 
@@ -25,13 +25,13 @@ test "the week ends with its result, and the next map starts afresh" with test_t
   expect tab.count(css("dialog")) == 0
   wait(3s)
   expect tab.is_visible("The rival won the week") and tab.count(css(".days li")) == 7
-  expect tab.texts(css("dialog b")) == tab.texts(css(".score dd"))
-  expect tab.texts(css(".clock p > *")) == ["00:00", "Day 8"]
+  expect tab.texts(css("dialog b")) == score_shown(tab)
+  expect clock_shown(tab) == ["00:00", "Day 8"]
 
   tab.click("Next map")
   expect tab.count(css("dialog")) == 0
     and tab.is_visible("Day 1 of 7")
     and tab.is_visible("3 spare jets")
   expect tab.count(css("tbody .link")) > 5 and not tab.is_visible("Vesper – Alder")
-  expect tab.texts(css(".score dd")) == figures_of(Game.new(5))
+  expect score_shown(tab) == score_written(Game.new(5))
 }

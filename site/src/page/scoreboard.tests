@@ -1,21 +1,10 @@
 import test_tabs { BrowserTab, css, open_tab, wait }
 import ../helpers/games { play_until }
+import ../helpers/tabs { clock_shown, open_paused, play_fast, score_shown, start_new_map }
 import ../rules/basics { day, hour }
 import ../world/game { Game }
 
 with test_tabs
-
-pub fn open_paused() -> BrowserTab {
-  tab = open_tab("/")
-  tab.set_frame_rate(4)
-  tab.click("Pause")
-  tab
-}
-
-// The score as the panel writes it.
-pub fn figures_of(game: Game) -> List<Text> {
-  [game.score().player.with_commas(), game.score().rival.with_commas()]
-}
 
 fn chosen_kind(tab: BrowserTab) -> List<Text> { tab.texts(css(".fleet [aria-pressed=true]")) }
 
@@ -23,7 +12,7 @@ test "the panel shows what the market has counted" {
   tab = open_paused()
   tally = Game.new(1).airways.market.tally
   (yours, rivals) = (tally.with_player.with_commas(), tally.with_rival.with_commas())
-  expect tab.texts(css(".score dd")) == [yours, rivals]
+  expect score_shown(tab) == [yours, rivals]
 
   // Nine travelers turn up in each minute of the first nineteen hours.
   expect tab.texts(css(".score .shares p")) == [
@@ -37,10 +26,8 @@ test "the panel shows what the market has counted" {
 test "on the second day, the score is the season's and the shares are the last 24 hours'" {
   set_time_limit(120s)
   tab = open_paused()
-  tab.click("Fastest")
-  wait(6s)
-  tab.click("Pause")
-  expect tab.texts(css(".clock p > *")) == ["10:00", "Day 2 of 7"]
+  play_fast(tab, 6s)
+  expect clock_shown(tab) == ["10:00", "Day 2 of 7"]
 
   // A game opens at 19:00, so the first ten hours' travelers are read from its journal.
   var game = Game.new(1), early = Tally()
@@ -50,8 +37,7 @@ test "on the second day, the score is the season's and the shares are the last 2
 
   play_until(edit game, day + 10 * hour)
   all = game.airways.market.tally
-  expect tab.texts(css(".score dd"))
-    == [all.with_player.with_commas(), all.with_rival.with_commas()]
+  expect score_shown(tab) == [all.with_player.with_commas(), all.with_rival.with_commas()]
 
   yours = (all.with_player - early.with_player).with_commas()
   rivals = (all.with_rival - early.with_rival).with_commas()
@@ -64,13 +50,13 @@ test "on the second day, the score is the season's and the shares are the last 2
 test "the clock stands still when paused, and runs at the speed that's chosen" {
   tab = open_paused()
   wait(5s)
-  expect tab.texts(css(".clock p > *")) == ["19:00", "Day 1 of 7"]
+  expect clock_shown(tab) == ["19:00", "Day 1 of 7"]
   tab.click("Normal speed")
   wait(4500ms)
-  expect tab.texts(css(".clock p > *")) == ["20:00", "Day 1 of 7"]
+  expect clock_shown(tab) == ["20:00", "Day 1 of 7"]
   tab.click("Fast")
   wait(8s)
-  expect tab.texts(css(".clock p > *")) == ["02:00", "Day 2 of 7"]
+  expect clock_shown(tab) == ["02:00", "Day 2 of 7"]
   expect tab.texts(css(".fleet p")) == ["4 spare jets · new jet at 08:00"]
 }
 
@@ -93,8 +79,7 @@ test "the switch starts at jet, and a button or a key changes it until the next 
     expect chosen_kind(tab) == [kind]
   }
 
-  tab.click("New map")
-  tab.click("Start over")
+  start_new_map(tab)
   expect chosen_kind(tab) == ["Jet"]
 }
 

@@ -1,28 +1,10 @@
 // Trades, as the page tells of them and brings them back.
 import test_tabs { BrowserTab, css, open_blank_tab }
 import ../helpers/games { add, play_until, take_every_jet_off, take_off }
+import ../helpers/tabs { fly_from, open_week, score_shown, spares_shown }
 import ../rules/basics { day, hour }
-import ../world/saved_week
-import ./cards { find_city }
 
 with test_tabs
-
-// The page's clock can't be stopped at a chosen minute, so the game comes to it as a saved week.
-fn open_week(left: Game) -> BrowserTab {
-  tab = open_blank_tab()
-  tab.store(:local, "week", saved_week.write(left))
-  tab.visit("/")
-  tab.click("Dismiss")
-  tab
-}
-
-fn fly_from_vesper(tab: BrowserTab, to: Str) {
-  find_city(tab, "Vesper")
-  tab.type("Fly from Vesper to…", to)
-  tab.press("enter")
-}
-
-fn spare(tab: BrowserTab) -> List<Text> { tab.texts(css(".fleet b")) }
 
 fn expect_refused(tab: BrowserTab, why: Str, give_order: fn()) {
   before = tab.texts(css(".fleet, tbody tr"))
@@ -38,7 +20,7 @@ test "a route's card shows a loss for taking its jet off, and the jet's trade wa
   tab.click("Vesper – Galen")
   expect tab.texts(css(".order b"))[0].starts_with("lose 1")
   tab.click("Take a jet off")
-  expect spare(tab) == ["1 spare jet"]
+  expect spares_shown(tab) == ["1 spare jet"]
   expect_refused(
     tab,
     "A spare jet can be traded from 22:47. Until then, there are flights to finish.",
@@ -55,9 +37,9 @@ test "a commuter is still refused at 22:46, and is added at 22:47" {
 
   tab = open_week(left)
   tab.press("k")
-  fly_from_vesper(tab, "Xanthe")
+  fly_from(tab, "Vesper", "Xanthe")
   expect tab.has_text(css(".toasts"), "22:47") == is_refused
-  expect spare(tab) == [if is_refused { "1 spare jet" } else { "1 spare commuter" }]
+  expect spares_shown(tab) == [if is_refused { "1 spare jet" } else { "1 spare commuter" }]
 }
 
 test "a jet is refused for one spare commuter, and for two until both have landed" {
@@ -66,7 +48,7 @@ test "a jet is refused for one spare commuter, and for two until both have lande
   add(edit left, "Xanthe", :commuter)
   tab = open_week(left)
   tab.click("Vesper – Xanthe")
-  expect spare(tab) == ["1 spare commuter"]
+  expect spares_shown(tab) == ["1 spare commuter"]
   expect_refused(
     tab,
     "It takes two spare commuters to trade for a jet. Take one off another route.",
@@ -75,7 +57,7 @@ test "a jet is refused for one spare commuter, and for two until both have lande
 
   tab.click("Take a commuter off")
   tab.click("Vesper – Orrin")
-  expect spare(tab) == ["2 spare commuters"]
+  expect spares_shown(tab) == ["2 spare commuters"]
   expect_refused(
     tab,
     "Two spare commuters can be traded from 19:49. Until then, there are flights to finish.",
@@ -91,10 +73,10 @@ test "two commuters make a jet at 19:49, and a reload keeps the trade" {
   play_until(edit left, 19 * hour + 49)
 
   tab = open_week(left)
-  fly_from_vesper(tab, "Orrin")
+  fly_from(tab, "Vesper", "Orrin")
   tab.reload()
   tab.click("Vesper – Orrin")
-  expect tab.has_text(css(".frequency"), "2 jets,") and spare(tab) == ["0 spare planes"]
+  expect tab.has_text(css(".frequency"), "2 jets,") and spares_shown(tab) == ["0 spare planes"]
 }
 
 test "sixty commuters on one route are all in the panel after a reload" {
@@ -126,7 +108,7 @@ test "a week from before there were commuters is turned away, with the usual mes
     `{"rules":3739332300,"seed":1,"orders":[],"now":1140,"fingerprint":3489714665}`,
   )
   tab.visit("/")
-  expect tab.is_visible("Your week couldn't be restored.") and spare(tab) == ["3 spare jets"]
+  expect tab.is_visible("Your week couldn't be restored.") and spares_shown(tab) == ["3 spare jets"]
 }
 
 test "a week that was left at 22:47, before there were swaps, comes back at 22:47" {
@@ -141,5 +123,5 @@ test "a week that was left at 22:47, before there were swaps, comes back at 22:4
   tab.visit("/")
   expect tab.is_visible("Your week was restored. It's paused.")
     and tab.is_visible("Vesper – Xanthe")
-  expect tab.texts(css(".score dd")) == ["1,478", "1,367"] and tab.texts(css(".time")) == ["22:47"]
+  expect score_shown(tab) == ["1,478", "1,367"] and tab.texts(css(".time")) == ["22:47"]
 }

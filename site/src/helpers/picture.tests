@@ -1,10 +1,14 @@
-// Helpers for the tests that open the page and look at its picture.
+// Helpers for the tests that look at the map, or point at it.
 import shading { Vec2, vec2 }
 import test_tabs { BrowserTab, TestColor, css, open_blank_tab, wait }
 import ../draw/arc { Arc }
 import ../draw/camera { Camera }
 import ../rules/basics { Airline, CityId }
 import ../world/atlas { Atlas }
+import ./games { city_named }
+
+// No city or route is near this corner of the map.
+pub const sea = vec2(4, 4)
 
 pub fn canvas() -> Text { css("canvas") }
 
@@ -40,6 +44,19 @@ pub fn place_of(tab: BrowserTab, city: CityId) -> Vec2 {
   camera_of(tab).to_screen(Atlas.new(1).cities[city].at)
 }
 
+pub fn on_city(tab: BrowserTab, name: Str) -> Vec2 { place_of(tab, city_named(Atlas.new(1), name)) }
+
+// A place on the player's route from Vesper to this city.
+pub fn on_spoke(tab: BrowserTab, name: Str) -> Vec2 {
+  arc_of(tab, :player, 0, city_named(Atlas.new(1), name)).point(0.6)
+}
+
+// Just above a city's name, wherever the map has been moved to.
+pub fn above(tab: BrowserTab, name: Str) -> Vec2 {
+  label = tab.bounding_box(css(".city", text: name))
+  vec2(F32(label.x + label.width / 2.0), F32(label.y - 10.0))
+}
+
 pub fn color_at(tab: BrowserTab, at: Vec2) -> TestColor {
   tab.color_at(canvas(), F64(at.x), F64(at.y))
 }
@@ -50,8 +67,6 @@ pub fn is_close(a: TestColor, b: TestColor) -> Bool {
 
 pub fn brightness(color: TestColor) -> Int { color.r + color.g + color.b }
 
-pub fn point_at(tab: BrowserTab, at: Vec2) { tab.point_at(canvas(), F64(at.x), F64(at.y)) }
-
 pub fn arc_of(tab: BrowserTab, airline: Airline, from: CityId, to: CityId) -> Arc {
   Arc.between(Atlas.new(1), airline, from, to).on_screen(camera_of(tab))
 }
@@ -61,8 +76,27 @@ pub fn colors_along(tab: BrowserTab, arc: Arc, offset: F32) -> List<TestColor> {
   List.filled_by(12, k => color_at(tab, arc.beside(0.3 + F32(k) * 0.03, offset)))
 }
 
+// ## The mouse
+
+// `over` is what the place is measured from. It has to be the whole page for a place off the map.
+pub fn point_at(tab: BrowserTab, at: Vec2, over: Str = "canvas") {
+  tab.point_at(css(over), F64(at.x), F64(at.y))
+}
+
 pub fn click_at(tab: BrowserTab, at: Vec2) {
   point_at(tab, at)
   tab.pointer_down()
+  tab.pointer_up()
+}
+
+// The button stays down until `tab.pointer_up()`.
+pub fn hold_drag(tab: BrowserTab, from: Vec2, to: Vec2, over: Str = "canvas") {
+  point_at(tab, from, over: over)
+  tab.pointer_down()
+  point_at(tab, to, over: over)
+}
+
+pub fn drag(tab: BrowserTab, from: Vec2, to: Vec2, over: Str = "canvas") {
+  hold_drag(tab, from, to, over: over)
   tab.pointer_up()
 }
