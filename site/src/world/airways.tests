@@ -1,3 +1,4 @@
+import ../helpers/drawn { Step, obey }
 import ../helpers/games { add, route, run_for, small_hub }
 import ../rules/basics { day, hour }
 
@@ -39,21 +40,16 @@ test "the journal holds exactly one day of travelers" {
 // There are few cities to choose from, so that routes overlap and connect.
 type BigCity = Int where 0 <= it < 5
 type Pause = Int where 0 <= it <= 90
+type Drawn = Step<(Airline, BigCity, BigCity), Pause> where it is not :new_jet | :autopilot(_)
 
-type Order =
-  | add(Airline, BigCity, BigCity, Kind)
-  | remove(Airline, BigCity, BigCity, Kind)
-  | swap(Airline, BigCity, BigCity, Kind)
-  | wait(Pause)
-
-fn obey(edit airways: Airways, order: Order) {
-  match order {
-    :add(airline, a, b, kind) => airways.add_plane(airline, Route.between(a, b) else return, kind)
-    :remove(airline, a, b, kind) =>
-      airways.remove_plane(airline, Route.between(a, b) else return, kind)
-    :swap(airline, a, b, kind) =>
-      airways.swap_planes(airline, Route.between(a, b) else return, kind)
+fn take_step(edit airways: Airways, step: Drawn) {
+  match step {
+    :add(place, _) | :take_off(place, _) | :swap(place, _) => {
+      (airline, a, b) = place
+      obey(edit airways, airline, Route.between(a, b) else return, step)
+    }
     :wait(minutes) => run_for(edit airways, minutes)
+    else => panic("it isn't drawn")
   }
 }
 
@@ -63,12 +59,12 @@ fn key(airline: Airline, from: CityId, to: CityId, departs: Minute) -> Text {
 }
 
 test "whatever the airlines do, each seat that's sold is flown, by the traveler who bought it" (
-  orders: List<Order>,
+  steps: List<Drawn>,
 ) {
   set_time_limit(120s)
   var airways = small_hub()
-  for order in orders[..min(orders.size, 12)] {
-    obey(edit airways, order)
+  for step in steps[..min(steps.size, 12)] {
+    take_step(edit airways, step)
     run_for(edit airways, 5)
     for airline in Airline.all {
       Mix { jets, commuters } = airways.spare_planes(airline)

@@ -1,3 +1,4 @@
+import ../helpers/drawn { Step }
 import ../helpers/games { add, play_until }
 import ../rules/basics { Airline, Route, hour }
 import ../rules/kinds { Kind, Mix }
@@ -50,30 +51,25 @@ test "a week that's restored on day 3 has its planes and its score, and ends as 
 type BigCity = Int where 0 <= it < 4
 type Pause = Int where 0 <= it <= 150
 type Place = Int where 0 <= it < fair_seeds.size
+type Drawn = Step<(BigCity, BigCity), Pause> where it is not :new_jet
 
-type Step =
-  | add(BigCity, BigCity, Kind)
-  | remove(BigCity, BigCity, Kind)
-  | swap(BigCity, BigCity, Kind)
-  | autopilot(Bool)
-  | wait(Pause)
-
-fn take_steps(edit game: Game, steps: [Step]) {
+fn take_steps(edit game: Game, steps: [Drawn]) {
   for step in steps {
     match step {
-      :add(a, b, kind) => game.add_plane(Route.between(a, b) else continue, kind)
-      :remove(a, b, kind) => game.remove_plane(Route.between(a, b) else continue, kind)
-      :swap(a, b, kind) => game.swap_planes(Route.between(a, b) else continue, kind)
+      :add((a, b), kind) => game.add_plane(Route.between(a, b) else continue, kind)
+      :take_off((a, b), kind) => game.remove_plane(Route.between(a, b) else continue, kind)
+      :swap((a, b), kind) => game.swap_planes(Route.between(a, b) else continue, kind)
       :autopilot(is_on) => game.set_autopilot(is_on)
       :wait(minutes) => play_until(edit game, game.airways.now + minutes)
+      :new_jet => panic("it isn't drawn")
     }
   }
 }
 
 test "a restored week is the week that was left, and goes on as it would have" (
   place: Place,
-  before: [Step; 10],
-  after: [Step; 4],
+  before: [Drawn; 10],
+  after: [Drawn; 4],
 ) {
   set_time_limit(120s)
   var left = Game.new(fair_seeds[place])

@@ -1,4 +1,5 @@
 // Watches planes leave, as someone at the airport would, to see that they're evenly spaced.
+import ../helpers/drawn { Step, obey }
 import ../helpers/games { add, play_until, route, run_for, take_every_jet_off, take_off, vesper_to }
 import ../rules/basics { Airline, CityId, Minute, Route, city_count, day, hour }
 import ../rules/kinds { Kind }
@@ -275,16 +276,13 @@ test "in a week on autopilot, nine changes in ten have settled after ten hours" 
 
 // Three of the four routes share their ends, so a plane that moves may or may not need ferrying.
 type Pair = Int where 0 <= it < 4
+
+// How many times over an order is given.
 type Few = Int where 1 <= it <= 7
+
 type Pause = Int where 0 <= it <= 12 * hour
-
-type Order =
-  | add(Airline, Pair, Few, Kind)
-  | take_off(Airline, Pair, Few, Kind)
-  | swap(Airline, Pair, Few, Kind)
-  | wait(Pause)
-
-type Orders = List<Order> where it.size <= 16
+type Drawn = Step<(Airline, Pair, Few), Pause> where it is not :new_jet | :autopilot(_)
+type Steps = List<Drawn> where it.size <= 16
 
 fn longest_route(atlas: Atlas) -> Route {
   all = List.filled_by(city_count * city_count, k => Route.between(k / city_count, k % city_count))
@@ -299,41 +297,35 @@ fn Logbook.run_for(edit self, edit airways: Airways, minutes: Int) {
   }
 }
 
-fn Logbook.obey(edit self, edit airways: Airways, order: Order) {
+fn Logbook.take_step(edit self, edit airways: Airways, step: Drawn) {
   routes = [route(0, 1), route(0, 2), route(1, 2), longest_route(airways.atlas)]
-  match order {
-    :add(airline, pair, planes, kind) => for _ in 0..planes {
-      if airways.add_plane(airline, routes[pair], kind) {
-        @note_change(airways, airline, routes[pair])
-      }
-    }
-    :take_off(airline, pair, planes, kind) => for _ in 0..planes {
-      if airways.remove_plane(airline, routes[pair], kind) {
-        @note_change(airways, airline, routes[pair])
-      }
-    }
-    :swap(airline, pair, times, kind) => for _ in 0..times {
-      if airways.swap_planes(airline, routes[pair], kind) {
-        @note_change(airways, airline, routes[pair])
+  match step {
+    :add(place, _) | :take_off(place, _) | :swap(place, _) => {
+      (airline, pair, times) = place
+      for _ in 0..times {
+        if obey(edit airways, airline, routes[pair], step) {
+          @note_change(airways, airline, routes[pair])
+        }
       }
     }
     :wait(minutes) => @run_for(edit airways, minutes)
+    else => panic("it isn't drawn")
   }
 }
 
 // Each airline begins with seats sold on four routes, and with four planes yet to be delivered.
 test "whatever the airlines do, each route leaves evenly from 36 hours after its last change" (
   seed: u8,
-  orders: Orders,
+  steps: Steps,
 ) {
   set_time_limit(120s)
   var airways = Airways.new(seed, 12), log = Logbook {}
   for airline in Airline.all {
-    for pair in 0..4 { log.obey(edit airways, :add(airline, pair, 2, :jet)) }
+    for pair in 0..4 { log.take_step(edit airways, :add((airline, pair, 2), :jet)) }
   }
 
   log.run_for(edit airways, 2 * hour)
-  for order in orders { log.obey(edit airways, order) }
+  for step in steps { log.take_step(edit airways, step) }
 
   log.run_for(edit airways, settling_time + day)
   _ = log.expect_settled(airways)
@@ -343,11 +335,11 @@ test "a whole fleet settles in time, when it's moved to the map's longest route"
   set_time_limit(120s)
   var airways = Airways.new(each(1, 2, 3), 30), log = Logbook {}
   (kind, planes) = each((Kind.jet, 30), (Kind.commuter, 60))
-  for _ in 0..planes { log.obey(edit airways, :add(:player, 0, 1, kind)) }
+  for _ in 0..planes { log.take_step(edit airways, :add((:player, 0, 1), kind)) }
   for _ in 0..planes {
     log.run_for(edit airways, 7)
-    log.obey(edit airways, :take_off(:player, 0, 1, kind))
-    log.obey(edit airways, :add(:player, 3, 1, kind))
+    log.take_step(edit airways, :take_off((:player, 0, 1), kind))
+    log.take_step(edit airways, :add((:player, 3, 1), kind))
   }
 
   log.run_for(edit airways, settling_time + day)
@@ -357,10 +349,10 @@ test "a whole fleet settles in time, when it's moved to the map's longest route"
 test "a whole fleet settles in time, when it's swapped and swapped back on the longest route" {
   set_time_limit(120s)
   var airways = Airways.new(each(1, 2, 3), 30), log = Logbook {}
-  for _ in 0..30 { log.obey(edit airways, :add(:player, 3, 1, :jet)) }
+  for _ in 0..30 { log.take_step(edit airways, :add((:player, 3, 1), :jet)) }
   for kind in Kind.all {
     log.run_for(edit airways, 5 * hour)
-    for _ in 0..30 { log.obey(edit airways, :swap(:player, 3, 1, kind)) }
+    for _ in 0..30 { log.take_step(edit airways, :swap((:player, 3, 1), kind)) }
     log.run_for(edit airways, settling_time + day)
   }
 
@@ -369,11 +361,11 @@ test "a whole fleet settles in time, when it's swapped and swapped back on the l
 
 test "a route settles in time, however often it was changed before" {
   var airways = Airways.new(1, 3), log = Logbook {}
-  log.obey(edit airways, :add(:player, 3, 3, :jet))
+  log.take_step(edit airways, :add((:player, 3, 3), :jet))
   for _ in 0..100 {
     log.run_for(edit airways, 3)
-    log.obey(edit airways, :take_off(:player, 3, 1, :jet))
-    log.obey(edit airways, :add(:player, 3, 1, :jet))
+    log.take_step(edit airways, :take_off((:player, 3, 1), :jet))
+    log.take_step(edit airways, :add((:player, 3, 1), :jet))
   }
 
   log.run_for(edit airways, settling_time + day)

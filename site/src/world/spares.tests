@@ -1,4 +1,5 @@
 // Trades, as the player meets them at 19:00 on the first map.
+import ../helpers/drawn { Step }
 import ../helpers/games { add, play_until, route, run_for, take_off, vesper_to }
 import ../rules/basics { hour }
 import ../rules/plane { Flight }
@@ -134,17 +135,17 @@ fn Hangar.use(edit self, kind: Kind, now: Minute) {
 
 type Spoke = Int where 1 <= it <= 3
 type Pause = Int where 0 <= it <= 3 * hour
-type Order = add(Spoke, Kind) | remove(Spoke, Kind) | wait(Pause) | new_jet
+type Drawn = Step<Spoke, Pause> where it is not :swap(_, _) | :autopilot(_)
 
 test "on any orders, planes are added, traded and refused as a plain model says" (
-  orders: [Order; 40],
+  steps: [Drawn; 40],
 ) {
   set_time_limit(120s)
   var airways = Airways.new(1, 2), hangar = Hangar { undelivered: [:jet, :jet] }
   var traded = Set<Int>()
-  for order in orders {
+  for step in steps {
     (before, now) = (copy airways.market.player_fleet, airways.now)
-    match order {
+    match step {
       :add(spoke, kind) => {
         ready = hangar.can_add_from(kind, now)
         expect airways.can_add_from(:player, kind) == ready
@@ -155,12 +156,13 @@ test "on any orders, planes are added, traded and refused as a plain model says"
           expect airways.market.player_fleet == before
         }
       }
-      :remove(spoke, kind) => airways.remove_plane(:player, route(0, spoke), kind)
+      :take_off(spoke, kind) => airways.remove_plane(:player, route(0, spoke), kind)
       :wait(minutes) => run_for(edit airways, minutes)
       :new_jet => {
         airways.allow_another_plane()
         hangar.undelivered.push(:jet)
       }
+      else => panic("it isn't drawn")
     }
 
     fleet = airways.market.player_fleet
@@ -168,7 +170,7 @@ test "on any orders, planes are added, traded and refused as a plain model says"
       match fleet.first_where(plane => plane.id == was.id) {
         some(plane) => expect plane.kind == was.kind
         none => {
-          expect order is :add(_, _) and was.route is none and was.flights.is_empty()
+          expect step is :add(_, _) and was.route is none and was.flights.is_empty()
           traded.add(was.id)
         }
       }

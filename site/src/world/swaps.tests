@@ -1,4 +1,5 @@
 // Swaps, as the player meets them at 19:00 on the first map.
+import ../helpers/drawn { Step }
 import ../helpers/games { add, route, run_for, run_until, vesper_to }
 import ../rules/basics { hour }
 import ./airways { Airways }
@@ -145,7 +146,7 @@ fn Ledger.swap(edit self, fleet: [Plane], flown: Route, kind: Kind, now: Minute)
 
 type Spoke = Int where 1 <= it <= 2
 type Pause = Int where 0 <= it <= 2 * hour
-type Order = add(Spoke, Kind) | remove(Spoke, Kind) | swap(Spoke, Kind) | wait(Pause)
+type Drawn = Step<Spoke, Pause> where it is not :new_jet | :autopilot(_)
 
 // Brings the model up to the minute, and compares it with the airways.
 fn expect_as_modeled(airways: Airways, edit ledgers: Map<Route, Ledger>) {
@@ -163,18 +164,19 @@ fn expect_as_modeled(airways: Airways, edit ledgers: Map<Route, Ledger>) {
 }
 
 test "on any orders, swaps begin and end as a plain model says, and touch nothing else" (
-  orders: [Order; 30],
+  steps: [Drawn; 30],
 ) {
   set_time_limit(120s)
   var airways = Airways.new(1, 8), ledgers = Map<Route, Ledger>()
-  starters: List<Order> = [:add(1, :jet), :add(1, :commuter), :add(2, :commuter), :add(2, :jet)]
-  for order in starters + starters + [:wait(hour)] + orders + List.filled(6, Order.wait(2 * hour)) {
+  starters: List<Drawn> = [:add(1, :jet), :add(1, :commuter), :add(2, :commuter), :add(2, :jet)]
+  half_a_day: List<Drawn> = List.filled(6, :wait(2 * hour))
+  for step in starters + starters + [:wait(hour)] + steps + half_a_day {
     (before, spare) = (copy planes_of(airways), airways.spare_planes(:player))
-    match order {
+    match step {
       :add(spoke, kind) => if airways.add_plane(:player, route(0, spoke), kind) {
         ledgers.get_or_insert(route(0, spoke), Ledger {}).planes.add(kind, 1)
       }
-      :remove(spoke, kind) => if airways.remove_plane(:player, route(0, spoke), kind) {
+      :take_off(spoke, kind) => if airways.remove_plane(:player, route(0, spoke), kind) {
         ledgers[route(0, spoke)].planes.add(kind, -1)
       }
       :swap(spoke, kind) => {
@@ -191,10 +193,11 @@ test "on any orders, swaps begin and end as a plain model says, and touch nothin
         airways.step()
         expect_as_modeled(airways, edit ledgers)
       }
+      else => panic("it isn't drawn")
     }
 
     expect_as_modeled(airways, edit ledgers)
-    if order is :swap(_, _) | :wait(_) { expect airways.spare_planes(:player) == spare }
+    if step is :swap(_, _) | :wait(_) { expect airways.spare_planes(:player) == spare }
   }
 
   // Twelve hours have passed since the last order.
