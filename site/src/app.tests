@@ -1,5 +1,5 @@
 import shading { Vec2, direction, vec2 }
-import test_tabs { BrowserTab, TestColor, css, wait }
+import test_tabs { BrowserTab, TestColor, becomes_true, css, open_blank_tab, wait }
 import ./draw/arc { Arc }
 import ./draw/towns
 import ./helpers/games { play_until }
@@ -7,12 +7,14 @@ import ./helpers/picture {
   arc_of, brightness, camera_of, click_at, color_at, colors_along, develop, drag, is_close,
   open_map, place_of, sea,
 }
-import ./helpers/tabs { order, play_fast }
+import ./helpers/tabs { open_paused, order, play_fast }
 import ./rules/basics { Airline, CityId, day }
 import ./world/atlas { Atlas }
 import ./world/game { Game }
 
 with test_tabs
+
+// ## The picture
 
 test "the map shows sea, land, and each city in its color above its name" {
   set_time_limit(480s)
@@ -287,4 +289,33 @@ test "the airline whose tab is open is the brighter one" {
   tab.click("Rival's routes")
   develop(tab)
   expect shimmer(tab, :player, 0, 2) < yours * 3 / 4 and shimmer(tab, :rival, 1, 3) > rivals * 5 / 4
+}
+
+// ## The page as a whole
+
+test "on a phone, the panel goes under the map" {
+  tab = open_blank_tab()
+  tab.resize(390, 800)
+  tab.visit("/")
+  (map, panel) = (tab.bounding_box(css(".map")), tab.bounding_box(css("aside")))
+  expect map.width == 390.0 and panel.width == 390.0 and not map.overlaps(panel)
+  expect not tab.overflows_horizontally(css("aside"))
+}
+
+test "on a screen that's too low for it, each of the page's dialogs opens at its heading" {
+  set_time_limit(120s)
+  tab = open_paused()
+  tab.resize(640, 260)
+  for opener in ["Fastest", "New map", "How to play"] {
+    tab.click(opener)
+    expect becomes_true(70s, () => tab.count(css("dialog")) == 1)
+    expect (opener, tab.bounding_box(css("dialog h2")).y >= tab.bounding_box(css("dialog")).y)
+      == (opener, true)
+    tab.press("escape")
+  }
+}
+
+test "clicking and typing at random breaks nothing" {
+  set_time_limit(120s)
+  open_paused().run_random_steps(40)
 }

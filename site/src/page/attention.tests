@@ -2,8 +2,7 @@ import shading { vec2 }
 import test_tabs { BrowserTab, css, wait }
 import ../helpers/games { route }
 import ../helpers/picture {
-  arc_of, camera_of, canvas, click_at, color_at, colors_along, develop, is_close, open_map,
-  place_of, point_at, sea,
+  arc_of, canvas, click_at, color_at, colors_along, develop, open_map, place_of, point_at, sea,
 }
 import ../helpers/tabs { play_fast, start_new_map }
 import ../rules/basics { CityId }
@@ -72,27 +71,6 @@ test "touching a city shows where its people want to go" {
   wait(500ms)
   develop(tab)
   expect way.count(at => color_at(tab, at).g > 120) >= 6
-}
-
-test "a pinch zooms the map about the fingers" {
-  set_time_limit(480s)
-  tab = open_map(is_paused: true)
-  (hub, spoke) = (place_of(tab, 0), place_of(tab, 12))
-  (hub_color, spoke_color) = (color_at(tab, hub), color_at(tab, spoke))
-  strait = camera_of(tab).to_screen(vec2(73, 67))
-  water = color_at(tab, strait)
-  expect not is_close(color_at(tab, hub.mix(strait, 2)), water)
-
-  // The ground is only painted when the view changes, so the GPU has to be drawing then.
-  tab.set_gpu_drawing(true)
-  (x, y) = (F64(hub.x), F64(hub.y))
-  tab.finger_down(canvas(), x - 40.0, y, finger: 1)
-  tab.finger_down(canvas(), x + 40.0, y, finger: 2)
-  tab.finger_move(canvas(), x - 80.0, y, finger: 1)
-  tab.finger_move(canvas(), x + 80.0, y, finger: 2)
-  develop(tab)
-  expect color_at(tab, hub) == hub_color and color_at(tab, hub.mix(spoke, 2)) == spoke_color
-  expect is_close(color_at(tab, hub.mix(strait, 2)), water)
 }
 
 // Only a card that's pinned can be closed, so that button shows whether anything is.

@@ -1,9 +1,10 @@
 import shading { vec2 }
-import test_tabs { BrowserTab, css, open_tab, wait }
+import test_tabs { BrowserTab, css, open_blank_tab, open_tab, wait }
 import ../draw/routes
 import ../helpers/picture { camera_of, color_at, develop, drag, on_city, open_map }
 import ../helpers/tabs {
-  clock_shown, find_city, open_paused, order, play_fast, score_shown, score_written, start_new_map,
+  clock_shown, find_city, open_paused, order, play_fast, score_shown, score_written, spares_shown,
+  start_new_map,
 }
 import ../rules/basics { CityId, day, hour }
 import ../world/maps
@@ -318,4 +319,29 @@ test "a tab that can't save leaves another tab's week alone" {
   expect notices(second) == [restored, not_saved]
   first.reload()
   expect zenna_and_orrin(first) == [2, 1]
+}
+
+test "a week from before there were commuters is turned away, with the usual message" {
+  tab = open_blank_tab()
+  tab.store(
+    :local,
+    key,
+    `{"rules":3739332300,"seed":1,"orders":[],"now":1140,"fingerprint":3489714665}`,
+  )
+  tab.visit("/")
+  expect tab.is_visible(not_restored) and spares_shown(tab) == ["3 spare jets"]
+}
+
+test "a week that was left at 22:47, before there were swaps, comes back at 22:47" {
+  tab = open_blank_tab()
+  tab.store(
+    :local,
+    key,
+    `{"rules":3063814384,"seed":1,"orders":[`
+      + `{"time":1140,"command":{"add_plane":[{"low":0,"high":20},"commuter"]}}`
+      + `],"now":1367,"fingerprint":2311440388}`,
+  )
+  tab.visit("/")
+  expect tab.is_visible(restored) and tab.is_visible("Vesper – Xanthe")
+  expect score_shown(tab) == ["1,478", "1,367"] and tab.texts(css(".time")) == ["22:47"]
 }

@@ -1,4 +1,3 @@
-// The keys, while the mouse wanders over the map.
 import shading { Vec2, vec2 }
 import test_tabs { BrowserTab, css, role, wait }
 import ../helpers/picture { click_at, drag, on_city, on_spoke, open_map, point_at, sea }
@@ -6,6 +5,23 @@ import ../helpers/tabs { card_heading, find_city, open_paused, swap_jet, tab_to 
 import ../world/atlas { Atlas }
 
 with test_tabs
+
+test "the keys run the clock and the autopilot, and let go of a route" {
+  tab = open_paused()
+  tab.press("2")
+  expect tab.attribute("Fast", "aria-pressed") == "true"
+  tab.press("p")
+  expect tab.attribute("Pause", "aria-pressed") == "true"
+  tab.press("a")
+  expect tab.is_checked("Autopilot")
+
+  tab.click("Vesper – Zenna")
+  expect tab.is_visible("Add a jet")
+  tab.press("escape")
+  expect not tab.is_visible("Add a jet")
+}
+
+// ## The keys, while the mouse wanders over the map
 
 // Unlike `tab.type`, this doesn't put the focus anywhere first.
 fn press_letters(tab: BrowserTab, letters: Str) {

@@ -1,3 +1,5 @@
+import test_tabs { css, wait }
+import ../helpers/tabs { open_paused }
 import ../rules/basics { Route }
 
 const alder = Route { low: 0, high: 1 }
@@ -22,4 +24,13 @@ test "the news says which kind of plane each move is about" {
     "The rival puts a jet on Vesper – Orrin and puts 2 commuters on Vesper – Alder and Vesper – Orrin.",
     "The rival puts 2 jets on Vesper – Orrin.",
   ]
+}
+
+test "the news tells of the rival's moves and of a festival" with test_tabs {
+  tab = open_paused()
+  tab.click("Fast")
+  wait(4s)
+  expect tab.has_text(css(".news"), "21:00 The rival puts 6 commuters on ")
+  wait(4s)
+  expect tab.has_text(css(".news"), "00:00 Crowds are heading to ")
 }

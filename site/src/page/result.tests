@@ -8,15 +8,6 @@ expect verdict(score(5, 4)) == "You won the week"
 expect verdict(score(4, 4)) == "The week is a dead heat"
 expect daily([score(3, 1), score(10, 5)]) == [score(3, 1), score(7, 4)]
 
-test "the news tells of the rival's moves and of a festival" with test_tabs {
-  tab = open_paused()
-  tab.click("Fast")
-  wait(4s)
-  expect tab.has_text(css(".news"), "21:00 The rival puts 6 commuters on ")
-  wait(4s)
-  expect tab.has_text(css(".news"), "00:00 Crowds are heading to ")
-}
-
 test "the week ends with its result, and the next map starts afresh" with test_tabs {
   set_time_limit(120s)
   tab = open_paused()

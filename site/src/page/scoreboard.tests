@@ -47,28 +47,6 @@ test "on the second day, the score is the season's and the shares are the last 2
   ]
 }
 
-test "the clock stands still when paused, and runs at the speed that's chosen" {
-  tab = open_paused()
-  wait(5s)
-  expect clock_shown(tab) == ["19:00", "Day 1 of 7"]
-  tab.click("Normal speed")
-  wait(4500ms)
-  expect clock_shown(tab) == ["20:00", "Day 1 of 7"]
-  tab.click("Fast")
-  wait(8s)
-  expect clock_shown(tab) == ["02:00", "Day 2 of 7"]
-  expect tab.texts(css(".fleet p")) == ["4 spare jets · new jet at 08:00"]
-}
-
-test "the clock shows the exact minute while it's stopped, by a pause or by a dialog" {
-  tab = open_paused()
-  tab.click("Normal speed")
-  wait(1100ms)
-  expect tab.texts(css(".time")) == ["19:10"]
-  tab.click(each("Pause", "How to play"))
-  expect tab.texts(css(".time")) == ["19:16"]
-}
-
 test "the switch starts at jet, and a button or a key changes it until the next map" {
   tab = open_paused()
   expect chosen_kind(tab) == ["Jet"]

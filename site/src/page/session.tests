@@ -1,7 +1,7 @@
 // Trades, as the page tells of them and brings them back.
 import test_tabs { BrowserTab, css, open_blank_tab }
 import ../helpers/games { add, play_until, take_every_jet_off, take_off }
-import ../helpers/tabs { fly_from, open_week, score_shown, spares_shown }
+import ../helpers/tabs { fly_from, open_week, spares_shown }
 import ../rules/basics { day, hour }
 
 with test_tabs
@@ -98,30 +98,4 @@ test "sixty commuters on one route are all in the panel after a reload" {
   tab.click("Vesper – Pella")
   expect tab.is_visible("60 commuters, leaving every 2 min")
   expect tab.count(css(".planes > .commuter")) == 60 and tab.count(css(".planes > .jet")) == 0
-}
-
-test "a week from before there were commuters is turned away, with the usual message" {
-  tab = open_blank_tab()
-  tab.store(
-    :local,
-    "week",
-    `{"rules":3739332300,"seed":1,"orders":[],"now":1140,"fingerprint":3489714665}`,
-  )
-  tab.visit("/")
-  expect tab.is_visible("Your week couldn't be restored.") and spares_shown(tab) == ["3 spare jets"]
-}
-
-test "a week that was left at 22:47, before there were swaps, comes back at 22:47" {
-  tab = open_blank_tab()
-  tab.store(
-    :local,
-    "week",
-    `{"rules":3063814384,"seed":1,"orders":[`
-      + `{"time":1140,"command":{"add_plane":[{"low":0,"high":20},"commuter"]}}`
-      + `],"now":1367,"fingerprint":2311440388}`,
-  )
-  tab.visit("/")
-  expect tab.is_visible("Your week was restored. It's paused.")
-    and tab.is_visible("Vesper – Xanthe")
-  expect score_shown(tab) == ["1,478", "1,367"] and tab.texts(css(".time")) == ["22:47"]
 }

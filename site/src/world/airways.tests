@@ -1,5 +1,5 @@
 import ../helpers/drawn { Step, obey }
-import ../helpers/games { add, route, run_for, small_hub }
+import ../helpers/games { route, run_for, small_hub }
 import ../rules/basics { day, hour }
 
 test "with no planes, everyone stays home" {

@@ -1,5 +1,5 @@
 import ../helpers/drawn { Step }
-import ../helpers/games { add, play_until }
+import ../helpers/games { play_until }
 import ../rules/basics { Airline, Route, hour }
 import ../rules/kinds { Kind, Mix }
 import ./game { Score }

@@ -1,6 +1,6 @@
 // Swaps, as the player meets them at 19:00 on the first map.
 import ../helpers/drawn { Step }
-import ../helpers/games { add, route, run_for, run_until, vesper_to }
+import ../helpers/games { route, run_for, run_until, vesper_to }
 import ../rules/basics { hour }
 import ./airways { Airways }
 import ./game { Game }
