@@ -77,6 +77,23 @@ fn really_carried(take airways: Airways) -> Int {
   (festive * left + steadily_carried(airways) * (day - left)) / day
 }
 
+// `errors_in` gives six errors, which are taken on a festival's day and an ordinary one, in each of
+// five games on autopilot.
+fn expect_close_in_real_games(errors_in: fn(Airways, edit random.Rng) -> List<Int>) {
+  var rng = random.new(1), found = List<Int>()
+  for seed in maps.fair_seeds[..5] {
+    var game = Game.new(seed)
+    game.set_autopilot(true)
+    for time in [day + 17 * hour, 4 * day + 9 * hour] {
+      play_until(edit game, time)
+      found.append(errors_in(game.airways, edit rng))
+    }
+  }
+
+  expect found.size == 60 and found.count(error => error.abs() <= 30) >= 50
+  expect found.all(error => error.abs() <= 80)
+}
+
 // How far out the forecast is for opening a spoke, and for adding to a route and taking from one,
 // with each kind. The same travelers turn up with the order and without it.
 fn errors(take airways: Airways, edit rng: random.Rng) -> List<Int> {
@@ -109,18 +126,7 @@ fn errors(take airways: Airways, edit rng: random.Rng) -> List<Int> {
 
 test "in real games, most forecasts for either kind are within 30 travelers a day of the truth" {
   set_time_limit(5m)
-  var rng = random.new(1), found = List<Int>()
-  for seed in maps.fair_seeds[..5] {
-    var game = Game.new(seed)
-    game.set_autopilot(true)
-    for time in [day + 17 * hour, 4 * day + 9 * hour] {
-      play_until(edit game, time)
-      found.append(errors(game.airways, edit rng))
-    }
-  }
-
-  expect found.size == 60 and found.count(error => error.abs() <= 30) >= 50
-  expect found.all(error => error.abs() <= 80)
+  expect_close_in_real_games((airways, edit rng) => errors(airways, edit rng))
 }
 
 fn swap_gain(airways: Airways, flown: Route, kind: Kind) -> Int? {
@@ -170,18 +176,7 @@ fn swap_errors(airways: Airways, edit rng: random.Rng) -> List<Int> {
 
 test "in real games, the forecasts for swaps are as close to the truth as the others" {
   set_time_limit(5m)
-  var rng = random.new(1), found = List<Int>()
-  for seed in maps.fair_seeds[..5] {
-    var game = Game.new(seed)
-    game.set_autopilot(true)
-    for time in [day + 17 * hour, 4 * day + 9 * hour] {
-      play_until(edit game, time)
-      found.append(swap_errors(game.airways, edit rng))
-    }
-  }
-
-  expect found.size == 60 and found.count(error => error.abs() <= 30) >= 50
-  expect found.all(error => error.abs() <= 80)
+  expect_close_in_real_games((airways, edit rng) => swap_errors(airways, edit rng))
 }
 
 // The travelers that one more plane really brings in the next 24 hours, with the rival at work.
