@@ -12,6 +12,7 @@ import ./rules/basics { Airline, CityId, day }
 import ./world/atlas { Atlas }
 import ./world/game { Game }
 
+// The limits of 480s are for the software GPU, as `open_map` explains.
 with test_tabs
 
 // ## The picture

@@ -12,7 +12,10 @@ pub const sea = vec2(4, 4)
 
 pub fn canvas() -> Text { css("canvas") }
 
-// The test's GPU is drawn in software, so it only draws when `develop` asks.
+// The test's GPU is drawn in software, so it only draws when `develop` asks. Even so, a test that
+// calls this takes from 15 seconds to two minutes on a busy four-core machine. Give it
+// `set_time_limit(480s)`, which leaves room for a slower one. Stet only takes that as a literal in
+// the test itself, so it can't be set here, or given a name.
 pub fn open_map(
   width: Int = 1100,
   height: Int = 560,

@@ -8,6 +8,7 @@ import ../helpers/tabs { play_fast, start_new_map }
 import ../rules/basics { CityId }
 import ../world/game { Game }
 
+// The limits of 480s are for the software GPU, as `open_map` explains.
 with test_tabs
 
 fn is_gold(tab: BrowserTab, spoke: CityId) -> Bool {

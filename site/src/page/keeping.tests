@@ -10,6 +10,7 @@ import ../rules/basics { CityId, day, hour }
 import ../world/maps
 import ../world/traffic { Traffic }
 
+// The limits of 480s are for the software GPU, as `open_map` explains.
 with test_tabs
 
 const restored = "Your week was restored. It's paused."

@@ -4,6 +4,7 @@ import ../helpers/picture { click_at, drag, on_city, on_spoke, open_map, point_a
 import ../helpers/tabs { card_heading, find_city, open_paused, swap_jet, tab_to }
 import ../world/atlas { Atlas }
 
+// The limits of 480s are for the software GPU, as `open_map` explains.
 with test_tabs
 
 test "the keys run the clock and the autopilot, and let go of a route" {
@@ -196,7 +197,7 @@ fn rows(tab: BrowserTab) -> List<Text> { tab.texts(css(".wants .city-name")) }
 
 // In the smallest city, a day may pass in which nobody wants to go where a row leads.
 test "any row of a city's card stays while the player is on it, and catches up afterward" {
-  set_time_limit(480s)
+  set_time_limit(240s)
   (name, row) = (Atlas.new(1).cities[each(0, 39)].name, each(0, 3, 5))
   tab = open_paused()
   find_city(tab, name)

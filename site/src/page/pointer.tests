@@ -8,6 +8,7 @@ import ../world/atlas { Atlas }
 import ../world/forecast
 import ../world/game
 
+// The limits of 480s are for the software GPU, as `open_map` explains.
 with test_tabs
 
 test "a drag between two cities previews a route, and then opens it" {

@@ -73,7 +73,7 @@ fn on_show(tab: BrowserTab, is_list: Bool) -> List<Int> {
 
 // The autopilot, the rival and a festival change the forecasts, most of them at each hour.
 test "while the clock runs, each forecast on show is one that was true in the last two seconds" {
-  set_time_limit(480s)
+  set_time_limit(240s)
   is_list = each(true, false)
   tab = open_paused()
   tab.click("Autopilot")

@@ -2,6 +2,7 @@ import shading { vec2 }
 import test_tabs
 import ../helpers/picture { camera_of, canvas, color_at, develop, is_close, open_map, place_of }
 
+// The limits of 480s are for the software GPU, as `open_map` explains.
 with test_tabs
 
 test "a pinch zooms the map about the fingers" {
