@@ -4,7 +4,7 @@ import ../helpers/games { route }
 import ../helpers/picture {
   arc_of, canvas, click_at, color_at, colors_along, develop, open_map, place_of, point_at, sea,
 }
-import ../helpers/tabs { play_fast, start_new_map }
+import ../helpers/playing { play_fast, start_new_map }
 import ../rules/basics { CityId }
 import ../world/game { Game }
 

@@ -1,5 +1,5 @@
 import test_tabs { css }
-import ../helpers/tabs { find_city, open_paused }
+import ../helpers/playing { card_heading, find_city, open_paused }
 import ../world/atlas { Atlas }
 
 with test_tabs
@@ -45,4 +45,14 @@ test "a city's card forecasts and adds the kind that's chosen" {
   find_city(tab, "Farrow")
   tab.click("Fly from Farrow to Vesper")
   expect tab.is_visible("2 spare jets")
+}
+
+test "a name that no city has finds nothing, and case and spaces don't matter" {
+  tab = open_paused()
+  tab.type("Find a city", "qq")
+  expect tab.is_visible("There's no such city.")
+  tab.press("enter")
+  expect card_heading(tab) == []
+  find_city(tab, " DOV")
+  expect card_heading(tab) == ["Dovan"]
 }

@@ -1,5 +1,5 @@
 import test_tabs { becomes_true, css, open_blank_tab, wait }
-import ../helpers/tabs { open_paused }
+import ../helpers/playing { open_paused }
 
 with test_tabs
 

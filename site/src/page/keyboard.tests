@@ -1,7 +1,7 @@
 import shading { Vec2, vec2 }
 import test_tabs { BrowserTab, css, role, wait }
 import ../helpers/picture { click_at, drag, on_city, on_spoke, open_map, point_at, sea }
-import ../helpers/tabs { card_heading, find_city, open_paused, swap_jet, tab_to }
+import ../helpers/playing { card_heading, find_city, open_paused, swap_jet, tab_to }
 import ../world/atlas { Atlas }
 
 // The limits of 480s are for the software GPU, as `open_map` explains.

@@ -1,5 +1,5 @@
 import test_tabs { css, wait }
-import ../helpers/tabs { open_paused }
+import ../helpers/playing { clock_shown, open_paused, play_fast }
 import ../rules/basics { Route }
 
 const alder = Route { low: 0, high: 1 }
@@ -33,4 +33,19 @@ test "the news tells of the rival's moves and of a festival" with test_tabs {
   expect tab.has_text(css(".news"), "21:00 The rival puts 6 commuters on ")
   wait(4s)
   expect tab.has_text(css(".news"), "00:00 Crowds are heading to ")
+}
+
+test "the news has the last three lines, from the oldest, and none after a reload" with test_tabs {
+  tab = open_paused()
+  play_fast(tab, 2500ms)
+  [time, date] = clock_shown(tab) else panic("the clock has a time and a day")
+  expect time.starts_with("01:") and date == "Day 2 of 7"
+  expect tab.texts(css(".news p")) == [
+    "00:00 Crowds are heading to Ulva for a day's festival.",
+    "00:00 Each airline has a new jet.",
+    "01:00 The rival puts 2 commuters on Alder – Solvay and Vesper – Alder.",
+  ]
+
+  tab.reload()
+  expect clock_shown(tab) == [time, date] and tab.count(css(".news p")) == 0
 }

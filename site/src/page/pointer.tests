@@ -1,9 +1,9 @@
 import test_tabs { BrowserTab, css }
 import ../helpers/picture {
-  above, arc_of, canvas, click_at, colors_along, develop, drag, hold_drag, open_map, place_of,
-  point_at, sea,
+  above, arc_of, canvas, click_at, colors_along, develop, drag, hold_drag, on_city, open_map,
+  place_of, point_at, sea,
 }
-import ../helpers/tabs { open_paused, spares_shown }
+import ../helpers/playing { open_paused, spares_shown }
 import ../world/atlas { Atlas }
 import ../world/forecast
 import ../world/game
@@ -114,4 +114,17 @@ test "the keyboard is told the same of a route as a drag is, from whichever city
     expect tab.texts(css("[role=option] .outlook")) == ["{length} · {outlook}"]
     tab.press("escape")
   }
+}
+
+test "Escape calls off a drag, so that letting go opens nothing" {
+  set_time_limit(480s)
+  tab = open_map(is_paused: true)
+  hold_drag(tab, on_city(tab, "Vesper"), on_city(tab, "Xanthe"))
+  expect tab.texts(css(".sketch span")) == ["About 118 more travelers a day by jet"]
+  tab.press("escape")
+  expect tab.count(css(".sketch")) == 0
+
+  tab.pointer_up()
+  expect not tab.is_visible("Vesper – Xanthe") and spares_shown(tab) == ["3 spare jets"]
+  expect tab.stored(:local, "week") is some(week) and week.contains(`"orders":[]`)
 }

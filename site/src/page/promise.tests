@@ -1,7 +1,7 @@
 import test_tabs { BrowserTab, css, wait }
 import ../helpers/games { vesper_to }
 import ../helpers/picture { hold_drag, on_city, open_map }
-import ../helpers/tabs { find_city, open_paused }
+import ../helpers/playing { find_city, open_paused }
 import ../rules/basics { hour }
 import ../world/game { Game }
 

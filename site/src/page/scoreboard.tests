@@ -1,6 +1,6 @@
 import test_tabs { BrowserTab, css, open_tab, wait }
 import ../helpers/games { play_until }
-import ../helpers/tabs { clock_shown, open_paused, play_fast, score_shown, start_new_map }
+import ../helpers/playing { clock_shown, open_paused, play_fast, score_shown, start_new_map }
 import ../rules/basics { day, hour }
 import ../world/game { Game }
 

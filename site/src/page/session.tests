@@ -1,7 +1,7 @@
 // Trades, as the page tells of them and brings them back.
 import test_tabs { BrowserTab, css, open_blank_tab }
 import ../helpers/games { add, play_until, take_every_jet_off, take_off }
-import ../helpers/tabs { fly_from, open_week, spares_shown }
+import ../helpers/playing { fly_from, open_week, spares_shown }
 import ../rules/basics { day, hour }
 
 with test_tabs

@@ -1,6 +1,8 @@
 import shading { vec2 }
-import test_tabs
-import ../helpers/picture { camera_of, canvas, color_at, develop, is_close, open_map, place_of }
+import test_tabs { css, wait }
+import ../helpers/picture {
+  above, camera_of, canvas, color_at, develop, is_close, on_city, open_map, place_of, point_at,
+}
 
 // The limits of 480s are for the software GPU, as `open_map` explains.
 with test_tabs
@@ -24,4 +26,20 @@ test "a pinch zooms the map about the fingers" {
   develop(tab)
   expect color_at(tab, hub) == hub_color and color_at(tab, hub.mix(spoke, 2)) == spoke_color
   expect is_close(color_at(tab, hub.mix(strait, 2)), water)
+}
+
+test "the map zooms out again when its frame changes size" {
+  set_time_limit(480s)
+  tab = open_map(width: 1400, height: 850, is_paused: true)
+  (dovan, names) = (above(tab, "Dovan"), tab.bounding_boxes(css(".city")))
+  point_at(tab, on_city(tab, "Vesper"))
+  tab.scroll_by(canvas(), 0.0, -300.0)
+  expect (above(tab, "Dovan") - dovan).length() > 50
+
+  for width in [1300, 1400] {
+    tab.resize(width, 850)
+    wait(200ms)
+  }
+
+  expect above(tab, "Dovan") == dovan and tab.bounding_boxes(css(".city")) == names
 }

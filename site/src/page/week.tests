@@ -1,6 +1,6 @@
 // Starting a new map.
 import test_tabs { css, wait }
-import ../helpers/tabs { clock_shown, open_paused, score_shown, score_written, start_new_map }
+import ../helpers/playing { clock_shown, open_paused, score_shown, score_written, start_new_map }
 import ../world/game { Game }
 import ../world/maps { fair_seeds }
 
