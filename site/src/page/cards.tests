@@ -1,8 +1,6 @@
 import test_tabs { BrowserTab, css, role, wait }
 import ../helpers/games { route, vesper_to }
-import ../helpers/playing {
-  find_city, fly_from, open_paused, play_fast, swap_commuters, swap_jet, tab_to,
-}
+import ../helpers/playing { find_city, fly_from, open_paused, play_fast, swap_commuters, swap_jet, tab_to }
 import ../rules/kinds { Kind }
 import ../world/forecast
 import ../world/game { Game }

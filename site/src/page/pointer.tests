@@ -1,8 +1,5 @@
 import test_tabs { BrowserTab, css }
-import ../helpers/picture {
-  above, arc_of, canvas, click_at, colors_along, develop, drag, hold_drag, on_city, open_map,
-  place_of, point_at, sea,
-}
+import ../helpers/picture { above, arc_of, canvas, click_at, colors_along, develop, drag, hold_drag, on_city, open_map, place_of, point_at, sea }
 import ../helpers/playing { open_paused, spares_shown }
 import ../world/atlas { Atlas }
 import ../world/forecast

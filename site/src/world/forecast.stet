@@ -2,12 +2,11 @@
 // place of a timetable, so it's rough, but it's quick enough to try hundreds of networks.
 import ../rules/basics { Airline, CityId, Route, city_count, day }
 import ../rules/kinds { Kind, Mix }
-import ../rules/trips { connection, max_legs }
 import ./airways { Airways }
 import ./atlas { Atlas }
 import ./demand { Demand }
-import ./dispatch
-import ./swaps
+import ./network { changed, swapped }
+import ./paths { Link, Path, links_of }
 
 // In looking for a detour, a link that has no room counts as this much slower.
 const full_link_minutes = 400.0
@@ -25,15 +24,6 @@ data Takers { minutes: F64, travelers: F64 }
 // `willing` is the share of travelers for whom it's quick enough, and `room` is the share of those
 // that find a seat on it.
 data Threat { minutes: F64, willing: F64, room: F64 }
-
-// A route in the network. `minutes` includes the average wait, and `seats` is for a day, both ways.
-data Link { route: Route, minutes: F64, seats: F64 }
-
-// A link as it's seen from one of its ends. `link` is its place in the network.
-data Gate { link: Int, to: CityId, minutes: F64 }
-
-// A way to a city. `link` is the place of its last leg in the network, and `before` has the rest.
-data Path { city: CityId, minutes: F64, link: Int, before: Frozen<Path>? }
 
 // The travelers a day who would take one path, if it had room for them all.
 data Flow { pair: Int, path: Frozen<Path>, travelers: F64 }
@@ -146,7 +136,7 @@ fn Spell.new(minutes: Int, take outlook: Forecast, atlas: Atlas, routes: Map<Rou
 
 // A festival ends at midnight, and one that hasn't begun isn't foreseen.
 pub fn Baseline.new(airways: Airways, airline: Airline) -> Baseline {
-  routes = routes_after_swaps(airways, airline)
+  routes = network.after_swaps(airways, airline)
   after_festival = if airways.demand.festival is none { 0 } else { airways.now % day }
   var spells: List<Spell> = [
     Spell(day - after_festival, Forecast.new(airways, airline), airways.atlas, routes),
@@ -185,8 +175,8 @@ fn Forecast.travelers_closely(self, atlas: Atlas, routes: Map<Route, Mix>) -> F6
   // Both networks join the same pairs of cities, so their flows are in the same order.
   var detours = List<Flow>()
   for k, other in @flows(crowded) {
-    (first, minutes) = (quickest[k].path, minutes_along(other.path, links))
-    if minutes <= minutes_along(first, links) { continue }
+    (first, minutes) = (quickest[k].path, other.path.minutes_on(links))
+    if minutes <= first.minutes_on(links) { continue }
     turned_away = 1.0 - room_on(first, rooms)
     detours.push(Flow { ..other, travelers: @takers(other.pair, minutes) * turned_away })
   }
@@ -210,94 +200,21 @@ fn carried_closely(links: [Link], flows: [Flow]) -> F64 {
   flows.sum(flow => flow.travelers * room_on_every_leg(flow.path, rooms))
 }
 
-// The planes that each route will have once the swaps that are under way are over.
-pub fn routes_after_swaps(airways: Airways, airline: Airline) -> Map<Route, Mix> {
-  var routes = airways.routes(airline)
-  for route, awaited in swaps.under_way(airways.market.fleet(airline)) {
-    for kind in Kind.all {
-      routes.get_or_insert(route, Mix {}).add(kind, awaited.planes.count(kind))
-    }
-  }
-
-  routes
-}
-
-// The same routes, with more or fewer planes on one of them.
-pub fn changed(
-  take routes: Map<Route, Mix>,
-  route: Route,
-  kind: Kind,
-  planes: Int,
-) -> Map<Route, Mix> {
-  routes.get_or_insert(route, Mix {}).add(kind, planes)
-  routes.retain((_, mix) => mix.total() > 0)
-  routes
-}
-
-// The same routes, with planes of this kind on one of them swapped for the other kind.
-fn swapped(take routes: Map<Route, Mix>, route: Route, kind: Kind) -> Map<Route, Mix> {
-  with_both = changed(routes, route, kind.other(), kind.other().per_trade())
-  changed(with_both, route, kind, -kind.per_trade())
-}
-
-fn links_of(atlas: Atlas, routes: Map<Route, Mix>) -> List<Link> {
-  routes.map((route, planes) => {
-    round_trip = F64(dispatch.round_trip(atlas, route))
-    interval = round_trip / F64(planes.total())
-    flying = atlas.flight_minutes(route.low, route.high)
-    Link {
-      route,
-      minutes: F64(flying) + interval / 2.0,
-      seats: F64(2 * planes.seats() * day) / round_trip,
-    }
-  })
-}
-
 // Traffic is taken to be the same both ways, so each pair of cities has one flow.
 fn Forecast.flows(self, links: [Link]) -> List<Flow> {
-  gates = gates_of(links)
+  gates = paths.gates_of(links)
   var flows = List<Flow>()
   for from in 0..city_count {
     if gates[from].is_empty() { continue }
-    paths = paths_from(from, gates)
+    quickest = paths.quickest_from(from, gates)
     for to in from + 1..city_count {
-      path = paths[to] else continue
+      path = quickest[to] else continue
       pair = from * city_count + to
       flows.push(Flow { pair, path, travelers: @takers(pair, path.minutes) })
     }
   }
 
   flows
-}
-
-// The ways out of each city.
-fn gates_of(links: [Link]) -> List<List<Gate>> {
-  var gates = List.filled(city_count, List<Gate>())
-  for link, Link { route, minutes, .. } in links {
-    gates[route.low].push(Gate { link, to: route.high, minutes })
-    gates[route.high].push(Gate { link, to: route.low, minutes })
-  }
-
-  gates
-}
-
-// The quickest way to each city. A round goes on from just the paths that the last one found.
-fn paths_from(origin: CityId, gates: [List<Gate>]) -> List<Frozen<Path>?> {
-  var paths: List<Frozen<Path>?> = List.filled(city_count, none)
-  var latest: List<Frozen<Path>?> = [none]
-  for _ in 0..max_legs {
-    for before in replace(edit latest, []) {
-      ready = if before is some(path) { path.minutes + F64(connection) } else { 0.0 }
-      for gate in gates[before?.city else origin] {
-        (city, minutes) = (gate.to, ready + gate.minutes)
-        if city == origin or paths[city] is some(other) and other.minutes <= minutes { continue }
-        paths[city] = Frozen.of(Path { city, minutes, link: gate.link, before })
-        latest.push(paths[city])
-      }
-    }
-  }
-
-  paths
 }
 
 // A trip loses those for whom it's too slow, and those who find a quicker seat with the other
@@ -334,17 +251,9 @@ fn rooms_for(links: [Link], wanted: [F64]) -> List<F64> {
   List.filled_by(links.size, id => links[id].room_for(wanted[id]))
 }
 
-// Travelers come in clumps, so a link begins to turn some away before it's quite full.
-fn Link.room_for(self, wanted: F64) -> F64 { 1.0 / (1.0 + (wanted / @seats).powi(4)).sqrt().sqrt() }
-
 fn add_along(edit wanted: List<F64>, path: Path, travelers: F64) {
   wanted[path.link] += travelers
   if path.before is some(before) { add_along(edit wanted, before, travelers) }
-}
-
-fn minutes_along(path: Path, links: [Link]) -> F64 {
-  before = path.before else return links[path.link].minutes
-  minutes_along(before, links) + F64(connection) + links[path.link].minutes
 }
 
 fn room_on_every_leg(path: Path, rooms: [F64]) -> F64 {

@@ -4,7 +4,8 @@
 import ../rules/basics { Airline, CityId, Route, city_count }
 import ../rules/kinds { Kind, Mix }
 import ./airways { Airways }
-import ./forecast { Forecast, changed }
+import ./forecast { Forecast }
+import ./network { changed }
 
 // Moving a jet wastes hours, so it has to promise this many more travelers a day. A commuter has to
 // promise half as many.
@@ -62,7 +63,7 @@ pub fn rearrange(airways: Airways, airline: Airline) -> List<Move> {
 }
 
 fn Planner.new(airways: Airways, airline: Airline) -> Planner {
-  routes = forecast.routes_after_swaps(airways, airline)
+  routes = network.after_swaps(airways, airline)
   var outlook = Forecast.new(airways, airline, rivalry: rivalry)
   outlook.prepare_for(airways, routes)
   tried = candidates(routes).map(route => (route, outlook.with_each_kind(airways, routes, route)))
