@@ -3,7 +3,10 @@ import test_tabs { BrowserTab, TestColor, becomes_true, css, open_blank_tab, wai
 import ./draw/arc { Arc }
 import ./draw/towns
 import ./helpers/games { play_until }
-import ./helpers/picture { arc_of, brightness, camera_of, click_at, color_at, colors_along, develop, drag, is_close, open_map, place_of, sea }
+import ./helpers/picture {
+  arc_of, brightness, camera_of, click_at, color_at, colors_along, develop, drag, is_close,
+  open_map, place_of, sea,
+}
 import ./helpers/playing { open_paused, order, play_fast }
 import ./rules/basics { Airline, CityId, day }
 import ./world/atlas { Atlas }

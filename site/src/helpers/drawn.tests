@@ -2,7 +2,6 @@
 import ../rules/basics { Airline, Route }
 import ../rules/kinds { Kind }
 import ../world/airways { Airways }
-import ./games { add, take_off }
 
 // Each test gives its own ranges for the place and the wait. It keeps to few places, so that orders
 // meet on a route, and leaves out by a `where` the steps that it has no use for.

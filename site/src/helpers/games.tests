@@ -4,6 +4,7 @@ import ../rules/kinds { Kind }
 import ../rules/plane { Plane }
 import ../world/airways { Airways }
 import ../world/atlas { Atlas }
+import ../world/forecast { Forecast }
 import ../world/game { Game }
 
 pub fn route(a: CityId, b: CityId) -> Route { Route.between(a, b) else panic("they're one city") }
@@ -41,6 +42,11 @@ pub fn run_for(edit airways: Airways, minutes: Int) {
 }
 
 pub fn run_until(edit airways: Airways, time: Minute) { run_for(edit airways, time - airways.now) }
+
+// The player's forecast for more or fewer planes on a route.
+pub fn forecast_for(airways: Airways, route: Route, kind: Kind, planes: Int = 1) -> Int {
+  Forecast.new(airways, :player).gain(route, kind, planes: planes)
+}
 
 // ## Whole games
 

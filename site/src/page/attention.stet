@@ -4,7 +4,7 @@ import ../draw/stage { Emphasis }
 import ../rules/basics { Airline, CityId }
 import ../world/cabin { Cabin }
 import ../world/focus { Feed, Focus, Want }
-import ../world/forecast { Prospect }
+import ../world/forecast { Forecast, Prospect }
 import ./keyboard
 import ./session
 
@@ -37,7 +37,7 @@ task follow_focus {
     service.map(each => focus.feeds(airways.journal, session.traffic.services.keys(), each)) else []
   @cabin = if service is some(each) { Cabin.of(airways, each) } else { none }
   @prospects = if service is some(each) and each.airline == :player {
-    forecast.prospects(airways, :player, each.route)
+    Forecast.new(airways, :player).prospects(each.route)
   } else {
     []
   }

@@ -1,7 +1,9 @@
 import shading { vec2 }
 import test_tabs { BrowserTab, css, wait }
 import ../helpers/games { route }
-import ../helpers/picture { arc_of, canvas, click_at, color_at, colors_along, develop, open_map, place_of, point_at, sea }
+import ../helpers/picture {
+  arc_of, canvas, click_at, color_at, colors_along, develop, open_map, place_of, point_at, sea,
+}
 import ../helpers/playing { play_fast, start_new_map }
 import ../rules/basics { CityId }
 import ../world/game { Game }

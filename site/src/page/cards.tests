@@ -1,8 +1,9 @@
 import test_tabs { BrowserTab, css, role, wait }
-import ../helpers/games { route, vesper_to }
-import ../helpers/playing { find_city, fly_from, open_paused, play_fast, swap_commuters, swap_jet, tab_to }
+import ../helpers/games { forecast_for, route, vesper_to }
+import ../helpers/playing {
+  find_city, fly_from, open_paused, play_fast, swap_commuters, swap_jet, tab_to,
+}
 import ../rules/kinds { Kind }
-import ../world/forecast
 import ../world/game { Game }
 import ../world/journal { Journey }
 
@@ -80,7 +81,7 @@ test "a route's card gives the forecast for each of its four orders, as they'd b
   pella = vesper_to(game, "Pella")
   game.add_plane(pella, :commuter)
   [jet_off, jet_on, commuter_off, commuter_on] = Kind.all.flat_map(
-    kind => [-1, 1].map(planes => forecast.gain(game.airways, :player, pella, kind, planes: planes))
+    kind => [-1, 1].map(planes => forecast_for(game.airways, pella, kind, planes: planes))
   ) else panic("there are four")
   expect jet_off < commuter_off < 0 < commuter_on < jet_on
 

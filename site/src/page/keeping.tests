@@ -2,7 +2,10 @@ import shading { vec2 }
 import test_tabs { BrowserTab, css, open_blank_tab, open_tab, wait }
 import ../draw/routes
 import ../helpers/picture { camera_of, color_at, develop, drag, on_city, open_map }
-import ../helpers/playing { clock_shown, find_city, open_paused, order, play_fast, score_shown, score_written, spares_shown, start_new_map }
+import ../helpers/playing {
+  clock_shown, find_city, open_paused, order, play_fast, score_shown, score_written, spares_shown,
+  start_new_map,
+}
 import ../rules/basics { CityId, day, hour }
 import ../world/maps
 import ../world/traffic { Traffic }

@@ -1,8 +1,11 @@
 import test_tabs { BrowserTab, css }
-import ../helpers/picture { above, arc_of, canvas, click_at, colors_along, develop, drag, hold_drag, on_city, open_map, place_of, point_at, sea }
+import ../helpers/games { forecast_for }
+import ../helpers/picture {
+  above, arc_of, canvas, click_at, colors_along, develop, drag, hold_drag, on_city, open_map,
+  place_of, point_at, sea,
+}
 import ../helpers/playing { open_paused, spares_shown }
 import ../world/atlas { Atlas }
-import ../world/forecast
 import ../world/game
 
 // The limits of 480s are for the software GPU, as `open_map` explains.
@@ -17,7 +20,7 @@ test "a drag between two cities previews a route, and then opens it" {
   hold_drag(tab, place_of(tab, 0), place_of(tab, 15) + vec2(5, 5))
   develop(tab)
   expect colors_along(tab, arc, 0).count(color => color.r > 200 and color.r > color.b + 40) >= 8
-  promised = forecast.gain(game.Game.new(1).airways, :player, Route { low: 0, high: 15 }, :jet)
+  promised = forecast_for(game.Game.new(1).airways, Route { low: 0, high: 15 }, :jet)
   expect promised > 50
   expect tab.texts(css(".sketch > *"))
     == ["Vesper – Farrow · 1 h 38", "About {promised} more travelers a day by jet"]

@@ -1,7 +1,7 @@
 // What the forecast says of one more plane, of the kind that the player has chosen.
 import ../rules/basics { Route, city_count }
 import ../rules/kinds { Kind }
-import ../world/forecast { Baseline }
+import ../world/forecast { Forecast }
 import ./session
 import ./words
 
@@ -11,16 +11,16 @@ const interval = 1200ms
 
 // All the forecasts on show share this, which is over half the work of making one. It comes with
 // the edition of the figures that it's for.
-var shared: (Int, Baseline)? = none
+var shared: (Int, Forecast)? = none
 
 fn latest_gain(route: Route, kind: Kind) -> Int {
   if @shared is some((edition, baseline)) and edition == session.edition {
-    return baseline.adding(route, kind)
+    return baseline.gain(route, kind)
   }
 
-  baseline = Baseline.new(session.game.airways, :player)
+  baseline = Forecast.new(session.game.airways, :player)
   @shared = (session.edition, baseline)
-  baseline.adding(route, kind)
+  baseline.gain(route, kind)
 }
 
 pub view Promise(route: Route) {

@@ -1,5 +1,5 @@
 import test_tabs { BrowserTab, css, wait }
-import ../helpers/games { vesper_to }
+import ../helpers/games { forecast_for, vesper_to }
 import ../helpers/picture { hold_drag, on_city, open_map }
 import ../helpers/playing { find_city, open_paused }
 import ../rules/basics { hour }
@@ -58,12 +58,12 @@ test "a drag that's held over Ulva through midnight comes to promise the festiva
 // The forecasts that the game gives as it stands, in the order that the page shows them.
 fn forecasts(game: Game, is_list: Bool) -> List<Int> {
   if not is_list {
-    told = forecast.prospects(game.airways, :player, vesper_to(game, "Alder"))
+    told = Forecast.new(game.airways, :player).prospects(vesper_to(game, "Alder"))
     return told.map(each => each.adding)
   }
 
   names = game.airways.atlas.cities[1..].map(city => city.name).sorted()
-  names.map(name => max(0, forecast.gain(game.airways, :player, vesper_to(game, name), :jet)))
+  names.map(name => max(0, forecast_for(game.airways, vesper_to(game, name), :jet)))
 }
 
 fn on_show(tab: BrowserTab, is_list: Bool) -> List<Int> {

@@ -1,6 +1,8 @@
 import shading { vec2 }
 import test_tabs { css, wait }
-import ../helpers/picture { above, camera_of, canvas, color_at, develop, is_close, on_city, open_map, place_of, point_at }
+import ../helpers/picture {
+  above, camera_of, canvas, color_at, develop, is_close, on_city, open_map, place_of, point_at,
+}
 
 // The limits of 480s are for the software GPU, as `open_map` explains.
 with test_tabs

@@ -1,14 +1,19 @@
 import random
-import ../helpers/games { play_until, route, run_for, vesper_to }
+import ../helpers/games { forecast_for, play_until, route, run_for, small_hub, vesper_to }
 import ../rules/basics { hour }
 import ./airways
 import ./game { Game }
 import ./maps
 
+test "a small town is worth more as a spoke of the hub than on a route of its own" {
+  airways = small_hub()
+  expect forecast_for(airways, route(0, 12), :jet) > 2 * forecast_for(airways, route(9, 12), :jet)
+}
+
 test "a commuter promises nearly as much as a jet to a small city, and much less to a large one" {
   game = Game.new(1)
   [jet, commuter, far_jet, far_commuter] = ["Xanthe", "Dovan"].flat_map(
-    name => Kind.all.map(kind => gain(game.airways, :player, vesper_to(game, name), kind))
+    name => Kind.all.map(kind => forecast_for(game.airways, vesper_to(game, name), kind))
   ) else panic("there are four")
   expect (jet - 115).abs() <= 5 and 4 * commuter >= 3 * jet
   expect 0 < 4 * far_commuter < 3 * far_jet
@@ -70,7 +75,7 @@ fn errors(take airways: Airways, edit rng: random.Rng) -> List<Int> {
       }
 
       found.push(
-        gain(airways, :player, chosen, kind, planes: planes) - (really_carried(ordered) - usual)
+        forecast_for(airways, chosen, kind, planes: planes) - (really_carried(ordered) - usual)
       )
     }
   }
@@ -84,7 +89,7 @@ test "in real games, most forecasts for either kind are within 30 travelers a da
 }
 
 fn swap_gain(airways: Airways, flown: Route, kind: Kind) -> Int? {
-  prospects(airways, :player, flown)[Int(kind)].swapping
+  Forecast.new(airways, :player).prospects(flown)[Int(kind)].swapping
 }
 
 test "swapping Vesper – Pella's jet promises a gain, and Vesper – Orrin's a loss" {
@@ -101,10 +106,11 @@ test "a swap that's under way counts as done in the forecasts, but its planes ca
   game.swap_planes(galen, :jet)
   for _ in 0..2 { by_hand.add_plane(galen, :commuter) }
   by_hand.remove_plane(galen, :jet)
-  expect prospects(game.airways, :player, galen)
-    == prospects(by_hand.airways, :player, galen)
+  expect Forecast.new(game.airways, :player).prospects(galen)
+    == Forecast.new(by_hand.airways, :player)
+      .prospects(galen)
       .map(each => Prospect { ..each, removing: none, swapping: none })
-  expect gain(game.airways, :player, xanthe, :jet) == gain(by_hand.airways, :player, xanthe, :jet)
+  expect forecast_for(game.airways, xanthe, :jet) == forecast_for(by_hand.airways, xanthe, :jet)
 }
 
 // How far out the forecast is for swapping a jet on each of three routes, and then for swapping two
@@ -149,22 +155,21 @@ test "an hour before Ulva's festival ends, a jet there promises about what it br
   play_until(edit game, day + 23 * hour)
   expect to_festival(game) == vesper_to(game, "Ulva")
   expect added_in_a_day(game, to_festival(game), :jet) == 151
-  expect (gain(game.airways, :player, to_festival(game), :jet) - 151).abs() <= 30
+  expect (forecast_for(game.airways, to_festival(game), :jet) - 151).abs() <= 30
 }
 
 test "at 17:00 on the first ten maps, a jet to the festival promises within 75 of what it brings" {
   set_time_limit(5m)
   var game = Game.new(maps.fair_seeds[each(0..10)])
   play_until(edit game, day + 17 * hour)
-  promised = gain(game.airways, :player, to_festival(game), :jet)
+  promised = forecast_for(game.airways, to_festival(game), :jet)
   expect (promised - added_in_a_day(game, to_festival(game), :jet)).abs() <= 75
 }
 
 // What a change of routes would gain in a day, if travelers went on wishing just as they do now.
 fn steady_gain(airways: Airways, routes: Map<Route, Mix>) -> F64 {
-  outlook = Forecast.new(airways, :player)
-  outlook.travelers_closely(airways.atlas, routes)
-    - outlook.travelers_closely(airways.atlas, airways.routes(:player))
+  market = MarketView.new(airways.demand, airways, :player)
+  carried(market, airways.atlas, routes) - carried(market, airways.atlas, airways.routes(:player))
 }
 
 // A plain model, which goes through the next 24 hours a minute at a time.
@@ -188,10 +193,10 @@ test "each forecast has a festival for the time that it has left, and none that 
     play_until(edit game, time)
     routes = game.airways.routes(:player)
     for chosen in routes.keys() + [route(0, game.festival else 20)] {
-      for told in prospects(game.airways, :player, chosen) {
+      for told in Forecast.new(game.airways, :player).prospects(chosen) {
         for (shown, ordered) in [
           (
-            some(gain(game.airways, :player, chosen, told.kind)),
+            some(forecast_for(game.airways, chosen, told.kind)),
             changed(copy routes, chosen, told.kind, 1),
           ),
           (some(told.adding), changed(copy routes, chosen, told.kind, 1)),
@@ -213,7 +218,7 @@ test "on all the maps, a jet to the festival brings about what it promises, at a
   found = maps.fair_seeds.map(seed => {
     var game = Game.new(seed)
     play_until(edit game, day + time * hour)
-    promised = gain(game.airways, :player, to_festival(game), :jet)
+    promised = forecast_for(game.airways, to_festival(game), :jet)
     (promised - added_in_a_day(game, to_festival(game), :jet)).abs()
   })
 

@@ -1,37 +1,31 @@
 // Decides where an airline's next planes should go. It runs the rival, and the player's autopilot.
-// It takes whichever moves the forecast likes best, be they spokes or direct flights, and weighs
+// It takes whichever moves the estimate likes best, be they spokes or direct flights, and weighs
 // each jet against the two commuters that it's worth.
 import ../rules/basics { Airline, CityId, Route, city_count }
 import ../rules/kinds { Kind, Mix }
 import ./airways { Airways }
-import ./forecast { Forecast }
+import ./estimate { Estimator }
 import ./network { changed }
 
-// Moving a jet wastes hours, so it has to promise this many more travelers a day. A commuter has to
-// promise half as many.
+// Moving a jet wastes hours, so it has to bring this many more travelers a day. A commuter has to
+// bring half as many.
 const worth_moving = 40.0
 
 // The score is a race, so a traveler who's taken from the other airline is worth this much extra.
 const rivalry = 0.75
 
-// For each kind, this many of the most promising routes are tried in combination with other moves.
+// For each kind, this many of the best routes are tried in combination with other moves.
 const shortlisted = 6
 
 // A plane is only removed so that it can be traded, once it has landed.
 pub type Move = add(Kind, Route) | remove(Kind, Route) | transfer(Kind, from: Route, to: Route)
 
-// Some moves, the network that they'd make, and what the forecast thinks of that.
+// Some moves, the network that they'd make, and what the estimate thinks of that.
 data Plan { moves: List<Move> = [], routes: Map<Route, Mix>, worth: F64 }
 
 // `today` counts each swap that's under way as done, and `flying` has just the planes that are
 // there.
-type Planner {
-  airways: read Airways,
-  outlook: Forecast,
-  today: Plan,
-  flying: Map<Route, Mix>,
-  shortlist: List<Route>,
-}
+type Planner { estimator: Estimator, today: Plan, flying: Map<Route, Mix>, shortlist: List<Route> }
 
 // Puts a spare jet to work, or up to two commuters. There are no moves if nothing is spare, or if
 // the best use is a trade that has to wait for planes to land.
@@ -64,23 +58,16 @@ pub fn rearrange(airways: Airways, airline: Airline) -> List<Move> {
 
 fn Planner.new(airways: Airways, airline: Airline) -> Planner {
   routes = network.after_swaps(airways, airline)
-  var outlook = Forecast.new(airways, airline, rivalry: rivalry)
-  outlook.prepare_for(airways, routes)
-  tried = candidates(routes).map(route => (route, outlook.with_each_kind(airways, routes, route)))
+  estimator = Estimator.new(airways, airline, rivalry: rivalry)
+  tried = candidates(routes).map(route => (route, estimator.with_each_kind(routes, route)))
   var shortlist = Set<Route>()
   for kind in Kind.all {
     ranked = tried.sorted_by(each => -each.1[Int(kind)].to_int_clamped())
     for each in ranked[..shortlisted] { shortlist.add(each.0) }
   }
 
-  today = Plan { worth: outlook.travelers(airways, routes), routes }
-  Planner {
-    airways,
-    outlook,
-    today,
-    flying: airways.routes(airline),
-    shortlist: shortlist.into_list(),
-  }
+  today = Plan { worth: estimator.travelers(routes), routes }
+  Planner { estimator, today, flying: airways.routes(airline), shortlist: shortlist.into_list() }
 }
 
 // Each gives up as much as it puts back.
@@ -97,9 +84,9 @@ fn Planner.rearrangements(self) -> List<Plan> {
   }
 
   // A jet that flies half empty may have a route that one commuter could keep open.
-  swaps = @able_to_lose(@today, :jet)
+  downsized = @able_to_lose(@today, :jet)
     .map(route => @after(@after(@today, route, :jet, -1), route, :commuter, 1))
-  if best(swaps) is some(swap) { found.push(@adding(swap, :commuter)) }
+  if best(downsized) is some(smaller) { found.push(@adding(smaller, :commuter)) }
 
   found
 }
@@ -120,7 +107,7 @@ fn Planner.removing(self, plan: Plan, kind: Kind) -> Plan? {
 fn Planner.after(self, plan: Plan, route: Route, kind: Kind, planes: Int) -> Plan {
   move: Move = if planes > 0 { :add(kind, route) } else { :remove(kind, route) }
   routes = changed(plan.routes, route, kind, planes)
-  Plan { moves: plan.moves + [move], worth: @outlook.travelers(@airways, routes), routes }
+  Plan { moves: plan.moves + [move], worth: @estimator.travelers(routes), routes }
 }
 
 // The routes that have a plane of this kind left to take off. A swap's can't be until it has come.
@@ -132,7 +119,7 @@ fn Planner.able_to_lose(self, plan: Plan, kind: Kind) -> List<Route> {
     .keys()
 }
 
-// How much the plan has to promise, for the planes that it takes off.
+// How much the plan has to bring, for the planes that it takes off.
 fn Plan.trouble(self) -> F64 {
   halves = @moves.sum(move => if move is :remove(kind, _) { kind.halves } else { 0 })
   worth_moving * F64(halves) / 2.0
@@ -142,12 +129,10 @@ fn best(plans: [Plan]) -> Plan? { plans.max_by(plan => plan.worth.to_int_clamped
 
 // The best place for a jet that has to fly from `hub`.
 pub fn best_spoke(airways: Airways, airline: Airline, hub: CityId) -> Route? {
-  outlook = Forecast.new(airways, airline)
+  estimator = Estimator.new(airways, airline)
   routes = airways.routes(airline)
   spokes = List.filled_by(city_count, city => Route.between(hub, city)).filter_map(spoke => spoke)
-  spokes.max_by(
-    route => outlook.travelers(airways, changed(copy routes, route, :jet, 1)).to_int_clamped()
-  )
+  spokes.max_by(route => estimator.travelers(changed(copy routes, route, :jet, 1)).to_int_clamped())
 }
 
 // Trying all 780 pairs would stall the page. This keeps the routes that are flown already, any from

@@ -4,26 +4,6 @@ import ../rules/basics { day, hour }
 import ./game { Game, Score }
 import ./maps
 
-fn carried_in_a_day(take airways: Airways) -> Int {
-  run_for(edit airways, day / 2)
-  before = airways.market.tally.with_player
-  run_for(edit airways, day)
-  airways.market.tally.with_player - before
-}
-
-test "the forecast is within a fifth of what's really carried" {
-  airways = small_hub()
-  expected = Forecast.new(airways, :player).travelers(airways, airways.routes(:player))
-  real = F64(carried_in_a_day(airways))
-  expect (expected - real).abs() < real / 5.0
-}
-
-test "a small town is worth more as a spoke of the hub than on a route of its own" {
-  airways = small_hub()
-  expect forecast.gain(airways, :player, route(0, 12), :jet)
-    > 2 * forecast.gain(airways, :player, route(9, 12), :jet)
-}
-
 test "the planner takes a jet off a route that nobody wants" {
   var airways = small_hub()
   airways.add_plane(:player, route(38, 39), :jet)
@@ -93,14 +73,14 @@ test "after a week on autopilot both airlines fly both kinds, to more cities and
   expect game.score().player + game.score().rival > 38_495
 }
 
-// This player turns each spare jet into commuters at once, on the spokes with the best forecasts.
+// This player turns each spare jet into commuters at once, on the spokes with the best estimates.
 fn score_with_only_commuters(seed: Int) -> Score {
   var game = Game.new(seed)
   while not game.is_over() {
     while game.airways.can_add_from(:player, :commuter) == game.airways.now {
-      (outlook, routes) = (Forecast.new(game.airways, :player), game.airways.routes(:player))
+      (estimator, routes) = (Estimator.new(game.airways, :player), game.airways.routes(:player))
       spoke = List.filled_by(city_count - 1, k => route(0, k + 1)).max_by(each => {
-        outlook.travelers(game.airways, changed(copy routes, each, :commuter, 1)).to_int_clamped()
+        estimator.travelers(changed(copy routes, each, :commuter, 1)).to_int_clamped()
       })
 
       game.add_plane(spoke else panic("there are 39"), :commuter)
