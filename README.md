@@ -174,10 +174,10 @@ The brief leaves these open, so they're this world's choices.
 - **No plane jumps,** whether or not anyone is aboard. From one minute to the next it stays put,
   takes off from where it was, flies on, or lands where it was bound. A flight that has left, or has
   a seat sold, is never moved or canceled. That holds for every method of `Airways` and of `Game`,
-  even one that's added later (`follow`, `continuity.never_jumps`). The compiler lets only the
+  even one that's added later (`airways_continue`, `continuity.never_jumps`). The compiler lets only the
   market and the airways change a game's fleets (package.stet).
 - **No plane changes its kind, or leaves the game while it's in the sky or has a seat sold.** One
-  that has left never comes back, since any that joins has a new id (`follow`).
+  that has left never comes back, since any that joins has a new id (`airways_continue`).
 - **Every flight goes to another city, and takes as long as the map says,** even an empty one
   (`Airways`).
 - **No plane is over capacity.** No flight has more than 24 seats sold on a jet, or 10 on a commuter

@@ -27,12 +27,12 @@ pub fn save(game: Game) {
 
   // Another tab may have saved since, and a week that hasn't changed shouldn't replace that one.
   if text == @own_text { return }
-  if Storage.set(:local, key, text) { @own_text = text } else { give_up() }
+  if Storage.set(:local, key, text) { @own_text = text } else { handle_failed_save() }
 }
 
 // The earlier save lacks what has happened since, so it mustn't come back as the week that was
 // left.
-fn give_up() {
+fn handle_failed_save() {
   if Storage.get(:local, key) == @own_text.take() { _ = Storage.set(:local, key, none) }
   if not replace(edit @has_warned, true) {
     toasts.show("Your week isn't being saved.", kind: :warning, duration: 0s)

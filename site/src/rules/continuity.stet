@@ -1,6 +1,13 @@
 // What may become of a plane from one moment to the next. `Plane` keeps one timetable in order, and
 // these definitions keep it from being swapped for another. The dispatcher and the airways are
 // proved against them.
+//
+// To be replanned or rearranged takes no time, and to continue takes up to a minute. There's a
+// definition of continuing for each level:
+// - `plane_continues` is about one plane.
+// - `continue_in_place` is about a fleet that trades no plane, so each keeps its place in the list.
+// - `fleet_continues` is about a fleet that may trade planes.
+// - `airways_continue`, in airways.stet, is about both fleets, the clock and the journal.
 import ./basics { CityId, Minute }
 import ./plane { Flight, Plane }
 
@@ -47,7 +54,7 @@ pub spec fn are_booked_up(before: [Plane], after: [Plane]) -> Bool {
 
 // All that may happen to a plane as the clock goes from `then` to `now`. It lands if its flight is
 // over, and is otherwise where it was. It keeps each promised flight, and no other is backdated.
-pub spec fn carries_on(before: Plane, after: Plane, then: Minute, now: Minute) -> Bool {
+pub spec fn plane_continues(before: Plane, after: Plane, then: Minute, now: Minute) -> Bool {
   flown = landings(before, now)
   is_same_plane(before, after)
     and (after.city, after.landed)
@@ -66,9 +73,13 @@ pub spec fn carries_on(before: Plane, after: Plane, then: Minute, now: Minute) -
 }
 
 // Where there's no trade, no plane leaves a fleet. One that joins it hasn't flown before.
-pub spec fn carry_on(before: [Plane], after: [Plane], then: Minute, now: Minute) -> Bool {
+pub spec fn continue_in_place(before: [Plane], after: [Plane], then: Minute, now: Minute) -> Bool {
   before.size <= after.size and every k, plane in after {
-    if k < before.size { carries_on(before[k], plane, then, now) } else { is_delivered(plane, now) }
+    if k < before.size {
+      plane_continues(before[k], plane, then, now)
+    } else {
+      is_delivered(plane, now)
+    }
   }
 }
 
@@ -103,7 +114,7 @@ pub spec fn are_rearranged(before: [Plane], after: [Plane], next_id: Int, now: M
 }
 
 // The same, as the clock goes from `then` to `now`.
-pub spec fn go_on(
+pub spec fn fleet_continues(
   before: [Plane],
   after: [Plane],
   next_id: Int,
@@ -111,11 +122,11 @@ pub spec fn go_on(
   now: Minute,
 ) -> Bool {
   (every was in before {
-    is_free_to_go(was, then, now) or any plane in after { carries_on(was, plane, then, now) }
+    is_free_to_go(was, then, now) or any plane in after { plane_continues(was, plane, then, now) }
   })
     and every plane in after {
       plane.id >= next_id and is_delivered(plane, now)
-        or any was in before { carries_on(was, plane, then, now) }
+        or any was in before { plane_continues(was, plane, then, now) }
     }
 }
 
@@ -126,11 +137,11 @@ pub proof fn replan_in_place(before: [Plane], after: [Plane], next_id: Int, now:
   claim are_rearranged(before, after, next_id, now)
 }
 
-// A change of plans is one way for a fleet to go on, in no time at all.
-pub proof fn rearrange_and_go_on(before: [Plane], after: [Plane], next_id: Int, now: Minute) {
+// A change of plans is one way for a fleet to continue, in no time at all.
+pub proof fn rearranging_continues(before: [Plane], after: [Plane], next_id: Int, now: Minute) {
   require are_rearranged(before, after, next_id, now)
   require every plane in before { is_up_to_date(plane, now) }
-  claim go_on(before, after, next_id, now, now)
+  claim fleet_continues(before, after, next_id, now, now)
 }
 
 pub proof fn rearrange_twice(
@@ -146,7 +157,7 @@ pub proof fn rearrange_twice(
   claim are_rearranged(before, after, next_id, now)
 }
 
-pub proof fn go_on_and_rearrange(
+pub proof fn continue_and_rearrange(
   before: [Plane],
   between: [Plane],
   after: [Plane],
@@ -155,9 +166,11 @@ pub proof fn go_on_and_rearrange(
   then: Minute,
   now: Minute,
 ) {
-  require go_on(before, between, next_id, then, now) and next_id <= later_id and then <= now
+  require fleet_continues(before, between, next_id, then, now)
+    and next_id <= later_id
+    and then <= now
   require are_rearranged(between, after, later_id, now)
-  claim go_on(before, after, next_id, then, now)
+  claim fleet_continues(before, after, next_id, then, now)
 }
 
 // ## Definitions that those share
@@ -209,7 +222,7 @@ spec fn whereabouts(plane: Plane, now: Minute) -> Whereabouts {
 // From one minute to the next, a plane stays put, takes off from where it was, flies on, or lands
 // where it was bound. That's so whether or not anyone is aboard.
 pub proof fn never_jumps(before: Plane, after: Plane, then: Minute, now: Minute) {
-  require then <= now <= then + 1 and carries_on(before, after, then, now)
+  require then <= now <= then + 1 and plane_continues(before, after, then, now)
   require is_up_to_date(before, then) and is_up_to_date(after, now)
   claim match (whereabouts(before, then), whereabouts(after, now)) {
     (:parked(city), :parked(later)) => later == city

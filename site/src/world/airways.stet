@@ -3,8 +3,8 @@
 import random { Rng }
 import ../rules/basics { Airline, CityId, Minute, Route, day }
 import ../rules/continuity {
-  are_rearranged, are_replanned, carries_on, go_on, go_on_and_rearrange, have_ids_below,
-  is_up_to_date, rearrange_and_go_on, rearrange_twice, replan_in_place,
+  are_rearranged, are_replanned, continue_and_rearrange, fleet_continues, have_ids_below,
+  is_up_to_date, plane_continues, rearrange_twice, rearranging_continues, replan_in_place,
 }
 import ../rules/kinds { Kind, Mix }
 import ../rules/market { Market }
@@ -14,13 +14,13 @@ import ./demand { Demand }
 import ./dispatch { has_lost, is_assigned, mix_on }
 import ./journal { Journal, Landing, are_numbered, is_tally_of }
 import ./shuttle {
-  book_and_fly, is_running_evenly, keep_their_times, keep_to_the_map, rejoin, settle_in_time,
-  stays_even,
+  book_and_fly, is_running_evenly, keep_their_times, keep_to_the_map, other_routes_stay_even,
+  rejoin, settle_in_time,
 }
 import ./spares { can_add, fits, halves, spare }
 import ./swaps {
-  Swap, are_in_pairs, finished, fly_on, frees_at_most, has_ended, have_paid_out, have_same_swaps,
-  is_due_on, is_swapped, none_is_due, planes_in_a_swap, touches_only,
+  Swap, are_in_pairs, finished, flies_without_orders, frees_at_most, has_ended, have_paid_out,
+  have_same_swaps, is_due_on, is_swapped, none_is_due, planes_in_a_swap, touches_only,
 }
 import ./travelers
 
@@ -52,7 +52,7 @@ pub type Airways {
   claim is_tally_of(@market.tally, @journal.history)
   claim @journal.journeys.size == 9 * min(@now, day)
   // No method, even one that's added later, makes a plane jump or breaks a promised flight.
-  claim every method { follow(old self, self) }
+  claim every method { airways_continue(old self, self) }
 
 pub fn Airways.new(seed: Int, allowance: Int) -> Airways {
   require allowance >= 0
@@ -111,7 +111,7 @@ pub fn Airways.add_plane(edit self, airline: Airline, route: Route, kind: Kind) 
   edit fleet = @market.fleet_to_change(airline)
   is_added = dispatch.assign(edit fleet, @atlas, route, kind, @allowance, @next_id, @now)
   if is_added { @next_id += 1 }
-  proof replan_and_follow(old self, self, airline)
+  proof replanning_continues(old self, self, airline)
   is_added
 }
 
@@ -126,9 +126,14 @@ pub fn Airways.remove_plane(
   claim result or identical(self, old self)
 
   is_removed = dispatch.withdraw(edit @market.fleet_to_change(airline), @atlas, route, kind, @now)
-  proof stays_even((old self).market.fleet(airline), @market.fleet(airline), @atlas, route)
+  proof other_routes_stay_even(
+    (old self).market.fleet(airline),
+    @market.fleet(airline),
+    @atlas,
+    route,
+  )
   proof replan_in_place((old self).market.fleet(airline), @market.fleet(airline), @next_id, @now)
-  proof replan_and_follow(old self, self, airline)
+  proof replanning_continues(old self, self, airline)
   is_removed
 }
 
@@ -151,7 +156,7 @@ pub fn Airways.swap_planes(
   spec between = self
   if is_begun and swap.is_due(@market.fleet(airline)) { @finish_swap(airline, swap) }
   proof replan_twice(old self, between, self, airline)
-  proof replan_and_follow(old self, self, airline)
+  proof replanning_continues(old self, self, airline)
   is_begun
 }
 
@@ -167,7 +172,7 @@ fn Airways.begin_swap(edit self, airline: Airline, swap: Swap) -> Bool {
 
   is_begun = dispatch.begin_swap(edit @market.fleet_to_change(airline), @atlas, swap, @now)
   proof replan_in_place((old self).market.fleet(airline), @market.fleet(airline), @next_id, @now)
-  proof replan_and_follow(old self, self, airline)
+  proof replanning_continues(old self, self, airline)
   is_begun
 }
 
@@ -182,7 +187,7 @@ fn Airways.finish_swap(edit self, airline: Airline, swap: Swap) {
 
   dispatch.finish_swap(edit @market.fleet_to_change(airline), @atlas, swap, @next_id, @now)
   @next_id += 2
-  proof replan_and_follow(old self, self, airline)
+  proof replanning_continues(old self, self, airline)
 }
 
 fn Airways.finish_swaps(edit self, airline: Airline) {
@@ -201,7 +206,7 @@ fn Airways.finish_swaps(edit self, airline: Airline) {
     proof replan_twice(old self, between, self, airline)
   }
 
-  proof replan_and_follow(old self, self, airline)
+  proof replanning_continues(old self, self, airline)
 }
 
 pub fn Airways.allow_another_plane(edit self) { @allowance += 1 }
@@ -211,16 +216,16 @@ pub fn Airways.hold_festival(edit self, city: CityId?) { @demand = Demand.new(@a
 pub fn Airways.step(edit self) {
   claim @now == old @now + 1 and @allowance == old @allowance
   claim every airline: Airline {
-    fly_on((old self).market.fleet(airline), @market.fleet(airline), @atlas, @now)
+    flies_without_orders((old self).market.fleet(airline), @market.fleet(airline), @atlas, @now)
   }
 
   @pass_a_minute()
   spec flown = self
   @finish_swaps(:player)
-  proof follow_and_replan(old self, flown, self, :player)
+  proof continue_and_replan(old self, flown, self, :player)
   spec between = self
   @finish_swaps(:rival)
-  proof follow_and_replan(old self, between, self, :rival)
+  proof continue_and_replan(old self, between, self, :rival)
 }
 
 fn Airways.pass_a_minute(edit self) {
@@ -233,8 +238,8 @@ fn Airways.pass_a_minute(edit self) {
 
   travelers.turn_up(edit @market, edit @journal, @demand, @atlas, @now, edit @rng)
   spec (before, booked) = (old @market, @market)
-  proof stays_even(before.player_fleet, booked.player_fleet, @atlas, none)
-  proof stays_even(before.rival_fleet, booked.rival_fleet, @atlas, none)
+  proof other_routes_stay_even(before.player_fleet, booked.player_fleet, @atlas, none)
+  proof other_routes_stay_even(before.rival_fleet, booked.rival_fleet, @atlas, none)
   prove have_same_swaps(before.player_fleet, booked.player_fleet)
   prove have_same_swaps(before.rival_fleet, booked.rival_fleet)
 
@@ -263,7 +268,7 @@ fn fly(
     and journal.journeys.size == old journal.journeys.size
   claim is_running_evenly(fleet, atlas, now) and keep_their_times(old fleet, fleet, atlas, now)
   claim fleet.size == old fleet.size and every k, plane in fleet {
-    carries_on((old fleet)[k], plane, now - 1, now) and is_up_to_date(plane, now)
+    plane_continues((old fleet)[k], plane, now - 1, now) and is_up_to_date(plane, now)
   }
 
   for edit plane in fleet {
@@ -271,7 +276,7 @@ fn fly(
     dispatch.publish(edit plane, atlas, now)
   }
 
-  proof stays_even(old fleet, fleet, atlas, none)
+  proof other_routes_stay_even(old fleet, fleet, atlas, none)
 }
 
 // The fleet is within its allowance, and each of its planes has landed when it was due to.
@@ -280,14 +285,14 @@ spec fn is_in_order(fleet: [Plane], allowance: Int, now: Minute) -> Bool {
 }
 
 // A minute has passed at most, no journey has been rewritten, and each plane of either airline has
-// carried on from where it was, unless it was free to be traded.
-pub spec fn follow(before: Airways, after: Airways) -> Bool {
+// continued from where it was, unless it was free to be traded.
+pub spec fn airways_continue(before: Airways, after: Airways) -> Bool {
   identical(after.atlas, before.atlas)
     and before.next_id <= after.next_id
     and before.now <= after.now <= before.now + 1
     and after.journal.history[..before.journal.history.size] == before.journal.history
     and every airline: Airline {
-      go_on(
+      fleet_continues(
         before.market.fleet(airline),
         after.market.fleet(airline),
         before.next_id,

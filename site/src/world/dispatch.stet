@@ -11,16 +11,17 @@ import ../rules/turns { turn_of }
 import ./atlas { Atlas }
 import ./rota { Readiness, Start }
 import ./shuttle {
-  city_after, cycle_of, rejoin, rejoins, keep_to_the_map, keeps_to_the_map, free_at, owed, ready_at,
-  is_evenly_spaced, is_on_sale_until, is_running_evenly, stays_even, last_city, last_minute,
-  ready_after, settle_in_time, settles_in_time, shuttles_from, turn, turns_on,
+  city_after, cycle_of, free_at, is_evenly_spaced, is_on_sale_until, is_running_evenly,
+  keep_to_the_map, keeps_to_the_map, last_city, last_minute, other_routes_stay_even, owed,
+  ready_after, ready_at, rejoin, rejoins, settle_in_time, settles_in_time, shuttles_from, turn,
+  turns_on,
 }
 import ./spares {
   can_add, fits, halves, has_lost_idle_planes, has_spent, is_traded_from, parked, spare, to_come,
   tradable, unassigned,
 }
 import ./swaps {
-  Swap, are_in_pairs, finished, frees_at_most, going, has_ended, has_given_up, have_paid_out,
+  Swap, are_in_pairs, finished, frees_at_most, going, has_ended, has_retired, have_paid_out,
   have_same_swaps, is_even_trade, is_swapped, planes_in_a_swap, staying, touches_only,
 }
 
@@ -135,7 +136,7 @@ fn deliver(edit fleet: List<Plane>, atlas: Atlas, route: Route, kind: Kind, id: 
   delivered.put_on(route)
   fleet.push(delivered)
   space_out(edit fleet, atlas, route, now)
-  proof stays_even(old fleet, fleet, atlas, route)
+  proof other_routes_stay_even(old fleet, fleet, atlas, route)
 }
 
 // Of the spare planes that have flown before, sends the one that can start soonest.
@@ -151,7 +152,7 @@ fn recall(edit fleet: List<Plane>, atlas: Atlas, route: Route, kind: Kind, now: 
     else panic("there's a spare plane")
   fleet[chosen].put_on(route)
   space_out(edit fleet, atlas, route, now)
-  proof stays_even(old fleet, fleet, atlas, route)
+  proof other_routes_stay_even(old fleet, fleet, atlas, route)
 }
 
 // Takes off the route the plane of that kind that's free soonest, or returns false if it has none.
@@ -203,7 +204,7 @@ pub fn begin_swap(edit fleet: List<Plane>, atlas: Atlas, swap: Swap, now: Minute
   send_off(edit fleet, swap, now)
   if swap.kind.per_trade() == 2 { send_off(edit fleet, swap, now) }
   space_out(edit fleet, atlas, swap.route, now)
-  proof stays_even(old fleet, fleet, atlas, swap.route)
+  proof other_routes_stay_even(old fleet, fleet, atlas, swap.route)
   true
 }
 
@@ -238,7 +239,7 @@ pub fn finish_swap(edit fleet: List<Plane>, atlas: Atlas, swap: Swap, id: Int, n
   claim if have_ids_below(old fleet, id) { have_ids_below(fleet, id + 2) }
   claim every plane in fleet { is_up_to_date(plane, now) }
 
-  swaps.give_up(edit fleet, swap)
+  swaps.retire(edit fleet, swap)
   spec kept = fleet
   proof trade_harms_nothing(old fleet, kept, atlas, id, now)
 
@@ -522,7 +523,7 @@ spec fn is_exchanged(
   now: Minute,
 ) -> Bool {
   any kept: [Plane] {
-    has_given_up(before, kept, swap, planes_in_a_swap(swap.kind)) and match swap.kind {
+    has_retired(before, kept, swap, planes_in_a_swap(swap.kind)) and match swap.kind {
       :commuter => is_put_to_work(kept, after, atlas, swap.route, :jet, now)
       :jet => any first: [Plane] {
         is_put_to_work(kept, first, atlas, swap.route, :commuter, now)

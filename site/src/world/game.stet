@@ -6,12 +6,12 @@ import ../rules/basics { Airline, CityId, Minute, Route, day, hour }
 import ../rules/kinds { Kind }
 import ../rules/market { Tally }
 import ./airways {
-  Airways, follow, follow_and_replan, has_added, has_removed, has_swapped, is_replanned_by,
-  replan_and_follow, replan_twice,
+  Airways, airways_continue, continue_and_replan, has_added, has_removed, has_swapped,
+  is_replanned_by, replan_twice, replanning_continues,
 }
 import ./journal { Journey }
 import ./planner { Move }
-import ./swaps { fly_on }
+import ./swaps { flies_without_orders }
 
 pub const season_days = 7
 
@@ -63,7 +63,7 @@ pub type Game {
   // Twelve jets, and at most one more in each eight hours from the first midnight, up to thirty.
   claim @airways.allowance <= min(10 + @airways.now / (8 * hour), 30)
   // The airways are never swapped for others, in which the planes might be elsewhere.
-  claim every method { follow(old @airways, @airways) }
+  claim every method { airways_continue(old @airways, @airways) }
   // The map stays the same, and no order is ever forgotten or rewritten.
   claim every method {
     @seed == old @seed and @orders[..(old @orders).size] == old @orders
@@ -161,7 +161,7 @@ pub fn Game.step(edit self) {
   // Without the autopilot, only the end of a swap changes the player's routes or their times.
   claim @has_autopilot == old @has_autopilot
     and (@has_autopilot
-      or fly_on(
+      or flies_without_orders(
         old @airways.market.player_fleet,
         @airways.market.player_fleet,
         @airways.atlas,
@@ -185,7 +185,7 @@ pub fn Game.step(edit self) {
   if now % hour == 0 and (airline == :rival or @has_autopilot) {
     spec between = @airways
     @plan(airline)
-    proof follow_and_replan(old @airways, between, @airways, airline)
+    proof continue_and_replan(old @airways, between, @airways, airline)
   }
 }
 
@@ -239,7 +239,7 @@ fn Game.plan(edit self, airline: Airline) {
   }
 
   if not made.is_empty() { @news.push(:moved(airline, made)) }
-  proof replan_and_follow(old @airways, @airways, airline)
+  proof replanning_continues(old @airways, @airways, airline)
 }
 
 fn make_all(edit airways: Airways, airline: Airline, moves: [Move]) {

@@ -74,7 +74,7 @@ fn share_out(
   }
 
   proof reordered_turns(route, cycle, chosen, order, taken)
-  proof stay_even(cycle, old turns, turns_of(route, cycle, chosen))
+  proof even_in_any_order(cycle, old turns, turns_of(route, cycle, chosen))
   chosen
 }
 

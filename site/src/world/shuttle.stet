@@ -1,7 +1,7 @@
 // What it is for a fleet to shuttle along its routes, evenly spaced. The dispatcher and the airways
 // are proved against these definitions.
 import ../rules/basics { CityId, Minute, Route, hour }
-import ../rules/continuity { are_booked_up, carry_on, has_same, is_promised, landings }
+import ../rules/continuity { are_booked_up, continue_in_place, has_same, is_promised, landings }
 import ../rules/plane { Flight, Plane }
 import ../rules/turns { are_even, turn_of }
 import ./atlas { Atlas, longest_flight }
@@ -186,14 +186,20 @@ pub proof fn book_and_fly(
   now: Minute,
 ) {
   require now > 0 and are_booked_up(before, booked) and keep_their_times(booked, after, atlas, now)
-  require carry_on(booked, after, now - 1, now)
-  claim keep_their_times(before, after, atlas, now) and carry_on(before, after, now - 1, now)
+  require continue_in_place(booked, after, now - 1, now)
+  claim keep_their_times(before, after, atlas, now)
+    and continue_in_place(before, after, now - 1, now)
 
   prove every k, plane in before { landings(plane, now) == landings(booked[k], now) }
 }
 
 // Apart from one that's `changed`, routes that keep their planes and those planes' turns stay even.
-pub proof fn stays_even(before: [Plane], after: [Plane], atlas: Atlas, changed: Route?) {
+pub proof fn other_routes_stay_even(
+  before: [Plane],
+  after: [Plane],
+  atlas: Atlas,
+  changed: Route?,
+) {
   require every route: Route {
     route == changed or has_same_turns(before, after, atlas, route)
   }

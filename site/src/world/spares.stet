@@ -64,14 +64,15 @@ pub fn trade_for(edit fleet: List<Plane>, kind: Kind) {
   claim is_traded_from(old fleet, fleet, kind.other())
   claim fleet.size == old fleet.size - min(parked(old fleet, kind.other()), price(kind))
 
-  give_up(edit fleet, kind.other())
-  if price(kind) == 2 { give_up(edit fleet, kind.other()) }
+  drop_parked(edit fleet, kind.other())
+  if price(kind) == 2 { drop_parked(edit fleet, kind.other()) }
 }
 
 // How many planes of the other kind it takes to get one of these.
 fn price(kind: Kind) -> Int { kind.other().per_trade() }
 
-fn give_up(edit fleet: List<Plane>, kind: Kind) {
+// Takes a parked plane of this kind out of the fleet, if there is one.
+fn drop_parked(edit fleet: List<Plane>, kind: Kind) {
   claim is_traded_from(old fleet, fleet, kind)
   claim fleet.size == old fleet.size - min(parked(old fleet, kind), 1)
   claim parked(fleet, kind) == max(parked(old fleet, kind) - 1, 0)

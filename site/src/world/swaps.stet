@@ -53,17 +53,17 @@ pub fn next_due(fleet: [Plane]) -> Swap? {
 }
 
 // Takes the planes of a swap that's due out of the fleet.
-pub fn give_up(edit fleet: List<Plane>, swap: Swap) {
+pub fn retire(edit fleet: List<Plane>, swap: Swap) {
   proved require finished(fleet, swap.route, swap.kind) >= planes_in_a_swap(swap.kind)
-  claim has_given_up(old fleet, fleet, swap, planes_in_a_swap(swap.kind))
+  claim has_retired(old fleet, fleet, swap, planes_in_a_swap(swap.kind))
 
-  give_up_one(edit fleet, swap)
-  if swap.kind.per_trade() == 2 { give_up_one(edit fleet, swap) }
+  retire_one(edit fleet, swap)
+  if swap.kind.per_trade() == 2 { retire_one(edit fleet, swap) }
 }
 
-fn give_up_one(edit fleet: List<Plane>, swap: Swap) {
+fn retire_one(edit fleet: List<Plane>, swap: Swap) {
   proved require finished(fleet, swap.route, swap.kind) >= 1
-  claim has_given_up(old fleet, fleet, swap, 1)
+  claim has_retired(old fleet, fleet, swap, 1)
 
   place = fleet.find_where(plane => has_finished(plane, swap)) else panic("the swap is due")
   _ = fleet.remove(place)
@@ -153,7 +153,7 @@ pub spec fn is_swapped(before: [Plane], after: [Plane], swap: Swap) -> Bool {
 }
 
 // The fleet has lost this many planes, which the swap had taken and which had no flight left.
-pub spec fn has_given_up(before: [Plane], after: [Plane], swap: Swap, planes: Int) -> Bool {
+pub spec fn has_retired(before: [Plane], after: [Plane], swap: Swap, planes: Int) -> Bool {
   has_lost_idle_planes(before, after)
     and touches_only(before, after, swap.route)
     and halves(after) == halves(before) - (if swap.kind == :jet { 2 * planes } else { planes })
@@ -204,8 +204,13 @@ spec fn is_affected(plane: Plane, fleet: [Plane]) -> Bool {
 }
 
 // A minute passes, in which every plane keeps its route and its times. Then each swap that has come
-// due is finished.
-pub spec fn fly_on(before: [Plane], after: [Plane], atlas: Atlas, now: Minute) -> Bool {
+// due is finished. This says more than `fleet_continues`, which allows for any order.
+pub spec fn flies_without_orders(
+  before: [Plane],
+  after: [Plane],
+  atlas: Atlas,
+  now: Minute,
+) -> Bool {
   none_is_due(after) and any flown: [Plane] {
     keep_their_times(before, flown, atlas, now) and have_paid_out(flown, after)
   }

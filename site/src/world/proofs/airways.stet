@@ -1,16 +1,16 @@
 // Why a planner's turn, which may give several orders at the end of a minute, breaks no promise.
 part of airways
 
-// A change of plans takes no time, and is one way for the airways to go on.
-pub proof fn replan_and_follow(before: Airways, after: Airways, airline: Airline) {
+// A change of plans takes no time, and is one way for the airways to continue.
+pub proof fn replanning_continues(before: Airways, after: Airways, airline: Airline) {
   require is_replanned_by(before, after, airline)
-  claim follow(before, after)
+  claim airways_continue(before, after)
 
   // One airline's fleet is rearranged, and the other's stays as it is.
   (was, now) = (before.market.fleet(airline), after.market.fleet(airline))
-  rearrange_and_go_on(was, now, before.next_id, before.now)
+  rearranging_continues(was, now, before.next_id, before.now)
   other = before.market.fleet(airline.other())
-  rearrange_and_go_on(other, other, before.next_id, before.now)
+  rearranging_continues(other, other, before.next_id, before.now)
 }
 
 pub proof fn replan_twice(before: Airways, between: Airways, after: Airways, airline: Airline) {
@@ -22,16 +22,18 @@ pub proof fn replan_twice(before: Airways, between: Airways, after: Airways, air
   rearrange_twice(first, middle, last, before.next_id, between.next_id, before.now)
 }
 
-pub proof fn follow_and_replan(
+pub proof fn continue_and_replan(
   before: Airways,
   between: Airways,
   after: Airways,
   airline: Airline,
 ) {
-  require follow(before, between) and is_replanned_by(between, after, airline)
-  claim follow(before, after)
+  require airways_continue(before, between) and is_replanned_by(between, after, airline)
+  claim airways_continue(before, after)
 
   (first, last) = (before.market.fleet(airline), after.market.fleet(airline))
   middle = between.market.fleet(airline)
-  go_on_and_rearrange(first, middle, last, before.next_id, between.next_id, before.now, between.now)
+  continue_and_rearrange(
+    first, middle, last, before.next_id, between.next_id, before.now, between.now,
+  )
 }

@@ -105,7 +105,8 @@ proof fn reordered_turns(route: Route, cycle: Int, chosen: [Start], order: [Int]
   prove order.map(k => all.get(k) else 0) == taken
 }
 
-proof fn stay_even(cycle: Int, turns: [Int], reordered: [Int]) {
+// Even turns are even whichever plane has which.
+proof fn even_in_any_order(cycle: Int, turns: [Int], reordered: [Int]) {
   require are_even(cycle, turns) and is_permutation(reordered, turns)
   claim are_even(cycle, reordered)
 }
