@@ -3,7 +3,7 @@ import icons { Icon }
 import ../rules/basics { CityId, Route }
 import ../rules/kinds { Kind }
 import ../world/cabin { Cabin }
-import ../world/dispatch
+import ../world/timetable
 import ../world/focus { Focus }
 import ../world/traffic { Service, Usage }
 import ./attention
@@ -91,7 +91,7 @@ view Frequency(route: Route, usage: Usage) {
     } else if planes.total() == 0 {
       "Waiting for its new planes"
     } else {
-      interval = dispatch.round_trip(session.atlas, route) / planes.total()
+      interval = timetable.round_trip(session.atlas, route) / planes.total()
       "{words.planes(planes)}, leaving every {words.duration(interval)}"
     }
   </p>

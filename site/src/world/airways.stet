@@ -11,17 +11,21 @@ import ../rules/market { Market }
 import ../rules/plane { Plane }
 import ./atlas { Atlas }
 import ./demand { Demand }
-import ./dispatch { has_lost, is_assigned, mix_on }
+import ./dispatch
 import ./journal { Journal, Landing, are_numbered, is_tally_of }
-import ./shuttle {
+import ./spares
+import ./specs/assigning { has_lost, is_assigned, mix_on }
+import ./specs/shuttle {
   book_and_fly, is_running_evenly, keep_their_times, keep_to_the_map, other_routes_stay_even,
   rejoin, settle_in_time,
 }
-import ./spares { can_add, fits, halves, spare }
-import ./swaps {
-  Swap, are_in_pairs, finished, flies_without_orders, frees_at_most, has_ended, have_paid_out,
+import ./specs/swapping {
+  are_in_pairs, finished, flies_without_orders, frees_at_most, has_ended, have_paid_out,
   have_same_swaps, is_due_on, is_swapped, none_is_due, planes_in_a_swap, touches_only,
 }
+import ./specs/trading { can_add, fits, halves, spare }
+import ./swaps { Swap }
+import ./timetable
 import ./travelers
 
 part proofs/airways
@@ -170,7 +174,7 @@ fn Airways.begin_swap(edit self, airline: Airline, swap: Swap) -> Bool {
     planes_in_a_swap(swap.kind),
   )
 
-  is_begun = dispatch.begin_swap(edit @market.fleet_to_change(airline), @atlas, swap, @now)
+  is_begun = swaps.begin(edit @market.fleet_to_change(airline), @atlas, swap, @now)
   proof replan_in_place((old self).market.fleet(airline), @market.fleet(airline), @next_id, @now)
   proof replanning_continues(old self, self, airline)
   is_begun
@@ -185,7 +189,7 @@ fn Airways.finish_swap(edit self, airline: Airline, swap: Swap) {
   claim touches_only(was, @market.fleet(airline), swap.route)
   claim has_ended(was, @market.fleet(airline), swap, planes_in_a_swap(swap.kind))
 
-  dispatch.finish_swap(edit @market.fleet_to_change(airline), @atlas, swap, @next_id, @now)
+  swaps.finish(edit @market.fleet_to_change(airline), @atlas, swap, @next_id, @now)
   @next_id += 2
   proof replanning_continues(old self, self, airline)
 }
@@ -273,7 +277,7 @@ fn fly(
 
   for edit plane in fleet {
     if plane.land(now) is some(flight) { journal.add_landing(Landing { airline, flight }) }
-    dispatch.publish(edit plane, atlas, now)
+    timetable.publish(edit plane, atlas, now)
   }
 
   proof other_routes_stay_even(old fleet, fleet, atlas, none)

@@ -34,7 +34,7 @@ test "four planes on a route are evenly spaced" {
   times = flights.map(flight => flight.departs).filter(time => 30 < time < 600).sorted()
   expect times.size >= 4
   for k in 1..times.size {
-    expect (times[k] - times[k - 1] - round_trip(atlas, route) / 4).abs() <= 1
+    expect (times[k] - times[k - 1] - timetable.round_trip(atlas, route) / 4).abs() <= 1
   }
 }
 

@@ -11,7 +11,7 @@ import ./airways {
 }
 import ./journal { Journey }
 import ./planner { Move }
-import ./swaps { flies_without_orders }
+import ./specs/swapping { flies_without_orders }
 
 pub const season_days = 7
 

@@ -3,7 +3,7 @@ import ../rules/basics { CityId, Route, city_count, day }
 import ../rules/kinds { Mix }
 import ../rules/trips { connection, max_legs }
 import ./atlas { Atlas }
-import ./dispatch
+import ./timetable
 
 // A route in the network. `minutes` includes the average wait, and `seats` is for a day, both ways.
 pub data Link { route: Route, minutes: F64, seats: F64 }
@@ -22,7 +22,7 @@ pub data Path { city: CityId, minutes: F64, link: Int, before: Frozen<Path>? }
 
 pub fn links_of(atlas: Atlas, routes: Map<Route, Mix>) -> List<Link> {
   routes.map((route, planes) => {
-    round_trip = F64(dispatch.round_trip(atlas, route))
+    round_trip = F64(timetable.round_trip(atlas, route))
     interval = round_trip / F64(planes.total())
     flying = atlas.flight_minutes(route.low, route.high)
     Link {

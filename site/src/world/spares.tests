@@ -6,7 +6,7 @@ import ../rules/plane { Flight }
 import ./airways { Airways }
 import ./game { Game }
 
-fn spare(game: Game) -> Mix { game.airways.spare_planes(:player) }
+fn spares_of(game: Game) -> Mix { game.airways.spare_planes(:player) }
 
 fn flying(game: Game, name: Str) -> Mix? { game.airways.routes(:player).get(vesper_to(game, name)) }
 
@@ -19,11 +19,11 @@ fn expect_refused(edit game: Game, name: Str, kind: Kind, until: Minute?) {
 test "three spare jets make six commuters, and a seventh is refused" {
   var game = Game.new(1)
   add(edit game, "Xanthe", :commuter)
-  expect spare(game) == Mix { jets: 2, commuters: 1 }
+  expect spares_of(game) == Mix { jets: 2, commuters: 1 }
   add(edit game, "Xanthe", :commuter)
-  expect spare(game) == Mix { jets: 2 }
+  expect spares_of(game) == Mix { jets: 2 }
   add(edit game, "Xanthe", :commuter, planes: 4)
-  expect spare(game) == Mix {}
+  expect spares_of(game) == Mix {}
   expect_refused(edit game, "Xanthe", :commuter, none)
   expect flying(game, "Xanthe") == Mix { commuters: 6 }
 }
@@ -32,9 +32,10 @@ test "the plane that's taken off is of the kind that's asked for" {
   var game = Game.new(1)
   expect not game.remove_plane(vesper_to(game, "Pella"), :commuter)
   add(edit game, "Pella", :commuter, planes: 2)
-  expect flying(game, "Pella") == Mix { jets: 1, commuters: 2 } and spare(game) == Mix { jets: 2 }
+  expect flying(game, "Pella") == Mix { jets: 1, commuters: 2 }
+    and spares_of(game) == Mix { jets: 2 }
   take_off(edit game, "Pella", :jet)
-  expect flying(game, "Pella") == Mix { commuters: 2 } and spare(game) == Mix { jets: 3 }
+  expect flying(game, "Pella") == Mix { commuters: 2 } and spares_of(game) == Mix { jets: 3 }
   expect not game.remove_plane(vesper_to(game, "Pella"), :jet)
 }
 
@@ -42,7 +43,7 @@ test "a jet isn't traded until it has flown the seats that it has sold" {
   var game = Game.new(1)
   add(edit game, "Alder", :jet, planes: 3)
   take_off(edit game, "Galen", :jet)
-  expect spare(game) == Mix { jets: 1 }
+  expect spares_of(game) == Mix { jets: 1 }
   jet = copy game.airways.market.player_fleet.first_where(plane => plane.route is none)
     else panic("one is spare")
   sold = jet.flights.filter(flight => flight.sold > 0)
@@ -56,7 +57,7 @@ test "a jet isn't traded until it has flown the seats that it has sold" {
 
   game.step()
   add(edit game, "Xanthe", :commuter)
-  expect spare(game) == Mix { commuters: 1 }
+  expect spares_of(game) == Mix { commuters: 1 }
   expect not game.airways.market.player_fleet.any(plane => plane.id == jet.id)
 
   // Everyone who booked either flight was aboard when it landed.
@@ -74,11 +75,11 @@ test "two commuters aren't traded for a jet while one of them is in the sky" {
   var game = Game.new(1)
   add(edit game, "Alder", :jet, planes: 2)
   add(edit game, "Xanthe", :commuter)
-  expect spare(game) == Mix { commuters: 1 }
+  expect spares_of(game) == Mix { commuters: 1 }
   expect_refused(edit game, "Orrin", :jet, none)
 
   take_off(edit game, "Xanthe", :commuter)
-  expect spare(game) == Mix { commuters: 2 }
+  expect spares_of(game) == Mix { commuters: 2 }
   landing = 19 * hour + 49
   for time in [19 * hour, landing - 1] {
     play_until(edit game, time)
@@ -87,7 +88,7 @@ test "two commuters aren't traded for a jet while one of them is in the sky" {
 
   game.step()
   add(edit game, "Orrin", :jet)
-  expect spare(game) == Mix {}
+  expect spares_of(game) == Mix {}
   expect flying(game, "Orrin") == Mix { jets: 2 }
 }
 
@@ -97,7 +98,7 @@ test "a spare plane that's still flying is used, sooner than trading for a new o
   take_off(edit game, "Xanthe", :commuter)
   ids = game.airways.market.player_fleet.map(plane => plane.id)
   add(edit game, "Farrow", :commuter)
-  expect spare(game) == Mix { jets: 2 }
+  expect spares_of(game) == Mix { jets: 2 }
   expect game.airways.market.player_fleet.map(plane => plane.id) == ids
 }
 

@@ -1,11 +1,21 @@
 // A swap trades a route's own planes for the other kind. They first finish their flights, and count
 // against the allowance until then, so the new planes have to wait for them.
 import ../rules/basics { Minute, Route }
+import ../rules/continuity {
+  are_rearranged, are_replanned, have_ids_below, is_up_to_date, rearrange_twice, replan_in_place,
+}
 import ../rules/kinds { Kind, Mix }
 import ../rules/plane { Plane }
 import ./atlas { Atlas }
-import ./shuttle { keep_their_times }
-import ./spares { halves, has_lost_idle_planes, unassigned }
+import ./dispatch { trade_harms_nothing }
+import ./specs/shuttle { other_routes_stay_even, rejoin, stays_sound }
+import ./specs/swapping {
+  are_in_pairs, finished, frees_at_most, going, has_ended, has_retired, has_sent_off, have_paid_out,
+  is_even_trade, is_exchanged, is_swapped, none_is_due, planes_in_a_swap, staying, touches_only,
+}
+import ./timetable
+
+part proofs/swaps
 
 // `kind` is that of the planes that go.
 pub data Swap { route: Route, kind: Kind }
@@ -52,8 +62,84 @@ pub fn next_due(fleet: [Plane]) -> Swap? {
   none
 }
 
+// Takes the planes that are free soonest off the route for a swap, or returns false if it hasn't
+// enough of them.
+pub fn begin(edit fleet: List<Plane>, atlas: Atlas, swap: Swap, now: Minute) -> Bool {
+  claim result == (staying(old fleet, swap.route, swap.kind) >= planes_in_a_swap(swap.kind))
+  claim if result {
+    is_swapped(old fleet, fleet, swap)
+      and has_sent_off(old fleet, fleet, swap, now)
+      and rejoin(old fleet, fleet, atlas, swap.route, now)
+      and stays_sound(old fleet, fleet, atlas, swap.route, now)
+  } else {
+    fleet == old fleet
+  }
+
+  claim fleet.size == old fleet.size and are_replanned(old fleet, fleet, now)
+  claim if are_in_pairs(old fleet) { are_in_pairs(fleet) }
+  claim frees_at_most(old fleet, fleet, swap, planes_in_a_swap(swap.kind))
+
+  flying = fleet.count(plane => plane.route == swap.route and plane.kind == swap.kind)
+  if flying < swap.kind.per_trade() { return false }
+
+  // Both commuters go before the rest get new turns, or the second might be sent off this minute.
+  send_off(edit fleet, swap, now)
+  if swap.kind.per_trade() == 2 { send_off(edit fleet, swap, now) }
+  timetable.space_out(edit fleet, atlas, swap.route, now)
+  proof other_routes_stay_even(old fleet, fleet, atlas, swap.route)
+  true
+}
+
+fn send_off(edit fleet: List<Plane>, swap: Swap, now: Minute) {
+  proved require staying(fleet, swap.route, swap.kind) >= 1
+  claim has_sent_off(old fleet, fleet, swap, now) and is_even_trade(old fleet, fleet)
+  claim every k, plane in fleet { plane == (old fleet)[k] or plane.route is none }
+  claim are_replanned(old fleet, fleet, now) and frees_at_most(old fleet, fleet, swap, 1)
+  claim every route: Route {
+    every kind: Kind {
+      sent = if (route, kind) == (swap.route, swap.kind) { 1 } else { 0 }
+      staying(fleet, route, kind) == staying(old fleet, route, kind) - sent
+        and going(fleet, route, kind) == going(old fleet, route, kind) + sent
+    }
+  }
+
+  chosen = dispatch.soonest(fleet, swap.route, swap.kind, plane => timetable.release(plane, now).1)
+    else panic("the route has such a plane")
+  fleet[chosen].swap_out(now)
+}
+
+// Trades the planes of a swap that's due for new ones on its route, whose ids are `id` and the
+// next.
+pub fn finish(edit fleet: List<Plane>, atlas: Atlas, swap: Swap, id: Int, now: Minute) {
+  proved require finished(fleet, swap.route, swap.kind) >= planes_in_a_swap(swap.kind)
+  proved require every plane in fleet { is_up_to_date(plane, now) }
+  claim have_paid_out(old fleet, fleet) and touches_only(old fleet, fleet, swap.route)
+  claim has_ended(old fleet, fleet, swap, planes_in_a_swap(swap.kind))
+  claim is_exchanged(old fleet, fleet, atlas, swap, now)
+  claim stays_sound(old fleet, fleet, atlas, swap.route, now)
+    and are_rearranged(old fleet, fleet, id, now)
+  claim if have_ids_below(old fleet, id) { have_ids_below(fleet, id + 2) }
+  claim every plane in fleet { is_up_to_date(plane, now) }
+
+  retire(edit fleet, swap)
+  spec kept = fleet
+  proof trade_harms_nothing(old fleet, kept, atlas, id, now)
+
+  kind = swap.kind.other()
+  dispatch.deliver(edit fleet, atlas, swap.route, kind, id, now)
+  spec first = fleet
+  proof touch_twice(old fleet, kept, first, swap.route)
+  if kind.per_trade() == 2 {
+    dispatch.deliver(edit fleet, atlas, swap.route, kind, id + 1, now)
+    proof touch_twice(old fleet, first, fleet, swap.route)
+  }
+
+  proof replan_in_place(kept, fleet, id, now)
+  proof rearrange_twice(old fleet, kept, fleet, id, id, now)
+}
+
 // Takes the planes of a swap that's due out of the fleet.
-pub fn retire(edit fleet: List<Plane>, swap: Swap) {
+fn retire(edit fleet: List<Plane>, swap: Swap) {
   proved require finished(fleet, swap.route, swap.kind) >= planes_in_a_swap(swap.kind)
   claim has_retired(old fleet, fleet, swap, planes_in_a_swap(swap.kind))
 
@@ -71,147 +157,4 @@ fn retire_one(edit fleet: List<Plane>, swap: Swap) {
 
 fn has_finished(plane: Plane, swap: Swap) -> Bool {
   plane.swapped_from == swap.route and plane.kind == swap.kind and plane.flights.is_empty()
-}
-
-// ## The rules of a swap, which the dispatcher and the airways are proved against
-
-pub spec fn planes_in_a_swap(kind: Kind) -> Int {
-  if kind == :jet { 1 } else { 2 }
-}
-
-// How many planes of a kind fly the route, how many are being swapped from it, and how many of
-// those have no flight left.
-pub spec fn staying(fleet: [Plane], route: Route, kind: Kind) -> Int {
-  fleet.count(plane => plane.route == route and plane.kind == kind)
-}
-
-pub spec fn going(fleet: [Plane], route: Route, kind: Kind) -> Int {
-  fleet.count(plane => plane.swapped_from == route and plane.kind == kind)
-}
-
-pub spec fn finished(fleet: [Plane], route: Route, kind: Kind) -> Int {
-  fleet.count(
-    plane => plane.swapped_from == route and plane.kind == kind and plane.flights.size == 0
-  )
-}
-
-// How many it will have once its swaps are over.
-pub spec fn will_have(fleet: [Plane], route: Route, kind: Kind) -> Int {
-  staying(fleet, route, kind) + match kind {
-    :jet => going(fleet, route, :commuter) / 2
-    :commuter => 2 * going(fleet, route, :jet)
-  }
-}
-
-// No commuter is left waiting for a second one that will never come.
-pub spec fn are_in_pairs(fleet: [Plane]) -> Bool {
-  every route: Route { going(fleet, route, :commuter) % 2 == 0 }
-}
-
-// The route could have new planes now.
-pub spec fn is_due_on(fleet: [Plane], route: Route) -> Bool {
-  finished(fleet, route, :jet) >= 1 or finished(fleet, route, :commuter) >= 2
-}
-
-pub spec fn none_is_due(fleet: [Plane]) -> Bool {
-  every route: Route { not is_due_on(fleet, route) }
-}
-
-// No swap has begun, ended or been called off.
-pub spec fn have_same_swaps(before: [Plane], after: [Plane]) -> Bool {
-  every route: Route {
-    every kind: Kind { going(after, route, kind) == going(before, route, kind) }
-  }
-}
-
-// The fleet takes up as much of its allowance as it did, and has as many spare planes of each kind.
-pub spec fn is_even_trade(before: [Plane], after: [Plane]) -> Bool {
-  halves(after) == halves(before)
-    and every kind: Kind { unassigned(after, kind) == unassigned(before, kind) }
-}
-
-// Every plane is just as it was, unless it flies this route or is being swapped from it.
-pub spec fn touches_only(before: [Plane], after: [Plane], route: Route) -> Bool {
-  (every plane in before { after.has(plane) or route_of(plane) == route })
-    and every plane in after { before.has(plane) or route_of(plane) == route }
-}
-
-pub spec fn route_of(plane: Plane) -> Route? {
-  if plane.route is none { plane.swapped_from } else { plane.route }
-}
-
-// Once its swaps are over, the route will have a jet fewer and two commuters more, or the other way
-// around. Nothing else has changed.
-pub spec fn is_swapped(before: [Plane], after: [Plane], swap: Swap) -> Bool {
-  is_even_trade(before, after) and touches_only(before, after, swap.route) and every route: Route {
-    every kind: Kind {
-      change = if kind == swap.kind { -planes_in_a_swap(kind) } else { planes_in_a_swap(kind) }
-      will_have(after, route, kind)
-        == will_have(before, route, kind) + if route == swap.route { change } else { 0 }
-    }
-  }
-}
-
-// The fleet has lost this many planes, which the swap had taken and which had no flight left.
-pub spec fn has_retired(before: [Plane], after: [Plane], swap: Swap, planes: Int) -> Bool {
-  has_lost_idle_planes(before, after)
-    and touches_only(before, after, swap.route)
-    and halves(after) == halves(before) - (if swap.kind == :jet { 2 * planes } else { planes })
-    and (every kind: Kind { unassigned(after, kind) == unassigned(before, kind) })
-    and has_ended(before, after, swap, planes)
-    and every route: Route {
-      every kind: Kind { staying(after, route, kind) == staying(before, route, kind) }
-    }
-}
-
-// This many of the swap's planes, which had finished, are no longer being swapped. All others are.
-pub spec fn has_ended(before: [Plane], after: [Plane], swap: Swap, planes: Int) -> Bool {
-  every route: Route {
-    every kind: Kind {
-      gone = if (route, kind) == (swap.route, swap.kind) { planes } else { 0 }
-      going(after, route, kind) == going(before, route, kind) - gone
-        and finished(after, route, kind) == finished(before, route, kind) - gone
-    }
-  }
-}
-
-// Only this swap has more planes that have finished than it did, and by no more than `planes`.
-pub spec fn frees_at_most(before: [Plane], after: [Plane], swap: Swap, planes: Int) -> Bool {
-  every route: Route {
-    every kind: Kind {
-      freed = if (route, kind) == (swap.route, swap.kind) { planes } else { 0 }
-      finished(after, route, kind) <= finished(before, route, kind) + freed
-    }
-  }
-}
-
-// Swaps that were due have given their routes just the planes that were coming to them. No other
-// route has been touched.
-pub spec fn have_paid_out(before: [Plane], after: [Plane]) -> Bool {
-  is_even_trade(before, after)
-    and (every route: Route {
-      every kind: Kind {
-        will_have(after, route, kind) == will_have(before, route, kind)
-      }
-    })
-    and (every plane in before { after.has(plane) or is_affected(plane, before) })
-    and (every plane in after { before.has(plane) or is_affected(plane, before) })
-    and (not none_is_due(before) or after == before)
-}
-
-spec fn is_affected(plane: Plane, fleet: [Plane]) -> Bool {
-  route_of(plane) is some(route) and is_due_on(fleet, route)
-}
-
-// A minute passes, in which every plane keeps its route and its times. Then each swap that has come
-// due is finished. This says more than `fleet_continues`, which allows for any order.
-pub spec fn flies_without_orders(
-  before: [Plane],
-  after: [Plane],
-  atlas: Atlas,
-  now: Minute,
-) -> Bool {
-  none_is_due(after) and any flown: [Plane] {
-    keep_their_times(before, flown, atlas, now) and have_paid_out(flown, after)
-  }
 }

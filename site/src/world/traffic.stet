@@ -3,8 +3,8 @@ import ../rules/basics { Airline, Route, city_count }
 import ../rules/kinds { Mix }
 import ../rules/market { Tally }
 import ./airways { Airways }
-import ./dispatch { mix_on }
 import ./journal { Journey, is_tally_of }
+import ./specs/assigning { mix_on }
 import ./swaps { Awaited }
 
 // One airline's flying between two cities.

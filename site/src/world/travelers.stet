@@ -8,7 +8,7 @@ import ../rules/trips { Leg, Wish, arrival, flight_of, is_offered }
 import ./atlas { Atlas }
 import ./demand { Demand, travelers_a_minute }
 import ./journal { Hop, Journal, Journey, are_numbered, is_tally_of }
-import ./shuttle { settle_in_time }
+import ./specs/shuttle { settle_in_time }
 
 // One minute's travelers.
 pub fn turn_up(

@@ -1,10 +1,10 @@
-// What it is for a fleet to shuttle along its routes, evenly spaced. The dispatcher and the airways
-// are proved against these definitions.
-import ../rules/basics { CityId, Minute, Route, hour }
-import ../rules/continuity { are_booked_up, continue_in_place, has_same, is_promised, landings }
-import ../rules/plane { Flight, Plane }
-import ../rules/turns { are_even, turn_of }
-import ./atlas { Atlas, longest_flight }
+// What it is for a fleet to shuttle along its routes, evenly spaced. The timetable, the dispatcher
+// and the airways are proved against these definitions.
+import ../../rules/basics { CityId, Minute, Route, hour }
+import ../../rules/continuity { are_booked_up, continue_in_place, has_same, is_promised, landings }
+import ../../rules/plane { Flight, Plane }
+import ../../rules/turns { are_even, turn_of }
+import ../atlas { Atlas, longest_flight }
 
 // A round trip is two flights, and two stays of 30 minutes.
 pub spec fn cycle_of(atlas: Atlas, route: Route) -> Int {
@@ -154,6 +154,38 @@ pub spec fn settle_in_time(fleet: [Plane], now: Minute) -> Bool {
 pub spec fn is_running_evenly(fleet: [Plane], atlas: Atlas, now: Minute) -> Bool {
   (every route: Route { is_evenly_spaced(fleet, atlas, route) })
     and every plane in fleet { is_on_sale_until(plane, now + 10 * hour) }
+}
+
+// The route's planes have evenly spaced turns, and are on sale for ten hours ahead.
+pub spec fn is_spaced_out(fleet: [Plane], atlas: Atlas, route: Route, now: Minute) -> Bool {
+  is_evenly_spaced(fleet, atlas, route) and every plane in fleet {
+    if plane.route == route { is_on_sale_until(plane, now + 10 * hour) }
+  }
+}
+
+// The route has been spaced out, and the fleet still has whatever else it had.
+pub spec fn stays_sound(
+  before: [Plane],
+  after: [Plane],
+  atlas: Atlas,
+  route: Route,
+  now: Minute,
+) -> Bool {
+  is_spaced_out(after, atlas, route, now)
+    and (not settle_in_time(before, now) or settle_in_time(after, now))
+    and (not keep_to_the_map(before, atlas) or keep_to_the_map(after, atlas))
+    and (not is_running_evenly(before, atlas, now) or is_running_evenly(after, atlas, now))
+}
+
+// A plane with no route is as it was. Any other has all its flights and its turn, and shuttles on
+// from them.
+pub spec fn is_extended(before: Plane, after: Plane, atlas: Atlas) -> Bool {
+  route = before.route else return after == before
+  after.route == route
+    and after.flights.size >= before.flights.size
+    and after.flights[..before.flights.size] == before.flights
+    and turn(after, atlas, route) == turn(before, atlas, route)
+    and shuttles_from(after, before.flights.size, atlas, route)
 }
 
 // The plane has every flight that isn't over by `now`, sold or not. If it has a route it shuttles
