@@ -14,7 +14,7 @@ import ./demand { Demand }
 import ./dispatch
 import ./journal { Journal, Landing, are_numbered, is_tally_of }
 import ./spares
-import ./specs/assigning { has_lost, is_assigned, mix_on }
+import ./specs/assigning { has_lost, is_assigned, planes_on }
 import ./specs/shuttle {
   book_and_fly, is_running_evenly, keep_their_times, keep_to_the_map, other_routes_stay_even,
   rejoin, settle_in_time,
@@ -67,7 +67,9 @@ pub fn Airways.new(seed: Int, allowance: Int) -> Airways {
 
 pub fn Airways.routes(self, airline: Airline) -> Map<Route, Mix> {
   claim every route: Route {
-    (result.get(route) else Mix {}) == mix_on(@market.fleet(airline), route)
+    every kind: Kind {
+      (result.get(route) else Mix {}).count(kind) == planes_on(@market.fleet(airline), route, kind)
+    }
   }
 
   dispatch.routes(@market.fleet(airline))
@@ -130,12 +132,6 @@ pub fn Airways.remove_plane(
   claim result or identical(self, old self)
 
   is_removed = dispatch.withdraw(edit @market.fleet_to_change(airline), @atlas, route, kind, @now)
-  proof other_routes_stay_even(
-    (old self).market.fleet(airline),
-    @market.fleet(airline),
-    @atlas,
-    route,
-  )
   proof replan_in_place((old self).market.fleet(airline), @market.fleet(airline), @next_id, @now)
   proof replanning_continues(old self, self, airline)
   is_removed
@@ -336,7 +332,7 @@ pub spec fn has_removed(
   is_obeyed: Bool,
 ) -> Bool {
   (was, now) = (before.market.fleet(airline), after.market.fleet(airline))
-  is_obeyed == (mix_on(was, route).count(kind) > 0)
+  is_obeyed == (planes_on(was, route, kind) > 0)
     and (if is_obeyed {
       has_lost(was, now, route, kind, before.now)
         and are_replanned(was, now, before.now)
@@ -357,7 +353,7 @@ pub spec fn has_swapped(
   is_obeyed: Bool,
 ) -> Bool {
   (was, now) = (before.market.fleet(airline), after.market.fleet(airline))
-  is_obeyed == (mix_on(was, route).count(kind) >= planes_in_a_swap(kind))
+  is_obeyed == (planes_on(was, route, kind) >= planes_in_a_swap(kind))
     and (if is_obeyed { is_swapped(was, now, Swap { route, kind }) } else { now == was })
     and is_replanned_by(before, after, airline)
 }

@@ -8,12 +8,11 @@ import ../rules/kinds { Kind, Mix }
 import ../rules/plane { Plane }
 import ./atlas { Atlas }
 import ./spares
-import ./specs/assigning { has_lost, is_assigned, is_put_to_work, mix_on, planes_on }
+import ./specs/assigning { has_lost, is_assigned, is_put_to_work, planes_on }
 import ./specs/shuttle {
-  is_running_evenly, is_spaced_out, keep_to_the_map, other_routes_stay_even, rejoin, settle_in_time,
-  stays_sound,
+  is_running_evenly, keep_to_the_map, other_routes_stay_even, rejoin, settle_in_time, stays_sound,
 }
-import ./specs/swapping { finished, have_same_swaps, staying, touches_only }
+import ./specs/swapping { finished, have_same_swaps, touches_only }
 import ./specs/trading {
   can_add, fits, halves, has_lost_idle_planes, parked, spare, to_come, tradable, unassigned,
 }
@@ -24,7 +23,8 @@ part proofs/dispatch
 // The planes that fly each of the airline's routes.
 pub fn routes(fleet: [Plane]) -> Map<Route, Mix> {
   claim every route: Route {
-    result.get(route) == if planes_on(fleet, route) > 0 { some(mix_on(fleet, route)) } else { none }
+    (jets, commuters) = (planes_on(fleet, route, :jet), planes_on(fleet, route, :commuter))
+    result.get(route) == if jets + commuters > 0 { some(Mix { jets, commuters }) } else { none }
   }
 
   var found = Map<Route, Mix>()
@@ -50,7 +50,7 @@ pub fn assign(
   claim result == can_add(old fleet, allowance, kind, now) and fits(fleet, allowance)
   claim if result {
     is_assigned(old fleet, fleet, atlas, route, kind, allowance, now)
-      and is_spaced_out(fleet, atlas, route, now)
+      and stays_sound(old fleet, fleet, atlas, route, now)
   } else {
     fleet == old fleet
   }
@@ -58,9 +58,6 @@ pub fn assign(
   claim are_rearranged(old fleet, fleet, id, now) and have_same_swaps(old fleet, fleet)
   claim if have_ids_below(old fleet, id) { have_ids_below(fleet, id + 1) }
   claim every plane in fleet { is_up_to_date(plane, now) }
-  claim if is_running_evenly(old fleet, atlas, now) { is_running_evenly(fleet, atlas, now) }
-  claim if settle_in_time(old fleet, now) { settle_in_time(fleet, now) }
-  claim if keep_to_the_map(old fleet, atlas) { keep_to_the_map(fleet, atlas) }
 
   if not spares.suffice(fleet, allowance, kind, now) { return false }
   if spares.of(fleet, allowance).count(kind) == 0 {
@@ -126,7 +123,7 @@ pub fn deliver(
   claim every other: Route {
     every each: Kind {
       added = if (other, each) == (route, kind) { 1 } else { 0 }
-      staying(fleet, other, each) == staying(old fleet, other, each) + added
+      planes_on(fleet, other, each) == planes_on(old fleet, other, each) + added
         and finished(fleet, other, each) == finished(old fleet, other, each)
     }
   }
@@ -147,12 +144,9 @@ fn recall(edit fleet: List<Plane>, atlas: Atlas, route: Route, kind: Kind, now: 
   claim unassigned(fleet, kind.other()) == unassigned(old fleet, kind.other())
   claim have_same_swaps(old fleet, fleet)
 
-  chosen = soonest(
-    fleet,
-    none,
-    kind,
-    plane => timetable.readiness(plane, atlas, route, now).soonest(),
-  ) else panic("there's a spare plane")
+  places = places_where(fleet, plane => plane.is_spare() and plane.kind == kind)
+  chosen = places.min_by(k => timetable.readiness(fleet[k], atlas, route, now).soonest())
+    else panic("there's a spare plane")
   fleet[chosen].put_on(route)
   timetable.space_out(edit fleet, atlas, route, now)
   proof other_routes_stay_even(old fleet, fleet, atlas, route)
@@ -167,28 +161,30 @@ pub fn withdraw(
   now: Minute,
 ) -> Bool {
   claim fleet.size == old fleet.size and halves(fleet) == halves(old fleet)
-  claim result == (mix_on(old fleet, route).count(kind) > 0)
-  claim if result { has_lost(old fleet, fleet, route, kind, now) } else { fleet == old fleet }
+  claim result == (planes_on(old fleet, route, kind) > 0)
   claim if result {
-    is_spaced_out(fleet, atlas, route, now) and rejoin(old fleet, fleet, atlas, route, now)
+    has_lost(old fleet, fleet, route, kind, now)
+      and rejoin(old fleet, fleet, atlas, route, now)
+      and stays_sound(old fleet, fleet, atlas, route, now)
+  } else {
+    fleet == old fleet
   }
 
   claim are_replanned(old fleet, fleet, now) and have_same_swaps(old fleet, fleet)
-  claim if settle_in_time(old fleet, now) { settle_in_time(fleet, now) }
-  claim if keep_to_the_map(old fleet, atlas) { keep_to_the_map(fleet, atlas) }
 
-  chosen = soonest(fleet, route, kind, plane => timetable.release(plane, now).1) else return false
+  chosen = first_free(fleet, route, kind, now) else return false
   fleet[chosen].stand_down(now)
   timetable.space_out(edit fleet, atlas, route, now)
+  proof other_routes_stay_even(old fleet, fleet, atlas, route)
   true
 }
 
-// Of those planes, the one of this kind that has the earliest time. A swapped one isn't to be had.
-pub fn soonest(fleet: [Plane], route: Route?, kind: Kind, time: fn(Plane) -> Minute) -> Int? {
-  all = List.filled_by(fleet.size, k => k)
-  all
-    .filter(
-      k => fleet[k].route == route and fleet[k].swapped_from is none and fleet[k].kind == kind
-    )
-    .min_by(k => time(fleet[k]))
+// The place in the fleet of the route's plane of this kind that could leave it soonest.
+pub fn first_free(fleet: [Plane], route: Route, kind: Kind, now: Minute) -> Int? {
+  places_where(fleet, plane => plane.route == route and plane.kind == kind)
+    .min_by(k => timetable.release(fleet[k], now).1)
+}
+
+fn places_where(fleet: [Plane], is_wanted: fn(Plane) -> Bool) -> List<Int> {
+  List.filled_by(fleet.size, k => k).filter(k => is_wanted(fleet[k]))
 }

@@ -63,8 +63,7 @@ pub fn trade_for(edit fleet: List<Plane>, kind: Kind) {
   claim is_traded_from(old fleet, fleet, kind.other())
   claim fleet.size == old fleet.size - min(parked(old fleet, kind.other()), price(kind))
 
-  drop_parked(edit fleet, kind.other())
-  if price(kind) == 2 { drop_parked(edit fleet, kind.other()) }
+  for _ in 0..price(kind) { drop_parked(edit fleet, kind.other()) }
 }
 
 // How many planes of the other kind it takes to get one of these.

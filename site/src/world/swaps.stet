@@ -8,10 +8,11 @@ import ../rules/kinds { Kind, Mix }
 import ../rules/plane { Plane }
 import ./atlas { Atlas }
 import ./dispatch { trade_harms_nothing }
+import ./specs/assigning { planes_on }
 import ./specs/shuttle { other_routes_stay_even, rejoin, stays_sound }
 import ./specs/swapping {
   are_in_pairs, finished, frees_at_most, going, has_ended, has_retired, has_sent_off, have_paid_out,
-  is_even_trade, is_exchanged, is_swapped, none_is_due, planes_in_a_swap, staying, touches_only,
+  is_even_trade, is_exchanged, is_swapped, none_is_due, planes_in_a_swap, touches_only,
 }
 import ./timetable
 
@@ -65,7 +66,7 @@ pub fn next_due(fleet: [Plane]) -> Swap? {
 // Takes the planes that are free soonest off the route for a swap, or returns false if it hasn't
 // enough of them.
 pub fn begin(edit fleet: List<Plane>, atlas: Atlas, swap: Swap, now: Minute) -> Bool {
-  claim result == (staying(old fleet, swap.route, swap.kind) >= planes_in_a_swap(swap.kind))
+  claim result == (planes_on(old fleet, swap.route, swap.kind) >= planes_in_a_swap(swap.kind))
   claim if result {
     is_swapped(old fleet, fleet, swap)
       and has_sent_off(old fleet, fleet, swap, now)
@@ -83,28 +84,27 @@ pub fn begin(edit fleet: List<Plane>, atlas: Atlas, swap: Swap, now: Minute) -> 
   if flying < swap.kind.per_trade() { return false }
 
   // Both commuters go before the rest get new turns, or the second might be sent off this minute.
-  send_off(edit fleet, swap, now)
-  if swap.kind.per_trade() == 2 { send_off(edit fleet, swap, now) }
+  for _ in 0..swap.kind.per_trade() { send_off(edit fleet, swap, now) }
   timetable.space_out(edit fleet, atlas, swap.route, now)
   proof other_routes_stay_even(old fleet, fleet, atlas, swap.route)
   true
 }
 
 fn send_off(edit fleet: List<Plane>, swap: Swap, now: Minute) {
-  proved require staying(fleet, swap.route, swap.kind) >= 1
+  proved require planes_on(fleet, swap.route, swap.kind) >= 1
   claim has_sent_off(old fleet, fleet, swap, now) and is_even_trade(old fleet, fleet)
   claim every k, plane in fleet { plane == (old fleet)[k] or plane.route is none }
   claim are_replanned(old fleet, fleet, now) and frees_at_most(old fleet, fleet, swap, 1)
   claim every route: Route {
     every kind: Kind {
       sent = if (route, kind) == (swap.route, swap.kind) { 1 } else { 0 }
-      staying(fleet, route, kind) == staying(old fleet, route, kind) - sent
+      planes_on(fleet, route, kind) == planes_on(old fleet, route, kind) - sent
         and going(fleet, route, kind) == going(old fleet, route, kind) + sent
     }
   }
 
-  chosen = dispatch.soonest(fleet, swap.route, swap.kind, plane => timetable.release(plane, now).1)
-    else panic("the route has such a plane")
+  chosen =
+    dispatch.first_free(fleet, swap.route, swap.kind, now) else panic("the route has such a plane")
   fleet[chosen].swap_out(now)
 }
 
@@ -125,6 +125,8 @@ pub fn finish(edit fleet: List<Plane>, atlas: Atlas, swap: Swap, id: Int, now: M
   spec kept = fleet
   proof trade_harms_nothing(old fleet, kept, atlas, id, now)
 
+  // One jet comes, or two commuters. This isn't a loop, since `is_exchanged` speaks of the fleet
+  // between the two, which the proof has to name.
   kind = swap.kind.other()
   dispatch.deliver(edit fleet, atlas, swap.route, kind, id, now)
   spec first = fleet
@@ -143,8 +145,7 @@ fn retire(edit fleet: List<Plane>, swap: Swap) {
   proved require finished(fleet, swap.route, swap.kind) >= planes_in_a_swap(swap.kind)
   claim has_retired(old fleet, fleet, swap, planes_in_a_swap(swap.kind))
 
-  retire_one(edit fleet, swap)
-  if swap.kind.per_trade() == 2 { retire_one(edit fleet, swap) }
+  for _ in 0..swap.kind.per_trade() { retire_one(edit fleet, swap) }
 }
 
 fn retire_one(edit fleet: List<Plane>, swap: Swap) {

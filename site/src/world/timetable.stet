@@ -9,11 +9,11 @@ import ./atlas { Atlas }
 import ./rota { Readiness, Start }
 import ./specs/assigning { planes_on }
 import ./specs/shuttle {
-  city_after, cycle_of, free_at, is_extended, is_on_sale_until, is_spaced_out, keep_to_the_map,
-  keeps_to_the_map, last_city, last_minute, owed, ready_at, rejoin, rejoins, settle_in_time,
-  settles_in_time, turn, turns_on,
+  city_after, cycle_of, free_at, is_extended, is_on_sale_until, keeps_to_the_map, last_city,
+  last_minute, other_routes_stay_even, owed, ready_at, rejoin, rejoins, settles_in_time,
+  stays_sound, turn, turns_on,
 }
-import ./specs/swapping { finished, have_same_swaps, staying }
+import ./specs/swapping { finished, have_same_swaps }
 import ./specs/trading { halves, unassigned }
 
 part proofs/timetable
@@ -53,7 +53,7 @@ pub fn publish(edit plane: Plane, atlas: Atlas, now: Minute) {
 
 // Gives every plane on the route a new turn, so that they're evenly spaced.
 pub fn space_out(edit fleet: List<Plane>, atlas: Atlas, route: Route, now: Minute) {
-  claim fleet.size == old fleet.size and planes_on(fleet, route) == planes_on(old fleet, route)
+  claim fleet.size == old fleet.size
   claim halves(fleet) == halves(old fleet)
   claim every kind: Kind { unassigned(fleet, kind) == unassigned(old fleet, kind) }
   claim every k, plane in old fleet {
@@ -62,15 +62,13 @@ pub fn space_out(edit fleet: List<Plane>, atlas: Atlas, route: Route, now: Minut
 
   claim have_same_swaps(old fleet, fleet) and every other: Route {
     every kind: Kind {
-      staying(fleet, other, kind) == staying(old fleet, other, kind)
+      planes_on(fleet, other, kind) == planes_on(old fleet, other, kind)
         and finished(fleet, other, kind) == finished(old fleet, other, kind)
     }
   }
 
-  claim are_replanned(old fleet, fleet, now) and is_spaced_out(fleet, atlas, route, now)
-  claim rejoin(old fleet, fleet, atlas, route, now)
-  claim if settle_in_time(old fleet, now) { settle_in_time(fleet, now) }
-  claim if keep_to_the_map(old fleet, atlas) { keep_to_the_map(fleet, atlas) }
+  claim are_replanned(old fleet, fleet, now) and rejoin(old fleet, fleet, atlas, route, now)
+  claim stays_sound(old fleet, fleet, atlas, route, now)
 
   places = places_of(fleet, route)
   ready = places.map(place => readiness(fleet[place], atlas, route, now))
@@ -88,6 +86,7 @@ pub fn space_out(edit fleet: List<Plane>, atlas: Atlas, route: Route, now: Minut
 
   proof turns_by_place(fleet, atlas, route, places)
   prove turns_on(fleet, atlas, route) == rota.turns_of(route, cycle_of(atlas, route), starts)
+  proof other_routes_stay_even(old fleet, fleet, atlas, route)
 }
 
 // A new plane could start from either end, so it goes to the one where its turn comes first.
@@ -144,8 +143,8 @@ fn take_turn(edit plane: Plane, atlas: Atlas, route: Route, start: Start, now: M
   publish(edit plane, atlas, now)
 }
 
-// The places in the fleet of the planes that fly `route`, or that have no route if it's none.
-fn places_of(fleet: [Plane], route: Route?) -> List<Int> {
+// The places in the fleet of the planes that fly the route.
+fn places_of(fleet: [Plane], route: Route) -> List<Int> {
   claim are_places_of(fleet, route, result)
 
   List.filled_by(fleet.size, k => k).filter(k => fleet[k].route == route)

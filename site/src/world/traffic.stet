@@ -1,10 +1,10 @@
 // The last day's journeys, added up by route and by city.
 import ../rules/basics { Airline, Route, city_count }
-import ../rules/kinds { Mix }
+import ../rules/kinds { Kind, Mix }
 import ../rules/market { Tally }
 import ./airways { Airways }
 import ./journal { Journey, is_tally_of }
-import ./specs/assigning { mix_on }
+import ./specs/assigning { planes_on }
 import ./swaps { Awaited }
 
 // One airline's flying between two cities.
@@ -150,8 +150,10 @@ spec fn has_the_planes(services: Map<Service, Usage>, airways: Airways) -> Bool 
 }
 
 spec fn has_planes(services: Map<Service, Usage>, airways: Airways, service: Service) -> Bool {
-  (services.get(service)?.planes else Mix {})
-    == mix_on(airways.market.fleet(service.airline), service.route)
+  every kind: Kind {
+    (services.get(service)?.planes else Mix {}).count(kind)
+      == planes_on(airways.market.fleet(service.airline), service.route, kind)
+  }
 }
 
 spec fn has_listed(

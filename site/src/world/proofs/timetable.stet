@@ -10,7 +10,7 @@ proof fn keeps_its_turn(atlas: Atlas, route: Route, from: CityId, departs: Int) 
   }
 }
 
-spec fn are_places_of(fleet: [Plane], route: Route?, places: [Int]) -> Bool {
+spec fn are_places_of(fleet: [Plane], route: Route, places: [Int]) -> Bool {
   (every k in places { 0 <= k < fleet.size and fleet[k].route == route })
     and (every k, plane in fleet {
       if plane.route == route { places.has(k) }

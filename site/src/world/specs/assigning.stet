@@ -2,23 +2,20 @@
 // these definitions.
 import ../../rules/basics { Minute, Route }
 import ../../rules/continuity { are_replanned }
-import ../../rules/kinds { Kind, Mix }
+import ../../rules/kinds { Kind }
 import ../../rules/plane { Plane }
 import ../atlas { Atlas }
 import ./shuttle { free_at, owed, rejoin }
 import ./trading { has_spent, is_traded_from, spare }
 
-// How many planes fly the route, or have no route if it's none.
-pub spec fn planes_on(fleet: [Plane], route: Route?) -> Int {
-  fleet.count(plane => plane.route == route)
+pub spec fn planes_on(fleet: [Plane], route: Route, kind: Kind) -> Int {
+  fleet.count(plane => plane.route == route and plane.kind == kind)
 }
 
-// The same, by kind.
-pub spec fn mix_on(fleet: [Plane], route: Route?) -> Mix {
-  Mix {
-    jets: fleet.count(plane => plane.route == route and plane.kind == :jet),
-    commuters: fleet.count(plane => plane.route == route and plane.kind == :commuter),
-  }
+// The route has this many more planes of this kind, and as many of the other as it had.
+spec fn differs_by(before: [Plane], after: [Plane], route: Route, kind: Kind, planes: Int) -> Bool {
+  planes_on(after, route, kind) == planes_on(before, route, kind) + planes
+    and planes_on(after, route, kind.other()) == planes_on(before, route, kind.other())
 }
 
 // The plane came from the spares. Only if there was none of its kind did any plane leave the fleet,
@@ -59,7 +56,7 @@ pub spec fn is_put_to_work(
 // The route has one more plane, which is of this kind, and was spare or is delivered to one of its
 // ends. No plane that's elsewhere has changed in any way.
 spec fn has_gained(before: [Plane], after: [Plane], route: Route, kind: Kind) -> Bool {
-  planes_on(after, route) == planes_on(before, route) + 1
+  differs_by(before, after, route, kind, 1)
     and before.size <= after.size
     and every k, plane in after {
       if plane.route == route {
@@ -83,7 +80,7 @@ pub spec fn has_lost(
   kind: Kind,
   now: Minute,
 ) -> Bool {
-  planes_on(after, route) == planes_on(before, route) - 1
+  differs_by(before, after, route, kind, -1)
     and after.size == before.size
     and every k, plane in before {
       if plane.route == route {

@@ -157,13 +157,14 @@ pub spec fn is_running_evenly(fleet: [Plane], atlas: Atlas, now: Minute) -> Bool
 }
 
 // The route's planes have evenly spaced turns, and are on sale for ten hours ahead.
-pub spec fn is_spaced_out(fleet: [Plane], atlas: Atlas, route: Route, now: Minute) -> Bool {
+spec fn is_spaced_out(fleet: [Plane], atlas: Atlas, route: Route, now: Minute) -> Bool {
   is_evenly_spaced(fleet, atlas, route) and every plane in fleet {
     if plane.route == route { is_on_sale_until(plane, now + 10 * hour) }
   }
 }
 
-// The route has been spaced out, and the fleet still has whatever else it had.
+// What every change to a route has to leave true. The route has been spaced out, and the fleet
+// keeps each of the airways' rules for timetables that it kept before.
 pub spec fn stays_sound(
   before: [Plane],
   after: [Plane],

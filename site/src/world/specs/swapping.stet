@@ -4,7 +4,7 @@ import ../../rules/kinds { Kind }
 import ../../rules/plane { Plane }
 import ../atlas { Atlas }
 import ../swaps { Swap }
-import ./assigning { is_put_to_work }
+import ./assigning { is_put_to_work, planes_on }
 import ./shuttle { free_at, keep_their_times, owed }
 import ./trading { halves, has_lost_idle_planes, unassigned }
 
@@ -12,12 +12,8 @@ pub spec fn planes_in_a_swap(kind: Kind) -> Int {
   if kind == :jet { 1 } else { 2 }
 }
 
-// How many planes of a kind fly the route, how many are being swapped from it, and how many of
-// those have no flight left.
-pub spec fn staying(fleet: [Plane], route: Route, kind: Kind) -> Int {
-  fleet.count(plane => plane.route == route and plane.kind == kind)
-}
-
+// How many planes of a kind are being swapped from the route, and how many of those have no flight
+// left.
 pub spec fn going(fleet: [Plane], route: Route, kind: Kind) -> Int {
   fleet.count(plane => plane.swapped_from == route and plane.kind == kind)
 }
@@ -28,9 +24,9 @@ pub spec fn finished(fleet: [Plane], route: Route, kind: Kind) -> Int {
   )
 }
 
-// How many it will have once its swaps are over.
+// How many the route will have once its swaps are over.
 pub spec fn will_have(fleet: [Plane], route: Route, kind: Kind) -> Int {
-  staying(fleet, route, kind) + match kind {
+  planes_on(fleet, route, kind) + match kind {
     :jet => going(fleet, route, :commuter) / 2
     :commuter => 2 * going(fleet, route, :jet)
   }
@@ -93,7 +89,9 @@ pub spec fn has_retired(before: [Plane], after: [Plane], swap: Swap, planes: Int
     and (every kind: Kind { unassigned(after, kind) == unassigned(before, kind) })
     and has_ended(before, after, swap, planes)
     and every route: Route {
-      every kind: Kind { staying(after, route, kind) == staying(before, route, kind) }
+      every kind: Kind {
+        planes_on(after, route, kind) == planes_on(before, route, kind)
+      }
     }
 }
 
