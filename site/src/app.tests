@@ -165,7 +165,7 @@ test "rings spread from a festival, and from both ends of a new route" {
   set_time_limit(480s)
   var game = Game.new(1)
   play_until(edit game, day)
-  city = game.festival else panic("there's no festival")
+  city = game.airways.festival() else panic("there's no festival")
   tab = open_map(is_paused: true)
   expect rings_around(tab, place_of(tab, city)) <= 1 and rings_around(tab, place_of(tab, 23)) <= 1
 

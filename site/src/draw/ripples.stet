@@ -35,15 +35,9 @@ pub fn Ripples.notice(edit self, traffic: Traffic, seconds: F32) {
   @planes = latest
 }
 
-pub fn Ripples.draw(
-  self,
-  edit pass: RenderPass,
-  airways: Airways,
-  festival: CityId?,
-  stage: Stage,
-) {
+pub fn Ripples.draw(self, edit pass: RenderPass, airways: Airways, stage: Stage) {
   var all = @of_launches(airways, stage) + of_landings(airways, stage)
-  if festival is some(city) {
+  if airways.festival() is some(city) {
     all.append(of_festival(airways.atlas.cities[city].at, stage))
   }
 

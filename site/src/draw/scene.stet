@@ -6,7 +6,6 @@ import shading { transparent }
 import ../rules/basics { Minute, day }
 import ../rules/market { Tally }
 import ../world/airways { Airways }
-import ../world/game { Game }
 import ../world/traffic { Service, Traffic }
 import ./colors
 import ./glow
@@ -54,9 +53,14 @@ pub fn Scene.update(
   @updated = airways.now
 }
 
-pub fn Scene.draw(edit self, canvas: HTMLCanvasElement, game: Game, stage: Stage, sketch: Sketch?) {
+pub fn Scene.draw(
+  edit self,
+  canvas: HTMLCanvasElement,
+  airways: Airways,
+  stage: Stage,
+  sketch: Sketch?,
+) {
   var frame = Frame.new(canvas)
-  airways = game.airways
   camera = stage.camera
   var land = @ground.take() else Ground.new(frame, airways.atlas, camera)
   land.refresh(frame, airways.atlas, camera)
@@ -65,7 +69,7 @@ pub fn Scene.draw(edit self, canvas: HTMLCanvasElement, game: Game, stage: Stage
     pass.camera = camera.pixels()
     lines.draw(edit pass, @lines, stage)
     ribbons.draw(edit pass, @sparks, stage)
-    @ripples.draw(edit pass, airways, game.festival, stage)
+    @ripples.draw(edit pass, airways, stage)
     if sketch is some(drawn) { lines.draw(edit pass, [drawn.line()], stage) }
   })
 

@@ -17,7 +17,7 @@ pub view Labels() {
 }
 
 view CityNames() {
-  live festival = session.game.festival
+  live festival = session.game.airways.festival()
 
   for id, city in session.atlas.cities key id {
     at = viewport.camera.to_screen(city.at)

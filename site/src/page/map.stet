@@ -58,7 +58,7 @@ task paint {
       spotlight: F32(spotlight),
     }
 
-    picture.draw(canvas, session.game, stage, pointer.sketch)
+    picture.draw(canvas, session.game.airways, stage, pointer.sketch)
   }
 }
 

@@ -211,6 +211,8 @@ fn Airways.finish_swaps(edit self, airline: Airline) {
 
 pub fn Airways.allow_another_plane(edit self) { @allowance += 1 }
 
+pub fn Airways.festival(self) -> CityId? { @demand.festival }
+
 pub fn Airways.hold_festival(edit self, city: CityId?) { @demand = Demand.new(@atlas, city) }
 
 pub fn Airways.step(edit self) {

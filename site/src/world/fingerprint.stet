@@ -10,7 +10,7 @@ pub fn of(game: Game) -> u32 {
   airways = game.airways
   tally = airways.market.tally
   var hash = Hash {}
-  hash.add([airways.now, airways.allowance, game.festival else -1])
+  hash.add([airways.now, airways.allowance, airways.festival() else -1])
   hash.add([tally.with_player, tally.with_rival, if game.has_autopilot { 1 } else { 0 }])
   for score in game.midnights { hash.add([score.player, score.rival]) }
   for airline in Airline.all {

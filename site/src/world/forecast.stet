@@ -33,7 +33,7 @@ pub data Prospect { kind: Kind, adding: Int, removing: Int?, swapping: Int? }
 // A festival ends at midnight, and one that hasn't begun isn't foreseen.
 pub fn Forecast.new(airways: Airways, airline: Airline) -> Forecast {
   routes = network.after_swaps(airways, airline)
-  after_festival = if airways.demand.festival is none { 0 } else { airways.now % day }
+  after_festival = if airways.festival() is none { 0 } else { airways.now % day }
   today = MarketView.new(airways.demand, airways, airline)
   var spells: List<Spell> = [Spell(day - after_festival, today, airways.atlas, routes)]
   if after_festival > 0 {

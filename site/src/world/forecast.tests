@@ -29,7 +29,7 @@ fn steadily_carried(take airways: Airways) -> Int {
 
 // The same, with any festival counted only for the time that it has left.
 fn really_carried(take airways: Airways) -> Int {
-  if airways.demand.festival is none { return steadily_carried(airways) }
+  if airways.festival() is none { return steadily_carried(airways) }
   left = day - airways.now % day
   festive = steadily_carried(airways)
   airways.hold_festival(none)
@@ -148,7 +148,9 @@ fn added_in_a_day(game: Game, flown: Route, kind: Kind) -> Int {
   ordered.score().player - usual.score().player
 }
 
-fn to_festival(game: Game) -> Route { route(0, game.festival else panic("there's no festival")) }
+fn to_festival(game: Game) -> Route {
+  route(0, game.airways.festival() else panic("there's no festival"))
+}
 
 test "an hour before Ulva's festival ends, a jet there promises about what it brings" {
   var game = Game.new(1)
@@ -192,7 +194,7 @@ test "each forecast has a festival for the time that it has left, and none that 
   for time in [day - 1, day, day + 1, day + 9 * hour, 2 * day - 1, 2 * day, 3 * day + 14 * hour] {
     play_until(edit game, time)
     routes = game.airways.routes(:player)
-    for chosen in routes.keys() + [route(0, game.festival else 20)] {
+    for chosen in routes.keys() + [route(0, game.airways.festival() else 20)] {
       for told in Forecast.new(game.airways, :player).prospects(chosen) {
         for (shown, ordered) in [
           (

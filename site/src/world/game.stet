@@ -52,7 +52,6 @@ pub type Game {
   pub readonly airways: Airways,
   pub readonly orders: List<Order> = [],
   pub readonly has_autopilot: Bool = false,
-  pub readonly festival: CityId? = none,
   pub readonly midnights: List<Score> = [],
   news: List<News> = [],
   rng: Rng,
@@ -214,9 +213,9 @@ pub fn Game.take_news(edit self) -> List<News> { replace(edit @news, []) }
 
 // Every other day, one of the middling cities holds a festival.
 fn Game.choose_festival(edit self) {
-  @festival = if @airways.now / day % 2 == 1 { CityId(8 + @rng.below(16)) } else { none }
-  @airways.hold_festival(@festival)
-  if @festival is some(city) { @news.push(:festival(city)) }
+  chosen = if @airways.now / day % 2 == 1 { some(CityId(8 + @rng.below(16))) } else { none }
+  @airways.hold_festival(chosen)
+  if chosen is some(city) { @news.push(:festival(city)) }
 }
 
 // Between one delivery and the next, a planner also takes one look at the planes that it has

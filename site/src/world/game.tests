@@ -21,10 +21,10 @@ test "the rival puts its planes to work, and leaves the player's alone" {
 test "a festival lasts for the second day" {
   var game = Game.new(1)
   play_until(edit game, day)
-  city = game.festival else panic("there's no festival")
+  city = game.airways.festival() else panic("there's no festival")
   expect game.take_news().has(:festival(city))
   play_until(edit game, 2 * day)
-  expect game.festival is none
+  expect game.airways.festival() is none
 }
 
 test "a player who does nothing loses the week, and then the score stands" {

@@ -15,8 +15,8 @@ fn reloaded(game: Game) -> Game { restore(text_of(game)) else panic("it wasn't r
 // This compares the games themselves, and doesn't go by their fingerprints.
 fn expect_same(game: Game, other: Game) {
   (a, b) = (game.airways, other.airways)
-  expect (game.seed, game.has_autopilot, game.festival, game.midnights, game.orders)
-    == (other.seed, other.has_autopilot, other.festival, other.midnights, other.orders)
+  expect (game.seed, game.has_autopilot, a.festival(), game.midnights, game.orders)
+    == (other.seed, other.has_autopilot, b.festival(), other.midnights, other.orders)
   expect (a.now, a.allowance, a.market) == (b.now, b.allowance, b.market)
   expect a.atlas == b.atlas and a.demand == b.demand
   expect a.journal.journeys == b.journal.journeys and a.journal.landings == b.journal.landings
