@@ -59,15 +59,15 @@ pub fn vesper_to(game: Game, name: Str) -> Route { route(0, city_named(game.airw
 
 // These two give orders for the route from there to a city, and expect them to be obeyed.
 pub fn add(edit game: Game, name: Str, kind: Kind, planes: Int = 1) {
-  for _ in 0..planes { expect game.add_plane(vesper_to(game, name), kind) }
+  for _ in 0..planes { expect game.give(:add_plane(vesper_to(game, name), kind)) }
 }
 
 pub fn take_off(edit game: Game, name: Str, kind: Kind) {
-  expect game.remove_plane(vesper_to(game, name), kind)
+  expect game.give(:remove_plane(vesper_to(game, name), kind))
 }
 
 pub fn take_every_jet_off(edit game: Game) {
   for flown, planes in game.airways.routes(:player) {
-    for _ in 0..planes.jets { expect game.remove_plane(flown, :jet) }
+    for _ in 0..planes.jets { expect game.give(:remove_plane(flown, :jet)) }
   }
 }

@@ -79,7 +79,7 @@ test "the rival's table tells the kinds apart too" {
 test "a route's card gives the forecast for each of its four orders, as they'd be now" {
   var game = Game.new(1)
   pella = vesper_to(game, "Pella")
-  game.add_plane(pella, :commuter)
+  game.give(:add_plane(pella, :commuter))
   [jet_off, jet_on, commuter_off, commuter_on] = Kind.all.flat_map(
     kind => [-1, 1].map(planes => forecast_for(game.airways, pella, kind, planes: planes))
   ) else panic("there are four")

@@ -83,7 +83,7 @@ test "while the clock runs, each forecast on show is one that was true in the la
 
   // There are 15 minutes in each second.
   var game = Game.new(1), history = List<List<Int>>()
-  game.set_autopilot(true)
+  game.give(:autopilot(true))
   for second in 1..=30 {
     wait(1s)
     while game.airways.now <= 19 * hour + 15 * second {

@@ -79,7 +79,7 @@ pub fn set_pace(chosen: Pace) {
 
 pub fn set_autopilot(is_on: Bool) {
   @has_begun = true
-  @game.set_autopilot(is_on)
+  @game.give(:autopilot(is_on))
   keeping.save(@game)
 }
 
@@ -108,7 +108,7 @@ pub fn refusal(kind: Kind) -> Refusal? {
 
 // Returns false if the order is refused.
 pub fn add_plane(route: Route, kind: Kind) -> ignorable Bool {
-  is_added = @game.add_plane(route, kind)
+  is_added = @game.give(:add_plane(route, kind))
   if is_added {
     @has_begun = true
     keep_order()
@@ -120,11 +120,11 @@ pub fn add_plane(route: Route, kind: Kind) -> ignorable Bool {
 }
 
 pub fn remove_plane(route: Route, kind: Kind) {
-  if @game.remove_plane(route, kind) { keep_order() }
+  if @game.give(:remove_plane(route, kind)) { keep_order() }
 }
 
 pub fn swap_planes(route: Route, kind: Kind) {
-  if @game.swap_planes(route, kind) {
+  if @game.give(:swap_planes(route, kind)) {
     @has_begun = true
     keep_order()
   }

@@ -304,6 +304,9 @@ pub spec fn airways_continue(before: Airways, after: Airways) -> Bool {
     }
 }
 
+// These three say when an order is obeyed, and what it then does. That a refused one changes
+// nothing is each order's own claim, `result or identical(self, old self)`.
+
 // The order is obeyed just if the airline has a spare plane of that kind, or can trade for one.
 pub spec fn has_added(
   before: Airways,
@@ -318,8 +321,6 @@ pub spec fn has_added(
     and (if is_obeyed {
       is_assigned(was, now, before.atlas, route, kind, before.allowance, before.now)
         and have_same_swaps(was, now)
-    } else {
-      now == was
     })
     and is_replanned_by(before, after, airline)
 }
@@ -339,8 +340,6 @@ pub spec fn has_removed(
       has_lost(was, now, route, kind, before.now)
         and are_replanned(was, now, before.now)
         and rejoin(was, now, before.atlas, route, before.now)
-    } else {
-      now == was
     })
     and is_replanned_by(before, after, airline)
 }
@@ -356,7 +355,7 @@ pub spec fn has_swapped(
 ) -> Bool {
   (was, now) = (before.market.fleet(airline), after.market.fleet(airline))
   is_obeyed == (planes_on(was, route, kind) >= planes_in_a_swap(kind))
-    and (if is_obeyed { is_swapped(was, now, Swap { route, kind }) } else { now == was })
+    and (if is_obeyed { is_swapped(was, now, Swap { route, kind }) })
     and is_replanned_by(before, after, airline)
 }
 

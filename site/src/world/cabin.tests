@@ -22,8 +22,8 @@ test "a cabin keeps its own travelers when a second plane leaves with it" {
   var game = Game.new(1)
   service = Service { airline: :player, route: route(0, 1) }
   play_until(edit game, 24 * hour)
-  game.remove_plane(service.route, :jet)
-  game.add_plane(service.route, :jet)
+  game.give(:remove_plane(service.route, :jet))
+  game.give(:add_plane(service.route, :jet))
 
   var earlier = Cabin.of(game.airways, service) else panic("no flight"), was_doubled = false
   for _ in 0..6 * hour {
@@ -48,13 +48,14 @@ test "a cabin keeps its own travelers when a second plane leaves with it" {
 
 test "a cabin keeps its own travelers when a plane before it in the fleet is traded away" {
   var game = Game.new(1)
-  for _ in 0..2 { game.remove_plane(route(0, 1), :jet) }
+  for _ in 0..2 { game.give(:remove_plane(route(0, 1), :jet)) }
   play_until(edit game, 30 * hour)
   expect game.airways.market.player_fleet[0].route is none
 
   service = Service { airline: :player, route: route(0, 9) }
   before = Cabin.of(game.airways, service) else panic("no flight")
-  expect game.add_plane(route(0, 20), :commuter) and game.airways.market.player_fleet.size == 9
+  expect game.give(:add_plane(route(0, 20), :commuter))
+    and game.airways.market.player_fleet.size == 9
   expect Cabin.of(game.airways, service) == before and before.destinations() > 0
 }
 

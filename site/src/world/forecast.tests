@@ -42,7 +42,7 @@ fn expect_close_in_real_games(errors_in: fn(Airways, edit random.Rng) -> List<In
   var rng = random.new(1), found = List<Int>()
   for seed in maps.fair_seeds[..5] {
     var game = Game.new(seed)
-    game.set_autopilot(true)
+    game.give(:autopilot(true))
     for time in [day + 17 * hour, 4 * day + 9 * hour] {
       play_until(edit game, time)
       found.append(errors_in(game.airways, edit rng))
@@ -103,9 +103,9 @@ test "swapping Vesper – Pella's jet promises a gain, and Vesper – Orrin's a 
 test "a swap that's under way counts as done in the forecasts, but its planes can't be ordered off" {
   var game = Game.new(1), by_hand = Game.new(1)
   (galen, xanthe) = (vesper_to(game, "Galen"), vesper_to(game, "Xanthe"))
-  game.swap_planes(galen, :jet)
-  for _ in 0..2 { by_hand.add_plane(galen, :commuter) }
-  by_hand.remove_plane(galen, :jet)
+  game.give(:swap_planes(galen, :jet))
+  for _ in 0..2 { by_hand.give(:add_plane(galen, :commuter)) }
+  by_hand.give(:remove_plane(galen, :jet))
   expect Forecast.new(game.airways, :player).prospects(galen)
     == Forecast.new(by_hand.airways, :player)
       .prospects(galen)
@@ -142,7 +142,7 @@ test "in real games, the forecasts for swaps are as close to the truth as the ot
 // The travelers that one more plane really brings in the next 24 hours, with the rival at work.
 fn added_in_a_day(game: Game, flown: Route, kind: Kind) -> Int {
   var usual = copy game, ordered = copy game
-  expect ordered.add_plane(flown, kind)
+  expect ordered.give(:add_plane(flown, kind))
   play_until(edit usual, game.airways.now + day)
   play_until(edit ordered, game.airways.now + day)
   ordered.score().player - usual.score().player
@@ -190,7 +190,7 @@ fn gain_by_the_minute(game: Game, routes: Map<Route, Mix>) -> F64 {
 test "each forecast has a festival for the time that it has left, and none that hasn't begun" {
   set_time_limit(5m)
   var game = Game.new(maps.fair_seeds[each(0..3)])
-  game.set_autopilot(true)
+  game.give(:autopilot(true))
   for time in [day - 1, day, day + 1, day + 9 * hour, 2 * day - 1, 2 * day, 3 * day + 14 * hour] {
     play_until(edit game, time)
     routes = game.airways.routes(:player)

@@ -88,53 +88,14 @@ pub fn home_of(airline: Airline) -> CityId {
   if airline == :player { 0 } else { 1 }
 }
 
-// The player's orders. These three return false if they can't be obeyed, and then nothing has
-// changed.
-pub fn Game.add_plane(edit self, route: Route, kind: Kind) -> ignorable Bool {
-  claim has_added(old @airways, @airways, :player, route, kind, result)
-  claim if result {
-    has_noted(old self, self, :add_plane(route, kind))
-  } else {
-    identical(self, old self)
-  }
+// Gives one of the player's orders, or returns false if it can't be obeyed.
+pub fn Game.give(edit self, command: Command) -> ignorable Bool {
+  claim has_carried_out(old self, self, command, result)
+  claim if result { has_noted(old self, self, command) } else { identical(self, old self) }
 
-  is_added = @airways.add_plane(:player, route, kind)
-  if is_added { @note(:add_plane(route, kind)) }
-  is_added
-}
-
-pub fn Game.remove_plane(edit self, route: Route, kind: Kind) -> ignorable Bool {
-  claim has_removed(old @airways, @airways, :player, route, kind, result)
-  claim if result {
-    has_noted(old self, self, :remove_plane(route, kind))
-  } else {
-    identical(self, old self)
-  }
-
-  is_removed = @airways.remove_plane(:player, route, kind)
-  if is_removed { @note(:remove_plane(route, kind)) }
-  is_removed
-}
-
-pub fn Game.swap_planes(edit self, route: Route, kind: Kind) -> ignorable Bool {
-  claim has_swapped(old @airways, @airways, :player, route, kind, result)
-  claim if result {
-    has_noted(old self, self, :swap_planes(route, kind))
-  } else {
-    identical(self, old self)
-  }
-
-  is_begun = @airways.swap_planes(:player, route, kind)
-  if is_begun { @note(:swap_planes(route, kind)) }
-  is_begun
-}
-
-pub fn Game.set_autopilot(edit self, is_on: Bool) {
-  claim @has_autopilot == is_on and identical(@airways, old @airways)
-  claim has_noted(old self, self, :autopilot(is_on))
-
-  @note(:autopilot(is_on))
-  @has_autopilot = is_on
+  is_obeyed = @carry_out(command)
+  if is_obeyed { @note(command) }
+  is_obeyed
 }
 
 // Gives an order from a saved week again. Older saves have refused orders too, which stay on record
@@ -142,11 +103,19 @@ pub fn Game.set_autopilot(edit self, is_on: Bool) {
 pub fn Game.repeat(edit self, command: Command) {
   claim has_noted(old self, self, command)
 
+  _ = @carry_out(command)
+  @note(command)
+}
+
+fn Game.carry_out(edit self, command: Command) -> Bool {
   match command {
-    :add_plane(route, kind) => if not @add_plane(route, kind) { @note(command) }
-    :remove_plane(route, kind) => if not @remove_plane(route, kind) { @note(command) }
-    :swap_planes(route, kind) => if not @swap_planes(route, kind) { @note(command) }
-    :autopilot(is_on) => @set_autopilot(is_on)
+    :add_plane(route, kind) => @airways.add_plane(:player, route, kind)
+    :remove_plane(route, kind) => @airways.remove_plane(:player, route, kind)
+    :swap_planes(route, kind) => @airways.swap_planes(:player, route, kind)
+    :autopilot(is_on) => {
+      @has_autopilot = is_on
+      true
+    }
   }
 }
 
@@ -262,6 +231,18 @@ spec fn is_score_at(score: Score, history: [Journey], time: Int) -> Bool {
   0 <= 9 * time <= history.size
     and score.player == history[..9 * time].count(journey => journey.airline == :player)
     and score.rival == history[..9 * time].count(journey => journey.airline == :rival)
+}
+
+// An order for a route does what the airways say it does. The autopilot's switch is always obeyed,
+// and moves no plane by itself.
+spec fn has_carried_out(before: Game, after: Game, command: Command, is_obeyed: Bool) -> Bool {
+  (was, now) = (before.airways, after.airways)
+  match command {
+    :add_plane(route, kind) => has_added(was, now, :player, route, kind, is_obeyed)
+    :remove_plane(route, kind) => has_removed(was, now, :player, route, kind, is_obeyed)
+    :swap_planes(route, kind) => has_swapped(was, now, :player, route, kind, is_obeyed)
+    :autopilot(is_on) => is_obeyed and after.has_autopilot == is_on and identical(now, was)
+  }
 }
 
 // The command is on record, after all the earlier ones, and it took no time.

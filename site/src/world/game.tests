@@ -46,7 +46,7 @@ test "a player who does nothing loses the week, and then the score stands" {
 test "the autopilot is a match for the rival" {
   set_time_limit(120s)
   var game = Game.new(1)
-  game.set_autopilot(true)
+  game.give(:autopilot(true))
   play_until(edit game, 4 * day)
   score = game.score()
   expect (score.player - score.rival).abs() < score.rival / 5
@@ -55,7 +55,7 @@ test "the autopilot is a match for the rival" {
 test "a plane that's added by mistake is the one that comes off again, since it has sold nothing" {
   var game = Game.new(1)
   zenna = Route { low: 0, high: 9 }
-  expect game.add_plane(zenna, :jet) and game.remove_plane(zenna, :jet)
+  expect game.give(:add_plane(zenna, :jet)) and game.give(:remove_plane(zenna, :jet))
 
   // The opening's nine planes come first in the fleet.
   expect game.airways.market.player_fleet.find_where(plane => plane.route is none) == 9
@@ -64,11 +64,11 @@ test "a plane that's added by mistake is the one that comes off again, since it 
 test "the player's orders are on record, with their minutes, and the planners' moves aren't" {
   var game = Game.new(1)
   zenna = Route { low: 0, high: 9 }
-  game.add_plane(zenna, :jet)
-  game.set_autopilot(true)
+  game.give(:add_plane(zenna, :jet))
+  game.give(:autopilot(true))
   play_until(edit game, 23 * hour)
-  game.remove_plane(zenna, :jet)
-  game.swap_planes(zenna, :jet)
+  game.give(:remove_plane(zenna, :jet))
+  game.give(:swap_planes(zenna, :jet))
   expect game.orders == [
     Order { time: 19 * hour, command: :add_plane(zenna, :jet) },
     Order { time: 19 * hour, command: :autopilot(true) },
@@ -80,8 +80,8 @@ test "the player's orders are on record, with their minutes, and the planners' m
 test "the autopilot can't take a plane that the player is swapping" {
   var game = Game.new(1)
   galen = vesper_to(game, "Galen")
-  game.set_autopilot(true)
-  expect game.swap_planes(galen, :jet)
+  game.give(:autopilot(true))
+  expect game.give(:swap_planes(galen, :jet))
 
   // It has two turns before the jet lands, at 22:47.
   play_until(edit game, 22 * hour + 46)
@@ -96,8 +96,8 @@ test "the autopilot doesn't make up for a jet that's being swapped" {
   (name, time) = each(("Umber", day + 45), ("Quill", day + 30), ("Quill", day + 5 * hour))
   var game = Game.new(1)
   swapped = vesper_to(game, name)
-  expect game.swap_planes(swapped, :jet)
-  game.set_autopilot(true)
+  expect game.give(:swap_planes(swapped, :jet))
+  game.give(:autopilot(true))
   play_until(edit game, time)
   expect game.airways.routes(:player).get(swapped) == Mix { commuters: 2 }
 }

@@ -4,7 +4,7 @@ import ./game { Game, Score }
 
 fn autopilots_score(seed: Int) -> Score {
   var game = Game.new(seed)
-  game.set_autopilot(true)
+  game.give(:autopilot(true))
   play_until(edit game, 7 * day)
   game.score()
 }

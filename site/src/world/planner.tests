@@ -24,7 +24,7 @@ test "the planner uses a spare plane before it moves one" {
 test "the planners choose both kinds, make each move that they announce, and leave no plane idle" {
   set_time_limit(120s)
   var game = Game.new(each(1, 5)), idle_hours = 0, added = Set<(Airline, Kind)>()
-  game.set_autopilot(true)
+  game.give(:autopilot(true))
   while not game.is_over() {
     var expected = Airline.all.map(airline => game.airways.routes(airline))
     game.step()
@@ -56,7 +56,7 @@ test "the planners choose both kinds, make each move that they announce, and lea
 test "after a week on autopilot both airlines fly both kinds, to more cities and with more aboard" {
   set_time_limit(120s)
   var game = Game.new(1)
-  game.set_autopilot(true)
+  game.give(:autopilot(true))
   play_until(edit game, 7 * day)
   var served = Set<CityId>()
   for airline in Airline.all {
@@ -83,7 +83,7 @@ fn score_with_only_commuters(seed: Int) -> Score {
         estimator.travelers(changed(copy routes, each, :commuter, 1)).to_int_clamped()
       })
 
-      game.add_plane(spoke else panic("there are 39"), :commuter)
+      game.give(:add_plane(spoke else panic("there are 39"), :commuter))
     }
 
     game.step()
@@ -116,7 +116,7 @@ test "during swaps, the planner adds as it would after them, and takes off only 
 ) {
   set_time_limit(5m)
   var game = Game.new(maps.fair_seeds[place]), rng = random.new(seed)
-  game.set_autopilot(true)
+  game.give(:autopilot(true))
   play_until(edit game, 20 * hour + rng.below(3 * hour))
   var during = copy game.airways
   during.allow_another_plane()

@@ -27,7 +27,7 @@ fn expect_same(game: Game, other: Game) {
 test "current_rules stands for the rules as they are" {
   set_time_limit(120s)
   var game = Game.new(1)
-  game.set_autopilot(true)
+  game.give(:autopilot(true))
   play_until(edit game, 7 * day)
   expect fingerprint.of(game) == current_rules
 }
@@ -36,7 +36,7 @@ test "a week that's restored on day 3 has its planes and its score, and ends as 
   set_time_limit(120s)
   var left = Game.new(1)
   expect left.airways.atlas.route_name(alder) == "Vesper – Alder"
-  left.add_plane(alder, :jet)
+  left.give(:add_plane(alder, :jet))
   play_until(edit left, 2 * day + 21 * hour)
   var game = reloaded(left)
   expect_same(game, left)
@@ -56,10 +56,10 @@ type Drawn = Step<(BigCity, BigCity), Pause> where it is not :new_jet
 fn take_steps(edit game: Game, steps: [Drawn]) {
   for step in steps {
     match step {
-      :add((a, b), kind) => game.add_plane(Route.between(a, b) else continue, kind)
-      :take_off((a, b), kind) => game.remove_plane(Route.between(a, b) else continue, kind)
-      :swap((a, b), kind) => game.swap_planes(Route.between(a, b) else continue, kind)
-      :autopilot(is_on) => game.set_autopilot(is_on)
+      :add((a, b), kind) => game.give(:add_plane(Route.between(a, b) else continue, kind))
+      :take_off((a, b), kind) => game.give(:remove_plane(Route.between(a, b) else continue, kind))
+      :swap((a, b), kind) => game.give(:swap_planes(Route.between(a, b) else continue, kind))
+      :autopilot(is_on) => game.give(:autopilot(is_on))
       :wait(minutes) => play_until(edit game, game.airways.now + minutes)
       :new_jet => panic("it isn't drawn")
     }
@@ -86,16 +86,16 @@ test "orders in the minutes of a delivery, a festival and the autopilot's moves 
   var left = Game.new(1)
   for time in [22 * hour - 1, 22 * hour, day - 1, day, day + 1] {
     play_until(edit left, time)
-    left.set_autopilot(not left.has_autopilot)
-    left.remove_plane(zenna, :jet)
-    left.add_plane(alder, :jet)
+    left.give(:autopilot(not left.has_autopilot))
+    left.give(:remove_plane(zenna, :jet))
+    left.give(:add_plane(alder, :jet))
     expect_same(reloaded(left), left)
   }
 }
 
 test "a swap is restored whether it's under way or over, and ends as it would have" {
   var left = Game.new(1)
-  left.swap_planes(zenna, :jet)
+  left.give(:swap_planes(zenna, :jet))
   until = swaps.awaited(left.airways.market.player_fleet, zenna)?.until else panic("it has to wait")
   play_until(edit left, each(19 * hour, until - 1, until))
   var game = reloaded(left)
@@ -111,23 +111,23 @@ test "a week is kept up to its last midnight, and nothing after that is" {
   set_time_limit(120s)
   var left = Game.new(1)
   play_until(edit left, 7 * day - 1)
-  left.add_plane(zenna, :jet)
+  left.give(:add_plane(zenna, :jet))
   left.step()
   game = reloaded(left)
   expect_same(game, left)
   expect game.is_over()
 
   var ordered = copy left
-  ordered.add_plane(zenna, :jet)
+  ordered.give(:add_plane(zenna, :jet))
   left.step()
   expect write(ordered) is none and write(left) is none
 }
 
 fn a_week() -> SavedWeek {
   var game = Game.new(1)
-  game.add_plane(zenna, :jet)
+  game.give(:add_plane(zenna, :jet))
   play_until(edit game, 20 * hour)
-  game.remove_plane(alder, :jet)
+  game.give(:remove_plane(alder, :jet))
   play_until(edit game, 21 * hour)
   json.decode<SavedWeek>(text_of(game))
 }

@@ -172,7 +172,7 @@ test "a jet and two commuters leave each end of Vesper – Pella 52 minutes apar
 test "after a jet is added to Vesper – Pella and one is swapped, it leaves every 52 minutes" {
   var game = Game.new(1)
   add(edit game, "Pella", :jet)
-  expect game.swap_planes(vesper_to(game, "Pella"), :jet)
+  expect game.give(:swap_planes(vesper_to(game, "Pella"), :jet))
   expect_even_on_day_4(game, "Pella", 3, 3 * 52)
 }
 
@@ -183,7 +183,7 @@ test "thirty jets make sixty commuters, which leave each end of one route 2 or 3
   play_until(edit game, 6 * day + 16 * hour)
   add(edit game, "Pella", :commuter, planes: 60)
   service = Service { airline: :player, route: vesper_to(game, "Pella") }
-  expect not game.add_plane(service.route, :commuter)
+  expect not game.give(:add_plane(service.route, :commuter))
 
   var log = Logbook.new(game.airways)
   log.play_until(edit game, 8 * day + 16 * hour)
@@ -236,7 +236,7 @@ test "a route settles as soon as its sold flights allow, whichever way it change
 test "in a week on autopilot, every route of either airline settles within 36 hours" {
   set_time_limit(120s)
   var game = Game.new(each(1, 2, 3))
-  game.set_autopilot(true)
+  game.give(:autopilot(true))
   var log = Logbook.new(game.airways)
   log.play_until(edit game, 7 * day)
   spells = log.expect_settled(game.airways)
@@ -259,7 +259,7 @@ fn Logbook.is_even(self, spell: Spell, round_trip: Int) -> Bool {
 test "in a week on autopilot, nine changes in ten have settled after ten hours" {
   set_time_limit(120s)
   var game = Game.new(each(1, 2, 3))
-  game.set_autopilot(true)
+  game.give(:autopilot(true))
   var log = Logbook.new(game.airways)
   log.play_until(edit game, 7 * day)
 

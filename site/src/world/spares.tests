@@ -13,7 +13,7 @@ fn flying(game: Game, name: Str) -> Mix? { game.airways.routes(:player).get(vesp
 fn expect_refused(edit game: Game, name: Str, kind: Kind, until: Minute?) {
   before = copy game.airways.market
   expect game.airways.can_add_from(:player, kind) == until
-  expect not game.add_plane(vesper_to(game, name), kind) and game.airways.market == before
+  expect not game.give(:add_plane(vesper_to(game, name), kind)) and game.airways.market == before
 }
 
 test "three spare jets make six commuters, and a seventh is refused" {
@@ -30,13 +30,13 @@ test "three spare jets make six commuters, and a seventh is refused" {
 
 test "the plane that's taken off is of the kind that's asked for" {
   var game = Game.new(1)
-  expect not game.remove_plane(vesper_to(game, "Pella"), :commuter)
+  expect not game.give(:remove_plane(vesper_to(game, "Pella"), :commuter))
   add(edit game, "Pella", :commuter, planes: 2)
   expect flying(game, "Pella") == Mix { jets: 1, commuters: 2 }
     and spares_of(game) == Mix { jets: 2 }
   take_off(edit game, "Pella", :jet)
   expect flying(game, "Pella") == Mix { commuters: 2 } and spares_of(game) == Mix { jets: 3 }
-  expect not game.remove_plane(vesper_to(game, "Pella"), :jet)
+  expect not game.give(:remove_plane(vesper_to(game, "Pella"), :jet))
 }
 
 test "a jet isn't traded until it has flown the seats that it has sold" {
