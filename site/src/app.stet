@@ -8,7 +8,6 @@ import ./page/keyboard
 import ./page/map { Chart }
 import ./page/panel { Panel }
 import ./page/result { Result }
-import ./page/session
 
 view Page() {
   <main
@@ -22,7 +21,7 @@ view Page() {
   >
     <Chart/>
     <Panel/>
-    if session.is_showing_result { <Result/> }
+    if result.is_showing { <Result/> }
     if help.is_open { <Help/> }
     <dialog.ConfirmDialog/>
     <toasts.ToastList/>

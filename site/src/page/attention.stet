@@ -5,6 +5,7 @@ import ../rules/basics { Airline, CityId }
 import ../world/cabin { Cabin }
 import ../world/focus { Feed, Focus, Want }
 import ../world/forecast { Forecast, Prospect }
+import ./figures
 import ./keyboard
 import ./session
 
@@ -26,7 +27,7 @@ var wants_of: CityId? = none
 var is_pointing_at_wants = false
 
 task follow_focus {
-  restart on @current, session.edition, @is_pointing_at_wants
+  restart on @current, figures.edition, @is_pointing_at_wants
 
   // A route that has closed is let go, or its card would come back if it were opened again.
   @pinned = still_there(@pinned)
@@ -34,7 +35,7 @@ task follow_focus {
   airways = session.game.airways
   service = if @current is some(:service(found)) { found } else { none }
   @feeds =
-    service.map(each => focus.feeds(airways.journal, session.traffic.services.keys(), each)) else []
+    service.map(each => focus.feeds(airways.journal, figures.traffic.services.keys(), each)) else []
   @cabin = if service is some(each) { Cabin.of(airways, each) } else { none }
   @prospects = if service is some(each) and each.airline == :player {
     Forecast.new(airways, :player).prospects(each.route)
@@ -85,6 +86,6 @@ pub fn pin(target: Focus?) { (@pinned, @hovered) = (target, none) }
 pub fn feature(airline: Airline) { @featured = airline }
 
 fn still_there(target: Focus?) -> Focus? {
-  if target is some(:service(service)) and not session.traffic.services.has(service) { return none }
+  if target is some(:service(service)) and not figures.traffic.services.has(service) { return none }
   target
 }

@@ -3,11 +3,13 @@ import icons { Icon }
 import ../rules/basics { CityId, Route }
 import ../rules/kinds { Kind }
 import ../world/cabin { Cabin }
-import ../world/timetable
 import ../world/focus { Focus }
+import ../world/timetable
 import ../world/traffic { Service, Usage }
 import ./attention
 import ./city_names { CityName, CityPicker, Dot }
+import ./figures
+import ./orders
 import ./scoreboard { ShareBar, Shares }
 import ./session
 import ./words
@@ -44,7 +46,7 @@ view Heading(children: view()) {
 }
 
 view RouteCard(service: Service) {
-  usage = session.traffic.services.get(service) else return
+  usage = figures.traffic.services.get(service) else return
 
   <Heading>
     <span class="{service.airline.name}">{session.atlas.route_name(service.route)}</span>
@@ -107,14 +109,14 @@ view Orders(route: Route) {
         <OrderButton
           label="Take a {kind.name} off"
           travelers={prospect.removing}
-          on.order={session.remove_plane(route, kind)}
+          on.order={orders.give(:remove_plane(route, kind))}
         >
           <Icon name={icons.minus}/>
         </OrderButton>
         <OrderButton
           label="Add a {kind.name}"
           travelers={prospect.adding}
-          on.order={session.add_plane(route, kind)}
+          on.order={orders.give(:add_plane(route, kind))}
         >
           <Icon name={icons.plus}/>
         </OrderButton>
@@ -125,7 +127,7 @@ view Orders(route: Route) {
         <button
           class="small"
           disabled={prospect.swapping is none}
-          on.click={session.swap_planes(route, prospect.kind)}
+          on.click={orders.give(:swap_planes(route, prospect.kind))}
         >
           {words.swap(prospect.kind)}
         </button>
@@ -179,10 +181,10 @@ view SeatMap(cabin: Cabin) {
 
 view CityCard(city: CityId) {
   name = session.atlas.cities[city].name
-  handshakes = session.traffic.handshakes[city]
+  handshakes = figures.traffic.handshakes[city]
 
   <Heading><CityName city={city}/></Heading>
-  <Shares tally={session.traffic.origins[city]} who="people here who wanted to fly"/>
+  <Shares tally={figures.traffic.origins[city]} who="people here who wanted to fly"/>
   if handshakes > 0 {
     <p class="handshakes">
       <Icon name={icons.handshake}/>"{handshakes.with_commas()} changed planes here."
@@ -216,7 +218,7 @@ view CityCard(city: CityId) {
 
 fn open_route(from: CityId, to: CityId) {
   route = Route.between(from, to) else return
-  if session.add_plane(route, session.chosen_kind) {
+  if orders.give(:add_plane(route, orders.chosen_kind)) {
     attention.pin(Focus.service(Service { airline: :player, route }))
   }
 }

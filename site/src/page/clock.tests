@@ -1,6 +1,5 @@
 import test_tabs { css, wait }
 import ../helpers/playing { clock_shown, open_paused }
-import ./session { Pace }
 
 with test_tabs
 

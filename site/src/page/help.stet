@@ -3,8 +3,10 @@ import widgets/dialog { Dialog }
 import widgets/shortcuts { Command }
 import ../rules/kinds { Kind }
 import ./attention
+import ./clock { Pace }
+import ./orders
 import ./pointer
-import ./session { Pace }
+import ./session
 
 type Action = pause | pace(Pace) | kind | autopilot | let_go | help
 
@@ -22,26 +24,23 @@ const commands: List<Command<Action>> = [
 var listener = shortcuts.Listener()
 pub var is_open = false
 
-// The clock stops while the player reads, and then goes on at this pace.
-var interrupted = Pace.normal
-
 pub fn open() {
-  (@is_open, @interrupted) = (true, session.pace)
-  session.set_pace(:paused)
+  @is_open = true
+  clock.stop_for_dialog()
 }
 
 fn close() {
   @is_open = false
-  session.set_pace(@interrupted)
+  clock.go_on_after_dialog()
 }
 
 pub fn hear_key(event: KeyEvent) {
   chosen = @listener.press(event, commands) else return
   match chosen {
-    :pause => session.set_pace(if session.pace == :paused { :normal } else { :paused })
-    :pace(pace) => session.set_pace(pace)
-    :kind => session.choose_kind(session.chosen_kind.other())
-    :autopilot => session.set_autopilot(not session.game.has_autopilot)
+    :pause => clock.set_pace(if clock.pace == :paused { :normal } else { :paused })
+    :pace(pace) => clock.set_pace(pace)
+    :kind => orders.choose_kind(orders.chosen_kind.other())
+    :autopilot => orders.give(:autopilot(not session.game.has_autopilot))
     :let_go => {
       pointer.drop_sketch()
       attention.pin(none)
@@ -99,14 +98,4 @@ pub view Help() {
     <shortcuts.Sheet commands={commands}/>
     <footer><button class="primary" on.click={close()}>"Back to the map"</button></footer>
   </Dialog>
-}
-
-// It stays until the player has put a plane to work.
-pub view Hint() {
-  if not session.has_begun {
-    <p class="hint">
-      <b>"Drag from one city to another"</b>
-      " to open a route. Touch a route to see what it feeds."
-    </p>
-  }
 }

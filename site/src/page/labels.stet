@@ -2,6 +2,7 @@
 import ../draw/routes
 import ../draw/towns
 import ./attention
+import ./orders
 import ./pointer
 import ./promise { Promise }
 import ./session
@@ -56,7 +57,7 @@ view SketchNote() {
   >
     <b>"{session.atlas.route_name(route)} · {words.duration(minutes)}"</b>
     <span>
-      if session.refusal(session.chosen_kind) is some(refusal) {
+      if orders.refusal(orders.chosen_kind) is some(refusal) {
         {refusal.reason}
       } else {
         <Promise route={route}/>

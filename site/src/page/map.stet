@@ -7,7 +7,9 @@ import extra/gestures
 import ../draw/scene { Scene }
 import ../draw/stage { Stage }
 import ./attention
-import ./help { Hint }
+import ./clock
+import ./figures
+import ./hint { Hint }
 import ./labels { Labels }
 import ./news { Ticker }
 import ./pointer
@@ -46,15 +48,15 @@ task paint {
 
     // The old focus stays in the picture until its spotlight has faded.
     is_fading = attention.current is none and spotlight > 0.0
-    if not is_fading and (edition, emphasis) != (session.edition, attention.emphasis) {
-      (edition, emphasis) = (session.edition, attention.emphasis)
-      picture.update(session.game.airways, session.traffic, emphasis, seconds)
+    if not is_fading and (edition, emphasis) != (figures.edition, attention.emphasis) {
+      (edition, emphasis) = (figures.edition, attention.emphasis)
+      picture.update(session.game.airways, figures.traffic, emphasis, seconds)
     }
 
     stage = Stage {
       camera: viewport.camera,
       seconds,
-      fraction: F32(session.fraction),
+      fraction: F32(clock.fraction),
       spotlight: F32(spotlight),
     }
 

@@ -1,4 +1,5 @@
 // What the page says when something happens in the game.
+import ../rules/basics { Minute }
 import ../rules/kinds { Kind }
 import ../world/atlas { Atlas }
 import ../world/game { News }
@@ -6,9 +7,25 @@ import ../world/planner { Move }
 import ./session
 import ./words
 
+const bulletins_kept = 3
+
+// Something that happened, and when.
+data Bulletin { key id: Int, time: Minute, news: News }
+
+// The latest few, from the oldest.
+var bulletins: List<Bulletin> = []
+
+pub fn announce(news: News) {
+  id = @bulletins.last().map(last => last.id + 1) else 0
+  @bulletins.push(Bulletin { id, time: session.game.airways.now, news })
+  if @bulletins.size > bulletins_kept { _ = @bulletins.remove(0) }
+}
+
+pub fn clear() { @bulletins = [] }
+
 pub view Ticker() {
   <div class="news" role="log" aria-label="News">
-    for bulletin in session.bulletins {
+    for bulletin in @bulletins {
       <p class.spare={bulletin.news is :festival(_)}>
         <time>{words.time_of_day(bulletin.time)}</time>
         " {headline(bulletin.news, session.atlas)}"

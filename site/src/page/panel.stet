@@ -2,24 +2,21 @@
 import icons { Icon }
 import widgets/dialog
 import ../world/focus { Focus }
-import ../world/maps
 import ./attention
 import ./cards { Card }
 import ./city_names { CityPicker }
+import ./clock
 import ./help
-import ./result
 import ./route_table { RouteTabs }
 import ./scoreboard { ClockBar, Fleet, Score }
-import ./session
+import ./week
 
-// The clock stops while the player decides.
 fn offer_new_map() {
-  interrupted = session.pace
-  session.set_pace(:paused)
+  clock.stop_for_dialog()
   if await dialog.confirm("Give up this week for a new map?", accept: "Start over") {
-    result.start_over(maps.after(session.game.seed))
+    week.start_next_map()
   } else {
-    session.set_pace(interrupted)
+    clock.go_on_after_dialog()
   }
 }
 

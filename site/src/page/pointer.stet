@@ -6,6 +6,8 @@ import ../draw/routes { Sketch }
 import ../rules/basics { CityId, Route }
 import ../world/focus { Focus }
 import ./attention
+import ./figures
+import ./orders
 import ./picking
 import ./session
 import ./viewport
@@ -34,7 +36,7 @@ pub fn move(event: PointerEvent) {
 
 pub fn lift(event: PointerEvent) {
   if @pointers.lift(event) { attention.pin(focus_under(event)) }
-  if @sketch?.route is some(route) { session.add_plane(route, session.chosen_kind) }
+  if @sketch?.route is some(route) { orders.give(:add_plane(route, orders.chosen_kind)) }
   drop_sketch()
 }
 
@@ -62,5 +64,5 @@ fn city_under(event: PointerEvent) -> CityId? {
 }
 
 fn focus_under(event: PointerEvent) -> Focus? {
-  picking.focus_at(session.atlas, session.traffic.services.keys(), viewport.camera, pixel_of(event))
+  picking.focus_at(session.atlas, figures.traffic.services.keys(), viewport.camera, pixel_of(event))
 }

@@ -2,6 +2,8 @@
 import ../rules/basics { Route, city_count }
 import ../rules/kinds { Kind }
 import ../world/forecast { Forecast }
+import ./figures
+import ./orders
 import ./session
 import ./words
 
@@ -14,17 +16,17 @@ const interval = 1200ms
 var shared: (Int, Forecast)? = none
 
 fn latest_gain(route: Route, kind: Kind) -> Int {
-  if @shared is some((edition, baseline)) and edition == session.edition {
+  if @shared is some((edition, baseline)) and edition == figures.edition {
     return baseline.gain(route, kind)
   }
 
   baseline = Forecast.new(session.game.airways, :player)
-  @shared = (session.edition, baseline)
+  @shared = (figures.edition, baseline)
   baseline.gain(route, kind)
 }
 
 pub view Promise(route: Route) {
-  <Estimate key={(route, session.chosen_kind)} route={route} kind={session.chosen_kind}/>
+  <Estimate key={(route, orders.chosen_kind)} route={route} kind={orders.chosen_kind}/>
 }
 
 view Estimate(route: Route, kind: Kind) {
@@ -36,7 +38,7 @@ view Estimate(route: Route, kind: Kind) {
     var due = Clock.monotonic() + interval * ((route.low + route.high) % city_count) / city_count
     var edition: Int? = none
     loop {
-      if replace(edit edition, session.edition) != session.edition {
+      if replace(edit edition, figures.edition) != figures.edition {
         @travelers = latest_gain(route, kind)
       }
 

@@ -1,34 +1,38 @@
 // How the week ended.
 import widgets/dialog { Dialog }
 import ../world/game { Score }
-import ../world/maps { FairSeed }
-import ./attention
+import ./clock
+import ./figures
 import ./session
+import ./week
+
+// The game in which the player last chose to keep flying, by its number in `games_started`.
+var flown_on: Int? = none
+
+pub live is_showing = session.game.is_over() and @flown_on != session.games_started
+
+fn fly_on() {
+  @flown_on = session.games_started
+  clock.set_pace(:normal)
+}
 
 pub view Result() {
   live midnights = session.game.midnights
 
-  <Dialog class="result" aria-label="The week's result" on.close={session.dismiss_result()}>
-    <h2 tabindex="-1" autofocus>{verdict(session.score)}</h2>
+  <Dialog class="result" aria-label="The week's result" on.close={fly_on()}>
+    <h2 tabindex="-1" autofocus>{verdict(figures.score)}</h2>
     <p>
-      "You carried " <b class="player">{session.score.player.with_commas()}</b>
+      "You carried " <b class="player">{figures.score.player.with_commas()}</b>
       " travelers, and the rival carried "
-      <b class="rival">{session.score.rival.with_commas()}</b> "."
+      <b class="rival">{figures.score.rival.with_commas()}</b> "."
     </p>
     <DailyBars days={daily(@midnights)}/>
     <footer>
-      <button on.click={session.dismiss_result()}>"Keep flying"</button>
-      <button on.click={start_over(session.game.seed)}>"Same map again"</button>
-      <button class="primary" on.click={start_over(maps.after(session.game.seed))}>
-        "Next map"
-      </button>
+      <button on.click={fly_on()}>"Keep flying"</button>
+      <button on.click={week.start(session.game.seed)}>"Same map again"</button>
+      <button class="primary" on.click={week.start_next_map()}>"Next map"</button>
     </footer>
   </Dialog>
-}
-
-pub fn start_over(seed: FairSeed) {
-  attention.pin(none)
-  session.start(seed)
 }
 
 view DailyBars(days: [Score]) {

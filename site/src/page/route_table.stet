@@ -7,6 +7,7 @@ import ../rules/kinds { Mix }
 import ../world/focus { Focus }
 import ../world/traffic { Service }
 import ./attention
+import ./figures
 import ./keyboard
 import ./session
 import ./words
@@ -70,12 +71,12 @@ view Planes(row: Row) {
 }
 
 fn services_of(airline: Airline) -> List<Service> {
-  session.traffic.services.keys().filter(service => service.airline == airline)
+  figures.traffic.services.keys().filter(service => service.airline == airline)
 }
 
 fn rows_of(airline: Airline) -> List<Row> {
   services_of(airline).filter_map(service => {
-    usage = try session.traffic.services.get(service)
+    usage = try figures.traffic.services.get(service)
     Row {
       name: session.atlas.route_name(service.route),
       planes: usage.planes.total(),

@@ -4,13 +4,16 @@ import ../rules/basics { day }
 import ../rules/kinds { Kind, Mix }
 import ../rules/market { Tally }
 import ../world/game { season_days }
-import ./session { Pace }
+import ./clock { Pace }
+import ./figures
+import ./orders
+import ./session
 import ./words
 
 pub view ClockBar() {
   // While the clock runs, the minutes go by too quickly to read, so they're rounded.
   live now = session.game.airways.now
-  live time = if session.pace == :paused { @now } else { @now / 10 * 10 }
+  live time = if clock.pace == :paused { @now } else { @now / 10 * 10 }
   live is_over = session.game.is_over()
 
   <div class="clock">
@@ -25,8 +28,8 @@ pub view ClockBar() {
         <button
           class="small"
           aria-label={pace.label}
-          aria-pressed={session.pace == pace}
-          on.click={session.set_pace(pace)}
+          aria-pressed={clock.pace == pace}
+          on.click={clock.set_pace(pace)}
         >
           if pace == :paused { <Icon name={icons.pause}/> } else { "{pace.factor}×" }
         </button>
@@ -38,10 +41,10 @@ pub view ClockBar() {
 pub view Score() {
   <section class="score" aria-label="Travelers carried this season">
     <dl>
-      <div class="player"><dt>"You carried"</dt><dd>{session.score.player.with_commas()}</dd></div>
-      <div class="rival"><dt>"Rival carried"</dt><dd>{session.score.rival.with_commas()}</dd></div>
+      <div class="player"><dt>"You carried"</dt><dd>{figures.score.player.with_commas()}</dd></div>
+      <div class="rival"><dt>"Rival carried"</dt><dd>{figures.score.rival.with_commas()}</dd></div>
     </dl>
-    <Shares tally={session.traffic.everyone} who="travelers in the last 24 hours"/>
+    <Shares tally={figures.traffic.everyone} who="travelers in the last 24 hours"/>
   </section>
 }
 
@@ -88,9 +91,9 @@ pub view Fleet() {
       for kind in Kind.all {
         <button
           class="small"
-          aria-pressed={session.chosen_kind == kind}
+          aria-pressed={orders.chosen_kind == kind}
           data-tip="A drag adds a {kind.name}, with {kind.seats} seats"
-          on.click={session.choose_kind(kind)}
+          on.click={orders.choose_kind(kind)}
         >
           {words.title(kind)}
         </button>
@@ -101,7 +104,7 @@ pub view Fleet() {
         type="checkbox"
         role="switch"
         checked={@has_autopilot}
-        on.change={session.set_autopilot(checked)}
+        on.change={orders.give(:autopilot(checked))}
       />
       "Autopilot"
     </label>

@@ -1,4 +1,3 @@
-// Starting a new map.
 import test_tabs { css, wait }
 import ../helpers/playing { clock_shown, open_paused, score_shown, score_written, start_new_map }
 import ../world/game { Game }

@@ -1,4 +1,4 @@
-// How times, shares and forecasts are written on the page.
+// How times, shares, forecasts and refusals are written on the page.
 import ../rules/basics { Minute, day, hour }
 import ../rules/kinds { Kind, Mix }
 
@@ -48,6 +48,29 @@ pub fn promise(travelers: Int, kind: Kind) -> Text {
 pub fn change(travelers: Int) -> Text {
   if travelers == 0 { return "no change" }
   if travelers > 0 { "gain {travelers}" } else { "lose {-travelers}" }
+}
+
+// Why a plane can't be added, and what to do about it.
+pub data Refusal { reason: Text, advice: Text }
+
+pub fn too_few_spare(spare: Mix) -> Refusal {
+  Refusal {
+    reason: if spare.total() == 0 {
+      "You have no spare plane"
+    } else {
+      "It takes two spare commuters to trade for a jet"
+    },
+    advice: "Take one off another route",
+  }
+}
+
+// `kind` is the one that's wanted.
+pub fn wait_to_trade(kind: Kind, until: Minute) -> Refusal {
+  traded = if kind == :jet { "Two spare commuters" } else { "A spare jet" }
+  Refusal {
+    reason: "{traded} can be traded from {time_of_day(until)}",
+    advice: "Until then, there are flights to finish",
+  }
 }
 
 expect [40, 0, -152].map(change) == ["gain 40", "no change", "lose 152"]

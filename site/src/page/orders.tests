@@ -3,6 +3,7 @@ import test_tabs { BrowserTab, css, open_blank_tab }
 import ../helpers/games { add, play_until, take_every_jet_off, take_off }
 import ../helpers/playing { fly_from, open_week, spares_shown }
 import ../rules/basics { day, hour }
+import ../world/game { Game }
 
 with test_tabs
 
