@@ -2,7 +2,6 @@
 import widgets/dialog
 import widgets/toasts
 import widgets/tooltips
-import ./page/attention
 import ./page/help { Help }
 import ./page/keyboard
 import ./page/map { Chart }
@@ -10,15 +9,7 @@ import ./page/panel { Panel }
 import ./page/result { Result }
 
 view Page() {
-  <main
-    class="dark"
-    on.keydown={
-      keyboard.hear_key(event)
-      attention.hear_key(event)
-      help.hear_key(event)
-    }
-    on.pointerdown={keyboard.hear_press()}
-  >
+  <main class="dark" on.keydown={keyboard.hear_key(event)} on.pointerdown={keyboard.hear_press()}>
     <Chart/>
     <Panel/>
     if result.is_showing { <Result/> }

@@ -76,9 +76,8 @@ pub fn hover(target: Focus?) {
   if not keyboard.is_in_use() { @hovered = target }
 }
 
-// Tab leads into the card that was chosen, and not into one that the mouse has strayed onto.
-pub fn hear_key(event: KeyEvent) {
-  if event.key == "Tab" and @pinned is not none { @hovered = none }
+pub fn return_to_pinned() {
+  if @pinned is not none { @hovered = none }
 }
 
 pub fn pin(target: Focus?) { (@pinned, @hovered) = (target, none) }

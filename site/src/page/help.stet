@@ -1,27 +1,10 @@
-// The keys, and the page that explains the game.
+// The dialog that explains the game.
 import widgets/dialog { Dialog }
-import widgets/shortcuts { Command }
+import widgets/shortcuts
 import ../rules/kinds { Kind }
-import ./attention
-import ./clock { Pace }
-import ./orders
-import ./pointer
-import ./session
+import ./clock
+import ./keyboard
 
-type Action = pause | pace(Pace) | kind | autopilot | let_go | help
-
-const commands: List<Command<Action>> = [
-  Command { id: :pause, label: "Pause or go on", keys: "p" },
-  Command { id: :pace(:normal), label: "Normal speed", keys: "1" },
-  Command { id: :pace(:fast), label: "Fast", keys: "2" },
-  Command { id: :pace(:fastest), label: "Fastest", keys: "3" },
-  Command { id: :kind, label: "Jet or commuter", keys: "k" },
-  Command { id: :autopilot, label: "Autopilot", keys: "a" },
-  Command { id: :let_go, label: "Let go of a route or a city", keys: "escape" },
-  Command { id: :help, label: "How to play", keys: "?" },
-]
-
-var listener = shortcuts.Listener()
 pub var is_open = false
 
 pub fn open() {
@@ -32,21 +15,6 @@ pub fn open() {
 fn close() {
   @is_open = false
   clock.go_on_after_dialog()
-}
-
-pub fn hear_key(event: KeyEvent) {
-  chosen = @listener.press(event, commands) else return
-  match chosen {
-    :pause => clock.set_pace(if clock.pace == :paused { :normal } else { :paused })
-    :pace(pace) => clock.set_pace(pace)
-    :kind => orders.choose_kind(orders.chosen_kind.other())
-    :autopilot => orders.give(:autopilot(not session.game.has_autopilot))
-    :let_go => {
-      pointer.drop_sketch()
-      attention.pin(none)
-    }
-    :help => open()
-  }
 }
 
 pub view Help() {
@@ -95,7 +63,7 @@ pub view Help() {
         " use Find a city to open routes. Tab to the map, zoom with + and −, and move it with the arrows."
       </li>
     </ul>
-    <shortcuts.Sheet commands={commands}/>
+    <shortcuts.Sheet commands={keyboard.commands}/>
     <footer><button class="primary" on.click={close()}>"Back to the map"</button></footer>
   </Dialog>
 }

@@ -81,7 +81,7 @@ pub view Chart() {
       role="img"
       aria-label="A map of forty cities, and the flights between them"
       tabindex="0"
-      on.keydown={viewport.hear_key(event)}
+      on.keydown={viewport.follow_key(event)}
       on.mount={@screen = element}
       on.pointerdown={pointer.press(event)}
       on.pointermove={pointer.move(event)}

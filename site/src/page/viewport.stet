@@ -21,6 +21,6 @@ pub fn follow(motion: Motion) {
 }
 
 // The arrows move the map, and + and - zoom it.
-pub fn hear_key(event: KeyEvent) {
+pub fn follow_key(event: KeyEvent) {
   if gestures.key(event, F64(@size.x), F64(@size.y)) is some(motion) { follow(motion) }
 }
