@@ -9,9 +9,12 @@ import ../world/traffic { Service, Usage }
 import ./attention
 import ./city_names { CityName, CityPicker, Dot }
 import ./figures
+import ./forecasts
 import ./orders
-import ./scoreboard { ShareBar, Shares }
+import ./route_figures
+import ./scoreboard { Shares }
 import ./session
+import ./wants { WantRows }
 import ./words
 
 pub view Card(focus: Focus) {
@@ -66,16 +69,16 @@ view RouteCard(service: Service) {
     <div><dt>"of them connect"</dt><dd>"{usage.connecting}"</dd></div>
     <div><dt>"of seats filled"</dt><dd>{words.percent(usage.percent_full())}</dd></div>
   </dl>
-  if attention.cabin is some(cabin) { <SeatMap cabin={cabin}/> }
+  if route_figures.cabin is some(cabin) { <SeatMap cabin={cabin}/> }
   <h3>
-    if attention.feeds.is_empty() {
+    if route_figures.feeds.is_empty() {
       "It feeds no other route"
     } else {
-      "It feeds {attention.feeds.size.with_noun("other route", "other routes")}"
+      "It feeds {route_figures.feeds.size.with_noun("other route", "other routes")}"
     }
   </h3>
   <ul class="rows">
-    for k, feed in attention.feeds key k {
+    for k, feed in route_figures.feeds key k {
       <li>
         <span>{session.atlas.route_name(feed.service.route)}</span>
         <b class="spare">"{feed.travelers}"</b>
@@ -102,7 +105,7 @@ view Frequency(route: Route, usage: Usage) {
 // The six orders that the player can give a route, each with its forecast.
 view Orders(route: Route) {
   <div class="orders">
-    for prospect in attention.prospects key prospect.kind {
+    for prospect in forecasts.prospects key prospect.kind {
       kind = prospect.kind
       <div role="group" aria-label="{words.title(kind)}s">
         <span>{words.title(kind)}</span>
@@ -122,7 +125,7 @@ view Orders(route: Route) {
         </OrderButton>
       </div>
     }
-    for prospect in attention.prospects key prospect.kind {
+    for prospect in forecasts.prospects key prospect.kind {
       <p class="swap">
         <button
           class="small"
@@ -191,28 +194,7 @@ view CityCard(city: CityId) {
     </p>
   }
   <h3>"Where you're missing the most of them"</h3>
-  <ul
-    class="rows wants"
-    on.pointerenter={attention.point_at_wants(true)}
-    on.pointerleave={attention.point_at_wants(false)}
-  >
-    for want in attention.wants key want.to {
-      label = "Fly from {name} to {session.atlas.cities[want.to].name}"
-      <li>
-        <CityName city={want.to}/>
-        <ShareBar tally={want.tally}/>
-        <b>"{want.tally.with_player} of {want.tally.travelers}"</b>
-        <button
-          class="ghost icon small"
-          aria-label={label}
-          data-tip={label}
-          on.click={open_route(city, want.to)}
-        >
-          <Icon name={icons.plane_takeoff}/>
-        </button>
-      </li>
-    }
-  </ul>
+  <WantRows from={city} on.pick={open_route(city, value)}/>
   <CityPicker label="Fly from {name} to…" from={city} on.pick={open_route(city, value)}/>
 }
 

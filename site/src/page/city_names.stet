@@ -1,7 +1,7 @@
 // Cities, as the panel shows them and asks for them.
 import widgets/combobox { Combobox }
 import ../rules/basics { CityId, Route, city_count }
-import ./promise { Promise }
+import ./forecasts { Gain }
 import ./session
 import ./words
 
@@ -47,7 +47,7 @@ pub view CityPicker(label: Str, from: CityId? = none, on.pick: CityId) {
 view Outlook(route: Route) {
   minutes = session.atlas.flight_minutes(route.low, route.high)
 
-  <small class="outlook">"{words.duration(minutes)} · " <Promise route={route}/></small>
+  <small class="outlook">"{words.duration(minutes)} · " <Gain route={route}/></small>
 }
 
 fn cities_beginning(typed: Str) -> List<CityId> {

@@ -1,10 +1,10 @@
 // The words and numbers that float over the canvas.
 import ../draw/routes
 import ../draw/towns
-import ./attention
+import ./forecasts { Gain }
 import ./orders
 import ./pointer
-import ./promise { Promise }
+import ./route_figures
 import ./session
 import ./viewport
 import ./words
@@ -35,7 +35,7 @@ view CityNames() {
 }
 
 view FeedCounts() {
-  for k, feed in attention.feeds key k {
+  for k, feed in route_figures.feeds key k {
     at = viewport.camera.to_screen(routes.arc_of(session.atlas, feed.service).point(0.5))
     <span class="feed" style.left="{at.x}px" style.top="{at.y}px">"{feed.travelers}"</span>
   }
@@ -60,7 +60,7 @@ view SketchNote() {
       if orders.refusal(orders.chosen_kind) is some(refusal) {
         {refusal.reason}
       } else {
-        <Promise route={route}/>
+        <Gain route={route}/>
       }
     </span>
   </div>

@@ -20,10 +20,10 @@ test "a drag between two cities previews a route, and then opens it" {
   hold_drag(tab, place_of(tab, 0), place_of(tab, 15) + vec2(5, 5))
   develop(tab)
   expect colors_along(tab, arc, 0).count(color => color.r > 200 and color.r > color.b + 40) >= 8
-  promised = forecast_for(game.Game.new(1).airways, Route { low: 0, high: 15 }, :jet)
-  expect promised > 50
+  gain = forecast_for(game.Game.new(1).airways, Route { low: 0, high: 15 }, :jet)
+  expect gain > 50
   expect tab.texts(css(".sketch > *"))
-    == ["Vesper – Farrow · 1 h 38", "About {promised} more travelers a day by jet"]
+    == ["Vesper – Farrow · 1 h 38", "About {gain} more travelers a day by jet"]
 
   tab.pointer_up()
   develop(tab)

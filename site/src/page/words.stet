@@ -39,7 +39,7 @@ pub fn series(items: [Text]) -> Text {
 }
 
 // What the forecast says of one more plane.
-pub fn promise(travelers: Int, kind: Kind) -> Text {
+pub fn gain(travelers: Int, kind: Kind) -> Text {
   if travelers <= 0 { return "Unlikely to add any travelers by {kind.name}" }
   "About {travelers.with_noun("more traveler", "more travelers")} a day by {kind.name}"
 }

@@ -10,7 +10,7 @@ test "a small town is worth more as a spoke of the hub than on a route of its ow
   expect forecast_for(airways, route(0, 12), :jet) > 2 * forecast_for(airways, route(9, 12), :jet)
 }
 
-test "a commuter promises nearly as much as a jet to a small city, and much less to a large one" {
+test "a commuter's forecast is near a jet's for a small city, and far below it for a large one" {
   game = Game.new(1)
   [jet, commuter, far_jet, far_commuter] = ["Xanthe", "Dovan"].flat_map(
     name => Kind.all.map(kind => forecast_for(game.airways, vesper_to(game, name), kind))
@@ -92,7 +92,7 @@ fn swap_gain(airways: Airways, flown: Route, kind: Kind) -> Int? {
   Forecast.new(airways, :player).prospects(flown)[Int(kind)].swapping
 }
 
-test "swapping Vesper – Pella's jet promises a gain, and Vesper – Orrin's a loss" {
+test "swapping Vesper – Pella's jet is forecast as a gain, and Vesper – Orrin's as a loss" {
   game = Game.new(1)
   (pella, orrin) = (vesper_to(game, "Pella"), vesper_to(game, "Orrin"))
   expect swap_gain(game.airways, pella, :jet) is some(gained) and gained > 0
@@ -123,9 +123,9 @@ fn swap_errors(airways: Airways, edit rng: random.Rng) -> List<Int> {
   for chosen in flown[..3] {
     var ordered = copy airways, before = usual
     for kind in Kind.all {
-      promised = swap_gain(ordered, chosen, kind) else panic("it has the planes")
+      told = swap_gain(ordered, chosen, kind) else panic("it has the planes")
       expect ordered.swap_planes(:player, chosen, kind)
-      found.push(promised - (really_carried(ordered) - before))
+      found.push(told - (really_carried(ordered) - before))
       run_for(edit ordered, 12 * hour)
       if kind == :jet { before = really_carried(ordered) }
     }
@@ -152,7 +152,7 @@ fn to_festival(game: Game) -> Route {
   route(0, game.airways.festival() else panic("there's no festival"))
 }
 
-test "an hour before Ulva's festival ends, a jet there promises about what it brings" {
+test "an hour before Ulva's festival ends, a jet there brings about its forecast" {
   var game = Game.new(1)
   play_until(edit game, day + 23 * hour)
   expect to_festival(game) == vesper_to(game, "Ulva")
@@ -160,12 +160,12 @@ test "an hour before Ulva's festival ends, a jet there promises about what it br
   expect (forecast_for(game.airways, to_festival(game), :jet) - 151).abs() <= 30
 }
 
-test "at 17:00 on the first ten maps, a jet to the festival promises within 75 of what it brings" {
+test "at 17:00 on the first ten maps, a jet to the festival brings within 75 of its forecast" {
   set_time_limit(5m)
   var game = Game.new(maps.fair_seeds[each(0..10)])
   play_until(edit game, day + 17 * hour)
-  promised = forecast_for(game.airways, to_festival(game), :jet)
-  expect (promised - added_in_a_day(game, to_festival(game), :jet)).abs() <= 75
+  told = forecast_for(game.airways, to_festival(game), :jet)
+  expect (told - added_in_a_day(game, to_festival(game), :jet)).abs() <= 75
 }
 
 // What a change of routes would gain in a day, if travelers went on wishing just as they do now.
@@ -214,14 +214,14 @@ test "each forecast has a festival for the time that it has left, and none that 
 }
 
 // README.md gives these figures.
-test "on all the maps, a jet to the festival brings about what it promises, at any time of day" {
+test "on all the maps, a jet to the festival brings about its forecast, at any time of day" {
   set_time_limit(5m)
   (time, within_75, worst) = each((1, 22, 126), (8, 29, 97), (17, 30, 45), (23, 30, 68))
   found = maps.fair_seeds.map(seed => {
     var game = Game.new(seed)
     play_until(edit game, day + time * hour)
-    promised = forecast_for(game.airways, to_festival(game), :jet)
-    (promised - added_in_a_day(game, to_festival(game), :jet)).abs()
+    told = forecast_for(game.airways, to_festival(game), :jet)
+    (told - added_in_a_day(game, to_festival(game), :jet)).abs()
   })
 
   expect found.count(error => error <= 75) >= within_75 and found.all(error => error <= worst)

@@ -10,7 +10,7 @@ with test_tabs
 const field = "Fly from Vesper to…"
 
 // The travelers in a text such as "1 h 38 · About 113 more travelers a day by jet".
-fn promised(text: Str) -> Int {
+fn travelers_in(text: Str) -> Int {
   about = text.cut_text("About ").1 else return 0
   about.cut(' ').0.to_int() else panic("there's no number in {text}")
 }
@@ -18,7 +18,7 @@ fn promised(text: Str) -> Int {
 fn listed(tab: BrowserTab) -> Map<Text, Int> {
   names = tab.texts(css("[role=option] .city-name"))
   outlooks = tab.texts(css("[role=option] .outlook"))
-  Map.of(List.filled_by(names.size, row => (names[row], promised(outlooks[row]))), row => row)
+  Map.of(List.filled_by(names.size, row => (names[row], travelers_in(outlooks[row]))), row => row)
 }
 
 test "a city's open list follows the game past midnight, and says what a fresh one does" {
@@ -43,20 +43,20 @@ test "a city's open list follows the game past midnight, and says what a fresh o
   expect listed(tab) == left_open
 }
 
-test "a drag that's held over Ulva through midnight comes to promise the festival's crowd" {
+test "a drag that's held over Ulva through midnight comes to forecast the festival's crowd" {
   set_time_limit(240s)
   tab = open_map(is_paused: true)
   hold_drag(tab, on_city(tab, "Vesper"), on_city(tab, "Ulva"))
-  expect tab.texts(css(".sketch span")).map(text => promised(text)) == [125]
+  expect tab.texts(css(".sketch span")).map(text => travelers_in(text)) == [125]
   tab.press("3")
   wait(2100ms)
   tab.press("p")
   wait(2s)
-  expect promised(tab.texts(css(".sketch span"))[0]) > 200
+  expect travelers_in(tab.texts(css(".sketch span"))[0]) > 200
 }
 
 // The forecasts that the game gives as it stands, in the order that the page shows them.
-fn forecasts(game: Game, is_list: Bool) -> List<Int> {
+fn true_forecasts(game: Game, is_list: Bool) -> List<Int> {
   if not is_list {
     told = Forecast.new(game.airways, :player).prospects(vesper_to(game, "Alder"))
     return told.map(each => each.adding)
@@ -87,7 +87,7 @@ test "while the clock runs, each forecast on show is one that was true in the la
   for second in 1..=30 {
     wait(1s)
     while game.airways.now <= 19 * hour + 15 * second {
-      history.push(forecasts(game, is_list))
+      history.push(true_forecasts(game, is_list))
       game.step()
     }
 
