@@ -21,7 +21,8 @@ html, body { height: 100%; margin: 0; overflow: hidden; background: var(--night)
 main { position: fixed; inset: 0; display: grid; grid-template-columns: 1fr 340px; color: var(--foreground); }
 .player { color: var(--player); }
 .rival { color: var(--rival); }
-.spare { color: var(--gold); }
+/* Gold is for whatever should catch the eye. */
+.spare, .awaited, .swapping, .gain, .fed, .packed, .festival { color: var(--gold); }
 
 /* The map */
 

@@ -59,7 +59,7 @@ view RouteCard(service: Service) {
 
   // This goes below the buttons, so that they don't move as it comes and goes.
   if usage.awaited is some(awaited) {
-    <p class="awaited spare" role="status">
+    <p class="awaited" role="status">
       "Swapping: {words.planes(awaited.planes)} will join by {words.time_of_day(awaited.until)}. "
       "Until then, there are flights to finish."
     </p>
@@ -81,7 +81,7 @@ view RouteCard(service: Service) {
     for k, feed in route_figures.feeds key k {
       <li>
         <span>{session.atlas.route_name(feed.service.route)}</span>
-        <b class="spare">"{feed.travelers}"</b>
+        <b class="fed">"{feed.travelers}"</b>
       </li>
     }
   </ul>
@@ -160,7 +160,7 @@ view OrderButton(label: Str, travelers: Int?, children: view(), on.order) {
 // An order's forecast, or why it can't be given.
 view Change(travelers: Int?, otherwise: Str) {
   if travelers is some(change) {
-    <b class.spare={change > 0}>{words.change(change)}</b>
+    <b class.gain={change > 0}>{words.change(change)}</b>
   } else {
     <b class="muted">{otherwise}</b>
   }

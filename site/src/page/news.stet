@@ -26,7 +26,7 @@ pub fn clear() { @bulletins = [] }
 pub view Ticker() {
   <div class="news" role="log" aria-label="News">
     for bulletin in @bulletins {
-      <p class.spare={bulletin.news is :festival(_)}>
+      <p class.festival={bulletin.news is :festival(_)}>
         <time>{words.time_of_day(bulletin.time)}</time>
         " {headline(bulletin.news, session.atlas)}"
       </p>

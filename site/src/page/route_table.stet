@@ -54,7 +54,7 @@ view RouteTable(airline: Airline) {
       match field {
         "name" => <button class="link" on.click={pin_route(airline, row.name)}>{row.name}</button>
         "planes" => <Planes row={row}/>
-        "full" => <span class.spare={(row.full else 0) >= 90}>{words.percent(row.full)}</span>
+        "full" => <span class.packed={(row.full else 0) >= 90}>{words.percent(row.full)}</span>
         else => "{@table.cell_text(row, field)}"
       }
     }
@@ -67,7 +67,7 @@ view Planes(row: Row) {
 
   if planes.total() == 0 and not row.is_swapping { "0" }
   for count in words.counts(planes) { <div class="count">{count}</div> }
-  if row.is_swapping { <div class="count spare">"swapping"</div> }
+  if row.is_swapping { <div class="count swapping">"swapping"</div> }
 }
 
 fn services_of(airline: Airline) -> List<Service> {
