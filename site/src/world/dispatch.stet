@@ -174,6 +174,7 @@ pub fn withdraw(
 
   chosen = first_free(fleet, route, kind, now) else return false
   fleet[chosen].stand_down(now)
+  prove has_lost(old fleet, fleet, route, kind, now)
   timetable.space_out(edit fleet, atlas, route, now)
   proof other_routes_stay_even(old fleet, fleet, atlas, route)
   true
