@@ -1,13 +1,13 @@
 import shading { Vec2, direction, vec2 }
-import test_tabs { BrowserTab, TestColor, becomes_true, css, open_blank_tab, wait }
+import test_tabs { BrowserTab, becomes_true, css, open_blank_tab, wait }
 import ./draw/arc { Arc }
 import ./draw/towns
 import ./helpers/games { play_until }
 import ./helpers/picture {
-  arc_of, brightness, camera_of, click_at, color_at, colors_along, develop, drag, is_close,
-  open_map, place_of, sea,
+  arc_of, brightness, camera_of, click_at, color_at, colors_along, develop, drag, hold_drag,
+  is_close, on_city, open_map, place_of, sea,
 }
-import ./helpers/playing { open_paused, order, play_fast }
+import ./helpers/playing { open_paused, order, play_fast, spares_shown, swap_jet }
 import ./rules/basics { Airline, CityId, day }
 import ./world/atlas { Atlas }
 import ./world/game { Game }
@@ -293,6 +293,33 @@ test "the airline whose tab is open is the brighter one" {
 }
 
 // ## The page as a whole
+
+test "the first moves in README.md go as it says, whenever the clock is stopped before 21:00" {
+  set_time_limit(480s)
+  tab = open_map()
+  wait(each(0s, 7500ms))
+  tab.press("p")
+
+  hold_drag(tab, on_city(tab, "Vesper"), on_city(tab, "Xanthe"))
+  expect tab.texts(css(".sketch span")) == ["About 118 more travelers a day by jet"]
+  tab.pointer_up()
+  expect spares_shown(tab) == ["2 spare jets"]
+
+  tab.press("k")
+  drag(tab, on_city(tab, "Vesper"), on_city(tab, "Marlow"))
+  expect spares_shown(tab) == ["1 spare jet and 1 spare commuter"]
+
+  tab.click("Vesper – Pella")
+  expect tab.count(css(".feed")) > 0 and tab.texts(css(".swap b"))[0] == "gain 19"
+  tab.click(swap_jet)
+  expect tab.has_text(css(".awaited"), "2 commuters will join by")
+
+  tab.press("escape")
+  tab.press("2")
+  wait(7s)
+  expect tab.texts(css(".festive")) == ["Ulva festival"]
+  expect spares_shown(tab) == ["2 spare jets and 1 spare commuter"]
+}
 
 test "on a phone, the panel goes under the map" {
   tab = open_blank_tab()
