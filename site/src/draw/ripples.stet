@@ -3,7 +3,7 @@
 import gpu
 import graphics { RenderPass }
 import shading { Quad, Rgb, Rgba, Vec2, exp, fract }
-import ../rules/basics { Airline, CityId }
+import ../rules/basics { Airline }
 import ../world/airways { Airways }
 import ../world/traffic { Service, Traffic }
 import ./colors

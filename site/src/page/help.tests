@@ -1,4 +1,4 @@
-import test_tabs { becomes_true, css, open_blank_tab, wait }
+import test_tabs { css }
 import ../helpers/playing { open_paused }
 
 with test_tabs

@@ -6,7 +6,7 @@ import ../helpers/playing {
   clock_shown, find_city, open_paused, order, play_fast, score_shown, score_written, spares_shown,
   start_new_map,
 }
-import ../rules/basics { CityId, day, hour }
+import ../rules/basics { day, hour }
 import ../world/maps
 import ../world/traffic { Traffic }
 

@@ -1,5 +1,5 @@
 // Trades, as the page tells of them and brings them back.
-import test_tabs { BrowserTab, css, open_blank_tab }
+import test_tabs { BrowserTab, css }
 import ../helpers/games { add, play_until, take_every_jet_off, take_off }
 import ../helpers/playing { fly_from, open_week, spares_shown }
 import ../rules/basics { day, hour }

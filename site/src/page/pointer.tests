@@ -1,4 +1,4 @@
-import test_tabs { BrowserTab, css }
+import test_tabs { css }
 import ../helpers/games { forecast_for }
 import ../helpers/picture {
   above, arc_of, canvas, click_at, colors_along, develop, drag, hold_drag, on_city, open_map,

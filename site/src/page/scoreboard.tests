@@ -1,4 +1,4 @@
-import test_tabs { BrowserTab, css, open_tab, wait }
+import test_tabs { BrowserTab, css, wait }
 import ../helpers/games { play_until }
 import ../helpers/playing { clock_shown, open_paused, play_fast, score_shown, start_new_map }
 import ../rules/basics { day, hour }

@@ -1,4 +1,4 @@
-import test_tabs { css, wait }
+import test_tabs { wait }
 import ../helpers/playing { clock_shown, open_paused, score_shown, score_written, start_new_map }
 import ../world/game { Game }
 import ../world/maps { fair_seeds }

@@ -1,7 +1,7 @@
 import ../helpers/drawn { Step }
 import ../helpers/games { play_until }
-import ../rules/basics { Airline, Route, hour }
-import ../rules/kinds { Kind, Mix }
+import ../rules/basics { Route, hour }
+import ../rules/kinds { Mix }
 import ./game { Score }
 import ./swaps
 
